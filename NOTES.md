@@ -1,0 +1,41 @@
+# Notes
+
+## Open questions
+The brief leaves these open. Each has the answer that the app gives today.
+
+- **When is a report stale?** When it's more than 7 days old. Rangers can set that from 1 to 60 days.
+- **Which is the latest of two reports from the same day?** People post when they find a signal, so the order of posting doesn't tell. If the two disagree, the spring counts as dry.
+- **Does a spring inside a closure count as water?** Yes, since the brief judges a spring by its latest report alone. The hiker is warned that it's in a closure.
+- **Can a visitor read the board?** No. Reports say who was where and when, so reading takes an account. Anyone can make one.
+
+## Rules that always hold
+Who may do what:
+- A visitor can only join, sign in, or reset a password.
+- A hiker can read the trail, its springs and its standing reports, post reports, and save a position.
+- Only a ranger can describe the trail, or list, change or unlist a spring. A ranger can do all that a hiker can, and can invite and disable hikers.
+- An admin is a ranger who also gives out roles.
+- Only rangers see other people's email addresses.
+
+Reports:
+- Nobody can post a report in someone else's name, or for a day that hasn't come.
+- Only its writer or a ranger can withdraw a report.
+- A report is never reworded, redated or erased, and one that's withdrawn stays withdrawn.
+- A withdrawn report counts for nothing, and only its writer still sees it.
+
+Water:
+- A spring is judged by its latest report, going by the day that it was seen and not the day that it was posted.
+- A spring with no reports, or only stale ones, is unknown.
+- A spring is dependable only if its latest report is fresh and says that it's flowing.
+- A spring that's dry or unknown never shortens a dry stretch.
+- A dry stretch is never cut short because the coming days end. It runs on to dependable water, or to the end of the trail.
+
+Miles:
+- Every distance is a whole number of tenths of a mile, and is the same in either direction.
+- Notes come in the order that the hiker will reach them.
+- Every listed spring and standing report is on the trail.
+
+Privacy:
+- Nobody else can see or change a hiker's saved position, or tell whether they have one. That includes rangers and admins.
+
+## Other rules that you'd notice
+- A server has one trail. Mile 0 is its south end, and "today" is the date in its time zone.
