@@ -1,0 +1,46 @@
+// The trail itself: its name, its ends, and how long a report stays fresh on it.
+import calls { Edit }
+import tzdata
+import server/backend { User }
+import ./access
+import ./state { FreshDays, PlaceName, State, Trail, TrailLength }
+
+pub data Details {
+  name: PlaceName,
+  south_end: PlaceName,
+  north_end: PlaceName,
+  length: TrailLength,
+  fresh_days: FreshDays = 7,
+  time_zone: Text?,
+}
+
+pub fn Details.new(trail: Trail) -> Details {
+  Trail { name, south_end, north_end, length, fresh_days, time_zone } = trail
+  Details { name, south_end, north_end, length, fresh_days, time_zone }
+}
+
+export query details(_user: User, db: State) -> Details? { db.trail.map(trail => Details(trail)) }
+
+export query time_zones(user: User) -> List<Text> {
+  access.check_ranger(user)
+  tzdata.names()
+}
+
+// The form begins from none for a new trail, so two rangers can't set it up over each other.
+export mutation describe(user: User, edit db: State, change: Edit<Details?>) -> Details? {
+  access.check_ranger(user)
+  typed = change.over(db.trail.map(trail => Details(trail)))
+    else fail calls.invalid("Fill in the trail's details.")
+  db.trail = to_trail(typed)
+  typed
+}
+
+fn to_trail(typed: Details) -> Trail {
+  Details { name, south_end, north_end, length, fresh_days, .. } = typed
+  time_zone = typed.time_zone else ""
+  if tzdata.load(time_zone) is none {
+    fail calls.invalid("Choose a time zone from the list.", field: "time_zone")
+  }
+
+  Trail { name, south_end, north_end, length, fresh_days, time_zone }
+}
