@@ -39,3 +39,6 @@ Privacy:
 
 ## Other rules that you'd notice
 - A server has one trail. Mile 0 is its south end, and "today" is the date in its time zone.
+- The trail can't be shortened past a listed spring or a standing report.
+- Two springs can share a mile, unless they have the same name.
+- An unlisted spring isn't counted and takes no new reports. It keeps its old ones, and can be listed again.

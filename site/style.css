@@ -9,6 +9,7 @@
 
 .short-form { max-width: 36rem }
 .fields { display: grid; grid-template-columns: repeat(auto-fit, minmax(8.5rem, 1fr)); gap: 1rem }
+label [role=combobox] { width: 100% }
 .hint { display: block; margin-top: 0.35rem; color: var(--muted-foreground) }
 
 .sign-in { width: 100%; max-width: 24rem }

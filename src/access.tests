@@ -14,6 +14,7 @@ test "each route keeps users apart" with scenarios {
     :shared("/_calls/account/join"),
     :shared("/_calls/reset/*"),
     :shared("/_calls/trail/details"),
+    :shared("/_calls/springs/list /_calls/springs/one /_calls/springs/unlisted"),
   ])
 }
 
@@ -48,7 +49,11 @@ fn set_up_users(name: Str) -> Customer {
   Customer {
     people: [user],
     staff: [copy admin, copy clerk],  // They may see every user's data.
-    staff_only: ["/_calls/people/*", "/_calls/trail/* except /_calls/trail/details"],
+    staff_only: [
+      "/_calls/people/*",
+      "/_calls/trail/* except /_calls/trail/details",
+      "/_calls/springs/* except /_calls/springs/list /_calls/springs/one /_calls/springs/unlisted",
+    ],
     refused: [(signed_out, "/_calls/account/my_name"), (clerk, only_for_admins)],
     leavers: [(leaver, admin.new_call(Server.people.set_disabled(leaver_id, true)))],
   }

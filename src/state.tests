@@ -10,7 +10,13 @@ const sample_trail = Trail {
   time_zone: "UTC",
 }
 
-fn sample_state() -> State { State { trail: sample_trail } }
+const seep = Spring { name: "Willow Seep", mile: 20, directions: "" }
+
+fn sample_state() -> State {
+  var sample = State { trail: sample_trail }
+  sample.springs.insert("seep", seep)
+  sample
+}
 
 // Returns whether the rules let this person make the edit. Rae is a ranger, and the rest are
 // hikers.
@@ -32,4 +38,17 @@ test "only a ranger can describe the trail" {
   changed = Trail { ..sample_trail, fresh_days: 60 }
   expect is_allowed("rae", db => { db.trail = changed })
   expect not is_allowed("ann", db => { db.trail = changed })
+}
+
+test "only a ranger can list or change a spring, and nobody can erase one" {
+  (id, moved) = (each("seep", "new"), Spring { ..seep, mile: 21 })
+  expect is_allowed("rae", db => db.springs.put(id, moved))
+  expect not is_allowed("ann", db => db.springs.put(id, moved))
+  expect not is_allowed("rae", db => db.springs.remove("seep"))
+}
+
+test "nothing is beyond the end of the trail" {
+  expect is_allowed("rae", db => db.springs.put("new", Spring { ..seep, mile: 120 }))
+  expect not is_allowed("rae", db => db.springs.put("new", Spring { ..seep, mile: 120.1 }))
+  expect not is_allowed("rae", db => { db.trail = Trail { ..sample_trail, length: 19.9 } })
 }

@@ -2,6 +2,7 @@
 import calls { Edit }
 import tzdata
 import server/backend { User }
+import ../share/miles { Mile }
 import ./access
 import ./state { FreshDays, PlaceName, State, Trail, TrailLength }
 
@@ -19,6 +20,18 @@ pub fn Details.new(trail: Trail) -> Details {
   Details { name, south_end, north_end, length, fresh_days, time_zone }
 }
 
+pub fn saved(db: State) -> Trail {
+  db.trail else fail calls.not_found("The rangers haven't set up the trail yet.")
+}
+
+// `field` is the form's field that the mile was typed in.
+pub fn check_has_mile(db: State, mile: Mile, field: Str) {
+  length = saved(db).length
+  if mile > length {
+    fail calls.invalid("The trail ends at mile {length}.", field: field)
+  }
+}
+
 export query details(_user: User, db: State) -> Details? { db.trail.map(trail => Details(trail)) }
 
 export query time_zones(user: User) -> List<Text> {
@@ -31,6 +44,10 @@ export mutation describe(user: User, edit db: State, change: Edit<Details?>) -> 
   access.check_ranger(user)
   typed = change.over(db.trail.map(trail => Details(trail)))
     else fail calls.invalid("Fill in the trail's details.")
+  if typed.length < db.farthest_mile() {
+    fail calls.invalid("The board has notes as far as mile {db.farthest_mile()}.", field: "length")
+  }
+
   db.trail = to_trail(typed)
   typed
 }

@@ -6,6 +6,8 @@ import ./account_screen
 import ./ahead_screen
 import ./people_screen
 import ./reset_screens
+import ./spring_screen
+import ./springs_screen
 import ./trail_screen
 import ./welcome { Welcome }
 

@@ -1,0 +1,53 @@
+// The dialogs in which a ranger lists a spring or corrects one.
+import editing { Draft }
+import widgets/dialog
+import ../../src/springs { Details, Listing }
+import ./layout { Field }
+
+pub view AddSpring(on.close) {
+  var draft = Draft<Details>.blank()
+
+  <dialog.Dialog aria-label="New spring" on.close={on.close()}>
+    <form
+      edits={edit @draft}
+      key={1}
+      on.submit={
+        _ = await Server.springs.add(form)
+        on.close()
+      }
+    >
+      <h2>"List a spring"</h2>
+      <SpringFields spring={edit @draft} on.cancel={on.close()}/>
+    </form>
+  </dialog.Dialog>
+}
+
+pub view EditSpring(spring: Listing, on.close) {
+  var draft = Draft.of(spring.details)
+
+  <dialog.Dialog aria-label="Edit the spring" on.close={on.close()}>
+    <form
+      edits={edit @draft}
+      key={spring.id}
+      on.submit={
+        await Server.springs.change(spring.id, form)
+        on.close()
+      }
+    >
+      <h2>"Edit the spring"</h2>
+      <SpringFields spring={edit @draft} on.cancel={on.close()}/>
+    </form>
+  </dialog.Dialog>
+}
+
+view SpringFields(edit spring: Draft<Details>, on.cancel) {
+  <div class="fields">
+    <Field label="Name" value={edit @spring.name} required autofocus/>
+    <Field label="At mile" inputmode="decimal" value={edit @spring.mile} required/>
+  </div>
+  <label>"How to find it" <textarea value={edit @spring.directions}></textarea></label>
+  <footer>
+    <button type="button" on.click={on.cancel()}>"Cancel"</button>
+    <button class="primary">"Save"</button>
+  </footer>
+}

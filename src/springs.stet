@@ -1,0 +1,69 @@
+// The springs that rangers list.
+import calls { Edit, Seen }
+import unicode
+import server/backend { Tx, User }
+import ../share/miles { Mile }
+import ./access
+import ./state { PlaceName, Remark, Spring, State }
+import ./trail
+
+pub data Details { name: PlaceName, mile: Mile, directions: Remark = "" }
+pub data Listing { key id: Text, details: Details, is_listed: Bool }
+
+pub fn Listing.new(id: Str, spring: Spring) -> Listing {
+  Spring { name, mile, directions, is_listed } = spring
+  Listing { id, details: Details { name, mile, directions }, is_listed }
+}
+
+// From south to north.
+export query list(_user: User, db: State) -> List<Listing> {
+  db.springs.all_by(it => it.tenths).map(row => Listing(row.key(), row.value()))
+}
+
+export query one(_user: User, db: State, id: Text) -> Listing { Listing(id, access.spring(db, id)) }
+
+export query unlisted(_user: User, db: State) -> List<Listing> {
+  db.springs.all().map(row => Listing(row.key(), row.value())).filter(it => not it.is_listed)
+}
+
+export mutation add(user: User, edit db: State, edit tx: Tx, details: Details) -> Text {
+  access.check_ranger(user)
+  id = tx.new_id()
+  save(edit db, id, details, is_listed: true)
+  id
+}
+
+export mutation change(user: User, edit db: State, id: Text, details: Edit<Details>) -> Details {
+  saved = Listing(id, access.spring_to_change(db, user, id))
+  typed = details.over(saved.details)
+  save(edit db, id, typed, saved.is_listed)
+  typed
+}
+
+export mutation set_listed(user: User, edit db: State, seen: Seen<Listing>, is_listed: Bool) {
+  id = seen.value.id
+  saved = Listing(id, access.spring_to_change(db, user, id))
+  seen.check_unchanged(saved)
+  save(edit db, id, saved.details, is_listed)
+}
+
+fn save(edit db: State, id: Str, details: Details, is_listed: Bool) {
+  Details { name, mile, directions } = details
+  if is_listed {
+    trail.check_has_mile(db, mile, field: "mile")
+    if find_listed(db, details) is some(twin) and twin != id {
+      fail calls.invalid("{name} is already listed at mile {mile}.", field: "name")
+    }
+  }
+
+  db.springs.put(id, Spring { name, mile, directions, is_listed })
+}
+
+// If a spring were listed twice, one copy could stay flowing after the other was reported dry.
+fn find_listed(db: State, details: Details) -> Text? {
+  for row in db.springs.all_with_key(it => it.tenths, details.mile.units) {
+    if unicode.name_key(row.value().name) == unicode.name_key(details.name) { return row.key() }
+  }
+
+  none
+}
