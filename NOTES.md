@@ -42,3 +42,5 @@ Privacy:
 - The trail can't be shortened past a listed spring or a standing report.
 - Two springs can share a mile, unless they have the same name.
 - An unlisted spring isn't counted and takes no new reports. It keeps its old ones, and can be listed again.
+- A report can be dated up to a year back.
+- Besides water, fallen trees and closures, a hiker can post a tip, which has to say something.

@@ -4,3 +4,9 @@ pub type Miles = Decimal(1)
 
 // A place, given by how far it is from the trail's south end.
 pub type Mile = Miles where 0 <= it <= 9_999.9, "Enter a mile from 0 to 9999.9."
+
+// A piece of the trail, which may be a single place.
+pub data Span { south: Mile, north: Mile } where south <= north
+
+pub fn Span.at(mile: Mile) -> Span { Span { south: mile, north: mile } }
+pub fn Span.between(a: Mile, b: Mile) -> Span { Span { south: min(a, b), north: max(a, b) } }

@@ -3,7 +3,7 @@
 import calls
 import server/backend { User }
 import ./roles
-import ./state { Spring, State }
+import ./state { Report, Spring, State }
 
 pub fn check_ranger(user: User) {
   if not roles.is_ranger(user.role) { fail calls.forbidden("Only a ranger can do that.") }
@@ -18,4 +18,21 @@ pub fn spring(db: State, id: Str) -> Spring {
 pub fn spring_to_change(db: State, user: User, id: Str) -> Spring {
   check_ranger(user)
   spring(db, id)
+}
+
+// ## Reports
+
+pub fn may_withdraw(user: User, report: Report) -> Bool {
+  claim result == (report.writer_id == user.id or user.role >= roles.Role.ranger.rank())
+
+  report.writer_id == user.id or roles.is_ranger(user.role)
+}
+
+pub fn report_to_withdraw(db: State, user: User, id: Str) -> Report {
+  report = db.reports.get(id) else fail calls.not_found("There's no such report.")
+  if not may_withdraw(user, report) {
+    fail calls.forbidden("Only its writer or a ranger can withdraw a report.")
+  }
+
+  report
 }

@@ -14,6 +14,7 @@ test "each route keeps users apart" with scenarios {
     :shared("/_calls/account/join"),
     :shared("/_calls/reset/*"),
     :shared("/_calls/trail/details"),
+    :shared("/_calls/reports/post /_calls/reports/log /_calls/reports/about_spring"),
     :shared("/_calls/springs/list /_calls/springs/one /_calls/springs/unlisted"),
   ])
 }

@@ -1,9 +1,12 @@
 // What the server saves, and the rules that every change has to follow.
+import time { Date }
+import tzdata
 import server/members
 import server/saved_state
 import server/store
-import ../share/miles { Mile, Miles }
+import ../share/miles { Mile, Miles, Span }
 import ./roles { Role, is_ranger }
+import ./water { Flow }
 
 // A form shows the message that follows each `where`.
 pub type UserName = Text
@@ -25,6 +28,11 @@ pub data Trail {
   time_zone: Text,
 }
 
+pub fn Trail.date_at(self, now: Moment) -> Date {
+  zone = tzdata.load(@time_zone) else panic("a time zone is checked before it's saved")
+  zone.to_local(now).date
+}
+
 // A spring is unlisted rather than removed, so that its reports still make sense.
 pub data Spring { name: PlaceName, mile: Mile, directions: Remark, is_listed: Bool = true }
 
@@ -37,11 +45,52 @@ pub SpringIndexes is store.Indexes<Text, Spring> {
   }
 }
 
+pub type Finding =
+  | water(spring_id: Text, flow: Flow)
+  | fallen_tree(Mile)
+  | closure(Span)
+  | tip(Mile)
+
+// This is none for water, which is wherever the rangers say that its spring is.
+pub fn Finding.span(self) -> Span? {
+  match self {
+    :water(_, _) => none
+    :fallen_tree(mile) | :tip(mile) => Span.at(mile)
+    :closure(span) => span
+  }
+}
+
+pub data Report {
+  writer_id: Text,
+  is_from_ranger: Bool,
+  finding: Finding,
+  seen_on: Date,
+  remark: Remark,
+  withdrawn_by: Text? = none,
+}
+
+// Only `writer` has the withdrawn reports, so one can't be found by its place.
+pub data ReportIndexes {
+  writer: store.Index<Text>,
+  spring_and_day: store.Index<(Text, Date)>,
+  north_tenths: store.Index<Int>,  // This has the reports that aren't about water.
+}
+
+pub ReportIndexes is store.Indexes<Text, Report> {
+  fn add_keys(edit self, _id: Text, report: Report) {
+    @writer.add(report.writer_id)
+    if report.withdrawn_by is not none { return }
+    if report.finding is :water(spring_id, _) { @spring_and_day.add((spring_id, report.seen_on)) }
+    if report.finding.span() is some(span) { @north_tenths.add(span.north.units) }
+  }
+}
+
 pub type State {
   // By user id. Show these to others, and not email addresses.
   pub names: store.Table<Text, UserName> = store.Table(),
   pub trail: Trail? = none,  // This is none until a ranger has described it.
   pub springs: store.Table<Text, Spring, store.InMemory, SpringIndexes> = store.Table(),
+  pub reports: store.Table<Text, Report, store.InMemory, ReportIndexes> = store.Table(),
 }
 
 pub State is store.Tables
@@ -65,7 +114,7 @@ pub State is saved_state.Stored {
   // This runs after every change, and nothing is saved if a rule is broken. state.tests breaks each
   // one on purpose.
   fn rules(before: State, after: State, edit tx: saved_state.Tx) {
-    State { names, trail, springs } = after
+    State { names, trail, springs, reports } = after
     by_ranger = is_ranger(tx.role)
 
     only_own_name = names.all_changes(before.names, (member_id, _, _) => member_id == tx.user_id)
@@ -82,15 +131,54 @@ pub State is saved_state.Stored {
     none_removed = springs.all_changes(before.springs, (_, _, spring) => spring is not none)
     kept_every_spring = tx.keeps_rule("a spring is never erased", none_removed)
     proved require kept_every_spring
+
+    is_signed = reports.all_new_values(
+      before.reports,
+      report => (report.writer_id, report.is_from_ranger),
+      signature => signature == (tx.user_id, by_ranger),
+    )
+    kept_writers = tx.keeps_rule("nobody can post in someone else's name", is_signed)
+    proved require kept_writers
+
+    has_happened = reports.all_new_values(
+      before.reports,
+      report => report.seen_on,
+      day => trail is some(described) and day <= described.date_at(tx.now),
+    )
+    kept_dates = tx.keeps_rule("nobody can report a day that hasn't come", has_happened)
+    proved require kept_dates
+
+    may_withdraw =
+      reports.all_old_rows(before.reports, report => report.writer_id == tx.user_id or by_ranger)
+    kept_withdrawals =
+      tx.keeps_rule("only its writer or a ranger can withdraw a report", may_withdraw)
+    proved require kept_withdrawals
+
+    only_withdrawn = reports.all_changes(before.reports, (_, old_report, new_report) => {
+      posted = old_report else return true
+      posted.withdrawn_by is none and new_report == Report { ..posted, withdrawn_by: tx.user_id }
+    })
+
+    kept_reports = tx.keeps_rule("a report can only be withdrawn, and only once", only_withdrawn)
+    proved require kept_reports
   }
 
-  fn invariants(_before: State, after: State, edit checks: saved_state.Checks) {
+  fn invariants(before: State, after: State, edit checks: saved_state.Checks) {
     length: Miles = after.trail?.length else 0
     checks.guard_rule("nothing is beyond the end of the trail", after.farthest_mile() <= length)
+
+    has_spring = after.reports.all_new_values(
+      before.reports,
+      report => report.finding,
+      finding => if finding is :water(id, _) { after.springs.has(id) } else { true },
+    )
+    checks.guard_rule("a water report's spring exists", has_spring)
   }
 }
 
-// How far north the listed springs reach.
+// How far north the listed springs and the standing reports reach.
 pub fn State.farthest_mile(self) -> Mile {
-  @springs.all_by(it => it.tenths).reversed().limit(1).values().first()?.mile else 0
+  springs = @springs.all_by(it => it.tenths).reversed().limit(1).values()
+  reports = @reports.all_by(it => it.north_tenths).reversed().limit(1).values()
+  max(springs.first()?.mile else 0, reports.first()?.finding.span()?.north else 0)
 }

@@ -12,9 +12,22 @@ const sample_trail = Trail {
 
 const seep = Spring { name: "Willow Seep", mile: 20, directions: "" }
 
+// The rules are run on this report's day.
+const anns_report = Report {
+  writer_id: "ann",
+  is_from_ranger: false,
+  finding: :water("seep", :dry),
+  seen_on: Date { year: 1970, month: 1, day: 1 },
+  remark: "",
+}
+
+fn withdrawn_by(user_id: Str) -> Report { Report { ..anns_report, withdrawn_by: Text(user_id) } }
+
 fn sample_state() -> State {
   var sample = State { trail: sample_trail }
   sample.springs.insert("seep", seep)
+  sample.reports.insert("standing", anns_report)
+  sample.reports.insert("withdrawn", withdrawn_by("rae"))
   sample
 }
 
@@ -51,4 +64,41 @@ test "nothing is beyond the end of the trail" {
   expect is_allowed("rae", db => db.springs.put("new", Spring { ..seep, mile: 120 }))
   expect not is_allowed("rae", db => db.springs.put("new", Spring { ..seep, mile: 120.1 }))
   expect not is_allowed("rae", db => { db.trail = Trail { ..sample_trail, length: 19.9 } })
+}
+
+fn may_post(user_id: Str, report: Report) -> Bool {
+  is_allowed(user_id, db => db.reports.put("new", report))
+}
+
+test "nobody can post in someone else's name, or pose as a ranger" {
+  expect may_post("ann", anns_report)
+  expect not may_post(each("bo", "rae"), anns_report)
+  expect not may_post("ann", Report { ..anns_report, is_from_ranger: true })
+}
+
+test "a report is of a day that has come, and a place that exists" {
+  expect not may_post("ann", Report {
+    ..anns_report,
+    seen_on: Date { year: 1970, month: 1, day: 2 },
+  })
+
+  expect not may_post("ann", Report { ..anns_report, finding: :water("mirage", :flowing) })
+  expect not may_post("ann", Report { ..anns_report, finding: :closure(Span.between(9, 120.1)) })
+}
+
+test "only its writer or a ranger can withdraw a report" {
+  user_id = each("ann", "bo", "rae")
+  expect is_allowed(user_id, db => db.reports.put("standing", withdrawn_by(user_id)))
+    == (user_id != "bo")
+}
+
+test "nobody can reword, erase or restore a report" {
+  user_id = each("ann", "rae")
+  expect not is_allowed(user_id, db => db.reports.put("standing", Report {
+    ..anns_report,
+    remark: "!",
+  }))
+
+  expect not is_allowed(user_id, db => db.reports.remove("standing"))
+  expect not is_allowed(user_id, db => db.reports.put("withdrawn", anns_report))
 }

@@ -1,5 +1,6 @@
 // The trail itself: its name, its ends, and how long a report stays fresh on it.
 import calls { Edit }
+import time { Date }
 import tzdata
 import server/backend { User }
 import ../share/miles { Mile }
@@ -22,6 +23,14 @@ pub fn Details.new(trail: Trail) -> Details {
 
 pub fn saved(db: State) -> Trail {
   db.trail else fail calls.not_found("The rangers haven't set up the trail yet.")
+}
+
+// What it takes to tell a fresh report from a stale one.
+pub data Calendar { today: Date, fresh_days: FreshDays }
+
+pub fn calendar(db: State, now: Moment) -> Calendar {
+  trail = saved(db)
+  Calendar { today: trail.date_at(now), fresh_days: trail.fresh_days }
 }
 
 // `field` is the form's field that the mile was typed in.

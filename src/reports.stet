@@ -1,0 +1,145 @@
+// Posting, reading and withdrawing reports.
+import calls
+import time { Date }
+import server/backend { Now, Tx, User }
+import ../share/miles { Span }
+import ./access
+import ./account
+import ./roles
+import ./state { Report, State }
+import ./trail { Calendar }
+import ./water
+
+pub type Finding = state.Finding
+pub type Remark = state.Remark
+pub type Withdrawal = by_writer | by_ranger
+
+// A report as one reader sees it. `spring_name` is empty unless it's about water.
+pub data Posted {
+  key id: Text,
+  finding: Finding,
+  span: Span,
+  spring_name: Text,
+  remark: Text,
+  seen_on: Date,
+  days_old: Int,
+  is_fresh: Bool,
+  writer: Text,
+  is_from_ranger: Bool,
+  withdrawal: Withdrawal?,
+  may_withdraw: Bool,
+}
+
+// `next` is the cursor of the following page, if there is one.
+pub data ReportPage { reports: List<Posted>, next: Text? }
+
+pub type Writers = everyone | mine
+
+const page_size = 25
+const max_days_old = 365
+
+pub fn show(db: State, user: User, calendar: Calendar, id: Str, report: Report) -> Posted {
+  (span, spring_name) = locate(db, report.finding)
+  Posted {
+    id,
+    finding: report.finding,
+    span,
+    spring_name,
+    remark: report.remark,
+    seen_on: report.seen_on,
+    days_old: time.days_between(report.seen_on, calendar.today),
+    is_fresh: water.is_fresh(report.seen_on, calendar.today, calendar.fresh_days),
+    writer: account.name_of(db, report.writer_id),
+    is_from_ranger: report.is_from_ranger,
+    withdrawal: withdrawal(report),
+    may_withdraw: report.withdrawn_by is none and access.may_withdraw(user, report),
+  }
+}
+
+fn locate(db: State, finding: Finding) -> (Span, Text) {
+  if finding is :water(spring_id, _) {
+    spring = access.spring(db, spring_id)
+    return (Span.at(spring.mile), spring.name)
+  }
+
+  (finding.span() else panic("only water has no span"), "")
+}
+
+fn withdrawal(report: Report) -> Withdrawal? {
+  withdrawn_by = try report.withdrawn_by
+  if withdrawn_by == report.writer_id { :by_writer } else { :by_ranger }
+}
+
+// The last to be posted comes first. Only a writer's own list has the withdrawn ones.
+export query log(user: User, db: State, now: Now, writers: Writers, cursor: Text) -> ReportPage {
+  calendar = trail.calendar(db, now)
+  page = match writers {
+    :everyone => db.reports.all().reversed().page(cursor, page_size, (id, report) => {
+      if report.withdrawn_by is none { some(show(db, user, calendar, id, report)) } else { none }
+    })
+    :mine => db.reports
+      .all_with_key(it => it.writer, user.id)
+      .reversed()
+      .page(cursor, page_size, (id, report) => some(show(db, user, calendar, id, report)))
+  }
+
+  ReportPage { reports: page.items, next: page.next }
+}
+
+// The last to be seen comes first.
+export query about_spring(user: User, db: State, now: Now, id: Text, cursor: Text) -> ReportPage {
+  calendar = trail.calendar(db, now)
+  newest_first = db.reports.all_by(it => it.spring_and_day).under(id).reversed()
+  page = newest_first.page(
+    cursor,
+    page_size,
+    (key, report) => some(show(db, user, calendar, key, report)),
+  )
+  ReportPage { reports: page.items, next: page.next }
+}
+
+export mutation post(
+  user: User,
+  edit db: State,
+  edit tx: Tx,
+  finding: Finding,
+  seen_on: Date,
+  remark: Remark,
+) -> Text {
+  check_place(db, finding)
+  check_day(seen_on, today: trail.calendar(db, tx.now).today)
+  if finding is :tip(_) and remark.is_blank() {
+    fail calls.invalid("Say what the next hiker should know.", field: "remark")
+  }
+
+  id = tx.new_id()
+  is_from_ranger = roles.is_ranger(user.role)
+  db.reports.insert(id, Report { writer_id: user.id, is_from_ranger, finding, seen_on, remark })
+  id
+}
+
+fn check_place(db: State, finding: Finding) {
+  if finding is :water(spring_id, _) and not access.spring(db, spring_id).is_listed {
+    fail calls.invalid("The rangers no longer list that spring.")
+  }
+
+  if finding.span() is some(span) { trail.check_has_mile(db, span.north, field: "mile") }
+}
+
+fn check_day(seen_on: Date, today: Date) {
+  if seen_on > today {
+    fail calls.invalid("That day hasn't come yet on the trail.", field: "seen_on")
+  }
+
+  if time.days_between(seen_on, today) > max_days_old {
+    fail calls.invalid("That's more than a year ago.", field: "seen_on")
+  }
+}
+
+// A report never changes, so its id says all that the person saw.
+export mutation withdraw(user: User, edit db: State, id: Text) {
+  report = access.report_to_withdraw(db, user, id)
+  if report.withdrawn_by is none {
+    db.reports.put(id, Report { ..report, withdrawn_by: user.id })
+  }
+}
