@@ -5,12 +5,37 @@
 :root {
   --font-size: 15px;
   --font-heading: "Iowan Old Style", Charter, "Bitstream Charter", Georgia, serif;
+  --water: light-dark(#14669e, #6db8ee);
+  --dry: light-dark(#b3372b, #f2897d);
+  --longest: light-dark(#9a5700, #f0b152);
 }
 
 .short-form { max-width: 36rem }
 .fields { display: grid; grid-template-columns: repeat(auto-fit, minmax(8.5rem, 1fr)); gap: 1rem }
 label [role=combobox] { width: 100% }
 .hint { display: block; margin-top: 0.35rem; color: var(--muted-foreground) }
+
+/* A status has the same color wherever it's drawn. */
+.is-flowing { --tone: var(--water) }
+.is-dry, .is-closure { --tone: var(--dry) }
+.is-unknown { --tone: var(--muted-foreground) }
+.is-note { --tone: var(--primary-text) }
+
+.marker {
+  display: grid;
+  flex: none;
+  place-items: center;
+  width: 2.1rem;
+  height: 2.1rem;
+  border: 1.5px solid var(--tone);
+  border-radius: 50%;
+  background: var(--card);
+  color: var(--tone);
+}
+
+.marker.is-flowing { background: var(--tone); color: var(--card) }
+.marker.is-unknown { border-style: dashed }
+.marker:is(.is-note, .is-closure) { border-radius: 0.45rem }
 
 .sign-in { width: 100%; max-width: 24rem }
 .signed-out { visibility: hidden }

@@ -52,7 +52,7 @@ fn set_up_users(name: Str) -> Customer {
     staff: [copy admin, copy clerk],  // They may see every user's data.
     staff_only: [
       "/_calls/people/*",
-      "/_calls/trail/* except /_calls/trail/details",
+      "/_calls/trail/* except /_calls/trail/details /_calls/trail/today",
       "/_calls/springs/* except /_calls/springs/list /_calls/springs/one /_calls/springs/unlisted",
     ],
     refused: [(signed_out, "/_calls/account/my_name"), (clerk, only_for_admins)],

@@ -1,5 +1,6 @@
 import tasks
-import server/scenarios { TestClient, anonymous, kill, start, wait }
+import test_tabs { css }
+import server/scenarios { TestClient, anonymous, becomes_true, kill, start, wait }
 import ./account { joined }
 import ./main { play }
 import ./springs { add_spring, unlist }
@@ -100,13 +101,93 @@ test "a report is saved once, even if the server crashes or its disk fails" {
   })
 }
 
-test "the log's second page starts where the first one ends" {
+// ## Through the page
+
+test "a hiker posts each kind of report" with test_tabs {
+  play(() => {
+    _ = add_spring(set_up_trail(), "Willow Seep", 20)
+    tab = joined("ann").open_tab("/reports")
+    expect tab.is_visible("There are no reports here yet.")
+    tab.click("Post a report")
+    tab.type("Which spring?", "Willow Seep, mile 20.0")
+    tab.press("tab")
+    tab.click("Dry")
+    tab.type("Day that you saw it", "2027-02-21")
+    tab.click("Post the report")
+
+    for (subject, mile) in [("Fallen tree", "7.5"), ("Tip", "9")] {
+      tab.click("Post a report")
+      tab.click(subject)
+      tab.type("At mile", mile)
+      tab.type("Note for the next hiker", "Look out at {mile}")
+      tab.click("Post the report")
+    }
+
+    tab.click("Post a report")
+    tab.click("Closure")
+    tab.type("From mile", "44")
+    tab.type("To mile", "41.5")
+    tab.type("Day that you saw it", "2027-02-28")
+    tab.click("Post the report")
+
+    expect tab.texts(css(".headline strong"))
+      == ["Trail closed", "Tip", "Fallen tree", "Willow Seep was dry"]
+    expect tab.texts(css(".headline span"))
+      == ["miles 41.5 to 44.0", "mile 9.0", "mile 7.5", "mile 20.0", "Stale"]
+    expect tab.texts(css(".remark")) == ["Look out at 9", "Look out at 7.5"]
+    expect tab.texts(css(".byline span")) == [
+      "ann, yesterday (Feb 28)",
+      "ann, today (Mar 1)",
+      "ann, today (Mar 1)",
+      "ann, 8 days ago (Feb 21)",
+    ]
+  })
+}
+
+test "a mistake is explained, and a report is posted once whatever the network does"
+    with test_tabs {
+  play(() => {
+    ranger = set_up_trail()
+    tab = ranger.open_tab("/reports/new")
+    tab.click("Fallen tree")
+    tab.type("At mile", "7.5")
+    tab.type("Day that you saw it", "2027-03-02")
+    tab.click("Post the report")
+    expect tab.is_visible("That day hasn't come yet on the trail.")
+      and tab.value("At mile") == "7.5"
+
+    tab.type("Day that you saw it", "2027-03-01")
+    tab.set_network(each(:lost_request(1), :lost_reply(1), :repeat(5s)))
+    tab.click("Post the report")
+    wait(45s)
+    expect logged(ranger).size == 1 and tab.address() == "/reports"
+  })
+}
+
+test "when a ranger withdraws a report, it leaves open screens and its writer is told"
+    with test_tabs {
+  play(() => {
+    (ranger, ann) = (set_up_trail(), joined("ann"))
+    _ = post_report(ann, :fallen_tree(3))
+    (office, bo) = (ranger.open_tab("/reports"), joined("bo").open_tab("/reports"))
+    expect bo.is_visible("Fallen tree") and not bo.is_visible("Withdraw")
+    office.click("Withdraw Fallen tree, mile 3.0")
+    office.click("Withdraw it")
+    expect becomes_true(5s, () => not bo.is_visible("Fallen tree"))
+
+    writer = ann.open_tab("/reports")
+    writer.click("Mine")
+    expect writer.is_visible("A ranger withdrew this") and not writer.is_visible("Withdraw")
+  })
+}
+
+test "the log's second page starts where the first one ends" with test_tabs {
   play(() => {
     ranger = set_up_trail()
     for number in 1..=27 { _ = post_report(ranger, :tip(3), remark: "{number}") }
-    first = ranger.send(Server.reports.log(:everyone, ""))
-    expect first.reports.size == 25 and first.reports[0].remark == "27"
-    second = ranger.send(Server.reports.log(:everyone, first.next else ""))
-    expect second.reports.map(it => it.remark) == ["2", "1"] and second.next is none
+    tab = ranger.open_tab(each("/reports", "/reports?writers=mine"))
+    expect tab.texts(css(".remark")) == List.filled_by(25, i => "{27 - i}")
+    tab.click("Older reports")
+    expect tab.texts(css(".remark")) == ["2", "1"]
   })
 }

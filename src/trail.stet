@@ -2,7 +2,7 @@
 import calls { Edit }
 import time { Date }
 import tzdata
-import server/backend { User }
+import server/backend { Now, User }
 import ../share/miles { Mile }
 import ./access
 import ./state { FreshDays, PlaceName, State, Trail, TrailLength }
@@ -42,6 +42,8 @@ pub fn check_has_mile(db: State, mile: Mile, field: Str) {
 }
 
 export query details(_user: User, db: State) -> Details? { db.trail.map(trail => Details(trail)) }
+
+export query today(_user: User, db: State, now: Now) -> Date { calendar(db, now).today }
 
 export query time_zones(user: User) -> List<Text> {
   access.check_ranger(user)

@@ -39,9 +39,14 @@ pub view Shell(children: view()) in Layout {
       </a>
       <nav>
         <a href="/" aria-current={current("")}><Icon name={icons.footprints}/>"Ahead"</a>
-        <a href="/springs" aria-current={current("springs")}>
-          <Icon name={icons.droplet}/>"Springs"
-        </a>
+        if @details is not none {
+          <a href="/springs" aria-current={current("springs")}>
+            <Icon name={icons.droplet}/>"Springs"
+          </a>
+          <a href="/reports" aria-current={current("reports")}>
+            <Icon name={icons.notebook_pen}/>"Reports"
+          </a>
+        }
         if @is_ranger {
           <a href="/trail" aria-current={current("trail")}><Icon name={icons.map}/>"Trail"</a>
           <a href="/people" aria-current={current("people")}><Icon name={icons.users}/>"People"</a>

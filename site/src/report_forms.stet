@@ -1,0 +1,123 @@
+// A form for each kind of report.
+import text_search
+import time { Date }
+import widgets/combobox { Option }
+import widgets/toasts
+import ../../share/miles { Mile, Span }
+import ../../src/reports { Finding, Remark }
+import ../../src/springs { Listing }
+import ../../src/water { Flow }
+import ./layout { Field }
+
+// `children` is the field that says which spring it is.
+pub view WaterForm(today: Date, children: view(), on.post) {
+  <form
+    on.submit={
+      await post_water(form)
+      form.reset()
+      on.post()
+    }
+  >
+    children()
+    <fieldset name="flow" class="flows">
+      <legend>"How was it?"</legend>
+      <label class="is-flowing">
+        <input type="radio" name="flow" value="flowing" required/>"Flowing"
+      </label>
+      <label class="is-dry"><input type="radio" name="flow" value="dry" required/>"Dry"</label>
+    </fieldset>
+    <LastFields today={today} example="About a liter a minute, cold and clear."/>
+  </form>
+}
+
+pub view SpringPicker(springs: List<Listing>) {
+  var search = ""
+  live options = springs
+    .map(it => Option { value: it.id, label: "{it.details.name}, mile {it.details.mile}" })
+    .filter(option => text_search.contains(option.label, @search))
+
+  <div>
+    <label>
+      "Which spring?"
+      <combobox.SearchableSelect
+        name="spring_id"
+        options={@options}
+        placeholder="Type its name or mile"
+        required
+        on.search={@search = value}
+      />
+    </label>
+  </div>
+}
+
+pub view FallenTreeForm(today: Date, on.post) {
+  <form
+    on.submit={
+      await post_fallen_tree(form)
+      on.post()
+    }
+  >
+    <Field label="At mile" name="mile" inputmode="decimal" required/>
+    <LastFields today={today} example="Chest high. Go round on the uphill side."/>
+  </form>
+}
+
+pub view ClosureForm(today: Date, on.post) {
+  <form
+    on.submit={
+      await post_closure(form)
+      on.post()
+    }
+  >
+    <fieldset name="mile">
+      <div class="fields">
+        <Field label="From mile" name="first" inputmode="decimal" required/>
+        <Field label="To mile" name="last" inputmode="decimal" required/>
+      </div>
+    </fieldset>
+    <LastFields today={today} example="The bridge is out. Follow the road east."/>
+  </form>
+}
+
+pub view TipForm(today: Date, on.post) {
+  <form
+    on.submit={
+      await post_tip(form)
+      on.post()
+    }
+  >
+    <Field label="At mile" name="mile" inputmode="decimal" required/>
+    <LastFields today={today} example="There's a sheltered camp behind the boulders."/>
+  </form>
+}
+
+view LastFields(today: Date, example: Str) {
+  <Field label="Day that you saw it" name="seen_on" type="date" value={today} required/>
+  <div>
+    <label>
+      "Note for the next hiker" <textarea name="remark" placeholder={example}></textarea>
+    </label>
+    <small class="hint">"Everyone on the board will see your name with this place and day."</small>
+  </div>
+  <footer><button class="primary">"Post the report"</button></footer>
+}
+
+fn post_water(spring_id: Text, flow: Flow, seen_on: Date, remark: Remark) {
+  await post(:water(spring_id, flow), seen_on, remark)
+}
+
+fn post_fallen_tree(mile: Mile, seen_on: Date, remark: Remark) {
+  await post(:fallen_tree(mile), seen_on, remark)
+}
+
+// Someone who is walking south gives the higher mile first.
+fn post_closure(first: Mile, last: Mile, seen_on: Date, remark: Remark) {
+  await post(:closure(Span.between(first, last)), seen_on, remark)
+}
+
+fn post_tip(mile: Mile, seen_on: Date, remark: Remark) { await post(:tip(mile), seen_on, remark) }
+
+fn post(finding: Finding, seen_on: Date, remark: Remark) {
+  _ = await Server.reports.post(finding, seen_on, remark)
+  toasts.show("Thank you. Your report is on the board.", kind: :success)
+}

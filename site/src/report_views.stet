@@ -1,0 +1,99 @@
+// How a report is shown, wherever it appears.
+import icons { Icon }
+import locale
+import widgets/dialog
+import widgets/toasts
+import ../../share/miles { Span }
+import ../../src/reports { Posted }
+
+pub view ReportList(reports: List<Posted>, empty: Str) {
+  if reports.is_empty() { <p class="empty">{empty}</p> }
+  <ul class="reports">
+    for report in reports {
+      <li><ReportMarker report={report}/><ReportBody report={report}/></li>
+    }
+  </ul>
+}
+
+pub view ReportMarker(report: Posted) {
+  match report.finding {
+    :water(_, _)
+      if not report.is_fresh or report.withdrawal is not none => <span class="marker is-unknown">
+        <Icon name={icons.clock}/>
+      </span>
+    :water(_, :flowing) => <span class="marker is-flowing"><Icon name={icons.droplet}/></span>
+    :water(_, :dry) => <span class="marker is-dry"><Icon name={icons.droplet_off}/></span>
+    :fallen_tree(_) => <span class="marker is-note"><Icon name={icons.tree_pine}/></span>
+    :closure(_) => <span class="marker is-closure"><Icon name={icons.construction}/></span>
+    :tip(_) => <span class="marker is-note"><Icon name={icons.lightbulb}/></span>
+  }
+}
+
+pub view ReportBody(report: Posted) {
+  <div class="report">
+    <p class="headline">
+      if report.finding is :water(spring_id, _) {
+        <a href="/springs/{spring_id}"><strong>{headline(report)}</strong></a>
+      } else {
+        <strong>{headline(report)}</strong>
+      }
+      <span class="muted">{place(report.span)}</span>
+      match report.withdrawal {
+        some(:by_writer) => <span class="badge">"You withdrew this"</span>
+        some(:by_ranger) => <span class="badge warning">"A ranger withdrew this"</span>
+        none => if not report.is_fresh { <span class="badge">"Stale"</span> }
+      }
+    </p>
+    <Testimony report={report}/>
+  </div>
+}
+
+// What the writer said, with who they are and when they saw it.
+pub view Testimony(report: Posted) {
+  if not report.remark.is_blank() { <p class="remark">{report.remark}</p> }
+  <p class="byline">
+    <span>
+      "{report.writer}, {age(report.days_old)} ({locale.date(report.seen_on, :month_and_day)})"
+    </span>
+    if report.is_from_ranger { <span class="badge primary">"Ranger"</span> }
+    if report.may_withdraw {
+      <button
+        class="link"
+        aria-label="Withdraw {headline(report)}, {place(report.span)}"
+        on.click={await withdraw(report)}
+      >
+        "Withdraw"
+      </button>
+    }
+  </p>
+}
+
+fn withdraw(report: Posted) {
+  detail = "“{headline(report)}”, by {report.writer}, will come off the board for good."
+  if await dialog.confirm(
+    "Withdraw this report?",
+    detail,
+    accept: "Withdraw it",
+    is_destructive: true,
+  ) {
+    await Server.reports.withdraw(report.id)
+    toasts.show("The report is withdrawn.")
+  }
+}
+
+pub fn headline(report: Posted) -> Text {
+  match report.finding {
+    :water(_, flow) => "{report.spring_name} was {flow.name}"
+    :fallen_tree(_) => "Fallen tree"
+    :closure(_) => "Trail closed"
+    :tip(_) => "Tip"
+  }
+}
+
+pub fn place(span: Span) -> Text {
+  if span.south == span.north { "mile {span.south}" } else { "miles {span.south} to {span.north}" }
+}
+
+pub fn age(days: Int) -> Text {
+  if days <= 0 { "today" } else if days == 1 { "yesterday" } else { "{days} days ago" }
+}

@@ -1,0 +1,83 @@
+// The log of all the reports, and the screen for posting one.
+import icons { Icon }
+import router
+import widgets/tabs
+import ../../src/reports { Writers }
+import ../../src/springs
+import ../../src/trail
+import ./layout { Shell }
+import ./report_forms { ClosureForm, FallenTreeForm, SpringPicker, TipForm, WaterForm }
+import ./report_views { ReportList }
+
+view ReportsScreen(writers: Writers = :everyone, cursor: Text = "") at "/reports" in Shell {
+  live page = await Server.reports.log(writers, cursor)
+
+  <title>"Reports"</title>
+  <header>
+    <hgroup><h1>"Reports"</h1><p>"The latest posts from the whole trail"</p></hgroup>
+    <a class="button primary" href="/reports/new"><Icon name={icons.plus}/>"Post a report"</a>
+  </header>
+  <div>
+    <tabs.Tabs
+      id="writers"
+      aria-label="Whose reports"
+      items={Writers.all}
+      selected={writers}
+      on.select={router.replace("/reports?writers={value.name}")}
+    >
+      view label(choice) {
+        if choice is :mine { "Mine" } else { "Everyone's" }
+      }
+    </tabs.Tabs>
+    <tabs.Panel id="writers">
+      <ReportList reports={@page.reports} empty="There are no reports here yet."/>
+    </tabs.Panel>
+  </div>
+  <nav class="row">
+    if not cursor.is_empty() {
+      <a href="/reports?writers={writers.name}">"Newest reports"</a>
+    }
+    if @page.next is some(next) {
+      <a href="/reports?writers={writers.name}&cursor={next}" class="end">"Older reports"</a>
+    }
+  </nav>
+}
+
+table Subject | label: Str {
+  water       | "Water"
+  fallen_tree | "Fallen tree"
+  closure     | "Closure"
+  tip         | "Tip"
+}
+
+view NewReportScreen() at "/reports/new" in Shell {
+  live today = await Server.trail.today()
+  live listed = await Server.springs.list()
+  var subject = Subject.water
+
+  fn finish() { router.push("/reports") }
+
+  <title>"Post a report"</title>
+  <h1>"What did you see?"</h1>
+  <div class="card short-form">
+    <tabs.Tabs
+      id="subject"
+      aria-label="Kind of report"
+      items={Subject.all}
+      selected={@subject}
+      on.select={@subject = value}
+    >
+      view label(choice) { {choice.label} }
+    </tabs.Tabs>
+    <tabs.Panel id="subject">
+      match @subject {
+        :water => <WaterForm today={@today} on.post={finish()}>
+          <SpringPicker springs={@listed}/>
+        </WaterForm>
+        :fallen_tree => <FallenTreeForm today={@today} on.post={finish()}/>
+        :closure => <ClosureForm today={@today} on.post={finish()}/>
+        :tip => <TipForm today={@today} on.post={finish()}/>
+      }
+    </tabs.Panel>
+  </div>
+}
