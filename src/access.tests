@@ -15,7 +15,7 @@ test "each route keeps users apart" with scenarios {
     :shared("/_calls/reset/*"),
     :shared("/_calls/trail/details"),
     :shared("/_calls/reports/post /_calls/reports/log /_calls/reports/about_spring"),
-    :shared("/_calls/springs/list /_calls/springs/one /_calls/springs/unlisted"),
+    :shared("/_calls/springs/list /_calls/conditions/* /_calls/springs/unlisted"),
   ])
 }
 
@@ -53,7 +53,7 @@ fn set_up_users(name: Str) -> Customer {
     staff_only: [
       "/_calls/people/*",
       "/_calls/trail/* except /_calls/trail/details /_calls/trail/today",
-      "/_calls/springs/* except /_calls/springs/list /_calls/springs/one /_calls/springs/unlisted",
+      "/_calls/springs/* except /_calls/springs/list /_calls/springs/unlisted",
     ],
     refused: [(signed_out, "/_calls/account/my_name"), (clerk, only_for_admins)],
     leavers: [(leaver, admin.new_call(Server.people.set_disabled(leaver_id, true)))],

@@ -16,11 +16,11 @@ pub fn Listing.new(id: Str, spring: Spring) -> Listing {
 }
 
 // From south to north.
-export query list(_user: User, db: State) -> List<Listing> {
+pub fn listed(db: State) -> List<Listing> {
   db.springs.all_by(it => it.tenths).map(row => Listing(row.key(), row.value()))
 }
 
-export query one(_user: User, db: State, id: Text) -> Listing { Listing(id, access.spring(db, id)) }
+export query list(_user: User, db: State) -> List<Listing> { listed(db) }
 
 export query unlisted(_user: User, db: State) -> List<Listing> {
   db.springs.all().map(row => Listing(row.key(), row.value())).filter(it => not it.is_listed)

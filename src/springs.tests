@@ -2,6 +2,7 @@ import tasks
 import test_tabs { css }
 import server/scenarios { TestClient }
 import ./account { joined }
+import ./conditions
 import ./main { play }
 import ./people { invited }
 import ./trail { change_trail, juniper_crest, set_up_trail }
@@ -16,7 +17,7 @@ pub fn unlist(ranger: TestClient, id: Str) {
   ranger.send(Server.springs.set_listed(Seen.of(listing(ranger, id)), false))
 }
 
-fn listing(reader: TestClient, id: Str) -> Listing { reader.send(Server.springs.one(id)) }
+fn listing(reader: TestClient, id: Str) -> Listing { reader.send(Server.conditions.one(id)).spring }
 
 test "a ranger lists, corrects, unlists and relists a spring" with test_tabs {
   play(() => {

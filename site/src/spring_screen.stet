@@ -1,14 +1,23 @@
-// One spring.
+// One spring, with its reports and a form for the next one.
 import calls
 import widgets/dialog
 import ../../src/account
+import ../../src/conditions
+import ../../src/reports
 import ../../src/springs { Listing }
+import ../../src/trail
 import ./layout { Shell }
+import ./report_forms { WaterForm }
+import ./report_views { ReportList }
 import ./spring_forms { EditSpring }
+import ./spring_views { StatusBadge, reason }
 
-view SpringScreen(id: Text) at "/springs/{id}" in Shell {
-  live spring = await Server.springs.one(id)
+view SpringScreen(id: Text, cursor: Text = "") at "/springs/{id}" in Shell {
+  live condition = await Server.conditions.one(id)
+  live history = await Server.reports.about_spring(id, cursor)
+  live today = await Server.trail.today()
   live is_ranger = await Server.account.is_ranger()
+  live spring = @condition.spring
   live details = @spring.details
 
   <title>{@details.name}</title>
@@ -16,10 +25,32 @@ view SpringScreen(id: Text) at "/springs/{id}" in Shell {
     <hgroup><h1>{@details.name}</h1><p>"Mile {@details.mile}"</p></hgroup>
     if @is_ranger { <RangerButtons spring={@spring}/> }
   </header>
-  if not @details.directions.is_blank() { <p>{@details.directions}</p> }
-  if not @spring.is_listed {
-    <p class="alert warning">"The rangers no longer list this spring, so don't count on it."</p>
-  }
+  <div class="stack">
+    if @spring.is_listed {
+      <p class="judgment"><StatusBadge status={@condition.status}/>" {reason(@condition)}"</p>
+    } else {
+      <p class="alert warning">"The rangers no longer list this spring, so don't count on it."</p>
+    }
+    if not @details.directions.is_blank() { <p class="muted">{@details.directions}</p> }
+  </div>
+  <div class="columns">
+    if @spring.is_listed {
+      <section>
+        <h2>"Have you been here?"</h2>
+        <WaterForm today={@today} on.post={}>
+          <input type="hidden" name="spring_id" value={id}/>
+        </WaterForm>
+      </section>
+    }
+    <section class="wide">
+      <h2>"What people have seen"</h2>
+      <ReportList reports={@history.reports} empty="There are no reports of this spring."/>
+      if @history.next is some(next) { <a href="/springs/{id}?cursor={next}">"Older reports"</a> }
+      <small class="hint">
+        "The latest day's report decides. If that day's disagree, the spring counts as dry."
+      </small>
+    </section>
+  </div>
 }
 
 view RangerButtons(spring: Listing) {

@@ -4,56 +4,77 @@ import icons { Icon }
 import extra/data_table { DataTable }
 import ../../share/miles { Miles }
 import ../../src/account
-import ../../src/springs { Listing }
+import ../../src/conditions { Condition }
+import ../../src/springs
 import ../../src/trail
-import ./layout { NoTrailYet, Shell }
+import ../../src/water { Status }
+import ./layout { Shell }
+import ./report_views { age }
 import ./spring_forms { AddSpring }
+import ./spring_views { StatusBadge }
 
 view SpringsScreen() at "/springs" in Shell {
   live details = await Server.trail.details()
-  live listed = await Server.springs.list()
+  live listed = await Server.conditions.all()
   live is_ranger = await Server.account.is_ranger()
   var is_adding = false
 
+  known = @details else return
+
   <title>"Springs"</title>
-  if @details is some(known) {
-    <header>
-      <hgroup>
-        <h1>"Springs"</h1>
-        <p>"{known.length} miles from {known.south_end} to {known.north_end}"</p>
-      </hgroup>
-      if @is_ranger {
-        <button class="primary" on.click={@is_adding = true}>
-          <Icon name={icons.plus}/>"Add a spring"
-        </button>
-      }
-    </header>
-    if @listed.is_empty() {
-      <p class="empty">"The rangers haven't listed any springs yet."</p>
-    } else {
-      <SpringTable listed={@listed}/>
+  <header>
+    <hgroup>
+      <h1>"Springs"</h1>
+      <p>"{known.length} miles from {known.south_end} to {known.north_end}"</p>
+    </hgroup>
+    if @is_ranger {
+      <button class="primary" on.click={@is_adding = true}>
+        <Icon name={icons.plus}/>"Add a spring"
+      </button>
     }
-    if @is_ranger { <Unlisted/> }
-    if @is_adding { <AddSpring on.close={@is_adding = false}/> }
+  </header>
+  if @listed.is_empty() {
+    <p class="empty">"The rangers haven't listed any springs yet."</p>
   } else {
-    <NoTrailYet/>
+    <SpringTable listed={@listed}/>
   }
+  if @is_ranger { <Unlisted/> }
+  if @is_adding { <AddSpring on.close={@is_adding = false}/> }
 }
 
-data SpringRow { id: Text, name: Text, mile: Miles }
+data SpringRow { id: Text, name: Text, mile: Miles, status: Status, days_old: Int?, remark: Text }
 
 SpringRow is fields.Fields
 
-view SpringTable(listed: List<Listing>) {
-  live rows =
-    listed.map(it => SpringRow { id: it.id, name: it.details.name, mile: it.details.mile })
-  live columns = [data_table.column("name", "Spring"), data_table.column("mile", "Mile")]
+fn SpringRow.new(condition: Condition) -> SpringRow {
+  Condition { spring, status, latest } = condition
+  SpringRow {
+    id: spring.id,
+    name: spring.details.name,
+    mile: spring.details.mile,
+    status,
+    days_old: latest?.days_old,
+    remark: latest?.remark else "",
+  }
+}
+
+view SpringTable(listed: List<Condition>) {
+  live rows = listed.map(condition => SpringRow(condition))
+  live columns = [
+    data_table.column("name", "Spring"),
+    data_table.column("mile", "Mile"),
+    data_table.column("status", "Status", filter: true, cell_class: "card-top"),
+    data_table.column("remark", "Latest note", sortable: false, cell_class: "wrap wide-only"),
+    data_table.column("days_old", "Last seen", searchable: false),
+  ]
   live table = data_table.table(@rows, row => row.id, @columns, default_sort: "mile")
 
   <DataTable table={@table} label="Listed springs">
     view cell(row, field) {
       match field {
         "name" => <a class="row-link" href="/springs/{row.id}">{row.name}</a>
+        "status" => <StatusBadge status={row.status}/>
+        "days_old" => "{row.days_old.map(age) else "never"}"
         else => "{@table.cell_text(row, field)}"
       }
     }

@@ -1,0 +1,38 @@
+// How a spring's status is shown, wherever it appears. It always has a word or a shape as well as a
+// color.
+import icons { Icon }
+import ../../src/conditions { Condition }
+import ../../src/water { Status }
+import ./report_views { age }
+
+pub view SpringMarker(status: Status) {
+  <span class="marker is-{status.name}">
+    match status {
+      :flowing => <Icon name={icons.droplet}/>
+      :dry => <Icon name={icons.droplet_off}/>
+      :unknown => <b aria-hidden="true">"?"</b>
+    }
+  </span>
+}
+
+pub view StatusBadge(status: Status) {
+  <span class="badge verdict is-{status.name}">{status_label(status)}</span>
+}
+
+pub table status_label(status: Status) -> Str {
+  :flowing => "Flowing"
+  :dry     => "Dry"
+  :unknown => "Unknown"
+}
+
+// Why the spring has its status.
+pub fn reason(condition: Condition) -> Text {
+  latest = condition.latest else return "Nobody has reported it, so don't count on it."
+  flow = if latest.finding is :water(_, :flowing) { "flowing" } else { "dry" }
+  seen = "Last seen {flow} {age(latest.days_old)}"
+  if condition.status is :unknown {
+    "{seen}, which is too long ago to count on."
+  } else {
+    "{seen}."
+  }
+}

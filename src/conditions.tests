@@ -1,0 +1,76 @@
+import test_tabs { css }
+import server/scenarios { TestClient, becomes_true, wait }
+import ./account { joined }
+import ./main { play }
+import ./reports { post_report }
+import ./springs { add_spring }
+import ./trail { change_trail, juniper_crest, set_up_trail }
+import ./water { Flow }
+
+with scenarios
+
+fn status_of(reader: TestClient, id: Str) -> Status {
+  reader.send(Server.conditions.one(id)).status
+}
+
+test "an old sighting that's posted late doesn't outrank a newer one, until that's withdrawn" {
+  play(() => {
+    ranger = set_up_trail()
+    seep = add_spring(ranger, "Willow Seep", 20)
+    newer = post_report(ranger, :water(seep, :dry), days_ago: 1)
+    _ = post_report(ranger, :water(seep, :flowing), days_ago: 3)
+    expect status_of(ranger, seep) is :dry
+    ranger.send(Server.reports.withdraw(newer))
+    expect status_of(ranger, seep) is :flowing
+  })
+}
+
+test "if one day's reports disagree, the dry one decides and is the one shown" {
+  play(() => {
+    ranger = set_up_trail()
+    seep = add_spring(ranger, "Willow Seep", 20)
+    for flow in [Flow.flowing, Flow.dry, Flow.flowing] {
+      _ = post_report(ranger, :water(seep, flow))
+    }
+
+    condition = ranger.send(Server.conditions.one(seep))
+    expect condition.status is :dry and condition.latest?.finding == :water(seep, :dry)
+  })
+}
+
+test "a spring turns unknown as time passes, by the rangers' limit" {
+  play(() => {
+    ranger = set_up_trail()
+    seep = add_spring(ranger, "Willow Seep", 20)
+    _ = post_report(ranger, :water(seep, :flowing), days_ago: 7)
+    expect status_of(ranger, seep) is :flowing
+    wait(23h)
+    expect status_of(ranger, seep) is :unknown
+    change_trail(ranger, trail.Details { ..juniper_crest, fresh_days: 8 })
+    expect status_of(ranger, seep) is :flowing
+  })
+}
+
+test "the table shows each spring's status, which a hiker's report changes" with test_tabs {
+  play(() => {
+    (ranger, ann) = (set_up_trail(), joined("ann"))
+    _ = post_report(ann, :water(add_spring(ranger, "Willow Seep", 20), :flowing), days_ago: 8)
+    _ = post_report(ann, :water(add_spring(ranger, "Bear Spring", 4.5), :dry), 2, remark: "Dust")
+    _ = add_spring(ranger, "Old Well", 100)
+    (tab, office) = (ann.open_tab("/springs"), ranger.open_tab("/springs"))
+    expect tab.texts(css("tbody .verdict")) == ["Dry", "Unknown", "Unknown"]
+    expect ["2 days ago", "8 days ago", "never", "Dust"].all(text => tab.is_visible(text))
+
+    tab.click("Willow Seep")
+    expect tab.texts(css(".judgment"))
+      == ["Unknown Last seen flowing 8 days ago, which is too long ago to count on."]
+    tab.click("Flowing")
+    tab.click("Post the report")
+    expect tab.texts(css(".judgment")) == ["Flowing Last seen flowing today."]
+    expect tab.texts(css(".byline span")) == ["ann, today (Mar 1)", "ann, 8 days ago (Feb 21)"]
+    expect becomes_true(
+      5s,
+      () => office.texts(css("tbody .verdict")) == ["Dry", "Flowing", "Unknown"],
+    )
+  })
+}
