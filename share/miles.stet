@@ -10,3 +10,5 @@ pub data Span { south: Mile, north: Mile } where south <= north
 
 pub fn Span.at(mile: Mile) -> Span { Span { south: mile, north: mile } }
 pub fn Span.between(a: Mile, b: Mile) -> Span { Span { south: min(a, b), north: max(a, b) } }
+pub fn Span.length(self) -> Mile { @north - @south }
+pub fn Span.has(self, mile: Mile) -> Bool { @south <= mile <= @north }
