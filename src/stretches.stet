@@ -1,0 +1,98 @@
+// The dry stretches between dependable springs. A stretch is a Span, which has no direction, so
+// it's as long one way as the other.
+import ../share/miles { Mile, Span }
+import ../share/walks { Walk }
+import ./water { Status }
+
+pub data Source { mile: Mile, status: Status }
+
+spec fn has_water_at(mile: Mile, sources: [Source]) -> Bool {
+  any source in sources { source.mile == mile and source.status is :flowing }
+}
+
+// A dry stretch has no dependable water inside it, and only ends at such water or an end of
+// `whole`.
+spec fn is_dry_stretch(stretch: Span, whole: Span, sources: [Source]) -> Bool {
+  whole.south <= stretch.south < stretch.north <= whole.north
+    and (stretch.south == whole.south or has_water_at(stretch.south, sources))
+    and (stretch.north == whole.north or has_water_at(stretch.north, sources))
+    and is_waterless(stretch, sources)
+}
+
+spec fn is_waterless(span: Span, sources: [Source]) -> Bool {
+  every source in sources {
+    if span.south < source.mile < span.north { source.status is not :flowing }
+  }
+}
+
+// Cuts `whole` at each dependable spring, from south to north.
+pub fn within(whole: Span, sources: [Source]) -> List<Span> {
+  claim every stretch in result { is_dry_stretch(stretch, whole, sources) }
+  claim every i in 1..result.size { result[i - 1].north == result[i].south }
+  claim every mile: Mile {
+    if whole.south <= mile < whole.north {
+      any stretch in result { stretch.south <= mile < stretch.north }
+    }
+  }
+
+  var found = List<Span>(), start = whole.south
+  for source in sources.sorted_by(it => it.mile) {
+    if source.status is :flowing and start < source.mile < whole.north {
+      found.push(Span { south: start, north: source.mile })
+      start = source.mile
+    }
+  }
+
+  if start < whole.north { found.push(Span { south: start, north: whole.north }) }
+  found
+}
+
+// The stretches that the hiker sets foot on in the coming days, in order. The first begins where
+// they stand, and the last may go on long after those days.
+pub fn ahead(walk: Walk, length: Mile, sources: [Source]) -> List<Span> {
+  claim every stretch in result { is_dry_stretch(stretch, walk.remaining(length), sources) }
+
+  // No waterless ground that the hiker will start across is left out, or shown in pieces.
+  claim every ground: Span {
+    if will_cross(walk, length, ground) and is_waterless(ground, sources) {
+      any stretch in result {
+        stretch.south <= ground.south and ground.north <= stretch.north
+      }
+    }
+  }
+
+  begun = within(walk.remaining(length), sources).filter(stretch => is_begun(walk, stretch))
+  if walk.direction is :northbound { begun } else { begun.reversed() }
+}
+
+fn is_begun(walk: Walk, stretch: Span) -> Bool {
+  walk.distance_into(stretch) is some(distance) and distance < walk.reach()
+}
+
+// Whether `ground` is ahead of the hiker, and they'll start across it in the coming days.
+spec fn will_cross(walk: Walk, length: Mile, ground: Span) -> Bool {
+  ground.south < ground.north <= length and match walk.direction {
+    :northbound => walk.mile <= ground.south < walk.mile + walk.pace * walk.days
+    :southbound => walk.mile >= ground.north > walk.mile - walk.pace * walk.days
+  }
+}
+
+// Of several that are equally long, this is the first.
+pub fn longest(stretches: [Span]) -> Span? {
+  claim if result is some(found) {
+    stretches.has(found)
+      and every other in stretches { other.north - other.south <= found.north - found.south }
+  } else {
+    stretches.is_empty()
+  }
+
+  stretches.max_by(stretch => stretch.length())
+}
+
+// The harm: a hiker who carries enough for the longest stretch never meets a longer one.
+pub proof fn longest_is_never_too_short(walk: Walk, length: Mile, sources: [Source], ground: Span) {
+  claim if will_cross(walk, length, ground) and is_waterless(ground, sources) {
+    longest(ahead(walk, length, sources)) is some(told)
+      and told.length() >= ground.north - ground.south
+  }
+}

@@ -1,0 +1,49 @@
+const sources = [
+  Source { mile: 70, status: :flowing },
+  Source { mile: 10, status: :flowing },
+  Source { mile: 45, status: :unknown },
+  Source { mile: 25.5, status: :flowing },
+  Source { mile: 25.5, status: :flowing },
+  Source { mile: 60, status: :dry },
+]
+
+fn ends(stretches: [Span]) -> Text { stretches.map(it => "{it.south}-{it.north}").join(" ") }
+
+fn walked(mile: Mile, direction: walks.Direction, pace: walks.Pace) -> Text {
+  ends(ahead(Walk { mile, direction, pace, days: 2 }, 100, sources))
+}
+
+test "only flowing springs cut the trail" {
+  expect ends(within(Span.between(0, 100), sources)) == "0.0-10.0 10.0-25.5 25.5-70.0 70.0-100.0"
+  expect ends(within(Span.between(0, 100), [])) == "0.0-100.0"
+}
+
+test "a stretch runs on past the coming days, to water or the end of the trail" {
+  expect walked(20, :northbound, 3) == "20.0-25.5 25.5-70.0"
+  expect walked(20, :southbound, 6) == "10.0-20.0 0.0-10.0"
+}
+
+test "a stretch that begins at the last camp isn't walked in these days" {
+  expect walked(20, :southbound, 5) == "10.0-20.0"
+}
+
+test "there's nothing left to walk at the end of the trail" {
+  expect walked(100, :northbound, 5) == "" and walked(0, :southbound, 5) == ""
+}
+
+test "of two that are equally long, the first is the longest" {
+  tied = [Span.between(0, 1), Span.between(1, 6), Span.between(6, 11)]
+  expect longest(tied) == Span.between(1, 6)
+}
+
+type NearMile = Mile where it <= 9
+
+test "two hikers who walk the trail from opposite ends get the same stretches" (
+  found: List<(NearMile, Status)>,
+) {
+  springs = found.map(((mile, status)) => Source { mile, status })
+  north = ahead(Walk { mile: 0, direction: :northbound, pace: 3, days: 3 }, 9, springs)
+  south = ahead(Walk { mile: 9, direction: :southbound, pace: 3, days: 3 }, 9, springs)
+  expect north == south.reversed()
+  expect north.sum(stretch => stretch.length().units) == 90
+}
