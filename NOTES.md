@@ -44,3 +44,4 @@ Privacy:
 - An unlisted spring isn't counted and takes no new reports. It keeps its old ones, and can be listed again.
 - A report can be dated up to a year back.
 - Besides water, fallen trees and closures, a hiker can post a tip, which has to say something.
+- A position only moves when its hiker moves it. No report form is filled in from it, and it's never put in the page's address.

@@ -6,7 +6,7 @@ pub type Pace = Miles where 0.1 <= it <= 99.9, "Enter from 0.1 to 99.9 miles."
 pub type DayCount = Int where 1 <= it <= 14, "Choose from 1 to 14 days."
 
 // `pace` is a day's distance, and `days` is how far ahead to look.
-pub data Walk { mile: Mile, direction: Direction, pace: Pace, days: DayCount }
+pub data Walk { mile: Mile, direction: Direction, pace: Pace, days: DayCount = 5 }
 
 pub data Placed<T> { span: Span, item: T }
 

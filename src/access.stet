@@ -2,8 +2,9 @@
 // test the user themselves.
 import calls
 import server/backend { User }
+import server/private_rows
 import ./roles
-import ./state { Report, Spring, State }
+import ./state { Position, Report, Spring, State }
 
 pub fn check_ranger(user: User) {
   if not roles.is_ranger(user.role) { fail calls.forbidden("Only a ranger can do that.") }
@@ -35,4 +36,14 @@ pub fn report_to_withdraw(db: State, user: User, id: Str) -> Report {
   }
 
   report
+}
+
+// ## Positions
+
+// main.stet claims that this is the only way to read one. There's no exception for rangers.
+pub fn own_position(db: State, user: User) -> Position? {
+  claim if result is not none { db.positions.row(user.id)?.owner == user.id }
+
+  stored = try db.positions.get(user.id)
+  stored.read(private_rows.read_as(user.id))
 }

@@ -1,10 +1,13 @@
+import calls
 import server/access_test { Customer }
 import server/scenarios { anonymous }
 import server/two_worlds
 import ./account { joined, signed_in }
 import ./main { play }
 import ./people { invited }
-import ./trail { set_up_trail }
+import ./positions { northbound }
+import ./springs { add_spring }
+import ./trail { change_trail, juniper_crest, set_up_trail }
 
 // This fails if a user can see or change what's another's, or use what's only for rangers. It finds
 // each export by itself. What the app is meant to share is listed here.
@@ -31,6 +34,22 @@ test "only rangers can tell what a hiker's email address is" with scenarios {
       () => admin.post_call(Server.people.invite("Ann", "ann@example.com", :hiker)),
       () => admin.post_call(Server.people.invite("Ann", "amy@example.com", :hiker)),
     )
+  })
+}
+
+test "nobody else can tell that a hiker has saved a position" with scenarios {
+  set_time_limit(5m)
+  two_worlds.run(play, worlds => {
+    (admin, ann, bo) = (set_up_trail(), joined("ann"), joined("bo"))
+    _ = add_spring(admin, "Willow Seep", 5)
+    _ = worlds.secretly(
+      owner: ann,
+      outsiders: [admin, bo, anonymous()],
+      () => ann.post_call(Server.positions.save(calls.Edit.of(none, some(northbound)))),
+    )
+
+    // Refusing this would give away that someone is farther north.
+    change_trail(admin, trail.Details { ..juniper_crest, length: 6 })
   })
 }
 

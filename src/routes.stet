@@ -5,6 +5,7 @@ import ./account
 import ./account_mail
 import ./conditions
 import ./people
+import ./positions
 import ./reports
 import ./reset
 import ./springs
@@ -22,6 +23,7 @@ pub fn add(edit router: backend.Router) {
   account.add_routes(edit router)
   conditions.add_routes(edit router)
   people.add_routes(edit router)
+  positions.add_routes(edit router)
   reports.add_routes(edit router)
   reset.add_routes(edit router)
   springs.add_routes(edit router)

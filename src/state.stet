@@ -2,9 +2,11 @@
 import time { Date }
 import tzdata
 import server/members
+import server/private_rows { Private }
 import server/saved_state
 import server/store
 import ../share/miles { Mile, Miles, Span }
+import ../share/walks { Walk }
 import ./roles { Role, is_ranger }
 import ./water { Flow }
 
@@ -85,12 +87,15 @@ pub ReportIndexes is store.Indexes<Text, Report> {
   }
 }
 
+pub data Position { walk: Walk, saved_on: Date }
+
 pub type State {
   // By user id. Show these to others, and not email addresses.
   pub names: store.Table<Text, UserName> = store.Table(),
   pub trail: Trail? = none,  // This is none until a ranger has described it.
   pub springs: store.Table<Text, Spring, store.InMemory, SpringIndexes> = store.Table(),
   pub reports: store.Table<Text, Report, store.InMemory, ReportIndexes> = store.Table(),
+  pub positions: store.Table<Text, Private<Position>> = store.Table(),  // by user id
 }
 
 pub State is store.Tables
@@ -114,7 +119,7 @@ pub State is saved_state.Stored {
   // This runs after every change, and nothing is saved if a rule is broken. state.tests breaks each
   // one on purpose.
   fn rules(before: State, after: State, edit tx: saved_state.Tx) {
-    State { names, trail, springs, reports } = after
+    State { names, trail, springs, reports, positions } = after
     by_ranger = is_ranger(tx.role)
 
     only_own_name = names.all_changes(before.names, (member_id, _, _) => member_id == tx.user_id)
@@ -161,6 +166,13 @@ pub State is saved_state.Stored {
 
     kept_reports = tx.keeps_rule("a report can only be withdrawn, and only once", only_withdrawn)
     proved require kept_reports
+
+    only_own_position = positions.all_changes(before.positions, (id, _, position) => {
+      id == tx.user_id and (position is none or position?.owner == id)
+    })
+
+    kept_positions = tx.keeps_rule("nobody can change someone else's position", only_own_position)
+    proved require kept_positions
   }
 
   fn invariants(before: State, after: State, edit checks: saved_state.Checks) {

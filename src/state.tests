@@ -102,3 +102,10 @@ test "nobody can reword, erase or restore a report" {
   expect not is_allowed(user_id, db => db.reports.remove("standing"))
   expect not is_allowed(user_id, db => db.reports.put("withdrawn", anns_report))
 }
+
+test "nobody can save a position for someone else, or hand theirs over" {
+  walk = Walk { mile: 5, direction: :northbound, pace: 15, days: 5 }
+  anns = Private("ann", Position { walk, saved_on: anns_report.seen_on })
+  expect is_allowed("ann", db => db.positions.put("ann", anns))
+  expect not is_allowed("rae", db => db.positions.put(each("ann", "rae"), anns))
+}

@@ -1,0 +1,31 @@
+// A hiker's own position, direction and daily distance.
+import calls { Edit }
+import time
+import server/backend { Now, User }
+import server/private_rows { Private }
+import ../share/walks { Walk }
+import ./access
+import ./state { Position, State }
+import ./trail
+
+pub data Saved { walk: Walk, days_old: Int }
+
+export query mine(user: User, db: State, now: Now) -> Saved? {
+  Position { walk, saved_on } = try access.own_position(db, user)
+  Saved { walk, days_old: time.days_between(saved_on, trail.calendar(db, now).today) }
+}
+
+// Saving none forgets the position. As this is an Edit, a save that's held up on a weak signal
+// can't move the hiker back to where they were.
+export mutation save(user: User, edit db: State, now: Now, change: Edit<Walk?>) -> Walk? {
+  typed = change.over(access.own_position(db, user)?.walk)
+  if typed is some(walk) {
+    trail.check_has_mile(db, walk.mile, field: "mile")
+    saved_on = trail.calendar(db, now).today
+    db.positions.put(user.id, Private(user.id, Position { walk, saved_on }))
+  } else {
+    db.positions.remove(user.id)
+  }
+
+  typed
+}

@@ -1,0 +1,67 @@
+import test_tabs
+import server/scenarios { TestClient, kill, start, wait }
+import ./account { joined }
+import ./main { play }
+import ./trail { set_up_trail }
+
+with scenarios
+
+pub const northbound = Walk { mile: 20, direction: :northbound, pace: 12.5, days: 3 }
+
+pub fn set_walk(hiker: TestClient, walk: Walk) {
+  saved = hiker.send(Server.positions.mine())?.walk
+  _ = hiker.send(Server.positions.save(Edit.of(saved, some(walk))))
+}
+
+test "a hiker saves a position, turns round, and then has it forgotten" with test_tabs {
+  play(() => {
+    _ = set_up_trail()
+    ann = joined("ann")
+    tab = ann.open_tab("/")
+    tab.type("Miles a day", "12.5")
+    tab.click("North to Granite Pass")
+    tab.type("Your mile", "120.1")
+    tab.click("Look ahead")
+    expect tab.is_visible("The trail ends at mile 120.0.")
+    tab.type("Your mile", "20.25")
+    tab.click("Look ahead")
+    expect ann.send(Server.positions.mine()) is none
+    tab.type("Your mile", "20.2")
+    tab.click("Look ahead")
+    expect tab.is_visible("North from mile 20.2") and tab.address() == "/"
+    expect tab.is_visible("5 days toward Granite Pass, at 12.5 miles a day")
+
+    tab.click("Update position")
+    tab.click("South to Border Monument")
+    tab.type("Days to look ahead", "1")
+    tab.click("Look ahead")
+    expect tab.is_visible("South from mile 20.2")
+    expect tab.is_visible("1 day toward Border Monument, at 12.5 miles a day")
+
+    tab.click("Update position")
+    tab.click("Forget my position")
+    expect tab.is_visible("Where are you?") and ann.send(Server.positions.mine()) is none
+  })
+}
+
+test "a position lasts through a restart, and the hiker is told how old it is" with test_tabs {
+  play(() => {
+    hiker = set_up_trail()
+    set_walk(hiker, northbound)
+    kill()
+    wait(48h)
+    start([])
+    expect hiker.open_tab("/")
+      .is_visible("You saved this position 2 days ago. Update it if you've moved.")
+  })
+}
+
+test "a save that arrives late doesn't move the hiker back" {
+  play(() => {
+    hiker = set_up_trail()
+    set_walk(hiker, northbound)
+    late = Edit.of(some(northbound), some(Walk { ..northbound, mile: 25 }))
+    set_walk(hiker, Walk { ..northbound, mile: 30 })
+    expect hiker.send(Server.positions.save(late)) fails e and e.code == "changed_elsewhere"
+  })
+}
