@@ -45,3 +45,7 @@ Privacy:
 - A report can be dated up to a year back.
 - Besides water, fallen trees and closures, a hiker can post a tip, which has to say something.
 - A position only moves when its hiker moves it. No report form is filled in from it, and it's never put in the page's address.
+- If the trail is shortened past a hiker's position, they're taken to be at its north end.
+- A hiker looks 1 to 14 days ahead, at 0.1 to 99.9 miles a day. A note that's exactly at a day's end belongs to that day.
+- A closure is listed where the hiker will first meet it, or as "here" if they're inside it.
+- A fallen tree or a closure stays in the notes, marked stale, until it's withdrawn. A tip leaves them when it's stale.

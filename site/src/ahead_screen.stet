@@ -1,8 +1,13 @@
 // The first screen, which has what a hiker will come to in the next few days.
+import calls { Edit }
 import icons { Icon }
 import widgets/dialog
+import ../../share/miles { Mile }
+import ../../share/walks { Walk }
+import ../../src/outlook { Outlook }
 import ../../src/positions { Saved }
 import ../../src/trail { Details }
+import ./itinerary_views { DayOfNotes }
 import ./layout { NoTrailYet, Shell }
 import ./position_form { PositionForm }
 import ./report_views { age }
@@ -10,12 +15,16 @@ import ./report_views { age }
 view AheadScreen() at "/" in Shell {
   live details = await Server.trail.details()
   live position = await Server.positions.mine()
+  live ahead = await Server.outlook.mine()
 
   <title>"The trail ahead"</title>
   match (@details, @position) {
     (none, _) => <NoTrailYet/>
     (some(described), none) => <FirstVisit trail={described}/>
-    (some(described), some(saved)) => <Heading saved={saved} trail={described}/>
+    (some(described), some(saved)) => {
+      <Heading saved={saved} trail={described}/>
+      if @ahead is some(found) { <ComingDays walk={saved.walk} ahead={found}/> }
+    }
   }
 }
 
@@ -41,7 +50,7 @@ view Heading(saved: Saved, trail: Details) {
     ("South", trail.south_end)
   }
 
-  <header>
+  <header id="position">
     <hgroup>
       <h1>"{way} from mile {walk.mile}"</h1>
       <p>"{walk.days.with_noun("day", "days")} toward {goal}, at {walk.pace} miles a day"</p>
@@ -59,4 +68,18 @@ view Heading(saved: Saved, trail: Details) {
       <PositionForm saved={walk} trail={trail} on.close={@is_editing = false}/>
     </dialog.Dialog>
   }
+}
+
+view ComingDays(walk: Walk, ahead: Outlook) {
+  <section>
+    <h2>"In the order you'll pass them"</h2>
+    for day in ahead.days {
+      <DayOfNotes day={day} on.arrive={await move_to(walk, value)}/>
+    }
+  </section>
+}
+
+fn move_to(walk: Walk, mile: Mile) {
+  _ = await Server.positions.save(Edit.of(some(walk), some(Walk { ..walk, mile })))
+  Window.scroll_into_view("position")
 }

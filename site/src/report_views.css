@@ -2,8 +2,6 @@
 .reports > li { display: flex; gap: 0.9rem; margin: 0; padding-block: 0.85rem }
 .reports > li + li { border-top: 1px solid var(--border) }
 .report { display: grid; gap: 0.15rem; min-width: 0; overflow-wrap: anywhere }
-.headline, .byline { display: flex; flex-wrap: wrap; gap: 0.1rem 0.6rem; align-items: baseline }
-.headline a { color: inherit; text-decoration-color: var(--border) }
 .remark { max-width: 65ch }
 .byline { font-size: 0.87em; color: var(--muted-foreground) }
 .byline button { font-size: inherit }

@@ -1,0 +1,72 @@
+// The coming days, drawn as a path down the page.
+import icons { Icon }
+import ../../share/miles { Mile }
+import ../../src/conditions { Condition }
+import ../../src/itinerary { Day, Note }
+import ./report_views { ReportBody, ReportMarker, Testimony }
+import ./spring_views { SpringMarker, StatusBadge, reason }
+
+// `on.arrive` has the mile that the hiker says they've reached.
+pub view DayOfNotes(day: Day, on.arrive: Mile) {
+  <div class="day" id="day-{day.number}">
+    <h3>"Day {day.number} " <small>"mile {day.from} to {day.to}"</small></h3>
+    <ol>
+      for note in day.notes { <NoteRow note={note}/> }
+      if day.notes.is_empty() {
+        <li><p class="muted nothing">"There are no springs or reports on this day's walk."</p></li>
+      }
+      if day.to != day.from {
+        <li class="camp">
+          <span class="tent"><Icon name={icons.tent}/></span>
+          <p class="row">
+            <span class="muted">"The day ends at mile {day.to}"</span>
+            <button
+              class="small"
+              aria-label="I'm here, at mile {day.to}"
+              on.click={await on.arrive(day.to)}
+            >
+              "I'm here"
+            </button>
+          </p>
+        </li>
+      }
+    </ol>
+  </div>
+}
+
+view NoteRow(note: Note) {
+  <li>
+    <span class="distance">
+      if note.distance == 0 { "here" } else { "in {note.distance} mi" }
+    </span>
+    match note.subject {
+      :spring(condition) => {
+        <SpringMarker status={condition.status}/>
+        <SpringNote condition={condition} is_in_closure={note.is_in_closure}/>
+      }
+      :report(report) => {
+        <ReportMarker report={report}/>
+        <ReportBody report={report}/>
+      }
+    }
+  </li>
+}
+
+view SpringNote(condition: Condition, is_in_closure: Bool) {
+  details = condition.spring.details
+
+  <div class="spring">
+    <p class="headline">
+      <a href="/springs/{condition.spring.id}"><strong>{details.name}</strong></a>
+      <span class="muted">"mile {details.mile}"</span>
+      <StatusBadge status={condition.status}/>
+      if is_in_closure { <span class="badge danger">"In a closure"</span> }
+    </p>
+    if not details.directions.is_blank() { <small class="muted">{details.directions}</small> }
+    if condition.status is not :unknown and condition.latest is some(latest) {
+      <Testimony report={latest}/>
+    } else {
+      <p class="muted">{reason(condition)}</p>
+    }
+  </div>
+}

@@ -1,0 +1,111 @@
+import test_tabs { BrowserTab, css }
+import server/scenarios { TestClient }
+import ../share/miles { Mile, Span }
+import ./account { joined }
+import ./main { play }
+import ./positions { northbound, set_walk }
+import ./reports { post_report }
+import ./springs { add_spring, unlist }
+import ./trail { change_trail, juniper_crest, set_up_trail }
+import ./water { Flow }
+
+with scenarios
+
+// Each has its name and mile, and its reports with how many days ago they were seen.
+const sample_springs: List<(Text, Mile, List<(Flow, Int)>)> = [
+  ("Pipe Spring", 71.3, [(:flowing, 0)]),
+  ("Bear Spring", 8.4, [(:flowing, 1)]),
+  ("Willow Seep", 24.2, [(:dry, 5), (:flowing, 2)]),
+  ("Coyote Tank", 32.5, [(:dry, 1), (:flowing, 4)]),
+  ("Cold Creek", 38, [(:flowing, 7)]),
+  ("Lost Spring", 51.7, [(:flowing, 8)]),
+  ("Miner's Well", 57.6, []),
+]
+
+// Sets up the trail with those springs and some other reports, and returns a ranger.
+pub fn set_up_board() -> TestClient {
+  (ranger, bo) = (set_up_trail(), joined("bo"))
+  for (name, mile, seen) in sample_springs {
+    id = add_spring(ranger, name, mile)
+    for (flow, days_ago) in seen { _ = post_report(bo, :water(id, flow), days_ago) }
+  }
+
+  _ = post_report(bo, :fallen_tree(27), days_ago: 30)
+  _ = post_report(ranger, :closure(Span.between(36, 40.5)))
+  _ = post_report(bo, :tip(39), remark: "Good camp")
+  _ = post_report(bo, :tip(22), days_ago: 8, remark: "Old news")
+  bo.send(Server.reports.withdraw(post_report(bo, :fallen_tree(23))))
+
+  capped = add_spring(ranger, "Capped Well", 55)
+  _ = post_report(bo, :water(capped, :flowing))
+  unlist(ranger, capped)
+  ranger
+}
+
+// Opens the first screen for Ann, who is on this walk.
+pub fn looking_ahead(walk: Walk) -> BrowserTab {
+  ann = joined("ann")
+  set_walk(ann, walk)
+  ann.open_tab("/")
+}
+
+fn notes_of_day(tab: BrowserTab, day: Int) -> List<Text> {
+  (names, distances) =
+    (tab.texts(css("#day-{day} .headline strong")), tab.texts(css("#day-{day} .distance")))
+  List.filled_by(names.size, i => "{names[i]} {distances[i]}")
+}
+
+test "going north, the notes come day by day in walking order" with test_tabs {
+  play(() => {
+    _ = set_up_board()
+    tab = looking_ahead(northbound)
+    expect tab.texts(css(".day h3"))
+      == ["Day 1 mile 20.0 to 32.5", "Day 2 mile 32.5 to 45.0", "Day 3 mile 45.0 to 57.5"]
+    expect notes_of_day(tab, 1)
+      == ["Willow Seep in 4.2 mi", "Fallen tree in 7.0 mi", "Coyote Tank in 12.5 mi"]
+    expect notes_of_day(tab, 2)
+      == ["Trail closed in 16.0 mi", "Cold Creek in 18.0 mi", "Tip in 19.0 mi"]
+    expect notes_of_day(tab, 3) == ["Lost Spring in 31.7 mi"]
+    expect tab.texts(css(".day .verdict")) == ["Flowing", "Dry", "Flowing", "Unknown"]
+    expect tab.count(css(".day .danger")) == 1 and tab.has_text(css("#day-2"), "In a closure")
+  })
+}
+
+test "going south, they're the other way round, and the days stop at the trail's end"
+    with test_tabs {
+  play(() => {
+    _ = set_up_board()
+    tab = looking_ahead(Walk { mile: 45, direction: :southbound, pace: 30, days: 5 })
+    expect tab.texts(css(".day h3")) == ["Day 1 mile 45.0 to 15.0", "Day 2 mile 15.0 to 0.0"]
+    expect notes_of_day(tab, 1) == [
+      "Trail closed in 4.5 mi",
+      "Tip in 6.0 mi",
+      "Cold Creek in 7.0 mi",
+      "Coyote Tank in 12.5 mi",
+      "Fallen tree in 18.0 mi",
+      "Willow Seep in 20.8 mi",
+    ]
+    expect notes_of_day(tab, 2) == ["Bear Spring in 36.6 mi"]
+  })
+}
+
+test "a hiker moves up to a day's end, and still sees the closure that they're in" with test_tabs {
+  play(() => {
+    _ = set_up_board()
+    tab = looking_ahead(Walk { ..northbound, pace: 10 })
+    tab.click("I'm here, at mile 40.0")
+    expect tab.is_visible("North from mile 40.0")
+    expect notes_of_day(tab, 1) == ["Trail closed here"]
+    expect tab.has_text(css("#day-3"), "There are no springs or reports on this day's walk.")
+  })
+}
+
+test "a hiker who is past the end of a shortened trail starts from that end" with test_tabs {
+  play(() => {
+    ranger = set_up_board()
+    tab = looking_ahead(Walk { mile: 110, direction: :southbound, pace: 10, days: 1 })
+    change_trail(ranger, trail.Details { ..juniper_crest, length: 80 })
+    tab.reload()
+    expect notes_of_day(tab, 1) == ["Pipe Spring in 8.7 mi"]
+  })
+}
