@@ -49,3 +49,5 @@ Privacy:
 - A hiker looks 1 to 14 days ahead, at 0.1 to 99.9 miles a day. A note that's exactly at a day's end belongs to that day.
 - A closure is listed where the hiker will first meet it, or as "here" if they're inside it.
 - A fallen tree or a closure stays in the notes, marked stale, until it's withdrawn. A tip leaves them when it's stale.
+- The first dry stretch begins where the hiker stands. The longest is chosen from those that they start in the coming days, and is the first of any that tie.
+- The time to cross a dry stretch is rounded up to a tenth of a day.

@@ -2,12 +2,13 @@
 import server/backend { Now, User }
 import ../share/walks { Walk }
 import ./access
+import ./carries { Carry }
 import ./conditions
 import ./itinerary { Day }
 import ./state { State }
 import ./trail
 
-pub data Outlook { days: List<Day> }
+pub data Outlook { days: List<Day>, carries: List<Carry> }
 
 // This is none until the hiker has saved a position.
 export query mine(user: User, db: State, now: Now) -> Outlook? {
@@ -19,5 +20,6 @@ export query mine(user: User, db: State, now: Now) -> Outlook? {
   springs = conditions.of_listed(db, user, calendar)
   Outlook {
     days: itinerary.days(walk, described.length, springs, itinerary.notices(db, user, calendar)),
+    carries: carries.ahead(walk, described, springs),
   }
 }

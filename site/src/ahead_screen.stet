@@ -7,6 +7,7 @@ import ../../share/walks { Walk }
 import ../../src/outlook { Outlook }
 import ../../src/positions { Saved }
 import ../../src/trail { Details }
+import ./carry_views { WaterFigures }
 import ./itinerary_views { DayOfNotes }
 import ./layout { NoTrailYet, Shell }
 import ./position_form { PositionForm }
@@ -71,10 +72,15 @@ view Heading(saved: Saved, trail: Details) {
 }
 
 view ComingDays(walk: Walk, ahead: Outlook) {
+  if ahead.carries.is_empty() {
+    <p class="alert success">"You're at the end of the trail. Well walked!"</p>
+  } else {
+    <WaterFigures carries={ahead.carries} pace={walk.pace}/>
+  }
   <section>
     <h2>"In the order you'll pass them"</h2>
     for day in ahead.days {
-      <DayOfNotes day={day} on.arrive={await move_to(walk, value)}/>
+      <DayOfNotes day={day} carries={ahead.carries} on.arrive={await move_to(walk, value)}/>
     }
   </section>
 }

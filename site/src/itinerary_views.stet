@@ -1,17 +1,19 @@
 // The coming days, drawn as a path down the page.
 import icons { Icon }
 import ../../share/miles { Mile }
+import ../../src/carries { Carry }
 import ../../src/conditions { Condition }
 import ../../src/itinerary { Day, Note }
+import ./carry_views { FillUp }
 import ./report_views { ReportBody, ReportMarker, Testimony }
 import ./spring_views { SpringMarker, StatusBadge, reason }
 
 // `on.arrive` has the mile that the hiker says they've reached.
-pub view DayOfNotes(day: Day, on.arrive: Mile) {
+pub view DayOfNotes(day: Day, carries: List<Carry>, on.arrive: Mile) {
   <div class="day" id="day-{day.number}">
     <h3>"Day {day.number} " <small>"mile {day.from} to {day.to}"</small></h3>
     <ol>
-      for note in day.notes { <NoteRow note={note}/> }
+      for note in day.notes { <NoteRow note={note} carries={carries}/> }
       if day.notes.is_empty() {
         <li><p class="muted nothing">"There are no springs or reports on this day's walk."</p></li>
       }
@@ -34,7 +36,7 @@ pub view DayOfNotes(day: Day, on.arrive: Mile) {
   </div>
 }
 
-view NoteRow(note: Note) {
+view NoteRow(note: Note, carries: List<Carry>) {
   <li>
     <span class="distance">
       if note.distance == 0 { "here" } else { "in {note.distance} mi" }
@@ -42,7 +44,7 @@ view NoteRow(note: Note) {
     match note.subject {
       :spring(condition) => {
         <SpringMarker status={condition.status}/>
-        <SpringNote condition={condition} is_in_closure={note.is_in_closure}/>
+        <SpringNote condition={condition} is_in_closure={note.is_in_closure} carries={carries}/>
       }
       :report(report) => {
         <ReportMarker report={report}/>
@@ -52,7 +54,7 @@ view NoteRow(note: Note) {
   </li>
 }
 
-view SpringNote(condition: Condition, is_in_closure: Bool) {
+view SpringNote(condition: Condition, is_in_closure: Bool, carries: List<Carry>) {
   details = condition.spring.details
 
   <div class="spring">
@@ -67,6 +69,10 @@ view SpringNote(condition: Condition, is_in_closure: Bool) {
       <Testimony report={latest}/>
     } else {
       <p class="muted">{reason(condition)}</p>
+    }
+    if condition.status is :flowing
+        and carries.first_where(it => it.from.mile == details.mile) is some(carry) {
+      <FillUp carry={carry}/>
     }
   </div>
 }

@@ -1,0 +1,67 @@
+// The dry stretches, in figures and words.
+import icons { Icon }
+import ../../share/miles { Mile }
+import ../../share/walks { Pace }
+import ../../src/carries { Carry, Stop }
+
+pub view WaterFigures(carries: List<Carry>, pace: Pace) {
+  first = carries.first() else return
+  longest = carries.first_where(it => it.is_longest) else return
+
+  <dl class="stats">
+    <div id="longest-stretch">
+      <dt>"Longest dry stretch"</dt>
+      <dd class="longest">"{longest.length} mi"</dd>
+      <dd>"From {stop_name(longest.from)} to {stop_name(longest.to)}"</dd>
+    </div>
+    <div id="time-to-cross">
+      <dt>"Time to cross it"</dt>
+      <dd>"{days_to_walk(longest.length, pace)} days"</dd>
+      <dd>"At {pace} miles a day"</dd>
+    </div>
+    <div id="next-water">
+      <dt>"Next dependable water"</dt>
+      if first.to.landmark is :spring(name) {
+        <dd class="water">"{first.length} mi"</dd>
+        <dd>"{name}, at mile {first.to.mile}"</dd>
+      } else {
+        <dd>"None"</dd>
+        <dd>"All the way to {stop_name(first.to)}"</dd>
+      }
+    </div>
+  </dl>
+}
+
+// Goes with the spring at which the carry begins.
+pub view FillUp(carry: Carry) {
+  <p class="fill-up" class.longest={carry.is_longest} class.water={not carry.is_longest}>
+    <Icon name={if carry.is_longest { icons.sun } else { icons.arrow_down }}/>
+    <span>
+      if carry.is_longest { <strong>"Fill up for your longest dry stretch. "</strong> }
+      if carry.to.landmark is :spring(name) {
+        "It's {carry.length} mi to dependable water at {name}."
+      } else {
+        "There's no dependable water in the last {carry.length} mi to {stop_name(carry.to)}."
+      }
+      if carry.unknown_springs > 0 {
+        " You'll pass {carry.unknown_springs.with_noun("unknown spring", "unknown springs")}."
+      }
+    </span>
+  </p>
+}
+
+pub fn stop_name(stop: Stop) -> Text {
+  match stop.landmark {
+    :spring(name) | :trail_end(name) => name
+    :hiker => "here"
+  }
+}
+
+type Days = Decimal(1)
+
+// This rounds up, since too short a time means too little water.
+fn days_to_walk(length: Mile, pace: Pace) -> Days {
+  claim result.units * pace.units >= length.units * 10
+
+  Days.units((length.units * 10).ceil_div(pace.units))
+}

@@ -1,0 +1,82 @@
+import test_tabs { BrowserTab, css }
+import server/scenarios { becomes_true, wait }
+import ./main { play }
+import ./outlook { looking_ahead, set_up_board }
+import ./positions { northbound }
+import ./reports { post_report }
+import ./springs
+import ./trail { set_up_trail }
+
+with scenarios
+
+fn longest_shown(tab: BrowserTab) -> List<Text> { tab.texts(css("#longest-stretch dd")) }
+
+test "dry, unknown and unlisted springs don't shorten a stretch, and nor does the last day"
+    with test_tabs {
+  play(() => {
+    _ = set_up_board()
+    tab = looking_ahead(northbound)
+    expect longest_shown(tab) == ["33.3 mi", "From Cold Creek to Pipe Spring"]
+    expect tab.texts(css("#time-to-cross dd")) == ["2.7 days", "At 12.5 miles a day"]
+    expect tab.texts(css("#next-water dd")) == ["4.2 mi", "Willow Seep, at mile 24.2"]
+    expect tab.texts(css(".fill-up")) == [
+      "It's 13.8 mi to dependable water at Cold Creek.",
+      "Fill up for your longest dry stretch. It's 33.3 mi to dependable water at Pipe Spring. You'll pass 2 unknown springs.",
+    ]
+  })
+}
+
+test "the same stretch is just as long going south" with test_tabs {
+  play(() => {
+    _ = set_up_board()
+    tab = looking_ahead(Walk { mile: 80, direction: :southbound, pace: 10, days: 5 })
+    expect longest_shown(tab) == ["33.3 mi", "From Pipe Spring to Cold Creek"]
+    expect tab.texts(css("#time-to-cross dd"))[0] == "3.4 days"
+    expect tab.texts(css("#next-water dd")) == ["8.7 mi", "Pipe Spring, at mile 71.3"]
+  })
+}
+
+test "the end of the trail isn't taken for water" with test_tabs {
+  play(() => {
+    _ = set_up_trail()
+    tab = looking_ahead(northbound)
+    expect longest_shown(tab) == ["100.0 mi", "From here to Granite Pass"]
+    expect tab.texts(css("#next-water dd")) == ["None", "All the way to Granite Pass"]
+  })
+}
+
+test "a hiker is warned at the last spring, and then reaches the end" with test_tabs {
+  play(() => {
+    _ = set_up_board()
+    tab = looking_ahead(Walk { mile: 20, direction: :southbound, pace: 25, days: 5 })
+    expect tab.texts(css(".fill-up"))
+      == ["There's no dependable water in the last 8.4 mi to Border Monument."]
+    tab.click("I'm here, at mile 0.0")
+    expect tab.is_visible("You're at the end of the trail. Well walked!")
+  })
+}
+
+test "an open screen follows a new report, its withdrawal, and an old one going stale"
+    with test_tabs {
+  play(() => {
+    ranger = set_up_board()
+    tab = looking_ahead(northbound)
+    lost =
+      ranger.send(Server.springs.list()).first_where(it => it.details.name == "Lost Spring")?.id
+    report = post_report(ranger, :water(lost else "", :flowing))
+    expect becomes_true(
+      5s,
+      () => longest_shown(tab) == ["19.6 mi", "From Lost Spring to Pipe Spring"],
+    )
+    ranger.send(Server.reports.withdraw(report))
+    expect becomes_true(5s, () => longest_shown(tab)[0] == "33.3 mi")
+
+    tab.hide()
+    wait(24h)
+    tab.show()
+    expect becomes_true(
+      5s,
+      () => longest_shown(tab) == ["47.1 mi", "From Willow Seep to Pipe Spring"],
+    )
+  })
+}
