@@ -12,3 +12,8 @@ pub fn Span.at(mile: Mile) -> Span { Span { south: mile, north: mile } }
 pub fn Span.between(a: Mile, b: Mile) -> Span { Span { south: min(a, b), north: max(a, b) } }
 pub fn Span.length(self) -> Mile { @north - @south }
 pub fn Span.has(self, mile: Mile) -> Bool { @south <= mile <= @north }
+
+pub fn Span.overlap(self, other: Span) -> Span? {
+  (south, north) = (max(@south, other.south), min(@north, other.north))
+  if south <= north { Span { south, north } } else { none }
+}

@@ -19,7 +19,7 @@ test "each route keeps users apart" with scenarios {
     :shared("/_calls/trail/details"),
     :shared_reply("/_calls/outlook/mine"),  // It has other people's reports.
     :shared("/_calls/reports/post /_calls/reports/log /_calls/reports/about_spring"),
-    :shared("/_calls/springs/list /_calls/conditions/* /_calls/springs/unlisted"),
+    :shared("/_calls/springs/list /_calls/conditions/* /_calls/strips/* /_calls/springs/unlisted"),
   ])
 }
 

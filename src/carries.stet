@@ -15,6 +15,10 @@ pub fn ahead(walk: Walk, trail: Trail, springs: [Condition]) -> List<Carry> {
   describe(stretches.ahead(walk, trail.length, springs.map(source)), walk.direction, trail, springs)
 }
 
+pub fn end_to_end(trail: Trail, springs: [Condition]) -> List<Carry> {
+  describe(stretches.within(trail.span(), springs.map(source)), :northbound, trail, springs)
+}
+
 fn source(condition: Condition) -> Source {
   Source { mile: condition.spring.details.mile, status: condition.status }
 }

@@ -11,6 +11,7 @@ import ./reports
 import ./reset
 import ./springs
 import ./state { database }
+import ./strips
 import ./trail
 
 pub fn config() -> http.Config {
@@ -29,6 +30,7 @@ pub fn add(edit router: backend.Router) {
   reports.add_routes(edit router)
   reset.add_routes(edit router)
   springs.add_routes(edit router)
+  strips.add_routes(edit router)
   trail.add_routes(edit router)
   backend.add_sign_out(edit router, database)
   router.background(() => account_mail.send_codes(database))

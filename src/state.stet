@@ -30,6 +30,8 @@ pub data Trail {
   time_zone: Text,
 }
 
+pub fn Trail.span(self) -> Span { Span.between(0, @length) }
+
 pub fn Trail.date_at(self, now: Moment) -> Date {
   zone = tzdata.load(@time_zone) else panic("a time zone is checked before it's saved")
   zone.to_local(now).date

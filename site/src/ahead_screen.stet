@@ -12,6 +12,7 @@ import ./itinerary_views { DayOfNotes }
 import ./layout { NoTrailYet, Shell }
 import ./position_form { PositionForm }
 import ./report_views { age }
+import ./strip_chart { StripChart }
 
 view AheadScreen() at "/" in Shell {
   live details = await Server.trail.details()
@@ -72,15 +73,16 @@ view Heading(saved: Saved, trail: Details) {
 }
 
 view ComingDays(walk: Walk, ahead: Outlook) {
-  if ahead.carries.is_empty() {
+  if ahead.strip.carries.is_empty() {
     <p class="alert success">"You're at the end of the trail. Well walked!"</p>
   } else {
-    <WaterFigures carries={ahead.carries} pace={walk.pace}/>
+    <WaterFigures carries={ahead.strip.carries} pace={walk.pace}/>
+    <StripChart strip={ahead.strip} days={ahead.days}/>
   }
   <section>
     <h2>"In the order you'll pass them"</h2>
     for day in ahead.days {
-      <DayOfNotes day={day} carries={ahead.carries} on.arrive={await move_to(walk, value)}/>
+      <DayOfNotes day={day} carries={ahead.strip.carries} on.arrive={await move_to(walk, value)}/>
     }
   </section>
 }

@@ -6,16 +6,20 @@ import ../../share/miles { Miles }
 import ../../src/account
 import ../../src/conditions { Condition }
 import ../../src/springs
+import ../../src/strips
 import ../../src/trail
 import ../../src/water { Status }
+import ./carry_views { stop_name }
 import ./layout { Shell }
 import ./report_views { age }
 import ./spring_forms { AddSpring }
 import ./spring_views { StatusBadge }
+import ./strip_chart { StripChart }
 
 view SpringsScreen() at "/springs" in Shell {
   live details = await Server.trail.details()
   live listed = await Server.conditions.all()
+  live strip = await Server.strips.whole_trail()
   live is_ranger = await Server.account.is_ranger()
   var is_adding = false
 
@@ -36,6 +40,14 @@ view SpringsScreen() at "/springs" in Shell {
   if @listed.is_empty() {
     <p class="empty">"The rangers haven't listed any springs yet."</p>
   } else {
+    if @strip.carries.first_where(it => it.is_longest) is some(longest) {
+      <p id="longest-stretch">
+        "The trail's longest dry stretch today is "
+        <strong>"{longest.length} mi"</strong>
+        ", from {stop_name(longest.from)} to {stop_name(longest.to)}."
+      </p>
+    }
+    <StripChart strip={@strip}/>
     <SpringTable listed={@listed}/>
   }
   if @is_ranger { <Unlisted/> }

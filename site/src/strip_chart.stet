@@ -1,0 +1,102 @@
+// Draws a piece of the trail from left to right, with an arch over each dry stretch.
+import ../../share/miles { Mile, Miles }
+import ../../src/carries { Carry }
+import ../../src/itinerary { Day }
+import ../../src/strips { Strip }
+import ./carry_views { stop_name }
+
+// A strip with more springs than fit scrolls sideways.
+const pixels_per_spring = 16
+
+pub view StripChart(strip: Strip, days: List<Day> = []) {
+  <figure>
+    <div class="scroller">
+      <div class="chart" style.min-width="{strip.pins.size * pixels_per_spring}px">
+        <div class="arches">
+          for carry in strip.carries key carry.from.mile.units {
+            <Arch strip={strip} carry={carry}/>
+          }
+        </div>
+        <Ground strip={strip}/>
+        <div class="days">
+          for day in days {
+            <span
+              style.left="{position(strip, day.from)}%"
+              style.width="{percent(strip, (day.to - day.from).abs())}%"
+            >
+              <span class="word">"Day "</span>"{day.number}"
+            </span>
+          }
+        </div>
+        <div class="ends" class.southbound={strip.direction is :southbound}>
+          <span>"mile {strip.span.south}"</span><span>"mile {strip.span.north}"</span>
+        </div>
+      </div>
+    </div>
+    <figcaption>
+      <span><i class="pin is-flowing"></i>"Flowing"</span>
+      <span><i class="pin is-dry"></i>"Dry"</span>
+      <span><i class="pin is-unknown"></i>"Unknown"</span>
+      <span><i class="closed"></i>"Closed"</span>
+      <span><i class="arch longest"></i>"Longest dry stretch"</span>
+    </figcaption>
+  </figure>
+}
+
+view Arch(strip: Strip, carry: Carry) {
+  left = position(strip, carry.from.mile)
+  runs_on = not strip.span.has(carry.to.mile)
+  longest = strip.carries.first_where(it => it.is_longest)?.length else carry.length
+  words = "{carry.length} mi from {stop_name(carry.from)} to {stop_name(carry.to)}"
+
+  <div
+    class="arch"
+    class.longest={carry.is_longest}
+    class.runs-on={runs_on}
+    role="img"
+    aria-label={if carry.is_longest { "Longest: {words}" } else { words }}
+    data-tip={words}
+    style.left="{left}%"
+    style.width="{if runs_on { 100.0 - left } else { percent(strip, carry.length) }}%"
+    style.height="{15.0 + 85.0 * F64(carry.length) / F64(longest)}%"
+  >
+    <b>
+      "{carry.length}"<span class="word">" mi"</span>if runs_on { " →" }
+    </b>
+  </div>
+}
+
+view Ground(strip: Strip) {
+  <div class="ground">
+    for i, closure in strip.closures key i {
+      left = min(position(strip, closure.south), position(strip, closure.north))
+      <span
+        class="closed"
+        style.left="{left}%"
+        style.width="{percent(strip, closure.length())}%"
+      ></span>
+    }
+    for pin in strip.pins {
+      words = "{pin.name}, mile {pin.mile}: {pin.status.name}"
+      <a
+        class="pin is-{pin.status.name}"
+        href="/springs/{pin.id}"
+        aria-label={words}
+        data-tip={words}
+        style.left="{position(strip, pin.mile)}%"
+      ></a>
+    }
+  </div>
+}
+
+// How far a place is from the left edge, in percent.
+fn position(strip: Strip, mile: Mile) -> F64 {
+  percent(
+    strip,
+    if strip.direction is :northbound { mile - strip.span.south } else { strip.span.north - mile },
+  )
+}
+
+fn percent(strip: Strip, distance: Miles) -> F64 {
+  F64(100 * distance.units) / F64(strip.span.length().units)
+}

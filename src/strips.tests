@@ -1,0 +1,61 @@
+// These measure the drawing in a real browser.
+import test_tabs { BrowserTab, css }
+import server/scenarios
+import ../share/walks { Walk }
+import ./main { play }
+import ./outlook { looking_ahead, set_up_board }
+import ./positions { northbound }
+
+with scenarios
+
+// The left and right edges of each match, in whole percents of the drawn trail.
+fn edges(tab: BrowserTab, selector: Str) -> List<(Int, Int)> {
+  tab.bounding_boxes(css(selector))
+    .map(box => (percent(tab, box.x), percent(tab, box.x + box.width)))
+}
+
+fn middles(tab: BrowserTab, selector: Str) -> List<Int> {
+  tab.bounding_boxes(css(selector)).map(box => percent(tab, box.x + box.width / 2.0))
+}
+
+fn percent(tab: BrowserTab, x: F64) -> Int {
+  ground = tab.bounding_box(css(".ground"))
+  (100.0 * (x - ground.x) / ground.width).round().to_int() else panic("the trail has no width")
+}
+
+test "going north, everything is drawn to scale between miles 20 and 71.3" with test_tabs {
+  play(() => {
+    _ = set_up_board()
+    tab = looking_ahead(northbound)
+    expect tab.texts(css(".arches b")) == ["4.2 mi", "13.8 mi", "33.3 mi"]
+    expect edges(tab, ".arches .arch") == [(0, 8), (8, 35), (35, 100)]
+    expect edges(tab, ".arches .longest") == [(35, 100)]
+    expect edges(tab, ".days > span") == [(0, 24), (24, 49), (49, 73)]
+    expect edges(tab, ".ground .closed") == [(31, 40)]
+    expect middles(tab, ".ground .is-flowing") == [8, 35, 100]
+    expect middles(tab, ".ground .is-dry") == [24]
+    expect middles(tab, ".ground .is-unknown") == [62, 73]
+  })
+}
+
+test "going south from mile 44, a long stretch runs off the edge at mile 28" with test_tabs {
+  play(() => {
+    _ = set_up_board()
+    tab = looking_ahead(Walk { mile: 44, direction: :southbound, pace: 8, days: 1 })
+    expect tab.texts(css(".arches b")) == ["6.0 mi", "13.8 mi →"]
+    expect middles(tab, ".arches .arch") == [19, 69]
+    expect edges(tab, ".ground .closed") == [(22, 50)]
+    expect middles(tab, ".ground .is-dry") == [72]
+    expect tab.texts(css(".ends span")) == ["mile 28.0", "mile 44.0"]
+    expect edges(tab, ".ends span")[1].0 == 0
+  })
+}
+
+test "the springs screen draws the whole trail" with test_tabs {
+  play(() => {
+    tab = set_up_board().open_tab("/springs")
+    expect tab.texts(css(".arches b")) == ["8.4 mi", "15.8 mi", "13.8 mi", "33.3 mi", "48.7 mi"]
+    expect edges(tab, ".arches .longest") == [(59, 100)]
+    expect tab.has_text(css("#longest-stretch"), "48.7 mi, from Pipe Spring to Granite Pass.")
+  })
+}
