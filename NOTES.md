@@ -51,3 +51,4 @@ Privacy:
 - A fallen tree or a closure stays in the notes, marked stale, until it's withdrawn. A tip leaves them when it's stale.
 - The first dry stretch begins where the hiker stands. The longest is chosen from those that they start in the coming days, and is the first of any that tie.
 - The time to cross a dry stretch is rounded up to a tenth of a day.
+- A ranger can paste up to 1,000 springs at a time. If any row is wrong, none is saved.

@@ -13,6 +13,7 @@
 .short-form { max-width: 36rem }
 .fields { display: grid; grid-template-columns: repeat(auto-fit, minmax(8.5rem, 1fr)); gap: 1rem }
 label [role=combobox] { width: 100% }
+.pasted { min-height: 9rem; max-height: 45vh }
 .hint { display: block; margin-top: 0.35rem; color: var(--muted-foreground) }
 .headline, .byline { display: flex; flex-wrap: wrap; gap: 0.1rem 0.6rem; align-items: baseline }
 .headline a { color: inherit; text-decoration-color: var(--border) }

@@ -4,6 +4,7 @@ import unicode
 import server/backend { Tx, User }
 import ../share/miles { Mile }
 import ./access
+import ./spring_list
 import ./state { PlaceName, Remark, Spring, State }
 import ./trail
 
@@ -31,6 +32,16 @@ export mutation add(user: User, edit db: State, edit tx: Tx, details: Details) -
   id = tx.new_id()
   save(edit db, id, details, is_listed: true)
   id
+}
+
+// If any row is refused, none is saved.
+export mutation add_many(user: User, edit db: State, edit tx: Tx, pasted: Text) {
+  access.check_ranger(user)
+  for i, details in spring_list.parse(pasted) {
+    save(edit db, tx.new_id(), details, is_listed: true) catch refusal {
+      fail calls.invalid("Row {i + 1}: {refusal.message}", field: "pasted")
+    }
+  }
 }
 
 export mutation change(user: User, edit db: State, id: Text, details: Edit<Details>) -> Details {

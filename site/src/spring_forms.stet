@@ -22,6 +22,37 @@ pub view AddSpring(on.close) {
   </dialog.Dialog>
 }
 
+pub view PasteSprings(on.close) {
+  <dialog.Dialog aria-label="New springs" on.close={on.close()}>
+    <form
+      on.submit={
+        await Server.springs.add_many(form)
+        on.close()
+      }
+    >
+      <h2>"List several springs"</h2>
+      <div>
+        <label>
+          "One spring to a row"
+          <textarea
+            name="pasted"
+            class="pasted"
+            placeholder="24.2, Willow Seep, Below the switchback"
+            required
+          ></textarea>
+        </label>
+        <small class="hint">
+          "Give its mile, its name and any directions. You can paste those columns from a spreadsheet."
+        </small>
+      </div>
+      <footer>
+        <button type="button" on.click={on.close()}>"Cancel"</button>
+        <button class="primary">"Add them all"</button>
+      </footer>
+    </form>
+  </dialog.Dialog>
+}
+
 pub view EditSpring(spring: Listing, on.close) {
   var draft = Draft.of(spring.details)
 

@@ -12,7 +12,7 @@ import ../../src/water { Status }
 import ./carry_views { stop_name }
 import ./layout { Shell }
 import ./report_views { age }
-import ./spring_forms { AddSpring }
+import ./spring_forms { AddSpring, PasteSprings }
 import ./spring_views { StatusBadge }
 import ./strip_chart { StripChart }
 
@@ -22,6 +22,7 @@ view SpringsScreen() at "/springs" in Shell {
   live strip = await Server.strips.whole_trail()
   live is_ranger = await Server.account.is_ranger()
   var is_adding = false
+  var is_pasting = false
 
   known = @details else return
 
@@ -32,6 +33,7 @@ view SpringsScreen() at "/springs" in Shell {
       <p>"{known.length} miles from {known.south_end} to {known.north_end}"</p>
     </hgroup>
     if @is_ranger {
+      <button on.click={@is_pasting = true}>"Paste a list"</button>
       <button class="primary" on.click={@is_adding = true}>
         <Icon name={icons.plus}/>"Add a spring"
       </button>
@@ -51,6 +53,7 @@ view SpringsScreen() at "/springs" in Shell {
     <SpringTable listed={@listed}/>
   }
   if @is_ranger { <Unlisted/> }
+  if @is_pasting { <PasteSprings on.close={@is_pasting = false}/> }
   if @is_adding { <AddSpring on.close={@is_adding = false}/> }
 }
 

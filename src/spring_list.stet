@@ -1,0 +1,44 @@
+// Reads a list of springs that a ranger has typed, or pasted from a spreadsheet.
+import calls { CallError }
+import csv
+import ../share/miles { Mile, Miles }
+import ./springs { Details }
+import ./state { PlaceName, Remark }
+
+const max_springs = 1_000
+
+// Each row has a mile, a name and perhaps directions.
+pub fn parse(text: Str) -> List<Details> {
+  separator: csv.Separator = if text.has('\t') { '\t' } else { ',' }
+  rows = csv.rows(text, separator) catch problem {
+    fail mistake("Check the quotation marks on line {problem.line}.")
+  }
+
+  filled = rows.filter(cells => cells.any(cell => not cell.is_blank()))
+  if not (1 <= filled.size <= max_springs) {
+    fail mistake("Paste from 1 to {max_springs.with_commas()} springs at a time.")
+  }
+
+  var found = List<Details>()
+  for i, cells in filled { found.push(parse_row(cells, number: i + 1)) }
+  found
+}
+
+fn parse_row(cells: [Text], number: Int) -> Details {
+  [first, second, ..] = cells else fail mistake("Row {number} needs a mile and then a name.")
+  mile = parse_mile(first.trim())
+    else fail mistake("Row {number} has to begin with a mile, such as 42.5.")
+  name = PlaceName.of(second.trim())
+    else fail mistake("Row {number} needs a name of up to 60 characters.")
+
+  // Otherwise "1,204.5" would put a spring at mile 1.
+  if name.to_float() is not none { fail mistake("Row {number} has a comma in its mile.") }
+
+  directions = Remark.of(cells[2..].join(",").trim())
+    else fail mistake("Row {number} has over 500 characters of directions.")
+  Details { name, mile, directions }
+}
+
+fn parse_mile(text: Str) -> Mile? { Mile.of(try Miles.read(text)) }
+
+fn mistake(message: Str) -> CallError { calls.invalid(message, field: "pasted") }

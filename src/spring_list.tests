@@ -1,0 +1,49 @@
+import test_tabs { css }
+import server/scenarios
+import ./account { joined }
+import ./main { play }
+import ./trail { set_up_trail }
+
+test "cells are separated by commas or by tabs" {
+  text = each(
+    "4.5, Bear Spring, Left, then down\n \n20,Seep",
+    "4.5\tBear Spring\tLeft, then down\r\n20\tSeep\t\r\n",
+  )
+  expect parse(text) == [
+    Details { name: "Bear Spring", mile: 4.5, directions: "Left, then down" },
+    Details { name: "Seep", mile: 20 },
+  ]
+}
+
+test "each mistake is explained" {
+  mistakes: [(Str, Str)] = [
+    ("", "Paste from 1 to 1,000 springs at a time."),
+    ("1,Seep\n2", "Row 2 needs a mile and then a name."),
+    ("4.55,Seep", "Row 1 has to begin with a mile, such as 42.5."),
+    ("-1,Seep", "Row 1 has to begin with a mile, such as 42.5."),
+    ("1, ", "Row 1 needs a name of up to 60 characters."),
+    ("1,204.5,Seep", "Row 1 has a comma in its mile."),
+    ("1,\"Seep", "Check the quotation marks on line 1."),
+  ]
+
+  for (text, reason) in mistakes { expect parse(text) fails e and e.message == reason }
+}
+
+test "a ranger's list is saved whole or not at all, and a hiker's is refused"
+    with scenarios, test_tabs {
+  play(() => {
+    ranger = set_up_trail()
+    expect joined("ann").send(Server.springs.add_many("1,Mirage")) fails e and e.kind is :forbidden
+
+    tab = ranger.open_tab("/springs")
+    tab.click("Paste a list")
+    tab.type("One spring to a row", "20, Willow Seep\n130, Bear Spring")
+    tab.click("Add them all")
+    expect tab.is_visible("Row 2: The trail ends at mile 120.0.")
+    expect ranger.send(Server.springs.list()).is_empty()
+
+    tab.type("One spring to a row", "20, Willow Seep\n13, Bear Spring")
+    tab.click("Add them all")
+    expect tab.texts(css("a.row-link")) == ["Bear Spring", "Willow Seep"]
+  })
+}
