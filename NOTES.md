@@ -4,6 +4,7 @@
 The brief leaves these open. Each has the answer that the app gives today.
 
 - **When is a report stale?** When it's more than 7 days old. Rangers can set that from 1 to 60 days.
+- **Is a spring judged as of today, or as of the day that the hiker will reach it?** As of today. The hiker is told if its report will be stale by then.
 - **Which is the latest of two reports from the same day?** People post when they find a signal, so the order of posting doesn't tell. If the two disagree, the spring counts as dry.
 - **Does a spring inside a closure count as water?** Yes, since the brief judges a spring by its latest report alone. The hiker is warned that it's in a closure.
 - **Can a visitor read the board?** No. Reports say who was where and when, so reading takes an account. Anyone can make one.

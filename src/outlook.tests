@@ -107,5 +107,18 @@ test "a hiker who is past the end of a shortened trail starts from that end" wit
     change_trail(ranger, trail.Details { ..juniper_crest, length: 80 })
     tab.reload()
     expect notes_of_day(tab, 1) == ["Pipe Spring in 8.7 mi"]
+    expect tab.is_visible("The trail now ends at mile 80.0, so these distances are from there.")
+  })
+}
+
+test "a hiker is told if a spring's report will be stale by the day that they reach it"
+    with test_tabs {
+  play(() => {
+    _ = set_up_board()
+
+    // Cold Creek is 18 miles away, and this is its report's last fresh day.
+    pace: walks.Pace = each(17.9, 18)
+    tab = looking_ahead(Walk { ..northbound, pace })
+    expect tab.count(css(".expiring")) == (if pace < 18 { 1 } else { 0 })
   })
 }

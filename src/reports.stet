@@ -24,6 +24,7 @@ pub data Posted {
   seen_on: Date,
   days_old: Int,
   is_fresh: Bool,
+  fresh_days_left: Int,
   writer: Text,
   is_from_ranger: Bool,
   withdrawal: Withdrawal?,
@@ -40,6 +41,7 @@ const max_days_old = 365
 
 pub fn show(db: State, user: User, calendar: Calendar, id: Str, report: Report) -> Posted {
   (span, spring_name) = locate(db, report.finding)
+  days_old = time.days_between(report.seen_on, calendar.today)
   Posted {
     id,
     finding: report.finding,
@@ -47,8 +49,9 @@ pub fn show(db: State, user: User, calendar: Calendar, id: Str, report: Report) 
     spring_name,
     remark: report.remark,
     seen_on: report.seen_on,
-    days_old: time.days_between(report.seen_on, calendar.today),
+    days_old,
     is_fresh: water.is_fresh(report.seen_on, calendar.today, calendar.fresh_days),
+    fresh_days_left: calendar.fresh_days - days_old,
     writer: account.name_of(db, report.writer_id),
     is_from_ranger: report.is_from_ranger,
     withdrawal: withdrawal(report),

@@ -61,7 +61,11 @@ view Heading(saved: Saved, trail: Details) {
       <Icon name={icons.map_pin}/>"Update position"
     </button>
   </header>
-  if saved.days_old > 0 {
+  if walk.mile > trail.length {
+    <p class="alert warning">
+      "The trail now ends at mile {trail.length}, so these distances are from there."
+    </p>
+  } else if saved.days_old > 0 {
     <p class="alert">"You saved this position {age(saved.days_old)}. Update it if you've moved."</p>
   }
   if @is_editing {

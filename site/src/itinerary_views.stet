@@ -13,7 +13,9 @@ pub view DayOfNotes(day: Day, carries: List<Carry>, on.arrive: Mile) {
   <div class="day" id="day-{day.number}">
     <h3>"Day {day.number} " <small>"mile {day.from} to {day.to}"</small></h3>
     <ol>
-      for note in day.notes { <NoteRow note={note} carries={carries}/> }
+      for note in day.notes {
+        <NoteRow note={note} days_away={day.number - 1} carries={carries}/>
+      }
       if day.notes.is_empty() {
         <li><p class="muted nothing">"There are no springs or reports on this day's walk."</p></li>
       }
@@ -36,7 +38,7 @@ pub view DayOfNotes(day: Day, carries: List<Carry>, on.arrive: Mile) {
   </div>
 }
 
-view NoteRow(note: Note, carries: List<Carry>) {
+view NoteRow(note: Note, days_away: Int, carries: List<Carry>) {
   <li>
     <span class="distance">
       if note.distance == 0 { "here" } else { "in {note.distance} mi" }
@@ -44,7 +46,12 @@ view NoteRow(note: Note, carries: List<Carry>) {
     match note.subject {
       :spring(condition) => {
         <SpringMarker status={condition.status}/>
-        <SpringNote condition={condition} is_in_closure={note.is_in_closure} carries={carries}/>
+        <div class="spring">
+          <SpringNote condition={condition} is_in_closure={note.is_in_closure}/>
+          if condition.status is :flowing {
+            <WaterAdvice condition={condition} days_away={days_away} carries={carries}/>
+          }
+        </div>
       }
       :report(report) => {
         <ReportMarker report={report}/>
@@ -54,25 +61,30 @@ view NoteRow(note: Note, carries: List<Carry>) {
   </li>
 }
 
-view SpringNote(condition: Condition, is_in_closure: Bool, carries: List<Carry>) {
+view SpringNote(condition: Condition, is_in_closure: Bool) {
   details = condition.spring.details
 
-  <div class="spring">
-    <p class="headline">
-      <a href="/springs/{condition.spring.id}"><strong>{details.name}</strong></a>
-      <span class="muted">"mile {details.mile}"</span>
-      <StatusBadge status={condition.status}/>
-      if is_in_closure { <span class="badge danger">"In a closure"</span> }
-    </p>
-    if not details.directions.is_blank() { <small class="muted">{details.directions}</small> }
-    if condition.status is not :unknown and condition.latest is some(latest) {
-      <Testimony report={latest}/>
-    } else {
-      <p class="muted">{reason(condition)}</p>
-    }
-    if condition.status is :flowing
-        and carries.first_where(it => it.from.mile == details.mile) is some(carry) {
-      <FillUp carry={carry}/>
-    }
-  </div>
+  <p class="headline">
+    <a href="/springs/{condition.spring.id}"><strong>{details.name}</strong></a>
+    <span class="muted">"mile {details.mile}"</span>
+    <StatusBadge status={condition.status}/>
+    if is_in_closure { <span class="badge danger">"In a closure"</span> }
+  </p>
+  if not details.directions.is_blank() { <small class="muted">{details.directions}</small> }
+  if condition.status is not :unknown and condition.latest is some(latest) {
+    <Testimony report={latest}/>
+  } else {
+    <p class="muted">{reason(condition)}</p>
+  }
+}
+
+view WaterAdvice(condition: Condition, days_away: Int, carries: List<Carry>) {
+  if condition.latest is some(latest) and latest.fresh_days_left < days_away {
+    <small class="warning expiring">
+      "This report will be stale when you get there, so check again."
+    </small>
+  }
+  if carries.first_where(it => it.from.mile == condition.spring.details.mile) is some(carry) {
+    <FillUp carry={carry}/>
+  }
 }

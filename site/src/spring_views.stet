@@ -28,6 +28,12 @@ pub table status_label(status: Status) -> Str {
 // Why the spring has its status.
 pub fn reason(condition: Condition) -> Text {
   latest = condition.latest else return "Nobody has reported it, so don't count on it."
+
+  // This can happen if the trail's time zone is changed.
+  if latest.days_old < 0 {
+    return "Its latest report is dated after today, so it doesn't count yet."
+  }
+
   flow = if latest.finding is :water(_, :flowing) { "flowing" } else { "dry" }
   seen = "Last seen {flow} {age(latest.days_old)}"
   if condition.status is :unknown {
