@@ -15,6 +15,9 @@
 label [role=combobox] { width: 100% }
 .pasted { min-height: 9rem; max-height: 45vh }
 .hint { display: block; margin-top: 0.35rem; color: var(--muted-foreground) }
+
+.note { display: grid; gap: 0.2rem; justify-items: start; padding-top: 0.25rem; overflow-wrap: anywhere }
+.note > * { margin: 0 }
 .headline, .byline { display: flex; flex-wrap: wrap; gap: 0.1rem 0.6rem; align-items: baseline }
 .headline a { color: inherit; text-decoration-color: var(--border) }
 
@@ -47,3 +50,6 @@ label [role=combobox] { width: 100% }
 .sign-in-again > .row { order: -1 }
 .sign-in-again::backdrop { background: var(--background) }
 fieldset[name=code] { display: contents }
+
+/* Hikers print their notes for the days when they'll have no signal. */
+@media print { main :is(button, .button) { display: none } }

@@ -9,7 +9,7 @@ import ./trail { set_up_trail }
 
 with scenarios
 
-fn longest_shown(tab: BrowserTab) -> List<Text> { tab.texts(css("#longest-stretch dd")) }
+fn longest_shown(tab: BrowserTab) -> List<Text> { tab.texts(css("#longest-stretch dd:not([id])")) }
 
 test "dry, unknown and unlisted springs don't shorten a stretch, and nor does the last day"
     with test_tabs {
@@ -17,7 +17,7 @@ test "dry, unknown and unlisted springs don't shorten a stretch, and nor does th
     _ = set_up_board()
     tab = looking_ahead(northbound)
     expect longest_shown(tab) == ["33.3 mi", "From Cold Creek to Pipe Spring"]
-    expect tab.texts(css("#time-to-cross dd")) == ["2.7 days", "At 12.5 miles a day"]
+    expect tab.texts(css("#time-to-cross")) == ["2.7 days at your pace"]
     expect tab.texts(css("#next-water dd")) == ["4.2 mi", "Willow Seep, at mile 24.2"]
     expect tab.texts(css(".fill-up")) == [
       "It's 13.8 mi to dependable water at Cold Creek.",
@@ -31,7 +31,7 @@ test "the same stretch is just as long going south" with test_tabs {
     _ = set_up_board()
     tab = looking_ahead(Walk { mile: 80, direction: :southbound, pace: 10, days: 5 })
     expect longest_shown(tab) == ["33.3 mi", "From Pipe Spring to Cold Creek"]
-    expect tab.texts(css("#time-to-cross dd"))[0] == "3.4 days"
+    expect tab.texts(css("#time-to-cross")) == ["3.4 days at your pace"]
     expect tab.texts(css("#next-water dd")) == ["8.7 mi", "Pipe Spring, at mile 71.3"]
   })
 }

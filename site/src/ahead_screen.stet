@@ -6,6 +6,7 @@ import ../../share/miles { Mile }
 import ../../share/walks { Walk }
 import ../../src/outlook { Outlook }
 import ../../src/positions { Saved }
+import ../../src/strips
 import ../../src/trail { Details }
 import ./carry_views { WaterFigures }
 import ./itinerary_views { DayOfNotes }
@@ -31,6 +32,8 @@ view AheadScreen() at "/" in Shell {
 }
 
 view FirstVisit(trail: Details) {
+  live whole_trail = Server.strips.whole_trail()
+
   <header>
     <hgroup>
       <h1>"Where are you?"</h1>
@@ -40,6 +43,12 @@ view FirstVisit(trail: Details) {
     </hgroup>
   </header>
   <div class="card short-form"><PositionForm saved={none} trail={trail} on.close={}/></div>
+  if @whole_trail is some(strip) and not strip.pins.is_empty() {
+    <section>
+      <h2>"Water today, from {trail.south_end} to {trail.north_end}"</h2>
+      <StripChart strip={strip}/>
+    </section>
+  }
 }
 
 view Heading(saved: Saved, trail: Details) {
@@ -57,6 +66,10 @@ view Heading(saved: Saved, trail: Details) {
       <h1>"{way} from mile {walk.mile}"</h1>
       <p>"{walk.days.with_noun("day", "days")} toward {goal}, at {walk.pace} miles a day"</p>
     </hgroup>
+    <button class="ghost wide-only" on.click={Window.print()}>
+      <Icon name={icons.printer}/>"Print"
+    </button>
+    <a class="button" href="/reports/new"><Icon name={icons.plus}/>"Post a report"</a>
     <button class="primary" on.click={@is_editing = true}>
       <Icon name={icons.map_pin}/>"Update position"
     </button>

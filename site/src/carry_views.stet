@@ -13,11 +13,7 @@ pub view WaterFigures(carries: List<Carry>, pace: Pace) {
       <dt>"Longest dry stretch"</dt>
       <dd class="longest">"{longest.length} mi"</dd>
       <dd>"From {stop_name(longest.from)} to {stop_name(longest.to)}"</dd>
-    </div>
-    <div id="time-to-cross">
-      <dt>"Time to cross it"</dt>
-      <dd>"{days_to_walk(longest.length, pace)} days"</dd>
-      <dd>"At {pace} miles a day"</dd>
+      <dd id="time-to-cross">"{days_to_walk(longest.length, pace)} days at your pace"</dd>
     </div>
     <div id="next-water">
       <dt>"Next dependable water"</dt>

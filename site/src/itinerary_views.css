@@ -1,6 +1,15 @@
-.day { --distance-width: 5.5rem; --column-gap: 0.9rem }
-h3 { margin-block: 0.5rem; font: 700 1.25rem var(--font-heading) }
-h3 small { margin-inline-start: 0.4rem; font: 0.9rem var(--font-sans); color: var(--muted-foreground) }
+.day {
+  --distance-width: 5.5rem;
+  --column-gap: 0.9rem;
+  display: grid;
+  grid-template-columns: 11rem minmax(0, 1fr);
+  align-items: start;
+  padding-block: 0.5rem;
+}
+
+.day + .day { border-top: 1px solid var(--border) }
+h3 { position: sticky; top: 4.5rem; margin-block: 0.7rem; font: 700 1.5rem var(--font-heading) }
+h3 small { display: block; font: 0.9rem / 1.6 var(--font-sans); color: var(--muted-foreground) }
 ol { margin: 0; padding: 0; list-style: none }
 
 li {
@@ -11,7 +20,7 @@ li {
   gap: var(--column-gap);
   align-items: start;
   margin: 0;
-  padding-block: 0.6rem;
+  padding-block: 0.7rem;
   break-inside: avoid;
 }
 
@@ -22,17 +31,18 @@ li::before {
   z-index: -1;
   inset-block: 0;
   inset-inline-start: calc(var(--distance-width) + var(--column-gap) + 1.05rem - 1px);
-  border-inline-start: 2px dotted var(--input);
+  border-inline-start: 2px solid var(--border);
 }
 
 .camp { align-items: center }
 .camp::before { bottom: 50% }
-.tent { display: grid; grid-column: 2; place-items: center; height: 2.1rem; background: var(--background) }
+.tent { grid-column: 2; padding-block: 0.3rem; background: var(--background); text-align: center }
 .nothing { grid-column: 3 }
-.distance { padding-top: 0.35rem; font-size: 0.9em; font-weight: 600; text-align: end }
-.spring { display: grid; gap: 0.15rem; justify-items: start; overflow-wrap: anywhere }
+.distance { font-size: 0.9em; font-weight: 600; line-height: 2.1rem; text-align: end; white-space: nowrap }
 
-@media (max-width: 40rem) {
-  .day { --distance-width: 3.1rem; --column-gap: 0.55rem }
-  .distance { padding-top: 0.1rem; font-size: 0.8em; line-height: 1.25 }
+@media (max-width: 48rem) {
+  .day { --distance-width: 3.9rem; --column-gap: 0.5rem; display: block }
+  h3 { position: static }
+  h3 small { display: inline }
+  .distance { font-size: 0.8em }
 }

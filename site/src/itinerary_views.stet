@@ -23,7 +23,7 @@ pub view DayOfNotes(day: Day, carries: List<Carry>, on.arrive: Mile) {
         <li class="camp">
           <span class="tent"><Icon name={icons.tent}/></span>
           <p class="row">
-            <span class="muted">"The day ends at mile {day.to}"</span>
+            <span class="muted">"Ends at mile {day.to}"</span>
             <button
               class="small"
               aria-label="I'm here, at mile {day.to}"
@@ -46,7 +46,7 @@ view NoteRow(note: Note, days_away: Int, carries: List<Carry>) {
     match note.subject {
       :spring(condition) => {
         <SpringMarker status={condition.status}/>
-        <div class="spring">
+        <div class="note">
           <SpringNote condition={condition} is_in_closure={note.is_in_closure}/>
           if condition.status is :flowing {
             <WaterAdvice condition={condition} days_away={days_away} carries={carries}/>

@@ -11,6 +11,7 @@ import ./layout { Field }
 
 // `children` is the field that says which spring it is.
 pub view WaterForm(today: Date, children: view(), on.post) {
+  // allow(unchecked-edit): It adds a report, and only suggests today's date.
   <form
     on.submit={
       await post_water(form)
@@ -51,6 +52,7 @@ pub view SpringPicker(springs: List<Listing>) {
 }
 
 pub view FallenTreeForm(today: Date, on.post) {
+  // allow(unchecked-edit): It adds a report, and only suggests today's date.
   <form
     on.submit={
       await post_fallen_tree(form)
@@ -63,6 +65,7 @@ pub view FallenTreeForm(today: Date, on.post) {
 }
 
 pub view ClosureForm(today: Date, on.post) {
+  // allow(unchecked-edit): It adds a report, and only suggests today's date.
   <form
     on.submit={
       await post_closure(form)
@@ -80,6 +83,7 @@ pub view ClosureForm(today: Date, on.post) {
 }
 
 pub view TipForm(today: Date, on.post) {
+  // allow(unchecked-edit): It adds a report, and only suggests today's date.
   <form
     on.submit={
       await post_tip(form)

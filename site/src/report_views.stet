@@ -30,7 +30,7 @@ pub view ReportMarker(report: Posted) {
 }
 
 pub view ReportBody(report: Posted) {
-  <div class="report">
+  <div class="note">
     <p class="headline">
       if report.finding is :water(spring_id, _) {
         <a href="/springs/{spring_id}"><strong>{headline(report)}</strong></a>

@@ -59,7 +59,7 @@ view NewReportScreen() at "/reports/new" in Shell {
 
   <title>"Post a report"</title>
   <h1>"What did you see?"</h1>
-  <div class="card short-form">
+  <div class="card stack short-form">
     <tabs.Tabs
       id="subject"
       aria-label="Kind of report"

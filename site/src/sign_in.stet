@@ -62,7 +62,13 @@ view JoinForm() {
       autocomplete="username"
       autofocus
     />
-    <Field label="Name" name="name" required autocomplete="name"/>
+    <Field
+      label="Name"
+      hint="It goes on your reports. A trail name is fine."
+      name="name"
+      required
+      autocomplete="nickname"
+    />
     <Field label="Password" name="password" type="password" required autocomplete="new-password"/>
     <fieldset name="code">
       if @needs_code {

@@ -47,7 +47,7 @@ view SpringScreen(id: Text, cursor: Text = "") at "/springs/{id}" in Shell {
       <ReportList reports={@history.reports} empty="There are no reports of this spring."/>
       if @history.next is some(next) { <a href="/springs/{id}?cursor={next}">"Older reports"</a> }
       <small class="hint">
-        "The latest day's report decides. If that day's disagree, the spring counts as dry."
+        "The latest report decides. If two from that day disagree, the spring counts as dry."
       </small>
     </section>
   </div>
