@@ -72,7 +72,7 @@ pub fn Walk.day_reaching(self, distance: Mile) -> Int {
 }
 
 // Where the hiker is after this many days, on a trail of this length.
-pub fn Walk.mile_after(self, days: Int, length: Mile) -> Mile {
+pub fn Walk.mile_after(self, days: Size, length: Mile) -> Mile {
   match @direction {
     :northbound => min(@mile + @pace * days, length)
     :southbound => max(@mile - @pace * days, 0)
