@@ -10,6 +10,7 @@
   --longest: light-dark(#9a5700, #f0b152);
 }
 
+.brand { line-height: 1.1 }
 .short-form { max-width: 36rem }
 .fields { display: grid; grid-template-columns: repeat(auto-fit, minmax(8.5rem, 1fr)); gap: 1rem }
 label [role=combobox] { width: 100% }

@@ -5,6 +5,7 @@ import ../share/walks { Walk }
 import ./main { play }
 import ./outlook { looking_ahead, set_up_board }
 import ./positions { northbound }
+import ./springs
 
 with scenarios
 
@@ -56,6 +57,21 @@ test "the springs screen draws the whole trail" with test_tabs {
     tab = set_up_board().open_tab("/springs")
     expect tab.texts(css(".arches b")) == ["8.4 mi", "15.8 mi", "13.8 mi", "33.3 mi", "48.7 mi"]
     expect edges(tab, ".arches .longest") == [(59, 100)]
+    expect tab.texts(css(".mileposts span")) == ["25", "50", "75"]
+    expect middles(tab, ".mileposts span")[..2] == [21, 42]
     expect tab.has_text(css("#longest-stretch"), "48.7 mi, from Pipe Spring to Granite Pass.")
+  })
+}
+
+test "a drawing that's too wide for the screen can be scrolled to its longest stretch"
+    with test_tabs {
+  play(() => {
+    ranger = set_up_board()
+    ranger.send(Server.springs.add_many(List.filled_by(60, mile => "{mile},Seep").join("\n")))
+    tab = ranger.open_tab("/springs")
+    tab.resize(390, 800)
+    expect tab.bounding_box(css("#longest-arch")).x > 390.0
+    tab.click("Show me")
+    expect tab.bounding_box(css("#longest-arch")).x < 200.0
   })
 }

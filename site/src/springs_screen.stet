@@ -46,7 +46,8 @@ view SpringsScreen() at "/springs" in Shell {
       <p id="longest-stretch">
         "The trail's longest dry stretch today is "
         <strong>"{longest.length} mi"</strong>
-        ", from {stop_name(longest.from)} to {stop_name(longest.to)}."
+        ", from {stop_name(longest.from)} to {stop_name(longest.to)}. "
+        <button class="link" on.click={Window.scroll_into_view("longest-arch")}>"Show me"</button>
       </p>
     }
     <StripChart strip={@strip}/>

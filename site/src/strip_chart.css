@@ -8,8 +8,8 @@ figure {
 
 .scroller { overflow-x: auto; contain: inline-size }
 .chart { padding: 2.5rem 1.4rem 0.6rem; font-size: 0.82rem; color: var(--muted-foreground) }
-.arches, .ground, .days { position: relative }
-.arches > *, .ground > *, .days > * { position: absolute }
+.arches, .ground, .days, .mileposts { position: relative }
+.arches > *, .ground > *, .days > *, .mileposts > * { position: absolute }
 .arches { height: clamp(4rem, 10vw, 6.5rem) }
 
 .arch {
@@ -53,6 +53,7 @@ figure {
   line-height: 1.5rem;
 }
 
+.mileposts > span { translate: -50% }
 .ends { display: flex; justify-content: space-between }
 .ends.southbound { flex-direction: row-reverse }
 

@@ -6,7 +6,8 @@ import ../../src/strips { Strip }
 import ./carry_views { stop_name }
 
 // A strip with more springs than fit scrolls sideways.
-const pixels_per_spring = 16
+const pixels_per_spring = 18
+const miles_between_posts = 25
 
 pub view StripChart(strip: Strip, days: List<Day> = []) {
   <figure>
@@ -18,16 +19,11 @@ pub view StripChart(strip: Strip, days: List<Day> = []) {
           }
         </div>
         <Ground strip={strip}/>
-        <div class="days">
-          for day in days {
-            <span
-              style.left="{position(strip, day.from)}%"
-              style.width="{percent(strip, (day.to - day.from).abs())}%"
-            >
-              <span class="word">"Day "</span>"{day.number}"
-            </span>
-          }
-        </div>
+        if days.is_empty() {
+          <Mileposts strip={strip}/>
+        } else {
+          <DayBars strip={strip} days={days}/>
+        }
         <div class="ends" class.southbound={strip.direction is :southbound}>
           <span>"mile {strip.span.south}"</span><span>"mile {strip.span.north}"</span>
         </div>
@@ -50,6 +46,7 @@ view Arch(strip: Strip, carry: Carry) {
   words = "{carry.length} mi from {stop_name(carry.from)} to {stop_name(carry.to)}"
 
   <div
+    id={if carry.is_longest { "longest-arch" }}
     class="arch"
     class.longest={carry.is_longest}
     class.runs-on={runs_on}
@@ -66,6 +63,7 @@ view Arch(strip: Strip, carry: Carry) {
   </div>
 }
 
+// The keyboard skips the springs here, since there may be hundreds and the lists link to them too.
 view Ground(strip: Strip) {
   <div class="ground">
     for i, closure in strip.closures key i {
@@ -81,10 +79,33 @@ view Ground(strip: Strip) {
       <a
         class="pin is-{pin.status.name}"
         href="/springs/{pin.id}"
+        tabindex="-1"
         aria-label={words}
         data-tip={words}
         style.left="{position(strip, pin.mile)}%"
       ></a>
+    }
+  </div>
+}
+
+view DayBars(strip: Strip, days: List<Day>) {
+  <div class="days">
+    for day in days {
+      <span
+        style.left="{position(strip, day.from)}%"
+        style.width="{percent(strip, (day.to - day.from).abs())}%"
+      >
+        <span class="word">"Day "</span>"{day.number}"
+      </span>
+    }
+  </div>
+}
+
+view Mileposts(strip: Strip) {
+  <div class="mileposts">
+    for number in 1..strip.span.north.to_int(:half_up) / miles_between_posts key number {
+      mile = Mile.of(Miles(number * miles_between_posts)) else continue
+      <span style.left="{position(strip, mile)}%">"{number * miles_between_posts}"</span>
     }
   </div>
 }
