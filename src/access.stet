@@ -3,6 +3,7 @@
 import calls
 import server/backend { User }
 import server/private_rows
+import server/store
 import ./roles
 import ./state { Position, Report, Spring, State }
 
@@ -22,6 +23,19 @@ pub fn spring_to_change(db: State, user: User, id: Str) -> Spring {
 }
 
 // ## Reports
+
+// A withdrawn report is only found by `own_reports`.
+pub fn is_public(report: Report) -> Bool { report.withdrawn_by is none }
+
+pub fn own_reports(
+  db: State,
+  user: User,
+) -> store.Iter<Text, Report, store.InMemory, store.ByIndex<Text>> {
+  from db
+  claim not result.has_started
+
+  db.reports.all_with_key(it => it.writer, user.id)
+}
 
 pub fn may_withdraw(user: User, report: Report) -> Bool {
   claim result == (report.writer_id == user.id or user.role >= roles.Role.ranger.rank())

@@ -2,10 +2,11 @@ import calls
 import server/access_test { Customer }
 import server/scenarios { anonymous }
 import server/two_worlds
+import ../share/walks { Walk }
 import ./account { joined, signed_in }
 import ./main { play }
 import ./people { invited }
-import ./positions { northbound }
+import ./positions { northbound, set_walk }
 import ./springs { add_spring }
 import ./trail { change_trail, juniper_crest, set_up_trail }
 
@@ -16,7 +17,7 @@ test "each route keeps users apart" with scenarios {
   access_test.run(play, set_up_users, [
     :shared("/_calls/account/join"),
     :shared("/_calls/reset/*"),
-    :shared("/_calls/trail/details"),
+    :shared("/_calls/trail/details /_calls/trail/today"),
     :shared_reply("/_calls/outlook/mine"),  // It has other people's reports.
     :shared("/_calls/reports/post /_calls/reports/log /_calls/reports/about_spring"),
     :shared("/_calls/springs/list /_calls/conditions/* /_calls/strips/* /_calls/springs/unlisted"),
@@ -67,9 +68,10 @@ fn set_up_users(name: Str) -> Customer {
   expect signed_out.post("/_calls/sign_out", "").status() == 204
   ((clerk, _), (leaver, leaver_id)) =
     (invited("clerk-{name}", :ranger), invited("left-{name}", :ranger))
+  set_walk(user, Walk { ..northbound, mile: if name == "avocet" { 41.7 } else { 93.2 } })
   Customer {
     people: [user],
-    staff: [copy admin, copy clerk],  // They may see every user's data.
+    staff: [copy admin, copy clerk],
     staff_only: [
       "/_calls/people/*",
       "/_calls/trail/* except /_calls/trail/details /_calls/trail/today",

@@ -1,7 +1,9 @@
+import tasks
 import test_tabs
 import server/scenarios { TestClient, kill, start, wait }
 import ./account { joined }
 import ./main { play }
+import ./outlook
 import ./trail { set_up_trail }
 
 with scenarios
@@ -63,5 +65,20 @@ test "a save that arrives late doesn't move the hiker back" {
     late = Edit.of(some(northbound), some(Walk { ..northbound, mile: 25 }))
     set_walk(hiker, Walk { ..northbound, mile: 30 })
     expect hiker.send(Server.positions.save(late)) fails e and e.code == "changed_elsewhere"
+  })
+}
+
+test "two hikers who save at once each get their own position and notes" {
+  play(() => {
+    hikers = [set_up_trail(), joined("ann")]
+    plans = [northbound, Walk { ..northbound, mile: 77.7 }]
+    _ = tasks.map_index(
+      2,
+      i => hikers[i].send(Server.positions.save(Edit.of(none, some(plans[i])))),
+    )
+    for i, hiker in hikers {
+      expect hiker.send(Server.positions.mine())?.walk == plans[i]
+      expect hiker.send(Server.outlook.mine())?.days.first()?.from == plans[i].mile
+    }
   })
 }

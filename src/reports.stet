@@ -78,10 +78,9 @@ export query log(user: User, db: State, now: Now, writers: Writers, cursor: Text
   calendar = trail.calendar(db, now)
   page = match writers {
     :everyone => db.reports.all().reversed().page(cursor, page_size, (id, report) => {
-      if report.withdrawn_by is none { some(show(db, user, calendar, id, report)) } else { none }
+      if access.is_public(report) { some(show(db, user, calendar, id, report)) } else { none }
     })
-    :mine => db.reports
-      .all_with_key(it => it.writer, user.id)
+    :mine => access.own_reports(db, user)
       .reversed()
       .page(cursor, page_size, (id, report) => some(show(db, user, calendar, id, report)))
   }
