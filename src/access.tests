@@ -55,6 +55,22 @@ test "nobody else can tell that a hiker has saved a position" with scenarios {
   })
 }
 
+test "nobody else can tell where a hiker is, or which way they're going" with scenarios {
+  set_time_limit(5m)
+  two_worlds.run(play, worlds => {
+    (admin, ann, bo) = (set_up_trail(), joined("ann"), joined("bo"))
+    elsewhere = Walk { mile: 90, direction: :southbound, pace: 20, days: 1 }
+    _ = worlds.secretly_either(
+      owner: ann,
+      outsiders: [admin, bo, anonymous()],
+      () => ann.post_call(Server.positions.save(calls.Edit.of(none, some(northbound)))),
+      () => ann.post_call(Server.positions.save(calls.Edit.of(none, some(elsewhere)))),
+    )
+
+    admin.send(Server.springs.add_many("21,Willow Seep"))
+  })
+}
+
 // List what a lower role may use after `except`, so that a route that's added later is refused too.
 const only_for_admins = """
   /_calls/people/* except /_calls/people/list /_calls/people/invite /_calls/people/withdraw

@@ -122,3 +122,12 @@ test "a hiker is told if a spring's report will be stale by the day that they re
     expect tab.count(css(".expiring")) == (if pace < 18 { 1 } else { 0 })
   })
 }
+
+test "no screen breaks under random clicks and typing" with test_tabs {
+  set_time_limit(2m)
+  play(() => {
+    ranger = set_up_board()
+    set_walk(ranger, northbound)
+    ranger.open_tab(each("/", "/springs", "/reports/new")).run_random_steps(40)
+  })
+}

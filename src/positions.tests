@@ -53,8 +53,14 @@ test "a position lasts through a restart, and the hiker is told how old it is" w
     kill()
     wait(48h)
     start([])
-    expect hiker.open_tab("/")
-      .is_visible("You saved this position 2 days ago. Update it if you've moved.")
+    (tab, reminder) =
+      (hiker.open_tab("/"), "You saved this position 2 days ago. Update it if you've moved.")
+    expect tab.is_visible(reminder)
+
+    // They've been resting, so they save it as it is.
+    tab.click("Update position")
+    tab.click("Look ahead")
+    expect not tab.is_visible(reminder)
   })
 }
 

@@ -57,6 +57,8 @@ test "a hiker isn't offered a ranger's buttons, and can't make their calls" with
     expect not tab.is_visible("Add a spring")
     tab.click("Willow Seep")
     expect not tab.is_visible("Edit") and not tab.is_visible("Unlist")
+    tab.visit("/trail")
+    expect tab.is_visible("Only a ranger can do that.")
 
     moving = Edit.of(listing(ann, id).details, Details { name: "Willow Seep", mile: 1 })
     expect add_spring(ann, "Mirage", 1) fails e and e.kind is :forbidden
