@@ -59,7 +59,9 @@ test "the table shows each spring's status, which a hiker's report changes" with
     _ = add_spring(ranger, "Old Well", 100)
     (tab, office) = (ann.open_tab("/springs"), ranger.open_tab("/springs"))
     expect tab.texts(css("tbody .verdict")) == ["Dry", "Unknown", "Unknown"]
-    expect ["2 days ago", "8 days ago", "never", "Dust"].all(text => tab.is_visible(text))
+    expect tab.texts(css("tbody tr > :nth-child(2)")) == ["4.5", "20.0", "100.0"]
+    expect tab.texts(css("tbody tr > :nth-child(5)")) == ["2 days ago", "8 days ago", "never"]
+    expect tab.is_visible("Dust")
 
     tab.click("Willow Seep")
     expect tab.texts(css(".judgment"))

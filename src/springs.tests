@@ -94,3 +94,20 @@ test "the trail can't be shortened past a listed spring" {
     expect ranger.send(relisting) fails e and e.message == "The trail ends at mile 20.0."
   })
 }
+
+test "a ranger whose screen is out of date can't edit or unlist a spring unseen" {
+  play(() => {
+    ranger = set_up_trail()
+    seen = listing(ranger, add_spring(ranger, "Willow Seep", 20))
+    _ = ranger.send(Server.springs.change(seen.id, Edit.of(seen.details, Details {
+      name: "Willow Seep",
+      mile: 21,
+    })))
+
+    renaming = Edit.of(seen.details, Details { name: "Willow Spring", mile: 20 })
+    expect ranger.send(Server.springs.change(seen.id, renaming)) fails e
+      and e.code == "changed_elsewhere"
+    expect ranger.send(Server.springs.set_listed(Seen.of(seen), false)) fails e
+      and e.code == "changed_elsewhere"
+  })
+}
