@@ -43,7 +43,10 @@ Privacy:
 - The trail can't be shortened past a listed spring or a standing report.
 - Two springs can share a mile, unless they have the same name.
 - An unlisted spring isn't counted and takes no new reports. It keeps its old ones, and can be listed again.
+- A disabled hiker's reports still count, until a ranger withdraws them.
+- If a spring's mile is corrected, its reports move with it.
 - A report can be dated up to a year back.
+- If a change of time zone leaves a spring's latest report dated after today, the spring is unknown until that day.
 - Besides water, fallen trees and closures, a hiker can post a tip, which has to say something.
 - A position only moves when its hiker moves it. No report form is filled in from it, and it's never put in the page's address.
 - If the trail is shortened past a hiker's position, they're taken to be at its north end.
