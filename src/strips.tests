@@ -5,7 +5,8 @@ import ../share/walks { Walk }
 import ./main { play }
 import ./outlook { looking_ahead, set_up_board }
 import ./positions { northbound }
-import ./springs
+import ./springs { add_spring }
+import ./trail { change_trail, juniper_crest, set_up_trail }
 
 with scenarios
 
@@ -57,7 +58,7 @@ test "the springs screen draws the whole trail" with test_tabs {
     tab = set_up_board().open_tab("/springs")
     expect tab.texts(css(".arches b")) == ["8.4 mi", "15.8 mi", "13.8 mi", "33.3 mi", "48.7 mi"]
     expect edges(tab, ".arches .longest") == [(59, 100)]
-    expect tab.texts(css(".mileposts span")) == ["25", "50", "75"]
+    expect tab.texts(css(".mileposts span")) == ["25", "50", "75", "100"]
     expect middles(tab, ".mileposts span")[..2] == [21, 42]
     expect tab.has_text(css("#longest-stretch"), "48.7 mi, from Pipe Spring to Granite Pass.")
   })
@@ -73,5 +74,15 @@ test "a drawing that's too wide for the screen can be scrolled to its longest st
     expect tab.bounding_box(css("#longest-arch")).x > 390.0
     tab.click("Show me")
     expect tab.bounding_box(css("#longest-arch")).x < 200.0
+  })
+}
+
+test "no mile's label covers another, on a short trail or a long one" with test_tabs {
+  play(() => {
+    ranger = set_up_trail()
+    change_trail(ranger, trail.Details { ..juniper_crest, length: each(10, 2650) })
+    _ = add_spring(ranger, "Willow Seep", 5)
+    labels = ranger.open_tab("/springs").bounding_boxes(css(".mileposts span, .ends span"))
+    expect labels.size >= 2 and labels.all(label => labels.count(it => it.overlaps(label)) == 1)
   })
 }

@@ -53,6 +53,7 @@ figure {
   line-height: 1.5rem;
 }
 
+.mileposts { height: 1.3rem }
 .mileposts > span { translate: -50% }
 .ends { display: flex; justify-content: space-between }
 .ends.southbound { flex-direction: row-reverse }

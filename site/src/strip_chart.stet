@@ -5,14 +5,24 @@ import ../../src/itinerary { Day }
 import ../../src/strips { Strip }
 import ./carry_views { stop_name }
 
-// A strip with more springs than fit scrolls sideways.
+// A strip with more springs or mileposts than fit scrolls sideways.
 const pixels_per_spring = 18
+const pixels_per_mile = 2
 const miles_between_posts = 25
 
 pub view StripChart(strip: Strip, days: List<Day> = []) {
+  room_for_posts = if days.is_empty() {
+    strip.span.length().to_int(:half_up) * pixels_per_mile
+  } else {
+    0
+  }
+
   <figure>
     <div class="scroller">
-      <div class="chart" style.min-width="{strip.pins.size * pixels_per_spring}px">
+      <div
+        class="chart"
+        style.min-width="{max(strip.pins.size * pixels_per_spring, room_for_posts)}px"
+      >
         <div class="arches">
           for carry in strip.carries key carry.from.mile.units {
             <Arch strip={strip} carry={carry}/>
@@ -103,7 +113,7 @@ view DayBars(strip: Strip, days: List<Day>) {
 
 view Mileposts(strip: Strip) {
   <div class="mileposts">
-    for number in 1..strip.span.north.to_int(:half_up) / miles_between_posts key number {
+    for number in 1..=strip.span.north.to_int(:down) / miles_between_posts key number {
       mile = Mile.of(Miles(number * miles_between_posts)) else continue
       <span style.left="{position(strip, mile)}%">"{number * miles_between_posts}"</span>
     }
