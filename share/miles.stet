@@ -10,7 +10,13 @@ pub data Span { south: Mile, north: Mile } where south <= north
 
 pub fn Span.at(mile: Mile) -> Span { Span { south: mile, north: mile } }
 pub fn Span.between(a: Mile, b: Mile) -> Span { Span { south: min(a, b), north: max(a, b) } }
-pub fn Span.length(self) -> Mile { @north - @south }
+
+pub fn Span.length(self) -> Mile {
+  claim @south + result == @north
+
+  @north - @south
+}
+
 pub fn Span.has(self, mile: Mile) -> Bool { @south <= mile <= @north }
 
 pub fn Span.overlap(self, other: Span) -> Span? {

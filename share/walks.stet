@@ -81,6 +81,11 @@ pub fn Walk.mile_after(self, days: Size, length: Mile) -> Mile {
 
 // What's left to walk of a trail of this length.
 pub fn Walk.remaining(self, length: Mile) -> Span {
+  claim if @direction is :southbound { result.south == 0 and result.north == @mile }
+  claim if @direction is :northbound {
+    result.south == min(@mile, length) and result.north == max(@mile, length)
+  }
+
   match @direction {
     :northbound => Span.between(@mile, length)
     :southbound => Span.between(@mile, 0)
