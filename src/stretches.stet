@@ -1,7 +1,7 @@
 // The dry stretches between dependable springs. A stretch is a Span, which has no direction, so
 // it's as long one way as the other.
 import ../share/miles { Mile, Span }
-import ../share/walks { Walk }
+import ../share/walks { Direction, Walk }
 import ./water { Status }
 
 pub data Source { mile: Mile, status: Status }
@@ -51,6 +51,18 @@ pub fn within(whole: Span, sources: [Source]) -> List<Span> {
 // they stand, and the last may go on long after those days.
 pub fn ahead(walk: Walk, length: Mile, sources: [Source]) -> List<Span> {
   claim every stretch in result { is_dry_stretch(stretch, walk.remaining(length), sources) }
+  claim if walk.mile <= length {
+    every stretch in result { will_cross(walk, length, stretch) }
+  }
+
+  // Each begins where the one before it ends, so they're in walking order and none comes twice.
+  claim if walk.mile <= length and result.first() is some(first) {
+    start_of(first, walk.direction) == walk.mile
+  }
+
+  claim every i in 1..result.size {
+    end_of(result[i - 1], walk.direction) == start_of(result[i], walk.direction)
+  }
 
   // No waterless ground that the hiker will start across is left out, or shown in pieces.
   claim every ground: Span {
@@ -61,12 +73,27 @@ pub fn ahead(walk: Walk, length: Mile, sources: [Source]) -> List<Span> {
     }
   }
 
-  begun = within(walk.remaining(length), sources).filter(stretch => is_begun(walk, stretch))
+  all = within(walk.remaining(length), sources)
+  begun = all.filter(stretch => is_begun(walk, stretch))
+  proof begun_stretches_join(walk, all)
   if walk.direction is :northbound { begun } else { begun.reversed() }
 }
 
 fn is_begun(walk: Walk, stretch: Span) -> Bool {
   walk.distance_into(stretch) is some(distance) and distance < walk.reach()
+}
+
+// Stretches are only left out at either end, so those that are left still join.
+proof fn begun_stretches_join(walk: Walk, all: [Span]) {
+  require every i in 1..all.size { all[i - 1].north == all[i].south }
+
+  spec begun = all.filter(stretch => is_begun(walk, stretch))
+  claim every i in 1..begun.size { begun[i - 1].north == begun[i].south }
+  claim if begun.last() is some(kept) and all.last() is some(last) {
+    if is_begun(walk, last) { kept == last } else { kept.north <= last.south }
+  }
+
+  if all.size > 0 { begun_stretches_join(walk, all[..all.size - 1]) }
 }
 
 // Whether `ground` is ahead of the hiker, and they'll start across it in the coming days.
@@ -77,13 +104,25 @@ spec fn will_cross(walk: Walk, length: Mile, ground: Span) -> Bool {
   }
 }
 
-// Of several that are equally long, this is the first.
+spec fn start_of(span: Span, direction: Direction) -> Mile {
+  if direction is :northbound { span.south } else { span.north }
+}
+
+spec fn end_of(span: Span, direction: Direction) -> Mile {
+  if direction is :northbound { span.north } else { span.south }
+}
+
 pub fn longest(stretches: [Span]) -> Span? {
   claim if result is some(found) {
     stretches.has(found)
       and every other in stretches { other.north - other.south <= found.north - found.south }
   } else {
     stretches.is_empty()
+  }
+
+  // Of several that are equally long, it's the first.
+  claim if result is some(found) {
+    stretches.first_where(other => other.north - other.south == found.north - found.south) == found
   }
 
   stretches.max_by(stretch => stretch.length())
@@ -94,5 +133,35 @@ pub proof fn longest_is_never_too_short(walk: Walk, length: Mile, sources: [Sour
   claim if will_cross(walk, length, ground) and is_waterless(ground, sources) {
     longest(ahead(walk, length, sources)) is some(told)
       and told.length() >= ground.north - ground.south
+  }
+}
+
+// Two hikers who are told of the same dry ground are told the same ends for it, whichever way each
+// is going. The one exception is that a hiker's first stretch begins where they stand.
+pub proof fn stretches_match_in_either_direction(
+  one: Walk,
+  other: Walk,
+  length: Mile,
+  sources: [Source],
+) {
+  require one.mile <= length and other.mile <= length
+
+  claim every ours in ahead(one, length, sources) {
+    every theirs in ahead(other, length, sources) {
+      if ours.south < theirs.north and theirs.south < ours.north {
+        ours.overlap(other.remaining(length)) == theirs.overlap(one.remaining(length))
+      }
+    }
+  }
+}
+
+// A hiker who crosses a stretch and turns round is told that the same stretch is ahead of them.
+pub proof fn the_way_back_is_as_long(there: Walk, back: Walk, length: Mile, sources: [Source]) {
+  require there.mile <= length and there.direction != back.direction
+
+  claim every i, stretch in ahead(there, length, sources) {
+    if i > 0 and back.mile == end_of(stretch, there.direction) {
+      ahead(back, length, sources).first() == stretch
+    }
   }
 }

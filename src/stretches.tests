@@ -47,3 +47,22 @@ test "two hikers who walk the trail from opposite ends get the same stretches" (
   expect north == south.reversed()
   expect north.sum(stretch => stretch.length().units) == 90
 }
+
+test "the stretches between any two springs are the same from either one" (
+  found: List<(Mile, Status)>,
+  start: Mile,
+  pace: walks.Pace,
+  days: walks.DayCount,
+) {
+  there = Walk { mile: start, direction: :northbound, pace, days }
+  back = Walk { ..there, mile: there.mile_after(days, 9_999.9), direction: :southbound }
+  springs = (found + [(there.mile, :flowing), (back.mile, :flowing)]).map(
+    ((mile, status)) => Source { mile, status }
+  )
+  north = ahead(there, 9_999.9, springs)
+
+  // If the trail's end stopped them early, the same days take them back past the start.
+  south = ahead(back, 9_999.9, springs).filter(stretch => stretch.north > start)
+  expect north == south.reversed()
+  expect north.sum(stretch => stretch.length().units) == (back.mile - there.mile).units
+}
