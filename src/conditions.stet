@@ -1,4 +1,5 @@
 // How each spring stands today.
+import time { Date }
 import server/backend { Now, User }
 import ./access
 import ./reports { Posted }
@@ -10,20 +11,76 @@ import ./water { Sighting, Status }
 // `latest` is the report that the spring is judged by.
 pub data Condition { spring: Listing, status: Status, latest: Posted? }
 
+// Whether the spring has the status that the saved reports call for, and is shown with the report
+// that decided it.
+pub spec fn is_judged_rightly(condition: Condition, db: State, calendar: Calendar) -> Bool {
+  Condition { spring, status, latest } = condition
+  shown = latest
+    else return status is :unknown and every id: Text {
+      if db.reports.row(id) is some(report) { not counts_for(report, spring.id) }
+    }
+
+  reports.is_faithful(shown, db, calendar)
+    and db.reports.row(shown.id) is some(report)
+    and decides(report, spring.id, db)
+    and match status {
+      :flowing => shown.is_fresh and report.finding is :water(_, :flowing)
+      :dry => shown.is_fresh and report.finding is :water(_, :dry)
+      :unknown => not shown.is_fresh
+    }
+}
+
+// Whether these are all of the listed springs, each judged rightly.
+pub spec fn are_all_judged(all: [Condition], db: State, calendar: Calendar) -> Bool {
+  springs.are_the_listed(all.map(it => it.spring), db)
+    and every condition in all { is_judged_rightly(condition, db, calendar) }
+}
+
+spec fn counts_for(report: Report, spring_id: Str) -> Bool {
+  report.withdrawn_by is none and report.finding is :water(id, _) and id == spring_id
+}
+
+// No report of the spring was seen later than this one, and it's dry if any from its day is.
+spec fn decides(report: Report, spring_id: Str, db: State) -> Bool {
+  counts_for(report, spring_id) and every id: Text {
+    if db.reports.row(id) is some(other) and counts_for(other, spring_id) {
+      other.seen_on.day_number() < report.seen_on.day_number()
+        or other.seen_on == report.seen_on
+          and (other.finding is :water(_, :flowing) or report.finding is :water(_, :dry))
+    }
+  }
+}
+
 // From south to north.
 export query all(user: User, db: State, now: Now) -> List<Condition> {
+  claim if succeeds { are_all_judged(result, db, trail.calendar(db, now)) }
+
   of_listed(db, user, trail.calendar(db, now))
 }
 
 export query one(user: User, db: State, now: Now, id: Text) -> Condition {
+  claim succeeds == (db.trail is not none and db.springs.row(id) is not none)
+  claim if succeeds {
+    result.spring.id == id
+      and springs.is_faithful(result.spring, db)
+      and is_judged_rightly(result, db, trail.calendar(db, now))
+  }
+
   assess(db, user, trail.calendar(db, now), Listing(id, access.spring(db, id)))
 }
 
 pub fn of_listed(db: State, user: User, calendar: Calendar) -> List<Condition> {
+  claim succeeds and are_all_judged(result, db, calendar)
+
   springs.listed(db).map(spring => assess(db, user, calendar, spring))
 }
 
 fn assess(db: State, user: User, calendar: Calendar, spring: Listing) -> Condition {
+  claim if db.springs.row(spring.id) is not none { succeeds }
+  claim if succeeds {
+    result.spring == spring and is_judged_rightly(result, db, calendar)
+  }
+
   found = last_days_reports(db, spring.id)
   sightings = found.map(((_, report)) => sighting(report))
   latest = found.max_by(((_, report)) => sighting(report).recency())
@@ -36,14 +93,37 @@ fn assess(db: State, user: User, calendar: Calendar, spring: Listing) -> Conditi
 
 // A spring gathers years of reports, but only the last day that has any can affect its status.
 fn last_days_reports(db: State, spring_id: Str) -> List<(Text, Report)> {
-  var found = List<(Text, Report)>()
-  for row in db.reports.all_by(it => it.spring_and_day).under(spring_id).reversed() {
-    report = row.value()
-    if found.first() is some((_, newest)) and report.seen_on < newest.seen_on { break }
-    found.push((row.key(), report))
+  claim every (id, report) in result {
+    db.reports.row(id) == report and counts_for(report, spring_id)
   }
 
-  found
+  claim every id: Text {
+    if db.reports.row(id) is some(report) and counts_for(report, spring_id) {
+      any (found_id, found) in result {
+        found_id == id or found.seen_on.day_number() > report.seen_on.day_number()
+      }
+    }
+  }
+
+  day = last_day(db, spring_id) else return []
+  db.reports.all_with_key(it => it.spring_and_day, (spring_id, day)).reversed().to_list()
+}
+
+fn last_day(db: State, spring_id: Str) -> Date? {
+  claim if result is some(day) {
+    any id: Text {
+      db.reports.row(id) is some(report) and counts_for(report, spring_id) and report.seen_on == day
+    }
+  }
+
+  claim every id: Text {
+    if db.reports.row(id) is some(report) and counts_for(report, spring_id) {
+      result is some(day) and report.seen_on.day_number() <= day.day_number()
+    }
+  }
+
+  newest = db.reports.all_by(it => it.spring_and_day).under(spring_id).reversed().limit(1).values()
+  newest.first()?.seen_on
 }
 
 fn sighting(report: Report) -> Sighting {

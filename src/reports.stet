@@ -39,7 +39,33 @@ pub type Writers = everyone | mine
 const page_size = 25
 const max_days_old = 365
 
+// Whether `shown` says just what the saved report with its id does.
+pub spec fn is_faithful(shown: Posted, db: State, calendar: Calendar) -> Bool {
+  report = db.reports.row(shown.id) else return false
+  age = calendar.today.day_number() - report.seen_on.day_number()
+  shown.finding == report.finding
+    and is_at(report.finding, shown.span, db)
+    and shown.remark == report.remark
+    and shown.seen_on == report.seen_on
+    and shown.days_old == age
+    and shown.is_fresh == (0 <= age <= calendar.fresh_days)
+    and shown.fresh_days_left == calendar.fresh_days - age
+    and shown.is_from_ranger == report.is_from_ranger
+    and (shown.withdrawal is none) == (report.withdrawn_by is none)
+}
+
+spec fn is_at(finding: Finding, span: Span, db: State) -> Bool {
+  match finding {
+    :water(id, _) => db.springs.row(id)?.mile == span.south and span.north == span.south
+    :fallen_tree(mile) | :tip(mile) => span.south == mile and span.north == mile
+    :closure(closed) => span == closed
+  }
+}
+
 pub fn show(db: State, user: User, calendar: Calendar, id: Str, report: Report) -> Posted {
+  claim if succeeds { result.id == id }
+  claim if succeeds and db.reports.row(id) == report { is_faithful(result, db, calendar) }
+
   (span, spring_name) = locate(db, report.finding)
   days_old = time.days_between(report.seen_on, calendar.today)
   Posted {

@@ -16,9 +16,33 @@ pub fn Listing.new(id: Str, spring: Spring) -> Listing {
   Listing { id, details: Details { name, mile, directions }, is_listed }
 }
 
-// From south to north.
+// Whether these are all of the listed springs, once each, and no others.
+pub spec fn are_the_listed(listings: [Listing], db: State) -> Bool {
+  (every listing in listings { listing.is_listed and is_faithful(listing, db) })
+    and every id: Text {
+      if db.springs.row(id)?.is_listed == true {
+        any listing in listings { listing.id == id }
+      }
+    }
+    and every j in 0..listings.size {
+      every i in 0..j { listings[i].id != listings[j].id }
+    }
+}
+
+pub spec fn is_faithful(listing: Listing, db: State) -> Bool {
+  Details { name, mile, directions } = listing.details
+  db.springs.row(listing.id) == Spring { name, mile, directions, is_listed: listing.is_listed }
+}
+
 pub fn listed(db: State) -> List<Listing> {
-  db.springs.all_by(it => it.tenths).map(row => Listing(row.key(), row.value()))
+  claim are_the_listed(result, db)
+  claim every i in 1..result.size { result[i - 1].details.mile <= result[i].details.mile }
+
+  // The index has them in order too, but a proof can't tell that it gives each just once.
+  var found = db.springs.all().to_list().map(((id, spring)) => Listing(id, spring))
+  found.retain(listing => listing.is_listed)
+  found.sort_by(listing => listing.details.mile)
+  found
 }
 
 export query list(_user: User, db: State) -> List<Listing> { listed(db) }

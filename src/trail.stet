@@ -29,6 +29,14 @@ pub fn saved(db: State) -> Trail {
 pub data Calendar { today: Date, fresh_days: FreshDays }
 
 pub fn calendar(db: State, now: Moment) -> Calendar {
+  claim if db.trail is some(described) {
+    succeeds
+      and result.today == described.date_at(now)
+      and result.fresh_days == described.fresh_days
+  } else {
+    fails
+  }
+
   trail = saved(db)
   Calendar { today: trail.date_at(now), fresh_days: trail.fresh_days }
 }
