@@ -4,8 +4,9 @@ import ../share/miles { Mile, Span }
 import ../share/walks { Placed, Walk }
 import ./conditions { Condition }
 import ./reports { Posted }
-import ./state { State }
+import ./state { Report, State }
 import ./trail { Calendar }
+import ./water
 
 pub type Subject = spring(Condition) | report(Posted)
 
@@ -15,11 +16,37 @@ pub data Day { key number: Int, from: Mile, to: Mile, notes: List<Note> }
 
 // The reports that aren't about water. A tree stays down and a trail stays closed until someone
 // withdraws the report, but a tip goes when it's stale.
+spec fn is_notice(report: Report, calendar: Calendar) -> Bool {
+  report.withdrawn_by is none and match report.finding {
+    :water(_, _) => false
+    :fallen_tree(_) | :closure(_) => true
+    :tip(_) => water.is_fresh(report.seen_on, calendar.today, calendar.fresh_days)
+  }
+}
+
+// Whether these are all of the notices, once each, and no other reports.
+pub spec fn are_the_notices(posted: [Posted], db: State, calendar: Calendar) -> Bool {
+  (every shown in posted {
+    reports.is_faithful(shown, db, calendar)
+      and db.reports.row(shown.id) is some(report)
+      and is_notice(report, calendar)
+  })
+    and (every id: Text {
+      if db.reports.row(id) is some(report) and is_notice(report, calendar) {
+        any shown in posted { shown.id == id }
+      }
+    })
+    and posted.all_distinct(shown => shown.id)
+}
+
 pub fn notices(db: State, user: User, calendar: Calendar) -> List<Posted> {
+  claim succeeds and are_the_notices(result, db, calendar)
+
+  // They go through a map so that a proof can tell that none comes twice.
   db.reports
     .all_by(it => it.north_tenths)
-    .to_list()
-    .map(((id, report)) => reports.show(db, user, calendar, id, report))
+    .to_map()
+    .map((id, report) => reports.show(db, user, calendar, id, report))
     .filter(report => report.is_fresh or report.finding is not :tip(_))
 }
 

@@ -54,6 +54,11 @@ pub spec fn is_faithful(shown: Posted, db: State, calendar: Calendar) -> Bool {
     and (shown.withdrawal is none) == (report.withdrawn_by is none)
 }
 
+// Whether `shown` is a saved report that hasn't been withdrawn.
+pub spec fn is_standing(shown: Posted, db: State, calendar: Calendar) -> Bool {
+  is_faithful(shown, db, calendar) and shown.withdrawal is none
+}
+
 spec fn is_at(finding: Finding, span: Span, db: State) -> Bool {
   match finding {
     :water(id, _) => db.springs.row(id)?.mile == span.south and span.north == span.south
@@ -101,6 +106,16 @@ fn withdrawal(report: Report) -> Withdrawal? {
 
 // The last to be posted comes first. Only a writer's own list has the withdrawn ones.
 export query log(user: User, db: State, now: Now, writers: Writers, cursor: Text) -> ReportPage {
+  claim if succeeds {
+    every shown in result.reports {
+      match writers {
+        :everyone => is_standing(shown, db, trail.calendar(db, now))
+        :mine => is_faithful(shown, db, trail.calendar(db, now))
+          and db.reports.row(shown.id)?.writer_id == user.id
+      }
+    }
+  }
+
   calendar = trail.calendar(db, now)
   page = match writers {
     :everyone => db.reports.all().reversed().page(cursor, page_size, (id, report) => {
@@ -116,13 +131,18 @@ export query log(user: User, db: State, now: Now, writers: Writers, cursor: Text
 
 // The last to be seen comes first.
 export query about_spring(user: User, db: State, now: Now, id: Text, cursor: Text) -> ReportPage {
+  claim if succeeds {
+    every shown in result.reports { is_standing(shown, db, trail.calendar(db, now)) }
+  }
+
   calendar = trail.calendar(db, now)
   newest_first = db.reports.all_by(it => it.spring_and_day).under(id).reversed()
-  page = newest_first.page(
-    cursor,
-    page_size,
-    (key, report) => some(show(db, user, calendar, key, report)),
-  )
+
+  // The index has no withdrawn reports, but a proof can't tell which rows are on a page of it.
+  page = newest_first.page(cursor, page_size, (key, report) => {
+    if access.is_public(report) { some(show(db, user, calendar, key, report)) } else { none }
+  })
+
   ReportPage { reports: page.items, next: page.next }
 }
 
@@ -166,6 +186,11 @@ fn check_day(seen_on: Date, today: Date) {
 
 // A report never changes, so its id says all that the person saw.
 export mutation withdraw(user: User, edit db: State, id: Text) {
+  spec saved = (old db).reports.row(id)
+  claim succeeds == (saved is some(posted) and access.may_withdraw(user, posted))
+  claim if succeeds { db.reports.row(id)?.withdrawn_by is not none }
+  claim db.reports.differs_only_at((old db).reports, id)
+
   report = access.report_to_withdraw(db, user, id)
   if report.withdrawn_by is none {
     db.reports.put(id, Report { ..report, withdrawn_by: user.id })

@@ -192,7 +192,26 @@ pub State is saved_state.Stored {
 
 // How far north the listed springs and the standing reports reach.
 pub fn State.farthest_mile(self) -> Mile {
+  claim every id: Text {
+    if @springs.row(id) is some(spring) and spring.is_listed { spring.mile <= result }
+  }
+
+  claim every id: Text {
+    if @standing_span(id) is some(span) { span.north <= result }
+  }
+
+  // So a withdrawn report or an unlisted spring never stops the trail from being shortened.
+  claim result == 0 or any id: Text {
+    @standing_span(id)?.north == result
+      or @springs.row(id) is some(spring) and spring.is_listed and spring.mile == result
+  }
+
   springs = @springs.all_by(it => it.tenths).reversed().limit(1).values()
   reports = @reports.all_by(it => it.north_tenths).reversed().limit(1).values()
   max(springs.first()?.mile else 0, reports.first()?.finding.span()?.north else 0)
+}
+
+spec fn State.standing_span(self, id: Str) -> Span? {
+  report = try @reports.row(id)
+  if report.withdrawn_by is none { report.finding.span() } else { none }
 }
