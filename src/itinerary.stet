@@ -50,8 +50,74 @@ pub fn notices(db: State, user: User, calendar: Calendar) -> List<Posted> {
     .filter(report => report.is_fresh or report.finding is not :tip(_))
 }
 
+// Whether `plan` is the hiker's coming days, with each spring and notice that they'll come to.
+pub spec fn is_itinerary(
+  plan: [Day],
+  walk: Walk,
+  length: Mile,
+  springs: [Condition],
+  posted: [Posted],
+) -> Bool {
+  left = if walk.direction is :northbound { length - walk.mile } else { walk.mile }
+
+  // The days stop early only at the trail's end, and don't go on after it.
+  1 <= plan.size <= walk.days
+    and (plan.size == walk.days or walk.pace * plan.size >= left)
+    and (plan.size == 1 or walk.pace * (plan.size - 1) < left)
+    and (every done, day in plan {
+      day.number == done + 1
+        and walk.distance_to(day.from) == walk.pace * done
+        and walk.distance_to(day.to) == min(walk.pace * day.number, left)
+        and has_days_notes(day, walk, subjects_of(springs, posted))
+        and every note in day.notes { is_right(note, walk, posted) }
+    })
+}
+
+// The day has what the hiker first meets on it, once each, and nearest first.
+spec fn has_days_notes(day: Day, walk: Walk, subjects: [Subject]) -> Bool {
+  (every subject: Subject {
+    day.notes.count(note => note.subject == subject)
+      == if is_met_on(day.number, walk, subject) { subjects.count(it => it == subject) } else { 0 }
+  }) and are_nearest_first(day.notes)
+}
+
+spec fn are_nearest_first(notes: [Note]) -> Bool {
+  every j in 0..notes.size {
+    every i in 0..j { notes[i].distance <= notes[j].distance }
+  }
+}
+
+spec fn subjects_of(springs: [Condition], posted: [Posted]) -> [Subject] {
+  springs.map(it => Subject.spring(it)) + posted.map(it => Subject.report(it))
+}
+
+spec fn is_met_on(day: Int, walk: Walk, subject: Subject) -> Bool {
+  walk.distance_into(place_of(subject)) is some(distance)
+    and distance <= walk.pace * day
+    and (day == 1 or distance > walk.pace * (day - 1))
+}
+
+spec fn is_right(note: Note, walk: Walk, posted: [Posted]) -> Bool {
+  place = place_of(note.subject)
+  is_closed = any it in posted {
+    it.finding is :closure(_) and it.span.south <= place.south <= it.span.north
+  }
+
+  walk.distance_into(place) == some(note.distance)
+    and note.is_in_closure == (note.subject is :spring(_) and is_closed)
+}
+
+spec fn place_of(subject: Subject) -> Span {
+  match subject {
+    :spring(it) => Span { south: it.spring.details.mile, north: it.spring.details.mile }
+    :report(it) => it.span
+  }
+}
+
 // There are fewer days than the hiker asked for if the trail ends sooner.
 pub fn days(walk: Walk, length: Mile, springs: [Condition], posted: [Posted]) -> List<Day> {
+  claim if walk.mile <= length { is_itinerary(result, walk, length, springs, posted) }
+
   notes = notes_in_order(walk, springs, posted)
   count = min(walk.days, walk.day_reaching(walk.remaining(length).length()))
   List.filled_by(count, done => Day {
@@ -63,13 +129,38 @@ pub fn days(walk: Walk, length: Mile, springs: [Condition], posted: [Posted]) ->
 }
 
 fn notes_in_order(walk: Walk, springs: [Condition], posted: [Posted]) -> List<Note> {
+  claim every subject: Subject {
+    result.count(note => note.subject == subject)
+      == if walk.comes_to(place_of(subject)) {
+        subjects_of(springs, posted).count(it => it == subject)
+      } else {
+        0
+      }
+  }
+
+  claim every note in result { is_right(note, walk, posted) }
+  claim are_nearest_first(result)
+
   closures = posted.filter(report => report.finding is :closure(_))
   things = springs.map(it => Placed {
     span: Span.at(it.spring.details.mile),
     item: Subject.spring(it),
   }) + posted.map(it => Placed { span: it.span, item: Subject.report(it) })
 
-  walk.in_order(things).map(thing => Note {
+  met = walk.in_order(things)
+  prove every thing in things { thing.span == place_of(thing.item) }
+  prove every thing in met { thing.span == place_of(thing.item) }
+  prove every subject: Subject {
+    things.count(it => it.item == subject)
+      == subjects_of(springs, posted).count(it => it == subject)
+  }
+
+  prove every subject: Subject {
+    met.count(it => it.item == subject)
+      == if walk.comes_to(place_of(subject)) { things.count(it => it.item == subject) } else { 0 }
+  }
+
+  met.map(thing => Note {
     id: thing.item.id(),
     subject: thing.item,
     distance: walk.distance_into(thing.span) else panic("in_order leaves out what's behind"),
