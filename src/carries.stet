@@ -11,11 +11,109 @@ pub data Stop { mile: Mile, landmark: Landmark }
 // `unknown_springs` is how many it passes that may or may not have water.
 pub data Carry { from: Stop, to: Stop, length: Mile, is_longest: Bool, unknown_springs: Int }
 
+// Whether these are the carries that the hiker starts in the coming days.
+pub spec fn are_ahead(carried: [Carry], walk: Walk, trail: Trail, springs: [Condition]) -> Bool {
+  goal: Mile = if walk.direction is :northbound { trail.length } else { 0 }
+  end = carried.last()?.to.mile else walk.mile
+  go_from(walk.mile, goal, carried, trail, springs)
+    and (every carry in carried { walk.distance_to(carry.from.mile) < walk.pace * walk.days })
+    and (end == goal or walk.distance_to(end) >= walk.pace * walk.days)
+}
+
+pub spec fn are_end_to_end(carried: [Carry], trail: Trail, springs: [Condition]) -> Bool {
+  go_from(0, trail.length, carried, trail, springs) and carried.last()?.to.mile == trail.length
+}
+
+// The carries follow one another from `start` toward `goal`, each as far as the next dependable
+// water.
+spec fn go_from(
+  start: Mile,
+  goal: Mile,
+  carried: [Carry],
+  trail: Trail,
+  springs: [Condition],
+) -> Bool {
+  (if carried.first() is some(first) { first.from.mile == start })
+    and (every i in 1..carried.size { carried[i].from.mile == carried[i - 1].to.mile })
+    and (every carry in carried {
+      (carry.from.mile < carry.to.mile <= goal or carry.from.mile > carry.to.mile >= goal)
+        and (carry.to.landmark is :spring(_) or carry.to.mile == goal)
+        and (every it in springs {
+          if passes(carry, it) { it.status is not :flowing }
+        })
+        and is_described(carry, trail, springs)
+    })
+    and is_longest_marked(carried)
+}
+
+spec fn is_described(carry: Carry, trail: Trail, springs: [Condition]) -> Bool {
+  carry.length == max(carry.to.mile - carry.from.mile, carry.from.mile - carry.to.mile)
+    and is_named(carry.from, trail, springs)
+    and is_named(carry.to, trail, springs)
+    and carry.unknown_springs == springs.count(it => it.status is :unknown and passes(carry, it))
+}
+
+spec fn passes(carry: Carry, condition: Condition) -> Bool {
+  mile = condition.spring.details.mile
+  carry.from.mile < mile < carry.to.mile or carry.from.mile > mile > carry.to.mile
+}
+
+// A stop is called a spring just when there's a flowing one of that name there.
+spec fn is_named(stop: Stop, trail: Trail, springs: [Condition]) -> Bool {
+  is_dry = every it in springs { not flows_at(stop.mile, it) }
+  match stop.landmark {
+    :spring(name) => any it in springs {
+      flows_at(stop.mile, it) and it.spring.details.name == name
+    }
+    :trail_end(name) if stop.mile == 0 => is_dry and name == trail.south_end
+    :trail_end(name) => is_dry and stop.mile == trail.length and name == trail.north_end
+    :hiker => is_dry and stop.mile != 0 and stop.mile != trail.length
+  }
+}
+
+spec fn flows_at(mile: Mile, condition: Condition) -> Bool {
+  condition.spring.details.mile == mile and condition.status is :flowing
+}
+
+// Just one is marked. None is longer than it, and none before it is as long.
+spec fn is_longest_marked(carried: [Carry]) -> Bool {
+  (carried.is_empty() or any carry in carried { carry.is_longest }) and every i, marked in carried {
+    if marked.is_longest {
+      every j, other in carried {
+        other.length < marked.length or other.length == marked.length and j >= i
+      }
+    }
+  }
+}
+
 pub fn ahead(walk: Walk, trail: Trail, springs: [Condition]) -> List<Carry> {
-  describe(stretches.ahead(walk, trail.length, springs.map(source)), walk.direction, trail, springs)
+  claim if walk.mile <= trail.length { are_ahead(result, walk, trail, springs) }
+
+  spans = stretches.ahead(walk, trail.length, springs.map(source))
+  prove every j in 0..spans.size {
+    every i in 0..j {
+      if walk.direction is :northbound {
+        spans[i].south < spans[j].south
+      } else {
+        spans[i].south > spans[j].south
+      }
+    }
+  }
+
+  prove spans.all_distinct(span => span.south)
+  carried = describe(spans, walk.direction, trail, springs)
+  prove every carry in carried {
+    every it in springs {
+      if passes(carry, it) { it.status is not :flowing }
+    }
+  }
+
+  carried
 }
 
 pub fn end_to_end(trail: Trail, springs: [Condition]) -> List<Carry> {
+  claim are_end_to_end(result, trail, springs)
+
   describe(stretches.within(trail.span(), springs.map(source)), :northbound, trail, springs)
 }
 
@@ -29,6 +127,15 @@ fn describe(
   trail: Trail,
   springs: [Condition],
 ) -> List<Carry> {
+  claim result.size == spans.size
+  claim every i, carry in result {
+    carry.from.mile == stretches.start_of(spans[i], direction)
+      and carry.to.mile == stretches.end_of(spans[i], direction)
+  }
+
+  claim every carry in result { is_described(carry, trail, springs) }
+  claim if spans.all_distinct(span => span.south) { is_longest_marked(result) }
+
   longest = stretches.longest(spans)
   unknown = springs.map(source).filter(it => it.status is :unknown)
   spans.map(span => {
@@ -49,6 +156,8 @@ fn describe(
 }
 
 fn stop_at(mile: Mile, trail: Trail, springs: [Condition]) -> Stop {
+  claim result.mile == mile and is_named(result, trail, springs)
+
   water = springs.first_where(it => source(it) == Source { mile, status: :flowing })
   landmark: Landmark = match water {
     some(condition) => :spring(condition.spring.details.name)

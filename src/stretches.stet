@@ -25,10 +25,18 @@ spec fn is_waterless(span: Span, sources: [Source]) -> Bool {
   }
 }
 
+// Whether the stretches go from the south end of `whole` to its north end, with no gap or overlap.
+spec fn divide(stretches: [Span], whole: Span) -> Bool {
+  (stretches.first()?.south else whole.north) == whole.south
+    and (stretches.last()?.north else whole.south) == whole.north
+    and (every stretch in stretches { whole.south <= stretch.south < stretch.north <= whole.north })
+    and every i in 1..stretches.size { stretches[i - 1].north == stretches[i].south }
+}
+
 // Cuts `whole` at each dependable spring, from south to north.
 pub fn within(whole: Span, sources: [Source]) -> List<Span> {
   claim every stretch in result { is_dry_stretch(stretch, whole, sources) }
-  claim every i in 1..result.size { result[i - 1].north == result[i].south }
+  claim divide(result, whole)
   claim every mile: Mile {
     if whole.south <= mile < whole.north {
       any stretch in result { stretch.south <= mile < stretch.north }
@@ -51,18 +59,7 @@ pub fn within(whole: Span, sources: [Source]) -> List<Span> {
 // they stand, and the last may go on long after those days.
 pub fn ahead(walk: Walk, length: Mile, sources: [Source]) -> List<Span> {
   claim every stretch in result { is_dry_stretch(stretch, walk.remaining(length), sources) }
-  claim if walk.mile <= length {
-    every stretch in result { will_cross(walk, length, stretch) }
-  }
-
-  // Each begins where the one before it ends, so they're in walking order and none comes twice.
-  claim if walk.mile <= length and result.first() is some(first) {
-    start_of(first, walk.direction) == walk.mile
-  }
-
-  claim every i in 1..result.size {
-    end_of(result[i - 1], walk.direction) == start_of(result[i], walk.direction)
-  }
+  claim if walk.mile <= length { fill_the_days(result, walk, length) }
 
   // No waterless ground that the hiker will start across is left out, or shown in pieces.
   claim every ground: Span {
@@ -73,9 +70,35 @@ pub fn ahead(walk: Walk, length: Mile, sources: [Source]) -> List<Span> {
     }
   }
 
-  all = within(walk.remaining(length), sources)
+  begun_in_order(walk, length, within(walk.remaining(length), sources))
+}
+
+// The hiker starts each stretch in the coming days. The first begins where they stand, and each of
+// the rest where the one before it ends, until those days or the trail run out.
+spec fn fill_the_days(stretches: [Span], walk: Walk, length: Mile) -> Bool {
+  way = walk.direction
+  end = if stretches.last() is some(last) { end_of(last, way) } else { walk.mile }
+  (every stretch in stretches { will_cross(walk, length, stretch) })
+    and (if stretches.first() is some(first) { start_of(first, way) == walk.mile })
+    and (every i in 1..stretches.size {
+      end_of(stretches[i - 1], way) == start_of(stretches[i], way)
+    })
+    and (end == end_of(walk.remaining(length), way)
+      or walk.distance_to(end) >= walk.pace * walk.days)
+}
+
+fn begun_in_order(walk: Walk, length: Mile, all: [Span]) -> List<Span> {
+  proved require divide(all, walk.remaining(length))
+  claim every stretch in result { all.has(stretch) }
+  claim every stretch in all {
+    if is_begun(walk, stretch) { result.has(stretch) }
+  }
+
+  claim if walk.mile <= length { fill_the_days(result, walk, length) }
+
   begun = all.filter(stretch => is_begun(walk, stretch))
   proof begun_stretches_join(walk, all)
+  proof begun_stretches_last(walk, all)
   if walk.direction is :northbound { begun } else { begun.reversed() }
 }
 
@@ -96,6 +119,22 @@ proof fn begun_stretches_join(walk: Walk, all: [Span]) {
   if all.size > 0 { begun_stretches_join(walk, all[..all.size - 1]) }
 }
 
+// If there's a stretch after the last that's begun, the days run out before it.
+proof fn begun_stretches_last(walk: Walk, all: [Span]) {
+  require every i in 1..all.size { all[i - 1].north == all[i].south }
+
+  spec begun = all.filter(stretch => is_begun(walk, stretch))
+  claim if walk.direction is :northbound and begun.last() is some(kept) {
+    all.last() == kept or kept.north - walk.mile >= walk.reach()
+  }
+
+  claim if walk.direction is :southbound and begun.first() is some(kept) {
+    all.first() == kept or walk.mile - kept.south >= walk.reach()
+  }
+
+  if all.size > 0 { begun_stretches_last(walk, all[..all.size - 1]) }
+}
+
 // Whether `ground` is ahead of the hiker, and they'll start across it in the coming days.
 spec fn will_cross(walk: Walk, length: Mile, ground: Span) -> Bool {
   ground.south < ground.north <= length and match walk.direction {
@@ -104,11 +143,11 @@ spec fn will_cross(walk: Walk, length: Mile, ground: Span) -> Bool {
   }
 }
 
-spec fn start_of(span: Span, direction: Direction) -> Mile {
+pub spec fn start_of(span: Span, direction: Direction) -> Mile {
   if direction is :northbound { span.south } else { span.north }
 }
 
-spec fn end_of(span: Span, direction: Direction) -> Mile {
+pub spec fn end_of(span: Span, direction: Direction) -> Mile {
   if direction is :northbound { span.north } else { span.south }
 }
 
