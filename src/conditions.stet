@@ -1,6 +1,7 @@
 // How each spring stands today.
 import time { Date }
 import server/backend { Now, User }
+import ../share/miles { Mile }
 import ./access
 import ./reports { Posted }
 import ./springs { Listing }
@@ -34,6 +35,19 @@ pub spec fn is_judged_rightly(condition: Condition, db: State, calendar: Calenda
 pub spec fn are_all_judged(all: [Condition], db: State, calendar: Calendar) -> Bool {
   springs.are_the_listed(all.map(it => it.spring), db)
     and every condition in all { is_judged_rightly(condition, db, calendar) }
+}
+
+// Whether anyone has lately seen water at a listed spring here, and hasn't taken that back.
+pub spec fn is_vouched_for(mile: Mile, db: State, calendar: Calendar) -> Bool {
+  any id: Text {
+    db.reports.row(id) is some(report)
+      and report.withdrawn_by is none
+      and 0 <= calendar.today.day_number() - report.seen_on.day_number() <= calendar.fresh_days
+      and report.finding is :water(spring_id, :flowing)
+      and db.springs.row(spring_id) is some(spring)
+      and spring.is_listed
+      and spring.mile == mile
+  }
 }
 
 spec fn counts_for(report: Report, spring_id: Str) -> Bool {
@@ -71,6 +85,9 @@ export query one(user: User, db: State, now: Now, id: Text) -> Condition {
 
 pub fn of_listed(db: State, user: User, calendar: Calendar) -> List<Condition> {
   claim succeeds and are_all_judged(result, db, calendar)
+  claim succeeds and every it in result {
+    if it.status is :flowing { is_vouched_for(it.spring.details.mile, db, calendar) }
+  }
 
   springs.listed(db).map(spring => assess(db, user, calendar, spring))
 }

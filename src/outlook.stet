@@ -4,16 +4,55 @@ import ../share/miles { Mile, Span }
 import ../share/walks { Walk }
 import ./access
 import ./carries { Carry }
-import ./conditions
+import ./conditions { Condition }
 import ./itinerary { Day }
+import ./reports { Posted }
 import ./state { State }
 import ./strips { Strip }
-import ./trail
+import ./trail { Calendar }
 
 pub data Outlook { days: List<Day>, strip: Strip }
 
+// Whether `outlook` is what the saved springs and reports call for, on this walk.
+spec fn is_right(outlook: Outlook, walk: Walk, db: State, calendar: Calendar) -> Bool {
+  described = db.trail else return false
+  any springs: List<Condition> {
+    conditions.are_all_judged(springs, db, calendar)
+      and carries.are_ahead(outlook.strip.carries, walk, described, springs)
+      and outlook.strip.direction == walk.direction
+      and outlook.strip.has_pins_for(springs)
+      and any posted: List<Posted> {
+        itinerary.are_the_notices(posted, db, calendar)
+          and itinerary.is_itinerary(outlook.days, walk, described.length, springs, posted)
+      }
+  }
+}
+
 // This is none until the hiker has saved a position.
 export query mine(user: User, db: State, now: Now) -> Outlook? {
+  claim if access.own_position(db, user) is none { succeeds and result is none }
+  claim if access.own_position(db, user)?.walk is some(walk) and db.trail?.length is some(length) {
+    succeeds
+      and result is some(outlook)
+      and is_right(
+        outlook,
+        Walk { ..walk, mile: min(walk.mile, length) },
+        db,
+        trail.calendar(db, now),
+      )
+  }
+
+  // The harm: no dry stretch is ever cut short by water that nobody vouches for.
+  claim if succeeds and result is some(outlook) {
+    every carry in outlook.strip.carries {
+      if carry.to.landmark is :spring(_) {
+        conditions.is_vouched_for(carry.to.mile, db, trail.calendar(db, now))
+      } else {
+        carry.to.mile == 0 or db.trail?.length == carry.to.mile
+      }
+    }
+  }
+
   saved = (try access.own_position(db, user)).walk
   (described, calendar) = (trail.saved(db), trail.calendar(db, now))
 

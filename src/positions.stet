@@ -18,6 +18,8 @@ export query mine(user: User, db: State, now: Now) -> Saved? {
 // Saving none forgets the position. As this is an Edit, a save that's held up on a weak signal
 // can't move the hiker back to where they were.
 export mutation save(user: User, edit db: State, now: Now, change: Edit<Walk?>) -> Walk? {
+  claim if succeeds { access.own_position(db, user)?.walk == result }
+
   typed = change.over(access.own_position(db, user)?.walk)
   if typed is some(walk) {
     trail.check_has_mile(db, walk.mile, field: "mile")

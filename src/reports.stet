@@ -154,6 +154,14 @@ export mutation post(
   seen_on: Date,
   remark: Remark,
 ) -> Text {
+  claim if succeeds {
+    db.reports.row(result) is some(saved)
+      and saved.finding == finding
+      and saved.seen_on == seen_on
+      and saved.remark == remark
+      and saved.withdrawn_by is none
+  }
+
   check_place(db, finding)
   check_day(seen_on, today: trail.calendar(db, tx.now).today)
   if finding is :tip(_) and remark.is_blank() {

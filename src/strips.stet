@@ -21,6 +21,23 @@ pub data Strip {
   closures: List<Span>,
 }
 
+// Whether the strip has a pin for each spring that's on it, with its status, and no others.
+pub spec fn Strip.has_pins_for(self, springs: [Condition]) -> Bool {
+  (every pin in @pins {
+    @span.south <= pin.mile <= @span.north and any it in springs { marks(pin, it) }
+  })
+    and every it in springs {
+      if @span.south <= it.spring.details.mile <= @span.north {
+        any pin in @pins { marks(pin, it) }
+      }
+    }
+}
+
+spec fn marks(pin: Pin, condition: Condition) -> Bool {
+  Condition { spring, status, .. } = condition
+  pin == Pin { id: spring.id, name: spring.details.name, mile: spring.details.mile, status }
+}
+
 pub fn Strip.new(
   span: Span,
   direction: Direction,
@@ -28,6 +45,9 @@ pub fn Strip.new(
   springs: [Condition],
   posted: [Posted],
 ) -> Strip {
+  claim result.span == span and result.direction == direction and result.carries == carried
+  claim result.has_pins_for(springs)
+
   Strip {
     span,
     direction,
@@ -45,6 +65,15 @@ fn Pin.new(condition: Condition) -> Pin {
 }
 
 export query whole_trail(user: User, db: State, now: Now) -> Strip {
+  claim succeeds == (db.trail is not none)
+  claim if succeeds and db.trail is some(whole) {
+    result.span.south == 0 and result.span.north == whole.length and any judged: List<Condition> {
+      conditions.are_all_judged(judged, db, trail.calendar(db, now))
+        and carries.are_end_to_end(result.carries, whole, judged)
+        and result.has_pins_for(judged)
+    }
+  }
+
   (described, calendar) = (trail.saved(db), trail.calendar(db, now))
   springs = conditions.of_listed(db, user, calendar)
   posted = itinerary.notices(db, user, calendar)
