@@ -56,8 +56,8 @@ pub fn report_to_withdraw(db: State, user: User, id: Str) -> Report {
 
 // main.stet claims that this is the only way to read one. There's no exception for rangers.
 pub fn own_position(db: State, user: User) -> Position? {
-  claim (result is not none) == (db.positions.row(user.id)?.owner == user.id)
+  claim (result is not none) == (db.position_of(user)?.owner == user.id)
 
-  stored = try db.positions.get(user.id)
+  stored = try db.position_of(user)
   stored.read(private_rows.read_as(user.id))
 }

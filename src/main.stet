@@ -13,12 +13,19 @@ import server/http
 import server/private_rows
 import server/saved_state
 import ./access
+import ./outlook
 import ./people
+import ./positions
+import ./privacy
 import ./routes
 import ./state { database }
 
 // A saved position can only be read for the hiker who saved it.
 claim never uses private_rows.read_as except [access.own_position]
+
+// No other route, rule or job can even tell whether its caller has one, or can change it.
+claim never uses state.State.position_of except [outlook.mine, positions.mine, positions.save]
+claim never uses state.State.set_position except [positions.save]
 
 fn main() {
   system.private_file_modes()  // so that this machine's other users can't read what it saves

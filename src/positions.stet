@@ -2,7 +2,6 @@
 import calls { Edit }
 import time
 import server/backend { Now, User }
-import server/private_rows { Private }
 import ../share/walks { Walk }
 import ./access
 import ./state { Position, State }
@@ -24,9 +23,9 @@ export mutation save(user: User, edit db: State, now: Now, change: Edit<Walk?>) 
   if typed is some(walk) {
     trail.check_has_mile(db, walk.mile, field: "mile")
     saved_on = trail.calendar(db, now).today
-    db.positions.put(user.id, Private(user.id, Position { walk, saved_on }))
+    db.set_position(user, Position { walk, saved_on })
   } else {
-    db.positions.remove(user.id)
+    db.set_position(user, none)
   }
 
   typed

@@ -1,6 +1,7 @@
 // What the server saves, and the rules that every change has to follow.
 import time { Date }
 import tzdata
+import server/backend { User }
 import server/members
 import server/private_rows { Private }
 import server/saved_state
@@ -97,10 +98,37 @@ pub type State {
   pub trail: Trail? = none,  // This is none until a ranger has described it.
   pub springs: store.Table<Text, Spring, store.InMemory, SpringIndexes> = store.Table(),
   pub reports: store.Table<Text, Report, store.InMemory, ReportIndexes> = store.Table(),
-  pub positions: store.Table<Text, Private<Position>> = store.Table(),  // by user id
+
+  // By user id. This isn't `pub`, or any query could count the rows or see whose they are.
+  positions: store.Table<Text, Private<Position>> = store.Table(),
 }
 
 pub State is store.Tables
+
+// These two are the only ways to a position. They take a User, which a caller can't make up.
+pub fn State.position_of(self, user: User) -> Private<Position>? {
+  claim result == @positions.row(user.id)
+
+  @positions.get(user.id)
+}
+
+pub fn State.set_position(edit self, user: User, position: Position?) {
+  if position is some(saved) {
+    @positions.put(user.id, Private(user.id, saved))
+  } else {
+    @positions.remove(user.id)
+  }
+}
+
+// Whether the two differ at most in other people's positions.
+pub spec fn State.looks_like(self, other: State, user: User) -> Bool {
+  State { names, trail, springs, reports, positions } = self
+  identical(names, other.names)
+    and trail == other.trail
+    and identical(springs, other.springs)
+    and identical(reports, other.reports)
+    and positions.row(user.id) == other.positions.row(user.id)
+}
 
 pub const database = saved_state.Database<State>.new()
 
