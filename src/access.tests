@@ -1,12 +1,14 @@
 import calls
 import server/access_test { Customer }
-import server/scenarios { anonymous }
+import server/scenarios { Reply, TestClient, anonymous, wait }
 import server/two_worlds
 import ../share/walks { Walk }
 import ./account { joined, signed_in }
 import ./main { play }
+import ./outlook { set_up_board }
 import ./people { invited }
 import ./positions { northbound, set_walk }
+import ./reports { post_report }
 import ./springs { add_spring }
 import ./trail { change_trail, juniper_crest, set_up_trail }
 
@@ -40,35 +42,79 @@ test "only rangers can tell what a hiker's email address is" with scenarios {
 }
 
 test "nobody else can tell that a hiker has saved a position" with scenarios {
-  set_time_limit(5m)
+  set_time_limit(10m)
   two_worlds.run(play, worlds => {
-    (admin, ann, bo) = (set_up_trail(), joined("ann"), joined("bo"))
-    _ = add_spring(admin, "Willow Seep", 5)
+    (admin, ann, bo) = (set_up_board(), joined("ann"), signed_in("bo"))
     _ = worlds.secretly(
       owner: ann,
       outsiders: [admin, bo, anonymous()],
-      () => ann.post_call(Server.positions.save(calls.Edit.of(none, some(northbound)))),
+      () => set_off(ann, far_north),
     )
-
-    // Refusing this would give away that someone is farther north.
-    change_trail(admin, trail.Details { ..juniper_crest, length: 6 })
+    use_board(admin, ann, bo)
   })
 }
 
 test "nobody else can tell where a hiker is, or which way they're going" with scenarios {
-  set_time_limit(5m)
+  set_time_limit(10m)
   two_worlds.run(play, worlds => {
-    (admin, ann, bo) = (set_up_trail(), joined("ann"), joined("bo"))
-    elsewhere = Walk { mile: 90, direction: :southbound, pace: 20, days: 1 }
+    (admin, ann, bo) = (set_up_board(), joined("ann"), signed_in("bo"))
     _ = worlds.secretly_either(
       owner: ann,
       outsiders: [admin, bo, anonymous()],
-      () => ann.post_call(Server.positions.save(calls.Edit.of(none, some(northbound)))),
-      () => ann.post_call(Server.positions.save(calls.Edit.of(none, some(elsewhere)))),
+      () => set_off(ann, northbound),
+      () => set_off(ann, far_north),
     )
 
-    admin.send(Server.springs.add_many("21,Willow Seep"))
+    use_board(admin, ann, bo)
   })
+}
+
+// Once a minute, the server saves when each session was last used, if any was. That shifts the
+// simulator's random numbers, and so the cookie of a sign-in that's waiting. Any request of Ann's
+// does this, even a read, so she has to make one in both worlds. A real cookie can't be predicted.
+test "a hiker's position makes no difference to a sign-in that's kept waiting" with scenarios {
+  set_time_limit(10m)
+  two_worlds.run(play, worlds => {
+    (admin, ann, bo) = (set_up_trail(), joined("ann"), joined("bo"))
+    _ = add_spring(admin, "Willow Seep", 5)
+    wait(2m)
+    _ = ann.send(Server.account.my_name())
+    _ = worlds.secretly(
+      owner: ann,
+      outsiders: [admin, bo, anonymous()],
+      () => set_off(ann, northbound),
+    )
+    for _ in 0..31 {
+      _ = anonymous().post_call(Server.account.sign_in("admin@example.com", "a-wrong-guess"))
+    }
+
+    began = Clock.now()
+    anonymous().send(Server.account.sign_in("admin@example.com", "a-password"))
+    expect Clock.now() - began >= 20s
+  })
+}
+
+const far_north = Walk { mile: 90, direction: :southbound, pace: 20, days: 1 }
+
+fn set_off(hiker: TestClient, walk: Walk) -> Reply {
+  hiker.post_call(Server.positions.save(calls.Edit.of(none, some(walk))))
+}
+
+// Does what might give Ann's position away, close to both of the places where she may be.
+fn use_board(admin: TestClient, ann: TestClient, bo: TestClient) {
+  set_walk(bo, northbound)
+  _ = invited("cy")
+  admin.send(Server.springs.add_many("21,Willow Seep"))
+  trough = add_spring(admin, "Horse Trough", 79)
+  _ = post_report(ann, :water(trough, :flowing))
+  admin.send(Server.reports.withdraw(post_report(ann, :fallen_tree(89))))
+  for outsider in [admin, bo] {
+    _ = outsider.send(Server.reports.log(:everyone, ""))
+    _ = outsider.send(Server.reports.about_spring(trough, ""))
+  }
+
+  // Refusing this would give away that someone is farther north.
+  change_trail(admin, trail.Details { ..juniper_crest, length: 80 })
 }
 
 // List what a lower role may use after `except`, so that a route that's added later is refused too.
