@@ -2,6 +2,7 @@ import calls
 import server/access_test { Customer }
 import server/scenarios { Reply, TestClient, anonymous, wait }
 import server/two_worlds
+import ../share/miles { Span }
 import ../share/walks { Walk }
 import ./account { joined, signed_in }
 import ./main { play }
@@ -115,6 +116,30 @@ fn use_board(admin: TestClient, ann: TestClient, bo: TestClient) {
 
   // Refusing this would give away that someone is farther north.
   change_trail(admin, trail.Details { ..juniper_crest, length: 80 })
+}
+
+test "once a report is withdrawn, only its writer can tell what it said" with scenarios {
+  set_time_limit(10m)
+  two_worlds.run(play, worlds => {
+    (admin, ann, bo) = (set_up_board(), joined("ann"), signed_in("bo"))
+    trough = add_spring(admin, "Horse Trough", 79)
+    set_walk(bo, far_north)
+    _ = worlds.secretly_either(
+      owner: ann,
+      outsiders: [admin, bo, anonymous()],
+      () => post_and_withdraw(ann, :water(trough, :flowing), "Brimming"),
+      () => post_and_withdraw(ann, :closure(Span.between(78, 85)), "Fire"),
+    )
+
+    // The closure went past this mile.
+    change_trail(admin, trail.Details { ..juniper_crest, length: 80 })
+    _ = bo.send(Server.reports.log(:everyone, ""))
+    _ = bo.send(Server.reports.about_spring(trough, ""))
+  })
+}
+
+fn post_and_withdraw(writer: TestClient, finding: reports.Finding, remark: Str) -> Reply {
+  writer.post_call(Server.reports.withdraw(post_report(writer, finding, remark: remark)))
 }
 
 // List what a lower role may use after `except`, so that a route that's added later is refused too.

@@ -76,6 +76,22 @@ test "only its writer or a ranger can withdraw a report, which then only its wri
   })
 }
 
+test "a spring's pages have all of its standing reports, last seen first, and no others" {
+  play(() => {
+    (ranger, ann) = (set_up_trail(), joined("ann"))
+    (seep, well) = (add_spring(ranger, "Willow Seep", 20), add_spring(ranger, "Old Well", 20))
+    posted = List.filled_by(28, days_ago => post_report(ann, :water(seep, :dry), days_ago))
+    ann.send(Server.reports.withdraw(posted[0]))
+    _ = post_report(ann, :water(well, :dry))
+    _ = post_report(ann, :fallen_tree(20))
+
+    first = ranger.send(Server.reports.about_spring(seep, ""))
+    second = ranger.send(Server.reports.about_spring(seep, first.next else ""))
+    expect (first.reports + second.reports).map(it => it.id) == posted[1..] and second.next is none
+    expect first.reports.all(it => it.writer == "ann" and it.spring_name == "Willow Seep")
+  })
+}
+
 test "a writer and a ranger can withdraw a report at the same moment" {
   play(() => {
     people = [set_up_trail(), joined("ann")]
