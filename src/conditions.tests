@@ -1,9 +1,11 @@
+import calls { Edit, Seen }
 import test_tabs { css }
 import server/scenarios { TestClient, becomes_true, wait }
 import ./account { joined }
 import ./main { play }
+import ./people { invited }
 import ./reports { post_report }
-import ./springs { add_spring }
+import ./springs { add_spring, unlist }
 import ./trail { change_trail, juniper_crest, set_up_trail }
 import ./water { Flow }
 
@@ -48,6 +50,43 @@ test "a spring turns unknown as time passes, by the rangers' limit" {
     expect status_of(ranger, seep) is :unknown
     change_trail(ranger, trail.Details { ..juniper_crest, fresh_days: 8 })
     expect status_of(ranger, seep) is :flowing
+  })
+}
+
+test "a spring keeps its reports when it's moved, relisted, or their writer is disabled" {
+  play(() => {
+    (ranger, (ann, ann_id)) = (set_up_trail(), invited("ann"))
+    seep = add_spring(ranger, "Willow Seep", 20)
+    _ = post_report(ann, :water(seep, :flowing))
+    details = springs.Details { name: "Willow Seep", mile: 20 }
+    _ = ranger.send(Server.springs.change(seep, Edit.of(details, springs.Details {
+      ..details,
+      mile: 21,
+    })))
+
+    ranger.send(Server.people.set_disabled(ann_id, true))
+    unlist(ranger, seep)
+    expect ranger.send(Server.conditions.all()).is_empty()
+
+    unlisted = ranger.send(Server.conditions.one(seep)).spring
+    ranger.send(Server.springs.set_listed(Seen.of(unlisted), true))
+    relisted = ranger.send(Server.conditions.all())[0]
+    expect relisted.status is :flowing and relisted.latest?.span.south == 21
+  })
+}
+
+test "if a change of time zone puts the latest report in the future, the spring waits for that day" {
+  play(() => {
+    ranger = set_up_trail()
+    seep = add_spring(ranger, "Willow Seep", 20)
+    _ = post_report(ranger, :water(seep, :flowing), days_ago: 2)
+    _ = post_report(ranger, :water(seep, :dry))
+
+    // It's 23:00 on the day before there. The older report mustn't make the spring dependable.
+    change_trail(ranger, trail.Details { ..juniper_crest, time_zone: "Pacific/Honolulu" })
+    expect status_of(ranger, seep) is :unknown
+    wait(1h)
+    expect status_of(ranger, seep) is :dry
   })
 }
 

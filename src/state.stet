@@ -203,6 +203,11 @@ pub State is saved_state.Stored {
 
     kept_positions = tx.keeps_rule("nobody can change someone else's position", only_own_position)
     proved require kept_positions
+
+    // `invariants` would catch this too, but only by answering with a 500.
+    if not tx.skips_proof {
+      proved require if before.fits_the_trail() { after.fits_the_trail() }
+    }
   }
 
   fn invariants(before: State, after: State, edit checks: saved_state.Checks) {
@@ -217,6 +222,19 @@ pub State is saved_state.Stored {
     checks.guard_rule("a water report's spring exists", has_spring)
   }
 }
+
+// Whether every listed spring and standing report is on the trail.
+spec fn State.fits_the_trail(self) -> Bool {
+  length: Miles = @trail?.length else 0
+  (every id: Text {
+    if @springs.row(id) is some(spring) and spring.is_listed { spring.mile <= length }
+  })
+    and every id: Text {
+      if @standing_span(id) is some(span) { span.north <= length }
+    }
+}
+
+pub proof fn a_new_board_fits_the_trail() { claim State {}.fits_the_trail() }
 
 // How far north the listed springs and the standing reports reach.
 pub fn State.farthest_mile(self) -> Mile {
