@@ -97,6 +97,7 @@ spec fn is_met_on(day: Int, walk: Walk, subject: Subject) -> Bool {
     and (day == 1 or distance > walk.pace * (day - 1))
 }
 
+// Whether the note has the right distance, and warns of a closure just when it's a spring in one.
 spec fn is_right(note: Note, walk: Walk, posted: [Posted]) -> Bool {
   place = place_of(note.subject)
   is_closed = any it in posted {

@@ -26,6 +26,21 @@ fn outcome<T, E>(call: fn() -> T fails E) -> Outcome<T, E> {
   :replied(call() catch refusal { return :refused(refusal) })
 }
 
+// Saving a position leaves no copy or trace of it in any other row, so the proofs below need only
+// change that one.
+pub fn saving_leaves_no_trace(
+  edit db: State,
+  hiker: User,
+  now: Now,
+  change: Edit<Walk?>,
+  user: User,
+) -> ProofOnly<Bool> fails nothing {
+  claim result
+
+  _ = outcome(() => positions.save(hiker, edit db, now, change))
+  proof_only(user.id == hiker.id or db.looks_like(old db, user))
+}
+
 // ## Queries
 
 // Whether the query has the same reply or refusal with the secret as without it.
