@@ -15,26 +15,45 @@ Open http://127.0.0.1:8081 and sign in. Describe the trail, paste in its springs
 
 For every mutation, including any that's added later (src/state.stet):
 - Only its writer or a ranger can withdraw a report. Nothing else about a report ever changes, and it stays withdrawn.
-- Nobody can post in someone else's name, get a ranger's badge without being one, or report a day that hasn't come. Working out the trail's date is only tested.
-- Only a ranger can change the trail or its springs.
-- Nobody can change someone else's position.
+- Nobody can post in someone else's name, get a ranger's badge without being one, or report a day that hasn't come.
+- Only a ranger can change the trail or its springs, and nobody can change someone else's position.
+- No change puts a listed spring or a standing report beyond the trail's end.
 
-For the functions that work out the answers:
-- Given a spring's reports, it's flowing just when the latest day's are fresh and all say so. With no fresh report, it's unknown (src/water.stet).
-- Given the springs' statuses, a dry stretch ends only at a flowing spring, at the hiker, or at the end of the trail. No waterless ground that the hiker starts across in the coming days is longer than the longest stretch (src/stretches.stet).
-- Given some notes, those within the coming days' reach come out once each, nearest first. The distance between two places is the same in either direction (share/walks.stet).
+For a hiker's outlook, all the way from the saved rows to the query's answer (src/outlook.stet):
+- Once there's a trail, a hiker who has saved a position is never refused an outlook, and it's for that position.
+- **Springs.** Each listed spring is judged by its standing reports, and shown with the one that decided it. That's from the last day that it was seen, and is dry if any from that day is. If it isn't fresh, or there's none, the spring is unknown. The springs' own queries keep the same rule (src/conditions.stet).
+- **Notes.** Each listed spring, fallen tree, closure and fresh tip within the coming days comes once, on the day that the hiker meets it, nearest first, with the right distance. Nothing else comes (src/itinerary.stet).
+- **Dry stretches.** The first begins at the hiker, and each of the rest where the one before it ends. Each runs to the next flowing spring or the trail's end, and has the right length and names. They're just those that the hiker starts in the coming days. One is marked: the longest, or the first of any that tie. The whole trail's stretches keep the same rules (src/carries.stet).
+- No stretch ends at a spring unless it's listed, and a fresh, standing report says that it's flowing.
 
-The compiler also checks that only one function can look inside a saved position, and it's proved to give a user only their own. Miles have a type that holds only whole tenths.
+In either direction (share/walks.stet and src/stretches.stet):
+- The distance between two places is the same. Miles have a type that holds only whole tenths.
+- Any two hikers get the same ends for a stretch, over the ground that's ahead of them both. One who crosses a stretch from a spring and turns round has the same stretch ahead.
+
+Of a withdrawn report:
+- It doesn't affect a spring's status, a stretch, the notes, or how far north the board is taken to reach when the trail is shortened.
+- It's in no list of reports but its writer's own. Its writer or a ranger is never refused when they withdraw it (src/reports.stet).
+
+Of a hiker's position (src/privacy.stet):
+- Saving, changing or forgetting it changes no other row. It makes no difference to anyone else's reply or refusal, or to what their call saves, in the 12 queries and 7 mutations that are listed there.
+- That list leaves out pasting springs, managing accounts, and any export that's added later. For those, the compiler checks that only src/state.stet can touch the table, and that only three exports use its functions for doing so. Only one function can look inside a position, and it's proved to give a user just their own.
+
+### Where the proofs stop
+- They end at what an export returns. They trust sign-in to name the caller, and the store to do as its authors say.
+- They're about calls that return, and say nothing of a panic or of how long a reply takes.
+- They take the trail's date as given. Working it out from the time zone is only tested.
+
+## What's checked as it runs
+A change is refused if it lets a hiker set someone else's name, or leaves a water report without its spring. The rules above for every mutation are checked then too. Rows that another release saved are checked at the start, for a missing spring or a mile beyond the trail's end.
 
 ## What's only tested
-- Finding the reports and springs to give those functions, which includes leaving out the withdrawn and the unlisted, and turning their answers into days and named stretches.
-- That the whole trail has the same stretches from either end.
-- That no reply to anyone else gives away a hiker's position, that a hiker isn't sent another's email address, and that a visitor can't read the board. Whoever runs the server can read its disk.
+- That a valid report, spring, trail or position is accepted.
+- That the pages of reports are in order and miss none, that a spring's pages have only its own, and the names on a report.
+- How much of the trail a hiker's drawing covers, and the closures on it.
+- That no reply from the whole server gives away a position, or what a withdrawn report said, on a board that's in use. Also that a hiker isn't sent another's email address, and that a visitor can't read the board (src/access.tests). Whoever runs the server can read its disk and its log.
 - All that the page shows, including the drawing, which is measured in a browser.
 - Lost replies, crashes, screens that are out of date, and people acting at once.
 - A 9,999.9-mile trail with 1,000 springs, on the built server (test/long_trail.py).
-
-Every change is also checked, as it's made, for a spring or a report beyond the trail's end.
 
 ## Finding your way
 - src/state.stet has the saved data and its rules, and src/access.stet says who may see and do what.
