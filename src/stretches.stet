@@ -44,7 +44,16 @@ pub fn within(whole: Span, sources: [Source]) -> List<Span> {
   }
 
   var found = List<Span>(), start = whole.south
-  for source in sources.sorted_by(it => it.mile) {
+  sorted = sources.sorted_by(it => it.mile)
+  for at, source in sorted {
+    invariant start == (found.last()?.north else whole.south)
+      and whole.south <= start <= whole.north
+    invariant start == whole.south or has_water_at(start, sources)
+    invariant every stretch in found { is_dry_stretch(stretch, whole, sources) }
+    invariant every i in 0..at {
+      if start < sorted[i].mile < whole.north { sorted[i].status is not :flowing }
+    }
+
     if source.status is :flowing and start < source.mile < whole.north {
       found.push(Span { south: start, north: source.mile })
       start = source.mile
