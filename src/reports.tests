@@ -207,3 +207,15 @@ test "the log's second page starts where the first one ends" with test_tabs {
     expect tab.texts(css(".remark")) == ["2", "1"]
   })
 }
+
+test "a half-written report is still there after a look at another kind" with test_tabs {
+  play(() => {
+    tab = set_up_trail().open_tab("/reports/new")
+    tab.click("Fallen tree")
+    tab.type("At mile", "7.5")
+    tab.type("Note for the next hiker", "Chest high")
+    tab.click("Tip")
+    tab.click("Fallen tree")
+    expect (tab.value("At mile"), tab.value("Note for the next hiker")) == ("7.5", "Chest high")
+  })
+}
