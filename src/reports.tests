@@ -1,5 +1,5 @@
 import tasks
-import test_tabs { css }
+import test_tabs { BrowserTab, css }
 import server/scenarios { TestClient, anonymous, becomes_true, kill, start, wait }
 import ./account { joined }
 import ./main { play }
@@ -217,5 +217,41 @@ test "a half-written report is still there after a look at another kind" with te
     tab.click("Tip")
     tab.click("Fallen tree")
     expect (tab.value("At mile"), tab.value("Note for the next hiker")) == ("7.5", "Chest high")
+  })
+}
+
+const kinds: List<Text> = ["Water", "Fallen tree", "Closure", "Tip"]
+
+// Fills in all of a kind's form but its day.
+fn write_report(tab: BrowserTab, kind: Str) {
+  tab.click(kind)
+  match kind {
+    "Water" => {
+      tab.type("Which spring?", "Willow Seep, mile 20.0")
+      tab.press("tab")
+      tab.click("Flowing")
+    }
+    "Closure" => {
+      tab.type("From mile", "41.5")
+      tab.type("To mile", "44")
+    }
+    else => tab.type("At mile", "7.5")
+  }
+
+  tab.type("Note for the next hiker", "About the {kind}")
+}
+
+test "no kind of report loses anything while another is being written" with test_tabs {
+  set_time_limit(2m)
+  play(() => {
+    ranger = set_up_trail()
+    _ = add_spring(ranger, "Willow Seep", 20)
+    (tab, kind) = (ranger.open_tab("/reports/new"), each(kinds))
+    write_report(tab, kind)
+    tab.type("Day that you saw it", "2027-02-21")
+    written = tab.screen()
+    for other in kinds.filter(it => it != kind) { write_report(tab, other) }
+    tab.click(kind)
+    expect tab.screen() == written
   })
 }
