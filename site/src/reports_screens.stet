@@ -70,13 +70,18 @@ view NewReportScreen() at "/reports/new" in Shell {
       view label(choice) { {choice.label} }
     </tabs.Tabs>
     <tabs.Panel id="subject">
-      match @subject {
-        :water => <WaterForm today={@today} on.post={finish()}>
-          <SpringPicker springs={@listed}/>
-        </WaterForm>
-        :fallen_tree => <FallenTreeForm today={@today} on.post={finish()}/>
-        :closure => <ClosureForm today={@today} on.post={finish()}/>
-        :tip => <TipForm today={@today} on.post={finish()}/>
+      // The other forms are only hidden, so that they keep what's been typed in them.
+      for kind in Subject.all {
+        <div hidden={kind != @subject}>
+          match kind {
+            :water => <WaterForm today={@today} on.post={finish()}>
+              <SpringPicker springs={@listed}/>
+            </WaterForm>
+            :fallen_tree => <FallenTreeForm today={@today} on.post={finish()}/>
+            :closure => <ClosureForm today={@today} on.post={finish()}/>
+            :tip => <TipForm today={@today} on.post={finish()}/>
+          }
+        </div>
       }
     </tabs.Panel>
   </div>
