@@ -255,3 +255,29 @@ test "no kind of report loses anything while another is being written" with test
     expect tab.screen() == written
   })
 }
+
+test "a report that waits days for a signal doesn't outrank one that was seen since"
+    with test_tabs {
+  set_time_limit(3m)
+  play(() => {
+    ranger = set_up_trail()
+    seep = add_spring(ranger, "Willow Seep", 20)
+    tab = joined("ann").open_tab("/springs/{seep}")
+    tab.set_network(:offline)
+    tab.click("Flowing")
+    tab.click("Post the report")
+    wait(1m)
+    tab.hide()
+    wait(72h)
+    _ = post_report(ranger, :water(seep, :dry), days_ago: -2)
+
+    tab.set_network(:ok)
+    tab.show()
+    wait(10s)
+    tab.click("Post the report")
+    expect tab.texts(css(".byline span"))
+      == ["Admin, yesterday (Mar 3)", "Ranger", "ann, 3 days ago (Mar 1)"]
+    expect tab.texts(css(".judgment")) == ["Dry Last seen dry yesterday."]
+    expect tab.value("Day that you saw it") == "2027-03-04"
+  })
+}
