@@ -267,17 +267,86 @@ test "a report that waits days for a signal doesn't outrank one that was seen si
     tab.click("Flowing")
     tab.click("Post the report")
     wait(1m)
-    tab.hide()
-    wait(72h)
+    put_away(tab, 72h)
     _ = post_report(ranger, :water(seep, :dry), days_ago: -2)
 
     tab.set_network(:ok)
-    tab.show()
-    wait(10s)
+    wait(1m)
     tab.click("Post the report")
     expect tab.texts(css(".byline span"))
       == ["Admin, yesterday (Mar 3)", "Ranger", "ann, 3 days ago (Mar 1)"]
     expect tab.texts(css(".judgment")) == ["Dry Last seen dry yesterday."]
     expect tab.value("Day that you saw it") == "2027-03-04"
   })
+}
+
+test "each kind of report is for the trail's day on which it was begun" with test_tabs {
+  set_time_limit(3m)
+  play(() => {
+    ranger = set_up_trail()
+    _ = add_spring(ranger, "Willow Seep", 20)
+    tab = ranger.open_tab("/reports/new")
+    tab.set_network(:offline)
+
+    // After 46 hours, the page hasn't heard that it's March 2, and in UTC it's March 3.
+    (unused_for, day) = each((0h, 1), (46h, 2))
+    put_away(tab, unused_for)
+    write_report(tab, each(kinds))
+    put_away(tab, 48h)
+    tab.set_network(:ok)
+    wait(1m)
+    tab.type("Note for the next hiker", "On second thoughts")
+    tab.click("Post the report")
+    expect logged(ranger).map(it => it.seen_on) == [Date { year: 2027, month: 3, day }]
+  })
+}
+
+test "typing that the page brings back isn't given a later day" with test_tabs {
+  set_time_limit(2m)
+  play(() => {
+    ranger = set_up_trail()
+    seep = add_spring(ranger, "Willow Seep", 20)
+    tab = ranger.open_tab(if each(true, false) { "/springs/{seep}" } else { "/reports/new" })
+    tab.type("Note for the next hiker", "A trickle")
+    (by_link, away_for) = (each(true, false), each(1h, 1_410m))
+    if by_link { tab.click("Ahead") }
+    put_away(tab, away_for)
+    if by_link { tab.back() } else { tab.reload() }
+
+    // After midnight, the page may quote it instead.
+    if away_for == 1h or not tab.screen().contains("You had typed: “A trickle”") {
+      expect tab.value("Note for the next hiker") == "A trickle"
+      expect tab.value("Day that you saw it") == "2027-03-01"
+    }
+  })
+}
+
+test "a day that the hiker has typed is kept, even if it's the first thing that they type"
+    with test_tabs {
+  set_time_limit(3m)
+  play(() => {
+    ranger = set_up_trail()
+    tab = ranger.open_tab("/reports/new")
+    tab.set_network(:offline)
+    put_away(tab, 48h)
+    day = Date { year: 2027, month: 3, day: each(2, 3) }
+    tab.click("Tip")
+    tab.type("Day that you saw it", "{day}")
+    wait(1s)
+    write_report(tab, "Tip")
+    put_away(tab, 48h)
+    tab.set_network(:ok)
+    wait(1m)
+    tab.click("Post the report")
+    expect logged(ranger).map(it => it.seen_on) == [day]
+  })
+}
+
+// The server is stopped meanwhile, since days of its timers are slow to simulate.
+fn put_away(tab: BrowserTab, duration: Duration) {
+  tab.hide()
+  kill()
+  wait(duration)
+  start([])
+  tab.show()
 }
