@@ -7,28 +7,34 @@ import ../../share/miles { Mile, Span }
 import ../../src/reports { Finding, Remark }
 import ../../src/springs { Listing }
 import ../../src/water { Flow }
+import ./day_keeper { DayKeeper }
 import ./layout { Field }
 
 // `children` is the field that says which spring it is.
 pub view WaterForm(today: Date, children: view(), on.post) {
-  // allow(unchecked-edit): It adds a report, and only suggests today's date.
-  <form
-    on.submit={
-      await post_water(form)
-      form.reset()
-      on.post()
+  <DayKeeper form_id="water-form" today={today}>
+    view content(day) {
+      // allow(unchecked-edit): It adds a report, and only suggests today's date.
+      <form
+        id="water-form"
+        on.submit={
+          await post_water(form)
+          form.reset()
+          on.post()
+        }
+      >
+        children()
+        <fieldset name="flow" class="flows">
+          <legend>"How was it?"</legend>
+          <label class="is-flowing">
+            <input type="radio" name="flow" value="flowing" required/>"Flowing"
+          </label>
+          <label class="is-dry"><input type="radio" name="flow" value="dry" required/>"Dry"</label>
+        </fieldset>
+        <LastFields day={day} example="About a liter a minute, cold and clear."/>
+      </form>
     }
-  >
-    children()
-    <fieldset name="flow" class="flows">
-      <legend>"How was it?"</legend>
-      <label class="is-flowing">
-        <input type="radio" name="flow" value="flowing" required/>"Flowing"
-      </label>
-      <label class="is-dry"><input type="radio" name="flow" value="dry" required/>"Dry"</label>
-    </fieldset>
-    <LastFields today={today} example="About a liter a minute, cold and clear."/>
-  </form>
+  </DayKeeper>
 }
 
 pub view SpringPicker(springs: List<Listing>) {
@@ -52,51 +58,66 @@ pub view SpringPicker(springs: List<Listing>) {
 }
 
 pub view FallenTreeForm(today: Date, on.post) {
-  // allow(unchecked-edit): It adds a report, and only suggests today's date.
-  <form
-    on.submit={
-      await post_fallen_tree(form)
-      on.post()
+  <DayKeeper form_id="tree-form" today={today}>
+    view content(day) {
+      // allow(unchecked-edit): It adds a report, and only suggests today's date.
+      <form
+        id="tree-form"
+        on.submit={
+          await post_fallen_tree(form)
+          on.post()
+        }
+      >
+        <Field label="At mile" name="mile" inputmode="decimal" required/>
+        <LastFields day={day} example="Chest high. Go round on the uphill side."/>
+      </form>
     }
-  >
-    <Field label="At mile" name="mile" inputmode="decimal" required/>
-    <LastFields today={today} example="Chest high. Go round on the uphill side."/>
-  </form>
+  </DayKeeper>
 }
 
 pub view ClosureForm(today: Date, on.post) {
-  // allow(unchecked-edit): It adds a report, and only suggests today's date.
-  <form
-    on.submit={
-      await post_closure(form)
-      on.post()
+  <DayKeeper form_id="closure-form" today={today}>
+    view content(day) {
+      // allow(unchecked-edit): It adds a report, and only suggests today's date.
+      <form
+        id="closure-form"
+        on.submit={
+          await post_closure(form)
+          on.post()
+        }
+      >
+        <fieldset name="mile">
+          <div class="fields">
+            <Field label="From mile" name="first" inputmode="decimal" required/>
+            <Field label="To mile" name="last" inputmode="decimal" required/>
+          </div>
+        </fieldset>
+        <LastFields day={day} example="The bridge is out. Follow the road east."/>
+      </form>
     }
-  >
-    <fieldset name="mile">
-      <div class="fields">
-        <Field label="From mile" name="first" inputmode="decimal" required/>
-        <Field label="To mile" name="last" inputmode="decimal" required/>
-      </div>
-    </fieldset>
-    <LastFields today={today} example="The bridge is out. Follow the road east."/>
-  </form>
+  </DayKeeper>
 }
 
 pub view TipForm(today: Date, on.post) {
-  // allow(unchecked-edit): It adds a report, and only suggests today's date.
-  <form
-    on.submit={
-      await post_tip(form)
-      on.post()
+  <DayKeeper form_id="tip-form" today={today}>
+    view content(day) {
+      // allow(unchecked-edit): It adds a report, and only suggests today's date.
+      <form
+        id="tip-form"
+        on.submit={
+          await post_tip(form)
+          on.post()
+        }
+      >
+        <Field label="At mile" name="mile" inputmode="decimal" required/>
+        <LastFields day={day} example="There's a sheltered camp behind the boulders."/>
+      </form>
     }
-  >
-    <Field label="At mile" name="mile" inputmode="decimal" required/>
-    <LastFields today={today} example="There's a sheltered camp behind the boulders."/>
-  </form>
+  </DayKeeper>
 }
 
-view LastFields(today: Date, example: Str) {
-  <Field label="Day that you saw it" name="seen_on" type="date" value={today} required/>
+view LastFields(day: Date, example: Str) {
+  <Field label="Day that you saw it" name="seen_on" type="date" value={day} required/>
   <div>
     <label>
       "Note for the next hiker" <textarea name="remark" placeholder={example}></textarea>
