@@ -132,3 +132,20 @@ test "no screen breaks under random clicks and typing" with test_tabs {
     ranger.open_tab(each("/", "/springs", "/reports/new")).run_random_steps(40)
   })
 }
+
+test "the water that ends the last stretch has its warnings, even if it's past the coming days"
+    with test_tabs {
+  play(() => {
+    _ = set_up_board()
+
+    // Cold Creek is 13 miles from each. It's in a closure, and this is its report's last fresh day.
+    tab = looking_ahead(
+      each(
+        Walk { mile: 25, direction: :northbound, pace: 10, days: 1 },
+        Walk { mile: 51, direction: :southbound, pace: 10, days: 1 },
+      )
+    )
+    expect tab.texts(css("#next-water dd")) == ["13.0 mi", "Cold Creek, at mile 38.0"]
+    expect tab.is_visible("In a closure") and tab.count(css(".expiring")) == 1
+  })
+}
