@@ -14,6 +14,10 @@ pub type Subject = spring(Condition) | report(Posted)
 pub data Note { key id: Text, subject: Subject, distance: Mile, is_in_closure: Bool }
 pub data Day { key number: Int, from: Mile, to: Mile, notes: List<Note> }
 
+pub spec fn Note.is_water_at(self, mile: Mile) -> Bool {
+  @subject is :spring(it) and it.status is :flowing and it.spring.details.mile == mile
+}
+
 // The reports that aren't about water. A tree stays down and a trail stays closed until someone
 // withdraws the report, but a tip goes when it's stale.
 spec fn is_notice(report: Report, calendar: Calendar) -> Bool {

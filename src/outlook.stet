@@ -28,6 +28,12 @@ spec fn is_right(outlook: Outlook, walk: Walk, db: State, calendar: Calendar) ->
   }
 }
 
+spec fn Outlook.notes_water_at(self, mile: Mile) -> Bool {
+  any day in @days {
+    any note in day.notes { note.is_water_at(mile) }
+  }
+}
+
 // This is none until the hiker has saved a position.
 export query mine(user: User, db: State, now: Now) -> Outlook? {
   claim if access.own_position(db, user) is none { succeeds and result is none }
@@ -50,6 +56,13 @@ export query mine(user: User, db: State, now: Now) -> Outlook? {
       } else {
         carry.to.mile == 0 or db.trail?.length == carry.to.mile
       }
+    }
+  }
+
+  // Nor is a hiker told to count on a spring without its note, which has the warnings about it.
+  claim if succeeds and result is some(outlook) {
+    every carry in outlook.strip.carries {
+      if carry.to.landmark is :spring(_) { outlook.notes_water_at(carry.to.mile) }
     }
   }
 
