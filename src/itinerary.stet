@@ -102,7 +102,7 @@ spec fn is_met_on(day: Int, walk: Walk, subject: Subject) -> Bool {
 }
 
 // Whether the note has the right distance, and warns of a closure just when it's a spring in one.
-spec fn is_right(note: Note, walk: Walk, posted: [Posted]) -> Bool {
+pub spec fn is_right(note: Note, walk: Walk, posted: [Posted]) -> Bool {
   place = place_of(note.subject)
   is_closed = any it in posted {
     it.finding is :closure(_) and it.span.south <= place.south <= it.span.north
@@ -131,6 +131,58 @@ pub fn days(walk: Walk, length: Mile, springs: [Condition], posted: [Posted]) ->
     to: walk.mile_after(done + 1, length),
     notes: notes.filter(note => walk.day_reaching(note.distance) == done + 1),
   })
+}
+
+pub proof fn water_in_reach_has_a_note(
+  plan: [Day],
+  walk: Walk,
+  length: Mile,
+  springs: [Condition],
+  posted: [Posted],
+  spring: Condition,
+) {
+  require is_itinerary(plan, walk, length, springs, posted) and springs.has(spring)
+
+  spec mile = spring.spring.details.mile
+  claim if spring.status is :flowing
+      and mile <= length
+      and 0 <= walk.distance_to(mile) <= walk.pace * walk.days {
+    any day in plan {
+      any note in day.notes { note.is_water_at(mile) }
+    }
+  }
+
+  if mile <= length and 0 <= walk.distance_to(mile) <= walk.pace * walk.days {
+    number = walk.day_reaching(walk.distance_to(mile))
+    prove number <= plan.size
+    prove is_met_on(number, walk, :spring(spring))
+    prove subjects_of(springs, posted).count(it => it == Subject.spring(spring)) > 0
+    prove any note in plan[number - 1].notes { note.subject == Subject.spring(spring) }
+  }
+}
+
+// The notes of the flowing springs at `mile`, if that's past the coming days.
+pub fn later_water(walk: Walk, mile: Mile, springs: [Condition], posted: [Posted]) -> List<Note> {
+  claim every note in result {
+    note.is_water_at(mile)
+      and note.distance > walk.pace * walk.days
+      and is_right(note, walk, posted)
+  }
+
+  claim every it in springs {
+    if it.status is :flowing
+        and it.spring.details.mile == mile
+        and walk.distance_to(mile) > walk.pace * walk.days {
+      any note in result { note.is_water_at(mile) }
+    }
+  }
+
+  distance = walk.distance_to(mile)
+  if distance <= walk.reach() { return [] }
+  is_in_closure = posted.any(it => it.finding is :closure(_) and it.span.has(mile))
+  springs
+    .filter(it => it.status is :flowing and it.spring.details.mile == mile)
+    .map(it => Note { id: it.spring.id, subject: :spring(it), distance, is_in_closure })
 }
 
 fn notes_in_order(walk: Walk, springs: [Condition], posted: [Posted]) -> List<Note> {

@@ -3,15 +3,16 @@ import server/backend { Now, User }
 import ../share/miles { Mile, Span }
 import ../share/walks { Walk }
 import ./access
-import ./carries { Carry }
+import ./carries
 import ./conditions { Condition }
-import ./itinerary { Day }
+import ./itinerary { Day, Note }
 import ./reports { Posted }
 import ./state { State }
 import ./strips { Strip }
 import ./trail { Calendar }
 
-pub data Outlook { days: List<Day>, strip: Strip }
+// `later` has the water that ends the last carry, if that's past the coming days.
+pub data Outlook { days: List<Day>, later: List<Note>, strip: Strip }
 
 // Whether `outlook` is what the saved springs and reports call for, on this walk.
 spec fn is_right(outlook: Outlook, walk: Walk, db: State, calendar: Calendar) -> Bool {
@@ -24,12 +25,13 @@ spec fn is_right(outlook: Outlook, walk: Walk, db: State, calendar: Calendar) ->
       and any posted: List<Posted> {
         itinerary.are_the_notices(posted, db, calendar)
           and itinerary.is_itinerary(outlook.days, walk, described.length, springs, posted)
+          and every note in outlook.later { itinerary.is_right(note, walk, posted) }
       }
   }
 }
 
 spec fn Outlook.notes_water_at(self, mile: Mile) -> Bool {
-  any day in @days {
+  (any note in @later { note.is_water_at(mile) }) or any day in @days {
     any note in day.notes { note.is_water_at(mile) }
   }
 }
@@ -74,10 +76,26 @@ export query mine(user: User, db: State, now: Now) -> Outlook? {
   springs = conditions.of_listed(db, user, calendar)
   posted = itinerary.notices(db, user, calendar)
   carried = carries.ahead(walk, described, springs)
+  last_stop = carried.last()?.to.mile else walk.mile
+  days = itinerary.days(walk, described.length, springs, posted)
+  prove every it in springs {
+    mile = it.spring.details.mile
+    if it.status is :flowing
+        and mile <= described.length
+        and 0 <= walk.distance_to(mile) <= walk.pace * walk.days {
+      any day in days {
+        any note in day.notes { note.is_water_at(mile) }
+      }
+    }
+  } by {
+    itinerary.water_in_reach_has_a_note(days, walk, described.length, springs, posted, it)
+  }
+
   Outlook {
-    days: itinerary.days(walk, described.length, springs, posted),
+    days,
+    later: itinerary.later_water(walk, last_stop, springs, posted),
     strip: Strip(
-      span_to_draw(walk, described.length, carried),
+      span_to_draw(walk, described.length, last_stop),
       walk.direction,
       carried,
       springs,
@@ -88,8 +106,8 @@ export query mine(user: User, db: State, now: Now) -> Outlook? {
 
 // The drawing goes on to the end of the last carry, unless that would squeeze the coming days into
 // less than half of it.
-fn span_to_draw(walk: Walk, length: Mile, carried: [Carry]) -> Span {
-  to_water = Span.between(walk.mile, carried.last()?.to.mile else walk.mile)
+fn span_to_draw(walk: Walk, length: Mile, last_stop: Mile) -> Span {
+  to_water = Span.between(walk.mile, last_stop)
   widest = Span.between(walk.mile, walk.mile_after(2 * walk.days, length))
   if to_water.length() <= widest.length() { to_water } else { widest }
 }

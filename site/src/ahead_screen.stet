@@ -9,7 +9,7 @@ import ../../src/positions { Saved }
 import ../../src/strips
 import ../../src/trail { Details }
 import ./carry_views { WaterFigures }
-import ./itinerary_views { DayOfNotes }
+import ./itinerary_views { DayOfNotes, LaterWater }
 import ./layout { NoTrailYet, Shell }
 import ./position_form { PositionForm }
 import ./report_views { age }
@@ -101,6 +101,7 @@ view ComingDays(walk: Walk, ahead: Outlook) {
     for day in ahead.days {
       <DayOfNotes day={day} carries={ahead.strip.carries} on.arrive={await move_to(walk, value)}/>
     }
+    <LaterWater notes={ahead.later} walk={walk}/>
   </section>
 }
 

@@ -1,4 +1,4 @@
-.day {
+.day, .later {
   --distance-width: 5.5rem;
   --column-gap: 0.9rem;
   display: grid;
@@ -7,7 +7,7 @@
   padding-block: 0.5rem;
 }
 
-.day + .day { border-top: 1px solid var(--border) }
+.day + :is(.day, .later) { border-top: 1px solid var(--border) }
 h3 { position: sticky; top: 4.5rem; margin-block: 0.7rem; font: 700 1.5rem var(--font-heading) }
 h3 small { display: block; font: 0.9rem / 1.6 var(--font-sans); color: var(--muted-foreground) }
 ol { margin: 0; padding: 0; list-style: none }
@@ -41,7 +41,7 @@ li::before {
 .distance { font-size: 0.9em; font-weight: 600; line-height: 2.1rem; text-align: end; white-space: nowrap }
 
 @media (max-width: 48rem) {
-  .day { --distance-width: 3.9rem; --column-gap: 0.5rem; display: block }
+  .day, .later { --distance-width: 3.9rem; --column-gap: 0.5rem; display: block }
   h3 { position: static }
   h3 small { display: inline }
   .distance { font-size: 0.8em }

@@ -1,6 +1,7 @@
 // The coming days, drawn as a path down the page.
 import icons { Icon }
 import ../../share/miles { Mile }
+import ../../share/walks { Walk }
 import ../../src/carries { Carry }
 import ../../src/conditions { Condition }
 import ../../src/itinerary { Day, Note }
@@ -33,6 +34,19 @@ pub view DayOfNotes(day: Day, carries: List<Carry>, on.arrive: Mile) {
             </button>
           </p>
         </li>
+      }
+    </ol>
+  </div>
+}
+
+pub view LaterWater(notes: List<Note>, walk: Walk) {
+  day = walk.day_reaching(notes.first()?.distance else return)
+
+  <div class="later">
+    <h3>"Farther on " <small>"the next water, on day {day}"</small></h3>
+    <ol>
+      for note in notes {
+        <NoteRow note={note} days_away={day - 1} carries={[]}/>
       }
     </ol>
   </div>
