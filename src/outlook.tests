@@ -149,3 +149,14 @@ test "the water that ends the last stretch has its warnings, even if it's past t
     expect tab.is_visible("In a closure") and tab.count(css(".expiring")) == 1
   })
 }
+
+test "a change of time zone doesn't make this morning's reports stale" with test_tabs {
+  play(() => {
+    // It's 23:00 on the day before there.
+    change_trail(set_up_board(), trail.Details { ..juniper_crest, time_zone: "Pacific/Honolulu" })
+    tab = looking_ahead(northbound)
+    expect notes_of_day(tab, 2)
+      == ["Trail closed in 16.0 mi", "Cold Creek in 18.0 mi", "Tip in 19.0 mi"]
+    expect not tab.has_text(css("#day-2"), "Stale")
+  })
+}
