@@ -6,7 +6,6 @@ import ./conditions { Condition }
 import ./reports { Posted }
 import ./state { Report, State }
 import ./trail { Calendar }
-import ./water
 
 pub type Subject = spring(Condition) | report(Posted)
 
@@ -24,7 +23,7 @@ spec fn is_notice(report: Report, calendar: Calendar) -> Bool {
   report.withdrawn_by is none and match report.finding {
     :water(_, _) => false
     :fallen_tree(_) | :closure(_) => true
-    :tip(_) => water.is_fresh(report.seen_on, calendar.today, calendar.fresh_days)
+    :tip(_) => calendar.today.day_number() - report.seen_on.day_number() <= calendar.fresh_days
   }
 }
 

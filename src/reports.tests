@@ -4,7 +4,7 @@ import server/scenarios { TestClient, anonymous, becomes_true, kill, start, wait
 import ./account { joined }
 import ./main { play }
 import ./springs { add_spring, unlist }
-import ./trail { set_up_trail }
+import ./trail { change_trail, juniper_crest, set_up_trail }
 
 with scenarios
 
@@ -205,6 +205,23 @@ test "the log's second page starts where the first one ends" with test_tabs {
     expect tab.texts(css(".remark")) == List.filled_by(25, i => "{27 - i}")
     tab.click("Older reports")
     expect tab.texts(css(".remark")) == ["2", "1"]
+  })
+}
+
+test "a report of any kind is marked stale just when it's older than the limit" with test_tabs {
+  play(() => {
+    ranger = set_up_trail()
+    seep = add_spring(ranger, "Willow Seep", 20)
+    age = each(-1, 0, 7, 8)
+    findings: [Finding] = [:water(seep, :dry), :fallen_tree(3), :closure(Span.at(3)), :tip(3)]
+    for finding in findings {
+      _ = post_report(ranger, finding, age + 1, remark: "Look out")
+    }
+
+    // This takes the trail's date back by a day.
+    change_trail(ranger, trail.Details { ..juniper_crest, time_zone: "Pacific/Honolulu" })
+    badges = ranger.open_tab("/reports").texts(css(".headline .badge"))
+    expect badges.count(it => it == "Stale") == (if age > 7 { 4 } else { 0 })
   })
 }
 
