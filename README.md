@@ -22,7 +22,7 @@ For every mutation, including any that's added later (src/state.stet):
 For a hiker's outlook, all the way from the saved rows to the query's answer (src/outlook.stet):
 - Once there's a trail, a hiker who has saved a position is never refused an outlook, and it's for that position.
 - **Springs.** Each listed spring is judged by its standing reports, and shown with the one that decided it. That's from the last day that it was seen, and is dry if any from that day is. If it isn't fresh, or there's none, the spring is unknown. The springs' own queries keep the same rule (src/conditions.stet).
-- **Notes.** Each listed spring, fallen tree, closure and fresh tip within the coming days comes once, on the day that the hiker meets it, nearest first, with the right distance. Nothing else comes on those days (src/itinerary.stet).
+- **Notes.** Each listed spring, fallen tree, closure and tip that isn't stale within the coming days comes once, on the day that the hiker meets it, nearest first, with the right distance. Nothing else comes on those days (src/itinerary.stet).
 - **Dry stretches.** The first begins at the hiker, and each of the rest where the one before it ends. Each runs to the next flowing spring or the trail's end, and has the right length and names. They're just those that the hiker starts in the coming days. One is marked: the longest, or the first of any that tie. The whole trail's stretches keep the same rules (src/carries.stet).
 - No stretch ends at a spring unless it's listed, and a fresh, standing report says that it's flowing. A flowing spring there has a note, even if it's past the coming days, and the note says whether it's in a closure.
 

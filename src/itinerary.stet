@@ -50,7 +50,7 @@ pub fn notices(db: State, user: User, calendar: Calendar) -> List<Posted> {
     .all_by(it => it.north_tenths)
     .to_map()
     .map((id, report) => reports.show(db, user, calendar, id, report))
-    .filter(report => report.is_fresh or report.finding is not :tip(_))
+    .filter(report => report.fresh_days_left >= 0 or report.finding is not :tip(_))
 }
 
 // Whether `plan` is the hiker's coming days, with each spring and notice that they'll come to.

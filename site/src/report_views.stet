@@ -41,7 +41,7 @@ pub view ReportBody(report: Posted) {
       match report.withdrawal {
         some(:by_writer) => <span class="badge">"You withdrew this"</span>
         some(:by_ranger) => <span class="badge warning">"A ranger withdrew this"</span>
-        none => if not report.is_fresh { <span class="badge">"Stale"</span> }
+        none => if report.fresh_days_left < 0 { <span class="badge">"Stale"</span> }
       }
     </p>
     <Testimony report={report}/>
