@@ -1,4 +1,6 @@
+import tasks
 import test_tabs { BrowserTab, css }
+import time
 import server/scenarios { TestClient }
 import ../share/miles { Mile, Span }
 import ./account { joined }
@@ -6,6 +8,7 @@ import ./main { play }
 import ./positions { northbound, set_walk }
 import ./reports { post_report }
 import ./springs { add_spring, unlist }
+import ./state { Finding, Position, Report, sample_state }
 import ./trail { change_trail, juniper_crest, set_up_trail }
 import ./water { Flow }
 
@@ -160,3 +163,30 @@ test "a change of time zone doesn't make this morning's reports stale" with test
     expect not tab.has_text(css("#day-2"), "Stale")
   })
 }
+
+// ## Years of reports
+
+// Adds 10,000 reports that were seen 8 to 1,007 days ago, and draws both screens in 500 KB.
+fn look_past_old_reports(finding: Finding, withdrawn_by: Text?) {
+  var db = sample_state()
+  (ann, today) = (backend.fake_user("ann"), time.date(Moment.epoch()))
+  db.set_position(ann, Position { walk: northbound, saved_on: today })
+  for i in 0..10_000 {
+    seen_on = today.plus_days(-8 - i % 1_000) else panic("too long ago")
+    db.reports.insert("{i}", Report {
+      writer_id: "bo",
+      is_from_ranger: false,
+      finding,
+      seen_on,
+      remark: "Old news",
+      withdrawn_by,
+    })
+  }
+
+  tasks.isolated(limits: tasks.Limits { memory: 500_000 }, () => {
+    expect mine(ann, db, Moment.epoch())?.days.sum(day => day.notes.size) == 1
+    expect strips.whole_trail(ann, db, Moment.epoch()).pins.size == 1
+  })
+}
+
+test "stale tips don't use up an outlook's memory" { look_past_old_reports(:tip(21), none) }

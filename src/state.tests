@@ -23,7 +23,7 @@ const anns_report = Report {
 
 fn withdrawn_by(user_id: Str) -> Report { Report { ..anns_report, withdrawn_by: Text(user_id) } }
 
-fn sample_state() -> State {
+pub fn sample_state() -> State {
   var sample = State { trail: sample_trail }
   sample.springs.insert("seep", seep)
   sample.reports.insert("standing", anns_report)
