@@ -190,3 +190,10 @@ fn look_past_old_reports(finding: Finding, withdrawn_by: Text?) {
 }
 
 test "stale tips don't use up an outlook's memory" { look_past_old_reports(:tip(21), none) }
+
+test "nor does any other report that has been overtaken or withdrawn" {
+  finding: Finding =
+    each(:water("seep", :flowing), :fallen_tree(21), :closure(Span.at(21)), :tip(21))
+  look_past_old_reports(finding, withdrawn_by: "bo")
+  if finding is :water(_, _) | :tip(_) { look_past_old_reports(finding, withdrawn_by: none) }
+}
