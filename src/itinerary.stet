@@ -47,10 +47,10 @@ pub fn notices(db: State, user: User, calendar: Calendar) -> List<Posted> {
 
   // They go through a map so that a proof can tell that none comes twice.
   db.reports
-    .all_by(it => it.north_tenths)
+    .all_by(it => it.notice_day)
+    .from(Int(calendar.today.day_number()) - calendar.fresh_days)
     .to_map()
     .map((id, report) => reports.show(db, user, calendar, id, report))
-    .filter(report => report.fresh_days_left >= 0 or report.finding is not :tip(_))
 }
 
 // Whether `plan` is the hiker's coming days, with each spring and notice that they'll come to.

@@ -79,6 +79,9 @@ pub data ReportIndexes {
   writer: store.Index<Text>,
   spring_and_day: store.Index<(Text, Date)>,
   north_tenths: store.Index<Int>,  // This has the reports that aren't about water.
+
+  // So does this, with tips by their day numbers, and then what never leaves the notes.
+  notice_day: store.Index<Int>,
 }
 
 pub ReportIndexes is store.Indexes<Text, Report> {
@@ -87,6 +90,11 @@ pub ReportIndexes is store.Indexes<Text, Report> {
     if report.withdrawn_by is not none { return }
     if report.finding is :water(spring_id, _) { @spring_and_day.add((spring_id, report.seen_on)) }
     if report.finding.span() is some(span) { @north_tenths.add(span.north.units) }
+    match report.finding {
+      :water(_, _) => {}
+      :tip(_) => @notice_day.add(report.seen_on.day_number())
+      :fallen_tree(_) | :closure(_) => @notice_day.add(Int.max_value())
+    }
   }
 }
 
