@@ -117,6 +117,25 @@ test "a report is saved once, even if the server crashes or its disk fails" {
   })
 }
 
+test "a hiker can post weeks of notes at once, but can't flood the board" {
+  set_time_limit(2m)
+  play(() => {
+    (ranger, ann) = (set_up_trail(), joined("ann"))
+    posted = List.filled_by(199, i => post_report(ann, :fallen_tree(3), days_ago: i / 10))
+    posting = Server.reports.post(:closure(Span.between(0, 120)), day_before_scene(30), "")
+    expect tasks.map_index(3, _ => ann.post_call(posting).status()).sorted() == [200, 400, 400]
+
+    // A withdrawn report is never erased, so it doesn't make room.
+    ann.send(Server.reports.withdraw(posted[0]))
+    expect ann.send(posting) fails e
+      and e.message == "You've posted 200 reports today. You can post more tomorrow."
+    _ = joined("bo").send(posting)
+    for _ in 0..201 { _ = ranger.send(posting) }
+    wait(23h)
+    _ = ann.send(posting)
+  })
+}
+
 // ## Through the page
 
 test "a hiker posts each kind of report" with test_tabs {
