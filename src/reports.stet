@@ -163,14 +163,23 @@ export mutation post(
   }
 
   check_place(db, finding)
-  check_day(seen_on, today: trail.calendar(db, tx.now).today)
+  today = trail.calendar(db, tx.now).today
+  check_day(seen_on, today)
   if finding is :tip(_) and remark.is_blank() {
     fail calls.invalid("Say what the next hiker should know.", field: "remark")
   }
 
   id = tx.new_id()
   is_from_ranger = roles.is_ranger(user.role)
-  db.reports.insert(id, Report { writer_id: user.id, is_from_ranger, finding, seen_on, remark })
+  db.reports.insert(id, Report {
+    writer_id: user.id,
+    is_from_ranger,
+    finding,
+    seen_on,
+    remark,
+    posted_on: today,
+  })
+
   id
 }
 

@@ -72,11 +72,16 @@ pub data Report {
   seen_on: Date,
   remark: Remark,
   withdrawn_by: Text? = none,
+  posted_on: Date? = none,  // The trail's date. Early releases didn't save it.
 }
 
-// Only `writer` has the withdrawn reports, so one can't be found by its place.
+// Anyone can join, and a report is never erased. This is enough for weeks with no signal.
+pub const max_daily_reports = 200
+
+// Only the writer's indexes have the withdrawn reports, so one can't be found by its place.
 pub data ReportIndexes {
   writer: store.Index<Text>,
+  writer_and_day: store.Index<(Text, Date)>,  // by the day that it was posted
   spring_and_day: store.Index<(Text, Date)>,
   north_tenths: store.Index<Int>,  // This has the reports that aren't about water.
 
@@ -87,6 +92,7 @@ pub data ReportIndexes {
 pub ReportIndexes is store.Indexes<Text, Report> {
   fn add_keys(edit self, _id: Text, report: Report) {
     @writer.add(report.writer_id)
+    if report.posted_on is some(day) { @writer_and_day.add((report.writer_id, day)) }
     if report.withdrawn_by is not none { return }
     if report.finding is :water(spring_id, _) { @spring_and_day.add((spring_id, report.seen_on)) }
     if report.finding.span() is some(span) { @north_tenths.add(span.north.units) }
@@ -112,6 +118,10 @@ pub type State {
 }
 
 pub State is store.Tables
+
+pub fn State.count_posts(self, writer_id: Str, day: Date) -> Int {
+  @reports.count_by(it => it.writer_and_day, (writer_id, day))
+}
 
 // These two are the only ways to a position. They take a User, which a caller can't make up.
 pub fn State.position_of(self, user: User) -> Private<Position>? {
@@ -190,6 +200,15 @@ pub State is saved_state.Stored {
     )
     kept_dates = tx.keeps_rule("nobody can report a day that hasn't come", has_happened)
     proved require kept_dates
+
+    is_within_limit = reports.all_new_values(
+      before.reports,
+      report => report.posted_on,
+      posted_on => posted_on is some(day)
+        and trail?.date_at(tx.now) == day
+        and (by_ranger or after.count_posts(tx.user_id, day) <= max_daily_reports),
+    )
+    tx.guard_rule("a hiker can't flood the board", is_within_limit)
 
     may_withdraw =
       reports.all_old_rows(before.reports, report => report.writer_id == tx.user_id or by_ranger)

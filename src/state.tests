@@ -19,6 +19,7 @@ const anns_report = Report {
   finding: :water("seep", :dry),
   seen_on: Date { year: 1970, month: 1, day: 1 },
   remark: "",
+  posted_on: Date { year: 1970, month: 1, day: 1 },
 }
 
 fn withdrawn_by(user_id: Str) -> Report { Report { ..anns_report, withdrawn_by: Text(user_id) } }
@@ -84,6 +85,17 @@ test "a report is of a day that has come, and a place that exists" {
 
   expect not may_post("ann", Report { ..anns_report, finding: :water("mirage", :flowing) })
   expect not may_post("ann", Report { ..anns_report, finding: :closure(Span.between(9, 120.1)) })
+}
+
+test "no change saves over 200 reports in a day for a hiker, or counts one toward another day" {
+  (user_id, count) = (each("bo", "rae"), each(200, 201))
+  report = Report { ..anns_report, writer_id: user_id, is_from_ranger: user_id == "rae" }
+  expect is_allowed(user_id, db => {
+    for i in 0..count { db.reports.put("{i}", report) }
+  }) == (user_id == "rae" or count == 200)
+
+  expect not may_post("ann", Report { ..anns_report, posted_on: none })
+  expect not may_post("ann", Report { ..anns_report, posted_on: anns_report.seen_on.plus_days(-1) })
 }
 
 test "only its writer or a ranger can withdraw a report" {
