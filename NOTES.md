@@ -46,6 +46,7 @@ Privacy:
 - A disabled hiker's reports still count, until a ranger withdraws them.
 - If a spring's mile is corrected, its reports move with it.
 - A report can be dated up to a year back. Its form suggests the day on which it was begun, however long it then waits for a signal.
+- A hiker can post 200 reports a day, counting any that are withdrawn. A ranger has no limit.
 - If a change of time zone leaves a spring's latest report dated after today, the spring is unknown until that day.
 - Besides water, fallen trees and closures, a hiker can post a tip, which has to say something.
 - A position only moves when its hiker moves it. No report form is filled in from it, and it's never put in the page's address.

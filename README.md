@@ -44,7 +44,7 @@ Of a hiker's position (src/privacy.stet):
 - They take the trail's date as given. Working it out from the time zone is only tested.
 
 ## What's checked as it runs
-A change is refused if it lets a hiker set someone else's name, or leaves a water report without its spring. The rules above for every mutation are checked then too. Rows that another release saved are checked at the start, for a missing spring or a mile beyond the trail's end.
+A change is refused if it lets a hiker set someone else's name or post over 200 reports in a day, or leaves a water report without its spring. The rules above for every mutation are checked then too. Rows that another release saved are checked at the start, for a missing spring or a mile beyond the trail's end.
 
 ## What's only tested
 - That a valid report, spring, trail or position is accepted.

@@ -1,11 +1,12 @@
 // Who may see and do what. Queries and mutations get their rows from these functions, and don't
 // test the user themselves.
 import calls
+import time { Date }
 import server/backend { User }
 import server/private_rows
 import server/store
 import ./roles
-import ./state { Position, Report, Spring, State }
+import ./state { Position, Report, Spring, State, max_daily_reports }
 
 pub fn check_ranger(user: User) {
   if not roles.is_ranger(user.role) { fail calls.forbidden("Only a ranger can do that.") }
@@ -35,6 +36,10 @@ pub fn own_reports(
   claim not result.has_started
 
   db.reports.all_with_key(it => it.writer, user.id)
+}
+
+pub fn has_posts_left(db: State, user: User, today: Date) -> Bool {
+  roles.is_ranger(user.role) or db.count_posts(user.id, today) < max_daily_reports
 }
 
 pub fn may_withdraw(user: User, report: Report) -> Bool {

@@ -6,7 +6,7 @@ import ../share/miles { Span }
 import ./access
 import ./account
 import ./roles
-import ./state { Report, State }
+import ./state { Report, State, max_daily_reports }
 import ./trail { Calendar }
 import ./water
 
@@ -167,6 +167,12 @@ export mutation post(
   check_day(seen_on, today)
   if finding is :tip(_) and remark.is_blank() {
     fail calls.invalid("Say what the next hiker should know.", field: "remark")
+  }
+
+  if not access.has_posts_left(db, user, today) {
+    fail calls.invalid(
+      "You've posted {max_daily_reports} reports today. You can post more tomorrow."
+    )
   }
 
   id = tx.new_id()
