@@ -47,3 +47,7 @@ test "a ranger's list is saved whole or not at all, and a hiker's is refused"
     expect tab.texts(css("a.row-link")) == ["Bear Spring", "Willow Seep"]
   })
 }
+
+test "a spring at mile 1,204.5 isn't listed at mile 1" {
+  expect parse("1,204.5 mi, Willow Seep") fails e and e.kind is :invalid
+}
