@@ -51,3 +51,16 @@ test "a ranger's list is saved whole or not at all, and a hiker's is refused"
 test "a spring at mile 1,204.5 isn't listed at mile 1" {
   expect parse("1,204.5 mi, Willow Seep") fails e and e.kind is :invalid
 }
+
+test "however a mile is written, its spring is put there or refused" (mile: Mile) {
+  (whole, tenths) = (mile.units / 10, mile.units % 10)
+  written = each("{mile}", "{whole.with_commas()}.{tenths}", "{whole},{tenths}")
+  row = "{written}{each("", " mi")}{each(",", ", ", "\t", ";", " ")}Seep"
+  found = parse(row) catch _ { return }
+  expect found == [Details { name: "Seep", mile }]
+}
+
+test "a name can begin with a digit" {
+  row = each("30.0, 5 Mile Seep", "30.0,5 Mile Seep", "30, 5 Mile Seep", "30\t5 Mile Seep")
+  expect parse(row) == [Details { name: "5 Mile Seep", mile: 30 }]
+}
