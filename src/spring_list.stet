@@ -20,11 +20,11 @@ pub fn parse(text: Str) -> List<Details> {
   }
 
   var found = List<Details>()
-  for i, cells in filled { found.push(parse_row(cells, number: i + 1)) }
+  for i, cells in filled { found.push(parse_row(cells, separator, number: i + 1)) }
   found
 }
 
-fn parse_row(cells: [Text], number: Int) -> Details {
+fn parse_row(cells: [Text], separator: csv.Separator, number: Int) -> Details {
   [first, second, ..] = cells else fail mistake("Row {number} needs a mile and then a name.")
   mile = parse_mile(first.trim())
     else fail mistake("Row {number} has to begin with a mile, such as 42.5.")
@@ -33,6 +33,9 @@ fn parse_row(cells: [Text], number: Int) -> Details {
 
   // Otherwise "1,204.5" would put a spring at mile 1.
   if name.to_float() is not none { fail mistake("Row {number} has a comma in its mile.") }
+  if separator == ',' and not first.has('.') and second.bytes.first() is some('0'..='9') {
+    fail mistake("Row {number} may have a comma in its mile. If not, put a space before its name.")
+  }
 
   directions = Remark.of(cells[2..].join(",").trim())
     else fail mistake("Row {number} has over 500 characters of directions.")
