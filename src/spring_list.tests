@@ -64,3 +64,10 @@ test "a name can begin with a digit" {
   row = each("30.0, 5 Mile Seep", "30.0,5 Mile Seep", "30, 5 Mile Seep", "30\t5 Mile Seep")
   expect parse(row) == [Details { name: "5 Mile Seep", mile: 30 }]
 }
+
+test "a spreadsheet's rows can have inch marks, nicknames and empty columns" {
+  expect parse("17\tPipe\tUse the 6\" pipe\t\t\n18\t\"Big\" Seep\t\t\t\n") == [
+    Details { name: "Pipe", mile: 17, directions: "Use the 6\" pipe" },
+    Details { name: "\"Big\" Seep", mile: 18 },
+  ]
+}
