@@ -71,3 +71,9 @@ test "a spreadsheet's rows can have inch marks, nicknames and empty columns" {
     Details { name: "\"Big\" Seep", mile: 18 },
   ]
 }
+
+test "a cell from a spreadsheet comes through as it was typed" {
+  words: Text = "{each("", "By the ")}{each("6\" pipe", "\"Big\" Seep", "left, then down", "ñ;é")}"
+  row = "17\t{words}\t{words}{"\t".repeat(each(0..3))}{each("", "\n", "\r\n")}"
+  expect parse(row).map(it => (Text(it.name), Text(it.directions))) == [(words, words)]
+}
