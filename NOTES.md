@@ -57,4 +57,4 @@ Privacy:
 - The first dry stretch begins where the hiker stands. The longest is chosen from those that they start in the coming days, and is the first of any that tie.
 - If the last stretch ends at a spring that's past the coming days, that spring's note follows them, with its warnings.
 - The time to cross a dry stretch is rounded up to a tenth of a day.
-- A ranger can paste up to 1,000 springs at a time. If any row is wrong, none is saved.
+- A ranger can paste up to 1,000 springs at a time. If any row is wrong, or may have a comma in its mile, none is saved. The message doesn't count blank rows.

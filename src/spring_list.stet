@@ -10,7 +10,8 @@ const max_springs = 1_000
 // Each row has a mile, a name and perhaps directions.
 pub fn parse(text: Str) -> List<Details> {
   separator: csv.Separator = if text.has('\t') { '\t' } else { ',' }
-  rows = csv.rows(text, separator) catch problem {
+  repaired = csv.repair(text, separator, csv.Leniency { quotes: :allow_stray })
+  rows = csv.rows(repaired, separator) catch problem {
     fail mistake("Check the quotation marks on line {problem.line}.")
   }
 
@@ -37,7 +38,7 @@ fn parse_row(cells: [Text], separator: csv.Separator, number: Int) -> Details {
     fail mistake("Row {number} may have a comma in its mile. If not, put a space before its name.")
   }
 
-  directions = Remark.of(cells[2..].join(",").trim())
+  directions = Remark.of(cells[2..].filter(cell => not cell.is_blank()).join(",").trim())
     else fail mistake("Row {number} has over 500 characters of directions.")
   Details { name, mile, directions }
 }
