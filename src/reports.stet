@@ -50,6 +50,8 @@ pub spec fn is_faithful(shown: Posted, db: State, calendar: Calendar) -> Bool {
     and shown.days_old == age
     and shown.is_fresh == (0 <= age <= calendar.fresh_days)
     and shown.fresh_days_left == calendar.fresh_days - age
+    and shown.writer == (db.names.row(report.writer_id) else "")
+    and (if report.finding is :water(id, _) { db.springs.row(id)?.name == shown.spring_name })
     and shown.is_from_ranger == report.is_from_ranger
     and (shown.withdrawal is none) == (report.withdrawn_by is none)
 }
@@ -160,7 +162,11 @@ export mutation post(
       and saved.seen_on == seen_on
       and saved.remark == remark
       and saved.withdrawn_by is none
+      and db.reports.differs_only_at((old db).reports, result)
   }
+
+  // A warning that's turned away leaves everyone counting on the report before it.
+  claim if is_acceptable(finding, seen_on, remark, old db, user, (old tx).now) { succeeds }
 
   check_place(db, finding)
   today = trail.calendar(db, tx.now).today
@@ -187,6 +193,26 @@ export mutation post(
   })
 
   id
+}
+
+spec fn is_acceptable(
+  finding: Finding,
+  seen_on: Date,
+  remark: Str,
+  db: State,
+  user: User,
+  now: Moment,
+) -> Bool {
+  described = db.trail else return false
+  today = described.date_at(now)
+  0 <= today.day_number() - seen_on.day_number() <= 365
+    and (roles.is_ranger(user.role) or db.count_posts(user.id, today) < 200)
+    and match finding {
+      :water(id, _) => db.springs.row(id)?.is_listed == true
+      :fallen_tree(mile) => mile <= described.length
+      :closure(span) => span.north <= described.length
+      :tip(mile) => mile <= described.length and not remark.is_blank()
+    }
 }
 
 fn check_place(db: State, finding: Finding) {
