@@ -21,12 +21,22 @@ spec fn is_right(outlook: Outlook, walk: Walk, db: State, calendar: Calendar) ->
     conditions.are_all_judged(springs, db, calendar)
       and carries.are_ahead(outlook.strip.carries, walk, described, springs)
       and outlook.strip.direction == walk.direction
+      and covers_the_days(outlook.strip.span, walk, described.length)
       and outlook.strip.has_pins_for(springs)
       and any posted: List<Posted> {
         itinerary.are_the_notices(posted, db, calendar)
           and itinerary.is_itinerary(outlook.days, walk, described.length, springs, posted)
+          and outlook.strip.has_closures_for(posted)
           and every note in outlook.later { itinerary.is_right(note, walk, posted) }
       }
+  }
+}
+
+spec fn covers_the_days(drawn: Span, walk: Walk, length: Mile) -> Bool {
+  reach = walk.pace * walk.days
+  match walk.direction {
+    :northbound => drawn.south == walk.mile and drawn.north >= min(walk.mile + reach, length)
+    :southbound => drawn.north == walk.mile and drawn.south <= max(walk.mile - reach, 0)
   }
 }
 
@@ -77,6 +87,12 @@ export query mine(user: User, db: State, now: Now) -> Outlook? {
   posted = itinerary.notices(db, user, calendar)
   carried = carries.ahead(walk, described, springs)
   last_stop = carried.last()?.to.mile else walk.mile
+  prove every i, carry in carried {
+    carry.to.mile <= described.length
+      and walk.distance_to(carry.to.mile) >= 0
+      and (i == carried.size - 1 or walk.distance_to(carry.to.mile) < walk.pace * walk.days)
+  }
+
   days = itinerary.days(walk, described.length, springs, posted)
   prove every it in springs {
     mile = it.spring.details.mile

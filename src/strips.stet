@@ -33,6 +33,26 @@ pub spec fn Strip.has_pins_for(self, springs: [Condition]) -> Bool {
     }
 }
 
+// Whether the strip has the part of each closure that's on it, and no others.
+pub spec fn Strip.has_closures_for(self, posted: [Posted]) -> Bool {
+  (every part in @closures {
+    any it in posted { is_part_of(part, it, @span) }
+  })
+    and every it in posted {
+      if it.finding is :closure(_)
+          and it.span.south <= @span.north
+          and @span.south <= it.span.north {
+        any part in @closures { is_part_of(part, it, @span) }
+      }
+    }
+}
+
+spec fn is_part_of(part: Span, report: Posted, drawn: Span) -> Bool {
+  report.finding is :closure(_)
+    and part.south == max(report.span.south, drawn.south)
+    and part.north == min(report.span.north, drawn.north)
+}
+
 spec fn marks(pin: Pin, condition: Condition) -> Bool {
   Condition { spring, status, .. } = condition
   pin == Pin { id: spring.id, name: spring.details.name, mile: spring.details.mile, status }
@@ -46,7 +66,7 @@ pub fn Strip.new(
   posted: [Posted],
 ) -> Strip {
   claim result.span == span and result.direction == direction and result.carries == carried
-  claim result.has_pins_for(springs)
+  claim result.has_pins_for(springs) and result.has_closures_for(posted)
 
   Strip {
     span,
@@ -71,6 +91,13 @@ export query whole_trail(user: User, db: State, now: Now) -> Strip {
       conditions.are_all_judged(judged, db, trail.calendar(db, now))
         and carries.are_end_to_end(result.carries, whole, judged)
         and result.has_pins_for(judged)
+    }
+  }
+
+  claim if succeeds {
+    any notices: List<Posted> {
+      itinerary.are_the_notices(notices, db, trail.calendar(db, now))
+        and result.has_closures_for(notices)
     }
   }
 
