@@ -18,6 +18,9 @@ export query mine(user: User, db: State, now: Now) -> Saved? {
 // can't move the hiker back to where they were.
 export mutation save(user: User, edit db: State, now: Now, change: Edit<Walk?>) -> Walk? {
   claim if succeeds { access.own_position(db, user)?.walk == result }
+  claim if succeeds {
+    change.over(access.own_position(old db, user)?.walk) == result
+  }
 
   typed = change.over(access.own_position(db, user)?.walk)
   if typed is some(walk) {

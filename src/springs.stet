@@ -34,6 +34,10 @@ pub spec fn is_faithful(listing: Listing, db: State) -> Bool {
   db.springs.row(listing.id) == Spring { name, mile, directions, is_listed: listing.is_listed }
 }
 
+spec fn is_only_change(listing: Listing, before: State, after: State) -> Bool {
+  is_faithful(listing, after) and after.springs.differs_only_at(before.springs, listing.id)
+}
+
 pub fn listed(db: State) -> List<Listing> {
   claim are_the_listed(result, db)
   claim every i in 1..result.size { result[i - 1].details.mile <= result[i].details.mile }
@@ -52,6 +56,10 @@ export query unlisted(_user: User, db: State) -> List<Listing> {
 }
 
 export mutation add(user: User, edit db: State, edit tx: Tx, details: Details) -> Text {
+  claim if succeeds {
+    is_only_change(Listing { id: result, details, is_listed: true }, old db, db)
+  }
+
   access.check_ranger(user)
   id = tx.new_id()
   save(edit db, id, details, is_listed: true)
@@ -69,6 +77,12 @@ export mutation add_many(user: User, edit db: State, edit tx: Tx, pasted: Text) 
 }
 
 export mutation change(user: User, edit db: State, id: Text, details: Edit<Details>) -> Details {
+  claim if succeeds {
+    (old db).springs.row(id) is some(spring)
+      and details.over(Listing(id, spring).details) == result
+      and is_only_change(Listing { id, details: result, is_listed: spring.is_listed }, old db, db)
+  }
+
   saved = Listing(id, access.spring_to_change(db, user, id))
   typed = details.over(saved.details)
   save(edit db, id, typed, saved.is_listed)
@@ -76,6 +90,8 @@ export mutation change(user: User, edit db: State, id: Text, details: Edit<Detai
 }
 
 export mutation set_listed(user: User, edit db: State, seen: Seen<Listing>, is_listed: Bool) {
+  claim if succeeds { db.springs.row(seen.value.id)?.is_listed == is_listed }
+
   id = seen.value.id
   saved = Listing(id, access.spring_to_change(db, user, id))
   seen.check_unchanged(saved)

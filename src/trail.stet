@@ -60,6 +60,11 @@ export query time_zones(user: User) -> List<Text> {
 
 // The form begins from none for a new trail, so two rangers can't set it up over each other.
 export mutation describe(user: User, edit db: State, change: Edit<Details?>) -> Details? {
+  claim if succeeds {
+    change.over((old db).trail.map(trail => Details(trail))) == result
+      and db.trail.map(trail => Details(trail)) == result
+  }
+
   access.check_ranger(user)
   typed = change.over(db.trail.map(trail => Details(trail)))
     else fail calls.invalid("Fill in the trail's details.")
@@ -74,7 +79,7 @@ export mutation describe(user: User, edit db: State, change: Edit<Details?>) -> 
 fn to_trail(typed: Details) -> Trail {
   Details { name, south_end, north_end, length, fresh_days, .. } = typed
   time_zone = typed.time_zone else ""
-  if tzdata.load(time_zone) is none {
+  if typed.time_zone is none or tzdata.load(time_zone) is none {
     fail calls.invalid("Choose a time zone from the list.", field: "time_zone")
   }
 
