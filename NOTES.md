@@ -52,7 +52,7 @@ Privacy:
 - A position only moves when its hiker moves it. No report form is filled in from it, and it's never put in the page's address.
 - If the trail is shortened past a hiker's position, they're taken to be at its north end.
 - A hiker looks 1 to 14 days ahead, at 0.1 to 99.9 miles a day. A note that's exactly at a day's end belongs to that day.
-- A closure is listed where the hiker will first meet it, or as "here" if they're inside it.
+- A closure is listed where the hiker will first meet it, or as "here" if they're inside it. At any one mile, springs come first and tips last.
 - A fallen tree or a closure stays in the notes, marked stale, until it's withdrawn. A tip leaves them when it's stale.
 - The first dry stretch begins where the hiker stands. The longest is chosen from those that they start in the coming days, and is the first of any that tie.
 - If the last stretch ends at a spring that's past the coming days, that spring's note follows them, with its warnings.

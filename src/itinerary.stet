@@ -49,6 +49,7 @@ pub fn notices(db: State, user: User, calendar: Calendar) -> List<Posted> {
   db.reports
     .all_by(it => it.notice_day)
     .from(Int(calendar.today.day_number()) - calendar.fresh_days)
+    .reversed()  // so that a tip follows a closure or a tree at its mile
     .to_map()
     .map((id, report) => reports.show(db, user, calendar, id, report))
 }

@@ -164,6 +164,14 @@ test "a change of time zone doesn't make this morning's reports stale" with test
   })
 }
 
+test "a tip follows a closure that begins at its mile" with test_tabs {
+  play(() => {
+    _ = post_report(set_up_board(), :tip(36), remark: "The road has shade")
+    expect notes_of_day(looking_ahead(northbound), 2)[..2]
+      == ["Trail closed in 16.0 mi", "Tip in 16.0 mi"]
+  })
+}
+
 // ## Years of reports
 
 // Adds 10,000 reports that were seen 8 to 1,007 days ago, and draws both screens in 500 KB.
