@@ -8,6 +8,11 @@ The brief leaves these open. Each has the answer that the app gives today.
 - **Which is the latest of two reports from the same day?** People post when they find a signal, so the order of posting doesn't tell. If the two disagree, the spring counts as dry.
 - **Does a spring inside a closure count as water?** Yes, since the brief judges a spring by its latest report alone. The hiker is warned that it's in a closure.
 - **Can a visitor read the board?** No. Reports say who was where and when, so reading takes an account. Anyone can make one.
+- **Can two people have the same name?** Yes, so a hiker can join under a ranger's name, and only the missing badge gives them away. A ranger can't tell which of two namesakes wrote a report. Names could be made unique.
+- **What stops a vandal?** A limit of 200 reports a day for each hiker, and a ranger who disables them. Their reports then still count, even "flowing", until each is withdrawn, and about 250 accounts could post enough in a day to have every outlook refused. Disabling could withdraw a person's reports, or joining could be by invitation.
+- **Do a spring's reports hold if a ranger changes its mile?** Yes, however far it moves, so a mistyped mile puts dependable water where nobody saw any. A move could make it unknown.
+- **What does a screen show after days with no signal?** What it last heard, so a spring can still say "flowing" and "today". The report's date is beside that, and a notice says that the page couldn't be brought up to date. It could age its reports by the device's clock.
+- **How long is an unsent report kept?** While its tab is open. After a reload on a later day, its note is at most quoted, to copy. It could be kept as a draft and sent when there's a signal.
 
 ## Rules that always hold
 Who may do what:
@@ -18,7 +23,7 @@ Who may do what:
 - Only rangers see other people's email addresses.
 
 Reports:
-- Nobody can post a report in someone else's name, or for a day that hasn't come.
+- Nobody can post a report from someone else's account, or for a day that hasn't come.
 - Only its writer or a ranger can withdraw a report.
 - A report is never reworded, redated or erased, and one that's withdrawn stays withdrawn.
 - A withdrawn report counts for nothing, and only its writer still sees it.
@@ -33,18 +38,16 @@ Water:
 Miles:
 - Every distance is a whole number of tenths of a mile, and is the same in either direction.
 - Notes come in the order that the hiker will reach them.
-- Every listed spring and standing report is on the trail.
+- Every listed spring is on the trail, and so is every standing fallen tree, closure and tip.
 
 Privacy:
 - Nobody else can see or change a hiker's saved position, or tell whether they have one. That includes rangers and admins.
 
 ## Other rules that you'd notice
 - A server has one trail. Mile 0 is its south end, and "today" is the date in its time zone.
-- The trail can't be shortened past a listed spring or a standing report.
+- The trail can't be shortened past a listed spring or a standing tree, closure or tip. It can be past an unlisted spring, whose reports stay in the log.
 - Two springs can share a mile, unless they have the same name.
 - An unlisted spring isn't counted and takes no new reports. It keeps its old ones, and can be listed again.
-- A disabled hiker's reports still count, until a ranger withdraws them.
-- If a spring's mile is corrected, its reports move with it.
 - A report can be dated up to a year back. Its form suggests the day on which it was begun, however long it then waits for a signal.
 - A hiker can post 200 reports a day, counting any that are withdrawn. A ranger has no limit.
 - If a change of time zone leaves a spring's latest report dated after today, the spring is unknown until that day.

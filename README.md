@@ -15,9 +15,9 @@ Open http://127.0.0.1:8081 and sign in. Describe the trail, paste in its springs
 
 For every mutation, including any that's added later (src/state.stet):
 - Only its writer or a ranger can withdraw a report. Nothing else about a report ever changes, and it stays withdrawn.
-- Nobody can post in someone else's name, get a ranger's badge without being one, or report a day that hasn't come.
+- Nobody can post from someone else's account, get a ranger's badge without being one, or report a day that hasn't come. Two accounts can have the same name.
 - Only a ranger can change the trail or its springs, and nobody can change someone else's position.
-- No change puts a listed spring or a standing report beyond the trail's end.
+- No change puts a listed spring, or a standing fallen tree, closure or tip, beyond the trail's end. An unlisted spring and its reports can be.
 
 For a hiker's outlook, all the way from the saved rows to the query's answer (src/outlook.stet):
 - Once there's a trail, a hiker who has saved a position is never refused an outlook, and it's for that position.
@@ -25,6 +25,11 @@ For a hiker's outlook, all the way from the saved rows to the query's answer (sr
 - **Notes.** Each listed spring, fallen tree, closure and tip that isn't stale within the coming days comes once, on the day that the hiker meets it, nearest first, with the right distance. Nothing else comes on those days (src/itinerary.stet).
 - **Dry stretches.** The first begins at the hiker, and each of the rest where the one before it ends. Each runs to the next flowing spring or the trail's end, and has the right length and names. They're just those that the hiker starts in the coming days. One is marked: the longest, or the first of any that tie. The whole trail's stretches keep the same rules (src/carries.stet).
 - No stretch ends at a spring unless it's listed, and a fresh, standing report says that it's flowing. A flowing spring there has a note, even if it's past the coming days, and the note says whether it's in a closure.
+- **The drawing** is given all of the coming days' trail, with each spring and closure on it (src/strips.stet).
+
+Of what people enter:
+- A valid report is never refused while its writer is under the day's limit. It's saved as it was sent, changes no other, and is shown with its writer's name and its spring's (src/reports.stet).
+- A position, the trail, or a spring that's added or edited by itself, is saved as it was sent, if it's accepted.
 
 In either direction (share/walks.stet and src/stretches.stet):
 - The distance between two places is the same. Miles have a type that holds only whole tenths.
@@ -47,11 +52,12 @@ Of a hiker's position (src/privacy.stet):
 A change is refused if it lets a hiker set someone else's name or post over 200 reports in a day, or leaves a water report without its spring. The rules above for every mutation are checked then too. Rows that another release saved are checked at the start, for a missing spring or a mile beyond the trail's end.
 
 ## What's only tested
-- That a valid report, spring, trail or position is accepted.
-- That the pages of reports are in order and miss none, that a spring's pages have only its own, and the names on a report.
-- How much of the trail a hiker's drawing covers, and the closures on it.
+- That a valid spring, trail or position is accepted, how a pasted list is read, and how a hiker's reports for the day are counted.
+- That the pages of reports are in order and miss none, and that a spring's pages have only its own.
+- How far a hiker's drawing goes past the coming days.
+- That stale tips, a spring's earlier days and withdrawn reports cost an outlook no memory.
 - That no reply from the whole server gives away a position, or what a withdrawn report said, on a board that's in use. Also that a hiker isn't sent another's email address, and that a visitor can't read the board (src/access.tests). Whoever runs the server can read its disk and its log.
-- All that the page shows, including the drawing, which is measured in a browser.
+- All that the page shows, including the drawing, which is measured in a browser, the warning that a report will be stale, and the day on a report's form.
 - Lost replies, crashes, screens that are out of date, and people acting at once.
 - A 9,999.9-mile trail with 1,000 springs, on the built server (test/long_trail.py).
 
