@@ -154,9 +154,7 @@ pub proof fn water_in_reach_has_a_note(
 
   if mile <= length and 0 <= walk.distance_to(mile) <= walk.pace * walk.days {
     number = walk.day_reaching(walk.distance_to(mile))
-    prove number <= plan.size
     prove is_met_on(number, walk, :spring(spring))
-    prove subjects_of(springs, posted).count(it => it == Subject.spring(spring)) > 0
     prove any note in plan[number - 1].notes { note.subject == Subject.spring(spring) }
   }
 }

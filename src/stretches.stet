@@ -48,7 +48,11 @@ pub fn within(whole: Span, sources: [Source]) -> List<Span> {
   for at, source in sorted {
     invariant start == (found.last()?.north else whole.south)
       and whole.south <= start <= whole.north
+
+    // The next stretch begins at water, unless it's the first.
     invariant start == whole.south or has_water_at(start, sources)
+
+    // The proof only just passes without this.
     invariant every stretch in found { is_dry_stretch(stretch, whole, sources) }
     invariant every i in 0..at {
       if start < sorted[i].mile < whole.north { sorted[i].status is not :flowing }
