@@ -1,38 +1,30 @@
 # Notes
 
 ## Open questions
-The brief leaves these open. Each has the answer that the app gives today.
-
-- **When is a report stale?** When it's more than 7 days old. Rangers can set that from 1 to 60 days.
-- **Is a spring judged as of today, or as of the day that the hiker will reach it?** As of today. The hiker is told if its report will be stale by then.
-- **Which is the latest of two reports from the same day?** People post when they find a signal, so the order of posting doesn't tell. If the two disagree, the spring counts as dry.
-- **Does a spring inside a closure count as water?** Yes, since the brief judges a spring by its latest report alone. The hiker is warned that it's in a closure.
-- **Can a visitor read the board?** No. Reports say who was where and when, so reading takes an account. Anyone can make one.
-- **Can two people have the same name?** Yes, so a hiker can join under a ranger's name, and only the missing badge gives them away. A ranger can't tell which of two namesakes wrote a report. Names could be made unique.
-- **What stops a vandal?** A limit of 200 reports a day for each hiker, and a ranger who disables them. Their reports then still count, even "flowing", until each is withdrawn, and about 250 accounts could post enough in a day to have every outlook refused. Disabling could withdraw a person's reports, or joining could be by invitation.
-- **Do a spring's reports hold if a ranger changes its mile?** Yes, however far it moves, so a mistyped mile puts dependable water where nobody saw any. A move could make it unknown.
-- **What does a screen show after days with no signal?** What it last heard, so a spring can still say "flowing" and "today". The report's date is beside that, and a notice says that the page couldn't be brought up to date. It could age its reports by the device's clock.
-- **How long is an unsent report kept?** While its tab is open. After a reload on a later day, its note is at most quoted, to copy. It could be kept as a draft and sent when there's a signal.
+There are none.
 
 ## Rules that always hold
 Who may do what:
 - A visitor can only join, sign in, or reset a password.
+- Anyone can join, and two people can have the same name.
 - A hiker can read the trail, its springs and its standing reports, post reports, and save a position.
 - Only a ranger can describe the trail, or list, change or unlist a spring. A ranger can do all that a hiker can, and can invite and disable hikers.
 - An admin is a ranger who also gives out roles.
-- Only rangers see other people's email addresses.
+- Only rangers see other people's email addresses. A ranger can find the address of any standing report's writer.
 
 Reports:
 - Nobody can post a report from someone else's account, or for a day that hasn't come.
 - Only its writer or a ranger can withdraw a report.
+- A ranger can withdraw all of one hiker's standing reports at once, disabled or not. Each is then as if that ranger had withdrawn it singly, and nobody else's is touched.
 - A report is never reworded, redated or erased, and one that's withdrawn stays withdrawn.
 - A withdrawn report counts for nothing, and only its writer still sees it.
 
 Water:
 - A spring is judged by its latest report, going by the day that it was seen and not the day that it was posted.
 - A spring with no reports, or only stale ones, is unknown.
-- A spring is dependable only if its latest report is fresh and says that it's flowing.
-- A spring that's dry or unknown never shortens a dry stretch.
+- A spring is dependable only if its latest report is fresh and says that it's flowing, and it isn't in a closure.
+- A spring is in a closure if any standing one covers its mile, ends included, whoever posted that and however stale it is.
+- A spring that's dry, unknown or in a closure never shortens a dry stretch, in either direction.
 - A dry stretch is never cut short because the coming days end. It runs on to dependable water, or to the end of the trail.
 
 Miles:
@@ -46,9 +38,16 @@ Privacy:
 ## Other rules that you'd notice
 - A server has one trail. Mile 0 is its south end, and "today" is the date in its time zone.
 - The trail can't be shortened past a listed spring or a standing tree, closure or tip. It can be past an unlisted spring, whose reports stay in the log.
+- A report is stale when it's more than 7 days old. Rangers can set that from 1 to 60 days.
+- A spring is judged as of today. A hiker is warned if its report will be stale when they reach it.
+- If two reports of a spring from the same day disagree, it counts as dry.
+- A spring in a closure keeps its note and its status, and says "In a closure". It has no advice to fill up.
+- A spring keeps its reports when a ranger corrects its mile.
 - Two springs can share a mile, unless they have the same name.
 - An unlisted spring isn't counted and takes no new reports. It keeps its old ones, and can be listed again.
 - A report can be dated up to a year back. Its form suggests the day on which it was begun, however long it then waits for a signal.
+- An unsent report lasts while its tab is open. After a reload on a later day, its note is at most quoted.
+- Disabling someone withdraws none of their reports.
 - A hiker can post 200 reports a day, counting any that are withdrawn. A ranger has no limit.
 - If a change of time zone leaves a spring's latest report dated after today, the spring is unknown until that day.
 - Besides water, fallen trees and closures, a hiker can post a tip, which has to say something.

@@ -1,6 +1,6 @@
 # Notes From Up the Trail
 
-A board for one long trail. Rangers list its springs by mile, and hikers post dated reports of water, fallen trees and closures. A hiker enters their mile, direction and daily distance. They get the coming days' notes in walking order, and a drawing of the gaps between dependable springs, with the longest marked. NOTES.md has the rules, and the questions that the brief leaves open.
+A board for one long trail. Rangers list its springs by mile, and hikers post dated reports of water, fallen trees and closures. A hiker enters their mile, direction and daily distance. They get the coming days' notes in walking order, and a drawing of the gaps between dependable springs, with the longest marked. NOTES.md has the rules.
 
 ## Starting it
 
