@@ -39,7 +39,7 @@ spec fn go_from(
       (carry.from.mile < carry.to.mile <= goal or carry.from.mile > carry.to.mile >= goal)
         and (carry.to.landmark is :spring(_) or carry.to.mile == goal)
         and (every it in springs {
-          if passes(carry, it) { it.status is not :flowing }
+          if passes(carry, it) { not it.is_dependable() }
         })
         and is_described(carry, trail, springs)
     })
@@ -58,12 +58,12 @@ spec fn passes(carry: Carry, condition: Condition) -> Bool {
   carry.from.mile < mile < carry.to.mile or carry.from.mile > mile > carry.to.mile
 }
 
-// A stop is called a spring just when there's a flowing one of that name there.
+// A stop is called a spring just when there's a dependable one of that name there.
 spec fn is_named(stop: Stop, trail: Trail, springs: [Condition]) -> Bool {
-  is_dry = every it in springs { not flows_at(stop.mile, it) }
+  is_dry = every it in springs { not is_water_at(stop.mile, it) }
   match stop.landmark {
     :spring(name) => any it in springs {
-      flows_at(stop.mile, it) and it.spring.details.name == name
+      is_water_at(stop.mile, it) and it.spring.details.name == name
     }
     :trail_end(name) if stop.mile == 0 => is_dry and name == trail.south_end
     :trail_end(name) => is_dry and stop.mile == trail.length and name == trail.north_end
@@ -71,8 +71,8 @@ spec fn is_named(stop: Stop, trail: Trail, springs: [Condition]) -> Bool {
   }
 }
 
-spec fn flows_at(mile: Mile, condition: Condition) -> Bool {
-  condition.spring.details.mile == mile and condition.status is :flowing
+spec fn is_water_at(mile: Mile, condition: Condition) -> Bool {
+  condition.spring.details.mile == mile and condition.is_dependable()
 }
 
 // Just one is marked. None is longer than it, and none before it is as long.
@@ -104,7 +104,7 @@ pub fn ahead(walk: Walk, trail: Trail, springs: [Condition]) -> List<Carry> {
   carried = describe(spans, walk.direction, trail, springs)
   prove every carry in carried {
     every it in springs {
-      if passes(carry, it) { it.status is not :flowing }
+      if passes(carry, it) { not it.is_dependable() }
     }
   }
 
@@ -118,7 +118,8 @@ pub fn end_to_end(trail: Trail, springs: [Condition]) -> List<Carry> {
 }
 
 fn source(condition: Condition) -> Source {
-  Source { mile: condition.spring.details.mile, status: condition.status }
+  Condition { spring, status, is_in_closure, .. } = condition
+  Source { mile: spring.details.mile, status, is_in_closure }
 }
 
 fn describe(
@@ -158,7 +159,7 @@ fn describe(
 fn stop_at(mile: Mile, trail: Trail, springs: [Condition]) -> Stop {
   claim result.mile == mile and is_named(result, trail, springs)
 
-  water = springs.first_where(it => source(it) == Source { mile, status: :flowing })
+  water = springs.first_where(it => it.spring.details.mile == mile and it.is_dependable())
   landmark: Landmark = match water {
     some(condition) => :spring(condition.spring.details.name)
     none if mile == 0 => :trail_end(trail.south_end)

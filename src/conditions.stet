@@ -1,7 +1,7 @@
 // How each spring stands today.
 import time { Date }
 import server/backend { Now, User }
-import ../share/miles { Mile }
+import ../share/miles { Mile, Span }
 import ./access
 import ./reports { Posted }
 import ./springs { Listing }
@@ -10,12 +10,15 @@ import ./trail { Calendar }
 import ./water { Sighting, Status }
 
 // `latest` is the report that the spring is judged by.
-pub data Condition { spring: Listing, status: Status, latest: Posted? }
+pub data Condition { spring: Listing, status: Status, latest: Posted?, is_in_closure: Bool }
+
+pub fn Condition.is_dependable(self) -> Bool { water.is_dependable(@status, @is_in_closure) }
 
 // Whether the spring has the status that the saved reports call for, and is shown with the report
-// that decided it.
+// that decided it, and with a warning just when it's in a closure.
 pub spec fn is_judged_rightly(condition: Condition, db: State, calendar: Calendar) -> Bool {
-  Condition { spring, status, latest } = condition
+  Condition { spring, status, latest, is_in_closure } = condition
+  if is_in_closure != is_closed_at(spring.details.mile, db) { return false }
   shown = latest
     else return status is :unknown and every id: Text {
       if db.reports.row(id) is some(report) { not counts_for(report, spring.id) }
@@ -50,6 +53,19 @@ pub spec fn is_vouched_for(mile: Mile, db: State, calendar: Calendar) -> Bool {
   }
 }
 
+// Whether anyone has said that the trail is closed here, however long ago, and hasn't taken that
+// back.
+pub spec fn is_closed_at(mile: Mile, db: State) -> Bool {
+  any id: Text {
+    standing_closure(id, db) is some(span) and span.south <= mile <= span.north
+  }
+}
+
+spec fn standing_closure(id: Str, db: State) -> Span? {
+  report = try db.reports.row(id)
+  if report.withdrawn_by is none and report.finding is :closure(span) { span } else { none }
+}
+
 spec fn counts_for(report: Report, spring_id: Str) -> Bool {
   report.withdrawn_by is none and report.finding is :water(id, _) and id == spring_id
 }
@@ -80,7 +96,7 @@ export query one(user: User, db: State, now: Now, id: Text) -> Condition {
       and is_judged_rightly(result, db, trail.calendar(db, now))
   }
 
-  assess(db, user, trail.calendar(db, now), Listing(id, access.spring(db, id)))
+  assess(db, user, trail.calendar(db, now), Listing(id, access.spring(db, id)), closures(db))
 }
 
 pub fn of_listed(db: State, user: User, calendar: Calendar) -> List<Condition> {
@@ -89,10 +105,12 @@ pub fn of_listed(db: State, user: User, calendar: Calendar) -> List<Condition> {
     if it.status is :flowing { is_vouched_for(it.spring.details.mile, db, calendar) }
   }
 
-  springs.listed(db).map(spring => assess(db, user, calendar, spring))
+  closed = closures(db)
+  springs.listed(db).map(spring => assess(db, user, calendar, spring, closed))
 }
 
-fn assess(db: State, user: User, calendar: Calendar, spring: Listing) -> Condition {
+fn assess(db: State, user: User, calendar: Calendar, spring: Listing, closed: [Span]) -> Condition {
+  proved require are_the_closures(closed, db)
   claim if db.springs.row(spring.id) is not none { succeeds }
   claim if succeeds {
     result.spring == spring and is_judged_rightly(result, db, calendar)
@@ -105,7 +123,23 @@ fn assess(db: State, user: User, calendar: Calendar, spring: Listing) -> Conditi
     spring,
     status: water.judge(sightings, calendar.today, calendar.fresh_days),
     latest: latest.map(((id, report)) => reports.show(db, user, calendar, id, report)),
+    is_in_closure: closed.any(span => span.has(spring.details.mile)),
   }
+}
+
+spec fn are_the_closures(spans: [Span], db: State) -> Bool {
+  (every span in spans {
+    any id: Text { standing_closure(id, db) == span }
+  })
+    and every id: Text {
+      if standing_closure(id, db) is some(span) { spans.has(span) }
+    }
+}
+
+fn closures(db: State) -> List<Span> {
+  claim are_the_closures(result, db)
+
+  db.reports.all_by(it => it.closure_tenths).values().filter_map(report => report.finding.span())
 }
 
 // A spring gathers years of reports, but only the last day that has any can affect its status.

@@ -10,11 +10,15 @@ import ./trail { Calendar }
 pub type Subject = spring(Condition) | report(Posted)
 
 // `distance` is from where the hiker stands.
-pub data Note { key id: Text, subject: Subject, distance: Mile, is_in_closure: Bool }
+pub data Note { key id: Text, subject: Subject, distance: Mile }
 pub data Day { key number: Int, from: Mile, to: Mile, notes: List<Note> }
 
 pub spec fn Note.is_water_at(self, mile: Mile) -> Bool {
-  @subject is :spring(it) and it.status is :flowing and it.spring.details.mile == mile
+  @subject is :spring(it) and it.is_dependable() and it.spring.details.mile == mile
+}
+
+pub spec fn Note.is_about_one_of(self, springs: [Condition]) -> Bool {
+  @subject is :spring(it) and springs.has(it)
 }
 
 // The reports that aren't about water. A tree stays down and a trail stays closed until someone
@@ -73,7 +77,7 @@ pub spec fn is_itinerary(
         and walk.distance_to(day.from) == walk.pace * done
         and walk.distance_to(day.to) == min(walk.pace * day.number, left)
         and has_days_notes(day, walk, subjects_of(springs, posted))
-        and every note in day.notes { is_right(note, walk, posted) }
+        and every note in day.notes { is_right(note, walk) }
     })
 }
 
@@ -101,15 +105,9 @@ spec fn is_met_on(day: Int, walk: Walk, subject: Subject) -> Bool {
     and (day == 1 or distance > walk.pace * (day - 1))
 }
 
-// Whether the note has the right distance, and warns of a closure just when it's a spring in one.
-pub spec fn is_right(note: Note, walk: Walk, posted: [Posted]) -> Bool {
-  place = place_of(note.subject)
-  is_closed = any it in posted {
-    it.finding is :closure(_) and it.span.south <= place.south <= it.span.north
-  }
-
-  walk.distance_into(place) == some(note.distance)
-    and note.is_in_closure == (note.subject is :spring(_) and is_closed)
+// Whether the note has the right distance.
+pub spec fn is_right(note: Note, walk: Walk) -> Bool {
+  walk.distance_into(place_of(note.subject)) == some(note.distance)
 }
 
 spec fn place_of(subject: Subject) -> Span {
@@ -144,7 +142,7 @@ pub proof fn water_in_reach_has_a_note(
   require is_itinerary(plan, walk, length, springs, posted) and springs.has(spring)
 
   spec mile = spring.spring.details.mile
-  claim if spring.status is :flowing
+  claim if spring.is_dependable()
       and mile <= length
       and 0 <= walk.distance_to(mile) <= walk.pace * walk.days {
     any day in plan {
@@ -159,16 +157,17 @@ pub proof fn water_in_reach_has_a_note(
   }
 }
 
-// The notes of the flowing springs at `mile`, if that's past the coming days.
-pub fn later_water(walk: Walk, mile: Mile, springs: [Condition], posted: [Posted]) -> List<Note> {
+// The notes of the dependable springs at `mile`, if that's past the coming days.
+pub fn later_water(walk: Walk, mile: Mile, springs: [Condition]) -> List<Note> {
   claim every note in result {
     note.is_water_at(mile)
+      and note.is_about_one_of(springs)
       and note.distance > walk.pace * walk.days
-      and is_right(note, walk, posted)
+      and is_right(note, walk)
   }
 
   claim every it in springs {
-    if it.status is :flowing
+    if it.is_dependable()
         and it.spring.details.mile == mile
         and walk.distance_to(mile) > walk.pace * walk.days {
       any note in result { note.is_water_at(mile) }
@@ -177,10 +176,9 @@ pub fn later_water(walk: Walk, mile: Mile, springs: [Condition], posted: [Posted
 
   distance = walk.distance_to(mile)
   if distance <= walk.reach() { return [] }
-  is_in_closure = posted.any(it => it.finding is :closure(_) and it.span.has(mile))
   springs
-    .filter(it => it.status is :flowing and it.spring.details.mile == mile)
-    .map(it => Note { id: it.spring.id, subject: :spring(it), distance, is_in_closure })
+    .filter(it => it.is_dependable() and it.spring.details.mile == mile)
+    .map(it => Note { id: it.spring.id, subject: :spring(it), distance })
 }
 
 fn notes_in_order(walk: Walk, springs: [Condition], posted: [Posted]) -> List<Note> {
@@ -193,10 +191,9 @@ fn notes_in_order(walk: Walk, springs: [Condition], posted: [Posted]) -> List<No
       }
   }
 
-  claim every note in result { is_right(note, walk, posted) }
+  claim every note in result { is_right(note, walk) }
   claim are_nearest_first(result)
 
-  closures = posted.filter(report => report.finding is :closure(_))
   things = springs.map(it => Placed {
     span: Span.at(it.spring.details.mile),
     item: Subject.spring(it),
@@ -219,7 +216,6 @@ fn notes_in_order(walk: Walk, springs: [Condition], posted: [Posted]) -> List<No
     id: thing.item.id(),
     subject: thing.item,
     distance: walk.distance_into(thing.span) else panic("in_order leaves out what's behind"),
-    is_in_closure: thing.item is :spring(_) and closures.any(it => it.span.has(thing.span.south)),
   })
 }
 

@@ -27,7 +27,9 @@ spec fn is_right(outlook: Outlook, walk: Walk, db: State, calendar: Calendar) ->
         itinerary.are_the_notices(posted, db, calendar)
           and itinerary.is_itinerary(outlook.days, walk, described.length, springs, posted)
           and outlook.strip.has_closures_for(posted)
-          and every note in outlook.later { itinerary.is_right(note, walk, posted) }
+          and every note in outlook.later {
+            note.is_about_one_of(springs) and itinerary.is_right(note, walk)
+          }
       }
   }
 }
@@ -60,15 +62,9 @@ export query mine(user: User, db: State, now: Now) -> Outlook? {
       )
   }
 
-  // The harm: no dry stretch is ever cut short by water that nobody vouches for.
+  // The harm: no dry stretch is ever cut short by water that nobody vouches for, or that's closed.
   claim if succeeds and result is some(outlook) {
-    every carry in outlook.strip.carries {
-      if carry.to.landmark is :spring(_) {
-        conditions.is_vouched_for(carry.to.mile, db, trail.calendar(db, now))
-      } else {
-        carry.to.mile == 0 or db.trail?.length == carry.to.mile
-      }
-    }
+    strips.counts_on_sure_water(outlook.strip, db, trail.calendar(db, now))
   }
 
   // Nor is a hiker told to count on a spring without its note, which has the warnings about it.
@@ -96,7 +92,7 @@ export query mine(user: User, db: State, now: Now) -> Outlook? {
   days = itinerary.days(walk, described.length, springs, posted)
   prove every it in springs {
     mile = it.spring.details.mile
-    if it.status is :flowing
+    if it.is_dependable()
         and mile <= described.length
         and 0 <= walk.distance_to(mile) <= walk.pace * walk.days {
       any day in days {
@@ -109,7 +105,7 @@ export query mine(user: User, db: State, now: Now) -> Outlook? {
 
   Outlook {
     days,
-    later: itinerary.later_water(walk, last_stop, springs, posted),
+    later: itinerary.later_water(walk, last_stop, springs),
     strip: Strip(
       span_to_draw(walk, described.length, last_stop),
       walk.direction,

@@ -45,6 +45,19 @@ pub fn set_up_board() -> TestClient {
   ranger
 }
 
+// The same board with its closure withdrawn, so that Cold Creek is dependable.
+pub fn set_up_open_board() -> TestClient {
+  ranger = set_up_board()
+  reopen_trail(ranger)
+  ranger
+}
+
+pub fn reopen_trail(ranger: TestClient) {
+  for report in ranger.send(Server.reports.log(:everyone, "")).reports {
+    if report.finding is :closure(_) { ranger.send(Server.reports.withdraw(report.id)) }
+  }
+}
+
 // Opens the first screen for Ann, who is on this walk.
 pub fn looking_ahead(walk: Walk) -> BrowserTab {
   ann = joined("ann")
@@ -139,9 +152,9 @@ test "no screen breaks under random clicks and typing" with test_tabs {
 test "the water that ends the last stretch has its warnings, even if it's past the coming days"
     with test_tabs {
   play(() => {
-    _ = set_up_board()
+    _ = set_up_open_board()
 
-    // Cold Creek is 13 miles from each. It's in a closure, and this is its report's last fresh day.
+    // Cold Creek is 13 miles from each, and this is its report's last fresh day.
     tab = looking_ahead(
       each(
         Walk { mile: 25, direction: :northbound, pace: 10, days: 1 },
@@ -149,7 +162,7 @@ test "the water that ends the last stretch has its warnings, even if it's past t
       )
     )
     expect tab.texts(css("#next-water dd")) == ["13.0 mi", "Cold Creek, at mile 38.0"]
-    expect tab.is_visible("In a closure") and tab.count(css(".expiring")) == 1
+    expect tab.count(css(".expiring")) == 1
   })
 }
 

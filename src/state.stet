@@ -87,6 +87,7 @@ pub data ReportIndexes {
 
   // So does this, with tips by their day numbers, and then what never leaves the notes.
   notice_day: store.Index<Int>,
+  closure_tenths: store.Index<Int>,  // This has the closures, by their south ends.
 }
 
 pub ReportIndexes is store.Indexes<Text, Report> {
@@ -96,6 +97,7 @@ pub ReportIndexes is store.Indexes<Text, Report> {
     if report.withdrawn_by is not none { return }
     if report.finding is :water(spring_id, _) { @spring_and_day.add((spring_id, report.seen_on)) }
     if report.finding.span() is some(span) { @north_tenths.add(span.north.units) }
+    if report.finding is :closure(span) { @closure_tenths.add(span.south.units) }
     match report.finding {
       :water(_, _) => {}
       :tip(_) => @notice_day.add(report.seen_on.day_number())

@@ -4,10 +4,12 @@ import ../share/miles { Mile, Span }
 import ../share/walks { Direction, Walk }
 import ./water { Status }
 
-pub data Source { mile: Mile, status: Status }
+pub data Source { mile: Mile, status: Status, is_in_closure: Bool }
+
+fn Source.is_dependable(self) -> Bool { water.is_dependable(@status, @is_in_closure) }
 
 spec fn has_water_at(mile: Mile, sources: [Source]) -> Bool {
-  any source in sources { source.mile == mile and source.status is :flowing }
+  any source in sources { source.mile == mile and source.is_dependable() }
 }
 
 // A dry stretch has no dependable water inside it, and only ends at such water or an end of
@@ -21,7 +23,7 @@ spec fn is_dry_stretch(stretch: Span, whole: Span, sources: [Source]) -> Bool {
 
 spec fn is_waterless(span: Span, sources: [Source]) -> Bool {
   every source in sources {
-    if span.south < source.mile < span.north { source.status is not :flowing }
+    if span.south < source.mile < span.north { not source.is_dependable() }
   }
 }
 
@@ -55,10 +57,10 @@ pub fn within(whole: Span, sources: [Source]) -> List<Span> {
     // The proof only just passes without this.
     invariant every stretch in found { is_dry_stretch(stretch, whole, sources) }
     invariant every i in 0..at {
-      if start < sorted[i].mile < whole.north { sorted[i].status is not :flowing }
+      if start < sorted[i].mile < whole.north { not sorted[i].is_dependable() }
     }
 
-    if source.status is :flowing and start < source.mile < whole.north {
+    if source.is_dependable() and start < source.mile < whole.north {
       found.push(Span { south: start, north: source.mile })
       start = source.mile
     }

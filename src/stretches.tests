@@ -1,10 +1,11 @@
 const sources = [
-  Source { mile: 70, status: :flowing },
-  Source { mile: 10, status: :flowing },
-  Source { mile: 45, status: :unknown },
-  Source { mile: 25.5, status: :flowing },
-  Source { mile: 25.5, status: :flowing },
-  Source { mile: 60, status: :dry },
+  Source { mile: 70, status: :flowing, is_in_closure: false },
+  Source { mile: 10, status: :flowing, is_in_closure: false },
+  Source { mile: 45, status: :unknown, is_in_closure: false },
+  Source { mile: 25.5, status: :flowing, is_in_closure: false },
+  Source { mile: 25.5, status: :flowing, is_in_closure: false },
+  Source { mile: 50, status: :flowing, is_in_closure: true },
+  Source { mile: 60, status: :dry, is_in_closure: false },
 ]
 
 fn ends(stretches: [Span]) -> Text { stretches.map(it => "{it.south}-{it.north}").join(" ") }
@@ -13,7 +14,7 @@ fn walked(mile: Mile, direction: walks.Direction, pace: walks.Pace) -> Text {
   ends(ahead(Walk { mile, direction, pace, days: 2 }, 100, sources))
 }
 
-test "only flowing springs cut the trail" {
+test "only flowing springs outside closures cut the trail" {
   expect ends(within(Span.between(0, 100), sources)) == "0.0-10.0 10.0-25.5 25.5-70.0 70.0-100.0"
   expect ends(within(Span.between(0, 100), [])) == "0.0-100.0"
 }
@@ -39,9 +40,9 @@ test "of two that are equally long, the first is the longest" {
 type NearMile = Mile where it <= 9
 
 test "two hikers who walk the trail from opposite ends get the same stretches" (
-  found: List<(NearMile, Status)>,
+  found: List<(NearMile, Status, Bool)>,
 ) {
-  springs = found.map(((mile, status)) => Source { mile, status })
+  springs = found.map(((mile, status, is_in_closure)) => Source { mile, status, is_in_closure })
   north = ahead(Walk { mile: 0, direction: :northbound, pace: 3, days: 3 }, 9, springs)
   south = ahead(Walk { mile: 9, direction: :southbound, pace: 3, days: 3 }, 9, springs)
   expect north == south.reversed()
@@ -49,15 +50,15 @@ test "two hikers who walk the trail from opposite ends get the same stretches" (
 }
 
 test "the stretches between any two springs are the same from either one" (
-  found: List<(Mile, Status)>,
+  found: List<(Mile, Status, Bool)>,
   start: Mile,
   pace: walks.Pace,
   days: walks.DayCount,
 ) {
   there = Walk { mile: start, direction: :northbound, pace, days }
   back = Walk { ..there, mile: there.mile_after(days, 9_999.9), direction: :southbound }
-  springs = (found + [(there.mile, :flowing), (back.mile, :flowing)]).map(
-    ((mile, status)) => Source { mile, status }
+  springs = (found + [(there.mile, :flowing, false), (back.mile, :flowing, false)]).map(
+    ((mile, status, is_in_closure)) => Source { mile, status, is_in_closure }
   )
   north = ahead(there, 9_999.9, springs)
 

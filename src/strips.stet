@@ -7,10 +7,10 @@ import ./conditions { Condition }
 import ./itinerary
 import ./reports { Posted }
 import ./state { State }
-import ./trail
+import ./trail { Calendar }
 import ./water { Status }
 
-pub data Pin { key id: Text, name: Text, mile: Mile, status: Status }
+pub data Pin { key id: Text, name: Text, mile: Mile, status: Status, is_in_closure: Bool }
 
 // The last carry may run on past the end of `span`.
 pub data Strip {
@@ -54,8 +54,14 @@ spec fn is_part_of(part: Span, report: Posted, drawn: Span) -> Bool {
 }
 
 spec fn marks(pin: Pin, condition: Condition) -> Bool {
-  Condition { spring, status, .. } = condition
-  pin == Pin { id: spring.id, name: spring.details.name, mile: spring.details.mile, status }
+  Condition { spring, status, is_in_closure, .. } = condition
+  pin == Pin {
+    id: spring.id,
+    name: spring.details.name,
+    mile: spring.details.mile,
+    status,
+    is_in_closure,
+  }
 }
 
 pub fn Strip.new(
@@ -80,8 +86,21 @@ pub fn Strip.new(
 }
 
 fn Pin.new(condition: Condition) -> Pin {
-  Condition { spring, status, .. } = condition
-  Pin { id: spring.id, name: spring.details.name, mile: spring.details.mile, status }
+  Condition { spring, status, is_in_closure, .. } = condition
+  Pin { id: spring.id, name: spring.details.name, mile: spring.details.mile, status, is_in_closure }
+}
+
+// Whether each stretch ends at an end of the trail, or at water that's vouched for and isn't
+// closed.
+pub spec fn counts_on_sure_water(strip: Strip, db: State, calendar: Calendar) -> Bool {
+  every carry in strip.carries {
+    if carry.to.landmark is :spring(_) {
+      conditions.is_vouched_for(carry.to.mile, db, calendar)
+        and not conditions.is_closed_at(carry.to.mile, db)
+    } else {
+      carry.to.mile == 0 or db.trail?.length == carry.to.mile
+    }
+  }
 }
 
 export query whole_trail(user: User, db: State, now: Now) -> Strip {
@@ -100,6 +119,8 @@ export query whole_trail(user: User, db: State, now: Now) -> Strip {
         and result.has_closures_for(notices)
     }
   }
+
+  claim if succeeds { counts_on_sure_water(result, db, trail.calendar(db, now)) }
 
   (described, calendar) = (trail.saved(db), trail.calendar(db, now))
   springs = conditions.of_listed(db, user, calendar)

@@ -3,8 +3,9 @@ import test_tabs { BrowserTab, css }
 import server/scenarios
 import ../share/walks { Walk }
 import ./main { play }
-import ./outlook { looking_ahead, set_up_board }
+import ./outlook { looking_ahead, set_up_open_board }
 import ./positions { northbound }
+import ./reports { post_report }
 import ./springs { add_spring }
 import ./trail { change_trail, juniper_crest, set_up_trail }
 
@@ -27,13 +28,13 @@ fn percent(tab: BrowserTab, x: F64) -> Int {
 
 test "going north, everything is drawn to scale between miles 20 and 71.3" with test_tabs {
   play(() => {
-    _ = set_up_board()
+    _ = post_report(set_up_open_board(), :closure(Span.between(38.1, 40.5)))
     tab = looking_ahead(northbound)
     expect tab.texts(css(".arches b")) == ["4.2 mi", "13.8 mi", "33.3 mi"]
     expect edges(tab, ".arches .arch") == [(0, 8), (8, 35), (35, 100)]
     expect edges(tab, ".arches .longest") == [(35, 100)]
     expect edges(tab, ".days > span") == [(0, 24), (24, 49), (49, 73)]
-    expect edges(tab, ".ground .closed") == [(31, 40)]
+    expect edges(tab, ".ground .closed") == [(35, 40)]
     expect middles(tab, ".ground .is-flowing") == [8, 35, 100]
     expect middles(tab, ".ground .is-dry") == [24]
     expect middles(tab, ".ground .is-unknown") == [62, 73]
@@ -42,11 +43,11 @@ test "going north, everything is drawn to scale between miles 20 and 71.3" with 
 
 test "going south from mile 44, a long stretch runs off the edge at mile 28" with test_tabs {
   play(() => {
-    _ = set_up_board()
+    _ = post_report(set_up_open_board(), :closure(Span.between(38.1, 40.5)))
     tab = looking_ahead(Walk { mile: 44, direction: :southbound, pace: 8, days: 1 })
     expect tab.texts(css(".arches b")) == ["6.0 mi", "13.8 mi →"]
     expect middles(tab, ".arches .arch") == [19, 69]
-    expect edges(tab, ".ground .closed") == [(22, 50)]
+    expect edges(tab, ".ground .closed") == [(22, 37)]
     expect middles(tab, ".ground .is-dry") == [72]
     expect tab.texts(css(".ends span")) == ["mile 28.0", "mile 44.0"]
     expect edges(tab, ".ends span")[1].0 == 0
@@ -55,7 +56,7 @@ test "going south from mile 44, a long stretch runs off the edge at mile 28" wit
 
 test "the springs screen draws the whole trail" with test_tabs {
   play(() => {
-    tab = set_up_board().open_tab("/springs")
+    tab = set_up_open_board().open_tab("/springs")
     expect tab.texts(css(".arches b")) == ["8.4 mi", "15.8 mi", "13.8 mi", "33.3 mi", "48.7 mi"]
     expect edges(tab, ".arches .longest") == [(59, 100)]
     expect tab.texts(css(".mileposts span")) == ["25", "50", "75", "100"]
@@ -67,7 +68,7 @@ test "the springs screen draws the whole trail" with test_tabs {
 test "a drawing that's too wide for the screen can be scrolled to its longest stretch"
     with test_tabs {
   play(() => {
-    ranger = set_up_board()
+    ranger = set_up_open_board()
     ranger.send(Server.springs.add_many(List.filled_by(60, mile => "{mile},Seep").join("\n")))
     tab = ranger.open_tab("/springs")
     tab.resize(390, 800)

@@ -3,8 +3,14 @@ import time { Date }
 
 pub type Flow = flowing | dry
 
-// Only a spring that's flowing is dependable.
 pub type Status = flowing | dry | unknown
+
+// Whether a hiker can count on filling up at a spring.
+pub fn is_dependable(status: Status, is_in_closure: Bool) -> Bool {
+  claim if status is not :flowing or is_in_closure { not result } else { result }
+
+  status is :flowing and not is_in_closure
+}
 
 // What one report says of a spring.
 pub data Sighting { day: Date, flow: Flow }

@@ -7,7 +7,7 @@ import ../../src/conditions { Condition }
 import ../../src/itinerary { Day, Note }
 import ./carry_views { FillUp }
 import ./report_views { ReportBody, ReportMarker, Testimony }
-import ./spring_views { SpringMarker, StatusBadge, reason }
+import ./spring_views { SpringMarker, StatusBadges, reason }
 
 // `on.arrive` has the mile that the hiker says they've reached.
 pub view DayOfNotes(day: Day, carries: List<Carry>, on.arrive: Mile) {
@@ -61,7 +61,7 @@ view NoteRow(note: Note, days_away: Int, carries: List<Carry>) {
       :spring(condition) => {
         <SpringMarker status={condition.status}/>
         <div class="note">
-          <SpringNote condition={condition} is_in_closure={note.is_in_closure}/>
+          <SpringNote condition={condition}/>
           if condition.status is :flowing {
             <WaterAdvice condition={condition} days_away={days_away} carries={carries}/>
           }
@@ -75,14 +75,13 @@ view NoteRow(note: Note, days_away: Int, carries: List<Carry>) {
   </li>
 }
 
-view SpringNote(condition: Condition, is_in_closure: Bool) {
+view SpringNote(condition: Condition) {
   details = condition.spring.details
 
   <p class="headline">
     <a href="/springs/{condition.spring.id}"><strong>{details.name}</strong></a>
     <span class="muted">"mile {details.mile}"</span>
-    <StatusBadge status={condition.status}/>
-    if is_in_closure { <span class="badge danger">"In a closure"</span> }
+    <StatusBadges status={condition.status} is_in_closure={condition.is_in_closure}/>
   </p>
   if not details.directions.is_blank() { <small class="muted">{details.directions}</small> }
   if condition.status is not :unknown and condition.latest is some(latest) {
@@ -98,7 +97,8 @@ view WaterAdvice(condition: Condition, days_away: Int, carries: List<Carry>) {
       "This report will be stale when you get there, so check again."
     </small>
   }
-  if carries.first_where(it => it.from.mile == condition.spring.details.mile) is some(carry) {
+  if not condition.is_in_closure
+      and carries.first_where(it => it.from.mile == condition.spring.details.mile) is some(carry) {
     <FillUp carry={carry}/>
   }
 }

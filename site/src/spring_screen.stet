@@ -10,7 +10,7 @@ import ./layout { Shell }
 import ./report_forms { WaterForm }
 import ./report_views { ReportList }
 import ./spring_forms { EditSpring }
-import ./spring_views { StatusBadge, reason }
+import ./spring_views { StatusBadges, reason }
 
 view SpringScreen(id: Text, cursor: Text = "") at "/springs/{id}" in Shell {
   live condition = await Server.conditions.one(id)
@@ -27,7 +27,10 @@ view SpringScreen(id: Text, cursor: Text = "") at "/springs/{id}" in Shell {
   </header>
   <div class="stack">
     if @spring.is_listed {
-      <p class="judgment"><StatusBadge status={@condition.status}/>" {reason(@condition)}"</p>
+      <p class="judgment">
+        <StatusBadges status={@condition.status} is_in_closure={@condition.is_in_closure}/>
+        " {reason(@condition)}"
+      </p>
     } else {
       <p class="alert warning">"The rangers no longer list this spring, so don't count on it."</p>
     }

@@ -15,8 +15,9 @@ pub view SpringMarker(status: Status) {
   </span>
 }
 
-pub view StatusBadge(status: Status) {
+pub view StatusBadges(status: Status, is_in_closure: Bool) {
   <span class="badge verdict is-{status.name}">{status_label(status)}</span>
+  if is_in_closure { " " <span class="badge danger">"In a closure"</span> }
 }
 
 pub table status_label(status: Status) -> Str {

@@ -13,7 +13,7 @@ import ./carry_views { stop_name }
 import ./layout { Shell }
 import ./report_views { age }
 import ./spring_forms { AddSpring, PasteSprings }
-import ./spring_views { StatusBadge }
+import ./spring_views { StatusBadges }
 import ./strip_chart { StripChart }
 
 view SpringsScreen() at "/springs" in Shell {
@@ -58,17 +58,26 @@ view SpringsScreen() at "/springs" in Shell {
   if @is_adding { <AddSpring on.close={@is_adding = false}/> }
 }
 
-data SpringRow { id: Text, name: Text, mile: Miles, status: Status, days_old: Int?, remark: Text }
+data SpringRow {
+  id: Text,
+  name: Text,
+  mile: Miles,
+  status: Status,
+  is_in_closure: Bool,
+  days_old: Int?,
+  remark: Text,
+}
 
 SpringRow is fields.Fields
 
 fn SpringRow.new(condition: Condition) -> SpringRow {
-  Condition { spring, status, latest } = condition
+  Condition { spring, status, latest, is_in_closure } = condition
   SpringRow {
     id: spring.id,
     name: spring.details.name,
     mile: spring.details.mile,
     status,
+    is_in_closure,
     days_old: latest?.days_old,
     remark: latest?.remark else "",
   }
@@ -89,7 +98,7 @@ view SpringTable(listed: List<Condition>) {
     view cell(row, field) {
       match field {
         "name" => <a class="row-link" href="/springs/{row.id}">{row.name}</a>
-        "status" => <StatusBadge status={row.status}/>
+        "status" => <StatusBadges status={row.status} is_in_closure={row.is_in_closure}/>
         "days_old" => "{row.days_old.map(age) else "never"}"
         else => "{@table.cell_text(row, field)}"
       }

@@ -40,6 +40,7 @@ figure {
 
 .pin { width: 0.95rem; height: 0.95rem; border: 2px solid var(--tone); border-radius: 50% }
 .pin.is-flowing { z-index: 1; background: var(--tone) }
+.pin.is-shut { --tone: var(--dry); border-radius: 0.15rem; background: var(--card) }
 .pin.is-dry { background: linear-gradient(45deg, var(--card) 42%, var(--tone) 0 58%, var(--card) 0) }
 .pin.is-unknown { border-style: dotted; background: var(--card) }
 

@@ -2,7 +2,7 @@
 import ../../share/miles { Mile, Miles }
 import ../../src/carries { Carry }
 import ../../src/itinerary { Day }
-import ../../src/strips { Strip }
+import ../../src/strips { Pin, Strip }
 import ./carry_views { stop_name }
 
 // A strip with more springs or mileposts than fit scrolls sideways.
@@ -41,6 +41,9 @@ pub view StripChart(strip: Strip, days: List<Day> = []) {
     </div>
     <figcaption>
       <span><i class="pin is-flowing"></i>"Flowing"</span>
+      if strip.pins.any(is_shut) {
+        <span><i class="pin is-shut"></i>"Flowing, but closed"</span>
+      }
       <span><i class="pin is-dry"></i>"Dry"</span>
       <span><i class="pin is-unknown"></i>"Unknown"</span>
       <span><i class="closed"></i>"Closed"</span>
@@ -85,9 +88,11 @@ view Ground(strip: Strip) {
       ></span>
     }
     for pin in strip.pins {
-      words = "{pin.name}, mile {pin.mile}: {pin.status.name}"
+      warning = if pin.is_in_closure { ", in a closure" } else { "" }
+      words = "{pin.name}, mile {pin.mile}: {pin.status.name}{warning}"
+      look = if is_shut(pin) { "shut" } else { pin.status.name }
       <a
-        class="pin is-{pin.status.name}"
+        class="pin is-{look}"
         href="/springs/{pin.id}"
         tabindex="-1"
         aria-label={words}
@@ -97,6 +102,9 @@ view Ground(strip: Strip) {
     }
   </div>
 }
+
+// Such a spring has water, but mustn't look dependable.
+fn is_shut(pin: Pin) -> Bool { pin.status is :flowing and pin.is_in_closure }
 
 view DayBars(strip: Strip, days: List<Day>) {
   <div class="days">
