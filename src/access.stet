@@ -28,6 +28,11 @@ pub fn spring_to_change(db: State, user: User, id: Str) -> Spring {
 // A withdrawn report is only found by `own_reports`.
 pub fn is_public(report: Report) -> Bool { report.withdrawn_by is none }
 
+pub fn public_report(db: State, id: Str) -> Report {
+  if db.reports.get(id) is some(report) and is_public(report) { return report }
+  fail calls.not_found("There's no such report.")
+}
+
 pub fn own_reports(
   db: State,
   user: User,
@@ -56,6 +61,9 @@ pub fn report_to_withdraw(db: State, user: User, id: Str) -> Report {
 
   report
 }
+
+// The queries that give addresses take `Staff`, so this only says whether to offer one.
+pub fn may_see_addresses(user: User) -> Bool { roles.is_ranger(user.role) }
 
 // ## Positions
 

@@ -8,6 +8,7 @@ import fields
 import server/backend { After, Staff, Tx }
 import server/members
 import server/password_reset
+import ./access
 import ./account
 import ./account { UserName }
 import ./account_mail
@@ -50,6 +51,12 @@ export query list(staff: Staff) -> List<Person> {
     may_change: member.role < staff.role
       or (member.role == staff.role and staff.role >= Role.admin.rank() and member.id != staff.id),
   })
+}
+
+// Names can be shared, so this is how a ranger tells who wrote the report with this id.
+export query writers_email(_: Staff, id: Text) -> Text {
+  writer_id = access.public_report(database.state(), id).writer_id
+  database.members().get(writer_id)?.name else panic("a writer's account is never removed")
 }
 
 // Adds a member, and mails them a link. Until they've used it, inviting them again sends a new one.

@@ -1,15 +1,19 @@
-import test_tabs { open_tab }
+import test_tabs { css, open_tab }
 import server/scenarios { TestClient, anonymous, checkpoint }
 import ./account { mailed_code, signed_in }
 import ./main { play }
+import ./outlook { looking_ahead, set_up_board }
 import ./people
+import ./positions { northbound }
+import ./reports { post_report }
 import ./reset
 import ./roles { Role }
+import ./springs
 
 // Returns someone whom the admin has invited, and their account's id.
-pub fn invited(name: Str, role: Role = :hiker) -> (TestClient, Text) {
+pub fn invited(name: Str, role: Role = :hiker, called: Str? = none) -> (TestClient, Text) {
   (admin, since) = (signed_in("admin"), checkpoint())
-  admin.send(Server.people.invite(name, "{name}@example.com", role))
+  admin.send(Server.people.invite(called else name, "{name}@example.com", role))
   anonymous().send(Server.reset.set_password(mailed_code(name, since), "a-password"))
   (signed_in(name), id_of(admin, name))
 }
@@ -60,5 +64,54 @@ test "an admin can disable another, even the first, but not themselves" with sce
     ann.send(Server.people.set_disabled(id_of(ann, "admin"), true))
     expect first.send(Server.people.list()) fails e and e.kind is :signed_out
     expect ann.send(Server.people.set_disabled(ann_id, true)) fails e and e.kind is :forbidden
+  })
+}
+
+// ## A vandal
+
+// Two hikers are both named Sam. The first, who is returned, makes up water at two springs, and the
+// second reports a fallen tree.
+fn set_up_namesakes(ranger: TestClient) -> (TestClient, Text) {
+  (vandal, vandal_id) = invited("sam1", called: "Sam")
+  for spring in ranger.send(Server.springs.list()) {
+    if spring.details.name is "Lost Spring" | "Miner's Well" {
+      _ = post_report(vandal, :water(spring.id, :flowing))
+    }
+  }
+
+  _ = post_report(invited("sam2", called: "Sam").0, :fallen_tree(30))
+  (vandal, vandal_id)
+}
+
+test "a ranger can tell namesakes' reports apart by their addresses" with scenarios, test_tabs {
+  play(() => {
+    _ = set_up_namesakes(set_up_board())
+    office = invited("rae", :ranger).0.open_tab("/reports")
+    office.click(css(".reports > li:nth-child(3) button", text: "Show email"))  // Lost Spring
+    expect office.texts(css(".email")) == ["sam1@example.com"]
+    office.click("Show email for Fallen tree, mile 30.0")
+    expect office.texts(css(".email")) == ["sam2@example.com", "sam1@example.com"]
+  })
+}
+
+test "a hiker isn't offered or sent a writer's address" with scenarios, test_tabs {
+  play(() => {
+    _ = set_up_namesakes(set_up_board())
+    (tab, ann) = (looking_ahead(northbound), signed_in("ann"))
+    for link in ["Lost Spring", "Springs", "Reports"] { tab.click(link) }
+    expect not tab.is_visible("Show email")
+    expect tab.received_text().contains("Sam") and not tab.received_text().contains("sam1@")
+    for report in ann.send(Server.reports.log(:everyone, "")).reports {
+      expect ann.send(Server.people.writers_email(report.id)) fails e and e.kind is :forbidden
+    }
+  })
+}
+
+test "a withdrawn report doesn't lead to its writer" with scenarios {
+  play(() => {
+    ranger = set_up_board()
+    id = post_report(signed_in("bo"), :fallen_tree(3))
+    ranger.send(Server.reports.withdraw(id))
+    expect ranger.send(Server.people.writers_email(id)) fails e and e.kind is :not_found
   })
 }

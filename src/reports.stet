@@ -29,6 +29,7 @@ pub data Posted {
   is_from_ranger: Bool,
   withdrawal: Withdrawal?,
   may_withdraw: Bool,
+  may_see_address: Bool,
 }
 
 // `next` is the cursor of the following page, if there is one.
@@ -89,6 +90,7 @@ pub fn show(db: State, user: User, calendar: Calendar, id: Str, report: Report) 
     is_from_ranger: report.is_from_ranger,
     withdrawal: withdrawal(report),
     may_withdraw: report.withdrawn_by is none and access.may_withdraw(user, report),
+    may_see_address: access.may_see_addresses(user),
   }
 }
 

@@ -4,6 +4,7 @@ import locale
 import widgets/dialog
 import widgets/toasts
 import ../../share/miles { Span }
+import ../../src/people
 import ../../src/reports { Posted }
 
 pub view ReportList(reports: List<Posted>, empty: Str) {
@@ -56,6 +57,7 @@ pub view Testimony(report: Posted) {
       "{report.writer}, {age(report.days_old)} ({locale.date(report.seen_on, :month_and_day)})"
     </span>
     if report.is_from_ranger { <span class="badge primary">"Ranger"</span> }
+    if report.may_see_address { <WritersEmail key={report.id} report={report}/> }
     if report.may_withdraw {
       <button
         class="link"
@@ -66,6 +68,22 @@ pub view Testimony(report: Posted) {
       </button>
     }
   </p>
+}
+
+view WritersEmail(report: Posted) {
+  var email: Text? = none
+
+  if @email is some(email) {
+    <span class="email" role="status">{email}</span>
+  } else {
+    <button
+      class="link"
+      aria-label="Show email for {headline(report)}, {place(report.span)}"
+      on.click={@email = await Server.people.writers_email(report.id)}
+    >
+      "Show email"
+    </button>
+  }
 }
 
 fn withdraw(report: Posted) {
