@@ -48,6 +48,7 @@ Privacy:
 - A report can be dated up to a year back. Its form suggests the day on which it was begun, however long it then waits for a signal.
 - An unsent report lasts while its tab is open. After a reload on a later day, its note is at most quoted.
 - Disabling someone withdraws none of their reports.
+- People offers to withdraw all the reports of anyone whom the ranger could disable, and says first how many there are. Any that are posted while the ranger decides go too.
 - A hiker can post 200 reports a day, counting any that are withdrawn. A ranger has no limit.
 - If a change of time zone leaves a spring's latest report dated after today, the spring is unknown until that day.
 - Besides water, fallen trees and closures, a hiker can post a tip, which has to say something.

@@ -62,6 +62,19 @@ pub fn report_to_withdraw(db: State, user: User, id: Str) -> Report {
   report
 }
 
+// For a ranger who is going to withdraw them. This has the withdrawn ones too.
+pub fn writers_reports(
+  db: State,
+  user: User,
+  writer_id: Str,
+) -> store.Iter<Text, Report, store.InMemory, store.ByIndex<Text>> {
+  from db
+  claim if succeeds { not result.has_started }
+
+  check_ranger(user)
+  db.reports.all_with_key(it => it.writer, writer_id)
+}
+
 // The queries that give addresses take `Staff`, so this only says whether to offer one.
 pub fn may_see_addresses(user: User) -> Bool { roles.is_ranger(user.role) }
 

@@ -161,6 +161,7 @@ fn set_up_users(name: Str) -> Customer {
     staff: [copy admin, copy clerk],
     staff_only: [
       "/_calls/people/*",
+      "/_calls/reports/count_standing /_calls/reports/withdraw_all",
       "/_calls/trail/* except /_calls/trail/details /_calls/trail/today",
       "/_calls/springs/* except /_calls/springs/list /_calls/springs/unlisted",
     ],

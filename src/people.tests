@@ -1,6 +1,7 @@
+import tasks
 import test_tabs { css, open_tab }
-import server/scenarios { TestClient, anonymous, checkpoint }
-import ./account { mailed_code, signed_in }
+import server/scenarios { TestClient, anonymous, becomes_true, checkpoint }
+import ./account { joined, mailed_code, signed_in }
 import ./main { play }
 import ./outlook { looking_ahead, set_up_board }
 import ./people
@@ -113,5 +114,66 @@ test "a withdrawn report doesn't lead to its writer" with scenarios {
     id = post_report(signed_in("bo"), :fallen_tree(3))
     ranger.send(Server.reports.withdraw(id))
     expect ranger.send(Server.people.writers_email(id)) fails e and e.kind is :not_found
+  })
+}
+
+test "a vandal's water counts until a ranger withdraws it all, which leaves his namesake's report"
+    with scenarios, test_tabs {
+  play(() => {
+    _ = set_up_namesakes(set_up_board())
+    (ann, office) = (looking_ahead(northbound), invited("rae", :ranger).0.open_tab("/people"))
+    office.click("Change sam1@example.com")
+    office.click("Disable")
+    ann.reload()
+    expect ann.texts(css("dd.longest")) == ["27.5 mi"]
+
+    for answer in ["Cancel", "Withdraw all"] {
+      office.click("Change sam1@example.com")
+      office.click("Withdraw all their reports")
+      expect office.is_visible("Withdraw 2 reports?")
+      office.click(answer)
+    }
+
+    expect office.is_visible("2 reports are withdrawn.")
+    expect becomes_true(5s, () => ann.texts(css("dd.longest")) == ["47.1 mi"])
+    expect ann.is_visible("mile 30.0")
+
+    office.click("Change sam1@example.com")
+    office.click("Withdraw all their reports")
+    expect office.is_visible("Sam (sam1@example.com) has no standing reports.")
+    office.click("Change sam1@example.com")
+    office.click("Enable")
+    own_list = signed_in("sam1").open_tab("/reports?writers=mine")
+    expect own_list.texts(css(".headline .badge"))
+      == ["A ranger withdrew this", "A ranger withdrew this"]
+  })
+}
+
+test "a hiker can't withdraw all of anyone's reports" with scenarios {
+  play(() => {
+    ((vandal, id), ann) = (set_up_namesakes(set_up_board()), joined("ann"))
+    before = ann.send(Server.reports.log(:everyone, ""))
+    for hiker in [ann, vandal] {
+      expect hiker.send(Server.reports.withdraw_all(id)) fails e and e.kind is :forbidden
+      expect hiker.send(Server.reports.count_standing(id)) fails e and e.kind is :forbidden
+    }
+
+    expect ann.send(Server.reports.log(:everyone, "")) == before
+  })
+}
+
+test "two rangers who act at once withdraw each report once, and leave what its writer withdrew"
+    with scenarios {
+  play(() => {
+    rangers = [set_up_board(), invited("rae", :ranger).0]
+    (vandal, id) = set_up_namesakes(rangers[0])
+    vandal.send(Server.reports.withdraw(post_report(vandal, :fallen_tree(3))))
+    simulate(only: [], () => {
+      counts = tasks.map_index(2, i => rangers[i].send(Server.reports.withdraw_all(id)))
+      expect counts.sorted() == [0, 2]
+    })
+
+    own_list = vandal.send(Server.reports.log(:mine, "")).reports
+    expect own_list.map(it => it.withdrawal) == [:by_writer, :by_ranger, :by_ranger]
   })
 }

@@ -110,6 +110,12 @@ pub fn reports_about_spring(
   reads_alike(edit db, secret, (user, it) => reports.about_spring(user, it, now, id, cursor))
 }
 
+pub fn reports_count_standing(edit db: State, secret: Secret, id: Text) -> ProofOnly<Bool> {
+  claim result
+
+  reads_alike(edit db, secret, (user, it) => reports.count_standing(user, it, id))
+}
+
 pub fn springs_list(edit db: State, secret: Secret) -> ProofOnly<Bool> {
   claim result
 
@@ -192,6 +198,12 @@ pub fn reports_withdraw(edit world: World, secret: Secret, id: Text) -> ProofOnl
   claim result
 
   writes_alike(edit world, secret, (user, it) => reports.withdraw(user, edit it.db, id))
+}
+
+pub fn reports_withdraw_all(edit world: World, secret: Secret, id: Text) -> ProofOnly<Bool> {
+  claim result
+
+  writes_alike(edit world, secret, (user, it) => reports.withdraw_all(user, edit it.db, id))
 }
 
 pub fn springs_add(edit world: World, secret: Secret, details: springs.Details) -> ProofOnly<Bool> {

@@ -247,3 +247,37 @@ export mutation withdraw(user: User, edit db: State, id: Text) {
     db.reports.put(id, Report { ..report, withdrawn_by: user.id })
   }
 }
+
+// How many reports `withdraw_all` would withdraw.
+export query count_standing(user: User, db: State, id: Text) -> Int {
+  standing_ids(db, user, id).size
+}
+
+// Withdraws the standing reports of the person with this id, and returns how many there were. The
+// ranger has decided about the person, so a vandal can't hold this off by posting more.
+export mutation withdraw_all(user: User, edit db: State, id: Text) -> Int {
+  claim succeeds == (user.role >= roles.Role.ranger.rank())
+  claim every key: Text {
+    db.reports.row(key) == match (old db).reports.row(key) {
+      some(report) if succeeds and report.writer_id == id and report.withdrawn_by is none =>
+        some(Report { ..report, withdrawn_by: user.id })
+      untouched => untouched
+    }
+  }
+
+  keys = standing_ids(db, user, id)
+  for key in keys { withdraw(user, edit db, key) }
+  keys.size
+}
+
+fn standing_ids(db: State, user: User, writer_id: Str) -> List<Text> {
+  claim if succeeds {
+    every key: Text {
+      result.has(key) == (db.reports.row(key) is some(report) and report.writer_id == writer_id and report.withdrawn_by is none)
+    }
+  }
+
+  access.writers_reports(db, user, writer_id)
+    .keys()
+    .filter(key => db.reports.get(key) is some(report) and access.is_public(report))
+}

@@ -3,8 +3,10 @@ import icons { Icon }
 import extra/data_table { DataTable }
 import widgets/dialog
 import widgets/menus
+import widgets/toasts
 import ../../src/account
 import ../../src/people { Person }
+import ../../src/reports
 import ../../src/roles { Role }
 import ./layout { Field, Shell }
 
@@ -63,8 +65,28 @@ view PersonMenu(person: Person, is_admin: Bool) {
       <menus.MenuItem on.click={Server.people.withdraw(person.id)}>
         "Cancel the invitation"
       </menus.MenuItem>
+    } else {
+      <menus.MenuItem on.click={withdraw_reports(person)}>"Withdraw all their reports"</menus.MenuItem>
     }
   </menus.Menu>
+}
+
+action withdraw_reports(person: Person) {
+  queue if running
+
+  who = "{person.name} ({person.email})"
+  standing = await Server.reports.count_standing(person.id)
+  if standing == 0 {
+    toasts.show("{who} has no standing reports.")
+  } else if await dialog.confirm(
+    "Withdraw {standing.with_noun("report", "reports")}?",
+    "All that {who} has posted will come off the board for good.",
+    accept: "Withdraw all",
+    is_destructive: true,
+  ) {
+    withdrawn = await Server.reports.withdraw_all(person.id)
+    toasts.show("{withdrawn.with_noun("report is", "reports are")} withdrawn.")
+  }
 }
 
 view Invitation(is_admin: Bool, on.close) {
