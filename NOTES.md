@@ -43,6 +43,7 @@ Privacy:
 - If two reports of a spring from the same day disagree, it counts as dry.
 - A spring in a closure keeps its note and its status, and says "In a closure". It has no advice to fill up.
 - A spring keeps its reports when a ranger corrects its mile.
+- A name wraps wherever it's shown, even if it has no spaces.
 - Two springs can share a mile, unless they have the same name.
 - An unlisted spring isn't counted and takes no new reports. It keeps its old ones, and can be listed again.
 - A report can be dated up to a year back. Its form suggests the day on which it was begun, however long it then waits for a signal.

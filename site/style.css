@@ -10,14 +10,20 @@
   --longest: light-dark(#9a5700, #f0b152);
 }
 
-.brand { line-height: 1.1 }
+/* A name may have no spaces, and be wider than a phone. */
+body { overflow-wrap: anywhere }
+[role=option] { white-space: normal }
+.shell > header { height: auto; min-height: 3.25rem }
+.shell > header > nav { flex-shrink: 0; min-width: fit-content }
+
+.brand { flex-shrink: 1; line-height: 1.1 }
 .short-form { max-width: 36rem }
 .fields { display: grid; grid-template-columns: repeat(auto-fit, minmax(8.5rem, 1fr)); gap: 1rem }
 label [role=combobox] { width: 100% }
 .pasted { min-height: 9rem; max-height: 45vh }
 .hint { display: block; margin-top: 0.35rem; color: var(--muted-foreground) }
 
-.note { display: grid; gap: 0.2rem; justify-items: start; padding-top: 0.25rem; overflow-wrap: anywhere }
+.note { display: grid; gap: 0.2rem; justify-items: start; padding-top: 0.25rem }
 .note > * { margin: 0 }
 .headline, .byline { display: flex; flex-wrap: wrap; gap: 0.1rem 0.6rem; align-items: baseline }
 .headline a { color: inherit; text-decoration-color: var(--border) }

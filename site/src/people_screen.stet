@@ -28,8 +28,8 @@ view PeopleScreen() at "/people" in Shell {
 
 view PeopleTable(everyone: List<Person>, is_admin: Bool) {
   live columns = [
-    data_table.column("name", "Name"),
-    data_table.column("email", "Email"),
+    data_table.column("name", "Name", cell_class: "wrap"),
+    data_table.column("email", "Email", cell_class: "wrap"),
     data_table.column("role", "Role", filter: true),
     data_table.actions_column("Changes"),
   ]

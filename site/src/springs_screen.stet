@@ -86,7 +86,7 @@ fn SpringRow.new(condition: Condition) -> SpringRow {
 view SpringTable(listed: List<Condition>) {
   live rows = listed.map(condition => SpringRow(condition))
   live columns = [
-    data_table.column("name", "Spring"),
+    data_table.column("name", "Spring", cell_class: "wrap"),
     data_table.column("mile", "Mile"),
     data_table.column("status", "Status", filter: true, cell_class: "card-top"),
     data_table.column("remark", "Latest note", sortable: false, cell_class: "wrap wide-only"),
