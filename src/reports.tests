@@ -379,7 +379,7 @@ test "a day that the hiker has typed is kept, even if it's the first thing that 
 }
 
 // The server is stopped meanwhile, since days of its timers are slow to simulate.
-fn put_away(tab: BrowserTab, duration: Duration) {
+pub fn put_away(tab: BrowserTab, duration: Duration) {
   tab.hide()
   kill()
   wait(duration)
