@@ -6,7 +6,7 @@ figure {
   print-color-adjust: exact;
 }
 
-.scroller { overflow-x: auto; contain: inline-size }
+.scroller { overflow-x: auto; contain: inline-size; overflow-wrap: normal }
 .chart { padding: 2.5rem 1.4rem 0.6rem; font-size: 0.82rem; color: var(--muted-foreground) }
 .arches, .ground, .days, .mileposts { position: relative }
 .arches > *, .ground > *, .days > *, .mileposts > * { position: absolute }
