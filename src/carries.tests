@@ -1,5 +1,7 @@
 import test_tabs { BrowserTab, css }
 import server/scenarios { becomes_true, wait }
+import ../share/miles { Mile, Span }
+import ../share/walks { Walk }
 import ./account { joined }
 import ./main { play }
 import ./outlook { looking_ahead, reopen_trail, set_up_board, set_up_open_board }

@@ -2,12 +2,12 @@
 import time { Date }
 import server/backend { Now, User }
 import ../share/miles { Mile, Span }
+import ../share/water { Calendar, Sighting, Status }
 import ./access
 import ./reports { Posted }
 import ./springs { Listing }
 import ./state { Report, State }
-import ./trail { Calendar }
-import ./water { Sighting, Status }
+import ./trail
 
 // `latest` is the report that the spring is judged by.
 pub data Condition { spring: Listing, status: Status, latest: Posted?, is_in_closure: Bool }

@@ -1,13 +1,13 @@
 import calls { Edit, Seen }
 import test_tabs { css }
 import server/scenarios { TestClient, becomes_true, wait }
+import ../share/water { Flow }
 import ./account { joined }
 import ./main { play }
 import ./people { invited }
 import ./reports { post_report }
 import ./springs { add_spring, unlist }
 import ./trail { change_trail, juniper_crest, set_up_trail }
-import ./water { Flow }
 
 with scenarios
 

@@ -2,10 +2,10 @@
 import server/backend { User }
 import ../share/miles { Mile, Span }
 import ../share/walks { Placed, Walk }
+import ../share/water { Calendar }
 import ./conditions { Condition }
 import ./reports { Posted }
 import ./state { Report, State }
-import ./trail { Calendar }
 
 pub type Subject = spring(Condition) | report(Posted)
 

@@ -1,15 +1,17 @@
 // All that's ahead of a hiker, from their saved position.
 import server/backend { Now, User }
+import ../share/carries
 import ../share/miles { Mile, Span }
+import ../share/surveys { Strip }
 import ../share/walks { Walk }
+import ../share/water { Calendar }
 import ./access
-import ./carries
 import ./conditions { Condition }
 import ./itinerary { Day, Note }
 import ./reports { Posted }
 import ./state { State }
-import ./strips { Strip }
-import ./trail { Calendar }
+import ./strips
+import ./trail
 
 // `later` has the water that ends the last carry, if that's past the coming days.
 pub data Outlook { days: List<Day>, later: List<Note>, strip: Strip }
@@ -19,14 +21,19 @@ spec fn is_right(outlook: Outlook, walk: Walk, db: State, calendar: Calendar) ->
   described = db.trail else return false
   any springs: List<Condition> {
     conditions.are_all_judged(springs, db, calendar)
-      and carries.are_ahead(outlook.strip.carries, walk, described, springs)
+      and carries.are_ahead(
+        outlook.strip.carries,
+        walk,
+        strips.ends_of(described),
+        springs.map(strips.pin_for),
+      )
       and outlook.strip.direction == walk.direction
       and covers_the_days(outlook.strip.span, walk, described.length)
-      and outlook.strip.has_pins_for(springs)
+      and strips.has_pins_for(outlook.strip, springs)
       and any posted: List<Posted> {
         itinerary.are_the_notices(posted, db, calendar)
           and itinerary.is_itinerary(outlook.days, walk, described.length, springs, posted)
-          and outlook.strip.has_closures_for(posted)
+          and strips.has_closures_for(outlook.strip, posted)
           and every note in outlook.later {
             note.is_about_one_of(springs) and itinerary.is_right(note, walk)
           }
@@ -81,12 +88,12 @@ export query mine(user: User, db: State, now: Now) -> Outlook? {
   walk = Walk { ..saved, mile: min(saved.mile, described.length) }
   springs = conditions.of_listed(db, user, calendar)
   posted = itinerary.notices(db, user, calendar)
-  carried = carries.ahead(walk, described, springs)
-  last_stop = carried.last()?.to.mile else walk.mile
-  prove every i, carry in carried {
+  strip = strips.survey(described, springs, posted).ahead(walk)
+  last_stop = strip.carries.last()?.to.mile else walk.mile
+  prove every i, carry in strip.carries {
     carry.to.mile <= described.length
       and walk.distance_to(carry.to.mile) >= 0
-      and (i == carried.size - 1 or walk.distance_to(carry.to.mile) < walk.pace * walk.days)
+      and (i == strip.carries.size - 1 or walk.distance_to(carry.to.mile) < walk.pace * walk.days)
   }
 
   days = itinerary.days(walk, described.length, springs, posted)
@@ -103,23 +110,5 @@ export query mine(user: User, db: State, now: Now) -> Outlook? {
     itinerary.water_in_reach_has_a_note(days, walk, described.length, springs, posted, it)
   }
 
-  Outlook {
-    days,
-    later: itinerary.later_water(walk, last_stop, springs),
-    strip: Strip(
-      span_to_draw(walk, described.length, last_stop),
-      walk.direction,
-      carried,
-      springs,
-      posted,
-    ),
-  }
-}
-
-// The drawing goes on to the end of the last carry, unless that would squeeze the coming days into
-// less than half of it.
-fn span_to_draw(walk: Walk, length: Mile, last_stop: Mile) -> Span {
-  to_water = Span.between(walk.mile, last_stop)
-  widest = Span.between(walk.mile, walk.mile_after(2 * walk.days, length))
-  if to_water.length() <= widest.length() { to_water } else { widest }
+  Outlook { days, later: itinerary.later_water(walk, last_stop, springs), strip }
 }

@@ -3,6 +3,7 @@ import test_tabs { BrowserTab, css }
 import time
 import server/scenarios { TestClient }
 import ../share/miles { Mile, Span }
+import ../share/water { Flow }
 import ./account { joined }
 import ./main { play }
 import ./positions { northbound, set_walk }
@@ -10,7 +11,6 @@ import ./reports { post_report }
 import ./springs { add_spring, unlist }
 import ./state { Finding, Position, Report, sample_state }
 import ./trail { change_trail, juniper_crest, set_up_trail }
-import ./water { Flow }
 
 with scenarios
 

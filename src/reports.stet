@@ -3,12 +3,12 @@ import calls
 import time { Date }
 import server/backend { Now, Tx, User }
 import ../share/miles { Span }
+import ../share/water { Calendar }
 import ./access
 import ./account
 import ./roles
 import ./state { Report, State, max_daily_reports }
-import ./trail { Calendar }
-import ./water
+import ./trail
 
 pub type Finding = state.Finding
 pub type Remark = state.Remark
@@ -273,7 +273,10 @@ export mutation withdraw_all(user: User, edit db: State, id: Text) -> Int {
 fn standing_ids(db: State, user: User, writer_id: Str) -> List<Text> {
   claim if succeeds {
     every key: Text {
-      result.has(key) == (db.reports.row(key) is some(report) and report.writer_id == writer_id and report.withdrawn_by is none)
+      result.has(key)
+        == (db.reports.row(key) is some(report)
+          and report.writer_id == writer_id
+          and report.withdrawn_by is none)
     }
   }
 

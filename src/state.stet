@@ -8,8 +8,8 @@ import server/saved_state
 import server/store
 import ../share/miles { Mile, Miles, Span }
 import ../share/walks { Walk }
+import ../share/water { Flow, FreshDays }
 import ./roles { Role, is_ranger }
-import ./water { Flow }
 
 // A form shows the message that follows each `where`.
 pub type UserName = Text
@@ -20,7 +20,6 @@ pub type PlaceName = Text
 
 pub type Remark = Text where it.char_count() <= 500, "Keep this to 500 characters."
 pub type TrailLength = Miles where 1 <= it <= 9_999.9, "Enter a length from 1 to 9999.9 miles."
-pub type FreshDays = Int where 1 <= it <= 60, "Choose from 1 to 60 days."
 
 pub data Trail {
   name: PlaceName,

@@ -1,48 +1,38 @@
-// A strip is a piece of the trail with all that's drawn on it.
+// Surveys the saved springs and closures, for the strips of trail that are drawn.
 import server/backend { Now, User }
-import ../share/miles { Mile, Span }
-import ../share/walks { Direction }
-import ./carries { Carry }
+import ../share/carries { Ends }
+import ../share/miles { Span }
+import ../share/pins { Pin }
+import ../share/surveys { Strip, Survey }
+import ../share/water { Calendar }
 import ./conditions { Condition }
 import ./itinerary
 import ./reports { Posted }
-import ./state { State }
-import ./trail { Calendar }
-import ./water { Status }
-
-pub data Pin { key id: Text, name: Text, mile: Mile, status: Status, is_in_closure: Bool }
-
-// The last carry may run on past the end of `span`.
-pub data Strip {
-  span: Span,
-  direction: Direction,
-  carries: List<Carry>,
-  pins: List<Pin>,
-  closures: List<Span>,
-}
+import ./state { State, Trail }
+import ./trail
 
 // Whether the strip has a pin for each spring that's on it, with its status, and no others.
-pub spec fn Strip.has_pins_for(self, springs: [Condition]) -> Bool {
-  (every pin in @pins {
-    @span.south <= pin.mile <= @span.north and any it in springs { marks(pin, it) }
+pub spec fn has_pins_for(strip: Strip, springs: [Condition]) -> Bool {
+  (every pin in strip.pins {
+    strip.span.south <= pin.mile <= strip.span.north and any it in springs { marks(pin, it) }
   })
     and every it in springs {
-      if @span.south <= it.spring.details.mile <= @span.north {
-        any pin in @pins { marks(pin, it) }
+      if strip.span.south <= it.spring.details.mile <= strip.span.north {
+        any pin in strip.pins { marks(pin, it) }
       }
     }
 }
 
 // Whether the strip has the part of each closure that's on it, and no others.
-pub spec fn Strip.has_closures_for(self, posted: [Posted]) -> Bool {
-  (every part in @closures {
-    any it in posted { is_part_of(part, it, @span) }
+pub spec fn has_closures_for(strip: Strip, posted: [Posted]) -> Bool {
+  (every part in strip.closures {
+    any it in posted { is_part_of(part, it, strip.span) }
   })
     and every it in posted {
       if it.finding is :closure(_)
-          and it.span.south <= @span.north
-          and @span.south <= it.span.north {
-        any part in @closures { is_part_of(part, it, @span) }
+          and it.span.south <= strip.span.north
+          and strip.span.south <= it.span.north {
+        any part in strip.closures { is_part_of(part, it, strip.span) }
       }
     }
 }
@@ -64,28 +54,27 @@ spec fn marks(pin: Pin, condition: Condition) -> Bool {
   }
 }
 
-pub fn Strip.new(
-  span: Span,
-  direction: Direction,
-  carried: List<Carry>,
-  springs: [Condition],
-  posted: [Posted],
-) -> Strip {
-  claim result.span == span and result.direction == direction and result.carries == carried
-  claim result.has_pins_for(springs) and result.has_closures_for(posted)
-
-  Strip {
-    span,
-    direction,
-    carries: carried,
-    pins: springs.map(condition => Pin(condition)).filter(pin => span.has(pin.mile)),
-    closures: posted
-      .filter(it => it.finding is :closure(_))
-      .filter_map(it => it.span.overlap(span)),
+pub fn survey(described: Trail, springs: [Condition], posted: [Posted]) -> Survey {
+  Survey {
+    trail: ends_of(described),
+    span: described.span(),
+    pins: springs.map(pin_for),
+    closures: posted.filter(it => it.finding is :closure(_)).map(it => it.span),
   }
 }
 
-fn Pin.new(condition: Condition) -> Pin {
+pub fn ends_of(described: Trail) -> Ends {
+  claim result.south_end == described.south_end
+    and result.north_end == described.north_end
+    and result.length == described.length
+
+  Trail { south_end, north_end, length, .. } = described
+  Ends { south_end, north_end, length }
+}
+
+pub fn pin_for(condition: Condition) -> Pin {
+  claim marks(result, condition)
+
   Condition { spring, status, is_in_closure, .. } = condition
   Pin { id: spring.id, name: spring.details.name, mile: spring.details.mile, status, is_in_closure }
 }
@@ -108,15 +97,15 @@ export query whole_trail(user: User, db: State, now: Now) -> Strip {
   claim if succeeds and db.trail is some(whole) {
     result.span.south == 0 and result.span.north == whole.length and any judged: List<Condition> {
       conditions.are_all_judged(judged, db, trail.calendar(db, now))
-        and carries.are_end_to_end(result.carries, whole, judged)
-        and result.has_pins_for(judged)
+        and carries.are_end_to_end(result.carries, ends_of(whole), judged.map(pin_for))
+        and has_pins_for(result, judged)
     }
   }
 
   claim if succeeds {
     any notices: List<Posted> {
       itinerary.are_the_notices(notices, db, trail.calendar(db, now))
-        and result.has_closures_for(notices)
+        and has_closures_for(result, notices)
     }
   }
 
@@ -125,5 +114,5 @@ export query whole_trail(user: User, db: State, now: Now) -> Strip {
   (described, calendar) = (trail.saved(db), trail.calendar(db, now))
   springs = conditions.of_listed(db, user, calendar)
   posted = itinerary.notices(db, user, calendar)
-  Strip(described.span(), :northbound, carries.end_to_end(described, springs), springs, posted)
+  survey(described, springs, posted).end_to_end()
 }

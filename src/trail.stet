@@ -4,8 +4,9 @@ import time { Date }
 import tzdata
 import server/backend { Now, User }
 import ../share/miles { Mile }
+import ../share/water { Calendar, FreshDays }
 import ./access
-import ./state { FreshDays, PlaceName, State, Trail, TrailLength }
+import ./state { PlaceName, State, Trail, TrailLength }
 
 pub data Details {
   name: PlaceName,
@@ -24,9 +25,6 @@ pub fn Details.new(trail: Trail) -> Details {
 pub fn saved(db: State) -> Trail {
   db.trail else fail calls.not_found("The rangers haven't set up the trail yet.")
 }
-
-// What it takes to tell a fresh report from a stale one.
-pub data Calendar { today: Date, fresh_days: FreshDays }
 
 pub fn calendar(db: State, now: Moment) -> Calendar {
   claim if db.trail is some(described) {

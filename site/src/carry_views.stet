@@ -1,8 +1,8 @@
 // The dry stretches, in figures and words.
 import icons { Icon }
+import ../../share/carries { Carry, Stop }
 import ../../share/miles { Mile }
 import ../../share/walks { Pace }
-import ../../src/carries { Carry, Stop }
 
 pub view WaterFigures(carries: List<Carry>, pace: Pace) {
   first = carries.first() else return

@@ -1,8 +1,8 @@
 // The coming days, drawn as a path down the page.
 import icons { Icon }
+import ../../share/carries { Carry }
 import ../../share/miles { Mile }
 import ../../share/walks { Walk }
-import ../../src/carries { Carry }
 import ../../src/conditions { Condition }
 import ../../src/itinerary { Day, Note }
 import ./carry_views { FillUp }

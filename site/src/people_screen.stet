@@ -66,7 +66,9 @@ view PersonMenu(person: Person, is_admin: Bool) {
         "Cancel the invitation"
       </menus.MenuItem>
     } else {
-      <menus.MenuItem on.click={withdraw_reports(person)}>"Withdraw all their reports"</menus.MenuItem>
+      <menus.MenuItem on.click={withdraw_reports(person)}>
+        "Withdraw all their reports"
+      </menus.MenuItem>
     }
   </menus.Menu>
 }

@@ -4,9 +4,9 @@ import time { Date }
 import widgets/combobox { Option }
 import widgets/toasts
 import ../../share/miles { Mile, Span }
+import ../../share/water { Flow }
 import ../../src/reports { Finding, Remark }
 import ../../src/springs { Listing }
-import ../../src/water { Flow }
 import ./day_keeper { DayKeeper }
 import ./layout { Field }
 

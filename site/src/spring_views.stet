@@ -1,8 +1,8 @@
 // How a spring's status is shown, wherever it appears. It always has a word or a shape as well as a
 // color.
 import icons { Icon }
+import ../../share/water { Status }
 import ../../src/conditions { Condition }
-import ../../src/water { Status }
 import ./report_views { age }
 
 pub view SpringMarker(status: Status) {

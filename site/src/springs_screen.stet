@@ -3,12 +3,12 @@ import fields
 import icons { Icon }
 import extra/data_table { DataTable }
 import ../../share/miles { Miles }
+import ../../share/water { Status }
 import ../../src/account
 import ../../src/conditions { Condition }
 import ../../src/springs
 import ../../src/strips
 import ../../src/trail
-import ../../src/water { Status }
 import ./carry_views { stop_name }
 import ./layout { Shell }
 import ./report_views { age }

@@ -1,8 +1,9 @@
 // Draws a piece of the trail from left to right, with an arch over each dry stretch.
+import ../../share/carries { Carry }
 import ../../share/miles { Mile, Miles }
-import ../../src/carries { Carry }
+import ../../share/pins { Pin }
+import ../../share/surveys { Strip }
 import ../../src/itinerary { Day }
-import ../../src/strips { Pin, Strip }
 import ./carry_views { stop_name }
 
 // A strip with more springs or mileposts than fit scrolls sideways.

@@ -1,7 +1,7 @@
 // The dry stretches between dependable springs. A stretch is a Span, which has no direction, so
 // it's as long one way as the other.
-import ../share/miles { Mile, Span }
-import ../share/walks { Direction, Walk }
+import ./miles { Mile, Span }
+import ./walks { Direction, Walk }
 import ./water { Status }
 
 pub data Source { mile: Mile, status: Status, is_in_closure: Bool }

@@ -12,6 +12,11 @@ pub fn is_dependable(status: Status, is_in_closure: Bool) -> Bool {
   status is :flowing and not is_in_closure
 }
 
+pub type FreshDays = Int where 1 <= it <= 60, "Choose from 1 to 60 days."
+
+// What it takes to tell a fresh report from a stale one.
+pub data Calendar { today: Date, fresh_days: FreshDays }
+
 // What one report says of a spring.
 pub data Sighting { day: Date, flow: Flow }
 

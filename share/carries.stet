@@ -1,9 +1,11 @@
 // A carry is a dry stretch as a hiker meets it, with a name for each end.
-import ../share/miles { Mile, Span }
-import ../share/walks { Direction, Walk }
-import ./conditions { Condition }
-import ./state { Trail }
+import ./miles { Mile, Span }
+import ./pins { Pin }
 import ./stretches { Source }
+import ./walks { Direction, Walk }
+
+// The names of the trail's ends, and how far apart they are.
+pub data Ends { south_end: Text, north_end: Text, length: Mile } where length > 0
 
 pub type Landmark = spring(Text) | trail_end(Text) | hiker
 pub data Stop { mile: Mile, landmark: Landmark }
@@ -12,7 +14,7 @@ pub data Stop { mile: Mile, landmark: Landmark }
 pub data Carry { from: Stop, to: Stop, length: Mile, is_longest: Bool, unknown_springs: Int }
 
 // Whether these are the carries that the hiker starts in the coming days.
-pub spec fn are_ahead(carried: [Carry], walk: Walk, trail: Trail, springs: [Condition]) -> Bool {
+pub spec fn are_ahead(carried: [Carry], walk: Walk, trail: Ends, springs: [Pin]) -> Bool {
   goal: Mile = if walk.direction is :northbound { trail.length } else { 0 }
   end = carried.last()?.to.mile else walk.mile
   go_from(walk.mile, goal, carried, trail, springs)
@@ -20,19 +22,13 @@ pub spec fn are_ahead(carried: [Carry], walk: Walk, trail: Trail, springs: [Cond
     and (end == goal or walk.distance_to(end) >= walk.pace * walk.days)
 }
 
-pub spec fn are_end_to_end(carried: [Carry], trail: Trail, springs: [Condition]) -> Bool {
+pub spec fn are_end_to_end(carried: [Carry], trail: Ends, springs: [Pin]) -> Bool {
   go_from(0, trail.length, carried, trail, springs) and carried.last()?.to.mile == trail.length
 }
 
 // The carries follow one another from `start` toward `goal`, each as far as the next dependable
 // water.
-spec fn go_from(
-  start: Mile,
-  goal: Mile,
-  carried: [Carry],
-  trail: Trail,
-  springs: [Condition],
-) -> Bool {
+spec fn go_from(start: Mile, goal: Mile, carried: [Carry], trail: Ends, springs: [Pin]) -> Bool {
   (if carried.first() is some(first) { first.from.mile == start })
     and (every i in 1..carried.size { carried[i].from.mile == carried[i - 1].to.mile })
     and (every carry in carried {
@@ -46,34 +42,30 @@ spec fn go_from(
     and is_longest_marked(carried)
 }
 
-spec fn is_described(carry: Carry, trail: Trail, springs: [Condition]) -> Bool {
+spec fn is_described(carry: Carry, trail: Ends, springs: [Pin]) -> Bool {
   carry.length == max(carry.to.mile - carry.from.mile, carry.from.mile - carry.to.mile)
     and is_named(carry.from, trail, springs)
     and is_named(carry.to, trail, springs)
     and carry.unknown_springs == springs.count(it => it.status is :unknown and passes(carry, it))
 }
 
-spec fn passes(carry: Carry, condition: Condition) -> Bool {
-  mile = condition.spring.details.mile
+spec fn passes(carry: Carry, pin: Pin) -> Bool {
+  mile = pin.mile
   carry.from.mile < mile < carry.to.mile or carry.from.mile > mile > carry.to.mile
 }
 
 // A stop is called a spring just when there's a dependable one of that name there.
-spec fn is_named(stop: Stop, trail: Trail, springs: [Condition]) -> Bool {
+spec fn is_named(stop: Stop, trail: Ends, springs: [Pin]) -> Bool {
   is_dry = every it in springs { not is_water_at(stop.mile, it) }
   match stop.landmark {
-    :spring(name) => any it in springs {
-      is_water_at(stop.mile, it) and it.spring.details.name == name
-    }
+    :spring(name) => any it in springs { is_water_at(stop.mile, it) and it.name == name }
     :trail_end(name) if stop.mile == 0 => is_dry and name == trail.south_end
     :trail_end(name) => is_dry and stop.mile == trail.length and name == trail.north_end
     :hiker => is_dry and stop.mile != 0 and stop.mile != trail.length
   }
 }
 
-spec fn is_water_at(mile: Mile, condition: Condition) -> Bool {
-  condition.spring.details.mile == mile and condition.is_dependable()
-}
+spec fn is_water_at(mile: Mile, pin: Pin) -> Bool { pin.mile == mile and pin.is_dependable() }
 
 // Just one is marked. None is longer than it, and none before it is as long.
 spec fn is_longest_marked(carried: [Carry]) -> Bool {
@@ -86,7 +78,7 @@ spec fn is_longest_marked(carried: [Carry]) -> Bool {
   }
 }
 
-pub fn ahead(walk: Walk, trail: Trail, springs: [Condition]) -> List<Carry> {
+pub fn ahead(walk: Walk, trail: Ends, springs: [Pin]) -> List<Carry> {
   claim if walk.mile <= trail.length { are_ahead(result, walk, trail, springs) }
 
   spans = stretches.ahead(walk, trail.length, springs.map(source))
@@ -111,23 +103,22 @@ pub fn ahead(walk: Walk, trail: Trail, springs: [Condition]) -> List<Carry> {
   carried
 }
 
-pub fn end_to_end(trail: Trail, springs: [Condition]) -> List<Carry> {
+pub fn end_to_end(trail: Ends, springs: [Pin]) -> List<Carry> {
   claim are_end_to_end(result, trail, springs)
 
-  describe(stretches.within(trail.span(), springs.map(source)), :northbound, trail, springs)
+  describe(
+    stretches.within(Span.between(0, trail.length), springs.map(source)),
+    :northbound,
+    trail,
+    springs,
+  )
 }
 
-fn source(condition: Condition) -> Source {
-  Condition { spring, status, is_in_closure, .. } = condition
-  Source { mile: spring.details.mile, status, is_in_closure }
+fn source(pin: Pin) -> Source {
+  Source { mile: pin.mile, status: pin.status, is_in_closure: pin.is_in_closure }
 }
 
-fn describe(
-  spans: [Span],
-  direction: Direction,
-  trail: Trail,
-  springs: [Condition],
-) -> List<Carry> {
+fn describe(spans: [Span], direction: Direction, trail: Ends, springs: [Pin]) -> List<Carry> {
   claim result.size == spans.size
   claim every i, carry in result {
     carry.from.mile == stretches.start_of(spans[i], direction)
@@ -156,12 +147,12 @@ fn describe(
   })
 }
 
-fn stop_at(mile: Mile, trail: Trail, springs: [Condition]) -> Stop {
+fn stop_at(mile: Mile, trail: Ends, springs: [Pin]) -> Stop {
   claim result.mile == mile and is_named(result, trail, springs)
 
-  water = springs.first_where(it => it.spring.details.mile == mile and it.is_dependable())
+  water = springs.first_where(it => it.mile == mile and it.is_dependable())
   landmark: Landmark = match water {
-    some(condition) => :spring(condition.spring.details.name)
+    some(pin) => :spring(pin.name)
     none if mile == 0 => :trail_end(trail.south_end)
     none if mile == trail.length => :trail_end(trail.north_end)
     none => :hiker
