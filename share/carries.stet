@@ -7,7 +7,12 @@ import ./walks { Direction, Walk }
 // The names of the trail's ends, and how far apart they are.
 pub data Ends { south_end: Text, north_end: Text, length: Mile } where length > 0
 
-pub type Landmark = spring(Text) | trail_end(Text) | hiker
+pub type Landmark =
+  | spring(Text)
+  | trail_end(Text)
+  | hiker
+  | end_of_news  // A screen with no signal has heard of nothing farther, and the stretch runs on.
+
 pub data Stop { mile: Mile, landmark: Landmark }
 
 // `unknown_springs` is how many it passes that may or may not have water.
@@ -62,6 +67,7 @@ spec fn is_named(stop: Stop, trail: Ends, springs: [Pin]) -> Bool {
     :trail_end(name) if stop.mile == 0 => is_dry and name == trail.south_end
     :trail_end(name) => is_dry and stop.mile == trail.length and name == trail.north_end
     :hiker => is_dry and stop.mile != 0 and stop.mile != trail.length
+    :end_of_news => false
   }
 }
 

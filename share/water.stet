@@ -61,6 +61,11 @@ pub fn judge(sightings: [Sighting], today: Date, fresh_days: Int) -> Status {
   }
 }
 
+// Which sighting is the latest doesn't depend on the day, so that one is enough to judge again by.
+pub fn judge_by_latest(latest: Sighting?, calendar: Calendar) -> Status {
+  if latest is some(seen) { judge([seen], calendar.today, calendar.fresh_days) } else { :unknown }
+}
+
 spec fn is_on_last_day(seen: Sighting, sightings: [Sighting]) -> Bool {
   every other in sightings { other.day.day_number() <= seen.day.day_number() }
 }

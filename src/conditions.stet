@@ -14,6 +14,11 @@ pub data Condition { spring: Listing, status: Status, latest: Posted?, is_in_clo
 
 pub fn Condition.is_dependable(self) -> Bool { water.is_dependable(@status, @is_in_closure) }
 
+pub fn Condition.sighting(self) -> Sighting? {
+  report = try @latest
+  if report.finding is :water(_, flow) { Sighting { day: report.seen_on, flow } } else { none }
+}
+
 // Whether the spring has the status that the saved reports call for, and is shown with the report
 // that decided it, and with a warning just when it's in a closure.
 pub spec fn is_judged_rightly(condition: Condition, db: State, calendar: Calendar) -> Bool {

@@ -2,7 +2,7 @@
 import server/backend { Now, User }
 import ../share/carries
 import ../share/miles { Mile, Span }
-import ../share/surveys { Strip }
+import ../share/surveys { Strip, Survey }
 import ../share/walks { Walk }
 import ../share/water { Calendar }
 import ./access
@@ -13,8 +13,16 @@ import ./state { State }
 import ./strips
 import ./trail
 
-// `later` has the water that ends the last carry, if that's past the coming days.
-pub data Outlook { days: List<Day>, later: List<Note>, strip: Strip }
+// `later` has the water that ends the last carry, if that's past the coming days. The rest is for
+// a screen that loses its signal: `farther` has the notes of `kept`'s springs past those days.
+pub data Outlook {
+  days: List<Day>,
+  later: List<Note>,
+  strip: Strip,
+  walk: Walk,
+  kept: Survey,
+  farther: List<Note>,
+}
 
 // Whether `outlook` is what the saved springs and reports call for, on this walk.
 spec fn is_right(outlook: Outlook, walk: Walk, db: State, calendar: Calendar) -> Bool {
@@ -88,7 +96,8 @@ export query mine(user: User, db: State, now: Now) -> Outlook? {
   walk = Walk { ..saved, mile: min(saved.mile, described.length) }
   springs = conditions.of_listed(db, user, calendar)
   posted = itinerary.notices(db, user, calendar)
-  strip = strips.survey(described, springs, posted).ahead(walk)
+  survey = strips.survey(described, calendar, springs, posted)
+  strip = survey.ahead(walk)
   last_stop = strip.carries.last()?.to.mile else walk.mile
   prove every i, carry in strip.carries {
     carry.to.mile <= described.length
@@ -110,5 +119,13 @@ export query mine(user: User, db: State, now: Now) -> Outlook? {
     itinerary.water_in_reach_has_a_note(days, walk, described.length, springs, posted, it)
   }
 
-  Outlook { days, later: itinerary.later_water(walk, last_stop, springs), strip }
+  kept = survey.to_keep(walk, last_stop)
+  Outlook {
+    days,
+    later: itinerary.later_water(walk, last_stop, springs),
+    strip,
+    walk,
+    farther: itinerary.farther_springs(walk, kept.span, springs),
+    kept,
+  }
 }

@@ -45,17 +45,13 @@ spec fn is_part_of(part: Span, report: Posted, drawn: Span) -> Bool {
 
 spec fn marks(pin: Pin, condition: Condition) -> Bool {
   Condition { spring, status, is_in_closure, .. } = condition
-  pin == Pin {
-    id: spring.id,
-    name: spring.details.name,
-    mile: spring.details.mile,
-    status,
-    is_in_closure,
-  }
+  pin == Pin { ..pin, id: spring.id, name: spring.details.name, mile: spring.details.mile, status, is_in_closure }
+    and pin.latest == condition.sighting()
 }
 
-pub fn survey(described: Trail, springs: [Condition], posted: [Posted]) -> Survey {
+pub fn survey(described: Trail, calendar: Calendar, springs: [Condition], posted: [Posted]) -> Survey {
   Survey {
+    calendar,
     trail: ends_of(described),
     span: described.span(),
     pins: springs.map(pin_for),
@@ -76,7 +72,7 @@ pub fn pin_for(condition: Condition) -> Pin {
   claim marks(result, condition)
 
   Condition { spring, status, is_in_closure, .. } = condition
-  Pin { id: spring.id, name: spring.details.name, mile: spring.details.mile, status, is_in_closure }
+  Pin { id: spring.id, name: spring.details.name, mile: spring.details.mile, status, is_in_closure, latest: condition.sighting() }
 }
 
 // Whether each stretch ends at an end of the trail, or at water that's vouched for and isn't
@@ -114,5 +110,5 @@ export query whole_trail(user: User, db: State, now: Now) -> Strip {
   (described, calendar) = (trail.saved(db), trail.calendar(db, now))
   springs = conditions.of_listed(db, user, calendar)
   posted = itinerary.notices(db, user, calendar)
-  survey(described, springs, posted).end_to_end()
+  survey(described, calendar, springs, posted).end_to_end()
 }

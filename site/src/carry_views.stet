@@ -50,6 +50,7 @@ pub fn stop_name(stop: Stop) -> Text {
   match stop.landmark {
     :spring(name) | :trail_end(name) => name
     :hiker => "here"
+    :end_of_news => "somewhere past mile {stop.mile}"
   }
 }
 
