@@ -27,6 +27,12 @@ Water:
 - A spring that's dry, unknown or in a closure never shortens a dry stretch, in either direction.
 - A dry stretch is never cut short because the coming days end. It runs on to dependable water, or to the end of the trail.
 
+With no signal:
+- A screen that's up to date goes by the server alone, whatever the device's clock says.
+- Otherwise its day is the trail's date by the device's clock, but never earlier than the day that it last heard.
+- It shows what it would on that day if nobody had posted since. So a spring with only stale reports is unknown there too, and shortens no stretch.
+- Once that day is later than the one that it last heard, a line at the top gives the date of its last news. The line can't be dismissed, and goes when the screen is up to date.
+
 Miles:
 - Every distance is a whole number of tenths of a mile, and is the same in either direction.
 - Notes come in the order that the hiker will reach them.
@@ -60,5 +66,7 @@ Privacy:
 - A fallen tree or a closure stays in the notes, marked stale, until it's withdrawn. A tip leaves them when it's stale.
 - The first dry stretch begins where the hiker stands. The longest is chosen from those that they start in the coming days, and is the first of any that tie.
 - If the last stretch ends at a spring that's past the coming days, that spring's note follows them, with its warnings.
+- With no signal, Ahead knows the trail as far as twice the coming days, or the end of its last stretch if that's farther. A stretch that now runs past there is "at least" that long, and names no water at its end.
+- Opening or reloading a page takes a signal.
 - The time to cross a dry stretch is rounded up to a tenth of a day.
 - A ranger can paste up to 1,000 springs at a time. If any row is wrong, or may have a comma in its mile, none is saved. The message doesn't count blank rows.

@@ -3,7 +3,14 @@ import ./miles { Mile }
 import ./water { Calendar, Sighting, Status }
 
 // `latest` is what the report that decided its status says.
-pub data Pin { key id: Text, name: Text, mile: Mile, status: Status, is_in_closure: Bool, latest: Sighting? }
+pub data Pin {
+  key id: Text,
+  name: Text,
+  mile: Mile,
+  status: Status,
+  is_in_closure: Bool,
+  latest: Sighting?,
+}
 
 pub fn Pin.is_dependable(self) -> Bool { water.is_dependable(@status, @is_in_closure) }
 

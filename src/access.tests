@@ -20,7 +20,7 @@ test "each route keeps users apart" with scenarios {
   access_test.run(play, set_up_users, [
     :shared("/_calls/account/join"),
     :shared("/_calls/reset/*"),
-    :shared("/_calls/trail/details /_calls/trail/today"),
+    :shared("/_calls/trail/details /_calls/trail/today /_calls/trail/today_if_set_up"),
     :shared_reply("/_calls/outlook/mine"),  // It has other people's reports.
     :shared("/_calls/reports/post /_calls/reports/log /_calls/reports/about_spring"),
     :shared("/_calls/springs/list /_calls/conditions/* /_calls/strips/* /_calls/springs/unlisted"),
@@ -162,7 +162,7 @@ fn set_up_users(name: Str) -> Customer {
     staff_only: [
       "/_calls/people/*",
       "/_calls/reports/count_standing /_calls/reports/withdraw_all",
-      "/_calls/trail/* except /_calls/trail/details /_calls/trail/today",
+      "/_calls/trail/* except /_calls/trail/details /_calls/trail/today /_calls/trail/today_if_set_up",
       "/_calls/springs/* except /_calls/springs/list /_calls/springs/unlisted",
     ],
     refused: [(signed_out, "/_calls/account/my_name"), (clerk, only_for_admins)],

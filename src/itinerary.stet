@@ -184,8 +184,15 @@ pub fn later_water(walk: Walk, mile: Mile, springs: [Condition]) -> List<Note> {
 // The notes of the springs in `span` that are past the coming days.
 pub fn farther_springs(walk: Walk, span: Span, springs: [Condition]) -> List<Note> {
   springs
-    .filter(it => span.has(it.spring.details.mile) and walk.distance_to(it.spring.details.mile) > walk.reach())
-    .map(it => Note { id: it.spring.id, subject: :spring(it), distance: walk.distance_to(it.spring.details.mile) })
+    .filter(
+      it => span.has(it.spring.details.mile)
+        and walk.distance_to(it.spring.details.mile) > walk.reach()
+    )
+    .map(it => Note {
+      id: it.spring.id,
+      subject: :spring(it),
+      distance: walk.distance_to(it.spring.details.mile),
+    })
 }
 
 fn notes_in_order(walk: Walk, springs: [Condition], posted: [Posted]) -> List<Note> {

@@ -1,10 +1,11 @@
 // Screens that are left open with no signal. Each last heard from the server on March 1.
+import test_server
 import test_tabs { BrowserTab, css }
-import server/scenarios { kill, move_clock, start, wait }
+import server/scenarios { becomes_true, consistently, kill, move_clock, start, wait }
 import ../share/walks { Walk }
 import ./account { joined }
-import ./main { play }
-import ./outlook { looking_ahead, set_up_board }
+import ./main { play, play_with_two_clocks }
+import ./outlook { looking_ahead, set_up_board, set_up_open_board }
 import ./positions { northbound, set_walk }
 import ./reports { put_away }
 import ./springs
@@ -13,7 +14,7 @@ with scenarios
 
 fn pass_days(tab: BrowserTab, days: Int) {
   put_away(tab, 24h * days)
-  wait(1m)
+  wait(15s)
 }
 
 test "with no signal, a spring counts until its report is stale" with test_tabs {
@@ -39,9 +40,13 @@ test "with no signal, a spring counts until its report is stale" with test_tabs 
 // having lost it that long ago, and is far quicker to simulate.
 fn set_devices_ahead(days: Int) {
   kill()
-  wait(24h * days)
-  move_clock(24h * -days)
-  start([])
+  move_clock(24h * days)
+  start(["{days}"])
+}
+
+fn restart_server(days_behind: Int) {
+  kill()
+  start(["{days_behind}"])
 }
 
 fn contents(tab: BrowserTab) -> List<Text> {
@@ -51,8 +56,8 @@ fn contents(tab: BrowserTab) -> List<Text> {
 
 test "with no signal, each screen shows what the server would have it show that day"
     with test_tabs {
-  set_time_limit(3m)
-  play(() => {
+  set_time_limit(10m)
+  play_with_two_clocks(() => {
     (ranger, ann, cy) = (set_up_board(), joined("ann"), joined("cy"))
     set_walk(ann, Walk { ..northbound, days: 4 })
     set_walk(cy, Walk { mile: 75, direction: :southbound, pace: 20, days: 2 })
@@ -62,14 +67,145 @@ test "with no signal, each screen shows what the server would have it show that 
     tabs = [ann.open_tab("/"), cy.open_tab("/")]
       + "/ /springs /springs/{springs[1].id} /reports".words().list().map(it => ranger.open_tab(it))
     for tab in tabs { tab.set_network(:offline) }
-    wait(1m)
+    wait(15s)
     aged = tabs.map(tab => contents(tab))
 
-    move_clock(24h * days)
+    restart_server(days_behind: 0)
     for i, tab in tabs {
       tab.set_network(:ok)
       tab.reload()
       expect aged[i] == contents(tab)
     }
+  })
+}
+
+fn stretches(tab: BrowserTab) -> List<Text> { tab.texts(css(".arches b")) }
+
+test "after ten days nothing is dependable, and a line says why until the signal is back"
+    with test_tabs {
+  set_time_limit(3m)
+  play_with_two_clocks(() => {
+    pipe = set_up_board().send(Server.springs.list())[6].id
+    set_devices_ahead(10)
+    (tab, cy) = (looking_ahead(northbound), joined("cy"))
+    (table, page) = (cy.open_tab("/springs"), cy.open_tab("/springs/{pipe}"))
+    for open in [tab, table, page] { open.set_network(:offline) }
+    wait(20s)
+    tab.click("Dismiss")
+    wait(20s)
+    expect tab.texts(css(".verdict")) == List.filled(4, Text("Unknown"))
+    expect tab.texts(css("#day-2 .headline"))
+      == ["Trail closed miles 36.0 to 40.5 Stale", "Cold Creek mile 38.0 Unknown In a closure"]
+    expect tab.is_visible("Admin, 10 days ago (Mar 1)")
+    expect stretches(tab) == ["at least 75.0 mi →"] and tab.count(css(".fill-up")) == 0
+    expect tab.texts(css("#longest-stretch dd")) == [
+      "at least 75.0 mi",
+      "From here to somewhere past mile 95.0",
+      "at least 6.0 days at your pace",
+    ]
+    expect tab.texts(css("#next-water dd")) == ["None known", "Your news ends at mile 95.0"]
+    expect table.texts(css("tbody .verdict")) == List.filled(7, Text("Unknown"))
+    expect page.texts(css(".judgment"))
+      == ["Unknown Last seen flowing 10 days ago, which is too long ago to count on."]
+    for open in [tab, table, page] {
+      expect open.has_text(css("main > :first-child"), "Your last news is from March 1, 2027.")
+    }
+
+    restart_server(days_behind: 0)
+    tab.set_network(:ok)
+    expect becomes_true(10s, () => not tab.is_visible(css("#last-news")))
+    expect stretches(tab) == ["100.0 mi →"]
+  })
+}
+
+test "with a signal, a clock that's ten days fast changes nothing" with test_tabs {
+  set_time_limit(3m)
+  play_with_two_clocks(() => {
+    _ = set_up_board()
+    set_devices_ahead(10)
+    tab = looking_ahead(northbound)
+    for _ in 0..2 {
+      expect consistently(12s, () => stretches(tab) == ["4.2 mi", "47.1 mi"])
+      expect not tab.is_visible(css("#last-news"))
+
+      // The server has nothing new to say when the signal comes back.
+      tab.set_network(:offline)
+      expect becomes_true(20s, () => tab.is_visible(css("#last-news")))
+      tab.set_network(:ok)
+      expect becomes_true(10s, () => not tab.is_visible(css("#last-news")))
+    }
+  })
+}
+
+test "with no signal, a clock that's ten days slow brings back no water" with test_tabs {
+  play_with_two_clocks(() => {
+    _ = set_up_board()
+    restart_server(days_behind: -10)
+    tab = looking_ahead(northbound)
+    heard = contents(tab)
+    tab.set_network(:offline)
+    wait(1m)
+    expect tab.texts(css("#day-3 .headline")) == ["Lost Spring mile 51.7 Unknown"]
+    expect contents(tab) == heard and not tab.is_visible(css("#last-news"))
+  })
+}
+
+test "a screen ages as soon as it's woken, and at midnight on the trail" with test_tabs {
+  set_time_limit(3m)
+  play(() => {
+    _ = set_up_open_board()
+    tab = looking_ahead(northbound)
+    tab.set_network(:offline)
+    if each(true, false) {
+      put_away(tab, 24h)
+    } else {
+      put_away(tab, 22h + 55m)  // It's March 2 in UTC.
+      wait(1m)
+      expect tab.texts(css("dd.longest")) == ["33.3 mi"] and not tab.is_visible(css("#last-news"))
+      wait(5m)
+    }
+
+    expect tab.texts(css("dd.longest")) == ["47.1 mi"] and tab.is_visible(css("#last-news"))
+  })
+}
+
+test "a screen ages even while a save is waiting for its answer" with test_tabs {
+  play_with_two_clocks(() => {
+    _ = set_up_open_board()
+    set_devices_ahead(1)
+    tab = looking_ahead(northbound)
+    tab.set_network(:lost_reply(1))
+    tab.click("I'm here, at mile 32.5")
+    tab.set_network(:offline)
+    wait(20s)
+    expect tab.texts(css("dd.longest")) == ["47.1 mi"] and tab.is_visible(css("#last-news"))
+  })
+}
+
+test "a weak signal that brings the date, but not all of a screen's news, leaves the line up"
+    with test_tabs {
+  set_time_limit(3m)
+  play_with_two_clocks(() => {
+    seep = set_up_board().send(Server.springs.list())[1].id
+    set_devices_ahead(1)
+    visits: List<(Text, Text)> = [
+      ("/", "outlook/mine"),
+      ("/springs", "conditions/all"),
+      ("/springs", "strips/whole_trail"),
+      ("/springs/{seep}", "conditions/one"),
+      ("/reports", "reports/log"),
+    ]
+
+    (tab, (address, lost)) = (looking_ahead(northbound), each(visits))
+    tab.visit(address)
+    tab.set_network(:offline)
+    restart_server(days_behind: 0)
+    wait(20s)
+    aged = contents(tab)
+    tab.set_network(:lost_request(test_server.every_time), only: lost)
+    wait(20s)
+    expect contents(tab) == aged and tab.has_text(css("#last-news"), "March 1")
+    tab.set_network(:ok)
+    expect becomes_true(1m, () => not tab.is_visible(css("#last-news")))
   })
 }

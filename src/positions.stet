@@ -1,17 +1,17 @@
 // A hiker's own position, direction and daily distance.
 import calls { Edit }
-import time
+import time { Date }
 import server/backend { Now, User }
 import ../share/walks { Walk }
 import ./access
 import ./state { Position, State }
 import ./trail
 
-pub data Saved { walk: Walk, days_old: Int }
+pub data Saved { walk: Walk, saved_on: Date, days_old: Int }
 
 export query mine(user: User, db: State, now: Now) -> Saved? {
   Position { walk, saved_on } = try access.own_position(db, user)
-  Saved { walk, days_old: time.days_between(saved_on, trail.calendar(db, now).today) }
+  Saved { walk, saved_on, days_old: time.days_between(saved_on, trail.calendar(db, now).today) }
 }
 
 // Saving none forgets the position. As this is an Edit, a save that's held up on a weak signal

@@ -146,6 +146,12 @@ pub fn trail_today(edit db: State, secret: Secret, now: Now) -> ProofOnly<Bool> 
   reads_alike(edit db, secret, (user, it) => trail.today(user, it, now))
 }
 
+pub fn trail_today_if_set_up(edit db: State, secret: Secret, now: Now) -> ProofOnly<Bool> {
+  claim result
+
+  reads_alike(edit db, secret, (user, it) => trail.today_if_set_up(user, it, now))
+}
+
 // ## Mutations
 
 pub data World { db: State, tx: Tx }

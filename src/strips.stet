@@ -45,11 +45,22 @@ spec fn is_part_of(part: Span, report: Posted, drawn: Span) -> Bool {
 
 spec fn marks(pin: Pin, condition: Condition) -> Bool {
   Condition { spring, status, is_in_closure, .. } = condition
-  pin == Pin { ..pin, id: spring.id, name: spring.details.name, mile: spring.details.mile, status, is_in_closure }
-    and pin.latest == condition.sighting()
+  pin == Pin {
+    ..pin,
+    id: spring.id,
+    name: spring.details.name,
+    mile: spring.details.mile,
+    status,
+    is_in_closure,
+  } and pin.latest == condition.sighting()
 }
 
-pub fn survey(described: Trail, calendar: Calendar, springs: [Condition], posted: [Posted]) -> Survey {
+pub fn survey(
+  described: Trail,
+  calendar: Calendar,
+  springs: [Condition],
+  posted: [Posted],
+) -> Survey {
   Survey {
     calendar,
     trail: ends_of(described),
@@ -72,7 +83,14 @@ pub fn pin_for(condition: Condition) -> Pin {
   claim marks(result, condition)
 
   Condition { spring, status, is_in_closure, .. } = condition
-  Pin { id: spring.id, name: spring.details.name, mile: spring.details.mile, status, is_in_closure, latest: condition.sighting() }
+  Pin {
+    id: spring.id,
+    name: spring.details.name,
+    mile: spring.details.mile,
+    status,
+    is_in_closure,
+    latest: condition.sighting(),
+  }
 }
 
 // Whether each stretch ends at an end of the trail, or at water that's vouched for and isn't

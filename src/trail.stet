@@ -51,6 +51,9 @@ export query details(_user: User, db: State) -> Details? { db.trail.map(trail =>
 
 export query today(_user: User, db: State, now: Now) -> Date { calendar(db, now).today }
 
+// The same for the layout, which is drawn even before there's a trail.
+export query today_if_set_up(_user: User, db: State, now: Now) -> Date? { db.trail?.date_at(now) }
+
 export query time_zones(user: User) -> List<Text> {
   access.check_ranger(user)
   tzdata.names()

@@ -8,8 +8,10 @@ import ../../src/outlook { Outlook }
 import ../../src/positions { Saved }
 import ../../src/strips
 import ../../src/trail { Details }
+import ./aging
 import ./carry_views { WaterFigures }
 import ./itinerary_views { DayOfNotes, LaterWater }
+import ./last_news { NewsFrom }
 import ./layout { NoTrailYet, Shell }
 import ./position_form { PositionForm }
 import ./report_views { age }
@@ -17,10 +19,13 @@ import ./strip_chart { StripChart }
 
 view AheadScreen() at "/" in Shell {
   live details = await Server.trail.details()
-  live position = await Server.positions.mine()
-  live ahead = await Server.outlook.mine()
+  live heard_position = await Server.positions.mine()
+  live heard_ahead = await Server.outlook.mine()
+  live position = @heard_position.map(it => aging.position_on(it, last_news.today))
+  live ahead = @heard_ahead.map(it => aging.outlook_on(it, last_news.today))
 
   <title>"The trail ahead"</title>
+  <NewsFrom day={@heard_ahead?.strip.calendar.today}/>
   match (@details, @position) {
     (none, _) => <NoTrailYet/>
     (some(described), none) => <FirstVisit trail={described}/>
@@ -32,7 +37,8 @@ view AheadScreen() at "/" in Shell {
 }
 
 view FirstVisit(trail: Details) {
-  live whole_trail = Server.strips.whole_trail()
+  live heard = Server.strips.whole_trail()
+  live whole_trail = @heard.map(it => aging.whole_trail_on(it, last_news.today))
 
   <header>
     <hgroup>
@@ -43,6 +49,7 @@ view FirstVisit(trail: Details) {
     </hgroup>
   </header>
   <div class="card short-form"><PositionForm saved={none} trail={trail} on.close={}/></div>
+  <NewsFrom day={@heard?.calendar.today}/>
   if @whole_trail is some(strip) and not strip.pins.is_empty() {
     <section>
       <h2>"Water today, from {trail.south_end} to {trail.north_end}"</h2>

@@ -11,15 +11,20 @@ pub view WaterFigures(carries: List<Carry>, pace: Pace) {
   <dl class="stats">
     <div id="longest-stretch">
       <dt>"Longest dry stretch"</dt>
-      <dd class="longest">"{longest.length} mi"</dd>
+      <dd class="longest">"{at_least(longest)}{longest.length} mi"</dd>
       <dd>"From {stop_name(longest.from)} to {stop_name(longest.to)}"</dd>
-      <dd id="time-to-cross">"{days_to_walk(longest.length, pace)} days at your pace"</dd>
+      <dd id="time-to-cross">
+        "{at_least(longest)}{days_to_walk(longest.length, pace)} days at your pace"
+      </dd>
     </div>
     <div id="next-water">
       <dt>"Next dependable water"</dt>
       if first.to.landmark is :spring(name) {
         <dd class="water">"{first.length} mi"</dd>
         <dd>"{name}, at mile {first.to.mile}"</dd>
+      } else if first.to.landmark is :end_of_news {
+        <dd>"None known"</dd>
+        <dd>"Your news ends at mile {first.to.mile}"</dd>
       } else {
         <dd>"None"</dd>
         <dd>"All the way to {stop_name(first.to)}"</dd>
@@ -36,14 +41,21 @@ pub view FillUp(carry: Carry) {
       if carry.is_longest { <strong>"Fill up for your longest dry stretch. "</strong> }
       if carry.to.landmark is :spring(name) {
         "It's {carry.length} mi to dependable water at {name}."
+      } else if carry.to.landmark is :end_of_news {
+        "There's no dependable water for at least {carry.length} mi."
       } else {
         "There's no dependable water in the last {carry.length} mi to {stop_name(carry.to)}."
       }
       if carry.unknown_springs > 0 {
-        " You'll pass {carry.unknown_springs.with_noun("unknown spring", "unknown springs")}."
+        " You'll pass {at_least(carry)}{carry.unknown_springs.with_noun("unknown spring", "unknown springs")}."
       }
     </span>
   </p>
+}
+
+// Goes before each figure for a carry, since one that outruns the news may be longer.
+pub fn at_least(carry: Carry) -> Text {
+  if carry.to.landmark is :end_of_news { "at least " } else { "" }
 }
 
 pub fn stop_name(stop: Stop) -> Text {

@@ -7,6 +7,7 @@ import widgets/toasts
 import widgets/tooltips
 import ../../src/account
 import ../../src/trail
+import ./last_news { LastNews }
 import ./sign_in { SignInAgain }
 
 // Goes around every screen.
@@ -28,6 +29,7 @@ pub view Shell(children: view()) in Layout {
   live name = await Server.account.my_name()
   live is_ranger = await Server.account.is_ranger()
   live details = await Server.trail.details()
+  live today = await Server.trail.today_if_set_up()
 
   // Shows other people's reports as they're posted.
   task live { await Server.follow_changes() }
@@ -58,7 +60,12 @@ pub view Shell(children: view()) in Layout {
         <button class="ghost small" on.click={Server.sign_out("/")}>"Sign out"</button>
       </div>
     </header>
-    <main class="flow">children()</main>
+    <main class="flow">
+      if @today is some(today) and @details?.time_zone is some(zone) {
+        <LastNews heard={today} time_zone={zone}/>
+      }
+      children()
+    </main>
   </div>
   <dialog.ConfirmDialog/>
   <toasts.ToastList/>

@@ -6,11 +6,15 @@ import widgets/toasts
 import ../../share/miles { Span }
 import ../../src/people
 import ../../src/reports { Posted }
+import ./aging
+import ./last_news { NewsFrom }
 
 pub view ReportList(reports: List<Posted>, empty: Str) {
+  <NewsFrom day={aging.heard_on(reports.first())}/>
   if reports.is_empty() { <p class="empty">{empty}</p> }
   <ul class="reports">
-    for report in reports {
+    for heard in reports {
+      report = aging.report_on(heard, last_news.today)
       <li><ReportMarker report={report}/><ReportBody report={report}/></li>
     }
   </ul>

@@ -6,6 +6,8 @@ import ../../src/conditions
 import ../../src/reports
 import ../../src/springs { Listing }
 import ../../src/trail
+import ./aging
+import ./last_news { NewsFrom }
 import ./layout { Shell }
 import ./report_forms { WaterForm }
 import ./report_views { ReportList }
@@ -13,14 +15,16 @@ import ./spring_forms { EditSpring }
 import ./spring_views { StatusBadges, reason }
 
 view SpringScreen(id: Text, cursor: Text = "") at "/springs/{id}" in Shell {
-  live condition = await Server.conditions.one(id)
+  live heard = await Server.conditions.one(id)
   live history = await Server.reports.about_spring(id, cursor)
   live today = await Server.trail.today()
   live is_ranger = await Server.account.is_ranger()
+  live condition = aging.condition_on(@heard, last_news.today)
   live spring = @condition.spring
   live details = @spring.details
 
   <title>{@details.name}</title>
+  <NewsFrom day={aging.heard_on(@heard.latest)}/>
   <header>
     <hgroup><h1>{@details.name}</h1><p>"Mile {@details.mile}"</p></hgroup>
     if @is_ranger { <RangerButtons spring={@spring}/> }

@@ -9,7 +9,9 @@ import ../../src/conditions { Condition }
 import ../../src/springs
 import ../../src/strips
 import ../../src/trail
+import ./aging
 import ./carry_views { stop_name }
+import ./last_news { NewsFrom }
 import ./layout { Shell }
 import ./report_views { age }
 import ./spring_forms { AddSpring, PasteSprings }
@@ -18,15 +20,19 @@ import ./strip_chart { StripChart }
 
 view SpringsScreen() at "/springs" in Shell {
   live details = await Server.trail.details()
-  live listed = await Server.conditions.all()
-  live strip = await Server.strips.whole_trail()
+  live heard_listed = await Server.conditions.all()
+  live heard_strip = await Server.strips.whole_trail()
   live is_ranger = await Server.account.is_ranger()
+  live listed = @heard_listed.map(it => aging.condition_on(it, last_news.today))
+  live strip = aging.whole_trail_on(@heard_strip, last_news.today)
   var is_adding = false
   var is_pasting = false
 
   known = @details else return
 
   <title>"Springs"</title>
+  <NewsFrom day={@heard_strip.calendar.today}/>
+  <NewsFrom day={@heard_listed.filter_map(it => aging.heard_on(it.latest)).first()}/>
   <header>
     <hgroup>
       <h1>"Springs"</h1>

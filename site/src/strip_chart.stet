@@ -4,7 +4,7 @@ import ../../share/miles { Mile, Miles }
 import ../../share/pins { Pin }
 import ../../share/surveys { Strip }
 import ../../src/itinerary { Day }
-import ./carry_views { stop_name }
+import ./carry_views { at_least, stop_name }
 
 // A strip with more springs or mileposts than fit scrolls sideways.
 const pixels_per_spring = 18
@@ -55,9 +55,9 @@ pub view StripChart(strip: Strip, days: List<Day> = []) {
 
 view Arch(strip: Strip, carry: Carry) {
   left = position(strip, carry.from.mile)
-  runs_on = not strip.span.has(carry.to.mile)
+  runs_on = not strip.span.has(carry.to.mile) or carry.to.landmark is :end_of_news
   longest = strip.carries.first_where(it => it.is_longest)?.length else carry.length
-  words = "{carry.length} mi from {stop_name(carry.from)} to {stop_name(carry.to)}"
+  words = "{at_least(carry)}{carry.length} mi from {stop_name(carry.from)} to {stop_name(carry.to)}"
 
   <div
     id={if carry.is_longest { "longest-arch" }}
@@ -72,7 +72,7 @@ view Arch(strip: Strip, carry: Carry) {
     style.height="{15.0 + 85.0 * F64(carry.length) / F64(longest)}%"
   >
     <b>
-      "{carry.length}"<span class="word">" mi"</span>if runs_on { " →" }
+      "{at_least(carry)}{carry.length}"<span class="word">" mi"</span>if runs_on { " →" }
     </b>
   </div>
 }

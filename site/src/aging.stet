@@ -1,0 +1,85 @@
+// What the server said, as it would be on `day` if nobody had posted since. Nothing here changes
+// unless that's later than the day on which it was said.
+import time { Date }
+import ../../share/surveys { Strip, Survey }
+import ../../share/water { Status }
+import ../../src/conditions { Condition }
+import ../../src/itinerary { Day, Note }
+import ../../src/outlook { Outlook }
+import ../../src/positions { Saved }
+import ../../src/reports { Posted }
+
+// The day on which the server sent this.
+pub fn heard_on(report: Posted?) -> Date? {
+  sent = try report
+  sent.seen_on.plus_days(sent.days_old)
+}
+
+pub fn report_on(report: Posted, day: Date) -> Posted {
+  spec limit = report.days_old + report.fresh_days_left
+  spec age = max(report.days_old, day.day_number() - report.seen_on.day_number())
+  claim result.days_old == age and result.fresh_days_left == limit - age
+  claim result.is_fresh == (0 <= age <= limit)
+
+  days_old = max(report.days_old, time.days_between(report.seen_on, day))
+  fresh_days_left = report.fresh_days_left - (days_old - report.days_old)
+  Posted { ..report, days_old, fresh_days_left, is_fresh: days_old >= 0 and fresh_days_left >= 0 }
+}
+
+pub fn condition_on(condition: Condition, day: Date) -> Condition {
+  claim if condition.latest is some(heard) and report_on(heard, day).is_fresh {
+    (result.status is :flowing) == (heard.finding is :water(_, :flowing))
+      and result.status is not :unknown
+  } else {
+    result.status is :unknown
+  }
+
+  latest = condition.latest.map(report => report_on(report, day))
+  status: Status = match latest {
+    some(report) if report.is_fresh => if report.finding is :water(_, :flowing) {
+      :flowing
+    } else {
+      :dry
+    }
+    else => :unknown
+  }
+
+  Condition { ..condition, status, latest }
+}
+
+pub fn position_on(saved: Saved, day: Date) -> Saved {
+  Saved { ..saved, days_old: max(saved.days_old, time.days_between(saved.saved_on, day)) }
+}
+
+pub fn whole_trail_on(strip: Strip, day: Date) -> Strip {
+  if day <= strip.calendar.today { return strip }
+  Strip { calendar, trail, span, pins, closures, .. } = strip
+  Survey { calendar, trail, span, pins, closures }.on(day).end_to_end()
+}
+
+pub fn outlook_on(heard: Outlook, day: Date) -> Outlook {
+  if day <= heard.strip.calendar.today { return heard }
+  strip = heard.kept.ahead_on(heard.walk, day)
+  later = notes_on(heard.farther, day).filter(
+    note => note.subject is :spring(it)
+      and water.is_dependable(it.status, it.is_in_closure)
+      and strip.carries.last()?.to.mile == it.spring.details.mile
+  )
+  days = heard.days.map(it => Day { ..it, notes: notes_on(it.notes, day) })
+  Outlook { ..heard, days, later, strip }
+}
+
+fn notes_on(notes: [Note], day: Date) -> List<Note> {
+  notes.map(note => note_on(note, day)).filter(note => not is_stale_tip(note))
+}
+
+fn note_on(note: Note, day: Date) -> Note {
+  match note.subject {
+    :spring(condition) => Note { ..note, subject: :spring(condition_on(condition, day)) }
+    :report(report) => Note { ..note, subject: :report(report_on(report, day)) }
+  }
+}
+
+fn is_stale_tip(note: Note) -> Bool {
+  note.subject is :report(report) and report.finding is :tip(_) and report.fresh_days_left < 0
+}
