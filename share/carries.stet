@@ -106,6 +106,13 @@ pub fn ahead(walk: Walk, trail: Ends, springs: [Pin]) -> List<Carry> {
     }
   }
 
+  prove every carry in carried {
+    if walk.mile <= trail.length {
+      carry.to.landmark is :spring(_)
+        or carry.to.mile == (if walk.direction is :northbound { trail.length } else { 0 })
+    }
+  }
+
   carried
 }
 

@@ -26,7 +26,29 @@ pub data Strip {
   closures: List<Span>,
 }
 
-pub fn Survey.within(self, span: Span) -> Survey {
+pub fn Strip.survey(self) -> Survey {
+  Survey { calendar: @calendar, trail: @trail, span: @span, pins: @pins, closures: @closures }
+}
+
+// Whether this has just what `whole` does in its span.
+pub spec fn Survey.is_part_of(self, whole: Survey) -> Bool {
+  @calendar == whole.calendar
+    and @trail == whole.trail
+    and (every pin in @pins { @span.has(pin.mile) and whole.pins.has(pin) })
+    and (every pin in whole.pins {
+      if @span.has(pin.mile) { @pins.has(pin) }
+    })
+    and (every part in @closures {
+      any it in whole.closures { it.overlap(@span) == part }
+    })
+    and every it in whole.closures {
+      if it.overlap(@span) is some(part) { @closures.has(part) }
+    }
+}
+
+fn Survey.within(self, span: Span) -> Survey {
+  claim result.span == span and result.is_part_of(self)
+
   Survey {
     calendar: @calendar,
     trail: @trail,
@@ -37,10 +59,27 @@ pub fn Survey.within(self, span: Span) -> Survey {
 }
 
 pub fn Survey.end_to_end(self) -> Strip {
+  claim result.survey().is_part_of(self) and result.span == Span { south: 0, north: @trail.length }
+  claim carries.are_end_to_end(result.carries, @trail, @pins)
+
   @within(Span.between(0, @trail.length)).draw(:northbound, carries.end_to_end(@trail, @pins))
 }
 
+pub spec fn covers_the_days(drawn: Span, walk: Walk, length: Mile) -> Bool {
+  reach = walk.pace * walk.days
+  match walk.direction {
+    :northbound => drawn.south == walk.mile and drawn.north >= min(walk.mile + reach, length)
+    :southbound => drawn.north == walk.mile and drawn.south <= max(walk.mile - reach, 0)
+  }
+}
+
 pub fn Survey.ahead(self, walk: Walk) -> Strip {
+  claim result.survey().is_part_of(self) and result.direction == walk.direction
+  claim if walk.mile <= @trail.length {
+    carries.are_ahead(result.carries, walk, @trail, @pins)
+      and covers_the_days(result.span, walk, @trail.length)
+  }
+
   carried = carries.ahead(walk, @trail, @pins)
   last_stop = carried.last()?.to.mile else walk.mile
   @within(span_to_draw(walk, @trail.length, last_stop)).draw(walk.direction, carried)
@@ -75,19 +114,58 @@ fn widest_drawing(walk: Walk, length: Mile) -> Span {
 // What a hiker's screen keeps for days with no signal. It reaches to the end of their last carry,
 // and as far as any day's drawing could.
 pub fn Survey.to_keep(self, walk: Walk, last_stop: Mile) -> Survey {
+  claim result.is_part_of(self) and result.span.has(walk.mile) and result.span.has(last_stop)
+
   Span { south, north } = widest_drawing(walk, @trail.length)
   @within(Span { south: min(south, last_stop), north: max(north, last_stop) })
 }
 
 // The survey as it would be on `day` if nobody had posted since. An earlier day counts as its own.
-pub fn Survey.on(self, day: Date) -> Survey {
+fn Survey.on(self, day: Date) -> Survey {
+  claim result.trail == @trail and every pin in result.pins {
+    if pin.is_dependable() { @has_water_on(day, pin.mile) }
+  }
+
   calendar = Calendar { ..@calendar, today: max(@calendar.today, day) }
   Survey { ..self, calendar, pins: @pins.map(pin => pin.judged_by(calendar)) }
+}
+
+// Whether a spring here is in no closure, and has a report of water that's fresh on `day`.
+pub spec fn Survey.has_water_on(self, day: Date, mile: Mile) -> Bool {
+  today = max(@calendar.today, day)
+  any pin in @pins {
+    pin.mile == mile
+      and not pin.is_in_closure
+      and pin.latest is some(seen)
+      and seen.flow is :flowing
+      and 0 <= today.day_number() - seen.day.day_number() <= @calendar.fresh_days
+  }
+}
+
+pub fn Survey.end_to_end_on(self, day: Date) -> Strip {
+  claim every carry in result.carries {
+    if carry.to.landmark is :spring(_) {
+      @has_water_on(day, carry.to.mile)
+    } else {
+      carry.to.mile == @trail.length
+    }
+  }
+
+  @on(day).end_to_end()
 }
 
 // The hiker's strip on `day`. A stretch that leaves the survey is only measured as far as its edge.
 // It's then over half of the widest drawing, and so is still the longest.
 pub fn Survey.ahead_on(self, walk: Walk, day: Date) -> Strip {
+  // The harm: however long it's been, no stretch is cut short by stale or closed water.
+  claim walk.mile > @trail.length or every carry in result.carries {
+    match carry.to.landmark {
+      :spring(_) => @has_water_on(day, carry.to.mile)
+      :end_of_news => carry.to.mile == @span.south or carry.to.mile == @span.north
+      else => carry.to.mile == 0 or carry.to.mile == @trail.length
+    }
+  }
+
   strip = @on(day).ahead(walk)
   Strip { ..strip, carries: strip.carries.map(carry => as_far_as_heard(carry, @span)) }
 }

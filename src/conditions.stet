@@ -133,18 +133,26 @@ fn assess(db: State, user: User, calendar: Calendar, spring: Listing, closed: [S
 }
 
 spec fn are_the_closures(spans: [Span], db: State) -> Bool {
-  (every span in spans {
-    any id: Text { standing_closure(id, db) == span }
-  })
-    and every id: Text {
-      if standing_closure(id, db) is some(span) { spans.has(span) }
-    }
+  every mile: Mile {
+    (any span in spans { span.south <= mile <= span.north }) == is_closed_at(mile, db)
+  }
 }
 
 fn closures(db: State) -> List<Span> {
   claim are_the_closures(result, db)
 
-  db.reports.all_by(it => it.closure_tenths).values().filter_map(report => report.finding.span())
+  found = db.reports.all_by(it => it.closure_tenths).to_list()
+  prove every (id, report) in found {
+    standing_closure(id, db) is some(span) and report.finding.span() == span
+  }
+
+  prove every id: Text {
+    if standing_closure(id, db) is not none {
+      any (key, _) in found { key == id }
+    }
+  }
+
+  found.map(((_, report)) => report.finding.span() else panic("a closure has a span"))
 }
 
 // A spring gathers years of reports, but only the last day that has any can affect its status.

@@ -36,7 +36,7 @@ spec fn is_right(outlook: Outlook, walk: Walk, db: State, calendar: Calendar) ->
         springs.map(strips.pin_for),
       )
       and outlook.strip.direction == walk.direction
-      and covers_the_days(outlook.strip.span, walk, described.length)
+      and surveys.covers_the_days(outlook.strip.span, walk, described.length)
       and strips.has_pins_for(outlook.strip, springs)
       and any posted: List<Posted> {
         itinerary.are_the_notices(posted, db, calendar)
@@ -46,14 +46,6 @@ spec fn is_right(outlook: Outlook, walk: Walk, db: State, calendar: Calendar) ->
             note.is_about_one_of(springs) and itinerary.is_right(note, walk)
           }
       }
-  }
-}
-
-spec fn covers_the_days(drawn: Span, walk: Walk, length: Mile) -> Bool {
-  reach = walk.pace * walk.days
-  match walk.direction {
-    :northbound => drawn.south == walk.mile and drawn.north >= min(walk.mile + reach, length)
-    :southbound => drawn.north == walk.mile and drawn.south <= max(walk.mile - reach, 0)
   }
 }
 
@@ -82,6 +74,14 @@ export query mine(user: User, db: State, now: Now) -> Outlook? {
     strips.counts_on_sure_water(outlook.strip, db, trail.calendar(db, now))
   }
 
+  // That holds on any later day too, for the water that a screen with no signal would count on.
+  claim if succeeds and result is some(outlook) {
+    db.trail?.length == outlook.kept.trail.length
+      and outlook.walk.mile <= outlook.kept.trail.length
+      and outlook.strip.calendar == trail.calendar(db, now)
+      and strips.stays_true(outlook.kept, db, trail.calendar(db, now))
+  }
+
   // Nor is a hiker told to count on a spring without its note, which has the warnings about it.
   claim if succeeds and result is some(outlook) {
     every carry in outlook.strip.carries {
@@ -98,6 +98,16 @@ export query mine(user: User, db: State, now: Now) -> Outlook? {
   posted = itinerary.notices(db, user, calendar)
   survey = strips.survey(described, calendar, springs, posted)
   strip = survey.ahead(walk)
+  proof strips.strip_is_drawn_rightly(strip, survey, springs, posted)
+  proof strips.pins_are_true(survey, springs, posted, db)
+  prove every carry in strip.carries {
+    if carry.to.landmark is :spring(_) {
+      any it in springs {
+        it.is_dependable() and it.spring.details.mile == carry.to.mile
+      }
+    }
+  }
+
   last_stop = strip.carries.last()?.to.mile else walk.mile
   prove every i, carry in strip.carries {
     carry.to.mile <= described.length
@@ -120,6 +130,7 @@ export query mine(user: User, db: State, now: Now) -> Outlook? {
   }
 
   kept = survey.to_keep(walk, last_stop)
+  proof strips.a_part_stays_true(kept, survey, db)
   Outlook {
     days,
     later: itinerary.later_water(walk, last_stop, springs),

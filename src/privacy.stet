@@ -1,8 +1,9 @@
 // Proves that no reply to anyone else depends on a hiker's position, or on whether they have one.
 // Nothing calls this code. Add a function for each new export that takes the State.
 //
-// It leaves out the exports that manage accounts, and `springs.add_many`, whose loop the prover
-// can't follow in two worlds. main.stet claims that those never reach a position at all.
+// It leaves out the exports in people.stet and those that manage accounts, and `springs.add_many`
+// and `reports.withdraw_all`, whose loops the prover can't follow in two worlds. main.stet claims
+// that those never reach a position at all.
 import calls { Edit, Seen }
 import time { Date }
 import server/backend { Now, Tx, User }
@@ -204,12 +205,6 @@ pub fn reports_withdraw(edit world: World, secret: Secret, id: Text) -> ProofOnl
   claim result
 
   writes_alike(edit world, secret, (user, it) => reports.withdraw(user, edit it.db, id))
-}
-
-pub fn reports_withdraw_all(edit world: World, secret: Secret, id: Text) -> ProofOnly<Bool> {
-  claim result
-
-  writes_alike(edit world, secret, (user, it) => reports.withdraw_all(user, edit it.db, id))
 }
 
 pub fn springs_add(edit world: World, secret: Secret, details: springs.Details) -> ProofOnly<Bool> {

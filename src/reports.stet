@@ -258,16 +258,28 @@ export query count_standing(user: User, db: State, id: Text) -> Int {
 export mutation withdraw_all(user: User, edit db: State, id: Text) -> Int {
   claim succeeds == (user.role >= roles.Role.ranger.rank())
   claim every key: Text {
-    db.reports.row(key) == match (old db).reports.row(key) {
-      some(report) if succeeds and report.writer_id == id and report.withdrawn_by is none =>
-        some(Report { ..report, withdrawn_by: user.id })
-      untouched => untouched
-    }
+    saved = (old db).reports.row(key)
+    db.reports.row(key)
+      == if succeeds and saved?.writer_id == id { once_withdrawn(saved, user) } else { saved }
   }
 
   keys = standing_ids(db, user, id)
-  for key in keys { withdraw(user, edit db, key) }
+  for done, key in keys {
+    invariant every other: Text {
+      saved = (old db).reports.row(other)
+      db.reports.row(other)
+        == if keys[..done].has(other) { once_withdrawn(saved, user) } else { saved }
+    }
+
+    withdraw(user, edit db, key)
+  }
+
   keys.size
+}
+
+spec fn once_withdrawn(saved: Report?, user: User) -> Report? {
+  report = try saved
+  if report.withdrawn_by is none { Report { ..report, withdrawn_by: user.id } } else { report }
 }
 
 fn standing_ids(db: State, user: User, writer_id: Str) -> List<Text> {

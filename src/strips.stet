@@ -1,7 +1,8 @@
 // Surveys the saved springs and closures, for the strips of trail that are drawn.
+import time { Date }
 import server/backend { Now, User }
 import ../share/carries { Ends }
-import ../share/miles { Span }
+import ../share/miles { Mile, Span }
 import ../share/pins { Pin }
 import ../share/surveys { Strip, Survey }
 import ../share/water { Calendar }
@@ -13,6 +14,8 @@ import ./trail
 
 // Whether the strip has a pin for each spring that's on it, with its status, and no others.
 pub spec fn has_pins_for(strip: Strip, springs: [Condition]) -> Bool {
+  opaque
+
   (every pin in strip.pins {
     strip.span.south <= pin.mile <= strip.span.north and any it in springs { marks(pin, it) }
   })
@@ -25,6 +28,8 @@ pub spec fn has_pins_for(strip: Strip, springs: [Condition]) -> Bool {
 
 // Whether the strip has the part of each closure that's on it, and no others.
 pub spec fn has_closures_for(strip: Strip, posted: [Posted]) -> Bool {
+  opaque
+
   (every part in strip.closures {
     any it in posted { is_part_of(part, it, strip.span) }
   })
@@ -55,12 +60,27 @@ spec fn marks(pin: Pin, condition: Condition) -> Bool {
   } and pin.latest == condition.sighting()
 }
 
+// Whether the survey has these springs, and the closures among these reports.
+pub spec fn is_survey_of(whole: Survey, springs: [Condition], posted: [Posted]) -> Bool {
+  whole.pins.size == springs.size
+    and (every i in 0..springs.size { marks(whole.pins[i], springs[i]) })
+    and (every span in whole.closures {
+      any it in posted { it.finding is :closure(_) and it.span == span }
+    })
+    and every it in posted {
+      if it.finding is :closure(_) { whole.closures.has(it.span) }
+    }
+}
+
 pub fn survey(
   described: Trail,
   calendar: Calendar,
   springs: [Condition],
   posted: [Posted],
 ) -> Survey {
+  claim is_survey_of(result, springs, posted) and result.calendar == calendar
+  claim result.trail == ends_of(described)
+
   Survey {
     calendar,
     trail: ends_of(described),
@@ -106,6 +126,54 @@ pub spec fn counts_on_sure_water(strip: Strip, db: State, calendar: Calendar) ->
   }
 }
 
+// Whether all the water that the survey has on any day is vouched for then, and isn't closed.
+pub spec fn stays_true(kept: Survey, db: State, calendar: Calendar) -> Bool {
+  opaque
+
+  every day: Date {
+    every mile: Mile {
+      if kept.has_water_on(day, mile) {
+        conditions.is_vouched_for(mile, db, Calendar {
+          ..calendar,
+          today: max(calendar.today, day),
+        }) and not conditions.is_closed_at(mile, db)
+      }
+    }
+  }
+}
+
+pub proof fn strip_is_drawn_rightly(
+  strip: Strip,
+  whole: Survey,
+  springs: [Condition],
+  posted: [Posted],
+) {
+  require is_survey_of(whole, springs, posted) and strip.survey().is_part_of(whole)
+
+  claim has_pins_for(strip, springs)
+  claim has_closures_for(strip, posted)
+}
+
+// What a pin says of a spring is so in the saved rows, today and on any later day.
+pub proof fn pins_are_true(whole: Survey, springs: [Condition], posted: [Posted], db: State) {
+  require is_survey_of(whole, springs, posted)
+    and conditions.are_all_judged(springs, db, whole.calendar)
+
+  claim stays_true(whole, db, whole.calendar)
+  claim every pin in whole.pins {
+    if pin.is_dependable() {
+      conditions.is_vouched_for(pin.mile, db, whole.calendar)
+        and not conditions.is_closed_at(pin.mile, db)
+    }
+  }
+}
+
+pub proof fn a_part_stays_true(part: Survey, whole: Survey, db: State) {
+  require part.is_part_of(whole) and stays_true(whole, db, whole.calendar)
+
+  claim stays_true(part, db, whole.calendar)
+}
+
 export query whole_trail(user: User, db: State, now: Now) -> Strip {
   claim succeeds == (db.trail is not none)
   claim if succeeds and db.trail is some(whole) {
@@ -123,10 +191,19 @@ export query whole_trail(user: User, db: State, now: Now) -> Strip {
     }
   }
 
-  claim if succeeds { counts_on_sure_water(result, db, trail.calendar(db, now)) }
+  claim if succeeds {
+    result.calendar == trail.calendar(db, now)
+      and counts_on_sure_water(result, db, result.calendar)
+      and stays_true(result.survey(), db, result.calendar)
+  }
 
   (described, calendar) = (trail.saved(db), trail.calendar(db, now))
   springs = conditions.of_listed(db, user, calendar)
   posted = itinerary.notices(db, user, calendar)
-  survey(described, calendar, springs, posted).end_to_end()
+  surveyed = survey(described, calendar, springs, posted)
+  strip = surveyed.end_to_end()
+  proof strip_is_drawn_rightly(strip, surveyed, springs, posted)
+  proof pins_are_true(surveyed, springs, posted, db)
+  proof a_part_stays_true(strip.survey(), surveyed, db)
+  strip
 }

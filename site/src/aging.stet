@@ -1,7 +1,7 @@
 // What the server said, as it would be on `day` if nobody had posted since. Nothing here changes
 // unless that's later than the day on which it was said.
 import time { Date }
-import ../../share/surveys { Strip, Survey }
+import ../../share/surveys { Strip }
 import ../../share/water { Status }
 import ../../src/conditions { Condition }
 import ../../src/itinerary { Day, Note }
@@ -52,12 +52,23 @@ pub fn position_on(saved: Saved, day: Date) -> Saved {
 }
 
 pub fn whole_trail_on(strip: Strip, day: Date) -> Strip {
+  claim if day > strip.calendar.today {
+    every carry in result.carries {
+      if carry.to.landmark is :spring(_) { strip.survey().has_water_on(day, carry.to.mile) }
+    }
+  }
+
   if day <= strip.calendar.today { return strip }
-  Strip { calendar, trail, span, pins, closures, .. } = strip
-  Survey { calendar, trail, span, pins, closures }.on(day).end_to_end()
+  strip.survey().end_to_end_on(day)
 }
 
 pub fn outlook_on(heard: Outlook, day: Date) -> Outlook {
+  claim if day > heard.strip.calendar.today and heard.walk.mile <= heard.kept.trail.length {
+    every carry in result.strip.carries {
+      if carry.to.landmark is :spring(_) { heard.kept.has_water_on(day, carry.to.mile) }
+    }
+  }
+
   if day <= heard.strip.calendar.today { return heard }
   strip = heard.kept.ahead_on(heard.walk, day)
   later = notes_on(heard.farther, day).filter(
