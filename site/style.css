@@ -12,9 +12,12 @@
 
 /* A name may have no spaces, and be wider than a phone. */
 body { overflow-wrap: anywhere }
-[role=option] { white-space: normal }
+[role=option] { white-space: normal; overflow-wrap: anywhere }
 .shell > header { height: auto; min-height: 3.25rem }
 .shell > header > nav { flex-shrink: 0; min-width: fit-content }
+
+/* These have no names in them, so they keep their words whole. */
+button, .button, nav, thead, .badge, .flows { overflow-wrap: normal }
 
 .brand { flex-shrink: 1; line-height: 1.1 }
 .short-form { max-width: 36rem }

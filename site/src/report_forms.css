@@ -2,6 +2,7 @@
 
 .flows label {
   margin: 0;
+  min-width: max-content;
   padding: 0.75rem;
   border: 1px solid var(--input);
   border-radius: var(--radius);
