@@ -7,8 +7,8 @@ import ./account { joined }
 import ./main { play, play_with_two_clocks }
 import ./outlook { looking_ahead, set_up_board, set_up_open_board }
 import ./positions { northbound, set_walk }
-import ./reports { put_away }
-import ./springs
+import ./reports { post_report, put_away }
+import ./springs { add_spring }
 
 with scenarios
 
@@ -115,6 +115,31 @@ test "after ten days nothing is dependable, and a line says why until the signal
     tab.set_network(:ok)
     expect becomes_true(10s, () => not tab.is_visible(css("#last-news")))
     expect stretches(tab) == ["100.0 mi →"]
+  })
+}
+
+test "when the last stretch's water goes stale, the advice is for the next that was heard of"
+    with test_tabs {
+  set_time_limit(3m)
+  play_with_two_clocks(() => {
+    // The screen hears of the trail as far as mile 85.
+    (ranger, is_heard_of) = (set_up_board(), each(true, false))
+    _ = post_report(ranger, :water(add_spring(ranger, "Trough", 80), :flowing), days_ago: 7)
+    tarn = add_spring(ranger, "Tarn", if is_heard_of { 85 } else { 85.1 })
+    _ = post_report(ranger, :water(tarn, :flowing), days_ago: 6)
+    set_devices_ahead(1)
+    tab = looking_ahead(Walk { mile: 65, direction: :northbound, pace: 10, days: 1 })
+    tab.set_network(:offline)
+    wait(15s)
+    advice = if is_heard_of {
+      "It's 13.7 mi to dependable water at Tarn. You'll pass 1 unknown spring."
+    } else {
+      "There's no dependable water for at least 13.7 mi. You'll pass at least 1 unknown spring."
+    }
+
+    expect tab.texts(css(".fill-up")) == ["Fill up for your longest dry stretch. {advice}"]
+    expect tab.count(css(".later li")) == (if is_heard_of { 1 } else { 0 })
+    expect tab.is_visible(css(".later .expiring")) == is_heard_of
   })
 }
 
