@@ -21,32 +21,37 @@ For every mutation, including any that's added later (src/state.stet):
 
 For a hiker's outlook, all the way from the saved rows to the query's answer (src/outlook.stet):
 - Once there's a trail, a hiker who has saved a position is never refused an outlook, and it's for that position.
-- **Springs.** Each listed spring is judged by its standing reports, and shown with the one that decided it. That's from the last day that it was seen, and is dry if any from that day is. If it isn't fresh, or there's none, the spring is unknown. The springs' own queries keep the same rule (src/conditions.stet).
+- **Springs.** Each listed spring is judged by its standing reports, and shown with the one that decided it. That's from the last day that it was seen, and is dry if any from that day is. If it isn't fresh, or there's none, the spring is unknown. It's marked as in a closure just when a standing one covers its mile. The springs' own queries keep the same rules (src/conditions.stet).
 - **Notes.** Each listed spring, fallen tree, closure and tip that isn't stale within the coming days comes once, on the day that the hiker meets it, nearest first, with the right distance. Nothing else comes on those days (src/itinerary.stet).
-- **Dry stretches.** The first begins at the hiker, and each of the rest where the one before it ends. Each runs to the next flowing spring or the trail's end, and has the right length and names. They're just those that the hiker starts in the coming days. One is marked: the longest, or the first of any that tie. The whole trail's stretches keep the same rules (src/carries.stet).
-- No stretch ends at a spring unless it's listed, and a fresh, standing report says that it's flowing. A flowing spring there has a note, even if it's past the coming days, and the note says whether it's in a closure.
+- **Dry stretches.** The first begins at the hiker, and each of the rest where the one before it ends. Each runs to the next spring that's flowing and in no closure, or to the trail's end, and has the right length and names. They're just those that the hiker starts in the coming days. One is marked: the longest, or the first of any that tie. The whole trail's stretches keep the same rules (share/carries.stet).
+- No stretch ends at a spring unless it's listed, no standing closure covers it, and a fresh, standing report says that it's flowing. That goes for the whole trail too. For a hiker, a dependable spring there has a note, even if it's past the coming days.
 - **The drawing** is given all of the coming days' trail, with each spring and closure on it (src/strips.stet).
+
+When a page ages an outlook, or the whole trail's drawing, to any later day (share/surveys.stet and site/src/aging.stet):
+- No stretch ends at a spring unless, by the rows as they were when the reply was sent, it's in no closure and has a report of water that's fresh on that day.
+- A report that's aged gets the right age, and a spring whose latest report is then stale is unknown.
 
 Of what people enter:
 - A valid report is never refused while its writer is under the day's limit. It's saved as it was sent, changes no other, and is shown with its writer's name and its spring's (src/reports.stet).
 - A position, the trail, or a spring that's added or edited by itself, is saved as it was sent, if it's accepted.
 
-In either direction (share/walks.stet and src/stretches.stet):
+In either direction (share/walks.stet and share/stretches.stet):
 - The distance between two places is the same. Miles have a type that holds only whole tenths.
 - Any two hikers get the same ends for a stretch, over the ground that's ahead of them both. One who crosses a stretch from a spring and turns round has the same stretch ahead.
 
 Of a withdrawn report:
 - It doesn't affect a spring's status, a stretch, the notes, or how far north the board is taken to reach when the trail is shortened.
 - It's in no list of reports but its writer's own. Its writer or a ranger is never refused when they withdraw it (src/reports.stet).
+- Withdrawing all of one person's reports works just for a ranger. It withdraws each standing one in that ranger's name, and changes no other report.
 
 Of a hiker's position (src/privacy.stet):
-- Saving, changing or forgetting it changes no other row. It makes no difference to anyone else's reply or refusal, or to what their call saves, in the 12 queries and 7 mutations that are listed there.
-- That list leaves out pasting springs, managing accounts, and any export that's added later. For those, the compiler checks that only src/state.stet can touch the table, and that only three exports use its functions for doing so. Only one function can look inside a position, and it's proved to give a user just their own.
+- Saving, changing or forgetting it changes no other row. It makes no difference to anyone else's reply or refusal, or to what their call saves, in the 14 queries and 7 mutations that are listed there.
+- That list leaves out pasting springs, withdrawing all of someone's reports, finding a writer's address, managing accounts, and any export that's added later. For those, the compiler checks that only src/state.stet can touch the table, and that only three exports use its functions for doing so. Only one function can look inside a position, and it's proved to give a user just their own.
 
 ### Where the proofs stop
 - They end at what an export returns. They trust sign-in to name the caller, and the store to do as its authors say.
 - They're about calls that return, and say nothing of a panic or of how long a reply takes.
-- They take the trail's date as given. Working it out from the time zone is only tested.
+- They take the trail's date as given. Working it out from the time zone is only tested, and so is choosing the day for a screen with no signal.
 
 ## What's checked as it runs
 A change is refused if it lets a hiker set someone else's name or post over 200 reports in a day, or leaves a water report without its spring. The rules above for every mutation are checked then too. Rows that another release saved are checked at the start, for a missing spring or a mile beyond the trail's end.
@@ -54,6 +59,9 @@ A change is refused if it lets a hiker set someone else's name or post over 200 
 ## What's only tested
 - That a valid spring, trail or position is accepted, how a pasted list is read, and how a hiker's reports for the day are counted.
 - That the pages of reports are in order and miss none, and that a spring's pages have only its own.
+- That each screen with no signal does age, and then says all that the server would, that an "at least" is true, and when the line about the last news shows (src/no_signal.tests and share/surveys.tests).
+- That a ranger is given the right address for a writer, and the right count of their reports.
+- That long names wrap (src/names.tests).
 - How far a hiker's drawing goes past the coming days.
 - That stale tips, a spring's earlier days and withdrawn reports cost an outlook no memory.
 - That no reply from the whole server gives away a position, or what a withdrawn report said, on a board that's in use. Also that a hiker isn't sent another's email address, and that a visitor can't read the board (src/access.tests). Whoever runs the server can read its disk and its log.
@@ -63,8 +71,9 @@ A change is refused if it lets a hiker set someone else's name or post over 200 
 
 ## Finding your way
 - src/state.stet has the saved data and its rules, and src/access.stet says who may see and do what.
-- src/outlook.stet builds the first screen, from the springs' `conditions`, the hiker's `itinerary`, their water `carries`, and the `strips` that are drawn.
+- src/outlook.stet builds the first screen, from the springs' `conditions`, the hiker's `itinerary`, and a survey of the trail, from which share/surveys.stet works out their water `carries` and the strip that's drawn.
 - site/src/ is the page, which starts in app.stet, and share/ has what both sides use.
+- With no signal, site/src/last_news.stet decides what day it is, and aging.stet brings each reply forward to that day.
 
 The page uses Stet's look, data table, dialogs, tabs, menus, comboboxes, toasts and tooltips. The drawing is our own, since Stet has no chart. It scrolls sideways and doesn't use extra/zoomable, which would enlarge the dots and labels along with the miles.
 
