@@ -19,11 +19,19 @@ Reports:
 - A report is never reworded, redated or erased, and one that's withdrawn stays withdrawn.
 - A withdrawn report counts for nothing, and only its writer still sees it.
 
+Trees and closures:
+- Anyone who is signed in can follow up a tree or a closure with "Still there" or "Cleared". A follow-up is a report about the same place, and keeps every rule for reports. Water reports and tips take none.
+- A follow-up never changes or withdraws another report. Once it's withdrawn, every tree, closure and stretch is as if it had never been posted.
+- The first report counts as "Still there". Of the standing reports, the one seen latest decides. On one day, one with a ranger's badge beats a hiker's, and after that "Still there" wins.
+- While a closure has a standing "Still there" from a ranger, no hiker's "Cleared" can decide it. If one would otherwise have cleared it, it says "Reported open, not confirmed by a ranger".
+- A tree or a closure lasts while any "Still there" stands, without the words or the writer of a withdrawn first report. Once none does, it's gone, and takes no more follow-ups.
+- An uncleared tree or closure in the coming days is always in the notes, once, however stale.
+
 Water:
 - A spring is judged by its latest report, going by the day that it was seen and not the day that it was posted.
 - A spring with no reports, or only stale ones, is unknown.
 - A spring is dependable only if its latest report is fresh and says that it's flowing, and it isn't in a closure.
-- A spring is in a closure if any standing one covers its mile, ends included, whoever posted that and however stale it is.
+- A spring is in a closure if any uncleared one covers its mile, ends included, whoever posted that and however stale it is. A cleared closure isn't drawn.
 - A spring that's dry, unknown or in a closure never shortens a dry stretch, in either direction.
 - A dry stretch is never cut short because the coming days end. It runs on to dependable water, or to the end of the trail.
 
@@ -36,18 +44,18 @@ With no signal:
 Miles:
 - Every distance is a whole number of tenths of a mile, and is the same in either direction.
 - Notes come in the order that the hiker will reach them.
-- Every listed spring is on the trail, and so is every standing fallen tree, closure and tip.
+- Every listed spring is on the trail, and so is every standing report of a fallen tree, a closure or a tip.
 
 Privacy:
 - Nobody else can see or change a hiker's saved position, or tell whether they have one. That includes rangers and admins.
 
 ## Other rules that you'd notice
 - A server has one trail. Mile 0 is its south end, and "today" is the date in its time zone.
-- The trail can't be shortened past a listed spring or a standing tree, closure or tip. It can be past an unlisted spring, whose reports stay in the log.
+- The trail can't be shortened past a listed spring or a standing report of a tree, a closure or a tip, even one that says "Cleared". It can be past an unlisted spring, whose reports stay in the log.
 - A report is stale when it's more than 7 days old. Rangers can set that from 1 to 60 days.
 - A spring is judged as of today. A hiker is warned if its report will be stale when they reach it.
 - If two reports of a spring from the same day disagree, it counts as dry.
-- A spring in a closure keeps its note and its status, and says "In a closure". It has no advice to fill up.
+- A spring in a closure keeps its note and its status, and says "In a closure". It has no advice to fill up. If it's flowing, it's a red square in its note and in the drawing.
 - A spring keeps its reports when a ranger corrects its mile.
 - A name wraps wherever it's shown, even if it has no spaces.
 - Two springs can share a mile, unless they have the same name.
@@ -63,7 +71,15 @@ Privacy:
 - If the trail is shortened past a hiker's position, they're taken to be at its north end.
 - A hiker looks 1 to 14 days ahead, at 0.1 to 99.9 miles a day. A note that's exactly at a day's end belongs to that day.
 - A closure is listed where the hiker will first meet it, or as "here" if they're inside it. At any one mile, springs come first and tips last.
-- A fallen tree or a closure stays in the notes, marked stale, until it's withdrawn. A tip leaves them when it's stale.
+- A tip leaves the notes when it's stale.
+- A tree or a closure is one note, with the deciding report's writer, remark and age, and the first report's remark while that stands. "Withdraw" and "Show email" there are for the deciding report.
+- Of two reports that tie in every way, the one posted last decides. A follow-up can be dated before the first report.
+- Cleared trees and closures are in their day's folded line, in walking order, until the deciding report is stale. They then stay cleared, until a later "Still there".
+- A note and each entry in Reports lead to the tree's or the closure's history, which has its standing reports, last seen first. One that's gone still shows any "Cleared" that stands.
+- A follow-up is begun when "Still there" or "Cleared" is pressed, which takes no signal. Until it's posted or canceled, it waits at the top of every screen, even if its note has gone. It doesn't outlast a reload.
+- "Trees and closures" has all the uncleared ones, by the mile of their south ends, and can be narrowed to the closures that are reported open.
+- The form for a new tree offers "Still there" on the nearest uncleared tree within 0.2 miles, or the southern of two. The offer takes a signal, and posting never waits for it.
+- The drawing names each end of the longest stretch that's a spring, with an arrow if that's past its edge.
 - The first dry stretch begins where the hiker stands. The longest is chosen from those that they start in the coming days, and is the first of any that tie.
 - If the last stretch ends at a spring that's past the coming days, that spring's note follows them, with its warnings.
 - With no signal, Ahead knows the trail as far as twice the coming days, or the end of its last stretch if that's farther. A stretch that now runs past there is "at least" that long, and names no water at its end.
