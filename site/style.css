@@ -34,7 +34,7 @@ label [role=combobox] { width: 100% }
 /* A status has the same color wherever it's drawn. */
 .is-flowing { --tone: var(--water) }
 .is-dry, .is-closure { --tone: var(--dry) }
-.is-unknown { --tone: var(--muted-foreground) }
+.is-unknown, .is-cleared { --tone: var(--muted-foreground) }
 .is-note { --tone: var(--primary-text) }
 
 .marker {
@@ -51,7 +51,7 @@ label [role=combobox] { width: 100% }
 
 .marker.is-flowing { background: var(--tone); color: var(--card) }
 .marker.is-unknown { border-style: dashed }
-.marker:is(.is-note, .is-closure) { border-radius: 0.45rem }
+.marker:is(.is-note, .is-closure, .is-cleared) { border-radius: 0.45rem }
 
 .sign-in { width: 100%; max-width: 24rem }
 .signed-out { visibility: hidden }

@@ -11,13 +11,16 @@ import ./state { Report, State, max_daily_reports }
 import ./trail
 
 pub type Finding = state.Finding
+pub type FollowUp = state.FollowUp
 pub type Remark = state.Remark
+pub type Verdict = state.Verdict
 pub type Withdrawal = by_writer | by_ranger
 
 // A report as one reader sees it. `spring_name` is empty unless it's about water.
 pub data Posted {
   key id: Text,
   finding: Finding,
+  follow_up: FollowUp?,
   span: Span,
   spring_name: Text,
   remark: Text,
@@ -45,6 +48,7 @@ pub spec fn is_faithful(shown: Posted, db: State, calendar: Calendar) -> Bool {
   report = db.reports.row(shown.id) else return false
   age = calendar.today.day_number() - report.seen_on.day_number()
   shown.finding == report.finding
+    and shown.follow_up == report.follow_up
     and is_at(report.finding, shown.span, db)
     and shown.remark == report.remark
     and shown.seen_on == report.seen_on
@@ -79,6 +83,7 @@ pub fn show(db: State, user: User, calendar: Calendar, id: Str, report: Report) 
   Posted {
     id,
     finding: report.finding,
+    follow_up: report.follow_up,
     span,
     spring_name,
     remark: report.remark,
@@ -161,6 +166,7 @@ export mutation post(
   claim if succeeds {
     db.reports.row(result) is some(saved)
       and saved.finding == finding
+      and saved.follow_up is none
       and saved.seen_on == seen_on
       and saved.remark == remark
       and saved.withdrawn_by is none
@@ -170,6 +176,19 @@ export mutation post(
   // A warning that's turned away leaves everyone counting on the report before it.
   claim if is_acceptable(finding, seen_on, remark, old db, user, (old tx).now) { succeeds }
 
+  save(user, edit db, edit tx, finding, none, seen_on, remark)
+}
+
+// Every report is saved by this, so a follow-up keeps the same rules as any other.
+pub fn save(
+  user: User,
+  edit db: State,
+  edit tx: Tx,
+  finding: Finding,
+  follow_up: FollowUp?,
+  seen_on: Date,
+  remark: Remark,
+) -> Text {
   check_place(db, finding)
   today = trail.calendar(db, tx.now).today
   check_day(seen_on, today)
@@ -192,12 +211,13 @@ export mutation post(
     seen_on,
     remark,
     posted_on: today,
+    follow_up,
   })
 
   id
 }
 
-spec fn is_acceptable(
+pub spec fn is_acceptable(
   finding: Finding,
   seen_on: Date,
   remark: Str,

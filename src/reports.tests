@@ -18,11 +18,11 @@ pub fn post_report(
   writer.send(Server.reports.post(finding, day_before_scene(days_ago), remark))
 }
 
-fn day_before_scene(days: Int) -> Date {
+pub fn day_before_scene(days: Int) -> Date {
   Date { year: 2027, month: 3, day: 1 }.plus_days(-days) else panic("too long ago")
 }
 
-fn logged(reader: TestClient, writers: Writers = :everyone) -> List<Posted> {
+pub fn logged(reader: TestClient, writers: Writers = :everyone) -> List<Posted> {
   reader.send(Server.reports.log(writers, "")).reports
 }
 

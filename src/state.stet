@@ -64,6 +64,12 @@ pub fn Finding.span(self) -> Span? {
   }
 }
 
+// A fallen tree or a closure is an obstacle, and goes by the id of its first report.
+pub fn Finding.is_obstacle(self) -> Bool { self is :fallen_tree(_) | :closure(_) }
+
+pub type Verdict = still_there | cleared
+pub data FollowUp { obstacle_id: Text, verdict: Verdict }
+
 pub data Report {
   writer_id: Text,
   is_from_ranger: Bool,
@@ -71,8 +77,13 @@ pub data Report {
   seen_on: Date,
   remark: Remark,
   withdrawn_by: Text? = none,
-  posted_on: Date? = none,  // The trail's date. Early releases didn't save it.
+  posted_on: Date? = none,      // The trail's date. Early releases didn't save it.
+  follow_up: FollowUp? = none,  // A follow-up has the same finding as the first report.
 }
+
+// These two are for a report of an obstacle. `id` is the report's own.
+pub fn Report.obstacle_id(self, id: Str) -> Text { @follow_up?.obstacle_id else Text(id) }
+pub fn Report.is_clearing(self) -> Bool { @follow_up?.verdict == Verdict.cleared }
 
 // Anyone can join, and a report is never erased. This is enough for weeks with no signal.
 pub const max_daily_reports = 200
@@ -82,6 +93,7 @@ pub data ReportIndexes {
   writer: store.Index<Text>,
   writer_and_day: store.Index<(Text, Date)>,  // by the day that it was posted
   spring_and_day: store.Index<(Text, Date)>,
+  obstacle_and_day: store.Index<(Text, Date)>,
   north_tenths: store.Index<Int>,  // This has the reports that aren't about water.
 
   // So does this, with tips by their day numbers, and then what never leaves the notes.
@@ -90,12 +102,17 @@ pub data ReportIndexes {
 }
 
 pub ReportIndexes is store.Indexes<Text, Report> {
-  fn add_keys(edit self, _id: Text, report: Report) {
+  fn add_keys(edit self, id: Text, report: Report) {
     @writer.add(report.writer_id)
     if report.posted_on is some(day) { @writer_and_day.add((report.writer_id, day)) }
     if report.withdrawn_by is not none { return }
     if report.finding is :water(spring_id, _) { @spring_and_day.add((spring_id, report.seen_on)) }
     if report.finding.span() is some(span) { @north_tenths.add(span.north.units) }
+    if report.finding.is_obstacle() {
+      @obstacle_and_day.add((report.obstacle_id(id), report.seen_on))
+    }
+
+    if report.follow_up is not none { return }
     if report.finding is :closure(span) { @closure_tenths.add(span.south.units) }
     match report.finding {
       :water(_, _) => {}
@@ -248,6 +265,16 @@ pub State is saved_state.Stored {
       finding => if finding is :water(id, _) { after.springs.has(id) } else { true },
     )
     checks.guard_rule("a water report's spring exists", has_spring)
+
+    has_first = after.reports.all_new_values(
+      before.reports,
+      report => (report.follow_up?.obstacle_id, report.finding),
+      ((obstacle_id, finding)) => {
+        first = after.reports.get(obstacle_id else return true) else return false
+        first.follow_up is none and first.finding.is_obstacle() and first.finding == finding
+      },
+    )
+    checks.guard_rule("a follow-up is of a tree or a closure, at the same place", has_first)
   }
 }
 

@@ -87,6 +87,30 @@ test "a report is of a day that has come, and a place that exists" {
   expect not may_post("ann", Report { ..anns_report, finding: :closure(Span.between(9, 120.1)) })
 }
 
+test "a follow-up is of a first report of a tree or a closure, at the same place" {
+  (finding, is_obstacle): (Finding, Bool) = each(
+    (:fallen_tree(27), true),
+    (:closure(Span.at(27)), true),
+    (:tip(27), false),
+    (:water("seep", :dry), false),
+  )
+  first = Report { ..anns_report, finding }
+  (id, is_moved) = (each("first", "second", "mirage"), each(true, false))
+  expect is_allowed("ann", db => {
+    db.reports.put("first", first)
+    db.reports.put("second", Report {
+      ..first,
+      follow_up: FollowUp { obstacle_id: "first", verdict: :still_there },
+    })
+
+    db.reports.put("third", Report {
+      ..first,
+      finding: if is_moved { :fallen_tree(27.1) } else { finding },
+      follow_up: FollowUp { obstacle_id: id, verdict: :cleared },
+    })
+  }) == (is_obstacle and id == "first" and not is_moved)
+}
+
 test "no change saves over 200 reports in a day for a hiker, or counts one toward another day" {
   (user_id, count) = (each("bo", "rae"), each(200, 201))
   report = Report { ..anns_report, writer_id: user_id, is_from_ranger: user_id == "rae" }

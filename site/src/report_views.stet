@@ -5,7 +5,7 @@ import widgets/dialog
 import widgets/toasts
 import ../../share/miles { Span }
 import ../../src/people
-import ../../src/reports { Posted }
+import ../../src/reports { Finding, Posted, Verdict }
 import ./aging
 import ./last_news { NewsFrom }
 
@@ -22,6 +22,9 @@ pub view ReportList(reports: List<Posted>, empty: Str) {
 
 pub view ReportMarker(report: Posted) {
   match report.finding {
+    _ if report.follow_up?.verdict == Verdict.cleared => <span class="marker is-cleared">
+      <Icon name={icons.check}/>
+    </span>
     :water(_, _)
       if not report.is_fresh or report.withdrawal is not none => <span class="marker is-unknown">
         <Icon name={icons.clock}/>
@@ -104,12 +107,18 @@ fn withdraw(report: Posted) {
 }
 
 pub fn headline(report: Posted) -> Text {
+  if report.follow_up is some(it) { return follow_up_headline(report.finding, it.verdict) }
   match report.finding {
     :water(_, flow) => "{report.spring_name} was {flow.name}"
     :fallen_tree(_) => "Fallen tree"
     :closure(_) => "Trail closed"
     :tip(_) => "Tip"
   }
+}
+
+pub fn follow_up_headline(finding: Finding, verdict: Verdict) -> Text {
+  subject = if finding is :closure(_) { "Closure" } else { "Fallen tree" }
+  if verdict is :cleared { "{subject}: cleared" } else { "{subject}: still there" }
 }
 
 pub fn place(span: Span) -> Text {

@@ -1,0 +1,102 @@
+// How each fallen tree and closure stands today, and following one up.
+import calls
+import time { Date }
+import server/backend { Now, Tx, User }
+import ../share/water { Calendar }
+import ./access
+import ./reports { FollowUp, Posted, Remark, Verdict }
+import ./rulings { Ruling }
+import ./state { State }
+import ./trail
+
+// `first_remark` is empty if the first report is withdrawn, or is the deciding one.
+pub data Obstacle {
+  key id: Text,
+  deciding: Posted,
+  first_remark: Text,
+  is_cleared: Bool,
+  is_reported_open: Bool,
+}
+
+// Whether `shown` says just what the saved reports call for.
+pub spec fn is_right(shown: Obstacle, db: State, calendar: Calendar) -> Bool {
+  Obstacle { id, deciding, first_remark, is_cleared, is_reported_open } = shown
+  report = db.reports.row(deciding.id) else return false
+  rulings.is_right(Ruling { id, report_id: deciding.id, report, is_reported_open }, db)
+    and reports.is_standing(deciding, db, calendar)
+    and is_cleared != rulings.says_still_there(report)
+    and if db.reports.row(id) is some(first) and first.withdrawn_by is none and deciding.id != id {
+      first_remark == first.remark
+    } else {
+      first_remark == ""
+    }
+}
+
+fn show(db: State, user: User, calendar: Calendar, ruling: Ruling) -> Obstacle {
+  claim if rulings.is_right(ruling, db) {
+    succeeds and result.id == ruling.id and is_right(result, db, calendar)
+  }
+
+  Ruling { id, report_id, report, is_reported_open } = ruling
+  first = if report_id == id { none } else { db.reports.get(id) }
+  Obstacle {
+    id,
+    deciding: reports.show(db, user, calendar, report_id, report),
+    first_remark: if first is some(it) and access.is_public(it) { Text(it.remark) } else { "" },
+    is_cleared: report.is_clearing(),
+    is_reported_open,
+  }
+}
+
+// This is none once it's gone, just as for any other id, so it says nothing of a withdrawn report.
+export query one(user: User, db: State, now: Now, id: Text) -> Obstacle? {
+  claim succeeds == (db.trail is not none)
+  claim if succeeds {
+    if result is some(shown) {
+      shown.id == id and is_right(shown, db, trail.calendar(db, now))
+    } else {
+      not rulings.lasts(id, db)
+    }
+  }
+
+  calendar = trail.calendar(db, now)
+  show(db, user, calendar, try rulings.on(db, id))
+}
+
+export mutation follow_up(
+  user: User,
+  edit db: State,
+  edit tx: Tx,
+  id: Text,
+  verdict: Verdict,
+  seen_on: Date,
+  remark: Remark,
+) -> Text {
+  claim if succeeds {
+    rulings.lasts(id, old db)
+      and rulings.word_on(id, result, db) is some(saved)
+      and saved.follow_up?.verdict == verdict
+      and saved.seen_on == seen_on
+      and saved.remark == remark
+      and every key: Text {
+        if rulings.word_on(id, key, old db) is some(other) { other.finding == saved.finding }
+      }
+  }
+
+  // It never changes or withdraws another report.
+  claim if succeeds {
+    (old db).reports.row(result) is none and db.reports.differs_only_at((old db).reports, result)
+  }
+
+  claim every key: Text {
+    if rulings.word_on(id, key, old db) is some(report)
+        and rulings.says_still_there(report)
+        and reports.is_acceptable(report.finding, seen_on, remark, old db, user, (old tx).now) {
+      succeeds
+    }
+  }
+
+  ruling = rulings.on(db, id) else fail calls.not_found("That tree or closure isn't on the board.")
+  follows = FollowUp { obstacle_id: id, verdict }
+  reports.save(user, edit db, edit tx, ruling.report.finding, follows, seen_on, remark)
+}

@@ -1,0 +1,180 @@
+import tasks
+import test_tabs { css }
+import server/scenarios { TestClient, anonymous, wait }
+import ../share/miles { Mile, Span }
+import ./account { joined }
+import ./main { play }
+import ./people { invited }
+import ./positions { northbound, set_walk }
+import ./reports { day_before_scene, logged, post_report }
+import ./springs { add_spring }
+import ./trail { change_trail, juniper_crest, set_up_trail }
+import ./outlook
+
+with scenarios
+
+// Rae is a ranger. `tree` and `closure` are ids.
+pub data Board {
+  rae: TestClient,
+  ann: TestClient,
+  bo: TestClient,
+  cy: TestClient,
+  tree: Text,
+  closure: Text,
+}
+
+// Three springs are flowing today, and Ann is going north from mile 20. Bo saw a tree at mile 27 on
+// January 30, and Rae or Bo saw that miles 36 to 40.5 were closed on February 20.
+pub fn set_up_obstacles(is_bos_closure: Bool = false) -> Board {
+  _ = set_up_trail()
+  (rae, ann, bo, cy) = (invited("rae", :ranger).0, joined("ann"), joined("bo"), joined("cy"))
+  springs: [(Text, Mile)] = [("Willow Seep", 24.2), ("Cold Creek", 38), ("Pipe Spring", 71.3)]
+  for (name, mile) in springs {
+    _ = post_report(rae, :water(add_spring(rae, name, mile), :flowing))
+  }
+
+  set_walk(ann, northbound)
+  tree = post_report(bo, :fallen_tree(27), days_ago: 30, remark: "Big pine")
+  closure = if is_bos_closure {
+    post_report(bo, :closure(Span.between(36, 40.5)), days_ago: 9, remark: "Bridge out")
+  } else {
+    post_report(rae, :closure(Span.between(36, 40.5)), days_ago: 9)
+  }
+
+  Board { rae, ann, bo, cy, tree, closure }
+}
+
+// Posts a follow-up that was seen this many days before March 1.
+pub fn say(writer: TestClient, id: Str, verdict: Verdict, days_ago: Int, remark: Str = "") -> Text {
+  writer.send(Server.obstacles.follow_up(id, verdict, day_before_scene(days_ago), remark))
+}
+
+fn standing_of(reader: TestClient, id: Str) -> Text {
+  found = reader.send(Server.obstacles.one(id)) else return "gone"
+  state = if found.is_cleared {
+    "cleared"
+  } else if found.is_reported_open {
+    "open?"
+  } else {
+    "there"
+  }
+
+  "{state}, by {found.deciding.writer}"
+}
+
+test "on one day a ranger's report decides, then a Still there, and then the last to be posted" {
+  play(() => {
+    Board { rae, ann, bo, cy, tree, .. } = set_up_obstacles()
+    steps: [(TestClient, Verdict, Int, Str)] = [
+      (cy, :cleared, 31, "there, by bo"),
+      (cy, :cleared, 2, "cleared, by cy"),
+      (ann, :still_there, 2, "there, by ann"),
+      (cy, :cleared, 2, "there, by ann"),
+      (bo, :still_there, 2, "there, by bo"),
+      (rae, :cleared, 2, "cleared, by rae"),
+      (bo, :still_there, 2, "cleared, by rae"),
+      (rae, :still_there, 2, "there, by rae"),
+      (cy, :cleared, 1, "cleared, by cy"),  // Only a closure waits for a ranger.
+    ]
+
+    for (writer, verdict, days_ago, expected) in steps {
+      _ = say(writer, tree, verdict, days_ago)
+      expect standing_of(ann, tree) == expected
+    }
+  })
+}
+
+test "no hiker's Cleared decides a ranger's closure, even after a ranger's has" {
+  play(() => {
+    Board { rae, ann, bo, cy, closure, .. } = set_up_obstacles()
+    steps: [(TestClient, Verdict, Int, Str)] = [
+      (cy, :cleared, 9, "there, by rae"),
+      (cy, :cleared, 8, "open?, by rae"),
+      (bo, :still_there, 8, "there, by bo"),
+      (rae, :cleared, 7, "cleared, by rae"),
+      (cy, :cleared, 6, "cleared, by rae"),
+      (bo, :still_there, 5, "there, by bo"),
+      (cy, :cleared, 4, "open?, by bo"),
+    ]
+
+    for (writer, verdict, days_ago, expected) in steps {
+      _ = say(writer, closure, verdict, days_ago)
+      expect standing_of(ann, closure) == expected
+    }
+
+    rae.send(Server.reports.withdraw(closure))
+    expect standing_of(ann, closure) == "cleared, by cy"
+  })
+}
+
+test "a follow-up that breaks a rule for reports is refused, and changes nothing" {
+  set_time_limit(2m)
+  play(() => {
+    Board { rae, ann, bo, cy, tree, .. } = set_up_obstacles()
+    for _ in 0..199 { _ = say(bo, tree, :still_there, 20) }
+    water = post_report(cy, :water(rae.send(Server.springs.list())[0].id, :dry))
+    (tip, cys) = (post_report(cy, :tip(3), remark: "Camp"), say(cy, tree, :cleared, 1))
+    before = (logged(ann), ann.send(Server.outlook.mine()))
+    mistakes: [(TestClient, Str, Int, Str)] = [
+      (cy, tree, -1, "That day hasn't come yet on the trail."),
+      (cy, tree, 366, "That's more than a year ago."),
+      (cy, water, 0, "That tree or closure isn't on the board."),
+      (cy, tip, 0, "That tree or closure isn't on the board."),
+      (cy, cys, 0, "That tree or closure isn't on the board."),
+      (bo, tree, 0, "You've posted 200 reports today. You can post more tomorrow."),
+    ]
+
+    for (writer, id, days_ago, reason) in mistakes {
+      expect say(writer, id, :still_there, days_ago) fails e and e.message == reason
+    }
+
+    expect say(anonymous(), tree, :still_there, 0) fails e and e.kind is :signed_out
+    expect ann.send(Server.reports.withdraw(cys)) fails e and e.kind is :forbidden
+    expect (logged(ann), ann.send(Server.outlook.mine())) == before
+  })
+}
+
+test "a follow-up keeps the trail from being shortened past it, even once its tree is gone" {
+  play(() => {
+    Board { rae, bo, cy, .. } = set_up_obstacles()
+    (far, shorter) =
+      (post_report(bo, :fallen_tree(100), 5), trail.Details { ..juniper_crest, length: 90 })
+    for id in [far, say(cy, far, :cleared, 1)] {
+      expect change_trail(rae, shorter) fails e
+        and e.message == "The board has notes as far as mile 100.0."
+      rae.send(Server.reports.withdraw(id))
+    }
+
+    change_trail(rae, shorter)
+  })
+}
+
+test "a follow-up that races the withdrawal of its tree either keeps the tree or is refused" {
+  play(() => {
+    Board { rae, ann, bo, cy, tree, .. } = set_up_obstacles()
+    confirming = Server.obstacles.follow_up(tree, :still_there, day_before_scene(0), "")
+    simulate(only: [], () => {
+      statuses = tasks.map_index(3, i => match i {
+        0 => bo.post_call(Server.reports.withdraw(tree)).status()
+        1 => cy.post_call(confirming).status()
+        else => rae.post_call(confirming).status()
+      })
+
+      expect [([200, 200, 200], "there, by rae"), ([200, 404, 404], "gone")].any(
+        ((expected, standing)) => statuses == expected and standing_of(ann, tree) == standing
+      )
+    })
+  })
+}
+
+test "Reports lists each follow-up, and a ranger can find its writer" with test_tabs {
+  play(() => {
+    Board { rae, bo, cy, tree, closure, .. } = set_up_obstacles()
+    _ = (say(bo, tree, :still_there, 8), say(cy, closure, :cleared, 1, "Walked through"))
+    tab = rae.open_tab("/reports")
+    expect tab.texts(css(".headline"))[..2]
+      == ["Closure: cleared miles 36.0 to 40.5", "Fallen tree: still there mile 27.0 Stale"]
+    tab.click("Show email for Closure: cleared, miles 36.0 to 40.5")
+    expect tab.is_visible("Walked through") and tab.is_visible("cy@example.com")
+  })
+}
