@@ -5,6 +5,7 @@ import ../share/miles { Mile, Span }
 import ../share/water { Calendar, Sighting, Status }
 import ./access
 import ./reports { Posted }
+import ./rulings
 import ./springs { Listing }
 import ./state { Report, State }
 import ./trail
@@ -23,7 +24,7 @@ pub fn Condition.sighting(self) -> Sighting? {
 // that decided it, and with a warning just when it's in a closure.
 pub spec fn is_judged_rightly(condition: Condition, db: State, calendar: Calendar) -> Bool {
   Condition { spring, status, latest, is_in_closure } = condition
-  if is_in_closure != is_closed_at(spring.details.mile, db) { return false }
+  if is_in_closure != rulings.is_closed_at(spring.details.mile, db) { return false }
   shown = latest
     else return status is :unknown and every id: Text {
       if db.reports.row(id) is some(report) { not counts_for(report, spring.id) }
@@ -58,19 +59,6 @@ pub spec fn is_vouched_for(mile: Mile, db: State, calendar: Calendar) -> Bool {
   }
 }
 
-// Whether anyone has said that the trail is closed here, however long ago, and hasn't taken that
-// back.
-pub spec fn is_closed_at(mile: Mile, db: State) -> Bool {
-  any id: Text {
-    standing_closure(id, db) is some(span) and span.south <= mile <= span.north
-  }
-}
-
-spec fn standing_closure(id: Str, db: State) -> Span? {
-  report = try db.reports.row(id)
-  if report.withdrawn_by is none and report.finding is :closure(span) { span } else { none }
-}
-
 spec fn counts_for(report: Report, spring_id: Str) -> Bool {
   report.withdrawn_by is none and report.finding is :water(id, _) and id == spring_id
 }
@@ -90,7 +78,7 @@ spec fn decides(report: Report, spring_id: Str, db: State) -> Bool {
 export query all(user: User, db: State, now: Now) -> List<Condition> {
   claim if succeeds { are_all_judged(result, db, trail.calendar(db, now)) }
 
-  of_listed(db, user, trail.calendar(db, now))
+  of_listed(db, user, trail.calendar(db, now), rulings.closures(db))
 }
 
 export query one(user: User, db: State, now: Now, id: Text) -> Condition {
@@ -101,21 +89,21 @@ export query one(user: User, db: State, now: Now, id: Text) -> Condition {
       and is_judged_rightly(result, db, trail.calendar(db, now))
   }
 
-  assess(db, user, trail.calendar(db, now), Listing(id, access.spring(db, id)), closures(db))
+  assess(db, user, trail.calendar(db, now), Listing(id, access.spring(db, id)), rulings.closures(db))
 }
 
-pub fn of_listed(db: State, user: User, calendar: Calendar) -> List<Condition> {
+pub fn of_listed(db: State, user: User, calendar: Calendar, closed: [Span]) -> List<Condition> {
+  proved require rulings.are_the_closures(closed, db)
   claim succeeds and are_all_judged(result, db, calendar)
   claim succeeds and every it in result {
     if it.status is :flowing { is_vouched_for(it.spring.details.mile, db, calendar) }
   }
 
-  closed = closures(db)
   springs.listed(db).map(spring => assess(db, user, calendar, spring, closed))
 }
 
 fn assess(db: State, user: User, calendar: Calendar, spring: Listing, closed: [Span]) -> Condition {
-  proved require are_the_closures(closed, db)
+  proved require rulings.are_the_closures(closed, db)
   claim if db.springs.row(spring.id) is not none { succeeds }
   claim if succeeds {
     result.spring == spring and is_judged_rightly(result, db, calendar)
@@ -130,29 +118,6 @@ fn assess(db: State, user: User, calendar: Calendar, spring: Listing, closed: [S
     latest: latest.map(((id, report)) => reports.show(db, user, calendar, id, report)),
     is_in_closure: closed.any(span => span.has(spring.details.mile)),
   }
-}
-
-spec fn are_the_closures(spans: [Span], db: State) -> Bool {
-  every mile: Mile {
-    (any span in spans { span.south <= mile <= span.north }) == is_closed_at(mile, db)
-  }
-}
-
-fn closures(db: State) -> List<Span> {
-  claim are_the_closures(result, db)
-
-  found = db.reports.all_by(it => it.closure_tenths).to_list()
-  prove every (id, report) in found {
-    standing_closure(id, db) is some(span) and report.finding.span() == span
-  }
-
-  prove every id: Text {
-    if standing_closure(id, db) is not none {
-      any (key, _) in found { key == id }
-    }
-  }
-
-  found.map(((_, report)) => report.finding.span() else panic("a closure has a span"))
 }
 
 // A spring gathers years of reports, but only the last day that has any can affect its status.

@@ -2,9 +2,10 @@ import tasks
 import test_tabs { css }
 import server/scenarios { TestClient, anonymous, wait }
 import ../share/miles { Mile, Span }
+import ../share/walks { Walk }
 import ./account { joined }
 import ./main { play }
-import ./people { invited }
+import ./people { id_of, invited }
 import ./positions { northbound, set_walk }
 import ./reports { day_before_scene, logged, post_report }
 import ./springs { add_spring }
@@ -176,5 +177,51 @@ test "Reports lists each follow-up, and a ranger can find its writer" with test_
       == ["Closure: cleared miles 36.0 to 40.5", "Fallen tree: still there mile 27.0 Stale"]
     tab.click("Show email for Closure: cleared, miles 36.0 to 40.5")
     expect tab.is_visible("Walked through") and tab.is_visible("cy@example.com")
+  })
+}
+
+// ## Stretches
+
+fn stretches(hiker: TestClient) -> List<Mile> {
+  hiker.send(Server.outlook.mine())?.strip.carries.map(it => it.length) else []
+}
+
+test "a closure's springs count again once a ranger clears it, on every screen" with test_tabs {
+  play(() => {
+    Board { rae, ann, bo, cy, closure, .. } = set_up_obstacles()
+    _ = say(cy, closure, :cleared, 1)
+    expect stretches(ann) == [4.2, 47.1]
+
+    raes = say(rae, closure, :cleared, 0)
+    expect stretches(ann) == [4.2, 13.8, 33.3]
+    tab = ann.open_tab("/")
+    expect tab.count(css(".ground .closed, .ground .is-shut")) == 0
+    expect not tab.is_visible("In a closure")
+    tab.click("Springs")
+    expect tab.texts(css(".arches b")) == ["24.2 mi", "13.8 mi", "33.3 mi", "48.7 mi"]
+    expect tab.count(css(".ground .closed")) == 0 and not tab.is_visible("In a closure")
+    tab.click("Cold Creek")
+    expect tab.texts(css(".judgment")) == ["Flowing Last seen flowing today."]
+    set_walk(bo, Walk { ..northbound, mile: 71.3, direction: :southbound })
+    expect stretches(bo)[0] == 33.3
+
+    rae.send(Server.reports.withdraw(raes))
+    expect stretches(ann) == [4.2, 47.1]
+  })
+}
+
+test "a spring stays closed until each closure over it is cleared" {
+  play(() => {
+    Board { rae, ann, bo, cy, closure, .. } = set_up_obstacles()
+    bos = post_report(bo, :closure(Span.between(38, 39)), days_ago: 9)
+    _ = say(rae, closure, :cleared, 1)
+    expect stretches(ann) == [4.2, 47.1]
+    _ = say(cy, bos, :cleared, 0)
+    expect stretches(ann) == [4.2, 13.8, 33.3]
+
+    cy_id = id_of(rae, "cy")
+    expect rae.send(Server.reports.count_standing(cy_id)) == 1
+    expect rae.send(Server.reports.withdraw_all(cy_id)) == 1
+    expect stretches(ann) == [4.2, 47.1] and standing_of(ann, closure) == "cleared, by rae"
   })
 }

@@ -9,6 +9,7 @@ import ./access
 import ./conditions { Condition }
 import ./itinerary { Day, Note }
 import ./reports { Posted }
+import ./rulings
 import ./state { State }
 import ./strips
 import ./trail
@@ -38,10 +39,10 @@ spec fn is_right(outlook: Outlook, walk: Walk, db: State, calendar: Calendar) ->
       and outlook.strip.direction == walk.direction
       and surveys.covers_the_days(outlook.strip.span, walk, described.length)
       and strips.has_pins_for(outlook.strip, springs)
+      and strips.has_the_closures(outlook.strip, db)
       and any posted: List<Posted> {
         itinerary.are_the_notices(posted, db, calendar)
           and itinerary.is_itinerary(outlook.days, walk, described.length, springs, posted)
-          and strips.has_closures_for(outlook.strip, posted)
           and every note in outlook.later {
             note.is_about_one_of(springs) and itinerary.is_right(note, walk)
           }
@@ -94,12 +95,13 @@ export query mine(user: User, db: State, now: Now) -> Outlook? {
 
   // Rangers can't see positions, so they may have shortened the trail under one.
   walk = Walk { ..saved, mile: min(saved.mile, described.length) }
-  springs = conditions.of_listed(db, user, calendar)
+  closed = rulings.closures(db)
+  springs = conditions.of_listed(db, user, calendar, closed)
   posted = itinerary.notices(db, user, calendar)
-  survey = strips.survey(described, calendar, springs, posted)
+  survey = strips.survey(described, calendar, springs, closed)
   strip = survey.ahead(walk)
-  proof strips.strip_is_drawn_rightly(strip, survey, springs, posted)
-  proof strips.pins_are_true(survey, springs, posted, db)
+  proof strips.strip_is_drawn_rightly(strip, survey, springs, db)
+  proof strips.pins_are_true(survey, springs, db)
   prove every carry in strip.carries {
     if carry.to.landmark is :spring(_) {
       any it in springs {

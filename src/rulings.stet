@@ -1,5 +1,6 @@
 // Which report decides whether a fallen tree or a closure is still there.
-import ./state { Report, State }
+import ../share/miles { Mile, Span }
+import ./state { Finding, Report, State }
 
 // `report` is the one that decides the obstacle with this `id`.
 pub data Ruling { id: Text, report_id: Text, report: Report, is_reported_open: Bool }
@@ -84,6 +85,29 @@ pub spec fn is_right(ruling: Ruling, db: State) -> Bool {
     }
 }
 
+// Whether the report that decides the obstacle says that the trail is closed over this span.
+spec fn closes(id: Str, span: Span, db: State) -> Bool {
+  any key: Text {
+    decides(key, id, db)
+      and word_on(id, key, db) is some(report)
+      and says_still_there(report)
+      and report.finding == Finding.closure(span)
+  }
+}
+
+pub spec fn is_closed(span: Span, db: State) -> Bool {
+  any id: Text { closes(id, span, db) }
+}
+
+// Whether an uncleared closure covers this mile, however stale it is.
+pub spec fn is_closed_at(mile: Mile, db: State) -> Bool {
+  any span: Span { is_closed(span, db) and span.south <= mile <= span.north }
+}
+
+pub spec fn are_the_closures(spans: [Span], db: State) -> Bool {
+  every span: Span { spans.has(span) == is_closed(span, db) }
+}
+
 // ## Working them out
 
 // This is none if the obstacle is gone, or there never was one with this id.
@@ -117,4 +141,19 @@ fn weight(report: Report) -> Int {
   4 * Int(report.seen_on.day_number())
     + (if report.is_from_ranger { 2 } else { 0 })
     + (if report.is_clearing() { 0 } else { 1 })
+}
+
+// The spans of the uncleared closures.
+pub fn closures(db: State) -> List<Span> {
+  claim are_the_closures(result, db)
+
+  on_each(db, db.reports.all_by(it => it.closure_tenths).to_list())
+    .filter(ruling => not ruling.report.is_clearing())
+    .map(ruling => ruling.report.finding.span() else panic("a closure has a span"))
+}
+
+// One ruling for each obstacle that these reports say is still there.
+fn on_each(db: State, found: [(Text, Report)]) -> List<Ruling> {
+  Set.of(found.map(((key, report)) => report.obstacle_id(key)))
+    .map(id => on(db, id) else panic("an obstacle lasts while a \"Still there\" stands"))
 }

@@ -98,7 +98,7 @@ pub data ReportIndexes {
 
   // So does this, with tips by their day numbers, and then what never leaves the notes.
   notice_day: store.Index<Int>,
-  closure_tenths: store.Index<Int>,  // This has the closures, by their south ends.
+  closure_tenths: store.Index<Int>,  // This has each "Still there" of a closure, by its south end.
 }
 
 pub ReportIndexes is store.Indexes<Text, Report> {
@@ -112,8 +112,9 @@ pub ReportIndexes is store.Indexes<Text, Report> {
       @obstacle_and_day.add((report.obstacle_id(id), report.seen_on))
     }
 
-    if report.follow_up is not none { return }
+    if report.is_clearing() { return }
     if report.finding is :closure(span) { @closure_tenths.add(span.south.units) }
+    if report.follow_up is not none { return }
     match report.finding {
       :water(_, _) => {}
       :tip(_) => @notice_day.add(report.seen_on.day_number())

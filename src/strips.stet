@@ -7,8 +7,7 @@ import ../share/pins { Pin }
 import ../share/surveys { Strip, Survey }
 import ../share/water { Calendar }
 import ./conditions { Condition }
-import ./itinerary
-import ./reports { Posted }
+import ./rulings
 import ./state { State, Trail }
 import ./trail
 
@@ -26,26 +25,26 @@ pub spec fn has_pins_for(strip: Strip, springs: [Condition]) -> Bool {
     }
 }
 
-// Whether the strip has the part of each closure that's on it, and no others.
-pub spec fn has_closures_for(strip: Strip, posted: [Posted]) -> Bool {
+// Whether the strip has the part of each uncleared closure that's on it, and no others.
+pub spec fn has_the_closures(strip: Strip, db: State) -> Bool {
   opaque
 
   (every part in strip.closures {
-    any it in posted { is_part_of(part, it, strip.span) }
+    any closed: Span {
+      rulings.is_closed(closed, db) and is_part_of(part, closed, strip.span)
+    }
   })
-    and every it in posted {
-      if it.finding is :closure(_)
-          and it.span.south <= strip.span.north
-          and strip.span.south <= it.span.north {
-        any part in strip.closures { is_part_of(part, it, strip.span) }
+    and every closed: Span {
+      if rulings.is_closed(closed, db)
+          and closed.south <= strip.span.north
+          and strip.span.south <= closed.north {
+        any part in strip.closures { is_part_of(part, closed, strip.span) }
       }
     }
 }
 
-spec fn is_part_of(part: Span, report: Posted, drawn: Span) -> Bool {
-  report.finding is :closure(_)
-    and part.south == max(report.span.south, drawn.south)
-    and part.north == min(report.span.north, drawn.north)
+spec fn is_part_of(part: Span, closed: Span, drawn: Span) -> Bool {
+  part.south == max(closed.south, drawn.south) and part.north == min(closed.north, drawn.north)
 }
 
 spec fn marks(pin: Pin, condition: Condition) -> Bool {
@@ -60,25 +59,18 @@ spec fn marks(pin: Pin, condition: Condition) -> Bool {
   } and pin.latest == condition.sighting()
 }
 
-// Whether the survey has these springs, and the closures among these reports.
-pub spec fn is_survey_of(whole: Survey, springs: [Condition], posted: [Posted]) -> Bool {
+pub spec fn is_survey_of(whole: Survey, springs: [Condition]) -> Bool {
   whole.pins.size == springs.size
-    and (every i in 0..springs.size { marks(whole.pins[i], springs[i]) })
-    and (every span in whole.closures {
-      any it in posted { it.finding is :closure(_) and it.span == span }
-    })
-    and every it in posted {
-      if it.finding is :closure(_) { whole.closures.has(it.span) }
-    }
+    and every i in 0..springs.size { marks(whole.pins[i], springs[i]) }
 }
 
 pub fn survey(
   described: Trail,
   calendar: Calendar,
   springs: [Condition],
-  posted: [Posted],
+  closed: [Span],
 ) -> Survey {
-  claim is_survey_of(result, springs, posted) and result.calendar == calendar
+  claim is_survey_of(result, springs) and result.closures == closed and result.calendar == calendar
   claim result.trail == ends_of(described)
 
   Survey {
@@ -86,7 +78,7 @@ pub fn survey(
     trail: ends_of(described),
     span: described.span(),
     pins: springs.map(pin_for),
-    closures: posted.filter(it => it.finding is :closure(_)).map(it => it.span),
+    closures: closed,
   }
 }
 
@@ -119,7 +111,7 @@ pub spec fn counts_on_sure_water(strip: Strip, db: State, calendar: Calendar) ->
   every carry in strip.carries {
     if carry.to.landmark is :spring(_) {
       conditions.is_vouched_for(carry.to.mile, db, calendar)
-        and not conditions.is_closed_at(carry.to.mile, db)
+        and not rulings.is_closed_at(carry.to.mile, db)
     } else {
       carry.to.mile == 0 or db.trail?.length == carry.to.mile
     }
@@ -136,34 +128,29 @@ pub spec fn stays_true(kept: Survey, db: State, calendar: Calendar) -> Bool {
         conditions.is_vouched_for(mile, db, Calendar {
           ..calendar,
           today: max(calendar.today, day),
-        }) and not conditions.is_closed_at(mile, db)
+        }) and not rulings.is_closed_at(mile, db)
       }
     }
   }
 }
 
-pub proof fn strip_is_drawn_rightly(
-  strip: Strip,
-  whole: Survey,
-  springs: [Condition],
-  posted: [Posted],
-) {
-  require is_survey_of(whole, springs, posted) and strip.survey().is_part_of(whole)
+pub proof fn strip_is_drawn_rightly(strip: Strip, whole: Survey, springs: [Condition], db: State) {
+  require rulings.are_the_closures(whole.closures, db)
+  require is_survey_of(whole, springs) and strip.survey().is_part_of(whole)
 
   claim has_pins_for(strip, springs)
-  claim has_closures_for(strip, posted)
+  claim has_the_closures(strip, db)
 }
 
 // What a pin says of a spring is so in the saved rows, today and on any later day.
-pub proof fn pins_are_true(whole: Survey, springs: [Condition], posted: [Posted], db: State) {
-  require is_survey_of(whole, springs, posted)
-    and conditions.are_all_judged(springs, db, whole.calendar)
+pub proof fn pins_are_true(whole: Survey, springs: [Condition], db: State) {
+  require is_survey_of(whole, springs) and conditions.are_all_judged(springs, db, whole.calendar)
 
   claim stays_true(whole, db, whole.calendar)
   claim every pin in whole.pins {
     if pin.is_dependable() {
       conditions.is_vouched_for(pin.mile, db, whole.calendar)
-        and not conditions.is_closed_at(pin.mile, db)
+        and not rulings.is_closed_at(pin.mile, db)
     }
   }
 }
@@ -184,13 +171,7 @@ export query whole_trail(user: User, db: State, now: Now) -> Strip {
     }
   }
 
-  claim if succeeds {
-    any notices: List<Posted> {
-      itinerary.are_the_notices(notices, db, trail.calendar(db, now))
-        and has_closures_for(result, notices)
-    }
-  }
-
+  claim if succeeds { has_the_closures(result, db) }
   claim if succeeds {
     result.calendar == trail.calendar(db, now)
       and counts_on_sure_water(result, db, result.calendar)
@@ -198,12 +179,12 @@ export query whole_trail(user: User, db: State, now: Now) -> Strip {
   }
 
   (described, calendar) = (trail.saved(db), trail.calendar(db, now))
-  springs = conditions.of_listed(db, user, calendar)
-  posted = itinerary.notices(db, user, calendar)
-  surveyed = survey(described, calendar, springs, posted)
+  closed = rulings.closures(db)
+  springs = conditions.of_listed(db, user, calendar, closed)
+  surveyed = survey(described, calendar, springs, closed)
   strip = surveyed.end_to_end()
-  proof strip_is_drawn_rightly(strip, surveyed, springs, posted)
-  proof pins_are_true(surveyed, springs, posted, db)
+  proof strip_is_drawn_rightly(strip, surveyed, springs, db)
+  proof pins_are_true(surveyed, springs, db)
   proof a_part_stays_true(strip.survey(), surveyed, db)
   strip
 }
