@@ -79,6 +79,18 @@ pub fn Walk.mile_after(self, days: Size, length: Mile) -> Mile {
   }
 }
 
+// What the coming days cover, on a trail of this length.
+pub fn Walk.coming(self, length: Mile) -> Span {
+  claim if @mile <= length {
+    match @direction {
+      :northbound => result.south == @mile and result.north == min(@mile + @pace * @days, length)
+      :southbound => result.north == @mile and result.south == max(@mile - @pace * @days, 0)
+    }
+  }
+
+  Span.between(@mile, @mile_after(@days, length))
+}
+
 // What's left to walk of a trail of this length.
 pub fn Walk.remaining(self, length: Mile) -> Span {
   claim if @direction is :southbound { result.south == 0 and result.north == @mile }

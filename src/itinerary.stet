@@ -4,10 +4,11 @@ import ../share/miles { Mile, Span }
 import ../share/walks { Placed, Walk }
 import ../share/water { Calendar }
 import ./conditions { Condition }
+import ./obstacles { Obstacle }
 import ./reports { Posted }
 import ./state { Report, State }
 
-pub type Subject = spring(Condition) | report(Posted)
+pub type Subject = spring(Condition) | obstacle(Obstacle) | tip(Posted)
 
 // `distance` is from where the hiker stands.
 pub data Note { key id: Text, subject: Subject, distance: Mile }
@@ -21,39 +22,49 @@ pub spec fn Note.is_about_one_of(self, springs: [Condition]) -> Bool {
   @subject is :spring(it) and springs.has(it)
 }
 
-// The reports that aren't about water. A tree stays down and a trail stays closed until someone
-// withdraws the report, but a tip goes when it's stale.
-spec fn is_notice(report: Report, calendar: Calendar) -> Bool {
-  report.withdrawn_by is none and match report.finding {
-    :water(_, _) => false
-    :fallen_tree(_) | :closure(_) => true
-    :tip(_) => calendar.today.day_number() - report.seen_on.day_number() <= calendar.fresh_days
-  }
+// What has a note, besides springs.
+pub data Notices { obstacles: List<Obstacle>, tips: List<Posted> }
+
+pub spec fn are_the_notices(posted: Notices, span: Span, db: State, calendar: Calendar) -> Bool {
+  obstacles.are_the_news(posted.obstacles, span, db, calendar)
+    and are_the_tips(posted.tips, db, calendar)
 }
 
-// Whether these are all of the notices, once each, and no other reports.
-pub spec fn are_the_notices(posted: [Posted], db: State, calendar: Calendar) -> Bool {
+pub fn notices(db: State, user: User, calendar: Calendar, span: Span) -> Notices {
+  claim succeeds and are_the_notices(result, span, db, calendar)
+
+  Notices { obstacles: obstacles.news_in(db, user, calendar, span), tips: tips(db, user, calendar) }
+}
+
+spec fn is_current_tip(report: Report, calendar: Calendar) -> Bool {
+  report.withdrawn_by is none
+    and report.finding is :tip(_)
+    and calendar.today.day_number() - report.seen_on.day_number() <= calendar.fresh_days
+}
+
+// Whether these are all of the tips that aren't stale, once each, and no other reports.
+spec fn are_the_tips(posted: [Posted], db: State, calendar: Calendar) -> Bool {
   (every shown in posted {
     reports.is_faithful(shown, db, calendar)
       and db.reports.row(shown.id) is some(report)
-      and is_notice(report, calendar)
+      and is_current_tip(report, calendar)
   })
     and (every id: Text {
-      if db.reports.row(id) is some(report) and is_notice(report, calendar) {
+      if db.reports.row(id) is some(report) and is_current_tip(report, calendar) {
         any shown in posted { shown.id == id }
       }
     })
     and posted.all_distinct(shown => shown.id)
 }
 
-pub fn notices(db: State, user: User, calendar: Calendar) -> List<Posted> {
-  claim succeeds and are_the_notices(result, db, calendar)
+fn tips(db: State, user: User, calendar: Calendar) -> List<Posted> {
+  claim succeeds and are_the_tips(result, db, calendar)
 
   // They go through a map so that a proof can tell that none comes twice.
   db.reports
-    .all_by(it => it.notice_day)
+    .all_by(it => it.tip_day)
     .from(Int(calendar.today.day_number()) - calendar.fresh_days)
-    .reversed()  // so that a tip follows a closure or a tree at its mile
+    .reversed()
     .to_map()
     .map((id, report) => reports.show(db, user, calendar, id, report))
 }
@@ -64,7 +75,7 @@ pub spec fn is_itinerary(
   walk: Walk,
   length: Mile,
   springs: [Condition],
-  posted: [Posted],
+  posted: Notices,
 ) -> Bool {
   left = if walk.direction is :northbound { length - walk.mile } else { walk.mile }
 
@@ -95,8 +106,8 @@ spec fn are_nearest_first(notes: [Note]) -> Bool {
   }
 }
 
-spec fn subjects_of(springs: [Condition], posted: [Posted]) -> [Subject] {
-  springs.map(it => Subject.spring(it)) + posted.map(it => Subject.report(it))
+spec fn subjects_of(springs: [Condition], posted: Notices) -> [Subject] {
+  springs.map(it => Subject.spring(it)) + posted.obstacles.map(it => Subject.obstacle(it)) + posted.tips.map(it => Subject.tip(it))
 }
 
 spec fn is_met_on(day: Int, walk: Walk, subject: Subject) -> Bool {
@@ -113,12 +124,13 @@ pub spec fn is_right(note: Note, walk: Walk) -> Bool {
 spec fn place_of(subject: Subject) -> Span {
   match subject {
     :spring(it) => Span { south: it.spring.details.mile, north: it.spring.details.mile }
-    :report(it) => it.span
+    :obstacle(it) => it.deciding.span
+    :tip(it) => it.span
   }
 }
 
 // There are fewer days than the hiker asked for if the trail ends sooner.
-pub fn days(walk: Walk, length: Mile, springs: [Condition], posted: [Posted]) -> List<Day> {
+pub fn days(walk: Walk, length: Mile, springs: [Condition], posted: Notices) -> List<Day> {
   claim if walk.mile <= length { is_itinerary(result, walk, length, springs, posted) }
 
   notes = notes_in_order(walk, springs, posted)
@@ -136,7 +148,7 @@ pub proof fn water_in_reach_has_a_note(
   walk: Walk,
   length: Mile,
   springs: [Condition],
-  posted: [Posted],
+  posted: Notices,
   spring: Condition,
 ) {
   require is_itinerary(plan, walk, length, springs, posted) and springs.has(spring)
@@ -195,7 +207,7 @@ pub fn farther_springs(walk: Walk, span: Span, springs: [Condition]) -> List<Not
     })
 }
 
-fn notes_in_order(walk: Walk, springs: [Condition], posted: [Posted]) -> List<Note> {
+fn notes_in_order(walk: Walk, springs: [Condition], posted: Notices) -> List<Note> {
   claim every subject: Subject {
     result.count(note => note.subject == subject)
       == if walk.comes_to(place_of(subject)) {
@@ -211,7 +223,7 @@ fn notes_in_order(walk: Walk, springs: [Condition], posted: [Posted]) -> List<No
   things = springs.map(it => Placed {
     span: Span.at(it.spring.details.mile),
     item: Subject.spring(it),
-  }) + posted.map(it => Placed { span: it.span, item: Subject.report(it) })
+  }) + posted.obstacles.map(it => Placed { span: it.deciding.span, item: Subject.obstacle(it) }) + posted.tips.map(it => Placed { span: it.span, item: Subject.tip(it) })
 
   met = walk.in_order(things)
   prove every thing in things { thing.span == place_of(thing.item) }
@@ -236,6 +248,7 @@ fn notes_in_order(walk: Walk, springs: [Condition], posted: [Posted]) -> List<No
 fn Subject.id(self) -> Text {
   match self {
     :spring(condition) => condition.spring.id
-    :report(report) => report.id
+    :obstacle(obstacle) => obstacle.id
+    :tip(report) => report.id
   }
 }

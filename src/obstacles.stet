@@ -2,6 +2,7 @@
 import calls
 import time { Date }
 import server/backend { Now, Tx, User }
+import ../share/miles { Span }
 import ../share/water { Calendar }
 import ./access
 import ./reports { FollowUp, Posted, Remark, Verdict }
@@ -46,6 +47,40 @@ fn show(db: State, user: User, calendar: Calendar, ruling: Ruling) -> Obstacle {
     is_cleared: report.is_clearing(),
     is_reported_open,
   }
+}
+
+// Whether these are the obstacles in `span`, once each, less those whose "Cleared" is stale.
+pub spec fn are_the_news(all: [Obstacle], span: Span, db: State, calendar: Calendar) -> Bool {
+  (every shown in all {
+    is_right(shown, db, calendar)
+      and not (shown.is_cleared and shown.deciding.days_old > calendar.fresh_days)
+  })
+    and (every id: Text {
+      if rulings.lasts_in(span, id, db) and not was_cleared_long_ago(id, db, calendar) {
+        any shown in all { shown.id == id }
+      }
+    })
+    and all.all_distinct(shown => shown.id)
+}
+
+spec fn was_cleared_long_ago(id: Str, db: State, calendar: Calendar) -> Bool {
+  any key: Text {
+    rulings.decides(key, id, db)
+      and rulings.word_on(id, key, db) is some(report)
+      and not rulings.says_still_there(report)
+      and calendar.today.day_number() - report.seen_on.day_number() > calendar.fresh_days
+  }
+}
+
+pub fn news_in(db: State, user: User, calendar: Calendar, span: Span) -> List<Obstacle> {
+  claim succeeds and are_the_news(result, span, db, calendar)
+
+  rulings.within(db, span)
+    .filter(
+      it => not it.report.is_clearing()
+        or time.days_between(it.report.seen_on, calendar.today) <= calendar.fresh_days
+    )
+    .map(ruling => show(db, user, calendar, ruling))
 }
 
 // This is none once it's gone, just as for any other id, so it says nothing of a withdrawn report.

@@ -1,5 +1,5 @@
 import tasks
-import test_tabs { css }
+import test_tabs { BrowserTab, css }
 import server/scenarios { TestClient, anonymous, wait }
 import ../share/miles { Mile, Span }
 import ../share/walks { Walk }
@@ -7,7 +7,7 @@ import ./account { joined }
 import ./main { play }
 import ./people { id_of, invited }
 import ./positions { northbound, set_walk }
-import ./reports { day_before_scene, logged, post_report }
+import ./reports { day_before_scene, logged, post_report, put_away }
 import ./springs { add_spring }
 import ./trail { change_trail, juniper_crest, set_up_trail }
 import ./outlook
@@ -223,5 +223,101 @@ test "a spring stays closed until each closure over it is cleared" {
     expect rae.send(Server.reports.count_standing(cy_id)) == 1
     expect rae.send(Server.reports.withdraw_all(cy_id)) == 1
     expect stretches(ann) == [4.2, 47.1] and standing_of(ann, closure) == "cleared, by rae"
+  })
+}
+
+// ## Notes
+
+// The headlines of a day's trees and closures, apart from any that are folded away.
+pub fn obstacle_notes(tab: BrowserTab, day: Int) -> List<Text> {
+  tab.texts(css("#day-{day} > ol > li > .note:not(:has(.verdict)) .headline"))
+}
+
+pub fn folded_lines(tab: BrowserTab) -> List<Text> { tab.texts(css(".day summary")) }
+
+test "a tree is one note, with its deciding report, until it's cleared" with test_tabs {
+  play(() => {
+    Board { rae, ann, cy, tree, .. } = set_up_obstacles()
+    _ = say(cy, tree, :still_there, 1, "Easy to step over")
+    _ = say(joined("di"), tree, :cleared, 1)
+    tab = ann.open_tab("/")
+    expect obstacle_notes(tab, 1) == ["Fallen tree mile 27.0"] and folded_lines(tab) == []
+    expect tab.texts(css("#day-1 .distance")) == ["in 4.2 mi", "in 7.0 mi"]
+    expect tab.texts(css("#day-1 .remark")) == ["First report: Big pine", "Easy to step over"]
+    expect tab.is_visible("cy, yesterday (Feb 28)")
+
+    _ = say(rae, tree, :cleared, 1)
+    tab.reload()
+    expect obstacle_notes(tab, 1) == [] and tab.texts(css("#day-1 summary")) == ["1 cleared"]
+    expect not tab.is_visible("Big pine")
+  })
+}
+
+test "the folded line opens to show what's cleared, in walking order" with test_tabs {
+  play(() => {
+    Board { rae, ann, cy, tree, closure, .. } = set_up_obstacles()
+    for id in [closure, tree, post_report(cy, :fallen_tree(37), 3)] {
+      _ = say(rae, id, :cleared, 1)
+    }
+
+    set_walk(ann, Walk { mile: 45, direction: :southbound, pace: 20, days: 1 })
+    tab = ann.open_tab("/")
+    tab.click("3 cleared")
+    expect tab.texts(css("details .distance")) == ["in 4.5 mi", "in 8.0 mi", "in 18.0 mi"]
+    expect tab.texts(css("details strong"))
+      == ["Closure: cleared", "Fallen tree: cleared", "Fallen tree: cleared"]
+  })
+}
+
+test "a cleared tree leaves the folded line when that report is stale, with a signal or without"
+    with test_tabs {
+  set_time_limit(3m)
+  play(() => {
+    Board { ann, bo, cy, tree, .. } = set_up_obstacles()
+    _ = (say(cy, tree, :cleared, 7), say(bo, tree, :still_there, 8))
+    tab = ann.open_tab("/")
+    expect obstacle_notes(tab, 1) == [] and folded_lines(tab) == ["1 cleared"]
+    tab.set_network(each(:ok, :offline))
+    put_away(tab, 24h)
+    wait(15s)
+    expect obstacle_notes(tab, 1) == [] and folded_lines(tab) == []
+    expect obstacle_notes(tab, 2) == ["Trail closed miles 36.0 to 40.5 Stale"]
+  })
+}
+
+test "a ranger's closure that a hiker found open is still hers, and says so" with test_tabs {
+  play(() => {
+    Board { ann, cy, closure, .. } = set_up_obstacles()
+    _ = say(cy, closure, :cleared, 1)
+    tab = ann.open_tab("/")
+    expect obstacle_notes(tab, 2) == ["Trail closed miles 36.0 to 40.5 Stale"]
+    expect tab.is_visible("rae, 9 days ago (Feb 20)") and folded_lines(tab) == []
+    expect tab.is_visible("Reported open, not confirmed by a ranger")
+  })
+}
+
+test "a closure outlasts its first report, without its words, while a Still there stands"
+    with test_tabs {
+  play(() => {
+    Board { rae, ann, bo, cy, closure, .. } = set_up_obstacles(is_bos_closure: true)
+    cys = say(cy, closure, :cleared, 1)
+    expect stretches(ann) == [4.2, 13.8, 33.3]
+    raes = say(rae, closure, :still_there, 4)
+    expect stretches(ann) == [4.2, 47.1]
+
+    bo.send(Server.reports.withdraw(closure))
+    tab = ann.open_tab("/")
+    expect stretches(ann) == [4.2, 47.1] and tab.is_visible("rae, 4 days ago (Feb 25)")
+    expect tab.count(css(".ground .closed")) == 1
+    for address in ["/springs", "/reports"] { tab.visit(address) }
+    expect tab.received_text().contains("Big pine")
+      and not tab.received_text().contains("Bridge out")
+
+    rae.send(Server.reports.withdraw(raes))
+    tab.visit("/")
+    expect stretches(ann) == [4.2, 13.8, 33.3]
+    expect obstacle_notes(tab, 2) == [] and folded_lines(tab) == []
+    expect say(cy, closure, each(Verdict.all), 0) fails e and e.kind is :not_found
+    expect logged(ann)[0].id == cys
   })
 }

@@ -7,8 +7,7 @@ import ../share/walks { Walk }
 import ../share/water { Calendar }
 import ./access
 import ./conditions { Condition }
-import ./itinerary { Day, Note }
-import ./reports { Posted }
+import ./itinerary { Day, Note, Notices }
 import ./rulings
 import ./state { State }
 import ./strips
@@ -40,8 +39,8 @@ spec fn is_right(outlook: Outlook, walk: Walk, db: State, calendar: Calendar) ->
       and surveys.covers_the_days(outlook.strip.span, walk, described.length)
       and strips.has_pins_for(outlook.strip, springs)
       and strips.has_the_closures(outlook.strip, db)
-      and any posted: List<Posted> {
-        itinerary.are_the_notices(posted, db, calendar)
+      and any posted: Notices {
+        itinerary.are_the_notices(posted, walk.coming(described.length), db, calendar)
           and itinerary.is_itinerary(outlook.days, walk, described.length, springs, posted)
           and every note in outlook.later {
             note.is_about_one_of(springs) and itinerary.is_right(note, walk)
@@ -97,7 +96,7 @@ export query mine(user: User, db: State, now: Now) -> Outlook? {
   walk = Walk { ..saved, mile: min(saved.mile, described.length) }
   closed = rulings.closures(db)
   springs = conditions.of_listed(db, user, calendar, closed)
-  posted = itinerary.notices(db, user, calendar)
+  posted = itinerary.notices(db, user, calendar, walk.coming(described.length))
   survey = strips.survey(described, calendar, springs, closed)
   strip = survey.ahead(walk)
   proof strips.strip_is_drawn_rightly(strip, survey, springs, db)

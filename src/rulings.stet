@@ -108,6 +108,17 @@ pub spec fn are_the_closures(spans: [Span], db: State) -> Bool {
   every span: Span { spans.has(span) == is_closed(span, db) }
 }
 
+// Whether a "Still there" stands for the obstacle, somewhere in `span`.
+pub spec fn lasts_in(span: Span, id: Str, db: State) -> Bool {
+  any key: Text {
+    word_on(id, key, db) is some(report)
+      and says_still_there(report)
+      and report.finding.span() is some(place)
+      and place.south <= span.north
+      and span.south <= place.north
+  }
+}
+
 // ## Working them out
 
 // This is none if the obstacle is gone, or there never was one with this id.
@@ -150,6 +161,25 @@ pub fn closures(db: State) -> List<Span> {
   on_each(db, db.reports.all_by(it => it.closure_tenths).to_list())
     .filter(ruling => not ruling.report.is_clearing())
     .map(ruling => ruling.report.finding.span() else panic("a closure has a span"))
+}
+
+// The obstacles that are at least partly in `span`, cleared or not. The last to be reported is first.
+pub fn within(db: State, span: Span) -> List<Ruling> {
+  claim every ruling in result { is_right(ruling, db) and lasts_in(span, ruling.id, db) }
+  claim every id: Text {
+    if lasts_in(span, id, db) { any ruling in result { ruling.id == id } }
+  }
+
+  claim result.all_distinct(ruling => ruling.id)
+
+  (south, north) = (span.south.units, span.north.units)
+  trees = db.reports.all_by(it => it.tree_tenths).from(south).through(north).to_list()
+  closed = db.reports
+    .all_by(it => it.closure_tenths)
+    .through(north)
+    .to_list()
+    .filter(((_, report)) => report.finding is :closure(it) and it.north >= span.south)
+  on_each(db, trees + closed).sorted_by(ruling => ruling.id[..]).reversed()
 }
 
 // One ruling for each obstacle that these reports say is still there.

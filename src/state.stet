@@ -96,9 +96,11 @@ pub data ReportIndexes {
   obstacle_and_day: store.Index<(Text, Date)>,
   north_tenths: store.Index<Int>,  // This has the reports that aren't about water.
 
-  // So does this, with tips by their day numbers, and then what never leaves the notes.
-  notice_day: store.Index<Int>,
-  closure_tenths: store.Index<Int>,  // This has each "Still there" of a closure, by its south end.
+  tip_day: store.Index<Int>,
+
+  // These two have each "Still there", which a first report counts as, by its south end.
+  tree_tenths: store.Index<Int>,
+  closure_tenths: store.Index<Int>,
 }
 
 pub ReportIndexes is store.Indexes<Text, Report> {
@@ -112,13 +114,11 @@ pub ReportIndexes is store.Indexes<Text, Report> {
       @obstacle_and_day.add((report.obstacle_id(id), report.seen_on))
     }
 
-    if report.is_clearing() { return }
-    if report.finding is :closure(span) { @closure_tenths.add(span.south.units) }
-    if report.follow_up is not none { return }
     match report.finding {
       :water(_, _) => {}
-      :tip(_) => @notice_day.add(report.seen_on.day_number())
-      :fallen_tree(_) | :closure(_) => @notice_day.add(Int.max_value())
+      :tip(_) => @tip_day.add(report.seen_on.day_number())
+      :fallen_tree(mile) => if not report.is_clearing() { @tree_tenths.add(mile.units) }
+      :closure(span) => if not report.is_clearing() { @closure_tenths.add(span.south.units) }
     }
   }
 }

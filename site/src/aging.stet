@@ -5,6 +5,7 @@ import ../../share/surveys { Strip }
 import ../../share/water { Status }
 import ../../src/conditions { Condition }
 import ../../src/itinerary { Day, Note }
+import ../../src/obstacles { Obstacle }
 import ../../src/outlook { Outlook }
 import ../../src/positions { Saved }
 import ../../src/reports { Posted }
@@ -47,6 +48,10 @@ pub fn condition_on(condition: Condition, day: Date) -> Condition {
   Condition { ..condition, status, latest }
 }
 
+pub fn obstacle_on(obstacle: Obstacle, day: Date) -> Obstacle {
+  Obstacle { ..obstacle, deciding: report_on(obstacle.deciding, day) }
+}
+
 pub fn position_on(saved: Saved, day: Date) -> Saved {
   Saved { ..saved, days_old: max(saved.days_old, time.days_between(saved.saved_on, day)) }
 }
@@ -81,16 +86,21 @@ pub fn outlook_on(heard: Outlook, day: Date) -> Outlook {
 }
 
 fn notes_on(notes: [Note], day: Date) -> List<Note> {
-  notes.map(note => note_on(note, day)).filter(note => not is_stale_tip(note))
+  notes.map(note => note_on(note, day)).filter(note => not has_lapsed(note))
 }
 
 fn note_on(note: Note, day: Date) -> Note {
   match note.subject {
     :spring(condition) => Note { ..note, subject: :spring(condition_on(condition, day)) }
-    :report(report) => Note { ..note, subject: :report(report_on(report, day)) }
+    :obstacle(obstacle) => Note { ..note, subject: :obstacle(obstacle_on(obstacle, day)) }
+    :tip(report) => Note { ..note, subject: :tip(report_on(report, day)) }
   }
 }
 
-fn is_stale_tip(note: Note) -> Bool {
-  note.subject is :report(report) and report.finding is :tip(_) and report.fresh_days_left < 0
+fn has_lapsed(note: Note) -> Bool {
+  match note.subject {
+    :spring(_) => false
+    :obstacle(it) => it.is_cleared and it.deciding.fresh_days_left < 0
+    :tip(report) => report.fresh_days_left < 0
+  }
 }

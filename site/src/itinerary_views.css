@@ -37,6 +37,16 @@ li::before {
 .camp { align-items: center }
 .camp::before { bottom: 50% }
 .tent { grid-column: 2; padding-block: 0.3rem; background: var(--background); text-align: center }
+.folded { display: block; padding-block: 0 }
+.folded details { margin: 0; padding: 0; border: 0 }
+
+.folded summary {
+  width: fit-content;
+  margin-inline-start: calc(var(--distance-width) + 2.1rem + 2 * var(--column-gap));
+  padding-block: 0.6rem;
+  color: var(--muted-foreground);
+}
+
 .nothing { grid-column: 3 }
 .distance { font-size: 0.9em; font-weight: 600; line-height: 2.1rem; text-align: end; white-space: nowrap }
 

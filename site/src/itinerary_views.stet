@@ -6,16 +6,31 @@ import ../../share/walks { Walk }
 import ../../src/conditions { Condition }
 import ../../src/itinerary { Day, Note }
 import ./carry_views { FillUp }
+import ./obstacle_views { ObstacleBody }
 import ./report_views { ReportBody, ReportMarker, Testimony }
 import ./spring_views { SpringMarker, StatusBadges, reason }
 
 // `on.arrive` has the mile that the hiker says they've reached.
 pub view DayOfNotes(day: Day, carries: List<Carry>, on.arrive: Mile) {
+  cleared = day.notes.filter(is_cleared)
+
   <div class="day" id="day-{day.number}">
     <h3>"Day {day.number} " <small>"mile {day.from} to {day.to}"</small></h3>
     <ol>
-      for note in day.notes {
+      for note in day.notes if not is_cleared(note) {
         <NoteRow note={note} days_away={day.number - 1} carries={carries}/>
+      }
+      if not cleared.is_empty() {
+        <li class="folded">
+          <details>
+            <summary>"{cleared.size} cleared"</summary>
+            <ol>
+              for note in cleared {
+                <NoteRow note={note} days_away={day.number - 1} carries={carries}/>
+              }
+            </ol>
+          </details>
+        </li>
       }
       if day.notes.is_empty() {
         <li><p class="muted nothing">"There are no springs or reports on this day's walk."</p></li>
@@ -38,6 +53,8 @@ pub view DayOfNotes(day: Day, carries: List<Carry>, on.arrive: Mile) {
     </ol>
   </div>
 }
+
+fn is_cleared(note: Note) -> Bool { note.subject is :obstacle(it) and it.is_cleared }
 
 pub view LaterWater(notes: List<Note>, walk: Walk) {
   day = walk.day_reaching(notes.first()?.distance else return)
@@ -67,7 +84,11 @@ view NoteRow(note: Note, days_away: Int, carries: List<Carry>) {
           }
         </div>
       }
-      :report(report) => {
+      :obstacle(obstacle) => {
+        <ReportMarker report={obstacle.deciding}/>
+        <ObstacleBody obstacle={obstacle}/>
+      }
+      :tip(report) => {
         <ReportMarker report={report}/>
         <ReportBody report={report}/>
       }

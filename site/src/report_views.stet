@@ -108,6 +108,10 @@ fn withdraw(report: Posted) {
 
 pub fn headline(report: Posted) -> Text {
   if report.follow_up is some(it) { return follow_up_headline(report.finding, it.verdict) }
+  subject_of(report)
+}
+
+pub fn subject_of(report: Posted) -> Text {
   match report.finding {
     :water(_, flow) => "{report.spring_name} was {flow.name}"
     :fallen_tree(_) => "Fallen tree"

@@ -1,0 +1,24 @@
+// How a fallen tree or a closure is shown, wherever it appears.
+import ../../src/obstacles { Obstacle }
+import ./report_views { Testimony, headline, place, subject_of }
+
+pub view ObstacleBody(obstacle: Obstacle) {
+  <div class="note">
+    <p class="headline">
+      <strong>{title(obstacle)}</strong>
+      <span class="muted">{place(obstacle.deciding.span)}</span>
+      if obstacle.deciding.fresh_days_left < 0 { <span class="badge">"Stale"</span> }
+    </p>
+    if obstacle.is_reported_open { <ReportedOpen/> }
+    if not obstacle.first_remark.is_blank() {
+      <p class="remark"><span class="muted">"First report: "</span><span>{obstacle.first_remark}</span></p>
+    }
+    <Testimony report={obstacle.deciding}/>
+  </div>
+}
+
+pub view ReportedOpen() { <small class="warning">"Reported open, not confirmed by a ranger"</small> }
+
+pub fn title(obstacle: Obstacle) -> Text {
+  if obstacle.is_cleared { headline(obstacle.deciding) } else { subject_of(obstacle.deciding) }
+}
