@@ -89,7 +89,13 @@ export query one(user: User, db: State, now: Now, id: Text) -> Condition {
       and is_judged_rightly(result, db, trail.calendar(db, now))
   }
 
-  assess(db, user, trail.calendar(db, now), Listing(id, access.spring(db, id)), rulings.closures(db))
+  assess(
+    db,
+    user,
+    trail.calendar(db, now),
+    Listing(id, access.spring(db, id)),
+    rulings.closures(db),
+  )
 }
 
 pub fn of_listed(db: State, user: User, calendar: Calendar, closed: [Span]) -> List<Condition> {

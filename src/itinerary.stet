@@ -107,7 +107,9 @@ spec fn are_nearest_first(notes: [Note]) -> Bool {
 }
 
 spec fn subjects_of(springs: [Condition], posted: Notices) -> [Subject] {
-  springs.map(it => Subject.spring(it)) + posted.obstacles.map(it => Subject.obstacle(it)) + posted.tips.map(it => Subject.tip(it))
+  springs.map(it => Subject.spring(it))
+    + posted.obstacles.map(it => Subject.obstacle(it))
+    + posted.tips.map(it => Subject.tip(it))
 }
 
 spec fn is_met_on(day: Int, walk: Walk, subject: Subject) -> Bool {
@@ -223,7 +225,9 @@ fn notes_in_order(walk: Walk, springs: [Condition], posted: Notices) -> List<Not
   things = springs.map(it => Placed {
     span: Span.at(it.spring.details.mile),
     item: Subject.spring(it),
-  }) + posted.obstacles.map(it => Placed { span: it.deciding.span, item: Subject.obstacle(it) }) + posted.tips.map(it => Placed { span: it.span, item: Subject.tip(it) })
+  })
+    + posted.obstacles.map(it => Placed { span: it.deciding.span, item: Subject.obstacle(it) })
+    + posted.tips.map(it => Placed { span: it.span, item: Subject.tip(it) })
 
   met = walk.in_order(things)
   prove every thing in things { thing.span == place_of(thing.item) }

@@ -163,11 +163,14 @@ pub fn closures(db: State) -> List<Span> {
     .map(ruling => ruling.report.finding.span() else panic("a closure has a span"))
 }
 
-// The obstacles that are at least partly in `span`, cleared or not. The last to be reported is first.
+// The obstacles that are at least partly in `span`, cleared or not. The last to be reported is
+// first.
 pub fn within(db: State, span: Span) -> List<Ruling> {
   claim every ruling in result { is_right(ruling, db) and lasts_in(span, ruling.id, db) }
   claim every id: Text {
-    if lasts_in(span, id, db) { any ruling in result { ruling.id == id } }
+    if lasts_in(span, id, db) {
+      any ruling in result { ruling.id == id }
+    }
   }
 
   claim result.all_distinct(ruling => ruling.id)

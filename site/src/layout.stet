@@ -7,6 +7,7 @@ import widgets/toasts
 import widgets/tooltips
 import ../../src/account
 import ../../src/trail
+import ./follow_up_forms { OpenFollowUp, UnsentFollowUps }
 import ./last_news { LastNews }
 import ./sign_in { SignInAgain }
 
@@ -64,9 +65,11 @@ pub view Shell(children: view()) in Layout {
       if @today is some(today) and @details?.time_zone is some(zone) {
         <LastNews heard={today} time_zone={zone}/>
       }
+      <UnsentFollowUps/>
       children()
     </main>
   </div>
+  <OpenFollowUp/>
   <dialog.ConfirmDialog/>
   <toasts.ToastList/>
   <tooltips.Tooltips/>

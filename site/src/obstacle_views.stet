@@ -1,5 +1,6 @@
 // How a fallen tree or a closure is shown, wherever it appears.
 import ../../src/obstacles { Obstacle }
+import ./follow_up_forms { FollowUpButtons }
 import ./report_views { Testimony, headline, place, subject_of }
 
 pub view ObstacleBody(obstacle: Obstacle) {
@@ -11,13 +12,18 @@ pub view ObstacleBody(obstacle: Obstacle) {
     </p>
     if obstacle.is_reported_open { <ReportedOpen/> }
     if not obstacle.first_remark.is_blank() {
-      <p class="remark"><span class="muted">"First report: "</span><span>{obstacle.first_remark}</span></p>
+      <p class="remark">
+        <span class="muted">"First report: "</span><span>{obstacle.first_remark}</span>
+      </p>
     }
     <Testimony report={obstacle.deciding}/>
+    <p class="row"><FollowUpButtons obstacle={obstacle}/></p>
   </div>
 }
 
-pub view ReportedOpen() { <small class="warning">"Reported open, not confirmed by a ranger"</small> }
+pub view ReportedOpen() {
+  <small class="warning">"Reported open, not confirmed by a ranger"</small>
+}
 
 pub fn title(obstacle: Obstacle) -> Text {
   if obstacle.is_cleared { headline(obstacle.deciding) } else { subject_of(obstacle.deciding) }
