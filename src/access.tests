@@ -23,7 +23,7 @@ test "each route keeps users apart" with scenarios {
     :shared("/_calls/trail/details /_calls/trail/today /_calls/trail/today_if_set_up"),
     :shared_reply("/_calls/outlook/mine"),  // It has other people's reports.
     :shared("/_calls/reports/post /_calls/reports/log /_calls/reports/about_spring"),
-    :shared("/_calls/obstacles/*"),
+    :shared("/_calls/obstacles/* /_calls/reports/about_obstacle"),
     :shared("/_calls/springs/list /_calls/conditions/* /_calls/strips/* /_calls/springs/unlisted"),
   ])
 }

@@ -321,3 +321,66 @@ test "a closure outlasts its first report, without its words, while a Still ther
     expect logged(ann)[0].id == cys
   })
 }
+
+// ## Histories
+
+test "a note and each entry in Reports lead to the history, last seen first" with test_tabs {
+  play(() => {
+    Board { rae, ann, cy, tree, .. } = set_up_obstacles()
+    _ = say(cy, tree, :still_there, 1)
+    _ = (say(joined("di"), tree, :cleared, 1), say(rae, tree, :cleared, 1))
+    ann.send(Server.reports.withdraw(say(ann, tree, :still_there, 0)))
+    tab = ann.open_tab("/")
+    tab.click("1 cleared")
+    tab.click("Fallen tree: cleared")
+    expect tab.texts(css(".standing .headline")) == ["Fallen tree: cleared mile 27.0"]
+    expect tab.texts(css(".reports .byline > :first-child")) == [
+      "rae, yesterday (Feb 28)",
+      "di, yesterday (Feb 28)",
+      "cy, yesterday (Feb 28)",
+      "bo, 30 days ago (Jan 30)",
+    ]
+
+    for entry in ["Fallen tree", "Fallen tree: still there"] {
+      tab.click("Reports")
+      tab.click(entry)
+      expect tab.address() == "/obstacles/{tree}"
+    }
+  })
+}
+
+test "a history's pages have all of its reports, and no others" {
+  play(() => {
+    Board { ann, cy, tree, .. } = set_up_obstacles()
+    posted = List.filled_by(27, days_ago => say(cy, tree, :cleared, days_ago))
+    _ = post_report(cy, :fallen_tree(27))
+    first = ann.send(Server.reports.about_obstacle(tree, ""))
+    second = ann.send(Server.reports.about_obstacle(tree, first.next else ""))
+    expect (first.reports + second.reports).map(it => it.id) == posted + [tree]
+  })
+}
+
+test "a tree that was cleared long ago is brought back from its history" with test_tabs {
+  play(() => {
+    Board { ann, cy, tree, .. } = set_up_obstacles()
+    _ = say(cy, tree, :cleared, 8)
+    tab = joined("di").open_tab("/obstacles/{tree}")
+    expect tab.texts(css(".standing .headline")) == ["Fallen tree: cleared mile 27.0 Stale"]
+    tab.click("Still there: Fallen tree, mile 27.0")
+    tab.click("Post the report")
+    expect obstacle_notes(ann.open_tab("/"), 1) == ["Fallen tree mile 27.0"]
+  })
+}
+
+test "the history of one that's gone has what still stands, and takes no follow-up" with test_tabs {
+  play(() => {
+    Board { ann, bo, cy, tree, .. } = set_up_obstacles()
+    _ = say(cy, tree, :cleared, 1)
+    bo.send(Server.reports.withdraw(tree))
+    tab = ann.open_tab("/reports")
+    tab.click("Fallen tree: cleared")
+    expect tab.texts(css(".headline")) == ["Fallen tree: cleared mile 27.0"]
+    expect tab.has_text(css("main"), "This is off the board") and tab.count(css("main button")) == 0
+    expect not tab.received_text().contains("Big pine")
+  })
+}

@@ -155,6 +155,21 @@ export query about_spring(user: User, db: State, now: Now, id: Text, cursor: Tex
   ReportPage { reports: page.items, next: page.next }
 }
 
+// The history of the tree or the closure with this id. The last to be seen comes first.
+export query about_obstacle(user: User, db: State, now: Now, id: Text, cursor: Text) -> ReportPage {
+  claim if succeeds {
+    every shown in result.reports { is_standing(shown, db, trail.calendar(db, now)) }
+  }
+
+  calendar = trail.calendar(db, now)
+  newest_first = db.reports.all_by(it => it.obstacle_and_day).under(id).reversed()
+  page = newest_first.page(cursor, page_size, (key, report) => {
+    if access.is_public(report) { some(show(db, user, calendar, key, report)) } else { none }
+  })
+
+  ReportPage { reports: page.items, next: page.next }
+}
+
 export mutation post(
   user: User,
   edit db: State,

@@ -4,6 +4,7 @@ import site
 import ./layout { Layout }
 import ./account_screen
 import ./ahead_screen
+import ./obstacle_screen
 import ./people_screen
 import ./reports_screens
 import ./reset_screens

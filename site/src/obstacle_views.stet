@@ -6,7 +6,7 @@ import ./report_views { Testimony, headline, place, subject_of }
 pub view ObstacleBody(obstacle: Obstacle) {
   <div class="note">
     <p class="headline">
-      <strong>{title(obstacle)}</strong>
+      <a href="/obstacles/{obstacle.id}"><strong>{title(obstacle)}</strong></a>
       <span class="muted">{place(obstacle.deciding.span)}</span>
       if obstacle.deciding.fresh_days_left < 0 { <span class="badge">"Stale"</span> }
     </p>

@@ -40,10 +40,15 @@ pub view ReportMarker(report: Posted) {
 pub view ReportBody(report: Posted) {
   <div class="note">
     <p class="headline">
-      if report.finding is :water(spring_id, _) {
-        <a href="/springs/{spring_id}"><strong>{headline(report)}</strong></a>
-      } else {
-        <strong>{headline(report)}</strong>
+      match report.finding {
+        :water(spring_id, _) => <a href="/springs/{spring_id}">
+          <strong>{headline(report)}</strong>
+        </a>
+        :fallen_tree(_)
+          | :closure(_) => <a href="/obstacles/{report.follow_up?.obstacle_id else report.id}">
+            <strong>{headline(report)}</strong>
+          </a>
+        :tip(_) => <strong>{headline(report)}</strong>
       }
       <span class="muted">{place(report.span)}</span>
       match report.withdrawal {

@@ -1,0 +1,1 @@
+.standing { display: flex; gap: 0.9rem }
