@@ -77,7 +77,7 @@ Privacy:
 - Cleared trees and closures are in their day's folded line, in walking order, until the deciding report is stale. They then stay cleared, until a later "Still there".
 - A note and each entry in Reports lead to the tree's or the closure's history, which has its standing reports, last seen first. One that's gone still shows any "Cleared" that stands.
 - A follow-up is begun when "Still there" or "Cleared" is pressed, which takes no signal. Until it's posted or canceled, it waits at the top of every screen, even if its note has gone. It doesn't outlast a reload.
-- "Trees and closures" has all the uncleared ones, by the mile of their south ends, and can be narrowed to the closures that are reported open.
+- "Trees and closures" is reached from Reports. It has all the uncleared ones, by the mile of their south ends, and can be narrowed to the closures that are reported open.
 - The form for a new tree offers "Still there" on the nearest uncleared tree within 0.2 miles, or the southern of two. The offer takes a signal, and posting never waits for it.
 - The drawing names each end of the longest stretch that's a spring, with an arrow if that's past its edge.
 - The first dry stretch begins where the hiker stands. The longest is chosen from those that they start in the coming days, and is the first of any that tie.

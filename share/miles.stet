@@ -8,6 +8,8 @@ pub type Mile = Miles where 0 <= it <= 9_999.9, "Enter a mile from 0 to 9999.9."
 // A piece of the trail, which may be a single place.
 pub data Span { south: Mile, north: Mile } where south <= north
 
+pub const anywhere = Span { south: 0, north: 9_999.9 }
+
 pub fn Span.at(mile: Mile) -> Span { Span { south: mile, north: mile } }
 pub fn Span.between(a: Mile, b: Mile) -> Span { Span { south: min(a, b), north: max(a, b) } }
 

@@ -1,8 +1,10 @@
 // These measure long names on a phone's screen, in a real browser.
 import test_tabs { BrowserTab, css }
 import server/scenarios { TestClient, wait }
+import ../share/miles { Span }
 import ./account { signed_in }
 import ./main { play }
+import ./obstacles { say }
 import ./outlook { looking_ahead, set_up_board }
 import ./people { invited }
 import ./positions { northbound, set_walk }
@@ -31,6 +33,9 @@ fn set_up_long_names() -> (TestClient, Text) {
   (hiker, _) = invited("w".repeat(60), called: "W".repeat(100))
   (near, far) = (add_spring(admin, name, 21), add_spring(admin, name, 90))
   for id in [near, far] { _ = post_report(hiker, :water(id, :flowing)) }
+  closure = post_report(admin, :closure(Span.between(22, 23)), days_ago: 2, remark: name)
+  _ = (say(hiker, closure, :still_there, 1, name), say(hiker, closure, :cleared, 0))
+  _ = say(hiker, post_report(hiker, :fallen_tree(25), days_ago: 1, remark: name), :cleared, 0)
   unlist(admin, add_spring(admin, name, 5))
   (admin, near)
 }
@@ -55,7 +60,9 @@ test "no name runs off any screen, or is cut off" with test_tabs {
     tab.resize(each(390, 800), 800)
     var spilling: List<Text> = if fits(tab) { [] } else { ["the first visit"] }
     set_walk(admin, northbound)
-    for address in "/ /springs /springs/{spring} /reports /people /trail /account".words() {
+    closure = admin.send(Server.obstacles.uncleared())[0].id
+    screens = "/ /springs /springs/{spring} /obstacles /obstacles/{closure} /reports /people /trail"
+    for address in "{screens} /account".words() {
       tab.visit(address)
       if not fits(tab) { spilling.push(address) }
     }
@@ -73,7 +80,10 @@ test "nor does one in anything that opens over a screen" with test_tabs {
     tab.resize(390, 800)
     menu = "Change {"w".repeat(60)}@example.com"
     visits: List<(Text, List<Text>)> = [
-      ("/", ["Update position"]),
+      (
+        "/",
+        ["1 cleared", "Still there: Fallen tree, mile 25.0", "Keep for later", "Update position"],
+      ),
       (
         "/springs/{spring}",
         [css("button", text: "Show email"), "Unlist", "Cancel", css(".byline button")],

@@ -5,6 +5,7 @@ import server/scenarios { becomes_true, consistently, kill, move_clock, start, w
 import ../share/walks { Walk }
 import ./account { joined }
 import ./main { play, play_with_two_clocks }
+import ./obstacles { say }
 import ./outlook { looking_ahead, set_up_board, set_up_open_board }
 import ./positions { northbound, set_walk }
 import ./reports { post_report, put_away }
@@ -62,10 +63,17 @@ test "with no signal, each screen shows what the server would have it show that 
     set_walk(ann, Walk { ..northbound, days: 4 })
     set_walk(cy, Walk { mile: 75, direction: :southbound, pace: 20, days: 2 })
     springs = ranger.send(Server.springs.list())
+    found = ranger.send(Server.obstacles.uncleared())
+    _ = (
+      say(cy, found[0].id, :still_there, 2),
+      say(cy, post_report(cy, :fallen_tree(50), 9), :cleared, 3),
+    )
     days = each(1, 6, 8)
     set_devices_ahead(days)
     tabs = [ann.open_tab("/"), cy.open_tab("/")]
-      + "/ /springs /springs/{springs[1].id} /reports".words().list().map(it => ranger.open_tab(it))
+      + "/ /springs /springs/{springs[1].id} /reports /obstacles /obstacles/{found[0].id}".words()
+        .list()
+        .map(it => ranger.open_tab(it))
     for tab in tabs { tab.set_network(:offline) }
     wait(15s)
     aged = tabs.map(tab => contents(tab))
@@ -211,7 +219,9 @@ test "a weak signal that brings the date, but not all of a screen's news, leaves
     with test_tabs {
   set_time_limit(3m)
   play_with_two_clocks(() => {
-    seep = set_up_board().send(Server.springs.list())[1].id
+    ranger = set_up_board()
+    (seep, tree) =
+      (ranger.send(Server.springs.list())[1].id, ranger.send(Server.obstacles.uncleared())[0].id)
     set_devices_ahead(1)
     visits: List<(Text, Text)> = [
       ("/", "outlook/mine"),
@@ -219,6 +229,9 @@ test "a weak signal that brings the date, but not all of a screen's news, leaves
       ("/springs", "strips/whole_trail"),
       ("/springs/{seep}", "conditions/one"),
       ("/reports", "reports/log"),
+      ("/obstacles", "obstacles/uncleared"),
+      ("/obstacles/{tree}", "obstacles/one"),
+      ("/obstacles/{tree}", "reports/about_obstacle"),
     ]
 
     (tab, (address, lost)) = (looking_ahead(northbound), each(visits))

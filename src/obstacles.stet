@@ -98,6 +98,31 @@ export query one(user: User, db: State, now: Now, id: Text) -> Obstacle? {
   show(db, user, calendar, try rulings.on(db, id))
 }
 
+// From south to north.
+export query uncleared(user: User, db: State, now: Now) -> List<Obstacle> {
+  claim succeeds == (db.trail is not none)
+  claim if succeeds {
+    (every shown in result {
+      is_right(shown, db, trail.calendar(db, now)) and not shown.is_cleared
+    })
+      and (every id: Text {
+        if rulings.is_uncleared(id, db) {
+          any shown in result { shown.id == id }
+        }
+      })
+      and result.all_distinct(shown => shown.id)
+      and every i in 1..result.size {
+        result[i - 1].deciding.span.south <= result[i].deciding.span.south
+      }
+  }
+
+  calendar = trail.calendar(db, now)
+  rulings.within(db, miles.anywhere)
+    .filter(ruling => not ruling.report.is_clearing())
+    .map(ruling => show(db, user, calendar, ruling))
+    .sorted_by(shown => shown.deciding.span.south)
+}
+
 export mutation follow_up(
   user: User,
   edit db: State,

@@ -384,3 +384,48 @@ test "the history of one that's gone has what still stands, and takes no follow-
     expect not tab.received_text().contains("Big pine")
   })
 }
+
+// ## The list
+
+fn listed_miles(tab: BrowserTab) -> List<Text> { tab.texts(css("tbody tr > :nth-child(2)")) }
+
+test "the list has the uncleared ones by mile, and narrows to closures that are reported open"
+    with test_tabs {
+  play(() => {
+    Board { rae, ann, bo, cy, tree, closure } = set_up_obstacles()
+    _ = say(
+      cy,
+      post_report(bo, :fallen_tree(120), 20, remark: "Fir"),
+      :still_there,
+      7,
+      "Crawl under",
+    )
+    _ = (post_report(rae, :closure(Span.between(0, 2))), post_report(bo, :tip(5), remark: "Camp"))
+    _ = say(cy, tree, :cleared, 7)
+    tab = ann.open_tab("/reports")
+    tab.click("Trees and closures")
+    expect listed_miles(tab) == ["0.0 to 2.0", "36.0 to 40.5", "120.0"]
+    expect tab.texts(css("tbody tr > :nth-child(4)")) == ["today", "9 days ago Stale", "7 days ago"]
+    expect tab.is_visible("Fir · Crawl under")
+    tab.click("Only closures that are reported open")
+    expect tab.is_visible("No closure is reported open.")
+
+    _ = say(cy, closure, :cleared, 1)
+    tab.reload()
+    expect listed_miles(tab) == ["36.0 to 40.5"]
+    expect tab.is_visible("Reported open, not confirmed by a ranger")
+    tab.set_network(:offline)
+    tab.click("Only closures that are reported open")
+    expect listed_miles(tab).size == 3
+    tab.set_network(:ok)
+    tab.click(css("tbody tr:last-child a"))
+    expect tab.texts(css(".reports .remark")) == ["Crawl under", "Fir"]
+  })
+}
+
+test "the list says so when there's nothing to clear" with test_tabs {
+  play(() => {
+    tab = set_up_trail().open_tab("/obstacles")
+    expect tab.is_visible("There are no fallen trees or closures to clear.")
+  })
+}

@@ -85,6 +85,12 @@ pub spec fn is_right(ruling: Ruling, db: State) -> Bool {
     }
 }
 
+pub spec fn is_uncleared(id: Str, db: State) -> Bool {
+  any key: Text {
+    decides(key, id, db) and word_on(id, key, db) is some(report) and says_still_there(report)
+  }
+}
+
 // Whether the report that decides the obstacle says that the trail is closed over this span.
 spec fn closes(id: Str, span: Span, db: State) -> Bool {
   any key: Text {

@@ -5,6 +5,7 @@ import ./layout { Layout }
 import ./account_screen
 import ./ahead_screen
 import ./obstacle_screen
+import ./obstacles_screen
 import ./people_screen
 import ./reports_screens
 import ./reset_screens

@@ -47,7 +47,7 @@ pub view Shell(children: view()) in Layout {
           <a href="/springs" aria-current={current("springs")}>
             <Icon name={icons.droplet}/>"Springs"
           </a>
-          <a href="/reports" aria-current={current("reports")}>
+          <a href="/reports" aria-current={current("reports") else current("obstacles")}>
             <Icon name={icons.notebook_pen}/>"Reports"
           </a>
         }

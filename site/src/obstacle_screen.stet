@@ -14,7 +14,7 @@ view ObstacleScreen(id: Text, cursor: Text = "") at "/obstacles/{id}" in Shell {
 
   <title>"History"</title>
   <NewsFrom day={aging.heard_on(@heard?.deciding)}/>
-  <h1>"History"</h1>
+  <header><h1>"History"</h1><a class="button" href="/obstacles">"Trees and closures"</a></header>
   if @obstacle is some(obstacle) {
     <div class="card short-form standing">
       <ReportMarker report={obstacle.deciding}/>

@@ -15,6 +15,7 @@ view ReportsScreen(writers: Writers = :everyone, cursor: Text = "") at "/reports
   <title>"Reports"</title>
   <header>
     <hgroup><h1>"Reports"</h1><p>"The latest posts from the whole trail"</p></hgroup>
+    <a class="button" href="/obstacles"><Icon name={icons.tree_pine}/>"Trees and closures"</a>
     <a class="button primary" href="/reports/new"><Icon name={icons.plus}/>"Post a report"</a>
   </header>
   <div>
