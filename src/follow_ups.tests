@@ -1,9 +1,11 @@
-// Posting a follow-up from its note.
+// Posting a follow-up from its note, or in place of a new tree.
+import test_server
 import test_tabs { BrowserTab, css }
 import server/scenarios { TestClient, wait }
+import ../share/miles { Mile, Span }
 import ./main { play }
 import ./obstacles { Board, folded_lines, obstacle_notes, say, set_up_obstacles }
-import ./reports { logged, put_away }
+import ./reports { logged, post_report, put_away }
 
 with scenarios
 
@@ -115,5 +117,114 @@ test "one that's put off while its reply is lost doesn't stay unsent" with test_
     tab.set_network(:ok)
     wait(1m)
     expect posts_of(ann).size == 1 and tab.count(css("dialog, .unsent")) == 0
+  })
+}
+
+// ## The offer
+
+const accept = "Yes, post “Still there”"
+
+fn begin_tree(writer: TestClient, mile: Str) -> BrowserTab {
+  tab = writer.open_tab("/reports/new")
+  tab.click("Fallen tree")
+  tab.type("At mile", mile)
+  tab
+}
+
+test "a hiker who accepts the offer confirms the tree, and one who declines adds another"
+    with test_tabs {
+  play(() => {
+    Board { ann, cy, .. } = set_up_obstacles()
+    tab = begin_tree(cy, "27.2")
+    tab.type("Note for the next hiker", "Waist high")
+    expect tab.has_text(css("#same-tree"), "mile 27.0") and tab.is_visible("“Big pine”")
+    how = each("accepts", "declines", "ignores")
+    if how == "declines" { tab.click("No, it's another") }
+    expect tab.is_visible(accept) == (how != "declines")
+    match how {
+      "accepts" => tab.click(accept)
+      "declines" => tab.click("Post the report")
+      else => tab.press_in("At mile", "enter")
+    }
+
+    expect tab.address() == "/reports" and tab.count(css("#notices > *")) == 0
+    expect posts_of(cy)
+      == ["{if how == "accepts" { "still_there" } else { "first" }} 2027-03-01 Waist high"]
+    expect obstacle_notes(ann.open_tab("/"), 1)
+      == if how == "accepts" {
+        ["Fallen tree mile 27.0"]
+      } else {
+        ["Fallen tree mile 27.0 Stale", "Fallen tree mile 27.2"]
+      }
+  })
+}
+
+test "the offer follows the mile, and an accepted one keeps the form's rules" with test_tabs {
+  play(() => {
+    cy = set_up_obstacles().cy
+    tab = begin_tree(cy, "27.3")
+    for (mile, is_offered) in [("27.3", false), ("27.1", true), ("27x", false), ("27", true)] {
+      tab.type("At mile", mile)
+      expect tab.is_visible(accept) == is_offered
+    }
+
+    tab.type("Day that you saw it", "2027-03-02")
+    tab.click(accept)
+    expect tab.is_visible("That day hasn't come yet on the trail.")
+    tab.type("Day that you saw it", "2027-02-27")
+    tab.set_network(each(:ok, :lost_reply(1)))
+    tab.click(accept)
+    wait(45s)
+    expect posts_of(cy) == ["still_there 2027-02-27 "]
+  })
+}
+
+test "while an accepted offer is on its way, the tree can't be posted as well" with test_tabs {
+  play(() => {
+    cy = set_up_obstacles().cy
+    tab = begin_tree(cy, "27.2")
+    tab.set_network(:offline)
+    tab.click(accept)
+    wait(3s)
+    tab.click("Post the report")
+    tab.set_network(:ok)
+    wait(45s)
+    expect posts_of(cy) == ["still_there 2027-03-01 "]
+  })
+}
+
+test "the nearest uncleared tree within 0.2 miles is offered, or the southern of two" {
+  play(() => {
+    Board { bo, cy, tree, .. } = set_up_obstacles()
+    others: [Mile] = [0, 27.4, 50.3, 50]
+    for mile in others { _ = post_report(bo, :fallen_tree(mile)) }
+    offers: [(Mile, Mile?)] = [
+      (0, 0), (26.7, none), (26.8, 27), (27.2, 27), (27.3, 27.4), (36, none), (50.1, 50),
+      (50.2, 50.3), (9_999.9, none),
+    ]
+
+    for (typed, offered) in offers {
+      expect cy.send(Server.obstacles.tree_near(typed))?.deciding.span.south == offered
+    }
+
+    _ = say(cy, tree, :cleared, 0)
+    expect cy.send(Server.obstacles.tree_near(27.1)) is none
+    expect cy.send(Server.obstacles.tree_near(27.2))?.deciding.span.south == 27.4
+  })
+}
+
+test "posting doesn't wait for an offer that never comes" with test_tabs {
+  play(() => {
+    cy = set_up_obstacles().cy
+    tab = begin_tree(cy, "5")
+    tab.set_network(
+      each(:lost_request(test_server.every_time), :late_reply(1m)),
+      only: "obstacles/tree_near",
+    )
+    tab.type("At mile", "27.2")
+    began = Clock.now()
+    tab.click("Post the report")
+    expect posts_of(cy) == ["first 2027-03-01 "]
+    expect tab.address() == "/reports" and Clock.now() - began < 2s
   })
 }

@@ -2,7 +2,7 @@
 import calls
 import time { Date }
 import server/backend { Now, Tx, User }
-import ../share/miles { Span }
+import ../share/miles { Mile, Miles, Span }
 import ../share/water { Calendar }
 import ./access
 import ./reports { FollowUp, Posted, Remark, Verdict }
@@ -18,6 +18,8 @@ pub data Obstacle {
   is_cleared: Bool,
   is_reported_open: Bool,
 }
+
+const same_tree_within: Miles = 0.2
 
 // Whether `shown` says just what the saved reports call for.
 pub spec fn is_right(shown: Obstacle, db: State, calendar: Calendar) -> Bool {
@@ -121,6 +123,27 @@ export query uncleared(user: User, db: State, now: Now) -> List<Obstacle> {
     .filter(ruling => not ruling.report.is_clearing())
     .map(ruling => show(db, user, calendar, ruling))
     .sorted_by(shown => shown.deciding.span.south)
+}
+
+// The uncleared tree that a new report at `mile` is likeliest to be about.
+export query tree_near(user: User, db: State, now: Now, mile: Mile) -> Obstacle? {
+  claim succeeds == (db.trail is not none)
+  claim if succeeds and result is some(shown) {
+    is_right(shown, db, trail.calendar(db, now))
+      and not shown.is_cleared
+      and shown.deciding.finding is :fallen_tree(at)
+      and mile - 0.2 <= at <= mile + 0.2
+  }
+
+  calendar = trail.calendar(db, now)
+  around = Span.between(
+    max(mile - same_tree_within, 0),
+    min(mile + same_tree_within, miles.anywhere.north),
+  )
+  rulings.within(db, around)
+    .filter(it => it.report.finding is :fallen_tree(_) and not it.report.is_clearing())
+    .map(ruling => show(db, user, calendar, ruling))
+    .min_by(it => ((it.deciding.span.south - mile).abs().units, it.deciding.span.south.units))
 }
 
 export mutation follow_up(

@@ -15,3 +15,6 @@
   border-color: var(--tone);
   background: color-mix(in srgb, var(--tone) 10%, transparent);
 }
+
+.offer { --gap: 0.5rem }
+.offer button { border: 1px solid var(--input); background: var(--card) }

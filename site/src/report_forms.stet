@@ -3,11 +3,13 @@ import text_search
 import time { Date }
 import widgets/combobox { Option }
 import widgets/toasts
-import ../../share/miles { Mile, Span }
+import ../../share/miles { Mile, Miles, Span }
 import ../../share/water { Flow }
+import ../../src/obstacles { Obstacle }
 import ../../src/reports { Finding, Remark }
 import ../../src/springs { Listing }
 import ./day_keeper { DayKeeper }
+import ./follow_up_forms { post_follow_up }
 import ./layout { Field }
 
 // `children` is the field that says which spring it is.
@@ -58,6 +60,8 @@ pub view SpringPicker(springs: List<Listing>) {
 }
 
 pub view FallenTreeForm(today: Date, on.post) {
+  var typed_mile: Mile? = none
+
   <DayKeeper form_id="tree-form" today={today}>
     view content(day) {
       // allow(unchecked-edit): It adds a report, and only suggests today's date.
@@ -68,11 +72,52 @@ pub view FallenTreeForm(today: Date, on.post) {
           on.post()
         }
       >
-        <Field label="At mile" name="mile" inputmode="decimal" required/>
-        <LastFields day={day} example="Chest high. Go round on the uphill side."/>
+        <Field
+          label="At mile"
+          name="mile"
+          inputmode="decimal"
+          required
+          on.input={@typed_mile = read_mile(value)}
+        />
+        <LastFields day={day} example="Chest high. Go round on the uphill side.">
+          if @typed_mile is some(mile) {
+            <SameTree mile={mile} on.post={on.post()}/>
+          }
+        </LastFields>
       </form>
     }
   </DayKeeper>
+}
+
+fn read_mile(text: Str) -> Mile? { Mile.of(try Miles.read(text.trim())) }
+
+// Offers to post its form's day and note as a follow-up instead. Nothing waits for this query.
+view SameTree(mile: Mile, on.post) {
+  live nearest = Server.obstacles.tree_near(mile)
+  var declined: Text? = none
+
+  if @nearest is some(some(tree)) and @declined != tree.id {
+    <div id="same-tree" class="alert stack offer" role="status">
+      <p>
+        "A tree has already been reported at mile {tree.deciding.span.south}. Is yours the same one?"
+      </p>
+      for i, remark in [tree.first_remark, tree.deciding.remark] if not remark.is_blank() key i {
+        <p class="muted">"“{remark}”"</p>
+      }
+      <p class="row">
+        <button
+          type="button"
+          on.click={
+            await post_follow_up(tree.id, :still_there, form)
+            await on.post()
+          }
+        >
+          "Yes, post “Still there”"
+        </button>
+        <button type="button" on.click={@declined = tree.id}>"No, it's another"</button>
+      </p>
+    </div>
+  }
 }
 
 pub view ClosureForm(today: Date, on.post) {
@@ -116,7 +161,7 @@ pub view TipForm(today: Date, on.post) {
   </DayKeeper>
 }
 
-view LastFields(day: Date, example: Str) {
+view LastFields(day: Date, example: Str, children: view() = view() {}) {
   <Field label="Day that you saw it" name="seen_on" type="date" value={day} required/>
   <div>
     <label>
@@ -124,6 +169,7 @@ view LastFields(day: Date, example: Str) {
     </label>
     <small class="hint">"Everyone on the board will see your name with this place and day."</small>
   </div>
+  children()
   <footer><button class="primary">"Post the report"</button></footer>
 }
 
