@@ -33,7 +33,7 @@ label [role=combobox] { width: 100% }
 
 /* A status has the same color wherever it's drawn. */
 .is-flowing { --tone: var(--water) }
-.is-dry, .is-closure { --tone: var(--dry) }
+.is-dry, .is-shut, .is-closure { --tone: var(--dry) }
 .is-unknown, .is-cleared { --tone: var(--muted-foreground) }
 .is-note { --tone: var(--primary-text) }
 
@@ -50,6 +50,7 @@ label [role=combobox] { width: 100% }
 }
 
 .marker.is-flowing { background: var(--tone); color: var(--card) }
+.marker.is-shut { border-width: 2.5px; border-radius: 0.2rem }
 .marker.is-unknown { border-style: dashed }
 .marker:is(.is-note, .is-closure, .is-cleared) { border-radius: 0.45rem }
 

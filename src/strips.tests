@@ -1,9 +1,10 @@
 // These measure the drawing in a real browser.
 import test_tabs { BrowserTab, css }
 import server/scenarios
+import ../share/miles { Miles }
 import ../share/walks { Walk }
 import ./main { play }
-import ./outlook { looking_ahead, set_up_open_board }
+import ./outlook { looking_ahead, set_up_board, set_up_open_board }
 import ./positions { northbound }
 import ./reports { post_report }
 import ./springs { add_spring }
@@ -85,5 +86,58 @@ test "no mile's label covers another, on a short trail or a long one" with test_
     _ = add_spring(ranger, "Willow Seep", 5)
     labels = ranger.open_tab("/springs").bounding_boxes(css(".mileposts span, .ends span"))
     expect labels.size >= 2 and labels.all(label => labels.count(it => it.overlaps(label)) == 1)
+  })
+}
+
+test "a closed spring's marker looks like its pin, and not like dependable water" with test_tabs {
+  play(() => {
+    _ = set_up_board()
+    tab = looking_ahead(northbound)
+    expect tab.count(css("#day-1 .marker.is-flowing")) == 1
+    expect tab.count(css("#day-2 .marker.is-flowing")) == 0
+    expect tab.count(css("#day-2 .marker.is-shut, .ground .is-shut")) == 2
+  })
+}
+
+test "the drawing names the springs at the ends of the longest stretch, each under its pin"
+    with test_tabs {
+  play(() => {
+    _ = set_up_board()
+    tab = looking_ahead(northbound)
+    tab.resize(390, 800)
+    expect tab.texts(css(".names span")) == ["Willow Seep", "Pipe Spring"]
+    expect edges(tab, ".names span")[0].0 == 8 and edges(tab, ".names span")[1].1 == 100
+
+    tab.visit("/springs")
+    expect tab.texts(css(".names span")) == ["Pipe Spring"] and edges(tab, ".names span")[0].1 == 59
+  })
+}
+
+test "it names them going south, and points to one that's past its edge" with test_tabs {
+  play(() => {
+    _ = set_up_board()
+    tab = looking_ahead(Walk { mile: 75, direction: :southbound, pace: 10, days: 1 })
+    expect tab.texts(css(".names span")) == ["Pipe Spring", "Willow Seep →"]
+  })
+}
+
+test "the names keep apart and in the drawing, however long they are and wherever their springs"
+    with test_tabs {
+  set_time_limit(2m)
+  play(() => {
+    // There's water every 10 miles, but for one gap.
+    (ranger, missing) = (set_up_trail(), each(1, 6, 11))
+    for n in 0..=12 {
+      if n == missing { continue }
+      spring = add_spring(ranger, "W".repeat(60), Miles(10 * n))
+      _ = post_report(ranger, :water(spring, :flowing))
+    }
+
+    tab = looking_ahead(Walk { mile: 0, direction: :northbound, pace: 30, days: 4 })
+    tab.resize(390, 800)
+    names = tab.bounding_boxes(css(".names span"))
+    expect names.size == 2 and not names[0].overlaps(names[1])
+    expect edges(tab, ".names span").all(((left, right)) => left >= 0 and right <= 100)
+    expect not tab.overflows_horizontally(css(".scroller, .names span"))
   })
 }

@@ -76,7 +76,7 @@ view NoteRow(note: Note, days_away: Int, carries: List<Carry>) {
     </span>
     match note.subject {
       :spring(condition) => {
-        <SpringMarker status={condition.status}/>
+        <SpringMarker status={condition.status} is_in_closure={condition.is_in_closure}/>
         <div class="note">
           <SpringNote condition={condition}/>
           if condition.status is :flowing {

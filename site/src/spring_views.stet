@@ -5,8 +5,13 @@ import ../../share/water { Status }
 import ../../src/conditions { Condition }
 import ./report_views { age }
 
-pub view SpringMarker(status: Status) {
-  <span class="marker is-{status.name}">
+// A spring that's flowing in a closure is shut. It has water, but mustn't look dependable.
+pub fn look(status: Status, is_in_closure: Bool) -> Literal {
+  if status is :flowing and is_in_closure { "shut" } else { status.name }
+}
+
+pub view SpringMarker(status: Status, is_in_closure: Bool) {
+  <span class="marker is-{look(status, is_in_closure)}">
     match status {
       :flowing => <Icon name={icons.droplet}/>
       :dry => <Icon name={icons.droplet_off}/>

@@ -40,9 +40,25 @@ figure {
 
 .pin { width: 0.95rem; height: 0.95rem; border: 2px solid var(--tone); border-radius: 50% }
 .pin.is-flowing { z-index: 1; background: var(--tone) }
-.pin.is-shut { --tone: var(--dry); border-radius: 0.15rem; background: var(--card) }
+.pin.is-shut { border-radius: 0.15rem; background: var(--card) }
 .pin.is-dry { background: linear-gradient(45deg, var(--card) 42%, var(--tone) 0 58%, var(--card) 0) }
 .pin.is-unknown { border-style: dotted; background: var(--card) }
+
+/* These float, so that the second goes below the first when they don't both fit. */
+.names { display: flow-root; margin-top: -0.45rem; padding-bottom: 0.35rem }
+
+.names > span {
+  max-width: min(50%, 16rem);
+  padding-inline: 0.3rem;
+  border: 0 solid var(--longest);
+  color: var(--longest);
+  font-weight: 600;
+  overflow-wrap: anywhere;
+}
+
+.names .rightward { float: left; clear: left; border-left-width: 2px }
+.names .leftward { float: right; clear: right; border-right-width: 2px; text-align: right }
+.names .beyond { border: 0 }
 
 .days:not(:empty) { height: 1.75rem }
 .days > span {

@@ -1,10 +1,10 @@
 // Draws a piece of the trail from left to right, with an arch over each dry stretch.
-import ../../share/carries { Carry }
+import ../../share/carries { Carry, Stop }
 import ../../share/miles { Mile, Miles }
-import ../../share/pins { Pin }
 import ../../share/surveys { Strip }
 import ../../src/itinerary { Day }
 import ./carry_views { at_least, stop_name }
+import ./spring_views { look }
 
 // A strip with more springs or mileposts than fit scrolls sideways.
 const pixels_per_spring = 18
@@ -30,6 +30,12 @@ pub view StripChart(strip: Strip, days: List<Day> = []) {
           }
         </div>
         <Ground strip={strip}/>
+        if strip.carries.first_where(it => it.is_longest) is some(longest) {
+          <div class="names">
+            <SpringName strip={strip} stop={longest.from}/>
+            <SpringName strip={strip} stop={longest.to}/>
+          </div>
+        }
         if days.is_empty() {
           <Mileposts strip={strip}/>
         } else {
@@ -42,7 +48,7 @@ pub view StripChart(strip: Strip, days: List<Day> = []) {
     </div>
     <figcaption>
       <span><i class="pin is-flowing"></i>"Flowing"</span>
-      if strip.pins.any(is_shut) {
+      if strip.pins.any(pin => look(pin.status, pin.is_in_closure) == "shut") {
         <span><i class="pin is-shut"></i>"Flowing, but closed"</span>
       }
       <span><i class="pin is-dry"></i>"Dry"</span>
@@ -91,9 +97,8 @@ view Ground(strip: Strip) {
     for pin in strip.pins {
       warning = if pin.is_in_closure { ", in a closure" } else { "" }
       words = "{pin.name}, mile {pin.mile}: {pin.status.name}{warning}"
-      look = if is_shut(pin) { "shut" } else { pin.status.name }
       <a
-        class="pin is-{look}"
+        class="pin is-{look(pin.status, pin.is_in_closure)}"
         href="/springs/{pin.id}"
         tabindex="-1"
         aria-label={words}
@@ -104,8 +109,19 @@ view Ground(strip: Strip) {
   </div>
 }
 
-// Such a spring has water, but mustn't look dependable.
-fn is_shut(pin: Pin) -> Bool { pin.status is :flowing and pin.is_in_closure }
+// The name starts under its spring, and runs toward the side that has more room.
+view SpringName(strip: Strip, stop: Stop) {
+  :spring(name) = stop.landmark else return
+  left = position(strip, stop.mile)
+
+  if not strip.span.has(stop.mile) {
+    <span class="leftward beyond">"{name} →"</span>
+  } else if left < 50.0 {
+    <span class="rightward" style.margin-left="{left}%">{name}</span>
+  } else {
+    <span class="leftward" style.margin-right="{100.0 - left}%">{name}</span>
+  }
+}
 
 view DayBars(strip: Strip, days: List<Day>) {
   <div class="days">
