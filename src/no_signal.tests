@@ -247,3 +247,23 @@ test "a weak signal that brings the date, but not all of a screen's news, leaves
     expect becomes_true(1m, () => not tab.is_visible(css("#last-news")))
   })
 }
+
+// ## On a phone
+
+test "the notice of no signal is clear of the tabs, and a distance keeps its unit" with test_tabs {
+  set_time_limit(3m)
+  play_with_two_clocks(() => {
+    _ = set_up_board()
+    set_devices_ahead(10)
+    tab = looking_ahead(northbound)
+    tab.resize(each(390, 760), 800)
+    tab.set_network(:offline)
+    wait(20s)
+    notice = tab.bounding_box(css("#notices"))
+    expect tab.is_visible("Dismiss") and not notice.overlaps(tab.bounding_box(css(".shell nav")))
+
+    expect tab.texts(css("dd.longest")) == ["at least 75.0 mi"]
+    one_line = tab.bounding_box(css("#next-water dd", text: "None known")).height
+    expect tab.bounding_box(css("dd.longest span", text: "75.0 mi")).height < 1.5 * one_line
+  })
+}

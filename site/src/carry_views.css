@@ -1,5 +1,6 @@
 .longest { color: var(--longest) }
 .water { color: var(--water) }
+.figure { white-space: nowrap }
 .fill-up { display: flex; gap: 0.4rem; margin-top: 0.2rem; font-size: 0.92em }
 .fill-up > :global(svg) { flex: none; margin-top: 0.15em }
 

@@ -11,7 +11,7 @@ pub view WaterFigures(carries: List<Carry>, pace: Pace) {
   <dl class="stats">
     <div id="longest-stretch">
       <dt>"Longest dry stretch"</dt>
-      <dd class="longest">"{at_least(longest)}{longest.length} mi"</dd>
+      <dd class="longest">{at_least(longest)}<Distance length={longest.length}/></dd>
       <dd>"From {stop_name(longest.from)} to {stop_name(longest.to)}"</dd>
       <dd id="time-to-cross">
         "{at_least(longest)}{days_to_walk(longest.length, pace)} days at your pace"
@@ -20,7 +20,7 @@ pub view WaterFigures(carries: List<Carry>, pace: Pace) {
     <div id="next-water">
       <dt>"Next dependable water"</dt>
       if first.to.landmark is :spring(name) {
-        <dd class="water">"{first.length} mi"</dd>
+        <dd class="water"><Distance length={first.length}/></dd>
         <dd>"{name}, at mile {first.to.mile}"</dd>
       } else if first.to.landmark is :end_of_news {
         <dd>"None known"</dd>
@@ -40,11 +40,12 @@ pub view FillUp(carry: Carry) {
     <span>
       if carry.is_longest { <strong>"Fill up for your longest dry stretch. "</strong> }
       if carry.to.landmark is :spring(name) {
-        "It's {carry.length} mi to dependable water at {name}."
+        "It's " <Distance length={carry.length}/> " to dependable water at {name}."
       } else if carry.to.landmark is :end_of_news {
-        "There's no dependable water for at least {carry.length} mi."
+        "There's no dependable water for at least " <Distance length={carry.length}/> "."
       } else {
-        "There's no dependable water in the last {carry.length} mi to {stop_name(carry.to)}."
+        "There's no dependable water in the last " <Distance length={carry.length}/>
+        " to {stop_name(carry.to)}."
       }
       if carry.unknown_springs > 0 {
         " You'll pass {at_least(carry)}{carry.unknown_springs.with_noun("unknown spring", "unknown springs")}."
@@ -52,6 +53,8 @@ pub view FillUp(carry: Carry) {
     </span>
   </p>
 }
+
+view Distance(length: Mile) { <span class="figure">"{length} mi"</span> }
 
 // Goes before each figure for a carry, since one that outruns the news may be longer.
 pub fn at_least(carry: Carry) -> Text {
