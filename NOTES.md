@@ -83,6 +83,6 @@ Privacy:
 - The first dry stretch begins where the hiker stands. The longest is chosen from those that they start in the coming days, and is the first of any that tie.
 - If the last stretch ends at a spring that's past the coming days, that spring's note follows them, with its warnings.
 - With no signal, Ahead knows the trail as far as twice the coming days, or the end of its last stretch if that's farther. A stretch that now runs past there is "at least" that long, and names no water at its end.
-- Opening or reloading a page takes a signal.
+- Opening or reloading a page takes a signal. But a hiker who goes back to Ahead without one gets what it last heard in that tab, aged, with a line that says so.
 - The time to cross a dry stretch is rounded up to a tenth of a day.
 - A ranger can paste up to 1,000 springs at a time. If any row is wrong, or may have a comma in its mile, none is saved. The message doesn't count blank rows.

@@ -1,7 +1,7 @@
 // Posting a follow-up from its note, or in place of a new tree.
 import test_server
 import test_tabs { BrowserTab, css }
-import server/scenarios { TestClient, wait }
+import server/scenarios { TestClient, becomes_true, wait }
 import ../share/miles { Mile, Span }
 import ./main { play }
 import ./obstacles { Board, folded_lines, obstacle_notes, say, set_up_obstacles }
@@ -61,6 +61,35 @@ test "a follow-up that waits for a signal is saved once, for the day on which it
     wait(1m)
     tab.click("Post the report")
     expect posts_of(ann) == ["cleared 2027-03-0{day} "] and folded_lines(tab) == ["1 cleared"]
+  })
+}
+
+test "with no signal, a hiker on a phone taps each tab, and still has her notes to follow up"
+    with test_tabs {
+  set_time_limit(3m)
+  play(() => {
+    ann = set_up_obstacles().ann
+    tab = ann.open_tab("/")
+    tab.resize(390, 800)
+    tab.set_network(:offline)
+    for (name, address) in [("Springs", "/springs"), ("Reports", "/reports"), ("Ahead", "/")] {
+      wait(20s)
+      expect tab.is_visible("Dismiss")
+      tab.click(name)
+      expect becomes_true(20s, () => tab.address() == address)
+    }
+
+    wait(20s)
+    expect tab.is_visible(css("#kept")) and tab.texts(css("dd.longest")) == ["47.1 mi"]
+    tab.click(cleared_tree)
+    put_away(tab, 48h)
+    wait(15s)
+    expect tab.is_visible("bo, 32 days ago (Jan 30)") and tab.has_text(css("#last-news"), "March 1")
+    tab.set_network(:ok)
+    wait(1m)
+    tab.click("Post the report")
+    expect posts_of(ann) == ["cleared 2027-03-01 "] and folded_lines(tab) == ["1 cleared"]
+    expect tab.count(css("#kept, #last-news")) == 0
   })
 }
 

@@ -17,16 +17,45 @@ import ./position_form { PositionForm }
 import ./report_views { age }
 import ./strip_chart { StripChart }
 
+data News { details: Details?, position: Saved?, ahead: Outlook? }
+
+// With no signal, a hiker who taps another tab would otherwise lose their notes until it's back.
+var kept_news: News? = none
+
 view AheadScreen() at "/" in Shell {
   live details = await Server.trail.details()
-  live heard_position = await Server.positions.mine()
-  live heard_ahead = await Server.outlook.mine()
-  live position = @heard_position.map(it => aging.position_on(it, last_news.today))
-  live ahead = @heard_ahead.map(it => aging.outlook_on(it, last_news.today))
+  live position = await Server.positions.mine()
+  live ahead = await Server.outlook.mine()
+  live news = News { details: @details, position: @position, ahead: @ahead }
+
+  task keep_the_news {
+    restart on @news
+
+    @kept_news = if @ahead is none { none } else { @news }
+  }
+
+  <Ahead heard={@news}/>
+}
+
+// Takes this screen's place when the server can't be reached. `children` are for if it has no news.
+pub view KeptAhead(children: view()) {
+  if @kept_news is some(news) {
+    <p id="kept" class="alert">
+      "The server can't be reached, so this is what you last heard here."
+    </p>
+    <Ahead heard={news}/>
+  } else {
+    children()
+  }
+}
+
+view Ahead(heard: News) {
+  live position = heard.position.map(it => aging.position_on(it, last_news.today))
+  live ahead = heard.ahead.map(it => aging.outlook_on(it, last_news.today))
 
   <title>"The trail ahead"</title>
-  <NewsFrom day={@heard_ahead?.strip.calendar.today}/>
-  match (@details, @position) {
+  <NewsFrom day={heard.ahead?.strip.calendar.today}/>
+  match (heard.details, @position) {
     (none, _) => <NoTrailYet/>
     (some(described), none) => <FirstVisit trail={described}/>
     (some(described), some(saved)) => {
