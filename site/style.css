@@ -64,7 +64,7 @@ fieldset[name=code] { display: contents }
 
 /* On a phone the tabs are along the bottom, and a notice mustn't cover them. */
 @media (max-width: 48rem) {
-  body:has(.shell) #notices { bottom: calc(4.5rem + env(safe-area-inset-bottom)) }
+  #notices { bottom: calc(4.5rem + env(safe-area-inset-bottom)) }
 }
 
 /* Hikers print their notes for the days when they'll have no signal. */
