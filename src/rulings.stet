@@ -91,18 +91,21 @@ pub spec fn is_uncleared(id: Str, db: State) -> Bool {
   }
 }
 
-// Whether the report that decides the obstacle says that the trail is closed over this span.
-spec fn closes(id: Str, span: Span, db: State) -> Bool {
+spec fn is_cleared(id: Str, db: State) -> Bool {
   any key: Text {
-    decides(key, id, db)
-      and word_on(id, key, db) is some(report)
-      and says_still_there(report)
-      and report.finding == Finding.closure(span)
+    decides(key, id, db) and word_on(id, key, db) is some(report) and not says_still_there(report)
   }
 }
 
+// Whether a standing report says that this span is closed, and no "Cleared" has overruled it.
 pub spec fn is_closed(span: Span, db: State) -> Bool {
-  any id: Text { closes(id, span, db) }
+  any key: Text {
+    db.reports.row(key) is some(report)
+      and report.withdrawn_by is none
+      and report.finding == Finding.closure(span)
+      and says_still_there(report)
+      and not is_cleared(report.obstacle_id(key), db)
+  }
 }
 
 // Whether an uncleared closure covers this mile, however stale it is.
@@ -164,9 +167,17 @@ fn weight(report: Report) -> Int {
 pub fn closures(db: State) -> List<Span> {
   claim are_the_closures(result, db)
 
-  on_each(db, db.reports.all_by(it => it.closure_tenths).to_list())
-    .filter(ruling => not ruling.report.is_clearing())
-    .map(ruling => ruling.report.finding.span() else panic("a closure has a span"))
+  // Only one that somebody has found open needs a ruling.
+  reopened = Set.of(
+    obstacles_of(db.reports.all_by(it => it.reopening_tenths).to_list())
+      .filter(id => on(db, id)?.report.is_clearing() == true)
+  )
+  spans = db.reports
+    .all_by(it => it.closure_tenths)
+    .to_list()
+    .filter(((key, report)) => not reopened.has(report.obstacle_id(key)))
+    .map(((_, report)) => report.finding.span() else panic("a closure has a span"))
+  Set.of(spans).into_list()
 }
 
 // The obstacles that are at least partly in `span`, cleared or not. The last to be reported is
@@ -188,11 +199,13 @@ pub fn within(db: State, span: Span) -> List<Ruling> {
     .through(north)
     .to_list()
     .filter(((_, report)) => report.finding is :closure(it) and it.north >= span.south)
-  on_each(db, trees + closed).sorted_by(ruling => ruling.id[..]).reversed()
+  obstacles_of(trees + closed)
+    .sorted()
+    .reversed()
+    .map(id => on(db, id) else panic("an obstacle lasts while a \"Still there\" stands"))
 }
 
-// One ruling for each obstacle that these reports say is still there.
-fn on_each(db: State, found: [(Text, Report)]) -> List<Ruling> {
-  Set.of(found.map(((key, report)) => report.obstacle_id(key)))
-    .map(id => on(db, id) else panic("an obstacle lasts while a \"Still there\" stands"))
+// The id of each obstacle that these reports are about, once.
+fn obstacles_of(found: [(Text, Report)]) -> List<Text> {
+  Set.of(found.map(((key, report)) => report.obstacle_id(key))).into_list()
 }

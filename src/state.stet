@@ -98,9 +98,10 @@ pub data ReportIndexes {
 
   tip_day: store.Index<Int>,
 
-  // These two have each "Still there", which a first report counts as, by its south end.
+  // The first two have each "Still there", which a first report counts as, by its south end.
   tree_tenths: store.Index<Int>,
   closure_tenths: store.Index<Int>,
+  reopening_tenths: store.Index<Int>,  // This has each "Cleared" of a closure.
 }
 
 pub ReportIndexes is store.Indexes<Text, Report> {
@@ -118,7 +119,11 @@ pub ReportIndexes is store.Indexes<Text, Report> {
       :water(_, _) => {}
       :tip(_) => @tip_day.add(report.seen_on.day_number())
       :fallen_tree(mile) => if not report.is_clearing() { @tree_tenths.add(mile.units) }
-      :closure(span) => if not report.is_clearing() { @closure_tenths.add(span.south.units) }
+      :closure(span) => if report.is_clearing() {
+        @reopening_tenths.add(span.south.units)
+      } else {
+        @closure_tenths.add(span.south.units)
+      }
     }
   }
 }
