@@ -6,6 +6,7 @@ import ../share/miles { Span }
 import ../share/walks { Walk }
 import ./account { joined, signed_in }
 import ./main { play }
+import ./obstacles { say }
 import ./outlook { set_up_board }
 import ./people { invited }
 import ./positions { northbound, set_walk }
@@ -137,6 +138,33 @@ test "once a report is withdrawn, only its writer can tell what it said" with sc
     _ = bo.send(Server.reports.log(:everyone, ""))
     _ = bo.send(Server.reports.about_spring(trough, ""))
   })
+}
+
+test "nor can anyone tell what a closure's first report said, once only a follow-up is left"
+    with scenarios {
+  set_time_limit(10m)
+  two_worlds.run(play, worlds => {
+    (admin, ann, bo) = (set_up_trail(), joined("ann"), joined("bo"))
+    set_walk(bo, northbound)
+    _ = worlds.secretly_either(
+      owner: ann,
+      outsiders: [admin, bo, anonymous()],
+      () => post_and_be_confirmed(ann, bo, "Bridge out"),
+      () => post_and_be_confirmed(ann, bo, "Fire"),
+    )
+
+    id = bo.send(Server.obstacles.uncleared())[0].id
+    for outsider in [admin, bo] {
+      _ = outsider.send(Server.obstacles.one(id))
+      _ = outsider.send(Server.reports.about_obstacle(id, ""))
+    }
+  })
+}
+
+fn post_and_be_confirmed(writer: TestClient, other: TestClient, remark: Str) -> Reply {
+  id = post_report(writer, :closure(Span.between(36, 40.5)), remark: remark)
+  _ = say(other, id, :still_there, 1)
+  writer.post_call(Server.reports.withdraw(id))
 }
 
 fn post_and_withdraw(writer: TestClient, finding: reports.Finding, remark: Str) -> Reply {
