@@ -158,6 +158,13 @@ fn last_day(db: State, spring_id: Str) -> Date? {
   }
 
   newest = db.reports.all_by(it => it.spring_and_day).under(spring_id).reversed().limit(1).values()
+  prove every it in newest { counts_for(it, spring_id) }
+  prove every id: Text {
+    if db.reports.row(id) is some(report) and counts_for(report, spring_id) {
+      newest.size > 0 and report.seen_on <= newest[0].seen_on
+    }
+  }
+
   newest.first()?.seen_on
 }
 

@@ -6,6 +6,7 @@ import ../share/water { Calendar }
 import ./conditions { Condition }
 import ./obstacles { Obstacle }
 import ./reports { Posted }
+import ./rulings
 import ./state { Report, State }
 
 pub type Subject = spring(Condition) | obstacle(Obstacle) | tip(Posted)
@@ -16,6 +17,10 @@ pub data Day { key number: Int, from: Mile, to: Mile, notes: List<Note> }
 
 pub spec fn Note.is_water_at(self, mile: Mile) -> Bool {
   @subject is :spring(it) and it.is_dependable() and it.spring.details.mile == mile
+}
+
+spec fn Note.warns_of(self, id: Str) -> Bool {
+  @subject is :obstacle(it) and it.id == id and not it.is_cleared
 }
 
 pub spec fn Note.is_about_one_of(self, springs: [Condition]) -> Bool {
@@ -168,6 +173,80 @@ pub proof fn water_in_reach_has_a_note(
     number = walk.day_reaching(walk.distance_to(mile))
     prove is_met_on(number, walk, :spring(spring))
     prove any note in plan[number - 1].notes { note.subject == Subject.spring(spring) }
+  }
+}
+
+// Whether each uncleared tree and closure in `span` has a note, which doesn't say that it's
+// cleared.
+pub spec fn warns_of_the_uncleared(plan: [Day], span: Span, db: State) -> Bool {
+  opaque
+
+  every id: Text {
+    if rulings.is_uncleared(id, db) and rulings.lasts_in(span, id, db) {
+      any day in plan {
+        any note in day.notes { note.warns_of(id) }
+      }
+    }
+  }
+}
+
+pub proof fn the_uncleared_have_notes(
+  plan: [Day],
+  walk: Walk,
+  length: Mile,
+  springs: [Condition],
+  posted: Notices,
+  db: State,
+  calendar: Calendar,
+) {
+  require walk.mile <= length and is_itinerary(plan, walk, length, springs, posted)
+  require are_the_notices(posted, walk.coming(length), db, calendar)
+
+  claim warns_of_the_uncleared(plan, walk.coming(length), db)
+
+  prove every it in posted.obstacles {
+    if it.deciding.span.overlap(walk.coming(length)) is not none and not it.is_cleared {
+      any day in plan {
+        any note in day.notes { note.warns_of(it.id) }
+      }
+    }
+  } by {
+    an_obstacle_in_reach_has_a_note(plan, walk, length, springs, posted, it)
+  }
+
+  prove every id: Text {
+    if rulings.is_uncleared(id, db) and rulings.lasts_in(walk.coming(length), id, db) {
+      any day in plan {
+        any note in day.notes { note.warns_of(id) }
+      }
+    }
+  } by {
+    obstacles.the_uncleared_are_news(posted.obstacles, walk.coming(length), db, calendar, id)
+  }
+}
+
+proof fn an_obstacle_in_reach_has_a_note(
+  plan: [Day],
+  walk: Walk,
+  length: Mile,
+  springs: [Condition],
+  posted: Notices,
+  obstacle: Obstacle,
+) {
+  require is_itinerary(plan, walk, length, springs, posted) and posted.obstacles.has(obstacle)
+
+  spec span = obstacle.deciding.span
+  spec is_ahead = walk.mile <= length and span.overlap(walk.coming(length)) is not none
+  claim if is_ahead and not obstacle.is_cleared {
+    any day in plan {
+      any note in day.notes { note.warns_of(obstacle.id) }
+    }
+  }
+
+  if is_ahead and walk.distance_into(span) is some(distance) {
+    number = walk.day_reaching(distance)
+    prove is_met_on(number, walk, :obstacle(obstacle))
+    prove any note in plan[number - 1].notes { note.subject == Subject.obstacle(obstacle) }
   }
 }
 

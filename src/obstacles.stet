@@ -53,6 +53,8 @@ fn show(db: State, user: User, calendar: Calendar, ruling: Ruling) -> Obstacle {
 
 // Whether these are the obstacles in `span`, once each, less those whose "Cleared" is stale.
 pub spec fn are_the_news(all: [Obstacle], span: Span, db: State, calendar: Calendar) -> Bool {
+  opaque
+
   (every shown in all {
     is_right(shown, db, calendar)
       and not (shown.is_cleared and shown.deciding.days_old > calendar.fresh_days)
@@ -71,6 +73,22 @@ spec fn was_cleared_long_ago(id: Str, db: State, calendar: Calendar) -> Bool {
       and rulings.word_on(id, key, db) is some(report)
       and not rulings.says_still_there(report)
       and calendar.today.day_number() - report.seen_on.day_number() > calendar.fresh_days
+  }
+}
+
+pub proof fn the_uncleared_are_news(
+  all: [Obstacle],
+  span: Span,
+  db: State,
+  calendar: Calendar,
+  id: Text,
+) {
+  require are_the_news(all, span, db, calendar)
+
+  claim if rulings.is_uncleared(id, db) and rulings.lasts_in(span, id, db) {
+    any shown in all {
+      shown.id == id and not shown.is_cleared and shown.deciding.span.overlap(span) is not none
+    }
   }
 }
 
@@ -100,6 +118,26 @@ export query one(user: User, db: State, now: Now, id: Text) -> Obstacle? {
   show(db, user, calendar, try rulings.on(db, id))
 }
 
+fn uncleared_in(db: State, user: User, calendar: Calendar, span: Span) -> List<Obstacle> {
+  claim succeeds and every shown in result {
+    is_right(shown, db, calendar)
+      and not shown.is_cleared
+      and shown.deciding.span.overlap(span) is not none
+  }
+
+  claim succeeds and every id: Text {
+    if rulings.is_uncleared(id, db) and rulings.lasts_in(span, id, db) {
+      any shown in result { shown.id == id }
+    }
+  }
+
+  claim succeeds and result.all_distinct(shown => shown.id)
+
+  rulings.within(db, span)
+    .filter(ruling => not ruling.report.is_clearing())
+    .map(ruling => show(db, user, calendar, ruling))
+}
+
 // From south to north.
 export query uncleared(user: User, db: State, now: Now) -> List<Obstacle> {
   claim succeeds == (db.trail is not none)
@@ -118,10 +156,7 @@ export query uncleared(user: User, db: State, now: Now) -> List<Obstacle> {
       }
   }
 
-  calendar = trail.calendar(db, now)
-  rulings.within(db, miles.anywhere)
-    .filter(ruling => not ruling.report.is_clearing())
-    .map(ruling => show(db, user, calendar, ruling))
+  uncleared_in(db, user, trail.calendar(db, now), miles.anywhere)
     .sorted_by(shown => shown.deciding.span.south)
 }
 
@@ -135,16 +170,53 @@ export query tree_near(user: User, db: State, now: Now, mile: Mile) -> Obstacle?
       and mile - 0.2 <= at <= mile + 0.2
   }
 
+  // No other that's within 0.2 miles is nearer, or is as near and farther south.
+  claim if succeeds {
+    every id: Text {
+      every at: Mile {
+        if rulings.is_tree_at(at, id, db)
+            and rulings.is_uncleared(id, db)
+            and gap(at, mile) <= 0.2 {
+          result?.deciding.span.south is some(offered)
+            and (gap(offered, mile) < gap(at, mile)
+              or gap(offered, mile) == gap(at, mile) and offered <= at)
+        }
+      }
+    }
+  }
+
   calendar = trail.calendar(db, now)
   around = Span.between(
     max(mile - same_tree_within, 0),
     min(mile + same_tree_within, miles.anywhere.north),
   )
-  rulings.within(db, around)
-    .filter(it => it.report.finding is :fallen_tree(_) and not it.report.is_clearing())
-    .map(ruling => show(db, user, calendar, ruling))
-    .min_by(it => ((it.deciding.span.south - mile).abs().units, it.deciding.span.south.units))
+  found = uncleared_in(db, user, calendar, around)
+  trees = found.filter(it => it.deciding.finding is :fallen_tree(_))
+  prove every id: Text {
+    every at: Mile {
+      if rulings.is_tree_at(at, id, db) and rulings.is_uncleared(id, db) and gap(at, mile) <= 0.2 {
+        rulings.lasts_in(around, id, db)
+      }
+    }
+  }
+
+  prove every id: Text {
+    every at: Mile {
+      if rulings.is_tree_at(at, id, db) and rulings.is_uncleared(id, db) and gap(at, mile) <= 0.2 {
+        any it in trees { it.deciding.span.south == at }
+      }
+    }
+  }
+
+  trees.min_by(it => remoteness(it.deciding.span.south, mile))
 }
+
+// Of two that are as near, the southern comes first.
+fn remoteness(tree: Mile, mile: Mile) -> Int {
+  if tree < mile { 2 * (mile - tree).units } else { 2 * (tree - mile).units + 1 }
+}
+
+spec fn gap(a: Mile, b: Mile) -> Miles { max(a, b) - min(a, b) }
 
 export mutation follow_up(
   user: User,

@@ -89,6 +89,15 @@ export query mine(user: User, db: State, now: Now) -> Outlook? {
     }
   }
 
+  // Nor do they walk into an uncleared tree or closure with no warning, however stale it is.
+  claim if succeeds and result is some(outlook) {
+    itinerary.warns_of_the_uncleared(
+      outlook.days,
+      outlook.walk.coming(outlook.kept.trail.length),
+      db,
+    )
+  }
+
   saved = (try access.own_position(db, user)).walk
   (described, calendar) = (trail.saved(db), trail.calendar(db, now))
 
@@ -130,6 +139,9 @@ export query mine(user: User, db: State, now: Now) -> Outlook? {
     itinerary.water_in_reach_has_a_note(days, walk, described.length, springs, posted, it)
   }
 
+  proof itinerary.the_uncleared_have_notes(
+    days, walk, described.length, springs, posted, db, calendar,
+  )
   kept = survey.to_keep(walk, last_stop)
   proof strips.a_part_stays_true(kept, survey, db)
   Outlook {

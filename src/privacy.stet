@@ -7,14 +7,16 @@
 import calls { Edit, Seen }
 import time { Date }
 import server/backend { Now, Tx, User }
+import ../share/miles { Mile }
 import ../share/walks { Walk }
 import ./account
 import ./conditions
+import ./obstacles
 import ./outlook
 import ./positions
 import ./reports { Writers }
 import ./springs { Listing }
-import ./state { Finding, Position, Remark, State }
+import ./state { Finding, Position, Remark, State, Verdict }
 import ./strips
 import ./trail
 
@@ -75,6 +77,29 @@ pub fn conditions_one(edit db: State, secret: Secret, now: Now, id: Text) -> Pro
   reads_alike(edit db, secret, (user, it) => conditions.one(user, it, now, id))
 }
 
+pub fn obstacles_one(edit db: State, secret: Secret, now: Now, id: Text) -> ProofOnly<Bool> {
+  claim result
+
+  reads_alike(edit db, secret, (user, it) => obstacles.one(user, it, now, id))
+}
+
+pub fn obstacles_uncleared(edit db: State, secret: Secret, now: Now) -> ProofOnly<Bool> {
+  claim result
+
+  reads_alike(edit db, secret, (user, it) => obstacles.uncleared(user, it, now))
+}
+
+pub fn obstacles_tree_near(
+  edit db: State,
+  secret: Secret,
+  now: Now,
+  mile: Mile,
+) -> ProofOnly<Bool> {
+  claim result
+
+  reads_alike(edit db, secret, (user, it) => obstacles.tree_near(user, it, now, mile))
+}
+
 pub fn outlook_mine(edit db: State, secret: Secret, now: Now) -> ProofOnly<Bool> {
   claim result
 
@@ -109,6 +134,18 @@ pub fn reports_about_spring(
   claim result
 
   reads_alike(edit db, secret, (user, it) => reports.about_spring(user, it, now, id, cursor))
+}
+
+pub fn reports_about_obstacle(
+  edit db: State,
+  secret: Secret,
+  now: Now,
+  id: Text,
+  cursor: Text,
+) -> ProofOnly<Bool> {
+  claim result
+
+  reads_alike(edit db, secret, (user, it) => reports.about_obstacle(user, it, now, id, cursor))
 }
 
 pub fn reports_count_standing(edit db: State, secret: Secret, id: Text) -> ProofOnly<Bool> {
@@ -172,6 +209,23 @@ fn writes_alike<T: Owned, E: Owned>(
   world.db.set_position(secret.hiker, secret.position)
   with_it = outcome(() => mutation(secret.user, edit world))
   proof_only(identical(without_it, with_it) and world.db.looks_like(other.db, secret.user))
+}
+
+pub fn obstacles_follow_up(
+  edit world: World,
+  secret: Secret,
+  id: Text,
+  verdict: Verdict,
+  seen_on: Date,
+  remark: Remark,
+) -> ProofOnly<Bool> {
+  claim result
+
+  writes_alike(
+    edit world,
+    secret,
+    (user, it) => obstacles.follow_up(user, edit it.db, edit it.tx, id, verdict, seen_on, remark),
+  )
 }
 
 pub fn positions_save(
