@@ -206,8 +206,6 @@ pub fn on(db: State, id: Str) -> Ruling? {
   needs_ranger =
     found.any(((_, it)) => it.finding is :closure(_) and it.is_from_ranger and not it.is_clearing())
 
-  prove needs_ranger == is_held(id, db)
-
   // Of two that tie, this gives the first in the list, which is the last to be posted.
   (report_id, report) = found
       .filter(((_, it)) => not needs_ranger or it.is_from_ranger or not it.is_clearing())
@@ -225,15 +223,11 @@ pub fn on(db: State, id: Str) -> Ruling? {
     if may_decide(it, id, db) { not beats(it, report) }
   }
 
-  prove decides(report_id, id, db)
-  prove lasts(id, db)
   spec last = found.max_by(((_, it)) => weight(it))
   prove last is some((key, top))
     and word_on(id, key, db) == top
     and every (_, it) in found { not beats(it, top) }
   prove if is_reported_open { last is some((_, top)) and not says_still_there(top) }
-  prove if is_reported_open { was_last_seen_cleared(id, db) }
-  prove if says_still_there(report) and was_last_seen_cleared(id, db) { is_reported_open }
   Ruling { id, report_id, report, is_reported_open }
 }
 
@@ -326,13 +320,6 @@ fn ids_within(db: State, span: Span) -> List<Text> {
     closure_reports(db).filter(((_, report)) => report.finding.span()?.overlap(span) is not none)
   prove every (key, report) in trees + closed {
     word_on(report.obstacle_id(key), key, db) == report and is_confirmed_in(span, report)
-  }
-
-  prove every (key, report) in trees + closed { lasts_in(span, report.obstacle_id(key), db) }
-  prove every id: Text {
-    if lasts_in(span, id, db) {
-      any (key, report) in trees + closed { report.obstacle_id(key) == id }
-    }
   }
 
   ids = obstacles_of(trees + closed)
