@@ -1,6 +1,6 @@
 # Notes From Up the Trail
 
-A board for one long trail. Rangers list its springs by mile, and hikers post dated reports of water, fallen trees and closures. A hiker enters their mile, direction and daily distance. They get the coming days' notes in walking order, and a drawing of the gaps between dependable springs, with the longest marked. NOTES.md has the rules.
+A board for one long trail. Rangers list its springs by mile, and hikers post dated reports of water, fallen trees and closures, and say whether a tree or a closure is still there. A hiker enters their mile, direction and daily distance. They get the coming days' notes in walking order, and a drawing of the gaps between dependable springs, with the longest marked. NOTES.md has the rules.
 
 ## Starting it
 
@@ -17,15 +17,22 @@ For every mutation, including any that's added later (src/state.stet):
 - Only its writer or a ranger can withdraw a report. Nothing else about a report ever changes, and it stays withdrawn.
 - Nobody can post from someone else's account, get a ranger's badge without being one, or report a day that hasn't come. Two accounts can have the same name.
 - Only a ranger can change the trail or its springs, and nobody can change someone else's position.
-- No change puts a listed spring, or a standing fallen tree, closure or tip, beyond the trail's end. An unlisted spring and its reports can be.
+- No change puts a listed spring, or a standing report of a fallen tree, a closure or a tip, beyond the trail's end. An unlisted spring and its reports can be.
 
 For a hiker's outlook, all the way from the saved rows to the query's answer (src/outlook.stet):
 - Once there's a trail, a hiker who has saved a position is never refused an outlook, and it's for that position.
-- **Springs.** Each listed spring is judged by its standing reports, and shown with the one that decided it. That's from the last day that it was seen, and is dry if any from that day is. If it isn't fresh, or there's none, the spring is unknown. It's marked as in a closure just when a standing one covers its mile. The springs' own queries keep the same rules (src/conditions.stet).
-- **Notes.** Each listed spring, fallen tree, closure and tip that isn't stale within the coming days comes once, on the day that the hiker meets it, nearest first, with the right distance. Nothing else comes on those days (src/itinerary.stet).
+- **Springs.** Each listed spring is judged by its standing reports, and shown with the one that decided it. That's from the last day that it was seen, and is dry if any from that day is. If it isn't fresh, or there's none, the spring is unknown. It's marked as in a closure just when an uncleared one covers its mile. The springs' own queries keep the same rules (src/conditions.stet).
+- **Notes.** Each listed spring and each uncleared tree or closure within the coming days comes once, however stale, on the day that the hiker meets it, nearest first, with the right distance. So does each tip, and each cleared tree or closure, until that report is stale. Nothing else comes on those days (src/itinerary.stet).
 - **Dry stretches.** The first begins at the hiker, and each of the rest where the one before it ends. Each runs to the next spring that's flowing and in no closure, or to the trail's end, and has the right length and names. They're just those that the hiker starts in the coming days. One is marked: the longest, or the first of any that tie. The whole trail's stretches keep the same rules (share/carries.stet).
-- No stretch ends at a spring unless it's listed, no standing closure covers it, and a fresh, standing report says that it's flowing. That goes for the whole trail too. For a hiker, a dependable spring there has a note, even if it's past the coming days.
-- **The drawing** is given all of the coming days' trail, with each spring and closure on it (src/strips.stet).
+- No stretch ends at a spring unless it's listed, no uncleared closure covers it, and a fresh, standing report says that it's flowing. That goes for the whole trail too. For a hiker, a dependable spring there has a note, even if it's past the coming days.
+- **The drawing** is given all of the coming days' trail, with each spring and each uncleared closure on it, and no cleared one (src/strips.stet).
+
+Of a tree or a closure, in a note, its own page or the list (src/rulings.stet and src/obstacles.stet):
+- It's shown with a report that decides it by the rules in NOTES.md, and is cleared or reported open just when they say so. It has its first report's remark only while that stands, and isn't shown once no "Still there" does.
+- While a ranger's report or confirmation of a closure stands, every mile of it counts as closed, unless a ranger's "Cleared" from a later day stands too.
+- With a withdrawn report or without it, the same trees and closures last, the same reports can decide them, and the same miles are closed.
+- The list has each uncleared one once, from south to north, and no others.
+- A tree is offered to a new report just when an uncleared one is within 0.2 miles. It's the nearest, or the southern of two.
 
 When a page ages an outlook, or the whole trail's drawing, to any later day (share/surveys.stet and site/src/aging.stet):
 - No stretch ends at a spring unless, by the rows as they were when the reply was sent, it's in no closure and has a report of water that's fresh on that day.
@@ -33,6 +40,7 @@ When a page ages an outlook, or the whole trail's drawing, to any later day (sha
 
 Of what people enter:
 - A valid report is never refused while its writer is under the day's limit. It's saved as it was sent, changes no other, and is shown with its writer's name and its spring's (src/reports.stet).
+- A valid follow-up is never refused while a "Still there" stands and its writer is under that limit, and is always refused once none does. It's saved as it was sent, at the same place, and changes no other report.
 - A position, the trail, or a spring that's added or edited by itself, is saved as it was sent, if it's accepted.
 
 In either direction (share/walks.stet and share/stretches.stet):
@@ -45,7 +53,7 @@ Of a withdrawn report:
 - Withdrawing all of one person's reports works just for a ranger. It withdraws each standing one in that ranger's name, and changes no other report.
 
 Of a hiker's position (src/privacy.stet):
-- Saving, changing or forgetting it changes no other row. It makes no difference to anyone else's reply or refusal, or to what their call saves, in the 14 queries and 7 mutations that are listed there.
+- Saving, changing or forgetting it changes no other row. It makes no difference to anyone else's reply or refusal, or to what their call saves, in the 18 queries and 8 mutations that are listed there.
 - That list leaves out pasting springs, withdrawing all of someone's reports, finding a writer's address, managing accounts, and any export that's added later. For those, the compiler checks that only src/state.stet can touch the table, and that only three exports use its functions for doing so. Only one function can look inside a position, and it's proved to give a user just their own.
 
 ### Where the proofs stop
@@ -54,11 +62,13 @@ Of a hiker's position (src/privacy.stet):
 - They take the trail's date as given. Working it out from the time zone is only tested, and so is choosing the day for a screen with no signal.
 
 ## What's checked as it runs
-A change is refused if it lets a hiker set someone else's name or post over 200 reports in a day, or leaves a water report without its spring. The rules above for every mutation are checked then too. Rows that another release saved are checked at the start, for a missing spring or a mile beyond the trail's end.
+A change is refused if it lets a hiker set someone else's name or post over 200 reports in a day, leaves a water report without its spring, or saves a follow-up that isn't at the place of a tree's or a closure's first report. The rules above for every mutation are checked then too. Rows that another release saved are checked at the start, for a missing spring, a stray follow-up or a mile beyond the trail's end.
 
 ## What's only tested
 - That a valid spring, trail or position is accepted, how a pasted list is read, and how a hiker's reports for the day are counted.
-- That the pages of reports are in order and miss none, and that a spring's pages have only its own.
+- That the pages of reports are in order and miss none, and that a spring's pages, or a tree's or a closure's history, have only its own.
+- That the last to be posted decides between two reports that tie in every way, and so that a whole outlook is the same without its withdrawn follow-ups (src/rulings.tests, which also compares outlooks with a plain model).
+- The folded line, narrowing the list, and that an unsent follow-up keeps its day and is sent once (src/obstacles.tests and src/follow_ups.tests).
 - That each screen with no signal does age, and then says all that the server would, that an "at least" is true, and when the line about the last news shows (src/no_signal.tests and share/surveys.tests).
 - That a ranger is given the right address for a writer, and the right count of their reports.
 - That long names wrap (src/names.tests).
@@ -67,15 +77,16 @@ A change is refused if it lets a hiker set someone else's name or post over 200 
 - That no reply from the whole server gives away a position, or what a withdrawn report said, on a board that's in use. Also that a hiker isn't sent another's email address, and that a visitor can't read the board (src/access.tests). Whoever runs the server can read its disk and its log.
 - All that the page shows, including the drawing, which is measured in a browser, the warning that a report will be stale, and the day on a report's form.
 - Lost replies, crashes, screens that are out of date, and people acting at once.
-- A 9,999.9-mile trail with 1,000 springs, on the built server (test/long_trail.py).
+- A 9,999.9-mile trail with 1,000 springs and as many trees, each followed up, on the built server (test/long_trail.py).
 
 ## Finding your way
 - src/state.stet has the saved data and its rules, and src/access.stet says who may see and do what.
 - src/outlook.stet builds the first screen, from the springs' `conditions`, the hiker's `itinerary`, and a survey of the trail, from which share/surveys.stet works out their water `carries` and the strip that's drawn.
+- The code calls a fallen tree or a closure an *obstacle*. src/rulings.stet says which report decides one, and src/obstacles.stet shows it and takes its follow-ups.
 - site/src/ is the page, which starts in app.stet, and share/ has what both sides use.
 - With no signal, site/src/last_news.stet decides what day it is, and aging.stet brings each reply forward to that day.
 
-The page uses Stet's look, data table, dialogs, tabs, menus, comboboxes, toasts and tooltips. The drawing is our own, since Stet has no chart. It scrolls sideways and doesn't use extra/zoomable, which would enlarge the dots and labels along with the miles.
+The page uses Stet's look, data table, dialogs, tabs, menus, comboboxes, toasts and tooltips. The folded line is the browser's own `<details>`. The drawing is our own, since Stet has no chart. It scrolls sideways and doesn't use extra/zoomable, which would enlarge the dots and labels along with the miles.
 
 ## Putting it online
 Stet's pages are experimental.

@@ -1,5 +1,6 @@
 #!/usr/bin/env python3
 """Runs the built server on the longest trail that it takes, with the longest list of springs."""
+import datetime
 import http.cookiejar
 import json
 import os
@@ -43,11 +44,12 @@ def fill_board():
     call("springs/add_many", pasted="\n".join(rows))
 
     today = call("trail/today")
+    yesterday = str(datetime.date.fromisoformat(today) - datetime.timedelta(days=1))
     for spring in call("springs/list"):
         mile = spring["details"]["mile"]
         flow = "dry" if mile in (5010, 5020) else "flowing"
-        for finding in [{"water": [spring["id"], flow]}, {"fallen_tree": mile}]:
-            call("reports/post", finding=finding, seen_on=today, remark="x" * 500)
+        for finding, day in [({"water": [spring["id"], flow]}, today), ({"fallen_tree": mile}, yesterday)]:
+            call("reports/post", finding=finding, seen_on=day, remark="x" * 500)
 
 
 def check_board():
@@ -63,6 +65,19 @@ def check_board():
         assert [(carry["from"]["mile"], carry["to"]["mile"]) for carry in longest] == [ends]
 
 
+def follow_up_trees():
+    """Clears every other tree, and confirms the rest."""
+    today = call("trail/today")
+    for n, tree in enumerate(call("obstacles/uncleared")):
+        verdict = "cleared" if n % 2 else "still_there"
+        call("obstacles/follow_up", id=tree["id"], verdict=verdict, seen_on=today, remark="x" * 500)
+
+    left = [tree["deciding"]["span"]["south"] for tree in call("obstacles/uncleared")]
+    assert left == list(range(0, 10_000, 20))
+    assert call("obstacles/tree_near", mile=9980.2)["deciding"]["span"]["south"] == 9980
+    assert call("obstacles/tree_near", mile=9990.2) is None
+
+
 with tempfile.TemporaryDirectory() as folder:
     settings = {"DATA": f"{folder}/data", "ADMIN_EMAIL": ADMIN["email"], "ADMIN_PASSWORD": ADMIN["password"]}
     server = subprocess.Popen([os.environ["PROGRAM"]], env=os.environ | settings)
@@ -70,6 +85,7 @@ with tempfile.TemporaryDirectory() as folder:
         wait_for_server()
         call("account/sign_in", **ADMIN)
         fill_board()
+        follow_up_trees()
         check_board()
     finally:
         server.terminate()
