@@ -1,7 +1,7 @@
 # Notes
 
 ## Open questions
-There are none.
+- **Should follow-ups move when a tree's or a closure's mile is corrected?** The ticket says that the note is gone from the old place, and doesn't say what becomes of them. For now they stay where they were posted, so while a "Still there" stands, the old place keeps a note too, without the corrected report's words. The form says so. If they moved, a hiker could carry off a closure that a ranger had confirmed, and a "Cleared" from someone who found no tree at the wrong mile would hide the real one.
 
 ## Rules that always hold
 Who may do what:
@@ -18,6 +18,12 @@ Reports:
 - A ranger can withdraw all of one hiker's standing reports at once, disabled or not. Each is then as if that ranger had withdrawn it singly, and nobody else's is touched.
 - A report is never reworded, redated or erased, and one that's withdrawn stays withdrawn.
 - A withdrawn report counts for nothing, and only its writer still sees it.
+
+Correcting a mile:
+- Only its writer can correct the mile of a report, and no ranger or admin can do it for them. It has to be a standing report of a fallen tree, a closure or a tip, and not a follow-up.
+- A correction withdraws the report and posts it at the new place, with the same writer, day seen and remark. So it never makes a report fresher.
+- It happens wholly or not at all. A lost reply or a crash never loses the warning or doubles it.
+- It changes no other report. Follow-ups stay at the old place, and the corrected report begins with none.
 
 Trees and closures:
 - Anyone who is signed in can follow up a tree or a closure with "Still there" or "Cleared". A follow-up is a report about the same place, and keeps every rule for reports. Water reports and tips take none.
@@ -64,7 +70,11 @@ Privacy:
 - An unsent report lasts while its tab is open. After a reload on a later day, its note is at most quoted.
 - Disabling someone withdraws none of their reports.
 - People offers to withdraw all the reports of anyone whom the ranger could disable, and says first how many there are. Any that are posted while the ranger decides go too.
-- A hiker can post 200 reports a day, counting any that are withdrawn. A ranger has no limit.
+- A hiker can post 200 reports a day, counting corrections and any that are withdrawn. A ranger has no limit.
+- "Correct the mile" is in Reports, and takes a signal. The new mile is checked as a new report's is, and no nearby tree is offered. Saving the same mile changes nothing, and works even at the day's limit.
+- A corrected report comes first in Reports, as the latest post, and can be corrected again or withdrawn. Its old entry leaves every list, even "Mine", and a form that's still open on that is refused.
+- A corrected report has a ranger's badge just if its writer is a ranger when they correct it.
+- A report that's over a year old can still be corrected. One that a change of time zone has left dated after today can't be until that day.
 - If a change of time zone leaves a spring's latest report dated after today, the spring is unknown until that day.
 - Besides water, fallen trees and closures, a hiker can post a tip, which has to say something.
 - A position only moves when its hiker moves it. No report form is filled in from it, and it's never put in the page's address.
