@@ -62,6 +62,16 @@ pub fn report_to_withdraw(db: State, user: User, id: Str) -> Report {
   report
 }
 
+// There's no exception for rangers.
+pub fn report_to_correct(db: State, user: User, id: Str) -> Report {
+  report = db.reports.get(id) else fail calls.not_found("There's no such report.")
+  if report.writer_id != user.id {
+    fail calls.forbidden("Only its writer can correct a report's mile.")
+  }
+
+  report
+}
+
 // For a ranger who is going to withdraw them. This has the withdrawn ones too.
 pub fn writers_reports(
   db: State,

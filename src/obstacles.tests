@@ -24,9 +24,9 @@ pub data Board {
   closure: Text,
 }
 
-// Three springs are flowing today, and Ann is going north from mile 20. Bo saw a tree at mile 27 on
+// Three springs are flowing today, and Ann is going north from mile 20. Bo saw a tree on
 // January 30, and Rae or Bo saw that miles 36 to 40.5 were closed on February 20.
-pub fn set_up_obstacles(is_bos_closure: Bool = false) -> Board {
+pub fn set_up_obstacles(is_bos_closure: Bool = false, tree_mile: Mile = 27) -> Board {
   _ = set_up_trail()
   (rae, ann, bo, cy) = (invited("rae", :ranger).0, joined("ann"), joined("bo"), joined("cy"))
   springs: [(Text, Mile)] = [("Willow Seep", 24.2), ("Cold Creek", 38), ("Pipe Spring", 71.3)]
@@ -35,7 +35,7 @@ pub fn set_up_obstacles(is_bos_closure: Bool = false) -> Board {
   }
 
   set_walk(ann, northbound)
-  tree = post_report(bo, :fallen_tree(27), days_ago: 30, remark: "Big pine")
+  tree = post_report(bo, :fallen_tree(tree_mile), days_ago: 30, remark: "Big pine")
   closure = if is_bos_closure {
     post_report(bo, :closure(Span.between(36, 40.5)), days_ago: 9, remark: "Bridge out")
   } else {
@@ -50,7 +50,7 @@ pub fn say(writer: TestClient, id: Str, verdict: Verdict, days_ago: Int, remark:
   writer.send(Server.obstacles.follow_up(id, verdict, day_before_scene(days_ago), remark))
 }
 
-fn standing_of(reader: TestClient, id: Str) -> Text {
+pub fn standing_of(reader: TestClient, id: Str) -> Text {
   found = reader.send(Server.obstacles.one(id)) else return "gone"
   state = if found.is_cleared {
     "cleared"
@@ -182,7 +182,7 @@ test "Reports lists each follow-up, and a ranger can find its writer" with test_
 
 // ## Stretches
 
-fn stretches(hiker: TestClient) -> List<Mile> {
+pub fn stretches(hiker: TestClient) -> List<Mile> {
   hiker.send(Server.outlook.mine())?.strip.carries.map(it => it.length) else []
 }
 

@@ -194,7 +194,7 @@ export mutation post(
   save(user, edit db, edit tx, finding, none, seen_on, remark)
 }
 
-// Every report is saved by this, so a follow-up keeps the same rules as any other.
+// Every new report is saved by this, so a follow-up keeps the same rules as any other.
 pub fn save(
   user: User,
   edit db: State,
@@ -211,12 +211,7 @@ pub fn save(
     fail calls.invalid("Say what the next hiker should know.", field: "remark")
   }
 
-  if not access.has_posts_left(db, user, today) {
-    fail calls.invalid(
-      "You've posted {max_daily_reports} reports today. You can post more tomorrow."
-    )
-  }
-
+  check_posts_left(db, user, today)
   id = tx.new_id()
   is_from_ranger = roles.is_ranger(user.role)
   db.reports.insert(id, Report {
@@ -252,7 +247,15 @@ pub spec fn is_acceptable(
     }
 }
 
-fn check_place(db: State, finding: Finding) {
+pub fn check_posts_left(db: State, user: User, today: Date) {
+  if not access.has_posts_left(db, user, today) {
+    fail calls.invalid(
+      "You've posted {max_daily_reports} reports today. You can post more tomorrow."
+    )
+  }
+}
+
+pub fn check_place(db: State, finding: Finding) {
   if finding is :water(spring_id, _) and not access.spring(db, spring_id).is_listed {
     fail calls.invalid("The rangers no longer list that spring.")
   }

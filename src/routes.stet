@@ -4,6 +4,7 @@ import server/http
 import ./account
 import ./account_mail
 import ./conditions
+import ./corrections
 import ./obstacles
 import ./outlook
 import ./people
@@ -25,6 +26,7 @@ pub fn config() -> http.Config {
 pub fn add(edit router: backend.Router) {
   account.add_routes(edit router)
   conditions.add_routes(edit router)
+  corrections.add_routes(edit router)
   obstacles.add_routes(edit router)
   outlook.add_routes(edit router)
   people.add_routes(edit router)

@@ -67,6 +67,16 @@ pub fn Finding.span(self) -> Span? {
 // A fallen tree or a closure is an obstacle, and goes by the id of its first report.
 pub fn Finding.is_obstacle(self) -> Bool { self is :fallen_tree(_) | :closure(_) }
 
+// The same finding at another place. This is none for water, and only a closure can have a length.
+pub fn Finding.moved_to(self, span: Span) -> Finding? {
+  match self {
+    :closure(_) => :closure(span)
+    :fallen_tree(_) if span.south == span.north => :fallen_tree(span.south)
+    :tip(_) if span.south == span.north => :tip(span.south)
+    else => none
+  }
+}
+
 pub type Verdict = still_there | cleared
 pub data FollowUp { obstacle_id: Text, verdict: Verdict }
 
@@ -79,7 +89,10 @@ pub data Report {
   withdrawn_by: Text? = none,
   posted_on: Date? = none,      // The trail's date. Early releases didn't save it.
   follow_up: FollowUp? = none,  // A follow-up has the same finding as the first report.
+  corrects: Text? = none,       // The id of the report that had the wrong mile, which is withdrawn.
 }
+
+pub fn Report.has_own_mile(self) -> Bool { @follow_up is none and @finding is not :water(_, _) }
 
 // These two are for a report of an obstacle. `id` is the report's own.
 pub fn Report.obstacle_id(self, id: Str) -> Text { @follow_up?.obstacle_id else Text(id) }
@@ -247,6 +260,26 @@ pub State is saved_state.Stored {
 
     kept_reports = tx.keeps_rule("a report can only be withdrawn, and only once", only_withdrawn)
     proved require kept_reports
+
+    only_moved = reports.all_changes(before.reports, (_, old_report, new_report) => {
+      added = new_report else return true
+      id = added.corrects else return true
+      if old_report is not none { return true }
+      mistaken = before.reports.get(id) else return false
+      mistaken.writer_id == tx.user_id
+        and mistaken.has_own_mile()
+        and mistaken.withdrawn_by is none
+        and reports.get(id)?.withdrawn_by is not none
+        and added.withdrawn_by is none
+        and added.follow_up is none
+        and (added.seen_on, added.remark) == (mistaken.seen_on, mistaken.remark)
+        and added.finding.span() is some(span)
+        and mistaken.finding.moved_to(span) == added.finding
+    })
+
+    kept_corrections =
+      tx.keeps_rule("a correction only moves its writer's own standing report", only_moved)
+    proved require kept_corrections
 
     only_own_position = positions.all_changes(before.positions, (id, _, position) => {
       id == tx.user_id and (position is none or position?.owner == id)

@@ -139,6 +139,54 @@ test "nobody can reword, erase or restore a report" {
   expect not is_allowed(user_id, db => db.reports.put("withdrawn", anns_report))
 }
 
+// Returns whether the rules let this person save `added` as a correction of `mistaken`.
+fn may_replace(user_id: Str, mistaken: Report, added: Report, withdraws: Bool = true) -> Bool {
+  role: Role = if user_id == "rae" { :ranger } else { :hiker }
+  var before = sample_state()
+  before.reports.insert("mistaken", mistaken)
+  var after = copy before, tx = saved_state.fake_tx(user_id, Moment.epoch(), role.rank())
+  if withdraws {
+    after.reports.put("mistaken", Report { ..mistaken, withdrawn_by: Text(user_id) })
+  }
+
+  after.reports.insert("added", Report {
+    ..added,
+    writer_id: user_id,
+    is_from_ranger: role is :ranger,
+    corrects: "mistaken",
+  })
+
+  saved_state.run_rules(before, after, edit tx)
+  tx.broken_rule is none
+}
+
+test "a correction only moves its writer's own standing report" {
+  tree = Report {
+    ..anns_report,
+    finding: :fallen_tree(72),
+    seen_on: Date { year: 1969, month: 12, day: 1 },
+  }
+
+  moved = Report { ..tree, finding: :fallen_tree(27) }
+  expect may_replace("ann", tree, moved)
+  expect not may_replace("rae", tree, moved)
+  expect not may_replace("ann", tree, moved, withdraws: false)
+  expect not may_replace("ann", Report { ..tree, withdrawn_by: "ann" }, moved)
+  expect not may_replace("ann", Report { ..tree, finding: anns_report.finding }, moved)
+
+  follow_up = FollowUp { obstacle_id: "mistaken", verdict: :still_there }
+  expect not may_replace("ann", Report { ..tree, follow_up }, moved)
+  for changed in [
+    Report { ..moved, seen_on: anns_report.seen_on },
+    Report { ..moved, remark: "!" },
+    Report { ..moved, finding: :tip(27) },
+    Report { ..moved, withdrawn_by: "ann" },
+    Report { ..tree, follow_up },
+  ] {
+    expect not may_replace("ann", tree, changed)
+  }
+}
+
 test "nobody can save a position for someone else, or hand theirs over" {
   walk = Walk { mile: 5, direction: :northbound, pace: 15, days: 5 }
   anns = Private("ann", Position { walk, saved_on: anns_report.seen_on })
