@@ -3,7 +3,7 @@ import server/scenarios { TestClient, anonymous, kill, start, wait }
 import ../share/miles { Mile }
 import ./account { signed_in }
 import ./main { play }
-import ./obstacles { Board, obstacle_notes, say, set_up_obstacles, stretches }
+import ./obstacles { Board, obstacle_notes, say, set_up_obstacles, standing_of, stretches }
 import ./people { id_of }
 import ./reports { day_before_scene, logged, post_report, put_away }
 import ./trail { change_trail, juniper_crest }
@@ -173,5 +173,41 @@ test "a corrected report has the badge just if its writer is a ranger now" {
     _ = (correct(rae, closure, 0, to: 120), correct(bo, tree, 27))
     expect logged(ann)[..2].map(it => (it.writer, it.is_from_ranger))
       == [("bo", true), ("rae", false)]
+  })
+}
+
+// ## Follow-ups
+
+test "a hiker can't carry off a closure that a ranger has confirmed, or the ranger's word for it" {
+  play(() => {
+    Board { rae, ann, bo, closure, .. } = set_up_obstacles(is_bos_closure: true)
+    raes = say(rae, closure, :still_there, 4)
+    moved = correct(bo, closure, 100, to: 101)
+    expect stretches(ann) == [4.2, 47.1]
+    expect ann.send(Server.obstacles.uncleared())[1..].map(
+      it => (it.deciding.span.south, it.deciding.writer, it.first_remark + it.deciding.remark)
+    ) == [(36, "rae", ""), (100, "bo", "Bridge out")]
+
+    _ = (say(ann, closure, :cleared, 0), say(ann, moved, :cleared, 0))
+    expect [closure, moved].map(id => standing_of(ann, id)) == ["open?, by rae", "cleared, by ann"]
+    rae.send(Server.reports.withdraw(raes))
+    expect standing_of(ann, closure) == "gone" and stretches(ann) == [4.2, 13.8, 33.3]
+  })
+}
+
+test "a follow-up at the wrong mile neither hides the corrected tree nor freshens it"
+    with test_tabs {
+  play(() => {
+    Board { rae, ann, bo, cy, tree, .. } = set_up_mistake()
+    (writer, verdict) = (each(bo, cy, rae), each(reports.Verdict.all))
+    _ = say(writer, tree, verdict, 0)
+    said = logged(ann)[0]
+    _ = correct(bo, tree, 27)
+    tab = ann.open_tab("/")
+    expect obstacle_notes(tab, 1) == ["Fallen tree mile 27.0 Stale"]
+    expect tab.is_visible("bo, 30 days ago (Jan 30)")
+    expect logged(ann)[1] == said
+    expect standing_of(ann, tree)
+      == if verdict is :cleared { "gone" } else { "there, by {said.writer}" }
   })
 }
