@@ -176,6 +176,19 @@ test "a corrected report has the badge just if its writer is a ranger now" {
   })
 }
 
+test "its writer's own list has one entry for a corrected report, even once it's withdrawn" {
+  play(() => {
+    Board { rae, bo, tree, .. } = set_up_mistake()
+    tip = post_report(bo, :tip(3), remark: "Camp")
+    var id = tree
+    for _ in 0..15 { id = correct(bo, correct(bo, id, 27), 72) }
+    expect logged(bo, :mine).map(it => (it.id, it.withdrawal)) == [(id, none), (tip, none)]
+    rae.send(Server.reports.withdraw(id))
+    expect logged(bo, :mine).map(it => (it.id, it.withdrawal))
+      == [(id, some(:by_ranger)), (tip, none)]
+  })
+}
+
 // ## Follow-ups
 
 test "a hiker can't carry off a closure that a ranger has confirmed, or the ranger's word for it" {

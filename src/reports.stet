@@ -113,7 +113,8 @@ fn withdrawal(report: Report) -> Withdrawal? {
   if withdrawn_by == report.writer_id { :by_writer } else { :by_ranger }
 }
 
-// The last to be posted comes first. Only a writer's own list has the withdrawn ones.
+// The last to be posted comes first. Only a writer's own list has the withdrawn ones, and even that
+// leaves out those that a correction replaced.
 export query log(user: User, db: State, now: Now, writers: Writers, cursor: Text) -> ReportPage {
   claim if succeeds {
     every shown in result.reports {
@@ -130,9 +131,9 @@ export query log(user: User, db: State, now: Now, writers: Writers, cursor: Text
     :everyone => db.reports.all().reversed().page(cursor, page_size, (id, report) => {
       if access.is_public(report) { some(show(db, user, calendar, id, report)) } else { none }
     })
-    :mine => access.own_reports(db, user)
-      .reversed()
-      .page(cursor, page_size, (id, report) => some(show(db, user, calendar, id, report)))
+    :mine => access.own_reports(db, user).reversed().page(cursor, page_size, (id, report) => {
+      if db.was_corrected(id) { none } else { some(show(db, user, calendar, id, report)) }
+    })
   }
 
   ReportPage { reports: page.items, next: page.next }

@@ -101,10 +101,11 @@ pub fn Report.is_clearing(self) -> Bool { @follow_up?.verdict == Verdict.cleared
 // Anyone can join, and a report is never erased. This is enough for weeks with no signal.
 pub const max_daily_reports = 200
 
-// Only the writer's indexes have the withdrawn reports, so one can't be found by its place.
+// Only the first three have the withdrawn reports, so one can't be found by its place.
 pub data ReportIndexes {
   writer: store.Index<Text>,
   writer_and_day: store.Index<(Text, Date)>,  // by the day that it was posted
+  corrected: store.Index<Text>,               // by the id of the report that it corrects
   spring_and_day: store.Index<(Text, Date)>,
   obstacle_and_day: store.Index<(Text, Date)>,
   north_tenths: store.Index<Int>,  // This has the reports that aren't about water.
@@ -121,6 +122,7 @@ pub ReportIndexes is store.Indexes<Text, Report> {
   fn add_keys(edit self, id: Text, report: Report) {
     @writer.add(report.writer_id)
     if report.posted_on is some(day) { @writer_and_day.add((report.writer_id, day)) }
+    if report.corrects is some(mistaken) { @corrected.add(mistaken) }
     if report.withdrawn_by is not none { return }
     if report.finding is :water(spring_id, _) { @spring_and_day.add((spring_id, report.seen_on)) }
     if report.finding.span() is some(span) { @north_tenths.add(span.north.units) }
@@ -159,6 +161,8 @@ pub State is store.Tables
 pub fn State.count_posts(self, writer_id: Str, day: Date) -> Int {
   @reports.count_by(it => it.writer_and_day, (writer_id, day))
 }
+
+pub fn State.was_corrected(self, id: Str) -> Bool { @reports.count_by(it => it.corrected, id) > 0 }
 
 // These two are the only ways to a position. They take a User, which a caller can't make up.
 pub fn State.position_of(self, user: User) -> Private<Position>? {
