@@ -62,6 +62,10 @@ pub fn report_to_withdraw(db: State, user: User, id: Str) -> Report {
   report
 }
 
+pub fn may_correct(user: User, report: Report) -> Bool {
+  report.writer_id == user.id and report.withdrawn_by is none and report.has_own_mile()
+}
+
 // There's no exception for rangers.
 pub fn report_to_correct(db: State, user: User, id: Str) -> Report {
   report = db.reports.get(id) else fail calls.not_found("There's no such report.")

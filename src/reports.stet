@@ -32,6 +32,7 @@ pub data Posted {
   is_from_ranger: Bool,
   withdrawal: Withdrawal?,
   may_withdraw: Bool,
+  may_correct: Bool,
   may_see_address: Bool,
 }
 
@@ -95,6 +96,7 @@ pub fn show(db: State, user: User, calendar: Calendar, id: Str, report: Report) 
     is_from_ranger: report.is_from_ranger,
     withdrawal: withdrawal(report),
     may_withdraw: report.withdrawn_by is none and access.may_withdraw(user, report),
+    may_correct: access.may_correct(user, report),
     may_see_address: access.may_see_addresses(user),
   }
 }

@@ -9,13 +9,14 @@ import ../../src/reports { Finding, Posted, Verdict }
 import ./aging
 import ./last_news { NewsFrom }
 
-pub view ReportList(reports: List<Posted>, empty: Str) {
+// `actions` adds buttons to each report's last line.
+pub view ReportList(reports: List<Posted>, empty: Str, actions: view(Posted) = view(_) {}) {
   <NewsFrom day={aging.heard_on(reports.first())}/>
   if reports.is_empty() { <p class="empty">{empty}</p> }
   <ul class="reports">
     for heard in reports {
       report = aging.report_on(heard, last_news.today)
-      <li><ReportMarker report={report}/><ReportBody report={report}/></li>
+      <li><ReportMarker report={report}/><ReportBody report={report}>actions(report)</ReportBody></li>
     }
   </ul>
 }
@@ -37,7 +38,7 @@ pub view ReportMarker(report: Posted) {
   }
 }
 
-pub view ReportBody(report: Posted) {
+pub view ReportBody(report: Posted, children: view() = view() {}) {
   <div class="note">
     <p class="headline">
       match report.finding {
@@ -57,12 +58,12 @@ pub view ReportBody(report: Posted) {
         none => if report.fresh_days_left < 0 { <span class="badge">"Stale"</span> }
       }
     </p>
-    <Testimony report={report}/>
+    <Testimony report={report}>children()</Testimony>
   </div>
 }
 
 // What the writer said, with who they are and when they saw it.
-pub view Testimony(report: Posted) {
+pub view Testimony(report: Posted, children: view() = view() {}) {
   if not report.remark.is_blank() { <p class="remark">{report.remark}</p> }
   <p class="byline">
     <span>
@@ -70,6 +71,7 @@ pub view Testimony(report: Posted) {
     </span>
     if report.is_from_ranger { <span class="badge primary">"Ranger"</span> }
     if report.may_see_address { <WritersEmail key={report.id} report={report}/> }
+    children()
     if report.may_withdraw {
       <button
         class="link"

@@ -2,15 +2,19 @@
 import icons { Icon }
 import router
 import widgets/tabs
-import ../../src/reports { Writers }
+import ../../src/reports { Posted, Writers }
 import ../../src/springs
 import ../../src/trail
+import ./correction_form { CorrectMile }
 import ./layout { Shell }
 import ./report_forms { ClosureForm, FallenTreeForm, SpringPicker, TipForm, WaterForm }
-import ./report_views { ReportList }
+import ./report_views { ReportList, headline, place }
 
 view ReportsScreen(writers: Writers = :everyone, cursor: Text = "") at "/reports" in Shell {
   live page = await Server.reports.log(writers, cursor)
+
+  // This is kept apart from the list, so that what's typed outlasts the report's entry.
+  var correcting: Posted? = none
 
   <title>"Reports"</title>
   <header>
@@ -31,7 +35,19 @@ view ReportsScreen(writers: Writers = :everyone, cursor: Text = "") at "/reports
       }
     </tabs.Tabs>
     <tabs.Panel id="writers">
-      <ReportList reports={@page.reports} empty="There are no reports here yet."/>
+      <ReportList reports={@page.reports} empty="There are no reports here yet.">
+        view actions(report) {
+          if report.may_correct {
+            <button
+              class="link"
+              aria-label="Correct the mile of {headline(report)}, {place(report.span)}"
+              on.click={@correcting = report}
+            >
+              "Correct the mile"
+            </button>
+          }
+        }
+      </ReportList>
     </tabs.Panel>
   </div>
   <nav class="row">
@@ -42,6 +58,9 @@ view ReportsScreen(writers: Writers = :everyone, cursor: Text = "") at "/reports
       <a href="/reports?writers={writers.name}&cursor={next}" class="end">"Older reports"</a>
     }
   </nav>
+  if @correcting is some(report) {
+    <CorrectMile key={report.id} report={report} on.close={@correcting = none}/>
+  }
 }
 
 table Subject | label: Str {
