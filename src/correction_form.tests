@@ -1,6 +1,6 @@
 // Correcting a mile through the page.
 import test_tabs { BrowserTab, css }
-import server/scenarios { TestClient, becomes_true }
+import server/scenarios { TestClient, becomes_true, wait }
 import ./corrections { set_up_mistake, tree_miles }
 import ./main { play }
 import ./obstacles { Board, obstacle_notes, say, stretches }
@@ -126,5 +126,101 @@ test "canceling, or saving the same mile, changes nothing" with test_tabs {
     expect tab.value("At mile") == "72.0"
     tab.click("Save")
     expect tab.count(css("dialog")) == 0 and logged(bo, :mine) == before
+  })
+}
+
+// ## Screens that are out of date, and lost signals
+
+test "a form is refused once its report has been corrected or withdrawn, and keeps what was typed"
+    with test_tabs {
+  play(() => {
+    Board { rae, ann, bo, tree, .. } = set_up_mistake()
+    (first, second, is_withdrawn) = (open_form(bo), open_form(bo), each(false, true))
+    mile = each("28.0", "72.0")
+    second.type("At mile", mile)
+    if is_withdrawn {
+      rae.send(Server.reports.withdraw(tree))
+    } else {
+      first.type("At mile", "27.0")
+      first.click("Save")
+    }
+
+    wait(each(0s, 10s))  // The list behind the form may have heard by then.
+    second.click("Save")
+    expect second.is_visible("That report has already been corrected or withdrawn.")
+    expect second.value("At mile") == mile
+    expect tree_miles(ann) == if is_withdrawn { [] } else { [27] }
+  })
+}
+
+const messages = "dialog, #notices > *, [role=alert]"
+
+test "a correction is saved once and shows no error, whatever the network does" with test_tabs {
+  set_time_limit(2m)
+  play(() => {
+    Board { ann, bo, .. } = set_up_mistake()
+    tab = open_form(bo)
+    tab.type("At mile", "27.0")
+    tab.set_network(each(:lost_request(1), :lost_reply(1), :repeat(5s)))
+    tab.click("Save")
+    wait(45s)
+    expect tree_miles(ann) == [27] and tab.texts(css(messages)) == []
+  })
+}
+
+test "nor does it if the signal goes along with the reply, and returns later" with test_tabs {
+  set_time_limit(2m)
+  play(() => {
+    Board { ann, bo, .. } = set_up_mistake()
+    tab = open_form(bo)
+    tab.type("At mile", "27.0")
+    tab.set_network(:lost_reply(1))
+    tab.click("Save")
+    tab.set_network(:offline)
+    expect tree_miles(ann) == [27]
+
+    // After a long outage, the page says how the save that it was waiting for ended.
+    saved_after_all = "The change that this page was checking on was saved after all. Dismiss"
+    (outage, notices): (Duration, List<Text>) = each((10s, []), (5m, [saved_after_all]))
+    wait(outage)
+    tab.set_network(:ok)
+    wait(45s)
+    expect tree_entries(tab) == ["Fallen tree mile 27.0 Stale"]
+    expect tab.texts(css(messages)) == notices
+  })
+}
+
+test "with no signal nothing is corrected, and the form keeps what was typed" with test_tabs {
+  play(() => {
+    Board { ann, bo, .. } = set_up_mistake()
+    tab = open_form(bo)
+    tab.set_network(:offline)
+    tab.type("At mile", "27.0")
+    tab.click("Save")
+    wait(2m)
+    tab.set_network(:ok)
+    wait(1m)
+    expect tree_miles(ann) == [72] and tab.value("At mile") == "27.0"
+    tab.click("Save")
+    expect tree_miles(ann) == [27] and tab.texts(css(messages)) == []
+  })
+}
+
+test "a late reply doesn't close another report's form" with test_tabs {
+  play(() => {
+    Board { ann, bo, .. } = set_up_mistake()
+    _ = post_report(bo, :tip(5), remark: "Camp")
+    tab = open_form(bo)
+    tab.type("At mile", "27.0")
+    tab.set_network(:lost_reply(1))
+    tab.click("Save")
+    tab.set_network(:offline)
+    wait(1m)  // The form can't be closed until the page has stopped trying.
+    tab.click("Cancel")
+    tab.click("Correct the mile of Tip, mile 5.0")
+    tab.type("At mile", "50")
+    tab.set_network(:ok)
+    wait(45s)
+    expect tree_miles(ann) == [27] and tab.value("At mile") == "50"
   })
 }

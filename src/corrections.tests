@@ -1,3 +1,4 @@
+import tasks
 import test_tabs { css }
 import server/scenarios { TestClient, anonymous, kill, start, wait }
 import ../share/miles { Mile }
@@ -222,5 +223,41 @@ test "a follow-up at the wrong mile neither hides the corrected tree nor freshen
     expect logged(ann)[1] == said
     expect standing_of(ann, tree)
       == if verdict is :cleared { "gone" } else { "there, by {said.writer}" }
+  })
+}
+
+// ## Crashes and races
+
+test "a crash or a failing disk neither loses the warning nor doubles it" {
+  play(() => {
+    Board { ann, bo, tree, .. } = set_up_mistake()
+    same_call = bo.with_header("idempotency-key", "correction")
+    correcting = Server.corrections.correct_mile(tree, Span.at(27))
+    reply = simulate(() => same_call.post_call(correcting))
+    kill()
+    start([])
+    expect tree_miles(ann) == [27] or reply.end is not :status(200) and tree_miles(ann) == [72]
+    id = same_call.send(correcting)
+    expect tree_miles(ann) == [27] and logged(bo, :mine).map(it => it.id) == [id]
+  })
+}
+
+test "when two corrections race a withdrawal, only the first of them counts" {
+  play(() => {
+    Board { rae, ann, bo, tree, .. } = set_up_mistake()
+    outcomes: [(List<Int>, List<Mile>)] = [
+      ([200, 400, 200], [27]),
+      ([400, 200, 200], [28]),
+      ([400, 400, 200], []),
+    ]
+    simulate(only: [], () => {
+      statuses = tasks.map_index(3, i => match i {
+        0 => bo.post_call(Server.corrections.correct_mile(tree, Span.at(27))).status()
+        1 => bo.post_call(Server.corrections.correct_mile(tree, Span.at(28))).status()
+        else => rae.post_call(Server.reports.withdraw(tree)).status()
+      })
+
+      expect outcomes.has((statuses, tree_miles(ann)))
+    })
   })
 }

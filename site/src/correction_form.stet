@@ -15,7 +15,7 @@ pub view CorrectMile(report: Posted, on.close) {
     span = Span.between(first, last)
     _ = await Server.corrections.correct_mile(report.id, span)
     toasts.show("Your report is at {place(span)}.", kind: :success)
-    await on.close()
+    on.close()  // This isn't awaited, or a late reply would close the next report's form.
   }
 
   <dialog.Dialog aria-label="Correction" on.close={on.close()}>
