@@ -73,6 +73,7 @@ Privacy:
 - A hiker can post 200 reports a day, counting corrections and any that are withdrawn. A ranger has no limit.
 - "Correct the mile" is in Reports, and takes a signal. The new mile is checked as a new report's is, and no nearby tree is offered. Saving the same mile changes nothing, and works even at the day's limit.
 - A corrected report comes first in Reports, as the latest post, and can be corrected again or withdrawn. Its old entry leaves every list, even "Mine", and a form that's still open on that is refused.
+- "Withdraw" on an old entry that's still on a screen leaves the corrected report standing, and says so.
 - A corrected report has a ranger's badge just if its writer is a ranger when they correct it.
 - A report that's over a year old can still be corrected. One that a change of time zone has left dated after today can't be until that day.
 - If a change of time zone leaves a spring's latest report dated after today, the spring is unknown until that day.

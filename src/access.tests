@@ -110,7 +110,7 @@ fn use_board(admin: TestClient, ann: TestClient, bo: TestClient) {
   admin.send(Server.springs.add_many("21,Willow Seep"))
   trough = add_spring(admin, "Horse Trough", 79)
   _ = post_report(ann, :water(trough, :flowing))
-  admin.send(Server.reports.withdraw(post_report(ann, :fallen_tree(89))))
+  _ = admin.send(Server.reports.withdraw(post_report(ann, :fallen_tree(89))))
   for outsider in [admin, bo] {
     _ = outsider.send(Server.reports.log(:everyone, ""))
     _ = outsider.send(Server.reports.about_spring(trough, ""))

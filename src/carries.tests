@@ -71,7 +71,7 @@ test "an open screen follows a new report, its withdrawal, and an old one going 
       5s,
       () => longest_shown(tab) == ["19.6 mi", "From Lost Spring to Pipe Spring"],
     )
-    ranger.send(Server.reports.withdraw(report))
+    _ = ranger.send(Server.reports.withdraw(report))
     expect becomes_true(5s, () => longest_shown(tab)[0] == "33.3 mi")
 
     tab.hide()

@@ -22,7 +22,7 @@ test "an old sighting that's posted late doesn't outrank a newer one, until that
     newer = post_report(ranger, :water(seep, :dry), days_ago: 1)
     _ = post_report(ranger, :water(seep, :flowing), days_ago: 3)
     expect status_of(ranger, seep) is :dry
-    ranger.send(Server.reports.withdraw(newer))
+    _ = ranger.send(Server.reports.withdraw(newer))
     expect status_of(ranger, seep) is :flowing
   })
 }

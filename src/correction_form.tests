@@ -1,7 +1,7 @@
 // Correcting a mile through the page.
 import test_tabs { BrowserTab, css }
 import server/scenarios { TestClient, becomes_true, wait }
-import ./corrections { set_up_mistake, tree_miles }
+import ./corrections { correct, set_up_mistake, tree_miles }
 import ./main { play }
 import ./obstacles { Board, obstacle_notes, say, stretches }
 import ./reports { logged, post_report }
@@ -71,7 +71,7 @@ test "it's only offered in Reports, on a writer's own standing tree, closure or 
     Board { rae, ann, bo, tree, closure, .. } = set_up_mistake()
     _ = post_report(bo, :water(rae.send(Server.springs.list())[0].id, :flowing))
     _ = (say(bo, closure, :still_there, 1), post_report(bo, :tip(25), remark: "Camp"))
-    bo.send(Server.reports.withdraw(post_report(bo, :fallen_tree(3))))
+    _ = bo.send(Server.reports.withdraw(post_report(bo, :fallen_tree(3))))
     offers: [(TestClient, Str, List<Text>)] = [
       (bo, "/reports", ["Tip", "Fallen tree"]),
       (bo, "/reports?writers=mine", ["Tip", "Fallen tree"]),
@@ -139,7 +139,7 @@ test "a form is refused once its report has been corrected or withdrawn, and kee
     mile = each("28.0", "72.0")
     second.type("At mile", mile)
     if is_withdrawn {
-      rae.send(Server.reports.withdraw(tree))
+      _ = rae.send(Server.reports.withdraw(tree))
     } else {
       first.type("At mile", "27.0")
       first.click("Save")
@@ -150,6 +150,24 @@ test "a form is refused once its report has been corrected or withdrawn, and kee
     expect second.is_visible("That report has already been corrected or withdrawn.")
     expect second.value("At mile") == mile
     expect tree_miles(ann) == if is_withdrawn { [] } else { [27] }
+  })
+}
+
+test "someone who withdraws a report that has since been corrected is told so" with test_tabs {
+  play(() => {
+    Board { rae, ann, bo, tree, .. } = set_up_mistake()
+    tab = each(rae, bo).open_tab("/reports")
+    tab.click("Withdraw Fallen tree, mile 72.0")
+    _ = correct(bo, tree, 27)
+    tab.click("Withdraw it")
+    expect tab.is_visible(
+      "Nothing was withdrawn, since its mile has been corrected. Look in Reports."
+    )
+    expect not tab.is_visible("The report is withdrawn.") and tree_miles(ann) == [27]
+
+    tab.click("Withdraw Fallen tree, mile 27.0")
+    tab.click("Withdraw it")
+    expect tab.is_visible("The report is withdrawn.") and tree_miles(ann) == []
   })
 }
 

@@ -56,7 +56,7 @@ test "stretches go by a closure's new miles, until it's corrected again or withd
 
     third = correct(rae, second, 24.2, to: 30)
     expect stretches(ann) == [18, 33.3]
-    rae.send(Server.reports.withdraw(third))
+    _ = rae.send(Server.reports.withdraw(third))
     expect stretches(ann) == [4.2, 13.8, 33.3]
     for address in ["/", "/springs"] {
       tab.visit(address)
@@ -84,7 +84,7 @@ test "a correction that can't be made is refused with the reason, and changes no
     Board { rae, ann, bo, tree, closure, .. } = set_up_mistake()
     water = post_report(bo, :water(rae.send(Server.springs.list())[0].id, :flowing))
     (follow_up, withdrawn) = (say(bo, closure, :still_there, 1), post_report(bo, :fallen_tree(3)))
-    rae.send(Server.reports.withdraw(withdrawn))
+    _ = rae.send(Server.reports.withdraw(withdrawn))
     before = (logged(ann), logged(bo, :mine), ann.send(Server.outlook.mine()))
     mistakes: [(TestClient, Str, Mile, Mile, Str)] = [
       (ann, tree, 27, 27, "Only its writer can correct a report's mile."),
@@ -184,7 +184,7 @@ test "its writer's own list has one entry for a corrected report, even once it's
     var id = tree
     for _ in 0..15 { id = correct(bo, correct(bo, id, 27), 72) }
     expect logged(bo, :mine).map(it => (it.id, it.withdrawal)) == [(id, none), (tip, none)]
-    rae.send(Server.reports.withdraw(id))
+    _ = rae.send(Server.reports.withdraw(id))
     expect logged(bo, :mine).map(it => (it.id, it.withdrawal))
       == [(id, some(:by_ranger)), (tip, none)]
   })
@@ -204,7 +204,7 @@ test "a hiker can't carry off a closure that a ranger has confirmed, or the rang
 
     _ = (say(ann, closure, :cleared, 0), say(ann, moved, :cleared, 0))
     expect [closure, moved].map(id => standing_of(ann, id)) == ["open?, by rae", "cleared, by ann"]
-    rae.send(Server.reports.withdraw(raes))
+    _ = rae.send(Server.reports.withdraw(raes))
     expect standing_of(ann, closure) == "gone" and stretches(ann) == [4.2, 13.8, 33.3]
   })
 }

@@ -103,7 +103,7 @@ test "no hiker's Cleared decides a ranger's closure, even after a ranger's has" 
       expect standing_of(ann, closure) == expected
     }
 
-    rae.send(Server.reports.withdraw(closure))
+    _ = rae.send(Server.reports.withdraw(closure))
     expect standing_of(ann, closure) == "cleared, by cy"
   })
 }
@@ -143,7 +143,7 @@ test "a follow-up keeps the trail from being shortened past it, even once its tr
     for id in [far, say(cy, far, :cleared, 1)] {
       expect change_trail(rae, shorter) fails e
         and e.message == "The board has notes as far as mile 100.0."
-      rae.send(Server.reports.withdraw(id))
+      _ = rae.send(Server.reports.withdraw(id))
     }
 
     change_trail(rae, shorter)
@@ -205,7 +205,7 @@ test "a closure's springs count again once a ranger clears it, on every screen" 
     set_walk(bo, Walk { ..northbound, mile: 71.3, direction: :southbound })
     expect stretches(bo)[0] == 33.3
 
-    rae.send(Server.reports.withdraw(raes))
+    _ = rae.send(Server.reports.withdraw(raes))
     expect stretches(ann) == [4.2, 47.1]
   })
 }
@@ -305,7 +305,7 @@ test "a closure outlasts its first report, without its words, while a Still ther
     raes = say(rae, closure, :still_there, 4)
     expect stretches(ann) == [4.2, 47.1]
 
-    bo.send(Server.reports.withdraw(closure))
+    _ = bo.send(Server.reports.withdraw(closure))
     tab = ann.open_tab("/")
     expect stretches(ann) == [4.2, 47.1] and tab.is_visible("rae, 4 days ago (Feb 25)")
     expect tab.count(css(".ground .closed")) == 1
@@ -313,7 +313,7 @@ test "a closure outlasts its first report, without its words, while a Still ther
     expect tab.received_text().contains("Big pine")
       and not tab.received_text().contains("Bridge out")
 
-    rae.send(Server.reports.withdraw(raes))
+    _ = rae.send(Server.reports.withdraw(raes))
     tab.visit("/")
     expect stretches(ann) == [4.2, 13.8, 33.3]
     expect obstacle_notes(tab, 2) == [] and folded_lines(tab) == []
@@ -329,7 +329,7 @@ test "a note and each entry in Reports lead to the history, last seen first" wit
     Board { rae, ann, cy, tree, .. } = set_up_obstacles()
     _ = say(cy, tree, :still_there, 1)
     _ = (say(joined("di"), tree, :cleared, 1), say(rae, tree, :cleared, 1))
-    ann.send(Server.reports.withdraw(say(ann, tree, :still_there, 0)))
+    _ = ann.send(Server.reports.withdraw(say(ann, tree, :still_there, 0)))
     tab = ann.open_tab("/")
     tab.click("1 cleared")
     tab.click("Fallen tree: cleared")
@@ -376,7 +376,7 @@ test "the history of one that's gone has what still stands, and takes no follow-
   play(() => {
     Board { ann, bo, cy, tree, .. } = set_up_obstacles()
     _ = say(cy, tree, :cleared, 1)
-    bo.send(Server.reports.withdraw(tree))
+    _ = bo.send(Server.reports.withdraw(tree))
     tab = ann.open_tab("/reports")
     tab.click("Fallen tree: cleared")
     expect tab.texts(css(".headline")) == ["Fallen tree: cleared mile 27.0"]

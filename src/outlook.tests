@@ -37,7 +37,7 @@ pub fn set_up_board() -> TestClient {
   _ = post_report(ranger, :closure(Span.between(36, 40.5)))
   _ = post_report(bo, :tip(39), remark: "Good camp")
   _ = post_report(bo, :tip(22), days_ago: 8, remark: "Old news")
-  bo.send(Server.reports.withdraw(post_report(bo, :fallen_tree(23))))
+  _ = bo.send(Server.reports.withdraw(post_report(bo, :fallen_tree(23))))
 
   capped = add_spring(ranger, "Capped Well", 55)
   _ = post_report(bo, :water(capped, :flowing))
@@ -54,7 +54,7 @@ pub fn set_up_open_board() -> TestClient {
 
 pub fn reopen_trail(ranger: TestClient) {
   for report in ranger.send(Server.reports.log(:everyone, "")).reports {
-    if report.finding is :closure(_) { ranger.send(Server.reports.withdraw(report.id)) }
+    if report.finding is :closure(_) { _ = ranger.send(Server.reports.withdraw(report.id)) }
   }
 }
 

@@ -112,7 +112,7 @@ test "a withdrawn report doesn't lead to its writer" with scenarios {
   play(() => {
     ranger = set_up_board()
     id = post_report(signed_in("bo"), :fallen_tree(3))
-    ranger.send(Server.reports.withdraw(id))
+    _ = ranger.send(Server.reports.withdraw(id))
     expect ranger.send(Server.people.writers_email(id)) fails e and e.kind is :not_found
   })
 }
@@ -167,7 +167,7 @@ test "two rangers who act at once withdraw each report once, and leave what its 
   play(() => {
     rangers = [set_up_board(), invited("rae", :ranger).0]
     (vandal, id) = set_up_namesakes(rangers[0])
-    vandal.send(Server.reports.withdraw(post_report(vandal, :fallen_tree(3))))
+    _ = vandal.send(Server.reports.withdraw(post_report(vandal, :fallen_tree(3))))
     simulate(only: [], () => {
       counts = tasks.map_index(2, i => rangers[i].send(Server.reports.withdraw_all(id)))
       expect counts.sorted() == [0, 2]

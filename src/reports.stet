@@ -276,8 +276,9 @@ fn check_day(seen_on: Date, today: Date) {
   }
 }
 
-// A report never changes, so its id says all that the person saw.
-export mutation withdraw(user: User, edit db: State, id: Text) {
+// A report never changes, so its id says all that the person saw. Returns whether a correction had
+// already replaced it. That one is left, since they haven't seen it.
+export mutation withdraw(user: User, edit db: State, id: Text) -> Bool {
   spec saved = (old db).reports.row(id)
   claim succeeds == (saved is some(posted) and access.may_withdraw(user, posted))
   claim if succeeds { db.reports.row(id)?.withdrawn_by is not none }
@@ -287,6 +288,8 @@ export mutation withdraw(user: User, edit db: State, id: Text) {
   if report.withdrawn_by is none {
     db.reports.put(id, Report { ..report, withdrawn_by: user.id })
   }
+
+  db.was_corrected(id)
 }
 
 // How many reports `withdraw_all` would withdraw.
@@ -312,7 +315,7 @@ export mutation withdraw_all(user: User, edit db: State, id: Text) -> Int {
         == if keys[..done].has(other) { once_withdrawn(saved, user) } else { saved }
     }
 
-    withdraw(user, edit db, key)
+    _ = withdraw(user, edit db, key)
   }
 
   keys.size

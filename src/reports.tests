@@ -69,7 +69,7 @@ test "only its writer or a ranger can withdraw a report, which then only its wri
     expect anonymous().send(withdrawing) fails e and e.kind is :signed_out
 
     how = each(Withdrawal.by_writer, Withdrawal.by_ranger)
-    if how is :by_writer { ann.send(withdrawing) } else { ranger.send(withdrawing) }
+    if how is :by_writer { _ = ann.send(withdrawing) } else { _ = ranger.send(withdrawing) }
     expect logged(ann, :mine)[0].withdrawal == how
     expect logged(bo).is_empty() and logged(bo, :mine).is_empty() and logged(ranger).is_empty()
     expect bo.send(Server.reports.about_spring(seep, "")).reports.is_empty()
@@ -81,7 +81,7 @@ test "a spring's pages have all of its standing reports, last seen first, and no
     (ranger, ann) = (set_up_trail(), joined("ann"))
     (seep, well) = (add_spring(ranger, "Willow Seep", 20), add_spring(ranger, "Old Well", 20))
     posted = List.filled_by(28, days_ago => post_report(ann, :water(seep, :dry), days_ago))
-    ann.send(Server.reports.withdraw(posted[0]))
+    _ = ann.send(Server.reports.withdraw(posted[0]))
     _ = post_report(ann, :water(well, :dry))
     _ = post_report(ann, :fallen_tree(20))
 
@@ -126,7 +126,7 @@ test "a hiker can post weeks of notes at once, but can't flood the board" {
     expect tasks.map_index(3, _ => ann.post_call(posting).status()).sorted() == [200, 400, 400]
 
     // A withdrawn report is never erased, so it doesn't make room.
-    ann.send(Server.reports.withdraw(posted[0]))
+    _ = ann.send(Server.reports.withdraw(posted[0]))
     expect ann.send(posting) fails e
       and e.message == "You've posted 200 reports today. You can post more tomorrow."
     _ = joined("bo").send(posting)

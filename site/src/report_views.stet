@@ -16,7 +16,9 @@ pub view ReportList(reports: List<Posted>, empty: Str, actions: view(Posted) = v
   <ul class="reports">
     for heard in reports {
       report = aging.report_on(heard, last_news.today)
-      <li><ReportMarker report={report}/><ReportBody report={report}>actions(report)</ReportBody></li>
+      <li>
+        <ReportMarker report={report}/><ReportBody report={report}>actions(report)</ReportBody>
+      </li>
     }
   </ul>
 }
@@ -108,8 +110,11 @@ fn withdraw(report: Posted) {
     accept: "Withdraw it",
     is_destructive: true,
   ) {
-    await Server.reports.withdraw(report.id)
-    toasts.show("The report is withdrawn.")
+    if await Server.reports.withdraw(report.id) {
+      toasts.show("Nothing was withdrawn, since its mile has been corrected. Look in Reports.")
+    } else {
+      toasts.show("The report is withdrawn.")
+    }
   }
 }
 
