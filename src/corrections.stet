@@ -39,13 +39,13 @@ export mutation correct_mile(
 
   reports.check_posts_left(db, user, today)
   new_id = tx.new_id()
-  db.reports.put(id, Report { ..report, withdrawn_by: user.id })
+  db.reports.put(id, Report { ..report, withdrawn_by: user.id, replaced_by: new_id })
   db.reports.insert(new_id, Report {
     ..report,
     is_from_ranger: roles.is_ranger(user.role),
     finding,
     posted_on: today,
-    corrects: id,
+    replaced_by: none,
   })
 
   new_id

@@ -134,7 +134,7 @@ export query log(user: User, db: State, now: Now, writers: Writers, cursor: Text
       if access.is_public(report) { some(show(db, user, calendar, id, report)) } else { none }
     })
     :mine => access.own_reports(db, user).reversed().page(cursor, page_size, (id, report) => {
-      if db.was_corrected(id) { none } else { some(show(db, user, calendar, id, report)) }
+      if report.replaced_by is none { some(show(db, user, calendar, id, report)) } else { none }
     })
   }
 
@@ -289,7 +289,7 @@ export mutation withdraw(user: User, edit db: State, id: Text) -> Bool {
     db.reports.put(id, Report { ..report, withdrawn_by: user.id })
   }
 
-  db.was_corrected(id)
+  report.replaced_by is not none
 }
 
 // How many reports `withdraw_all` would withdraw.

@@ -89,7 +89,7 @@ pub data Report {
   withdrawn_by: Text? = none,
   posted_on: Date? = none,      // The trail's date. Early releases didn't save it.
   follow_up: FollowUp? = none,  // A follow-up has the same finding as the first report.
-  corrects: Text? = none,       // The id of the report that had the wrong mile, which is withdrawn.
+  replaced_by: Text? = none,    // If a correction withdrew it, the id of the one at the new mile.
 }
 
 pub fn Report.has_own_mile(self) -> Bool { @follow_up is none and @finding is not :water(_, _) }
@@ -101,11 +101,10 @@ pub fn Report.is_clearing(self) -> Bool { @follow_up?.verdict == Verdict.cleared
 // Anyone can join, and a report is never erased. This is enough for weeks with no signal.
 pub const max_daily_reports = 200
 
-// Only the first three have the withdrawn reports, so one can't be found by its place.
+// Only the writer's indexes have the withdrawn reports, so one can't be found by its place.
 pub data ReportIndexes {
   writer: store.Index<Text>,
   writer_and_day: store.Index<(Text, Date)>,  // by the day that it was posted
-  corrected: store.Index<Text>,               // by the id of the report that it corrects
   spring_and_day: store.Index<(Text, Date)>,
   obstacle_and_day: store.Index<(Text, Date)>,
   north_tenths: store.Index<Int>,  // This has the reports that aren't about water.
@@ -122,7 +121,6 @@ pub ReportIndexes is store.Indexes<Text, Report> {
   fn add_keys(edit self, id: Text, report: Report) {
     @writer.add(report.writer_id)
     if report.posted_on is some(day) { @writer_and_day.add((report.writer_id, day)) }
-    if report.corrects is some(mistaken) { @corrected.add(mistaken) }
     if report.withdrawn_by is not none { return }
     if report.finding is :water(spring_id, _) { @spring_and_day.add((spring_id, report.seen_on)) }
     if report.finding.span() is some(span) { @north_tenths.add(span.north.units) }
@@ -161,8 +159,6 @@ pub State is store.Tables
 pub fn State.count_posts(self, writer_id: Str, day: Date) -> Int {
   @reports.count_by(it => it.writer_and_day, (writer_id, day))
 }
-
-pub fn State.was_corrected(self, id: Str) -> Bool { @reports.count_by(it => it.corrected, id) > 0 }
 
 // These two are the only ways to a position. They take a User, which a caller can't make up.
 pub fn State.position_of(self, user: User) -> Private<Position>? {
@@ -259,21 +255,22 @@ pub State is saved_state.Stored {
 
     only_withdrawn = reports.all_changes(before.reports, (_, old_report, new_report) => {
       posted = old_report else return true
-      posted.withdrawn_by is none and new_report == Report { ..posted, withdrawn_by: tx.user_id }
+      replaced_by = new_report?.replaced_by  // The next rule says what this can be.
+      posted.withdrawn_by is none
+        and new_report == Report { ..posted, withdrawn_by: tx.user_id, replaced_by }
     })
 
     kept_reports = tx.keeps_rule("a report can only be withdrawn, and only once", only_withdrawn)
     proved require kept_reports
 
     only_moved = reports.all_changes(before.reports, (_, old_report, new_report) => {
-      added = new_report else return true
-      id = added.corrects else return true
-      if old_report is not none { return true }
-      mistaken = before.reports.get(id) else return false
-      mistaken.writer_id == tx.user_id
+      if new_report?.replaced_by == old_report?.replaced_by { return true }
+      old_report is some(mistaken)
+        and mistaken.writer_id == tx.user_id
         and mistaken.has_own_mile()
-        and mistaken.withdrawn_by is none
-        and reports.get(id)?.withdrawn_by is not none
+        and new_report?.replaced_by is some(id)
+        and not before.reports.has(id)
+        and reports.get(id) is some(added)
         and added.withdrawn_by is none
         and added.follow_up is none
         and (added.seen_on, added.remark) == (mistaken.seen_on, mistaken.remark)

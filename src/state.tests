@@ -145,15 +145,12 @@ fn may_replace(user_id: Str, mistaken: Report, added: Report, withdraws: Bool = 
   var before = sample_state()
   before.reports.insert("mistaken", mistaken)
   var after = copy before, tx = saved_state.fake_tx(user_id, Moment.epoch(), role.rank())
-  if withdraws {
-    after.reports.put("mistaken", Report { ..mistaken, withdrawn_by: Text(user_id) })
-  }
-
+  withdrawn_by: Text? = if withdraws { Text(user_id) } else { none }
+  after.reports.put("mistaken", Report { ..mistaken, withdrawn_by, replaced_by: "added" })
   after.reports.insert("added", Report {
     ..added,
     writer_id: user_id,
     is_from_ranger: role is :ranger,
-    corrects: "mistaken",
   })
 
   saved_state.run_rules(before, after, edit tx)
@@ -185,6 +182,8 @@ test "a correction only moves its writer's own standing report" {
   ] {
     expect not may_replace("ann", tree, changed)
   }
+
+  expect not may_post("ann", Report { ..tree, replaced_by: "standing" })
 }
 
 test "nobody can save a position for someone else, or hand theirs over" {
