@@ -7,10 +7,11 @@
 import calls { Edit, Seen }
 import time { Date }
 import server/backend { Now, Tx, User }
-import ../share/miles { Mile }
+import ../share/miles { Mile, Span }
 import ../share/walks { Walk }
 import ./account
 import ./conditions
+import ./corrections
 import ./obstacles
 import ./outlook
 import ./positions
@@ -209,6 +210,21 @@ fn writes_alike<T: Owned, E: Owned>(
   world.db.set_position(secret.hiker, secret.position)
   with_it = outcome(() => mutation(secret.user, edit world))
   proof_only(identical(without_it, with_it) and world.db.looks_like(other.db, secret.user))
+}
+
+pub fn corrections_correct_mile(
+  edit world: World,
+  secret: Secret,
+  id: Text,
+  span: Span,
+) -> ProofOnly<Bool> {
+  claim result
+
+  writes_alike(
+    edit world,
+    secret,
+    (user, it) => corrections.correct_mile(user, edit it.db, edit it.tx, id, span),
+  )
 }
 
 pub fn obstacles_follow_up(
