@@ -1,6 +1,6 @@
 # Notes From Up the Trail
 
-A board for one long trail. Rangers list its springs by mile, and hikers post dated reports of water, fallen trees and closures, and say whether a tree or a closure is still there. A hiker enters their mile, direction and daily distance. They get the coming days' notes in walking order, and a drawing of the gaps between dependable springs, with the longest marked. NOTES.md has the rules.
+A board for one long trail. Rangers list its springs by mile, and hikers post dated reports of water, fallen trees and closures, and say whether a tree or a closure is still there. A writer can correct a report's mile. A hiker enters their mile, direction and daily distance. They get the coming days' notes in walking order, and a drawing of the gaps between dependable springs, with the longest marked. NOTES.md has the rules.
 
 ## Starting it
 
@@ -14,7 +14,8 @@ Open http://127.0.0.1:8081 and sign in. Describe the trail, paste in its springs
 ## What's proved
 
 For every mutation, including any that's added later (src/state.stet):
-- Only its writer or a ranger can withdraw a report. Nothing else about a report ever changes, and it stays withdrawn.
+- Only its writer or a ranger can withdraw a report. Nothing else about a report ever changes, except that a correction marks the one that it withdraws, and it stays withdrawn.
+- Only its writer can correct a report, and only a standing one of a tree, a closure or a tip that isn't a follow-up. The same change withdraws it and adds one of the same kind, with the same day seen and remark.
 - Nobody can post from someone else's account, get a ranger's badge without being one, or report a day that hasn't come. Two accounts can have the same name.
 - Only a ranger can change the trail or its springs, and nobody can change someone else's position.
 - No change puts a listed spring, or a standing report of a fallen tree, a closure or a tip, beyond the trail's end. An unlisted spring and its reports can be.
@@ -41,6 +42,8 @@ When a page ages an outlook, or the whole trail's drawing, to any later day (sha
 Of what people enter:
 - A valid report is never refused while its writer is under the day's limit. It's saved as it was sent, changes no other, and is shown with its writer's name and its spring's (src/reports.stet).
 - A valid follow-up is never refused while a "Still there" stands and its writer is under that limit, and is always refused once none does. It's saved as it was sent, at the same place, and changes no other report.
+- A correction is accepted just when NOTES.md says so (src/corrections.stet). The report then stands at the miles that were sent, with the same writer, day seen and remark, and the old one is withdrawn. No other report changes, and none at all does if it's refused or the mile is the same.
+- If someone else has confirmed a closure as a ranger, and no ranger's "Cleared" of it stands, all of its old miles are still closed after its writer corrects it.
 - A position, the trail, or a spring that's added or edited by itself, is saved as it was sent, if it's accepted.
 
 In either direction (share/walks.stet and share/stretches.stet):
@@ -53,7 +56,7 @@ Of a withdrawn report:
 - Withdrawing all of one person's reports works just for a ranger. It withdraws each standing one in that ranger's name, and changes no other report.
 
 Of a hiker's position (src/privacy.stet):
-- Saving, changing or forgetting it changes no other row. It makes no difference to anyone else's reply or refusal, or to what their call saves, in the 18 queries and 8 mutations that are listed there.
+- Saving, changing or forgetting it changes no other row. It makes no difference to anyone else's reply or refusal, or to what their call saves, in the 18 queries and 9 mutations that are listed there.
 - That list leaves out pasting springs, withdrawing all of someone's reports, finding a writer's address, managing accounts, and any export that's added later. For those, the compiler checks that only src/state.stet can touch the table, and that only three exports use its functions for doing so. Only one function can look inside a position, and it's proved to give a user just their own.
 
 ### Where the proofs stop
@@ -69,6 +72,7 @@ A change is refused if it lets a hiker set someone else's name or post over 200 
 - That the pages of reports are in order and miss none, and that a spring's pages, or a tree's or a closure's history, have only its own.
 - That the last to be posted decides between two reports that tie in every way, and so that a whole outlook is the same without its withdrawn follow-ups (src/rulings.tests, which also compares outlooks with a plain model).
 - The folded line, narrowing the list, and that an unsent follow-up keeps its day and is sent once (src/obstacles.tests and src/follow_ups.tests).
+- That a correction counts toward the day's limit and begins with no follow-ups, that "Mine" leaves out the old entry, and who is offered "Correct the mile" (src/corrections.tests and src/correction_form.tests).
 - That each screen with no signal does age, and then says all that the server would, that an "at least" is true, and when the line about the last news shows (src/no_signal.tests and share/surveys.tests).
 - That a ranger is given the right address for a writer, and the right count of their reports.
 - That long names wrap (src/names.tests).
@@ -77,12 +81,13 @@ A change is refused if it lets a hiker set someone else's name or post over 200 
 - That no reply from the whole server gives away a position, or what a withdrawn report said, on a board that's in use. Also that a hiker isn't sent another's email address, and that a visitor can't read the board (src/access.tests). Whoever runs the server can read its disk and its log.
 - All that the page shows, including the drawing, which is measured in a browser, the warning that a report will be stale, and the day on a report's form.
 - Lost replies, crashes, screens that are out of date, and people acting at once.
-- A 9,999.9-mile trail with 1,000 springs and as many trees, each followed up, on the built server (test/long_trail.py).
+- A 9,999.9-mile trail with 1,000 springs and as many trees, each followed up and half then corrected, on the built server (test/long_trail.py).
 
 ## Finding your way
 - src/state.stet has the saved data and its rules, and src/access.stet says who may see and do what.
 - src/outlook.stet builds the first screen, from the springs' `conditions`, the hiker's `itinerary`, and a survey of the trail, from which share/surveys.stet works out their water `carries` and the strip that's drawn.
 - The code calls a fallen tree or a closure an *obstacle*. src/rulings.stet says which report decides one, and src/obstacles.stet shows it and takes its follow-ups.
+- src/corrections.stet corrects a mile, by withdrawing the report and posting it again in one change.
 - site/src/ is the page, which starts in app.stet, and share/ has what both sides use.
 - With no signal, site/src/last_news.stet decides what day it is, and aging.stet brings each reply forward to that day.
 

@@ -145,7 +145,8 @@ test "no screen breaks under random clicks and typing" with test_tabs {
   play(() => {
     ranger = set_up_board()
     set_walk(ranger, northbound)
-    ranger.open_tab(each("/", "/springs", "/obstacles", "/reports/new")).run_random_steps(40)
+    ranger.open_tab(each("/", "/springs", "/obstacles", "/reports", "/reports/new"))
+      .run_random_steps(40)
   })
 }
 

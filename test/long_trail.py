@@ -78,6 +78,16 @@ def follow_up_trees():
     assert call("obstacles/tree_near", mile=9990.2) is None
 
 
+def correct_trees():
+    """Moves each uncleared tree's first report 9.9 miles north. Its "Still there" stays behind."""
+    for tree in call("obstacles/uncleared"):
+        mile = round(tree["deciding"]["span"]["south"] + 9.9, 1)
+        call("corrections/correct_mile", id=tree["id"], span={"south": mile, "north": mile})
+
+    found = [tree["deciding"]["span"]["south"] for tree in call("obstacles/uncleared")]
+    assert found == [round(mile + by, 1) for mile in range(0, 10_000, 20) for by in (0, 9.9)]
+
+
 with tempfile.TemporaryDirectory() as folder:
     settings = {"DATA": f"{folder}/data", "ADMIN_EMAIL": ADMIN["email"], "ADMIN_PASSWORD": ADMIN["password"]}
     server = subprocess.Popen([os.environ["PROGRAM"]], env=os.environ | settings)
@@ -87,6 +97,7 @@ with tempfile.TemporaryDirectory() as folder:
         fill_board()
         follow_up_trees()
         check_board()
+        correct_trees()
     finally:
         server.terminate()
         server.wait()
