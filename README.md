@@ -13,59 +13,62 @@ Open http://127.0.0.1:8081 and sign in. Describe the trail, paste in its springs
 
 ## What's proved
 
-For every mutation, including any that's added later (src/state.stet):
-- Only its writer or a ranger can withdraw a report. Nothing else about a report ever changes, except that a correction marks the one that it withdraws, and it stays withdrawn.
+For every change that the server saves, including any kind that's added later (src/state.stet):
+- Only its writer or a ranger can withdraw a report. It then stays withdrawn. Nothing else about a report ever changes, except that a correction marks the one that it replaces.
 - Only its writer can correct a report, and only a standing one of a tree, a closure or a tip that isn't a follow-up. The same change withdraws it and adds one of the same kind, with the same day seen and remark.
-- Nobody can post from someone else's account, get a ranger's badge without being one, or report a day that hasn't come. Two accounts can have the same name.
+- Nobody can post from someone else's account, get a ranger's badge without being one, or report a day that hasn't come. But anyone can join under someone else's name.
 - Only a ranger can change the trail or its springs, and nobody can change someone else's position.
 - No change puts a listed spring, or a standing report of a fallen tree, a closure or a tip, beyond the trail's end. An unlisted spring and its reports can be.
 
-For a hiker's outlook, all the way from the saved rows to the query's answer (src/outlook.stet):
-- Once there's a trail, a hiker who has saved a position is never refused an outlook, and it's for that position.
-- **Springs.** Each listed spring is judged by its standing reports, and shown with the one that decided it. That's from the last day that it was seen, and is dry if any from that day is. If it isn't fresh, or there's none, the spring is unknown. It's marked as in a closure just when an uncleared one covers its mile. The springs' own queries keep the same rules (src/conditions.stet).
+For a hiker's outlook, which is what the server sends for Ahead (src/outlook.stet):
+- Once there's a trail, a hiker who has saved a position is never refused an outlook, and it's for that position, or for the trail's end if that now comes first.
+- **Springs.** Each listed spring is judged by its standing reports, and shown with the one that decided it. That report is from the last day that the spring was seen, and is dry if any from that day is. If it isn't fresh, or there's none, the spring is unknown. A spring is marked as in a closure just when an uncleared one covers its mile. The same goes for the list of springs and each spring's page (src/conditions.stet).
 - **Notes.** Each listed spring and each uncleared tree or closure within the coming days comes once, however stale, on the day that the hiker meets it, nearest first, with the right distance. So does each tip, and each cleared tree or closure, until that report is stale. Nothing else comes on those days (src/itinerary.stet).
 - **Dry stretches.** The first begins at the hiker, and each of the rest where the one before it ends. Each runs to the next spring that's flowing and in no closure, or to the trail's end, and has the right length and names. They're just those that the hiker starts in the coming days. One is marked: the longest, or the first of any that tie. The whole trail's stretches keep the same rules (share/carries.stet).
-- No stretch ends at a spring unless it's listed, no uncleared closure covers it, and a fresh, standing report says that it's flowing. That goes for the whole trail too. For a hiker, a dependable spring there has a note, even if it's past the coming days.
+- No stretch ends at a spring unless it's listed, no uncleared closure covers it, and a fresh, standing report says that it's flowing. That goes for the whole trail too. The water that ends a hiker's stretch has a note, even if it's past the coming days.
 - **The drawing** is given all of the coming days' trail, with each spring and each uncleared closure on it, and no cleared one (src/strips.stet).
 
 Of a tree or a closure, in a note, its own page or the list (src/rulings.stet and src/obstacles.stet):
 - It's shown with a report that decides it by the rules in NOTES.md, and is cleared or reported open just when they say so. It has its first report's remark only while that stands, and isn't shown once no "Still there" does.
 - While a ranger's report or confirmation of a closure stands, every mile of it counts as closed, unless a ranger's "Cleared" from a later day stands too.
-- With a withdrawn report or without it, the same trees and closures last, the same reports can decide them, and the same miles are closed.
+- A withdrawn report has no say in whether it lasts, which report decides it, or which miles are closed. The follow-ups of a withdrawn report still count.
 - The list has each uncleared one once, from south to north, and no others.
 - A tree is offered to a new report just when an uncleared one is within 0.2 miles. It's the nearest, or the southern of two.
 
-When a page ages an outlook, or the whole trail's drawing, to any later day (share/surveys.stet and site/src/aging.stet):
-- No stretch ends at a spring unless, by the rows as they were when the reply was sent, it's in no closure and has a report of water that's fresh on that day.
-- A report that's aged gets the right age, and a spring whose latest report is then stale is unknown.
+With no signal, a screen *ages* what it last heard to a later day (share/surveys.stet and site/src/aging.stet):
+- No stretch then ends at a spring unless, when the screen last heard, it was in no closure and had a report of water that's still fresh on the later day.
+- Aging one report gives it the right age, and aging one spring makes it unknown if its latest report is then stale.
+- The rest is only tested: that each note is aged, that no uncleared tree or closure drops out, and that the stretches are the hiker's own, with the right lengths and the longest marked.
 
-Of what people enter:
+Of what people enter, once it has reached the server:
 - A valid report is never refused while its writer is under the day's limit. It's saved as it was sent, changes no other, and is shown with its writer's name and its spring's (src/reports.stet).
-- A valid follow-up is never refused while a "Still there" stands and its writer is under that limit, and is always refused once none does. It's saved as it was sent, at the same place, and changes no other report.
-- A correction is accepted just when NOTES.md says so (src/corrections.stet). The report then stands at the miles that were sent, with the same writer, day seen and remark, and the old one is withdrawn. No other report changes, and none at all does if it's refused or the mile is the same.
-- If someone else has confirmed a closure as a ranger, and no ranger's "Cleared" of it stands, all of its old miles are still closed after its writer corrects it.
+- A valid follow-up is never refused while its tree or closure is on the board and its writer is under that limit. It's always refused once no "Still there" stands. It's saved as it was sent, at the same place, and changes no other report.
+- A correction is accepted just when NOTES.md says so (src/corrections.stet). The report then stands at the miles that were sent, with the same writer, day seen and remark, and the old one is withdrawn. No other report changes, so its follow-ups stay at the old place. If it's refused or the mile is the same, no report changes at all.
+- A writer can't reopen a closure by correcting it, if someone else has confirmed it as a ranger and no ranger's "Cleared" of it stands. All of its old miles stay closed.
 - A position, the trail, or a spring that's added or edited by itself, is saved as it was sent, if it's accepted.
 
 In either direction (share/walks.stet and share/stretches.stet):
 - The distance between two places is the same. Miles have a type that holds only whole tenths.
 - Any two hikers get the same ends for a stretch, over the ground that's ahead of them both. One who crosses a stretch from a spring and turns round has the same stretch ahead.
 
-Of a withdrawn report:
-- It doesn't affect a spring's status, a stretch, the notes, or how far north the board is taken to reach when the trail is shortened.
-- It's in no list of reports but its writer's own. Its writer or a ranger is never refused when they withdraw it (src/reports.stet).
+Of withdrawing (src/reports.stet):
+- A report's writer or a ranger is never refused when they withdraw it. If it has already been corrected, the one at the new mile still stands.
+- A withdrawn report doesn't affect a spring's status, a stretch, the notes, or how far the trail can be shortened. It's in no list of reports but its writer's own.
 - Withdrawing all of one person's reports works just for a ranger. It withdraws each standing one in that ranger's name, and changes no other report.
 
 Of a hiker's position (src/privacy.stet):
-- Saving, changing or forgetting it changes no other row. It makes no difference to anyone else's reply or refusal, or to what their call saves, in the 18 queries and 9 mutations that are listed there.
-- That list leaves out pasting springs, withdrawing all of someone's reports, finding a writer's address, managing accounts, and any export that's added later. For those, the compiler checks that only src/state.stet can touch the table, and that only three exports use its functions for doing so. Only one function can look inside a position, and it's proved to give a user just their own.
+- Saving, changing or forgetting it changes no other row. It makes no difference to anyone else's reply or refusal, or to what their call saves, for the 27 calls that are listed in that file.
+- That list leaves out pasting springs, withdrawing all of someone's reports, finding a writer's address, managing accounts, and any call that's added later. The compiler checks that none of those uses the functions that find or change a position.
+- Only one function can look inside a position, and it gives a user just their own.
 
 ### Where the proofs stop
-- They end at what an export returns. They trust sign-in to name the caller, and the store to do as its authors say.
+- Apart from aging, they cover only the server, from the call that it gets to the answer that it gives. What a form keeps and sends, and what a screen shows, are only tested. REVIEWS.md has bugs there.
+- They trust sign-in to name the caller and their role, and the store to do as its authors say. That only an admin can make someone a ranger is only tested.
 - They're about calls that return, and say nothing of a panic or of how long a reply takes.
 - They take the trail's date as given. Working it out from the time zone is only tested, and so is choosing the day for a screen with no signal.
 
 ## What's checked as it runs
-A change is refused if it lets a hiker set someone else's name or post over 200 reports in a day, leaves a water report without its spring, or saves a follow-up that isn't at the place of a tree's or a closure's first report. The rules above for every mutation are checked then too. Rows that another release saved are checked at the start, for a missing spring, a stray follow-up or a mile beyond the trail's end.
+A change is refused if it lets a hiker set someone else's name or post over 200 reports in a day, leaves a water report without its spring, or saves a follow-up that isn't at the place of a tree's or a closure's first report. The rules above for every change are checked then too. Rows that another release saved are checked at the start, for a missing spring, a stray follow-up or a mile beyond the trail's end.
 
 ## What's only tested
 - That a valid spring, trail or position is accepted, how a pasted list is read, and how a hiker's reports for the day are counted.
@@ -80,7 +83,7 @@ A change is refused if it lets a hiker set someone else's name or post over 200 
 - That stale tips, a spring's earlier days and withdrawn reports cost an outlook no memory.
 - That no reply from the whole server gives away a position, or what a withdrawn report said, on a board that's in use. Also that a hiker isn't sent another's email address, and that a visitor can't read the board (src/access.tests). Whoever runs the server can read its disk and its log.
 - All that the page shows, including the drawing, which is measured in a browser, the warning that a report will be stale, and the day on a report's form.
-- Lost replies, crashes, screens that are out of date, and people acting at once.
+- Lost replies, crashes, screens that are out of date, and people acting at once. A lost reply is tested only with minutes of no signal after it, and not days.
 - A 9,999.9-mile trail with 1,000 springs and as many trees, each followed up and half then corrected, on the built server (test/long_trail.py).
 
 ## Finding your way
