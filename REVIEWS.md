@@ -49,3 +49,45 @@ NOTES.md allows each of these. Each was tried, and could hurt a user.
 - **Should a spring stay "Flowing" however far it's moved?** Moved from mile 24.2 to 50.0, Willow Seep cuts Ann's longest stretch from 47.1 to 30.0 miles.
 - **Should one hiker be able to clear a closure that no ranger holds?** That includes a former ranger's closure once she corrects it by 0.1, since it loses its badge.
 - **Should "Keep for later" outlast a reload?** The follow-up and its note go with no notice, and a phone may reload a tab by itself.
+
+## 2027-01-08, of 08fae9b
+
+This looked where the review above didn't, whose four bugs are still open. Five more were found, all in the page. None loses data or gives a wrong distance. The examples use TICKET.md's board, on March 1.
+
+### What was tried
+- Accounts, on the built server: invitations that are repeated, canceled or disabled, joining at a taken or disabled address, old links and sessions, two admins demoting each other at once, and restarts with another ADMIN_EMAIL. All were right, and all 598 time zones work.
+- Saved data: a board of 600 reports from 07ea35f came through the upgrade unchanged, and works through a link. A journal that's cut short, altered or missing stops the server with a reason, as does a second server or going back to the old release.
+- Size: with 3,000 springs and 45,000 reports, each screen's query took under 0.2 s, and withdrawing them all took 1.7 s.
+- In the page: other languages and device time zones, printing, the spring picker, the position form, a report that changes under an open dialog, and two follow-ups at once. No position was left in the browser's storage. The tests of the report, follow-up, correction, position and spring forms also pass in Chromium.
+
+### Bugs, worst first
+**1. A day that's wholly inside a closure is said to have no reports.**
+- Input: Rae corrects her closure to miles 41.0 to 60.0, and Ann opens Ahead.
+- Right: Day 3, from mile 45.0 to 57.5, doesn't read as clear, since a standing report closes every mile of it. NOTES.md lists a closure just once, but that doesn't make this sentence true.
+- Seen: Day 3 says only "There are no springs or reports on this day's walk." The closure's note is under Day 2.
+
+**2. No nearby tree is offered if the mile has a comma, though the form accepts that mile.**
+- Input: Bo's tree is at mile 27.0. With her browser in German or Canadian French, Ann fills in "Fallen tree" at mile `27,1`, with a signal.
+- Right: "A tree has already been reported at mile 27.0. Is yours the same one?", as for `27.1`. NOTES.md says that the form offers the nearest uncleared tree within 0.2 miles.
+- Seen: there's no offer, and posting saves a second tree at 27.1. In English, `1,204.5` does the same for a tree at mile 1204.5, and so does `２７.１` in full-width digits.
+
+**3. Printing cuts off a wide drawing, and can leave out the longest stretch.**
+- Input: a 2,650-mile trail has a flowing spring every 3 miles, except between miles 213 and 240. A hiker at mile 0 looks 14 days north, at 20 miles a day, and prints Ahead on letter paper.
+- Right: all 14 days are drawn, with the 27.0-mile stretch marked, as SPEC.md asks. Paper can't be scrolled.
+- Seen: in Chromium's PDF the drawing stops at Day 10, above a printed scroll bar. It shows only 3-mile gaps, and marks none. The figure above it still says 27.0 mi.
+
+**4. On a phone, a flowing spring's dot hides a short closure beside it.**
+- Input: in place of Rae's closure, miles 24.3 to 25.0 are closed, just past Willow Seep. Ann opens Ahead, 390 pixels wide.
+- Right: the closure shows in the drawing, whose key has "Closed".
+- Seen: its 4-pixel mark is under Willow Seep's 12-pixel dot, and the drawing looks like an open trail. The closure's note is right.
+
+**5. A name in Hebrew pulls a report's age apart.**
+- Input: a hiker named דנה reports a tree that she saw 12 days ago.
+- Right: her name, and then "12 days ago (Feb 17)".
+- Seen: from left to right, the line has "12", the comma, her name, and then "days ago (Feb 17)".
+
+### For the owner to decide
+Each was tried, and could hurt a user, though NOTES.md allows it or doesn't say.
+- **Should a hiker be able to begin a report with no signal?** From Ahead, "Post a report" gives only "The server can't be reached." So someone at a dry spring can't note it, unless the form was already open. "I'm here" fails too.
+- **Should a form's day be fixed before the hiker has said what they saw?** Ann opens the form while she has a signal, on March 1, and picks Willow Seep. She gets there on March 3, taps "Dry" and posts it, without changing the suggested day. It's saved as March 1, so Bo's "Flowing" of March 2 decides, and the spring stays dependable.
+- **Should an unsent follow-up outlast a correction?** With no signal, Ann keeps a "Still there" on Rae's closure for later. Rae moves its end from 40.5 to 40.6. Ann is then refused with "That tree or closure isn't on the board.", which reads as if the trail had reopened.
