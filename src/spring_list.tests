@@ -77,3 +77,41 @@ test "a cell from a spreadsheet comes through as it was typed" {
   row = "17\t{words}\t{words}{"\t".repeat(each(0..3))}{each("", "\n", "\r\n")}"
   expect parse(row).map(it => (Text(it.name), Text(it.directions))) == [(words, words)]
 }
+
+const ditto_rows = "24.3\tA\tLeft of trail\n38.1\tB\t\"\n40\tC\t\"\n41\tD\t\"\n42\tE\t\""
+
+test "a quotation mark that isn't closed on its line refuses the list, there" {
+  lists: [(Str, Int)] = [
+    (ditto_rows, 2),
+    ("50,F,\"Unreliable, ask Jo\n51,G,by the ford\n52,H,pipe is 6\"", 1),
+    ("1,A\r\n\r\n2,B,\"Left,\r\nthen right\"", 3),
+  ]
+
+  for (text, line) in lists {
+    expect parse(text) fails e and e.message == "Check the quotation marks on line {line}."
+  }
+}
+
+test "an inch mark and a quoted cell can be on neighboring lines" {
+  expect parse("52,H,pipe is 6\"\n62,N,\"Left, then right\"") == [
+    Details { name: "H", mile: 52, directions: "pipe is 6\"" },
+    Details { name: "N", mile: 62, directions: "Left, then right" },
+  ]
+}
+
+test "a mile with a letter in it is refused" {
+  expect parse("1e2,A") fails e and e.message == "Row 1 has to begin with a mile, such as 42.5."
+}
+
+test "a ranger who pastes ditto marks is told where, and no spring is added"
+    with scenarios, test_tabs {
+  play(() => {
+    ranger = set_up_trail()
+    tab = ranger.open_tab("/springs")
+    tab.click("Paste a list")
+    tab.type("One spring to a row", ditto_rows)
+    tab.click("Add them all")
+    expect tab.is_visible("Check the quotation marks on line 2.")
+    expect ranger.send(Server.springs.list()).is_empty()
+  })
+}
