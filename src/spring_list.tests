@@ -115,3 +115,40 @@ test "a ranger who pastes ditto marks is told where, and no spring is added"
     expect ranger.send(Server.springs.list()).is_empty()
   })
 }
+
+type Piece = quote | separator | space | word
+
+table spell(piece: Piece, separator: Str) -> Text {
+  :quote     | _ => "\""
+  :separator | _ => Text(separator)
+  :space     | _ => " "
+  :word      | _ => "ford"
+}
+
+test "whatever follows their names, a list has a spring for each line, or is refused" (
+  endings: List<List<Piece>>,
+) {
+  (separator, line_break) = (each(",", "\t"), each("\n", "\r\n", "\r", "\n \n"))
+  var lines = List<Text>()
+  for i, ending in endings {
+    rest = ending.map(piece => spell(piece, separator)).join("")
+    lines.push("{i}{separator}Seep {i}{separator}{rest}")
+  }
+
+  // No line changes how another is read, so good lines make a good list.
+  alone = lines.filter_map(line => parse(line).first() catch _ { none })
+  found = parse(lines.join(line_break)) catch _ {
+    expect lines.is_empty() or alone.size < lines.size
+    return
+  }
+
+  expect found.map(it => it.mile.units) == List.filled_by(lines.size, i => 10 * i)
+  expect found == alone
+}
+
+test "no mile is read from a cell that has anything but digits, a point, a sign or spaces" {
+  odd = Char(u8(each(33..127)))
+  cell = "{each("", "1", "1.5")}{odd}{each("", "0", "1", "+1", "-1")}"
+  if parse("{cell}\tSeep") fails _ { return }
+  expect odd is '0'..='9' | '.' | '+' | '-'
+}
