@@ -1,7 +1,7 @@
 # Notes
 
 ## Open questions
-- **Should follow-ups move when a tree's or a closure's mile is corrected?** The ticket says that the note is gone from the old place, and doesn't say what becomes of them. For now they stay where they were posted, so while a "Still there" stands, the old place keeps a note too, without the corrected report's words. The form says so. If they moved, a hiker could carry off a closure that a ranger had confirmed, and a "Cleared" from someone who found no tree at the wrong mile would hide the real one.
+None.
 
 ## Rules that always hold
 Who may do what:
@@ -51,6 +51,7 @@ Miles:
 - Every distance is a whole number of tenths of a mile, and is the same in either direction.
 - Notes come in the order that the hiker will reach them.
 - Every listed spring is on the trail, and so is every standing report of a fallen tree, a closure or a tip.
+- A pasted list adds a spring for every line that has anything in its cells, or adds none.
 
 Privacy:
 - Nobody else can see or change a hiker's saved position, or tell whether they have one. That includes rangers and admins.
@@ -96,4 +97,4 @@ Privacy:
 - With no signal, Ahead knows the trail as far as twice the coming days, or the end of its last stretch if that's farther. A stretch that now runs past there is "at least" that long, and names no water at its end.
 - Opening or reloading a page takes a signal. But a hiker who goes back to Ahead without one gets what it last heard in that tab, aged, with a line that says so.
 - The time to cross a dry stretch is rounded up to a tenth of a day.
-- A ranger can paste up to 1,000 springs at a time. If any row is wrong, or may have a comma in its mile, none is saved. The message doesn't count blank rows.
+- A ranger can paste up to 1,000 springs at a time. If any row is wrong, has a letter in its mile or may have a comma there, none is saved. A message that names a row doesn't count blank ones. One about quotation marks names a line, and counts them all.

@@ -8,6 +8,8 @@ A board for one long trail. Rangers list its springs by mile, and hikers post da
 
 Open http://127.0.0.1:8081 and sign in. Describe the trail, paste in its springs, and invite rangers from People. Hikers join by themselves, with a mailed code, which `stet run` prints. Any admin can demote or disable another. You need Node 22.15 or later, and the tests also need Chromium and Python.
 
+In a pasted list, one line is one spring, so its directions can't run over several lines. If a cell begins with a quotation mark that isn't closed on that line, as a ditto mark does, the list is refused. For directions of several lines, edit the spring afterward.
+
     stet prove --thorough && stet test --thorough --scripts    # before a change lands
     stet accept                                                # after a saved type changes
 

@@ -7,15 +7,15 @@ import ./state { PlaceName, Remark }
 
 const max_springs = 1_000
 
-// Each row has a mile, a name and perhaps directions.
+// Each line has a mile, a name and perhaps directions.
 pub fn parse(text: Str) -> List<Details> {
   separator: csv.Separator = if text.has('\t') { '\t' } else { ',' }
-  repaired = csv.repair(text, separator, csv.Leniency { quotes: :allow_stray })
-  rows = csv.rows(repaired, separator) catch problem {
-    fail mistake("Check the quotation marks on line {problem.line}.")
+  var filled = List<List<Text>>()
+  for i, line in text.replace("\r\n", "\n").replace("\r", "\n").lines() {
+    cells = cells_of(line, separator, number: i + 1)
+    if cells.any(cell => not cell.is_blank()) { filled.push(cells) }
   }
 
-  filled = rows.filter(cells => cells.any(cell => not cell.is_blank()))
   if not (1 <= filled.size <= max_springs) {
     fail mistake("Paste from 1 to {max_springs.with_commas()} springs at a time.")
   }
@@ -23,6 +23,16 @@ pub fn parse(text: Str) -> List<Details> {
   var found = List<Details>()
   for i, cells in filled { found.push(parse_row(cells, separator, number: i + 1)) }
   found
+}
+
+// A line is read by itself, or a ditto mark would open a cell that swallows the lines below it.
+fn cells_of(line: Str, separator: csv.Separator, number: Int) -> List<Text> {
+  repaired = csv.repair(line, separator, csv.Leniency { quotes: :allow_stray })
+  rows = csv.rows(repaired, separator) catch _ {
+    fail mistake("Check the quotation marks on line {number}.")
+  }
+
+  rows.first() else []
 }
 
 fn parse_row(cells: [Text], separator: csv.Separator, number: Int) -> Details {
@@ -43,6 +53,9 @@ fn parse_row(cells: [Text], separator: csv.Separator, number: Int) -> Details {
   Details { name, mile, directions }
 }
 
-fn parse_mile(text: Str) -> Mile? { Mile.of(try Miles.read(text)) }
+fn parse_mile(text: Str) -> Mile? {
+  if text.has('e') or text.has('E') { return none }  // `read` would take 1e2 for 100.
+  Mile.of(try Miles.read(text))
+}
 
 fn mistake(message: Str) -> CallError { calls.invalid(message, field: "pasted") }
