@@ -23,6 +23,19 @@ spec fn Note.warns_of(self, id: Str) -> Bool {
   @subject is :obstacle(it) and it.id == id and not it.is_cleared
 }
 
+// Whether the hiker walks some of `span` on this day. Leaving its end at dawn doesn't count.
+spec fn Day.walks_in(self, span: Span) -> Bool {
+  if @from < @to {
+    @from < span.north and span.south <= @to
+  } else {
+    @to < @from and span.south < @from and @to <= span.north
+  }
+}
+
+spec fn Day.says_closed(self, span: Span) -> Bool {
+  any note in @notes { note.subject is :obstacle(it) and it.closes(span) }
+}
+
 pub spec fn Note.is_about_one_of(self, springs: [Condition]) -> Bool {
   @subject is :spring(it) and springs.has(it)
 }
@@ -222,6 +235,19 @@ pub proof fn the_uncleared_have_notes(
     }
   } by {
     obstacles.the_uncleared_are_news(posted.obstacles, walk.coming(length), db, calendar, id)
+  }
+}
+
+// Whether each day that walks some of an uncleared closure says that it's closed.
+pub spec fn warns_on_each_closed_day(plan: [Day], db: State) -> Bool {
+  opaque
+
+  every day in plan {
+    every id: Text {
+      every span: Span {
+        if rulings.closes(id, span, db) and day.walks_in(span) { day.says_closed(span) }
+      }
+    }
   }
 }
 

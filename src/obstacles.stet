@@ -19,6 +19,10 @@ pub data Obstacle {
   is_reported_open: Bool,
 }
 
+pub spec fn Obstacle.closes(self, span: Span) -> Bool {
+  not @is_cleared and @deciding.finding is :closure(_) and @deciding.span == span
+}
+
 const same_tree_within: Miles = 0.2
 
 // Whether `shown` says just what the saved reports call for.

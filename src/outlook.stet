@@ -98,6 +98,11 @@ export query mine(user: User, db: State, now: Now) -> Outlook? {
     )
   }
 
+  // Nor does a day that walks closed trail read as clear.
+  claim if succeeds and result is some(outlook) {
+    itinerary.warns_on_each_closed_day(outlook.days, db)
+  }
+
   saved = (try access.own_position(db, user)).walk
   (described, calendar) = (trail.saved(db), trail.calendar(db, now))
 

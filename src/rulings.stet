@@ -91,6 +91,16 @@ pub spec fn is_uncleared(id: Str, db: State) -> Bool {
   }
 }
 
+// Whether the obstacle with this id is an uncleared closure of `span`.
+pub spec fn closes(id: Str, span: Span, db: State) -> Bool {
+  any key: Text {
+    decides(key, id, db)
+      and word_on(id, key, db) is some(report)
+      and says_still_there(report)
+      and report.finding == Finding.closure(span)
+  }
+}
+
 spec fn is_reopened(id: Str, db: State) -> Bool {
   any key: Text {
     decides(key, id, db)
