@@ -32,6 +32,7 @@ Trees and closures:
 - While a closure has a standing "Still there" from a ranger, no hiker's "Cleared" can decide it. If one would otherwise have cleared it, it says "Reported open, not confirmed by a ranger".
 - A tree or a closure lasts while any "Still there" stands, without the words or the writer of a withdrawn first report. Once none does, it's gone, and takes no more follow-ups.
 - An uncleared tree or closure in the coming days is always in the notes, once, however stale.
+- No day that walks closed trail reads as clear, in either direction, with a signal or none.
 
 Water:
 - A spring is judged by its latest report, going by the day that it was seen and not the day that it was posted.
@@ -83,6 +84,7 @@ Privacy:
 - If the trail is shortened past a hiker's position, they're taken to be at its north end.
 - A hiker looks 1 to 14 days ahead, at 0.1 to 99.9 miles a day. A note that's exactly at a day's end belongs to that day.
 - A closure is listed where the hiker will first meet it, or as "here" if they're inside it. At any one mile, springs come first and tips last.
+- Each later day that walks any of an uncleared closure begins with a "Still closed" line for it. One that ends exactly where the day begins has none.
 - A tip leaves the notes when it's stale.
 - A tree or a closure is one note, with the deciding report's writer, remark and age, and the first report's remark while that stands. "Withdraw" and "Show email" there are for the deciding report.
 - Of two reports that tie in every way, the one posted last decides. A follow-up can be dated before the first report.

@@ -1,6 +1,6 @@
 // The coming days' notes, in the order that a hiker will walk past them.
 import server/backend { User }
-import ../share/miles { Mile, Span }
+import ../share/miles { Mile, Miles, Span }
 import ../share/walks { Placed, Walk }
 import ../share/water { Calendar }
 import ./conditions { Condition }
@@ -13,7 +13,9 @@ pub type Subject = spring(Condition) | obstacle(Obstacle) | tip(Posted)
 
 // `distance` is from where the hiker stands.
 pub data Note { key id: Text, subject: Subject, distance: Mile }
-pub data Day { key number: Int, from: Mile, to: Mile, notes: List<Note> }
+
+// `still_closed` has the closures that the day walks in, and whose notes are on an earlier day.
+pub data Day { key number: Int, from: Mile, to: Mile, still_closed: List<Span>, notes: List<Note> }
 
 pub spec fn Note.is_water_at(self, mile: Mile) -> Bool {
   @subject is :spring(it) and it.is_dependable() and it.spring.details.mile == mile
@@ -33,7 +35,8 @@ spec fn Day.walks_in(self, span: Span) -> Bool {
 }
 
 spec fn Day.says_closed(self, span: Span) -> Bool {
-  any note in @notes { note.subject is :obstacle(it) and it.closes(span) }
+  @still_closed.has(span)
+    or any note in @notes { note.subject is :obstacle(it) and it.closes(span) }
 }
 
 pub spec fn Note.is_about_one_of(self, springs: [Condition]) -> Bool {
@@ -106,6 +109,7 @@ pub spec fn is_itinerary(
         and walk.distance_to(day.from) == walk.pace * done
         and walk.distance_to(day.to) == min(walk.pace * day.number, left)
         and has_days_notes(day, walk, subjects_of(springs, posted))
+        and has_days_closures(day, walk, posted.obstacles)
         and every note in day.notes { is_right(note, walk) }
     })
 }
@@ -116,6 +120,18 @@ spec fn has_days_notes(day: Day, walk: Walk, subjects: [Subject]) -> Bool {
     day.notes.count(note => note.subject == subject)
       == if is_met_on(day.number, walk, subject) { subjects.count(it => it == subject) } else { 0 }
   }) and are_nearest_first(day.notes)
+}
+
+spec fn has_days_closures(day: Day, walk: Walk, known: [Obstacle]) -> Bool {
+  every span: Span {
+    day.still_closed.has(span)
+      == (day.number > 1
+        and (any it in known { it.closes(span) })
+        and match walk.direction {
+          :northbound => span.south <= day.from < span.north
+          :southbound => span.south < day.from <= span.north
+        })
+  }
 }
 
 spec fn are_nearest_first(notes: [Note]) -> Bool {
@@ -154,13 +170,23 @@ pub fn days(walk: Walk, length: Mile, springs: [Condition], posted: Notices) -> 
   claim if walk.mile <= length { is_itinerary(result, walk, length, springs, posted) }
 
   notes = notes_in_order(walk, springs, posted)
+  closed = posted.obstacles
+    .filter(it => not it.is_cleared and it.deciding.finding is :closure(_))
+    .map(it => it.deciding.span)
   count = min(walk.days, walk.day_reaching(walk.remaining(length).length()))
   List.filled_by(count, done => Day {
     number: done + 1,
     from: walk.mile_after(done, length),
     to: walk.mile_after(done + 1, length),
+    still_closed: closed.filter(span => done > 0 and goes_on_past(span, walk.pace * done, walk)),
     notes: notes.filter(note => walk.day_reaching(note.distance) == done + 1),
   })
+}
+
+// Whether a hiker who has walked this far has met `span`, and has more of it to walk.
+fn goes_on_past(span: Span, walked: Miles, walk: Walk) -> Bool {
+  (to_south, to_north) = (walk.distance_to(span.south), walk.distance_to(span.north))
+  min(to_south, to_north) <= walked < max(to_south, to_north)
 }
 
 pub proof fn water_in_reach_has_a_note(
@@ -247,6 +273,57 @@ pub spec fn warns_on_each_closed_day(plan: [Day], db: State) -> Bool {
       every span: Span {
         if rulings.closes(id, span, db) and day.walks_in(span) { day.says_closed(span) }
       }
+    }
+  }
+}
+
+pub proof fn closed_days_say_so(
+  plan: [Day],
+  walk: Walk,
+  length: Mile,
+  springs: [Condition],
+  posted: Notices,
+  db: State,
+  calendar: Calendar,
+) {
+  require walk.mile <= length and is_itinerary(plan, walk, length, springs, posted)
+  require are_the_notices(posted, walk.coming(length), db, calendar)
+
+  claim warns_on_each_closed_day(plan, db)
+
+  prove every done, day in plan {
+    every id: Text {
+      every span: Span {
+        if rulings.closes(id, span, db) and day.walks_in(span) { day.says_closed(span) }
+      }
+    }
+  } by {
+    obstacles.closures_are_news(posted.obstacles, walk.coming(length), db, calendar, id, span)
+    a_closed_day_says_so(plan, walk, length, springs, posted, done, span)
+  }
+}
+
+proof fn a_closed_day_says_so(
+  plan: [Day],
+  walk: Walk,
+  length: Mile,
+  springs: [Condition],
+  posted: Notices,
+  done: Int,
+  span: Span,
+) {
+  require walk.mile <= length and is_itinerary(plan, walk, length, springs, posted)
+  require 0 <= done < plan.size
+
+  spec day = plan[done]
+  claim if day.walks_in(span) { span.overlap(walk.coming(length)) is not none }
+  claim every it in posted.obstacles {
+    if it.closes(span) and day.walks_in(span) { day.says_closed(span) }
+  }
+
+  prove every it in posted.obstacles {
+    if is_met_on(day.number, walk, :obstacle(it)) {
+      any note in day.notes { note.subject == Subject.obstacle(it) }
     }
   }
 }

@@ -96,6 +96,23 @@ pub proof fn the_uncleared_are_news(
   }
 }
 
+pub proof fn closures_are_news(
+  all: [Obstacle],
+  span: Span,
+  db: State,
+  calendar: Calendar,
+  id: Text,
+  closed: Span,
+) {
+  require are_the_news(all, span, db, calendar)
+
+  claim if rulings.closes(id, closed, db) and closed.overlap(span) is not none {
+    any shown in all { shown.closes(closed) }
+  }
+
+  the_uncleared_are_news(all, span, db, calendar, id)
+}
+
 pub fn news_in(db: State, user: User, calendar: Calendar, span: Span) -> List<Obstacle> {
   claim succeeds and are_the_news(result, span, db, calendar)
 

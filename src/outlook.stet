@@ -147,6 +147,7 @@ export query mine(user: User, db: State, now: Now) -> Outlook? {
   proof itinerary.the_uncleared_have_notes(
     days, walk, described.length, springs, posted, db, calendar,
   )
+  proof itinerary.closed_days_say_so(days, walk, described.length, springs, posted, db, calendar)
   kept = survey.to_keep(walk, last_stop)
   proof strips.a_part_stays_true(kept, survey, db)
   Outlook {

@@ -47,6 +47,8 @@ li::before {
   color: var(--muted-foreground);
 }
 
+.still-closed { align-items: center }
+.still-closed > .marker { grid-column: 2 }
 .nothing { grid-column: 3 }
 .distance { font-size: 0.9em; font-weight: 600; line-height: 2.1rem; text-align: end; white-space: nowrap }
 

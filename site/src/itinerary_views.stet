@@ -7,7 +7,7 @@ import ../../src/conditions { Condition }
 import ../../src/itinerary { Day, Note }
 import ./carry_views { FillUp }
 import ./obstacle_views { ObstacleBody }
-import ./report_views { ReportBody, ReportMarker, Testimony }
+import ./report_views { ReportBody, ReportMarker, Testimony, place }
 import ./spring_views { SpringMarker, StatusBadges, reason }
 
 // `on.arrive` has the mile that the hiker says they've reached.
@@ -17,6 +17,12 @@ pub view DayOfNotes(day: Day, carries: List<Carry>, on.arrive: Mile) {
   <div class="day" id="day-{day.number}">
     <h3>"Day {day.number} " <small>"mile {day.from} to {day.to}"</small></h3>
     <ol>
+      for i, span in day.still_closed key i {
+        <li class="still-closed">
+          <span class="marker is-closure"><Icon name={icons.construction}/></span>
+          <strong>"Still closed: {place(span)}"</strong>
+        </li>
+      }
       for note in day.notes if not is_cleared(note) {
         <NoteRow note={note} days_away={day.number - 1} carries={carries}/>
       }
@@ -32,7 +38,7 @@ pub view DayOfNotes(day: Day, carries: List<Carry>, on.arrive: Mile) {
           </details>
         </li>
       }
-      if day.notes.is_empty() {
+      if day.notes.is_empty() and day.still_closed.is_empty() {
         <li><p class="muted nothing">"There are no springs or reports on this day's walk."</p></li>
       }
       if day.to != day.from {
