@@ -39,7 +39,7 @@ test "with no signal, a spring counts until its report is stale" with test_tabs 
 
 // Puts the devices' clocks this many days ahead of the server's. Losing the signal is then like
 // having lost it that long ago, and is far quicker to simulate.
-fn set_devices_ahead(days: Int) {
+pub fn set_devices_ahead(days: Int) {
   kill()
   move_clock(24h * days)
   start(["{days}"])

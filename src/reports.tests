@@ -2,7 +2,8 @@ import tasks
 import test_tabs { BrowserTab, css }
 import server/scenarios { TestClient, anonymous, becomes_true, kill, start, wait }
 import ./account { joined }
-import ./main { play }
+import ./main { play, play_with_two_clocks }
+import ./no_signal { set_devices_ahead }
 import ./springs { add_spring, unlist }
 import ./trail { change_trail, juniper_crest, set_up_trail }
 
@@ -334,6 +335,22 @@ test "each kind of report is for the trail's day on which it was begun" with tes
     tab.type("Note for the next hiker", "On second thoughts")
     tab.click("Post the report")
     expect logged(ranger).map(it => it.seen_on) == [Date { year: 2027, month: 3, day }]
+  })
+}
+
+test "with a signal, a fast clock doesn't change the day on any report's form" with test_tabs {
+  set_time_limit(2m)
+  play_with_two_clocks(() => {
+    ranger = set_up_trail()
+    seep = add_spring(ranger, "Willow Seep", 20)
+    set_devices_ahead(1)
+    kind = each(kinds + ["On its page"])
+    tab = ranger.open_tab(if kinds.has(kind) { "/reports/new" } else { "/springs/{seep}" })
+    if kinds.has(kind) { write_report(tab, kind) } else { tab.click("Dry") }
+    wait(15s)
+    expect tab.value("Day that you saw it") == "2027-03-01"
+    tab.click("Post the report")
+    expect logged(ranger).map(it => it.seen_on) == [day_before_scene(0)]
   })
 }
 
