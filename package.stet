@@ -13,6 +13,8 @@ limits src/main.stet
 // The sites that the page may load from or send to. It checks each address against this as it runs (stet doc NEEDS, Pages).
 limits site
   may connect to self
+  // The device's clock may be wrong, and this is the module that checks it against the server.
+  only site/src/last_news may use Clock.now
 
 ui site/
 shared share/  // Both the server and the page may import these files, so anyone can read them.
