@@ -68,7 +68,7 @@ Privacy:
 - A name wraps wherever it's shown, even if it has no spaces.
 - Two springs can share a mile, unless they have the same name.
 - An unlisted spring isn't counted and takes no new reports. It keeps its old ones, and can be listed again.
-- A report can be dated up to a year back. Its form suggests the day on which it was begun, however long it then waits for a signal.
+- A report can be dated up to a year back. Its form suggests the screen's day when it was begun, which is the server's on a screen that's up to date, however long it then waits for a signal.
 - An unsent report lasts while its tab is open. After a reload on a later day, its note is at most quoted.
 - Disabling someone withdraws none of their reports.
 - People offers to withdraw all the reports of anyone whom the ranger could disable, and says first how many there are. Any that are posted while the ranger decides go too.
