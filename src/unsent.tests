@@ -104,3 +104,121 @@ test "a form that's only looked at leaves nothing waiting" with test_tabs {
     expect waiting(tab) == []
   })
 }
+
+// ## Any steps, in any order
+
+// `line` is how its line at the top begins.
+table Form | kind: Str     | line: Str     | miles: Str {
+  water    | "Water"       | "Willow Seep" | "24.2 24.2"
+  spring   | ""            | "Cold Creek"  | "38.0 38.0"
+  tree     | "Fallen tree" | "Fallen tree" | "30.0 30.0"
+  closure  | "Closure"     | "Closure"     | "50.0 55.0"
+  tip      | "Tip"         | "Tip"         | "9.0 9.0"
+}
+
+type Deed = write | post | cancel
+type Link = ahead | reports | account | back
+
+// With `by_line`, a report that's waiting is opened from the top of the screen.
+type Step = act(form: Form, deed: Deed, by_line: Bool) | leave(Link)
+type Steps = List<Step> where it.size <= 10
+
+fn line_of(form: Form) -> Text { css(".unsent button[aria-label^='Open {form.line}']") }
+
+fn go_to(tab: BrowserTab, form: Form) {
+  if form is :spring {
+    if tab.address().starts_with("/springs/") { return }
+    tab.click("Ahead")
+    return tab.click(css(".day a", text: "Cold Creek"))
+  }
+
+  if tab.address() != "/reports/new" {
+    tab.click("Ahead")
+    tab.click("Post a report")
+  }
+
+  tab.click(css("[role=tab]", text: form.kind))
+}
+
+fn fill_in(tab: BrowserTab, form: Form) {
+  match form {
+    :water => {
+      pick_seep(tab)
+      tab.click("Dry")
+    }
+    :spring => tab.click("Dry")
+    :tree => tab.type("At mile", "30")
+    :closure => {
+      tab.type("From mile", "55")
+      tab.type("To mile", "50")
+    }
+    :tip => tab.type("At mile", "9")
+  }
+
+  tab.type(day, "2027-02-27")
+}
+
+fn check_steps(steps: Steps) {
+  ann = set_up_obstacles().ann
+  tab = ann.open_tab("/")
+  var notes = Map<Form, Text>(), posted = List<Text>()
+
+  // In the end she posts all that's left, from the top of Ahead.
+  ending = [Step.leave(:ahead)] + Form.all.map(form => Step.act(form, :post, true))
+  for i, step in steps + ending {
+    wait(1s)
+    match step {
+      :leave(:ahead) => tab.click("Ahead")
+      :leave(:reports) => tab.click("Reports")
+      :leave(:account) => tab.click("Your account")
+      :leave(:back) => if tab.address() != "/" { tab.back() }
+      :act(form, deed, by_line) => {
+        if deed != :write and not notes.has(form) { continue }
+        is_opened = by_line and tab.is_visible(line_of(form))
+        if is_opened { tab.click(line_of(form)) } else { go_to(tab, form) }
+        expect tab.value(note) == (notes.get(form) else "")
+        if not notes.has(form) { fill_in(tab, form) }
+        match deed {
+          :write => {
+            notes[form] = "Step {i}"
+            tab.type(note, "Step {i}")
+            if is_opened { tab.click("Keep for later") }
+          }
+          :post => {
+            posted.push("{form.miles} 2027-02-27 {notes.swap_remove(form) else ""}")
+            tab.click("Post the report")
+          }
+          :cancel => {
+            _ = notes.swap_remove(form)
+            tab.click("Cancel")
+          }
+        }
+      }
+    }
+
+    expect tab.texts(css("#notices > *, .form-error, .field-error")) == []
+    if not tab.is_visible("Post the report") { expect waiting(tab).size == notes.size }
+  }
+
+  expect posts_of(ann) == posted.reversed()
+}
+
+test "whatever she does, each report that she begins is saved once as written, or canceled" (
+  steps: Steps,
+) with test_tabs {
+  set_time_limit(3m)
+  play(() => check_steps(steps))
+}
+
+test "however she leaves a form, Back brings its report just as it now is" with test_tabs {
+  set_time_limit(3m)
+  (form, link, deed) = (each(Form.water, Form.spring), each(Link.all), each(Deed.all))
+  steps = Steps.of([
+    :act(form, :write, false),
+    :leave(link),
+    :act(form, deed, true),
+    :leave(:back),
+    :act(form, :write, false),
+  ]) else panic("that's five")
+  play(() => check_steps(steps))
+}
