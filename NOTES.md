@@ -17,6 +17,7 @@ Reports:
 - Only its writer or a ranger can withdraw a report.
 - A ranger can withdraw all of one hiker's standing reports at once, disabled or not. Each is then as if that ranger had withdrawn it singly, and nobody else's is touched.
 - A report is never reworded, redated or erased, and one that's withdrawn stays withdrawn.
+- While its tab is open, a report that someone has begun is never lost without their say.
 - A withdrawn report counts for nothing, and only its writer still sees it.
 
 Correcting a mile:
@@ -69,7 +70,9 @@ Privacy:
 - Two springs can share a mile, unless they have the same name.
 - An unlisted spring isn't counted and takes no new reports. It keeps its old ones, and can be listed again.
 - A report can be dated up to a year back. Its form suggests the screen's day when it was begun, which is the server's on a screen that's up to date, however long it then waits for a signal.
-- An unsent report lasts while its tab is open. After a reload on a later day, its note is at most quoted.
+- A report is begun at its first entry, and keeps its day and all that's picked or typed, valid or not. Each form has one at a time: each kind on "Post a report", and each spring's page.
+- Until it's posted or canceled, a begun report is in its own form, or waits at the top of the screen and opens from there with no signal. Signing out discards it.
+- A reload discards what's waiting. What has just been typed on the screen is put back or quoted, and on a later day its note is at most quoted.
 - Disabling someone withdraws none of their reports.
 - People offers to withdraw all the reports of anyone whom the ranger could disable, and says first how many there are. Any that are posted while the ranger decides go too.
 - A hiker can post 200 reports a day, counting corrections and any that are withdrawn. A ranger has no limit.
@@ -90,7 +93,7 @@ Privacy:
 - Of two reports that tie in every way, the one posted last decides. A follow-up can be dated before the first report.
 - Cleared trees and closures are in their day's folded line, in walking order, until the deciding report is stale. They then stay cleared, until a later "Still there".
 - A note and each entry in Reports lead to the tree's or the closure's history, which has its standing reports, last seen first. One that's gone still shows any "Cleared" that stands.
-- A follow-up is begun when "Still there" or "Cleared" is pressed, which takes no signal. Until it's posted or canceled, it waits at the top of every screen, even if its note has gone. It doesn't outlast a reload.
+- A follow-up is begun when "Still there" or "Cleared" is pressed, which takes no signal. It then waits as any report does, even if its note has gone.
 - "Trees and closures" is reached from Reports. It has all the uncleared ones, by the mile of their south ends, and can be narrowed to the closures that are reported open.
 - The form for a new tree offers "Still there" on the nearest uncleared tree within 0.2 miles, or the southern of two. The offer takes a signal, and posting never waits for it.
 - The drawing names each end of the longest stretch that's a spring, with an arrow if that's past its edge.

@@ -125,12 +125,10 @@ spec fn has_days_notes(day: Day, walk: Walk, subjects: [Subject]) -> Bool {
 spec fn has_days_closures(day: Day, walk: Walk, known: [Obstacle]) -> Bool {
   every span: Span {
     day.still_closed.has(span)
-      == (day.number > 1
-        and (any it in known { it.closes(span) })
-        and match walk.direction {
-          :northbound => span.south <= day.from < span.north
-          :southbound => span.south < day.from <= span.north
-        })
+      == (day.number > 1 and (any it in known { it.closes(span) }) and match walk.direction {
+        :northbound => span.south <= day.from < span.north
+        :southbound => span.south < day.from <= span.north
+      })
   }
 }
 

@@ -1,11 +1,10 @@
 // Reports that have been begun, and not posted yet.
 import test_tabs { BrowserTab, css }
 import server/scenarios { TestClient, becomes_true, wait }
-import ./account { sign_in_by_form }
+import ./account { sign_in_by_form, signed_in }
 import ./main { play }
 import ./obstacles { Board, set_up_obstacles, stretches }
 import ./reports { logged, put_away }
-import ./springs
 
 with scenarios
 
@@ -36,6 +35,7 @@ test "a report that couldn't be posted waits on Ahead, and opens days later with
   play(() => {
     ann = set_up_obstacles().ann
     (tab, has_picker) = (ann.open_tab("/"), each(true, false))
+    tab.resize(390, 800)
     tab.click(if has_picker { "Post a report" } else { css(".day a", text: "Willow Seep") })
     tab.set_network(:offline)
     if has_picker { pick_seep(tab) }
@@ -62,8 +62,7 @@ test "a report that couldn't be posted waits on Ahead, and opens days later with
 test "a report waits through another, and only canceling or signing out discards one"
     with test_tabs {
   play(() => {
-    ann = set_up_obstacles().ann
-    tab = ann.open_tab("/reports/new")
+    tab = set_up_obstacles().ann.open_tab("/reports/new")
     pick_seep(tab)
     tab.click("Dry")
     tab.type(note, "Just mud")
@@ -87,7 +86,8 @@ test "a report waits through another, and only canceling or signing out discards
     expect tab.is_visible("Where are you?") and waiting(tab) == []
     tab.visit("/reports/new")
     expect tab.value("Which spring?") == "" and not tab.is_checked("Dry")
-    expect not tab.screen().contains("Just mud") and posts_of(ann) == ["30.0 30.0 2027-03-01 "]
+    expect not tab.screen().contains("Just mud")
+    expect posts_of(signed_in("ann")) == ["30.0 30.0 2027-03-01 "]
   })
 }
 
@@ -102,6 +102,52 @@ test "a form that's only looked at leaves nothing waiting" with test_tabs {
     tab.click(css(".day a", text: "Willow Seep"))
     tab.click("Ahead")
     expect waiting(tab) == []
+  })
+}
+
+test "what's half typed is kept too, and a spring that's picked from the list" with test_tabs {
+  play(() => {
+    ann = set_up_obstacles().ann
+    tab = ann.open_tab("/reports/new")
+    tab.type("Which spring?", "Will")
+    tab.click("Dry")
+    tab.click("Tip")
+    tab.type("At mile", "9..")
+    tab.type(day, "")
+    tab.click("Ahead")
+
+    // A report that's under another kind's tab still has its line.
+    tab.click("Post a report")
+    expect tab.value("Which spring?") == "Will" and waiting(tab) == ["Not sent yet. Tip, mile 9.."]
+    tab.click("Post the report")
+    expect tab.is_visible("Choose one of the options.")
+    tab.type("Which spring?", "Willow")
+    tab.click(css("[role=option]", text: seep))
+    tab.click("Tip")
+    expect (tab.value("At mile"), tab.value(day)) == ("9..", "") and waiting(tab) == []
+    tab.click("Cancel")
+    expect (tab.value("At mile"), tab.value(day)) == ("", "2027-03-01")
+
+    tab.click("Ahead")
+    tab.click("Open {seep}: dry")
+    tab.click("Post the report")
+    expect posts_of(ann) == ["24.2 24.2 2027-03-01 "] and waiting(tab) == []
+  })
+}
+
+test "a reload puts back what's on the screen, which is then kept, and nothing that was waiting"
+    with test_tabs {
+  play(() => {
+    tab = set_up_obstacles().ann.open_tab("/")
+    tab.click("Cleared: Fallen tree, mile 27.0")
+    tab.click("Keep for later")
+    tab.click(css(".day a", text: "Willow Seep"))
+    tab.click("Dry")
+    tab.type(note, "Just mud")
+    tab.reload()
+    expect tab.is_checked("Dry") and tab.value(note) == "Just mud"
+    tab.click("Ahead")
+    expect waiting(tab) == ["Not sent yet. {seep}: dry"]
   })
 }
 

@@ -3,10 +3,12 @@ import ../../src/account
 import ./layout { Field, Shell }
 
 view AccountScreen() at "/account" in Shell {
+  // Every screen awaits a query, which gives `FormOnScreen` time to leave the one before it.
+  live name = await Server.account.my_name()
   var is_changed = false
 
   <title>"Your account"</title>
-  <h1>"Your account"</h1>
+  <hgroup><h1>"Your account"</h1><p>{@name}</p></hgroup>
   <form
     class="card short-form"
     on.submit={

@@ -7,9 +7,9 @@ import widgets/toasts
 import widgets/tooltips
 import ../../src/account
 import ../../src/trail
-import ./follow_up_forms { OpenFollowUp, UnsentFollowUps }
 import ./last_news { LastNews }
 import ./sign_in { SignInAgain }
+import ./unsent_views { UnsentDialog, UnsentLines }
 
 // Goes around every screen.
 pub view Layout(children: view()) {
@@ -65,11 +65,11 @@ pub view Shell(children: view()) in Layout {
       if @today is some(today) and @details?.time_zone is some(zone) {
         <LastNews heard={today} time_zone={zone}/>
       }
-      <UnsentFollowUps/>
+      <UnsentLines/>
       children()
     </main>
   </div>
-  <OpenFollowUp/>
+  <UnsentDialog/>
   <dialog.ConfirmDialog/>
   <toasts.ToastList/>
   <tooltips.Tooltips/>

@@ -1,49 +1,125 @@
-// A form for each kind of report.
+// The form for a report of any kind, or a follow-up.
+import calls
 import text_search
 import time { Date }
 import widgets/combobox { Option }
 import widgets/toasts
 import ../../share/miles { Mile, Miles, Span }
 import ../../share/water { Flow }
-import ../../src/obstacles { Obstacle }
-import ../../src/reports { Finding, Remark }
+import ../../src/obstacles
+import ../../src/reports { Finding, Remark, Verdict }
 import ../../src/springs { Listing }
-import ./day_keeper { DayKeeper }
-import ./follow_up_forms { post_follow_up }
 import ./layout { Field }
+import ./unsent { Entries, Subject }
 
-// `children` is the field that says which spring it is.
-pub view WaterForm(today: Date, children: view(), on.post) {
-  <DayKeeper form_id="water-form" today={today}>
-    view content(day) {
-      // allow(unchecked-edit): It adds a report, and only suggests today's date.
-      <form
-        id="water-form"
-        on.submit={
-          await post_water(form)
-          form.reset()
-          on.post()
-        }
-      >
-        children()
-        <fieldset name="flow" class="flows">
-          <legend>"How was it?"</legend>
-          <label class="is-flowing">
-            <input type="radio" name="flow" value="flowing" required/>"Flowing"
-          </label>
-          <label class="is-dry"><input type="radio" name="flow" value="dry" required/>"Dry"</label>
-        </fieldset>
-        <LastFields day={day} example="About a liter a minute, cold and clear."/>
-      </form>
-    }
-  </DayKeeper>
+// The springs that were last heard of, so that a report can be opened with no signal.
+var springs: List<Option> = []
+
+pub fn offer_springs(listed: [Listing]) { @springs = listed.map(option_for) }
+
+pub fn option_for(spring: Listing) -> Option {
+  Option { value: spring.id, label: "{spring.details.name}, mile {spring.details.mile}" }
 }
 
-pub view SpringPicker(springs: List<Listing>) {
+// It starts from the subject's unsent report, or else suggests `day`. Any entry begins a report.
+pub view ReportForm(
+  subject: Subject,
+  day: Date,
+  heading: view() = view() {},
+  buttons: view() = view() {},
+  on.post,
+) {
+  live report = unsent.about(subject)
+  live kept = @report?.entries else Entries { seen_on: day }
+
+  // If a field changed a record or `unsent` itself, a reload wouldn't put its typing back.
+  var spring = @kept.spring, flow = @kept.flow, mile = @kept.mile, last_mile = @kept.last_mile
+  var seen_on = @kept.seen_on, remark = @kept.remark
+  live entries = Entries {
+    spring: @spring,
+    flow: @flow,
+    mile: @mile,
+    last_mile: @last_mile,
+    seen_on: @seen_on,
+    remark: @remark,
+  }
+
+  task keep_the_entries {
+    restart on @entries
+
+    if @entries != @kept { unsent.keep(subject, day, @entries) }
+  }
+
+  // allow(unchecked-edit): It adds a report, and only suggests the day.
+  <form
+    on.submit={
+      match subject {
+        :water | :water_at(_) => await post_water(subject, form)
+        :fallen_tree => await post_fallen_tree(subject, form)
+        :closure => await post_closure(subject, form)
+        :tip => await post_tip(subject, form)
+        :follow_up(obstacle_id, verdict, _) =>
+          await post_follow_up(subject, obstacle_id, verdict, form)
+      }
+
+      on.post()
+    }
+  >
+    heading()
+    match subject {
+      :water => <SpringPicker words={edit @spring}/>
+      :water_at(option) => <input type="hidden" name="spring_id" value={option.value}/>
+      :fallen_tree | :tip => <Field
+        label="At mile"
+        name="mile"
+        inputmode="decimal"
+        value={edit @mile}
+        required
+      />
+      :closure => <fieldset name="mile">
+        <div class="fields">
+          <Field label="From mile" name="first" inputmode="decimal" value={edit @mile} required/>
+          <Field label="To mile" name="last" inputmode="decimal" value={edit @last_mile} required/>
+        </div>
+      </fieldset>
+      :follow_up(_, _, _) => {}
+    }
+    if subject is :water | :water_at(_) { <FlowChoice flow={edit @flow}/> }
+    <Field label="Day that you saw it" name="seen_on" type="date" value={edit @seen_on} required/>
+    <div>
+      <label>
+        "Note for the next hiker"
+        <textarea name="remark" placeholder={example(subject)} value={edit @remark}></textarea>
+      </label>
+      <small class="hint">
+        "Everyone on the board will see your name with this place and day."
+      </small>
+    </div>
+    if subject is :fallen_tree and read_mile(@mile) is some(typed) {
+      <SameTree mile={typed} on.post={on.post()}/>
+    }
+    <footer>
+      if @report is some(begun) {
+        <button type="button" class="ghost" on.click={unsent.forget(begun.id)}>"Cancel"</button>
+      }
+      buttons()
+      <button class="primary">"Post the report"</button>
+    </footer>
+  </form>
+}
+
+table example(subject: Subject) -> Str {
+  :water or :water_at(_) => "About a liter a minute, cold and clear."
+  :fallen_tree           => "Chest high. Go round on the uphill side."
+  :closure               => "The bridge is out. Follow the road east."
+  :tip                   => "There's a sheltered camp behind the boulders."
+  :follow_up(_, _, _)    => ""
+}
+
+view SpringPicker(edit words: Text) {
   var search = ""
-  live options = springs
-    .map(it => Option { value: it.id, label: "{it.details.name}, mile {it.details.mile}" })
-    .filter(option => text_search.contains(option.label, @search))
+  var initial = option_named(@words)
+  live options = @springs.filter(option => text_search.contains(option.label, @search))
 
   <div>
     <label>
@@ -51,42 +127,51 @@ pub view SpringPicker(springs: List<Listing>) {
       <combobox.SearchableSelect
         name="spring_id"
         options={@options}
+        initial={@initial}
         placeholder="Type its name or mile"
         required
-        on.search={@search = value}
+        on.search={
+          @search = value
+          @words = value
+        }
+        on.change={@words = value}
       />
     </label>
   </div>
 }
 
-pub view FallenTreeForm(today: Date, on.post) {
-  var typed_mile: Mile? = none
+// Words that were only half typed have no spring's id.
+fn option_named(words: Str) -> Option? {
+  if words.is_empty() { return none }
+  @springs.first_where(it => it.label == words) else Option { value: "", label: words }
+}
 
-  <DayKeeper form_id="tree-form" today={today}>
-    view content(day) {
-      // allow(unchecked-edit): It adds a report, and only suggests today's date.
-      <form
-        id="tree-form"
-        on.submit={
-          await post_fallen_tree(form)
-          on.post()
-        }
-      >
-        <Field
-          label="At mile"
-          name="mile"
-          inputmode="decimal"
-          required
-          on.input={@typed_mile = read_mile(value)}
-        />
-        <LastFields day={day} example="Chest high. Go round on the uphill side.">
-          if @typed_mile is some(mile) {
-            <SameTree mile={mile} on.post={on.post()}/>
-          }
-        </LastFields>
-      </form>
-    }
-  </DayKeeper>
+view FlowChoice(edit flow: Flow?) {
+  <fieldset name="flow" class="flows">
+    <legend>"How was it?"</legend>
+    <label class="is-flowing">
+      <input
+        type="radio"
+        name="flow"
+        value="flowing"
+        required
+        checked={@flow == Flow.flowing}
+        on.change={@flow = Flow.flowing}
+      />
+      "Flowing"
+    </label>
+    <label class="is-dry">
+      <input
+        type="radio"
+        name="flow"
+        value="dry"
+        required
+        checked={@flow == Flow.dry}
+        on.change={@flow = Flow.dry}
+      />
+      "Dry"
+    </label>
+  </fieldset>
 }
 
 fn read_mile(text: Str) -> Mile? { Mile.of(try Miles.read(text.trim())) }
@@ -108,7 +193,7 @@ view SameTree(mile: Mile, on.post) {
         <button
           type="button"
           on.click={
-            await post_follow_up(tree.id, :still_there, form)
+            await post_follow_up(:fallen_tree, tree.id, :still_there, form)
             await on.post()
           }
         >
@@ -120,75 +205,47 @@ view SameTree(mile: Mile, on.post) {
   }
 }
 
-pub view ClosureForm(today: Date, on.post) {
-  <DayKeeper form_id="closure-form" today={today}>
-    view content(day) {
-      // allow(unchecked-edit): It adds a report, and only suggests today's date.
-      <form
-        id="closure-form"
-        on.submit={
-          await post_closure(form)
-          on.post()
-        }
-      >
-        <fieldset name="mile">
-          <div class="fields">
-            <Field label="From mile" name="first" inputmode="decimal" required/>
-            <Field label="To mile" name="last" inputmode="decimal" required/>
-          </div>
-        </fieldset>
-        <LastFields day={day} example="The bridge is out. Follow the road east."/>
-      </form>
-    }
-  </DayKeeper>
+fn post_water(subject: Subject, spring_id: Text, flow: Flow, seen_on: Date, remark: Remark) {
+  if spring_id.is_empty() { fail calls.invalid("Choose one of the options.", field: "spring_id") }
+  await post(subject, :water(spring_id, flow), seen_on, remark)
 }
 
-pub view TipForm(today: Date, on.post) {
-  <DayKeeper form_id="tip-form" today={today}>
-    view content(day) {
-      // allow(unchecked-edit): It adds a report, and only suggests today's date.
-      <form
-        id="tip-form"
-        on.submit={
-          await post_tip(form)
-          on.post()
-        }
-      >
-        <Field label="At mile" name="mile" inputmode="decimal" required/>
-        <LastFields day={day} example="There's a sheltered camp behind the boulders."/>
-      </form>
-    }
-  </DayKeeper>
-}
-
-view LastFields(day: Date, example: Str, children: view() = view() {}) {
-  <Field label="Day that you saw it" name="seen_on" type="date" value={day} required/>
-  <div>
-    <label>
-      "Note for the next hiker" <textarea name="remark" placeholder={example}></textarea>
-    </label>
-    <small class="hint">"Everyone on the board will see your name with this place and day."</small>
-  </div>
-  children()
-  <footer><button class="primary">"Post the report"</button></footer>
-}
-
-fn post_water(spring_id: Text, flow: Flow, seen_on: Date, remark: Remark) {
-  await post(:water(spring_id, flow), seen_on, remark)
-}
-
-fn post_fallen_tree(mile: Mile, seen_on: Date, remark: Remark) {
-  await post(:fallen_tree(mile), seen_on, remark)
+fn post_fallen_tree(subject: Subject, mile: Mile, seen_on: Date, remark: Remark) {
+  await post(subject, :fallen_tree(mile), seen_on, remark)
 }
 
 // Someone who is walking south gives the higher mile first.
-fn post_closure(first: Mile, last: Mile, seen_on: Date, remark: Remark) {
-  await post(:closure(Span.between(first, last)), seen_on, remark)
+fn post_closure(subject: Subject, first: Mile, last: Mile, seen_on: Date, remark: Remark) {
+  await post(subject, :closure(Span.between(first, last)), seen_on, remark)
 }
 
-fn post_tip(mile: Mile, seen_on: Date, remark: Remark) { await post(:tip(mile), seen_on, remark) }
+fn post_tip(subject: Subject, mile: Mile, seen_on: Date, remark: Remark) {
+  await post(subject, :tip(mile), seen_on, remark)
+}
 
-fn post(finding: Finding, seen_on: Date, remark: Remark) {
+fn post(subject: Subject, finding: Finding, seen_on: Date, remark: Remark) {
+  id = id_of(subject)
   _ = await Server.reports.post(finding, seen_on, remark)
+  finish(id)
+}
+
+fn post_follow_up(
+  subject: Subject,
+  obstacle_id: Text,
+  verdict: Verdict,
+  seen_on: Date,
+  remark: Remark,
+) {
+  id = id_of(subject)
+  _ = await Server.obstacles.follow_up(obstacle_id, verdict, seen_on, remark)
+  finish(id)
+}
+
+fn id_of(subject: Subject) -> Text {
+  unsent.about(subject)?.id else panic("a form that's filled in has been begun")
+}
+
+fn finish(id: Str) {
+  unsent.forget(id)
   toasts.show("Thank you. Your report is on the board.", kind: :success)
 }

@@ -7,8 +7,10 @@ import ../../src/springs
 import ../../src/trail
 import ./correction_form { CorrectMile }
 import ./layout { Shell }
-import ./report_forms { ClosureForm, FallenTreeForm, SpringPicker, TipForm, WaterForm }
+import ./report_forms
 import ./report_views { ReportList, headline, place }
+import ./unsent { Subject }
+import ./unsent_views { FormOnScreen }
 
 view ReportsScreen(writers: Writers = :everyone, cursor: Text = "") at "/reports" in Shell {
   live page = await Server.reports.log(writers, cursor)
@@ -63,19 +65,23 @@ view ReportsScreen(writers: Writers = :everyone, cursor: Text = "") at "/reports
   }
 }
 
-table Subject | label: Str {
-  water       | "Water"
-  fallen_tree | "Fallen tree"
-  closure     | "Closure"
-  tip         | "Tip"
+table Kind    | label: Str    | subject: Subject {
+  water       | "Water"       | :water
+  fallen_tree | "Fallen tree" | :fallen_tree
+  closure     | "Closure"     | :closure
+  tip         | "Tip"         | :tip
 }
 
 view NewReportScreen() at "/reports/new" in Shell {
   live today = await Server.trail.today()
   live listed = await Server.springs.list()
-  var subject = Subject.water
+  var chosen = Kind.water
 
-  fn finish() { router.push("/reports") }
+  task offer_the_springs {
+    restart on @listed
+
+    report_forms.offer_springs(@listed)
+  }
 
   <title>"Post a report"</title>
   <h1>"What did you see?"</h1>
@@ -83,24 +89,22 @@ view NewReportScreen() at "/reports/new" in Shell {
     <tabs.Tabs
       id="subject"
       aria-label="Kind of report"
-      items={Subject.all}
-      selected={@subject}
-      on.select={@subject = value}
+      items={Kind.all}
+      selected={@chosen}
+      on.select={@chosen = value}
     >
       view label(choice) { {choice.label} }
     </tabs.Tabs>
     <tabs.Panel id="subject">
-      // The other forms are only hidden, so that they keep what's been typed in them.
-      for kind in Subject.all {
-        <div hidden={kind != @subject}>
-          match kind {
-            :water => <WaterForm today={@today} on.post={finish()}>
-              <SpringPicker springs={@listed}/>
-            </WaterForm>
-            :fallen_tree => <FallenTreeForm today={@today} on.post={finish()}/>
-            :closure => <ClosureForm today={@today} on.post={finish()}/>
-            :tip => <TipForm today={@today} on.post={finish()}/>
-          }
+      // The other forms are only hidden, so that they keep their messages and any post on its way.
+      for kind in Kind.all {
+        <div hidden={kind != @chosen}>
+          <FormOnScreen
+            subject={kind.subject}
+            today={@today}
+            is_shown={kind == @chosen}
+            on.post={router.push("/reports")}
+          />
         </div>
       }
     </tabs.Panel>

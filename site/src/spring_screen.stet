@@ -9,10 +9,11 @@ import ../../src/trail
 import ./aging
 import ./last_news { NewsFrom }
 import ./layout { Shell }
-import ./report_forms { WaterForm }
+import ./report_forms { option_for }
 import ./report_views { ReportList }
 import ./spring_forms { EditSpring }
 import ./spring_views { StatusBadges, reason }
+import ./unsent_views { FormOnScreen }
 
 view SpringScreen(id: Text, cursor: Text = "") at "/springs/{id}" in Shell {
   live heard = await Server.conditions.one(id)
@@ -44,9 +45,12 @@ view SpringScreen(id: Text, cursor: Text = "") at "/springs/{id}" in Shell {
     if @spring.is_listed {
       <section>
         <h2>"Have you been here?"</h2>
-        <WaterForm today={@today} on.post={}>
-          <input type="hidden" name="spring_id" value={id}/>
-        </WaterForm>
+        <FormOnScreen
+          key={option_for(@spring).label}
+          subject={:water_at(option_for(@spring))}
+          today={@today}
+          on.post={}
+        />
       </section>
     }
     <section class="wide">

@@ -1,0 +1,63 @@
+// The reports that have been begun, and not posted or canceled. One may wait days for a signal,
+// while its screen or its note goes, so it's kept here and not with its form.
+import page
+import time { Date }
+import widgets/combobox { Option }
+import ../../share/water { Flow }
+import ../../src/reports { Verdict }
+
+// What a form is for. Each has at most one unsent report.
+pub type Subject =
+  | water
+  | water_at(spring: Option)
+  | fallen_tree
+  | closure
+  | tip
+  | follow_up(obstacle_id: Text, verdict: Verdict, title: Text)
+
+// What's in the fields, which may not be valid yet.
+pub data Entries {
+  spring: Text = "",
+  flow: Flow? = none,
+  mile: Text = "",
+  last_mile: Text = "",
+  seen_on: Date?,
+  remark: Text = "",
+}
+
+pub data Unsent { key id: Text, subject: Subject, begun_on: Date, entries: Entries }
+
+pub var all: List<Unsent> = []
+
+pub fn about(subject: Subject) -> Unsent? { @all.first_where(it => it.subject == subject) }
+
+// Begins the subject's report, or changes the one that it has.
+pub fn keep(subject: Subject, today: Date, entries: Entries) {
+  if @all.find_where(it => it.subject == subject) is some(at) {
+    @all[at].entries = entries
+  } else {
+    @all.push(Unsent { id: page.uuid(), subject, begun_on: today, entries })
+  }
+}
+
+pub fn forget(id: Str) { @all.retain(it => it.id != id) }
+
+pub fn Unsent.title(self) -> Text {
+  Entries { spring, flow, mile, last_mile, .. } = @entries
+  how = if flow is some(seen) { ": {seen.name}" } else { "" }
+  ends = [mile.trim(), last_mile.trim()].filter(it => not it.is_empty())
+  place = match ends {
+    [from, to] => ", miles {from} to {to}"
+    [at] => ", mile {at}"
+    else => ""
+  }
+
+  match @subject {
+    :water => "{if spring.is_blank() { "Water" } else { spring }}{how}"
+    :water_at(option) => "{option.label}{how}"
+    :fallen_tree => "Fallen tree{place}"
+    :closure => "Closure{place}"
+    :tip => "Tip{place}"
+    :follow_up(_, _, title) => title
+  }
+}
