@@ -1,0 +1,101 @@
+// A reply is lost, the signal goes with it, and it's days until that's back.
+import test_tabs { BrowserTab, css }
+import server/scenarios { TestClient, wait }
+import ./corrections { tree_miles }
+import ./main { play }
+import ./obstacles { Board, set_up_obstacles }
+import ./reports { logged, put_away }
+
+with scenarios
+
+const cleared_tree = "Cleared: Fallen tree, mile 27.0"
+
+// All that's open or waiting, and each error or notice.
+fn loose_ends(tab: BrowserTab) -> List<Text> {
+  tab.texts(css("dialog, .unsent, #notices > *, [role=alert], .form-error"))
+}
+
+fn days_seen(writer: TestClient) -> List<Text> { logged(writer, :mine).map(it => "{it.seen_on}") }
+
+fn lose_signal_at(tab: BrowserTab, button: Str, does_arrive: Bool) {
+  tab.set_network(if does_arrive { :lost_reply(1) } else { :lost_request(1) })
+  tab.click(button)
+  tab.set_network(:offline)
+  wait(1m)
+}
+
+fn regain_signal(tab: BrowserTab, outage: Duration) {
+  put_away(tab, outage)
+  tab.set_network(:ok)
+  wait(20s)
+}
+
+test "a follow-up that was saved stops waiting, after two days or ten" with test_tabs {
+  set_time_limit(5m)
+  play(() => {
+    ann = set_up_obstacles().ann
+    tab = ann.open_tab("/")
+    tab.click(cleared_tree)
+    lose_signal_at(tab, "Post the report", does_arrive: true)
+    tab.click("Keep for later")
+    regain_signal(tab, each(48h, 240h))
+    expect loose_ends(tab) == [] and days_seen(ann) == ["2027-03-01"]
+  })
+}
+
+test "so does a new tree, and its writer can read her notes meanwhile" with test_tabs {
+  set_time_limit(3m)
+  play(() => {
+    ann = set_up_obstacles().ann
+    tab = ann.open_tab("/")
+    tab.click("Post a report")
+    tab.click("Fallen tree")
+    tab.type("At mile", "30.0")
+    lose_signal_at(tab, "Post the report", does_arrive: true)
+    tab.click("Ahead")
+    wait(10s)
+    expect tab.texts(css("dd.longest")) == ["47.1 mi"] and tab.count(css(".unsent")) == 1
+    regain_signal(tab, 48h)
+    expect loose_ends(tab) == [] and days_seen(ann) == ["2027-03-01"] and tab.address() == "/"
+  })
+}
+
+test "a correction that was saved closes its form, after 26 hours" with test_tabs {
+  set_time_limit(3m)
+  play(() => {
+    bo = set_up_obstacles().bo
+    tab = bo.open_tab("/reports")
+    tab.click("Correct the mile of Fallen tree, mile 27.0")
+    tab.type("At mile", "28.0")
+    lose_signal_at(tab, "Save", does_arrive: true)
+    regain_signal(tab, 26h)
+    expect loose_ends(tab) == [] and tree_miles(bo) == [28]
+  })
+}
+
+test "one that never arrived is still there to send, and two that are alike are still two"
+    with test_tabs {
+  set_time_limit(3m)
+  play(() => {
+    ann = set_up_obstacles().ann
+    tab = ann.open_tab("/")
+    tab.click(cleared_tree)
+    lose_signal_at(tab, "Post the report", does_arrive: false)
+    tab.click("Keep for later")
+    regain_signal(tab, 48h)
+    expect days_seen(ann) == [] and not tab.screen().contains("may or may not")
+    tab.click("Open Fallen tree: cleared, mile 27.0")
+    tab.click("Post the report")
+    expect loose_ends(tab) == [] and days_seen(ann) == ["2027-03-01"]
+
+    for _ in 0..2 {
+      tab.click("Post a report")
+      tab.click("Tip")
+      tab.type("At mile", "25")
+      tab.type("Note for the next hiker", "Good camp")
+      tab.click("Post the report")
+    }
+
+    expect days_seen(ann) == ["2027-03-03", "2027-03-03", "2027-03-01"]
+  })
+}
