@@ -1,14 +1,17 @@
 // A reply is lost, the signal goes with it, and it's days until that's back.
 import test_tabs { BrowserTab, css }
-import server/scenarios { TestClient, wait }
+import server/scenarios { TestClient, kill, move_clock, start, wait }
 import ./corrections { tree_miles }
 import ./main { play }
 import ./obstacles { Board, set_up_obstacles }
+import ./positions { northbound, set_walk }
 import ./reports { logged, put_away }
 
 with scenarios
 
 const cleared_tree = "Cleared: Fallen tree, mile 27.0"
+const correct_tree = "Correct the mile of Fallen tree, mile 27.0"
+const note = "Note for the next hiker"
 
 // All that's open or waiting, and each error or notice.
 fn loose_ends(tab: BrowserTab) -> List<Text> {
@@ -65,7 +68,7 @@ test "a correction that was saved closes its form, after 26 hours" with test_tab
   play(() => {
     bo = set_up_obstacles().bo
     tab = bo.open_tab("/reports")
-    tab.click("Correct the mile of Fallen tree, mile 27.0")
+    tab.click(correct_tree)
     tab.type("At mile", "28.0")
     lose_signal_at(tab, "Save", does_arrive: true)
     regain_signal(tab, 26h)
@@ -92,10 +95,71 @@ test "one that never arrived is still there to send, and two that are alike are 
       tab.click("Post a report")
       tab.click("Tip")
       tab.type("At mile", "25")
-      tab.type("Note for the next hiker", "Good camp")
+      tab.type(note, "Good camp")
       tab.click("Post the report")
     }
 
     expect days_seen(ann) == ["2027-03-03", "2027-03-03", "2027-03-01"]
+  })
+}
+
+// ## Every way of sending
+
+type Change = water | tree | closure | tip | offer | follow_up | correction
+
+// Opens Bo's form for it, fills that in, and returns the button that sends it.
+fn write(tab: BrowserTab, change: Change) -> Text {
+  steps: List<(Text, Text)> = match change {
+    :water => [(css(".day a", text: "Willow Seep"), ""), ("Dry", "")]
+    :tree => [("Post a report", ""), ("Fallen tree", ""), ("At mile", "30")]
+    :closure => [("Post a report", ""), ("Closure", ""), ("From mile", "50"), ("To mile", "55")]
+    :tip => [("Post a report", ""), ("Tip", ""), ("At mile", "9"), (note, "Good camp")]
+    :offer => [("Post a report", ""), ("Fallen tree", ""), ("At mile", "27.1")]
+    :follow_up => [(cleared_tree, "")]
+    :correction => [("Reports", ""), (correct_tree, ""), ("At mile", "28")]
+  }
+
+  for (target, text) in steps {
+    if text.is_empty() { tab.click(target) } else { tab.type(target, text) }
+  }
+
+  match change {
+    :offer => "Yes, post “Still there”"
+    :correction => "Save"
+    else => "Post the report"
+  }
+}
+
+// This is much quicker to simulate than waiting.
+fn skip_ahead(duration: Duration) {
+  kill()
+  move_clock(duration)
+  start([])
+}
+
+test "any change is saved once, with nothing left over, whatever was lost and however long ago"
+    with test_tabs {
+  set_time_limit(5m)
+  play(() => {
+    Board { bo, tree, .. } = set_up_obstacles()
+    set_walk(bo, northbound)
+    tab = bo.open_tab("/")
+    (change, does_arrive) = (each(Change.all), each(true, false))
+    button = write(tab, change)
+    lose_signal_at(tab, button, does_arrive)
+    skip_ahead(each(1h, 120h))
+    tab.set_network(:ok)
+    wait(20s)
+    added = logged(bo, :mine).count(it => it.id != tree)
+    expect added == (if does_arrive { 1 } else { 0 })
+    if not does_arrive {
+      expect tab.is_visible("That didn't get through, and wasn't saved. Please try again.")
+      tab.click(button)
+    }
+
+    expect logged(bo, :mine).count(it => it.id != tree) == 1
+    expect loose_ends(tab).filter(it => not it.contains("was saved after all")) == []
+    tab.click("Ahead")
+    expect not tab.is_visible(css(".unsent"))
   })
 }
