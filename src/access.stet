@@ -43,6 +43,11 @@ pub fn own_reports(
   db.reports.all_with_key(it => it.writer, user.id)
 }
 
+// This counts one that has since been withdrawn or corrected.
+pub fn has_posted(db: State, user: User, draft_id: Str) -> Bool {
+  db.reports.count_by(it => it.writer_and_draft, (user.id, draft_id)) > 0
+}
+
 pub fn has_posts_left(db: State, user: User, today: Date) -> Bool {
   roles.is_ranger(user.role) or db.count_posts(user.id, today) < max_daily_reports
 }

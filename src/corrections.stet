@@ -92,9 +92,18 @@ export mutation correct_mile(
     finding,
     posted_on: today,
     replaced_by: none,
+    draft_id: none,
   })
 
   new_id
+}
+
+// For a page that never heard the reply to `correct_mile`. It's true of a correction that has since
+// been withdrawn or corrected again, and of one that had nothing to change.
+export query has_corrected(user: User, db: State, id: Text, span: Span) -> Bool {
+  report = access.report_to_correct(db, user, id)
+  if report.replaced_by is some(new_id) { return db.reports.get(new_id)?.finding.span() == span }
+  report.withdrawn_by is none and report.finding.span() == span
 }
 
 spec fn is_same_kind_at(span: Span, before: Finding, after: Finding) -> Bool {

@@ -1,11 +1,13 @@
 // A reply is lost, the signal goes with it, and it's days until that's back.
+import tasks
 import test_tabs { BrowserTab, css }
 import server/scenarios { TestClient, kill, move_clock, start, wait }
-import ./corrections { tree_miles }
+import ../share/miles { Mile, Span }
+import ./corrections { correct, tree_miles }
 import ./main { play }
 import ./obstacles { Board, set_up_obstacles }
 import ./positions { northbound, set_walk }
-import ./reports { logged, put_away }
+import ./reports { day_before_scene, logged, put_away }
 
 with scenarios
 
@@ -161,5 +163,43 @@ test "any change is saved once, with nothing left over, whatever was lost and ho
     expect loose_ends(tab).filter(it => not it.contains("was saved after all")) == []
     tab.click("Ahead")
     expect not tab.is_visible(css(".unsent"))
+  })
+}
+
+// ## On the server
+
+const already_posted = "You've already posted this report. Look in Reports."
+
+test "a draft is saved once, in any form, at any later time, and even if its tries race" {
+  play(() => {
+    Board { ann, cy, tree, .. } = set_up_obstacles()
+    posting = Server.reports.post(:fallen_tree(30), day_before_scene(0), "", "draft")
+    following = Server.obstacles.follow_up(tree, :cleared, day_before_scene(0), "", "draft")
+    expect not ann.send(Server.reports.has_posted("draft"))
+    expect tasks.map_index(3, _ => ann.post_call(posting).status()).sorted() == [200, 400, 400]
+
+    moved = correct(ann, logged(ann, :mine)[0].id, 31)
+    _ = ann.send(Server.reports.withdraw(moved))
+    skip_ahead(240h)
+    expect ann.send(Server.reports.has_posted("draft"))
+    expect ann.send(posting) fails e and e.message == already_posted
+    expect ann.send(following) fails e and e.message == already_posted
+
+    // Nobody can see or use up someone else's.
+    expect not cy.send(Server.reports.has_posted("draft"))
+    _ = cy.send(following)
+    expect cy.send(Server.reports.has_posted("draft"))
+  })
+}
+
+test "a writer can ask whether a correction was made, even once it has been overtaken" {
+  play(() => {
+    Board { rae, bo, tree, .. } = set_up_obstacles()
+    miles: [Mile] = [27, 28, 29]
+    questions = miles.map(mile => Server.corrections.has_corrected(tree, Span.at(mile)))
+    expect questions.map(it => bo.send(it)) == [true, false, false]
+    _ = correct(bo, correct(bo, tree, 28), 29)
+    expect questions.map(it => bo.send(it)) == [false, true, false]
+    expect rae.send(questions[1]) fails e and e.kind is :forbidden
   })
 }

@@ -5,7 +5,7 @@ import server/backend { Now, Tx, User }
 import ../share/miles { Mile, Miles, Span }
 import ../share/water { Calendar }
 import ./access
-import ./reports { FollowUp, Posted, Remark, Verdict }
+import ./reports { DraftId, FollowUp, Posted, Remark, Verdict }
 import ./rulings { Ruling }
 import ./state { State }
 import ./trail
@@ -247,6 +247,7 @@ export mutation follow_up(
   verdict: Verdict,
   seen_on: Date,
   remark: Remark,
+  draft_id: DraftId? = none,
 ) -> Text {
   claim if succeeds {
     rulings.lasts(id, old db)
@@ -254,6 +255,7 @@ export mutation follow_up(
       and saved.follow_up?.verdict == verdict
       and saved.seen_on == seen_on
       and saved.remark == remark
+      and saved.draft_id == draft_id
       and every key: Text {
         if rulings.word_on(id, key, old db) is some(other) { other.finding == saved.finding }
       }
@@ -267,12 +269,15 @@ export mutation follow_up(
   claim every key: Text {
     if rulings.word_on(id, key, old db) is some(report)
         and rulings.says_still_there(report)
-        and reports.is_acceptable(report.finding, seen_on, remark, old db, user, (old tx).now) {
+        and reports.is_acceptable(report.finding, seen_on, remark, old db, user, (old tx).now)
+        and not reports.is_posted(draft_id, old db, user) {
       succeeds
     }
   }
 
+  claim if reports.is_posted(draft_id, old db, user) { fails }
+
   ruling = rulings.on(db, id) else fail calls.not_found("That tree or closure isn't on the board.")
   follows = FollowUp { obstacle_id: id, verdict }
-  reports.save(user, edit db, edit tx, ruling.report.finding, follows, seen_on, remark)
+  reports.save(user, edit db, edit tx, ruling.report.finding, follows, seen_on, remark, draft_id)
 }

@@ -17,7 +17,7 @@ import ./outlook
 import ./positions
 import ./reports { Writers }
 import ./springs { Listing }
-import ./state { Finding, Position, Remark, State, Verdict }
+import ./state { DraftId, Finding, Position, Remark, State, Verdict }
 import ./strips
 import ./trail
 
@@ -76,6 +76,17 @@ pub fn conditions_one(edit db: State, secret: Secret, now: Now, id: Text) -> Pro
   claim result
 
   reads_alike(edit db, secret, (user, it) => conditions.one(user, it, now, id))
+}
+
+pub fn corrections_has_corrected(
+  edit db: State,
+  secret: Secret,
+  id: Text,
+  span: Span,
+) -> ProofOnly<Bool> {
+  claim result
+
+  reads_alike(edit db, secret, (user, it) => corrections.has_corrected(user, it, id, span))
 }
 
 pub fn obstacles_one(edit db: State, secret: Secret, now: Now, id: Text) -> ProofOnly<Bool> {
@@ -153,6 +164,12 @@ pub fn reports_count_standing(edit db: State, secret: Secret, id: Text) -> Proof
   claim result
 
   reads_alike(edit db, secret, (user, it) => reports.count_standing(user, it, id))
+}
+
+pub fn reports_has_posted(edit db: State, secret: Secret, draft_id: DraftId) -> ProofOnly<Bool> {
+  claim result
+
+  reads_alike(edit db, secret, (user, it) => reports.has_posted(user, it, draft_id))
 }
 
 pub fn springs_list(edit db: State, secret: Secret) -> ProofOnly<Bool> {
@@ -234,13 +251,23 @@ pub fn obstacles_follow_up(
   verdict: Verdict,
   seen_on: Date,
   remark: Remark,
+  draft_id: DraftId?,
 ) -> ProofOnly<Bool> {
   claim result
 
   writes_alike(
     edit world,
     secret,
-    (user, it) => obstacles.follow_up(user, edit it.db, edit it.tx, id, verdict, seen_on, remark),
+    (user, it) => obstacles.follow_up(
+      user,
+      edit it.db,
+      edit it.tx,
+      id,
+      verdict,
+      seen_on,
+      remark,
+      draft_id,
+    ),
   )
 }
 
@@ -261,13 +288,14 @@ pub fn reports_post(
   finding: Finding,
   seen_on: Date,
   remark: Remark,
+  draft_id: DraftId?,
 ) -> ProofOnly<Bool> {
   claim result
 
   writes_alike(
     edit world,
     secret,
-    (user, it) => reports.post(user, edit it.db, edit it.tx, finding, seen_on, remark),
+    (user, it) => reports.post(user, edit it.db, edit it.tx, finding, seen_on, remark, draft_id),
   )
 }
 

@@ -10,6 +10,7 @@ import ./roles
 import ./state { Report, State, max_daily_reports }
 import ./trail
 
+pub type DraftId = state.DraftId
 pub type Finding = state.Finding
 pub type FollowUp = state.FollowUp
 pub type Remark = state.Remark
@@ -180,6 +181,7 @@ export mutation post(
   finding: Finding,
   seen_on: Date,
   remark: Remark,
+  draft_id: DraftId? = none,
 ) -> Text {
   claim if succeeds {
     db.reports.row(result) is some(saved)
@@ -187,14 +189,35 @@ export mutation post(
       and saved.follow_up is none
       and saved.seen_on == seen_on
       and saved.remark == remark
+      and saved.draft_id == draft_id
       and saved.withdrawn_by is none
       and db.reports.differs_only_at((old db).reports, result)
   }
 
   // A warning that's turned away leaves everyone counting on the report before it.
-  claim if is_acceptable(finding, seen_on, remark, old db, user, (old tx).now) { succeeds }
+  spec is_repeat = is_posted(draft_id, old db, user)
+  claim if is_acceptable(finding, seen_on, remark, old db, user, (old tx).now) and not is_repeat {
+    succeeds
+  }
 
-  save(user, edit db, edit tx, finding, none, seen_on, remark)
+  claim if is_repeat { fails }
+
+  save(user, edit db, edit tx, finding, none, seen_on, remark, draft_id)
+}
+
+// For a page that never heard the reply to a report or a follow-up.
+export query has_posted(user: User, db: State, draft_id: DraftId) -> Bool {
+  claim succeeds and result == is_posted(draft_id, db, user)
+
+  access.has_posted(db, user, draft_id)
+}
+
+pub spec fn is_posted(draft_id: DraftId?, db: State, user: User) -> Bool {
+  draft_id is not none and any key: Text {
+    db.reports.row(key) is some(report)
+      and report.writer_id == user.id
+      and report.draft_id == draft_id
+  }
 }
 
 // Every new report is saved by this, so a follow-up keeps the same rules as any other.
@@ -206,7 +229,12 @@ pub fn save(
   follow_up: FollowUp?,
   seen_on: Date,
   remark: Remark,
+  draft_id: DraftId?,
 ) -> Text {
+  if draft_id is some(draft) and access.has_posted(db, user, draft) {
+    fail calls.invalid("You've already posted this report. Look in Reports.")
+  }
+
   check_place(db, finding)
   today = trail.calendar(db, tx.now).today
   check_day(seen_on, today)
@@ -225,6 +253,7 @@ pub fn save(
     remark,
     posted_on: today,
     follow_up,
+    draft_id,
   })
 
   id

@@ -80,6 +80,9 @@ pub fn Finding.moved_to(self, span: Span) -> Finding? {
 pub type Verdict = still_there | cleared
 pub data FollowUp { obstacle_id: Text, verdict: Verdict }
 
+// The page makes one up when a report is begun, and sends it with every try.
+pub type DraftId = Text where it.size <= 36
+
 pub data Report {
   writer_id: Text,
   is_from_ranger: Bool,
@@ -90,6 +93,7 @@ pub data Report {
   posted_on: Date? = none,      // The trail's date. Early releases didn't save it.
   follow_up: FollowUp? = none,  // A follow-up has the same finding as the first report.
   replaced_by: Text? = none,    // If a correction withdrew it, the id of the one at the new mile.
+  draft_id: DraftId? = none,    // Early releases didn't save it, and a correction has none.
 }
 
 pub fn Report.has_own_mile(self) -> Bool { @follow_up is none and @finding is not :water(_, _) }
@@ -105,6 +109,7 @@ pub const max_daily_reports = 200
 pub data ReportIndexes {
   writer: store.Index<Text>,
   writer_and_day: store.Index<(Text, Date)>,  // by the day that it was posted
+  writer_and_draft: store.Index<(Text, Text)>,
   spring_and_day: store.Index<(Text, Date)>,
   obstacle_and_day: store.Index<(Text, Date)>,
   north_tenths: store.Index<Int>,  // This has the reports that aren't about water.
@@ -121,6 +126,7 @@ pub ReportIndexes is store.Indexes<Text, Report> {
   fn add_keys(edit self, id: Text, report: Report) {
     @writer.add(report.writer_id)
     if report.posted_on is some(day) { @writer_and_day.add((report.writer_id, day)) }
+    if report.draft_id is some(draft) { @writer_and_draft.add_unique((report.writer_id, draft)) }
     if report.withdrawn_by is not none { return }
     if report.finding is :water(spring_id, _) { @spring_and_day.add((spring_id, report.seen_on)) }
     if report.finding.span() is some(span) { @north_tenths.add(span.north.units) }

@@ -206,7 +206,10 @@ view SameTree(mile: Mile, on.post) {
 }
 
 fn post_water(subject: Subject, spring_id: Text, flow: Flow, seen_on: Date, remark: Remark) {
-  if spring_id.is_empty() { fail calls.invalid("Choose one of the options.", field: "spring_id") }
+  if spring_id.is_empty() {
+    fail calls.invalid("Choose one of the options.", field: "spring_id")
+  }
+
   await post(subject, :water(spring_id, flow), seen_on, remark)
 }
 
