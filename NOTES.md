@@ -17,7 +17,8 @@ Reports:
 - Only its writer or a ranger can withdraw a report.
 - A ranger can withdraw all of one hiker's standing reports at once, disabled or not. Each is then as if that ranger had withdrawn it singly, and nobody else's is touched.
 - A report is never reworded, redated or erased, and one that's withdrawn stays withdrawn.
-- While its tab is open, a report that someone has begun is never lost without their say.
+- While its tab is open, a report that someone has begun is never lost without their say, and never saved twice. Two that they write separately are two, even if they're alike.
+- However long after a lost reply the signal returns, a report, follow-up or correction that was saved stops waiting, with no error. One that wasn't is still there to send.
 - A withdrawn report counts for nothing, and only its writer still sees it.
 
 Correcting a mile:
@@ -72,6 +73,7 @@ Privacy:
 - A report can be dated up to a year back. Its form suggests the screen's day when it was begun, which is the server's on a screen that's up to date, however long it then waits for a signal.
 - A report is begun at its first entry, and keeps its day and all that's picked or typed, valid or not. Each form has one at a time: each kind on "Post a report", and each spring's page.
 - Until it's posted or canceled, a begun report is in its own form, or waits at the top of the screen and opens from there with no signal. Signing out discards it.
+- While a report may have been saved, it can't be changed or posted again. Canceling it then only stops it waiting, and doesn't withdraw it. Nothing is sent again by itself after the first 30 seconds.
 - A reload discards what's waiting. What has just been typed on the screen is put back or quoted, and on a later day its note is at most quoted.
 - Disabling someone withdraws none of their reports.
 - People offers to withdraw all the reports of anyone whom the ranger could disable, and says first how many there are. Any that are posted while the ranger decides go too.

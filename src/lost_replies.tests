@@ -3,6 +3,7 @@ import tasks
 import test_tabs { BrowserTab, css }
 import server/scenarios { TestClient, kill, move_clock, start, wait }
 import ../share/miles { Mile, Span }
+import ./account { sign_in_by_form, signed_in }
 import ./corrections { correct, tree_miles }
 import ./main { play }
 import ./obstacles { Board, set_up_obstacles }
@@ -29,8 +30,15 @@ fn lose_signal_at(tab: BrowserTab, button: Str, does_arrive: Bool) {
   wait(1m)
 }
 
+// This is much quicker to simulate than waiting.
+fn skip_ahead(duration: Duration) {
+  kill()
+  move_clock(duration)
+  start([])
+}
+
 fn regain_signal(tab: BrowserTab, outage: Duration) {
-  put_away(tab, outage)
+  skip_ahead(outage)
   tab.set_network(:ok)
   wait(20s)
 }
@@ -73,7 +81,8 @@ test "a correction that was saved closes its form, after 26 hours" with test_tab
     tab.click(correct_tree)
     tab.type("At mile", "28.0")
     lose_signal_at(tab, "Save", does_arrive: true)
-    regain_signal(tab, 26h)
+    put_away(tab, 26h)
+    regain_signal(tab, 0s)
     expect loose_ends(tab) == [] and tree_miles(bo) == [28]
   })
 }
@@ -105,6 +114,76 @@ test "one that never arrived is still there to send, and two that are alike are 
   })
 }
 
+test "a report that may have been saved can't be changed or sent again until that's known"
+    with test_tabs {
+  set_time_limit(2m)
+  play(() => {
+    ann = set_up_obstacles().ann
+    (tab, does_arrive) = (ann.open_tab("/"), each(true, false))
+    tab.click(cleared_tree)
+    lose_signal_at(tab, "Post the report", does_arrive)
+    tab.click("Keep for later")
+    tab.click(cleared_tree)
+    expect tab.is_disabled(note) and tab.is_disabled("Post the report")
+    regain_signal(tab, 48h)
+    if not does_arrive {
+      tab.type(note, "Sawn through")
+      tab.click("Post the report")
+    }
+
+    expect logged(ann, :mine).map(it => it.remark)
+      == [if does_arrive { "" } else { "Sawn through" }]
+    expect loose_ends(tab) == []
+  })
+}
+
+test "a saved report stops waiting even if the session has ended by then" with test_tabs {
+  set_time_limit(2m)
+  play(() => {
+    tab = set_up_obstacles().ann.open_tab("/")
+    tab.click(cleared_tree)
+    lose_signal_at(tab, "Post the report", does_arrive: true)
+    tab.click("Keep for later")
+    regain_signal(tab, 24h * 400)
+    sign_in_by_form(tab, "ann", "a-password")
+    wait(10s)
+    expect loose_ends(tab) == [] and days_seen(signed_in("ann")) == ["2027-03-01"]
+  })
+}
+
+test "a second report that's tried meanwhile still waits once the first is found" with test_tabs {
+  set_time_limit(2m)
+  play(() => {
+    ann = set_up_obstacles().ann
+    tab = ann.open_tab("/")
+    lose_signal_at(tab, write(tab, :tree), does_arrive: true)
+    tab.click("Tip")
+    tab.type("At mile", "9")
+    tab.type(note, "Good camp")
+    tab.click("Post the report")
+    wait(1m)
+    regain_signal(tab, 48h)
+    expect tree_miles(ann) == [30, 27] and days_seen(ann) == ["2027-03-01"]
+    expect tab.address() == "/reports/new" and tab.value(note) == "Good camp"
+    tab.click("Post the report")
+    expect loose_ends(tab) == [] and days_seen(ann) == ["2027-03-01", "2027-03-01"]
+  })
+}
+
+test "a refusal is shown at its field, and is gone once the report is mended or canceled"
+    with test_tabs {
+  play(() => {
+    tab = set_up_obstacles().ann.open_tab("/")
+    button = write(tab, :closure)
+    tab.type("To mile", "500")
+    tab.click(button)
+    expect tab.texts(css(".field-error")) == ["The trail ends at mile 120.0."]
+    tab.type("To mile", "55")
+    tab.click(each(button, "Cancel", "Ahead"))
+    expect not tab.screen().contains("The trail ends at")
+  })
+}
+
 // ## Every way of sending
 
 type Change = water | tree | closure | tip | offer | follow_up | correction
@@ -132,13 +211,6 @@ fn write(tab: BrowserTab, change: Change) -> Text {
   }
 }
 
-// This is much quicker to simulate than waiting.
-fn skip_ahead(duration: Duration) {
-  kill()
-  move_clock(duration)
-  start([])
-}
-
 test "any change is saved once, with nothing left over, whatever was lost and however long ago"
     with test_tabs {
   set_time_limit(5m)
@@ -149,9 +221,7 @@ test "any change is saved once, with nothing left over, whatever was lost and ho
     (change, does_arrive) = (each(Change.all), each(true, false))
     button = write(tab, change)
     lose_signal_at(tab, button, does_arrive)
-    skip_ahead(each(1h, 120h))
-    tab.set_network(:ok)
-    wait(20s)
+    regain_signal(tab, each(1h, 120h))
     added = logged(bo, :mine).count(it => it.id != tree)
     expect added == (if does_arrive { 1 } else { 0 })
     if not does_arrive {

@@ -151,6 +151,31 @@ test "a reload puts back what's on the screen, which is then kept, and nothing t
   })
 }
 
+test "nor does a reload or a new tab bring back a report that was posted or canceled"
+    with test_tabs {
+  set_time_limit(2m)
+  play(() => {
+    ann = set_up_obstacles().ann
+    (tab, form) = (ann.open_tab("/"), each(Form.spring, Form.tip))
+    go_to(tab, form)
+    address = tab.address()
+    fill_in(tab, form)
+    tab.type(note, "Just mud")
+    if each(false, true) {
+      tab.click("Ahead")
+      tab.click(line_of(form))
+      tab.type(note, "Only mud")
+    }
+
+    tab.click(each("Post the report", "Cancel"))
+    is_closed = each(false, true)
+    if is_closed { tab.close() } else { tab.visit(address) }
+    later = if is_closed { ann.open_tab(address) } else { tab }
+    wait(5s)
+    expect not later.screen().contains("Cancel") and later.count(css("#notices > *")) == 0
+  })
+}
+
 // ## Any steps, in any order
 
 // `line` is how its line at the top begins.

@@ -2,10 +2,10 @@
 import widgets/dialog
 import widgets/toasts
 import ../../share/miles { Mile, Span }
-import ../../src/corrections
 import ../../src/reports { Posted }
 import ./layout { Field }
 import ./report_views { headline, place }
+import ./sending
 
 pub view CorrectMile(report: Posted, on.close) {
   fn save_mile(mile: Mile) { await save_ends(mile, mile) }
@@ -13,7 +13,7 @@ pub view CorrectMile(report: Posted, on.close) {
   // Someone who is walking south gives the higher mile first.
   fn save_ends(first: Mile, last: Mile) {
     span = Span.between(first, last)
-    _ = await Server.corrections.correct_mile(report.id, span)
+    await sending.send(:correction(report.id, span))
     toasts.show("Your report is at {place(span)}.", kind: :success)
     on.close()  // This isn't awaited, or a late reply would close the next report's form.
   }

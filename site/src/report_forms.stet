@@ -7,9 +7,10 @@ import widgets/toasts
 import ../../share/miles { Mile, Miles, Span }
 import ../../share/water { Flow }
 import ../../src/obstacles
-import ../../src/reports { Finding, Remark, Verdict }
+import ../../src/reports { DraftId, Finding, Remark, Verdict }
 import ../../src/springs { Listing }
 import ./layout { Field }
+import ./sending { Sighting }
 import ./unsent { Entries, Subject }
 
 // The springs that were last heard of, so that a report can be opened with no signal.
@@ -44,10 +45,26 @@ pub view ReportForm(
     remark: @remark,
   }
 
+  // If it turns out to have been saved, a change made meanwhile would be lost with it. The page
+  // itself holds the form that sent it.
+  live is_on_its_way = @report is some(begun) and sending.is_on_its_way(begun.id)
+  var is_locked = @is_on_its_way
+  var is_gone = false
+
   task keep_the_entries {
     restart on @entries
 
     if @entries != @kept { unsent.keep(subject, day, @entries) }
+  }
+
+  task unlock {
+    await until not @is_on_its_way
+    @is_locked = false
+  }
+
+  task note_when_gone {
+    on_exit(() => @is_gone = true)
+    await until false
   }
 
   // allow(unchecked-edit): It adds a report, and only suggests the day.
@@ -60,42 +77,58 @@ pub view ReportForm(
         :tip => await post_tip(subject, form)
         :follow_up(obstacle_id, verdict, _) =>
           await post_follow_up(subject, obstacle_id, verdict, form)
+      } catch refusal {
+        // Its line says that it isn't sent, where a notice would stay even once it had been.
+        if @is_gone and refusal.kind is :unreachable { return }
+        fail refusal
       }
 
       on.post()
     }
   >
     heading()
-    match subject {
-      :water => <SpringPicker words={edit @spring}/>
-      :water_at(option) => <input type="hidden" name="spring_id" value={option.value}/>
-      :fallen_tree | :tip => <Field
-        label="At mile"
-        name="mile"
-        inputmode="decimal"
-        value={edit @mile}
-        required
-      />
-      :closure => <fieldset name="mile">
-        <div class="fields">
-          <Field label="From mile" name="first" inputmode="decimal" value={edit @mile} required/>
-          <Field label="To mile" name="last" inputmode="decimal" value={edit @last_mile} required/>
-        </div>
-      </fieldset>
-      :follow_up(_, _, _) => {}
-    }
-    if subject is :water | :water_at(_) { <FlowChoice flow={edit @flow}/> }
-    <Field label="Day that you saw it" name="seen_on" type="date" value={edit @seen_on} required/>
-    <div>
-      <label>
-        "Note for the next hiker"
-        <textarea name="remark" placeholder={example(subject)} value={edit @remark}></textarea>
-      </label>
-      <small class="hint">
-        "Everyone on the board will see your name with this place and day."
-      </small>
-    </div>
-    if subject is :fallen_tree and read_mile(@mile) is some(typed) {
+    <fieldset class="stack" disabled={@is_locked}>
+      match subject {
+        :water => <SpringPicker words={edit @spring}/>
+        :water_at(option) => <input type="hidden" name="spring_id" value={option.value}/>
+        :fallen_tree | :tip => <Field
+          label="At mile"
+          name="mile"
+          inputmode="decimal"
+          value={edit @mile}
+          required
+        />
+        :closure => <fieldset name="mile">
+          <div class="fields">
+            <Field label="From mile" name="first" inputmode="decimal" value={edit @mile} required/>
+            <Field
+              label="To mile"
+              name="last"
+              inputmode="decimal"
+              value={edit @last_mile}
+              required
+            />
+          </div>
+        </fieldset>
+        :follow_up(_, _, _) => {}
+      }
+      if subject is :water | :water_at(_) { <FlowChoice flow={edit @flow}/> }
+      <Field label="Day that you saw it" name="seen_on" type="date" value={edit @seen_on} required/>
+      <div>
+        <label>
+          "Note for the next hiker"
+          <textarea name="remark" placeholder={example(subject)} value={edit @remark}></textarea>
+        </label>
+        <small class="hint">
+          "Everyone on the board will see your name with this place and day."
+        </small>
+      </div>
+    </fieldset>
+    if @is_locked {
+      <p class="alert" role="status">
+        "This may already be on the board. You can change it or post it once the server has said."
+      </p>
+    } else if subject is :fallen_tree and read_mile(@mile) is some(typed) {
       <SameTree mile={typed} on.post={on.post()}/>
     }
     <footer>
@@ -103,7 +136,7 @@ pub view ReportForm(
         <button type="button" class="ghost" on.click={unsent.forget(begun.id)}>"Cancel"</button>
       }
       buttons()
-      <button class="primary">"Post the report"</button>
+      <button class="primary" disabled={@is_locked}>"Post the report"</button>
     </footer>
   </form>
 }
@@ -227,9 +260,9 @@ fn post_tip(subject: Subject, mile: Mile, seen_on: Date, remark: Remark) {
 }
 
 fn post(subject: Subject, finding: Finding, seen_on: Date, remark: Remark) {
-  id = id_of(subject)
-  _ = await Server.reports.post(finding, seen_on, remark)
-  finish(id)
+  draft_id = id_of(subject)
+  await sending.send(:report(finding, Sighting { draft_id, seen_on, remark }))
+  finish(draft_id)
 }
 
 fn post_follow_up(
@@ -239,12 +272,12 @@ fn post_follow_up(
   seen_on: Date,
   remark: Remark,
 ) {
-  id = id_of(subject)
-  _ = await Server.obstacles.follow_up(obstacle_id, verdict, seen_on, remark)
-  finish(id)
+  draft_id = id_of(subject)
+  await sending.send(:follow_up(obstacle_id, verdict, Sighting { draft_id, seen_on, remark }))
+  finish(draft_id)
 }
 
-fn id_of(subject: Subject) -> Text {
+fn id_of(subject: Subject) -> DraftId {
   unsent.about(subject)?.id else panic("a form that's filled in has been begun")
 }
 

@@ -103,7 +103,7 @@ view NewReportScreen() at "/reports/new" in Shell {
             subject={kind.subject}
             today={@today}
             is_shown={kind == @chosen}
-            on.post={router.push("/reports")}
+            on.post={if kind == @chosen { router.push("/reports") }}
           />
         </div>
       }

@@ -4,7 +4,7 @@ import page
 import time { Date }
 import widgets/combobox { Option }
 import ../../share/water { Flow }
-import ../../src/reports { Verdict }
+import ../../src/reports { DraftId, Verdict }
 
 // What a form is for. Each has at most one unsent report.
 pub type Subject =
@@ -25,7 +25,7 @@ pub data Entries {
   remark: Text = "",
 }
 
-pub data Unsent { key id: Text, subject: Subject, begun_on: Date, entries: Entries }
+pub data Unsent { key id: DraftId, subject: Subject, begun_on: Date, entries: Entries }
 
 pub var all: List<Unsent> = []
 
@@ -36,7 +36,8 @@ pub fn keep(subject: Subject, today: Date, entries: Entries) {
   if @all.find_where(it => it.subject == subject) is some(at) {
     @all[at].entries = entries
   } else {
-    @all.push(Unsent { id: page.uuid(), subject, begun_on: today, entries })
+    id = DraftId.of(page.uuid()) else panic("a UUID has 36 characters")
+    @all.push(Unsent { id, subject, begun_on: today, entries })
   }
 }
 
