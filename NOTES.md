@@ -87,6 +87,7 @@ Privacy:
 - Besides water, fallen trees and closures, a hiker can post a tip, which has to say something.
 - A position only moves when its hiker moves it. No report form is filled in from it, and it's never put in the page's address.
 - If the trail is shortened past a hiker's position, they're taken to be at its north end.
+- No form takes a mile with a letter in it, such as 1e2.
 - A hiker looks 1 to 14 days ahead, at 0.1 to 99.9 miles a day. A note that's exactly at a day's end belongs to that day.
 - A closure is listed where the hiker will first meet it, or as "here" if they're inside it. At any one mile, springs come first and tips last.
 - Each later day that walks any of an uncleared closure begins with a "Still closed" line for it. One that ends exactly where the day begins has none.

@@ -5,6 +5,11 @@ pub type Miles = Decimal(1)
 // A place, given by how far it is from the trail's south end.
 pub type Mile = Miles where 0 <= it <= 9_999.9, "Enter a mile from 0 to 9999.9."
 
+pub fn parse(text: Str) -> Mile? {
+  if text.has('e') or text.has('E') { return none }  // `Miles.read` would take 1e2 for 100.
+  Mile.of(try Miles.read(text.trim()))
+}
+
 // A piece of the trail, which may be a single place.
 pub data Span { south: Mile, north: Mile } where south <= north
 

@@ -1,7 +1,7 @@
 // Reads a list of springs that a ranger has typed, or pasted from a spreadsheet.
 import calls { CallError }
 import csv
-import ../share/miles { Mile, Miles }
+import ../share/miles
 import ./springs { Details }
 import ./state { PlaceName, Remark }
 
@@ -37,8 +37,8 @@ fn cells_of(line: Str, separator: csv.Separator, number: Int) -> List<Text> {
 
 fn parse_row(cells: [Text], separator: csv.Separator, number: Int) -> Details {
   [first, second, ..] = cells else fail mistake("Row {number} needs a mile and then a name.")
-  mile = parse_mile(first.trim())
-    else fail mistake("Row {number} has to begin with a mile, such as 42.5.")
+  mile =
+    miles.parse(first) else fail mistake("Row {number} has to begin with a mile, such as 42.5.")
   name = PlaceName.of(second.trim())
     else fail mistake("Row {number} needs a name of up to 60 characters.")
 
@@ -51,11 +51,6 @@ fn parse_row(cells: [Text], separator: csv.Separator, number: Int) -> Details {
   directions = Remark.of(cells[2..].filter(cell => not cell.is_blank()).join(",").trim())
     else fail mistake("Row {number} has over 500 characters of directions.")
   Details { name, mile, directions }
-}
-
-fn parse_mile(text: Str) -> Mile? {
-  if text.has('e') or text.has('E') { return none }  // `read` would take 1e2 for 100.
-  Mile.of(try Miles.read(text))
 }
 
 fn mistake(message: Str) -> CallError { calls.invalid(message, field: "pasted") }

@@ -1,5 +1,6 @@
 import test_tabs { css }
 import server/scenarios
+import ../share/miles { Mile }
 import ./account { joined }
 import ./main { play }
 import ./trail { set_up_trail }

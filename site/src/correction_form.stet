@@ -3,7 +3,7 @@ import widgets/dialog
 import widgets/toasts
 import ../../share/miles { Mile, Span }
 import ../../src/reports { Posted }
-import ./layout { Field }
+import ./layout { MilesField }
 import ./report_views { headline, place }
 import ./sending
 
@@ -30,12 +30,12 @@ pub view CorrectMile(report: Posted, on.close) {
       if report.finding is :closure(span) {
         <fieldset name="mile">
           <div class="fields">
-            <Field label="From mile" name="first" inputmode="decimal" value={span.south} required/>
-            <Field label="To mile" name="last" inputmode="decimal" value={span.north} required/>
+            <MilesField label="From mile" name="first" value={span.south} required/>
+            <MilesField label="To mile" name="last" value={span.north} required/>
           </div>
         </fieldset>
       } else {
-        <Field label="At mile" name="mile" inputmode="decimal" value={report.span.south} required/>
+        <MilesField label="At mile" name="mile" value={report.span.south} required/>
       }
       if report.finding is not :tip(_) {
         <small class="hint">

@@ -103,3 +103,8 @@ pub view Field(label: Str, hint: Str = "", ...input) {
     if not hint.is_empty() { <small class="hint">{hint}</small> }
   </div>
 }
+
+// For a mile or a distance. Without the pattern, a slip such as 1e2 would be read as 100.
+pub view MilesField(label: Str, ...Field) {
+  <Field label={label} inputmode="decimal" pattern="[^eE]*" title="Use digits, as in 42.5." .../>
+}

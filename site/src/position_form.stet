@@ -5,7 +5,7 @@ import icons { Icon }
 import ../../share/walks { Walk }
 import ../../src/positions
 import ../../src/trail { Details }
-import ./layout { Field }
+import ./layout { Field, MilesField }
 
 pub view PositionForm(saved: Walk?, trail: Details, on.close) {
   var draft = Draft.of(saved)
@@ -20,14 +20,13 @@ pub view PositionForm(saved: Walk?, trail: Details, on.close) {
     }
   >
     <div class="fields">
-      <Field
+      <MilesField
         label="Your mile"
-        inputmode="decimal"
         placeholder="0 to {trail.length}"
         value={edit @draft.mile}
         required
       />
-      <Field label="Miles a day" inputmode="decimal" value={edit @draft.pace} required/>
+      <MilesField label="Miles a day" value={edit @draft.pace} required/>
       <Field label="Days to look ahead" inputmode="numeric" value={edit @draft.days} required/>
     </div>
     <fieldset>

@@ -4,12 +4,12 @@ import text_search
 import time { Date }
 import widgets/combobox { Option }
 import widgets/toasts
-import ../../share/miles { Mile, Miles, Span }
+import ../../share/miles { Mile, Span }
 import ../../share/water { Flow }
 import ../../src/obstacles
 import ../../src/reports { DraftId, Finding, Remark, Verdict }
 import ../../src/springs { Listing }
-import ./layout { Field }
+import ./layout { Field, MilesField }
 import ./sending { Sighting }
 import ./unsent { Entries, Subject }
 
@@ -91,23 +91,11 @@ pub view ReportForm(
       match subject {
         :water => <SpringPicker words={edit @spring}/>
         :water_at(option) => <input type="hidden" name="spring_id" value={option.value}/>
-        :fallen_tree | :tip => <Field
-          label="At mile"
-          name="mile"
-          inputmode="decimal"
-          value={edit @mile}
-          required
-        />
+        :fallen_tree | :tip => <MilesField label="At mile" name="mile" value={edit @mile} required/>
         :closure => <fieldset name="mile">
           <div class="fields">
-            <Field label="From mile" name="first" inputmode="decimal" value={edit @mile} required/>
-            <Field
-              label="To mile"
-              name="last"
-              inputmode="decimal"
-              value={edit @last_mile}
-              required
-            />
+            <MilesField label="From mile" name="first" value={edit @mile} required/>
+            <MilesField label="To mile" name="last" value={edit @last_mile} required/>
           </div>
         </fieldset>
         :follow_up(_, _, _) => {}
@@ -128,7 +116,7 @@ pub view ReportForm(
       <p class="alert" role="status">
         "This may already be on the board. You can change it or post it once the server has said."
       </p>
-    } else if subject is :fallen_tree and read_mile(@mile) is some(typed) {
+    } else if subject is :fallen_tree and miles.parse(@mile) is some(typed) {
       <SameTree mile={typed} on.post={on.post()}/>
     }
     <footer>
@@ -206,8 +194,6 @@ view FlowChoice(edit flow: Flow?) {
     </label>
   </fieldset>
 }
-
-fn read_mile(text: Str) -> Mile? { Mile.of(try Miles.read(text.trim())) }
 
 // Offers to post its form's day and note as a follow-up instead. Nothing waits for this query.
 view SameTree(mile: Mile, on.post) {

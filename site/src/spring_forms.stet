@@ -2,7 +2,7 @@
 import editing { Draft }
 import widgets/dialog
 import ../../src/springs { Details, Listing }
-import ./layout { Field }
+import ./layout { Field, MilesField }
 
 pub view AddSpring(on.close) {
   var draft = Draft<Details>.blank()
@@ -74,7 +74,7 @@ pub view EditSpring(spring: Listing, on.close) {
 view SpringFields(edit spring: Draft<Details>, on.cancel) {
   <div class="fields">
     <Field label="Name" value={edit @spring.name} required autofocus/>
-    <Field label="At mile" inputmode="decimal" value={edit @spring.mile} required/>
+    <MilesField label="At mile" value={edit @spring.mile} required/>
   </div>
   <label>"How to find it" <textarea value={edit @spring.directions}></textarea></label>
   <footer>

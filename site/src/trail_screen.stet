@@ -5,7 +5,7 @@ import text_search
 import widgets/combobox { Option }
 import widgets/toasts
 import ../../src/trail
-import ./layout { Field, Shell }
+import ./layout { Field, MilesField, Shell }
 
 view TrailScreen() at "/trail" in Shell {
   live details = await Server.trail.details()
@@ -33,7 +33,7 @@ view TrailScreen() at "/trail" in Shell {
       <Field label="South end" value={edit @draft.south_end} required/>
       <Field label="North end" value={edit @draft.north_end} required/>
     </div>
-    <Field label="Length in miles" inputmode="decimal" value={edit @draft.length} required/>
+    <MilesField label="Length in miles" value={edit @draft.length} required/>
     <Field
       label="Days that a report stays fresh"
       hint="After that, its spring is unknown. Shorten this when springs are drying up fast."
