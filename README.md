@@ -25,7 +25,8 @@ For every change that the server saves, including any kind that's added later (s
 For a hiker's outlook, which is what the server sends for Ahead (src/outlook.stet):
 - Once there's a trail, a hiker who has saved a position is never refused an outlook, and it's for that position, or for the trail's end if that now comes first.
 - **Springs.** Each listed spring is judged by its standing reports, and shown with the one that decided it. That report is from the last day that the spring was seen, and is dry if any from that day is. If it isn't fresh, or there's none, the spring is unknown. A spring is marked as in a closure just when an uncleared one covers its mile. The same goes for the list of springs and each spring's page (src/conditions.stet).
-- **Notes.** Each listed spring and each uncleared tree or closure within the coming days comes once, however stale, on the day that the hiker meets it, nearest first, with the right distance. So does each tip, and each cleared tree or closure, until that report is stale. Nothing else comes on those days (src/itinerary.stet).
+- **Notes.** Each listed spring and each uncleared tree or closure within the coming days comes once, however stale, on the day that the hiker meets it, nearest first, with the right distance. So does each tip, and each cleared tree or closure, until that report is stale. No other note comes on those days (src/itinerary.stet).
+- **Closed days.** Each day that walks any of an uncleared closure has its note or lists it as still closed. A day after the first lists just the uncleared closures that the hiker has reached by its start, and that go on past there.
 - **Dry stretches.** The first begins at the hiker, and each of the rest where the one before it ends. Each runs to the next spring that's flowing and in no closure, or to the trail's end, and has the right length and names. They're just those that the hiker starts in the coming days. One is marked: the longest, or the first of any that tie. The whole trail's stretches keep the same rules (share/carries.stet).
 - No stretch ends at a spring unless it's listed, no uncleared closure covers it, and a fresh, standing report says that it's flowing. That goes for the whole trail too. The water that ends a hiker's stretch has a note, even if it's past the coming days.
 - **The drawing** is given all of the coming days' trail, with each spring and each uncleared closure on it, and no cleared one (src/strips.stet).
@@ -43,8 +44,9 @@ With no signal, a screen *ages* what it last heard to a later day (share/surveys
 - The rest is only tested: that each note is aged, that no uncleared tree or closure drops out, and that the stretches are the hiker's own, with the right lengths and the longest marked.
 
 Of what people enter, once it has reached the server:
-- A valid report is never refused while its writer is under the day's limit. It's saved as it was sent, changes no other, and is shown with its writer's name and its spring's (src/reports.stet).
-- A valid follow-up is never refused while its tree or closure is on the board and its writer is under that limit. It's always refused once no "Still there" stands. It's saved as it was sent, at the same place, and changes no other report.
+- A report or a follow-up is refused if its writer has already saved one with the same *draft id*, which the page makes up when it's begun. Asked about a draft id, the server says yes just when the caller has saved one with it.
+- Otherwise a valid report is never refused while its writer is under the day's limit. It's saved as it was sent, changes no other, and is shown with its writer's name and its spring's (src/reports.stet).
+- Nor is a valid follow-up refused while its tree or closure is on the board and its writer is under that limit. It's always refused once no "Still there" stands. It's saved as it was sent, at the same place, and changes no other report.
 - A correction is accepted just when NOTES.md says so (src/corrections.stet). The report then stands at the miles that were sent, with the same writer, day seen and remark, and the old one is withdrawn. No other report changes, so its follow-ups stay at the old place. If it's refused or the mile is the same, no report changes at all.
 - A writer can't reopen a closure by correcting it, if someone else has confirmed it as a ranger and no ranger's "Cleared" of it stands. All of its old miles stay closed.
 - A position, the trail, or a spring that's added or edited by itself, is saved as it was sent, if it's accepted.
@@ -59,23 +61,25 @@ Of withdrawing (src/reports.stet):
 - Withdrawing all of one person's reports works just for a ranger. It withdraws each standing one in that ranger's name, and changes no other report.
 
 Of a hiker's position (src/privacy.stet):
-- Saving, changing or forgetting it changes no other row. It makes no difference to anyone else's reply or refusal, or to what their call saves, for the 27 calls that are listed in that file.
+- Saving, changing or forgetting it changes no other row. It makes no difference to anyone else's reply or refusal, or to what their call saves, for the 29 calls that are listed in that file.
 - That list leaves out pasting springs, withdrawing all of someone's reports, finding a writer's address, managing accounts, and any call that's added later. The compiler checks that none of those uses the functions that find or change a position.
 - Only one function can look inside a position, and it gives a user just their own.
 
 ### Where the proofs stop
-- Apart from aging, they cover only the server, from the call that it gets to the answer that it gives. What a form keeps and sends, and what a screen shows, are only tested. REVIEWS.md has bugs there.
+- Apart from aging, they cover only the server, from the call that it gets to the answer that it gives. What a form keeps and sends, and what a screen shows, are only tested. Bugs 2 to 5 of the second review in REVIEWS.md are there, and are still open.
 - They trust sign-in to name the caller and their role, and the store to do as its authors say. That only an admin can make someone a ranger is only tested.
 - They're about calls that return, and say nothing of a panic or of how long a reply takes.
-- They take the trail's date as given. Working it out from the time zone is only tested, and so is choosing the day for a screen with no signal.
+- They take the trail's date as given. Working it out from the time zone is only tested, and so is choosing the day for a screen with no signal. The compiler checks that only site/src/last_news.stet reads the device's date.
 
 ## What's checked as it runs
-A change is refused if it lets a hiker set someone else's name or post over 200 reports in a day, leaves a water report without its spring, or saves a follow-up that isn't at the place of a tree's or a closure's first report. The rules above for every change are checked then too. Rows that another release saved are checked at the start, for a missing spring, a stray follow-up or a mile beyond the trail's end.
+A change is refused if it lets a hiker set someone else's name or post over 200 reports in a day, leaves a water report without its spring, saves a writer's draft id twice, or saves a follow-up that isn't at the place of a tree's or a closure's first report. The rules above for every change are checked then too. Rows that another release saved are checked at the start, for a missing spring, a stray follow-up or a mile beyond the trail's end.
 
 ## What's only tested
-- That a valid spring, trail or position is accepted, how a pasted list is read, and how a hiker's reports for the day are counted.
+- That a valid spring, trail or position is accepted, that each line of a pasted list is one spring, that a mile with a letter in it is refused, and how a hiker's reports for the day are counted.
 - That the pages of reports are in order and miss none, and that a spring's pages, or a tree's or a closure's history, have only its own.
 - That the last to be posted decides between two reports that tie in every way, and so that a whole outlook is the same without its withdrawn follow-ups (src/rulings.tests, which also compares outlooks with a plain model).
+- That a begun report keeps its day and its entries, and waits until it's posted or canceled, over drawn sequences of steps (src/unsent.tests).
+- The "Still closed" line itself, with a signal or none (src/still_closed.tests).
 - The folded line, narrowing the list, and that an unsent follow-up keeps its day and is sent once (src/obstacles.tests and src/follow_ups.tests).
 - That a correction counts toward the day's limit and begins with no follow-ups, that "Mine" leaves out the old entry, and who is offered "Correct the mile" (src/corrections.tests and src/correction_form.tests).
 - That each screen with no signal does age, and then says all that the server would, that an "at least" is true, and when the line about the last news shows (src/no_signal.tests and share/surveys.tests).
@@ -85,8 +89,8 @@ A change is refused if it lets a hiker set someone else's name or post over 200 
 - That stale tips, a spring's earlier days and withdrawn reports cost an outlook no memory.
 - That no reply from the whole server gives away a position, or what a withdrawn report said, on a board that's in use. Also that a hiker isn't sent another's email address, and that a visitor can't read the board (src/access.tests). Whoever runs the server can read its disk and its log.
 - All that the page shows, including the drawing, which is measured in a browser, the warning that a report will be stale, and the day on a report's form.
-- Lost replies, crashes, screens that are out of date, and people acting at once. A lost reply is tested only with minutes of no signal after it, and not days.
-- A 9,999.9-mile trail with 1,000 springs and as many trees, each followed up and half then corrected, on the built server (test/long_trail.py).
+- Lost replies, crashes, screens that are out of date, and people acting at once. That includes a lost request or reply for each kind of report, a follow-up and a correction, with days of no signal after it, and the server's answer about whether a correction was made (src/lost_replies.tests).
+- A 9,999.9-mile trail with 1,000 springs and as many trees, each followed up and half then corrected, and 1,000 long closures, on the built server (test/long_trail.py).
 
 ## Finding your way
 - src/state.stet has the saved data and its rules, and src/access.stet says who may see and do what.
@@ -94,9 +98,10 @@ A change is refused if it lets a hiker set someone else's name or post over 200 
 - The code calls a fallen tree or a closure an *obstacle*. src/rulings.stet says which report decides one, and src/obstacles.stet shows it and takes its follow-ups.
 - src/corrections.stet corrects a mile, by withdrawing the report and posting it again in one change.
 - site/src/ is the page, which starts in app.stet, and share/ has what both sides use.
+- site/src/unsent.stet keeps the reports that have been begun, unsent_views.stet puts each in its form or at the top of the screen, and sending.stet finds out whether one was saved.
 - With no signal, site/src/last_news.stet decides what day it is, and aging.stet brings each reply forward to that day.
 
-The page uses Stet's look, data table, dialogs, tabs, menus, comboboxes, toasts and tooltips. The folded line is the browser's own `<details>`. The drawing is our own, since Stet has no chart. It scrolls sideways and doesn't use extra/zoomable, which would enlarge the dots and labels along with the miles.
+The page uses Stet's look, data table, dialogs, tabs, menus, comboboxes, toasts and tooltips. It doesn't use `drafts.Autosave` for unsent reports, since such a draft outlasts a reload and opens only on its own screen, which takes a signal. The folded line is the browser's own `<details>`. The drawing is our own, since Stet has no chart. It scrolls sideways and doesn't use extra/zoomable, which would enlarge the dots and labels along with the miles.
 
 ## Putting it online
 Stet's pages are experimental.

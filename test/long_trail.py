@@ -70,7 +70,11 @@ def follow_up_trees():
     today = call("trail/today")
     for n, tree in enumerate(call("obstacles/uncleared")):
         verdict = "cleared" if n % 2 else "still_there"
-        call("obstacles/follow_up", id=tree["id"], verdict=verdict, seen_on=today, remark="x" * 500)
+        draft = str(uuid.uuid4())
+        assert not call("reports/has_posted", draft_id=draft)
+        sighting = {"seen_on": today, "remark": "x" * 500, "draft_id": draft}
+        call("obstacles/follow_up", id=tree["id"], verdict=verdict, **sighting)
+        assert call("reports/has_posted", draft_id=draft)
 
     left = [tree["deciding"]["span"]["south"] for tree in call("obstacles/uncleared")]
     assert left == list(range(0, 10_000, 20))
@@ -82,10 +86,25 @@ def correct_trees():
     """Moves each uncleared tree's first report 9.9 miles north. Its "Still there" stays behind."""
     for tree in call("obstacles/uncleared"):
         mile = round(tree["deciding"]["span"]["south"] + 9.9, 1)
-        call("corrections/correct_mile", id=tree["id"], span={"south": mile, "north": mile})
+        correction = {"id": tree["id"], "span": {"south": mile, "north": mile}}
+        call("corrections/correct_mile", **correction)
+        assert call("corrections/has_corrected", **correction)
 
     found = [tree["deciding"]["span"]["south"] for tree in call("obstacles/uncleared")]
     assert found == [round(mile + by, 1) for mile in range(0, 10_000, 20) for by in (0, 9.9)]
+
+
+def close_trail():
+    """Posts 1,000 closures that each begin on the hiker's first day, and run past her last."""
+    today = call("trail/today")
+    for n in range(1000):
+        span = {"south": n, "north": 5950}
+        call("reports/post", finding={"closure": span}, seen_on=today, remark="", draft_id=str(n))
+
+    began = time.monotonic()
+    days = call("outlook/mine")["days"]
+    print(f"With the closures, it took {time.monotonic() - began:.3f} s.")
+    assert [len(day["still_closed"]) for day in days] == [0] + [1000] * 13
 
 
 with tempfile.TemporaryDirectory() as folder:
@@ -98,6 +117,7 @@ with tempfile.TemporaryDirectory() as folder:
         follow_up_trees()
         check_board()
         correct_trees()
+        close_trail()
     finally:
         server.terminate()
         server.wait()
