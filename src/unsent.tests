@@ -70,6 +70,7 @@ test "a report waits through another, and only canceling or signing out discards
     tab.type("At mile", "30.0")
     tab.click("Post the report")
     expect tab.address() == "/reports" and waiting(tab) == ["Not sent yet. {seep}: dry"]
+    expect tab.count(css("#notices > *")) == 0
 
     tab.click("Post a report")
     tab.click("Closure")

@@ -83,6 +83,14 @@ view NewReportScreen() at "/reports/new" in Shell {
     report_forms.offer_springs(@listed)
   }
 
+  // If it left as part of the post, the page would warn that the other forms' typing is lost.
+  action finish() {
+    skip if running
+
+    await sleep(1ms)
+    router.push("/reports")
+  }
+
   <title>"Post a report"</title>
   <h1>"What did you see?"</h1>
   <div class="card stack short-form">
@@ -103,7 +111,7 @@ view NewReportScreen() at "/reports/new" in Shell {
             subject={kind.subject}
             today={@today}
             is_shown={kind == @chosen}
-            on.post={if kind == @chosen { router.push("/reports") }}
+            on.post={if kind == @chosen { finish() }}
           />
         </div>
       }
