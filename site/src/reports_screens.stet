@@ -87,7 +87,7 @@ view NewReportScreen() at "/reports/new" in Shell {
   action finish() {
     skip if running
 
-    await sleep(1ms)
+    await next_draw()
     router.push("/reports")
   }
 
