@@ -45,6 +45,13 @@ pub fn own_reports(
 
 // This counts one that has since been withdrawn or corrected.
 pub fn has_posted(db: State, user: User, draft_id: Str) -> Bool {
+  claim succeeds
+    and result == any key: Text {
+      db.reports.row(key) is some(report)
+        and report.writer_id == user.id
+        and report.draft_id == draft_id
+    }
+
   db.reports.count_by(it => it.writer_and_draft, (user.id, draft_id)) > 0
 }
 

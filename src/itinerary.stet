@@ -168,20 +168,32 @@ pub fn days(walk: Walk, length: Mile, springs: [Condition], posted: Notices) -> 
   claim if walk.mile <= length { is_itinerary(result, walk, length, springs, posted) }
 
   notes = notes_in_order(walk, springs, posted)
-  closed = posted.obstacles
-    .filter(it => not it.is_cleared and it.deciding.finding is :closure(_))
-    .map(it => it.deciding.span)
   count = min(walk.days, walk.day_reaching(walk.remaining(length).length()))
   List.filled_by(count, done => Day {
     number: done + 1,
     from: walk.mile_after(done, length),
     to: walk.mile_after(done + 1, length),
-    still_closed: closed.filter(span => done > 0 and goes_on_past(span, walk.pace * done, walk)),
+    still_closed: if done == 0 {
+      []
+    } else {
+      closed_past(walk.pace * done, walk, posted.obstacles)
+    },
     notes: notes.filter(note => walk.day_reaching(note.distance) == done + 1),
   })
 }
 
-// Whether a hiker who has walked this far has met `span`, and has more of it to walk.
+// The uncleared closures that a hiker who has walked this far has met, and has more of to walk.
+fn closed_past(walked: Miles, walk: Walk, known: [Obstacle]) -> List<Span> {
+  claim every span: Span {
+    result.has(span) == (goes_on_past(span, walked, walk) and any it in known { it.closes(span) })
+  }
+
+  known
+    .filter(it => not it.is_cleared and it.deciding.finding is :closure(_))
+    .map(it => it.deciding.span)
+    .filter(span => goes_on_past(span, walked, walk))
+}
+
 fn goes_on_past(span: Span, walked: Miles, walk: Walk) -> Bool {
   (to_south, to_north) = (walk.distance_to(span.south), walk.distance_to(span.north))
   min(to_south, to_north) <= walked < max(to_south, to_north)
