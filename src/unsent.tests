@@ -294,3 +294,15 @@ test "however she leaves a form, Back brings its report just as it now is" with 
   ]) else panic("that's five")
   play(() => check_steps(steps))
 }
+
+test "posting one kind of report says nothing of another that's begun" with test_tabs {
+  set_time_limit(3m)
+  kinds = [Form.water, Form.tree, Form.tip]
+  (waits, goes) = (each(kinds), each(kinds))
+  steps = Steps.of([
+    :act(waits, :write, false),
+    :act(goes, :write, false),
+    :act(goes, :post, false),
+  ]) else panic("that's three")
+  play(() => check_steps(steps))
+}

@@ -87,7 +87,7 @@ view NewReportScreen() at "/reports/new" in Shell {
   action finish() {
     skip if running
 
-    await next_draw()
+    await sleep(0s)
     router.push("/reports")
   }
 
