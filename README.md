@@ -13,6 +13,13 @@ In a pasted list, one line is one spring, so its directions can't run over sever
     stet prove --thorough && stet test --thorough --scripts    # before a change lands
     stet accept                                                # after a saved type changes
 
+## Known limits
+- No nearby tree is offered for a mile that's typed with a comma or in full-width digits.
+- Printing cuts off a drawing that's wider than the paper.
+- On a phone, a flowing spring's dot can hide a short closure beside it.
+- A name in Hebrew pulls a report's age apart.
+- If a ranger renames a spring while a hiker is typing on its page, she's warned that her text may be lost, though her report is waiting at the top.
+
 ## What's proved
 
 For every change that the server saves, including any kind that's added later (src/state.stet):
@@ -66,7 +73,7 @@ Of a hiker's position (src/privacy.stet):
 - Only one function can look inside a position, and it gives a user just their own.
 
 ### Where the proofs stop
-- Apart from aging, they cover only the server, from the call that it gets to the answer that it gives. What a form keeps and sends, and what a screen shows, are only tested. Bugs 2 to 5 of the second review in REVIEWS.md are there, and are still open.
+- Apart from aging, they cover only the server, from the call that it gets to the answer that it gives. What a form keeps and sends, and what a screen shows, are only tested.
 - They trust sign-in to name the caller and their role, and the store to do as its authors say. That only an admin can make someone a ranger is only tested.
 - They're about calls that return, and say nothing of a panic or of how long a reply takes.
 - They take the trail's date as given. Working it out from the time zone is only tested, and so is choosing the day for a screen with no signal. The compiler checks that only site/src/last_news.stet reads the device's date.
