@@ -5,9 +5,9 @@ import server/two_worlds
 import ../share/miles { Span }
 import ../share/walks { Walk }
 import ./account { joined, signed_in }
+import ./boards { set_up_busy_trail }
 import ./main { play }
 import ./obstacles { say }
-import ./outlook { set_up_board }
 import ./people { invited }
 import ./positions { northbound, set_walk }
 import ./reports { post_report }
@@ -47,7 +47,7 @@ test "only rangers can tell what a hiker's email address is" with scenarios {
 test "nobody else can tell that a hiker has saved a position" with scenarios {
   set_time_limit(10m)
   two_worlds.run(play, worlds => {
-    (admin, ann, bo) = (set_up_board(), joined("ann"), signed_in("bo"))
+    (admin, ann, bo) = (set_up_busy_trail(), joined("ann"), signed_in("bo"))
     _ = worlds.secretly(
       owner: ann,
       outsiders: [admin, bo, anonymous()],
@@ -60,7 +60,7 @@ test "nobody else can tell that a hiker has saved a position" with scenarios {
 test "nobody else can tell where a hiker is, or which way they're going" with scenarios {
   set_time_limit(10m)
   two_worlds.run(play, worlds => {
-    (admin, ann, bo) = (set_up_board(), joined("ann"), signed_in("bo"))
+    (admin, ann, bo) = (set_up_busy_trail(), joined("ann"), signed_in("bo"))
     _ = worlds.secretly_either(
       owner: ann,
       outsiders: [admin, bo, anonymous()],
@@ -123,7 +123,7 @@ fn use_board(admin: TestClient, ann: TestClient, bo: TestClient) {
 test "once a report is withdrawn, only its writer can tell what it said" with scenarios {
   set_time_limit(10m)
   two_worlds.run(play, worlds => {
-    (admin, ann, bo) = (set_up_board(), joined("ann"), signed_in("bo"))
+    (admin, ann, bo) = (set_up_busy_trail(), joined("ann"), signed_in("bo"))
     trough = add_spring(admin, "Horse Trough", 79)
     set_walk(bo, far_north)
     _ = worlds.secretly_either(

@@ -3,8 +3,8 @@ import server/scenarios { becomes_true, wait }
 import ../share/miles { Mile, Span }
 import ../share/walks { Walk }
 import ./account { joined }
+import ./boards { looking_ahead, reopen_trail, set_up_busy_trail, set_up_open_trail }
 import ./main { play }
-import ./outlook { looking_ahead, reopen_trail, set_up_board, set_up_open_board }
 import ./positions { northbound }
 import ./reports { post_report }
 import ./springs
@@ -17,7 +17,7 @@ fn longest_shown(tab: BrowserTab) -> List<Text> { tab.texts(css("#longest-stretc
 test "dry, unknown and unlisted springs don't shorten a stretch, and nor does the last day"
     with test_tabs {
   play(() => {
-    _ = set_up_open_board()
+    _ = set_up_open_trail()
     tab = looking_ahead(northbound)
     expect longest_shown(tab) == ["33.3 mi", "From Cold Creek to Pipe Spring"]
     expect tab.texts(css("#time-to-cross")) == ["2.7 days at your pace"]
@@ -31,7 +31,7 @@ test "dry, unknown and unlisted springs don't shorten a stretch, and nor does th
 
 test "the same stretch is just as long going south" with test_tabs {
   play(() => {
-    _ = set_up_open_board()
+    _ = set_up_open_trail()
     tab = looking_ahead(Walk { mile: 80, direction: :southbound, pace: 10, days: 5 })
     expect longest_shown(tab) == ["33.3 mi", "From Pipe Spring to Cold Creek"]
     expect tab.texts(css("#time-to-cross")) == ["3.4 days at your pace"]
@@ -50,7 +50,7 @@ test "the end of the trail isn't taken for water" with test_tabs {
 
 test "a hiker is warned at the last spring, and then reaches the end" with test_tabs {
   play(() => {
-    _ = set_up_open_board()
+    _ = set_up_open_trail()
     tab = looking_ahead(Walk { mile: 20, direction: :southbound, pace: 25, days: 5 })
     expect tab.texts(css(".fill-up"))
       == ["There's no dependable water in the last 8.4 mi to Border Monument."]
@@ -62,7 +62,7 @@ test "a hiker is warned at the last spring, and then reaches the end" with test_
 test "an open screen follows a new report, its withdrawal, and an old one going stale"
     with test_tabs {
   play(() => {
-    ranger = set_up_open_board()
+    ranger = set_up_open_trail()
     tab = looking_ahead(northbound)
     lost =
       ranger.send(Server.springs.list()).first_where(it => it.details.name == "Lost Spring")?.id
@@ -88,7 +88,7 @@ test "an open screen follows a new report, its withdrawal, and an old one going 
 
 test "a spring in a closure ends no stretch, until the closure is withdrawn" with test_tabs {
   play(() => {
-    ranger = set_up_board()
+    ranger = set_up_busy_trail()
     tab = looking_ahead(northbound)
     expect tab.texts(css(".arches b")) == ["4.2 mi", "47.1 mi"]
     expect longest_shown(tab) == ["47.1 mi", "From Willow Seep to Pipe Spring"]
@@ -108,7 +108,7 @@ test "a spring in a closure ends no stretch, until the closure is withdrawn" wit
 
 test "nor does it going south, or for a hiker who is standing at it" with test_tabs {
   play(() => {
-    _ = set_up_board()
+    _ = set_up_busy_trail()
     (mile, distance): (Mile, Str) = each((71.3, "47.1 mi"), (38, "13.8 mi"))
     tab = looking_ahead(Walk { mile, direction: :southbound, pace: 12.5, days: 3 })
     expect tab.texts(css("#next-water dd")) == [distance, "Willow Seep, at mile 24.2"]
@@ -119,7 +119,7 @@ test "nor does it going south, or for a hiker who is standing at it" with test_t
 
 test "nor does it on the whole trail, and its row and its page say why" with test_tabs {
   play(() => {
-    tab = set_up_board().open_tab("/springs")
+    tab = set_up_busy_trail().open_tab("/springs")
     expect tab.texts(css(".arches b")) == ["8.4 mi", "15.8 mi", "47.1 mi", "48.7 mi"]
     expect tab.texts(css("tbody tr:has(.danger) a")) == ["Cold Creek"]
     expect tab.texts(css("tbody tr:has(.danger) .badge")) == ["Flowing", "In a closure"]
@@ -130,7 +130,7 @@ test "nor does it on the whole trail, and its row and its page say why" with tes
 
 test "a hiker's stale closure counts too, as far as its very ends" with test_tabs {
   play(() => {
-    _ = set_up_open_board()
+    _ = set_up_open_trail()
     (closed, longest) = each(
       (Span.between(38, 40.5), "47.1 mi"),
       (Span.between(38.1, 40.5), "33.3 mi"),

@@ -1,9 +1,10 @@
 // Correcting a mile through the page.
 import test_tabs { BrowserTab, css }
 import server/scenarios { TestClient, becomes_true, wait }
-import ./corrections { correct, set_up_mistake, tree_miles }
+import ./boards { Board, set_up_mistake }
+import ./corrections { correct, tree_miles }
 import ./main { play }
-import ./obstacles { Board, obstacle_notes, say, stretches }
+import ./obstacles { obstacle_notes, say, stretches }
 import ./reports { logged, post_report }
 import ./springs
 

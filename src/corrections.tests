@@ -3,18 +3,17 @@ import test_tabs { css }
 import server/scenarios { TestClient, anonymous, kill, start, wait }
 import ../share/miles { Mile }
 import ./account { signed_in }
+import ./boards { Board, set_up_board, set_up_mistake }
+import ./clocks { put_away }
 import ./main { play }
-import ./obstacles { Board, obstacle_notes, say, set_up_obstacles, standing_of, stretches }
+import ./obstacles { obstacle_notes, say, standing_of, stretches }
 import ./people { id_of }
-import ./reports { day_before_scene, logged, post_report, put_away }
+import ./reports { day_before_scene, logged, post_report }
 import ./trail { change_trail, juniper_crest }
 import ./springs
 import ./outlook
 
 with scenarios
-
-// Bo typed 72.0 for his tree's mile.
-pub fn set_up_mistake() -> Board { set_up_obstacles(tree_mile: 72) }
 
 pub fn correct(writer: TestClient, id: Str, mile: Mile, to: Mile? = none) -> Text {
   writer.send(Server.corrections.correct_mile(id, Span.between(mile, to else mile)))
@@ -194,7 +193,7 @@ test "its writer's own list has one entry for a corrected report, even once it's
 
 test "a hiker can't carry off a closure that a ranger has confirmed, or the ranger's word for it" {
   play(() => {
-    Board { rae, ann, bo, closure, .. } = set_up_obstacles(is_bos_closure: true)
+    Board { rae, ann, bo, closure, .. } = set_up_board(is_bos_closure: true)
     raes = say(rae, closure, :still_there, 4)
     moved = correct(bo, closure, 100, to: 101)
     expect stretches(ann) == [4.2, 47.1]

@@ -2,10 +2,12 @@
 import test_server
 import test_tabs { BrowserTab, css }
 import server/scenarios { TestClient, becomes_true, wait }
-import ../share/miles { Mile, Span }
+import ../share/miles { Mile }
+import ./boards { Board, set_up_board }
+import ./clocks { put_away }
 import ./main { play }
-import ./obstacles { Board, folded_lines, obstacle_notes, say, set_up_obstacles }
-import ./reports { logged, post_report, put_away }
+import ./obstacles { folded_lines, obstacle_notes, say }
+import ./reports { logged, post_report }
 
 with scenarios
 
@@ -19,7 +21,7 @@ fn posts_of(writer: TestClient) -> List<Text> {
 
 test "a hiker follows up from a note, and a mistake is explained" with test_tabs {
   play(() => {
-    ann = set_up_obstacles().ann
+    ann = set_up_board().ann
     tab = ann.open_tab("/")
     tab.click("Still there: Trail closed, miles 36.0 to 40.5")
     tab.click("Cancel")
@@ -48,7 +50,7 @@ test "a follow-up that waits for a signal is saved once, for the day on which it
     with test_tabs {
   set_time_limit(3m)
   play(() => {
-    ann = set_up_obstacles().ann
+    ann = set_up_board().ann
     tab = ann.open_tab("/")
     tab.set_network(:offline)
     (unused_for, day, is_tried) = each((0h, 1, false), (0h, 1, true), (24h, 2, false))
@@ -68,7 +70,7 @@ test "with no signal, a hiker on a phone taps each tab, and still has her notes 
     with test_tabs {
   set_time_limit(3m)
   play(() => {
-    ann = set_up_obstacles().ann
+    ann = set_up_board().ann
     tab = ann.open_tab("/")
     tab.resize(390, 800)
     tab.set_network(:offline)
@@ -96,7 +98,7 @@ test "with no signal, a hiker on a phone taps each tab, and still has her notes 
 test "unsent follow-ups leave the notes in reach, and outlast their own" with test_tabs {
   set_time_limit(3m)
   play(() => {
-    ann = set_up_obstacles().ann
+    ann = set_up_board().ann
     tab = ann.open_tab("/")
     tab.set_network(:offline)
     tab.click(cleared_tree)
@@ -122,7 +124,7 @@ test "unsent follow-ups leave the notes in reach, and outlast their own" with te
 
 test "a follow-up is posted once, whatever the network does" with test_tabs {
   play(() => {
-    ann = set_up_obstacles().ann
+    ann = set_up_board().ann
     tab = ann.open_tab("/")
     tab.click(cleared_tree)
     tab.set_network(each(:lost_request(1), :lost_reply(1), :repeat(5s)))
@@ -134,7 +136,7 @@ test "a follow-up is posted once, whatever the network does" with test_tabs {
 
 test "one that's put off while its reply is lost doesn't stay unsent" with test_tabs {
   play(() => {
-    ann = set_up_obstacles().ann
+    ann = set_up_board().ann
     tab = ann.open_tab("/")
     tab.click(cleared_tree)
     tab.set_network(:lost_reply(1))
@@ -163,7 +165,7 @@ fn begin_tree(writer: TestClient, mile: Str) -> BrowserTab {
 test "a hiker who accepts the offer confirms the tree, and one who declines adds another"
     with test_tabs {
   play(() => {
-    Board { ann, cy, .. } = set_up_obstacles()
+    Board { ann, cy, .. } = set_up_board()
     tab = begin_tree(cy, "27.2")
     tab.type("Note for the next hiker", "Waist high")
     expect tab.has_text(css("#same-tree"), "mile 27.0") and tab.is_visible("“Big pine”")
@@ -190,7 +192,7 @@ test "a hiker who accepts the offer confirms the tree, and one who declines adds
 
 test "the offer follows the mile, and an accepted one keeps the form's rules" with test_tabs {
   play(() => {
-    cy = set_up_obstacles().cy
+    cy = set_up_board().cy
     tab = begin_tree(cy, "27.3")
     for (mile, is_offered) in [("27.3", false), ("27.1", true), ("27x", false), ("27", true)] {
       tab.type("At mile", mile)
@@ -210,7 +212,7 @@ test "the offer follows the mile, and an accepted one keeps the form's rules" wi
 
 test "while an accepted offer is on its way, the tree can't be posted as well" with test_tabs {
   play(() => {
-    cy = set_up_obstacles().cy
+    cy = set_up_board().cy
     tab = begin_tree(cy, "27.2")
     tab.set_network(:offline)
     tab.click(accept)
@@ -224,7 +226,7 @@ test "while an accepted offer is on its way, the tree can't be posted as well" w
 
 test "the nearest uncleared tree within 0.2 miles is offered, or the southern of two" {
   play(() => {
-    Board { bo, cy, tree, .. } = set_up_obstacles()
+    Board { bo, cy, tree, .. } = set_up_board()
     others: [Mile] = [0, 27.4, 50.3, 50]
     for mile in others { _ = post_report(bo, :fallen_tree(mile)) }
     offers: [(Mile, Mile?)] = [
@@ -244,7 +246,7 @@ test "the nearest uncleared tree within 0.2 miles is offered, or the southern of
 
 test "posting doesn't wait for an offer that never comes" with test_tabs {
   play(() => {
-    cy = set_up_obstacles().cy
+    cy = set_up_board().cy
     tab = begin_tree(cy, "5")
     tab.set_network(
       each(:lost_request(test_server.every_time), :late_reply(1m)),

@@ -1,14 +1,16 @@
 // A reply is lost, the signal goes with it, and it's days until that's back.
 import tasks
 import test_tabs { BrowserTab, css }
-import server/scenarios { TestClient, kill, move_clock, start, wait }
+import server/scenarios { TestClient, wait }
 import ../share/miles { Mile, Span }
 import ./account { sign_in_by_form, signed_in }
+import ./boards { Board, set_up_board }
+import ./clocks { put_away, skip_ahead }
 import ./corrections { correct, tree_miles }
 import ./main { play }
-import ./obstacles { Board, set_up_obstacles }
+import ./obstacles
 import ./positions { northbound, set_walk }
-import ./reports { day_before_scene, logged, put_away }
+import ./reports { day_before_scene, logged }
 
 with scenarios
 
@@ -30,13 +32,6 @@ fn lose_signal_at(tab: BrowserTab, button: Str, does_arrive: Bool) {
   wait(1m)
 }
 
-// This is much quicker to simulate than waiting.
-fn skip_ahead(duration: Duration) {
-  kill()
-  move_clock(duration)
-  start([])
-}
-
 fn regain_signal(tab: BrowserTab, outage: Duration) {
   skip_ahead(outage)
   tab.set_network(:ok)
@@ -46,7 +41,7 @@ fn regain_signal(tab: BrowserTab, outage: Duration) {
 test "a follow-up that was saved stops waiting, after two days or ten" with test_tabs {
   set_time_limit(5m)
   play(() => {
-    ann = set_up_obstacles().ann
+    ann = set_up_board().ann
     tab = ann.open_tab("/")
     tab.click(cleared_tree)
     lose_signal_at(tab, "Post the report", does_arrive: true)
@@ -59,7 +54,7 @@ test "a follow-up that was saved stops waiting, after two days or ten" with test
 test "so does a new tree, and its writer can read her notes meanwhile" with test_tabs {
   set_time_limit(3m)
   play(() => {
-    ann = set_up_obstacles().ann
+    ann = set_up_board().ann
     tab = ann.open_tab("/")
     tab.click("Post a report")
     tab.click("Fallen tree")
@@ -76,7 +71,7 @@ test "so does a new tree, and its writer can read her notes meanwhile" with test
 test "a correction that was saved closes its form, after 26 hours" with test_tabs {
   set_time_limit(3m)
   play(() => {
-    bo = set_up_obstacles().bo
+    bo = set_up_board().bo
     tab = bo.open_tab("/reports")
     tab.click(correct_tree)
     tab.type("At mile", "28.0")
@@ -91,7 +86,7 @@ test "one that never arrived is still there to send, and two that are alike are 
     with test_tabs {
   set_time_limit(3m)
   play(() => {
-    ann = set_up_obstacles().ann
+    ann = set_up_board().ann
     tab = ann.open_tab("/")
     tab.click(cleared_tree)
     lose_signal_at(tab, "Post the report", does_arrive: false)
@@ -118,7 +113,7 @@ test "a report that may have been saved can't be changed or sent again until tha
     with test_tabs {
   set_time_limit(2m)
   play(() => {
-    ann = set_up_obstacles().ann
+    ann = set_up_board().ann
     (tab, does_arrive) = (ann.open_tab("/"), each(true, false))
     tab.click(cleared_tree)
     lose_signal_at(tab, "Post the report", does_arrive)
@@ -140,7 +135,7 @@ test "a report that may have been saved can't be changed or sent again until tha
 test "a saved report stops waiting even if the session has ended by then" with test_tabs {
   set_time_limit(2m)
   play(() => {
-    tab = set_up_obstacles().ann.open_tab("/")
+    tab = set_up_board().ann.open_tab("/")
     tab.click(cleared_tree)
     lose_signal_at(tab, "Post the report", does_arrive: true)
     tab.click("Keep for later")
@@ -154,7 +149,7 @@ test "a saved report stops waiting even if the session has ended by then" with t
 test "a second report that's tried meanwhile still waits once the first is found" with test_tabs {
   set_time_limit(2m)
   play(() => {
-    ann = set_up_obstacles().ann
+    ann = set_up_board().ann
     tab = ann.open_tab("/")
     lose_signal_at(tab, write(tab, :tree), does_arrive: true)
     tab.click("Tip")
@@ -173,7 +168,7 @@ test "a second report that's tried meanwhile still waits once the first is found
 test "a refusal is shown at its field, and is gone once the report is mended or canceled"
     with test_tabs {
   play(() => {
-    tab = set_up_obstacles().ann.open_tab("/")
+    tab = set_up_board().ann.open_tab("/")
     button = write(tab, :closure)
     tab.type("To mile", "500")
     tab.click(button)
@@ -215,7 +210,7 @@ test "any change is saved once, with nothing left over, whatever was lost and ho
     with test_tabs {
   set_time_limit(5m)
   play(() => {
-    Board { bo, tree, .. } = set_up_obstacles()
+    Board { bo, tree, .. } = set_up_board()
     set_walk(bo, northbound)
     tab = bo.open_tab("/")
     (change, does_arrive) = (each(Change.all), each(true, false))
@@ -242,7 +237,7 @@ const already_posted = "You've already posted this report. Look in Reports."
 
 test "a draft is saved once, in any form, at any later time, and even if its tries race" {
   play(() => {
-    Board { ann, cy, tree, .. } = set_up_obstacles()
+    Board { ann, cy, tree, .. } = set_up_board()
     posting = Server.reports.post(:fallen_tree(30), day_before_scene(0), "", "draft")
     following = Server.obstacles.follow_up(tree, :cleared, day_before_scene(0), "", "draft")
     expect not ann.send(Server.reports.has_posted("draft"))
@@ -264,7 +259,7 @@ test "a draft is saved once, in any form, at any later time, and even if its tri
 
 test "a writer can ask whether a correction was made, even once it has been overtaken" {
   play(() => {
-    Board { rae, bo, tree, .. } = set_up_obstacles()
+    Board { rae, bo, tree, .. } = set_up_board()
     miles: [Mile] = [27, 28, 29]
     questions = miles.map(mile => Server.corrections.has_corrected(tree, Span.at(mile)))
     expect questions.map(it => bo.send(it)) == [true, false, false]

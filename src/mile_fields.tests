@@ -1,13 +1,13 @@
 // Typing a mile in a form.
 import test_tabs { css }
 import server/scenarios
+import ./boards { set_up_board }
 import ./main { play }
-import ./obstacles { set_up_obstacles }
 
 test "no form takes a mile with a letter in it" with scenarios, test_tabs {
   set_time_limit(2m)
   play(() => {
-    rae = set_up_obstacles().rae
+    rae = set_up_board().rae
     forms: List<(Text, List<Text>, Text)> = [
       ("/", ["North to Granite Pass"], "Look ahead"),
       ("/trail", [], "Save the trail"),

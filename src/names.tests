@@ -3,9 +3,9 @@ import test_tabs { BrowserTab, css }
 import server/scenarios { TestClient, wait }
 import ../share/miles { Span }
 import ./account { signed_in }
+import ./boards { looking_ahead, set_up_busy_trail }
 import ./main { play }
 import ./obstacles { say }
-import ./outlook { looking_ahead, set_up_board }
 import ./people { invited }
 import ./positions { northbound, set_walk }
 import ./reports { post_report }
@@ -16,7 +16,7 @@ with scenarios
 
 test "a spring's whole name fits under the next dependable water" with test_tabs {
   play(() => {
-    (ranger, name) = (set_up_board(), "W".repeat(60))
+    (ranger, name) = (set_up_busy_trail(), "W".repeat(60))
     _ = post_report(ranger, :water(add_spring(ranger, name, 21), :flowing))
     tab = looking_ahead(northbound)
     tab.resize(390, 800)

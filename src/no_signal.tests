@@ -1,53 +1,38 @@
 // Screens that are left open with no signal. Each last heard from the server on March 1.
 import test_server
 import test_tabs { BrowserTab, css }
-import server/scenarios { becomes_true, consistently, kill, move_clock, start, wait }
+import server/scenarios { becomes_true, consistently, wait }
 import ../share/walks { Walk }
 import ./account { joined }
+import ./boards { looking_ahead, set_up_busy_trail, set_up_open_trail }
+import ./clocks { put_away, set_devices_ahead, set_server_behind }
 import ./main { play, play_with_two_clocks }
 import ./obstacles { say }
-import ./outlook { looking_ahead, set_up_board, set_up_open_board }
 import ./positions { northbound, set_walk }
-import ./reports { post_report, put_away }
+import ./reports { post_report }
 import ./springs { add_spring }
 
 with scenarios
 
-fn pass_days(tab: BrowserTab, days: Int) {
-  put_away(tab, 24h * days)
-  wait(15s)
-}
-
 test "with no signal, a spring counts until its report is stale" with test_tabs {
   set_time_limit(3m)
   play(() => {
-    _ = set_up_board()
+    _ = set_up_busy_trail()
     tab = looking_ahead(northbound)
     tab.set_network(:offline)
-    pass_days(tab, 5)
+    put_away(tab, 24h * 5)
+    wait(15s)
     expect tab.texts(css("#day-1 .verdict")) == ["Flowing", "Dry"]
     expect tab.texts(css("#day-1 .byline span"))[0] == "bo, 7 days ago (Feb 27)"
     expect tab.texts(css("#next-water dd")) == ["4.2 mi", "Willow Seep, at mile 24.2"]
     expect tab.has_text(css("#last-news"), "March 1")
 
-    pass_days(tab, 1)
+    put_away(tab, 24h)
+    wait(15s)
     expect tab.texts(css("#day-1 .verdict")) == ["Unknown", "Dry"]
     expect tab.texts(css(".arches b")) == ["51.3 mi"]
     expect tab.texts(css("#next-water dd")) == ["51.3 mi", "Pipe Spring, at mile 71.3"]
   })
-}
-
-// Puts the devices' clocks this many days ahead of the server's. Losing the signal is then like
-// having lost it that long ago, and is far quicker to simulate.
-pub fn set_devices_ahead(days: Int) {
-  kill()
-  move_clock(24h * days)
-  start(["{days}"])
-}
-
-fn restart_server(days_behind: Int) {
-  kill()
-  start(["{days_behind}"])
 }
 
 fn contents(tab: BrowserTab) -> List<Text> {
@@ -59,7 +44,7 @@ test "with no signal, each screen shows what the server would have it show that 
     with test_tabs {
   set_time_limit(10m)
   play_with_two_clocks(() => {
-    (ranger, ann, cy) = (set_up_board(), joined("ann"), joined("cy"))
+    (ranger, ann, cy) = (set_up_busy_trail(), joined("ann"), joined("cy"))
     set_walk(ann, Walk { ..northbound, days: 4 })
     set_walk(cy, Walk { mile: 75, direction: :southbound, pace: 20, days: 2 })
     springs = ranger.send(Server.springs.list())
@@ -78,7 +63,7 @@ test "with no signal, each screen shows what the server would have it show that 
     wait(15s)
     aged = tabs.map(tab => contents(tab))
 
-    restart_server(days_behind: 0)
+    set_server_behind(days: 0)
     for i, tab in tabs {
       tab.set_network(:ok)
       tab.reload()
@@ -87,13 +72,13 @@ test "with no signal, each screen shows what the server would have it show that 
   })
 }
 
-fn stretches(tab: BrowserTab) -> List<Text> { tab.texts(css(".arches b")) }
+fn arches(tab: BrowserTab) -> List<Text> { tab.texts(css(".arches b")) }
 
 test "after ten days nothing is dependable, and a line says why until the signal is back"
     with test_tabs {
   set_time_limit(3m)
   play_with_two_clocks(() => {
-    pipe = set_up_board().send(Server.springs.list())[6].id
+    pipe = set_up_busy_trail().send(Server.springs.list())[6].id
     set_devices_ahead(10)
     (tab, cy) = (looking_ahead(northbound), joined("cy"))
     (table, page) = (cy.open_tab("/springs"), cy.open_tab("/springs/{pipe}"))
@@ -105,7 +90,7 @@ test "after ten days nothing is dependable, and a line says why until the signal
     expect tab.texts(css("#day-2 .headline"))
       == ["Trail closed miles 36.0 to 40.5 Stale", "Cold Creek mile 38.0 Unknown In a closure"]
     expect tab.is_visible("Admin, 10 days ago (Mar 1)")
-    expect stretches(tab) == ["at least 75.0 mi →"] and tab.count(css(".fill-up")) == 0
+    expect arches(tab) == ["at least 75.0 mi →"] and tab.count(css(".fill-up")) == 0
     expect tab.texts(css("#longest-stretch dd")) == [
       "at least 75.0 mi",
       "From here to somewhere past mile 95.0",
@@ -119,10 +104,10 @@ test "after ten days nothing is dependable, and a line says why until the signal
       expect open.has_text(css("main > :first-child"), "Your last news is from March 1, 2027.")
     }
 
-    restart_server(days_behind: 0)
+    set_server_behind(days: 0)
     tab.set_network(:ok)
     expect becomes_true(10s, () => not tab.is_visible(css("#last-news")))
-    expect stretches(tab) == ["100.0 mi →"]
+    expect arches(tab) == ["100.0 mi →"]
   })
 }
 
@@ -131,7 +116,7 @@ test "when the last stretch's water goes stale, the advice is for the next that 
   set_time_limit(3m)
   play_with_two_clocks(() => {
     // The screen hears of the trail as far as mile 85.
-    (ranger, is_heard_of) = (set_up_board(), each(true, false))
+    (ranger, is_heard_of) = (set_up_busy_trail(), each(true, false))
     _ = post_report(ranger, :water(add_spring(ranger, "Trough", 80), :flowing), days_ago: 7)
     tarn = add_spring(ranger, "Tarn", if is_heard_of { 85 } else { 85.1 })
     _ = post_report(ranger, :water(tarn, :flowing), days_ago: 6)
@@ -154,11 +139,11 @@ test "when the last stretch's water goes stale, the advice is for the next that 
 test "with a signal, a clock that's ten days fast changes nothing" with test_tabs {
   set_time_limit(3m)
   play_with_two_clocks(() => {
-    _ = set_up_board()
+    _ = set_up_busy_trail()
     set_devices_ahead(10)
     tab = looking_ahead(northbound)
     for _ in 0..2 {
-      expect consistently(12s, () => stretches(tab) == ["4.2 mi", "47.1 mi"])
+      expect consistently(12s, () => arches(tab) == ["4.2 mi", "47.1 mi"])
       expect not tab.is_visible(css("#last-news"))
 
       // The server has nothing new to say when the signal comes back.
@@ -172,8 +157,8 @@ test "with a signal, a clock that's ten days fast changes nothing" with test_tab
 
 test "with no signal, a clock that's ten days slow brings back no water" with test_tabs {
   play_with_two_clocks(() => {
-    _ = set_up_board()
-    restart_server(days_behind: -10)
+    _ = set_up_busy_trail()
+    set_server_behind(days: -10)
     tab = looking_ahead(northbound)
     heard = contents(tab)
     tab.set_network(:offline)
@@ -186,7 +171,7 @@ test "with no signal, a clock that's ten days slow brings back no water" with te
 test "a screen ages as soon as it's woken, and at midnight on the trail" with test_tabs {
   set_time_limit(3m)
   play(() => {
-    _ = set_up_open_board()
+    _ = set_up_open_trail()
     tab = looking_ahead(northbound)
     tab.set_network(:offline)
     if each(true, false) {
@@ -204,7 +189,7 @@ test "a screen ages as soon as it's woken, and at midnight on the trail" with te
 
 test "a screen ages even while a save is waiting for its answer" with test_tabs {
   play_with_two_clocks(() => {
-    _ = set_up_open_board()
+    _ = set_up_open_trail()
     set_devices_ahead(1)
     tab = looking_ahead(northbound)
     tab.set_network(:lost_reply(1))
@@ -219,7 +204,7 @@ test "a weak signal that brings the date, but not all of a screen's news, leaves
     with test_tabs {
   set_time_limit(3m)
   play_with_two_clocks(() => {
-    ranger = set_up_board()
+    ranger = set_up_busy_trail()
     (seep, tree) =
       (ranger.send(Server.springs.list())[1].id, ranger.send(Server.obstacles.uncleared())[0].id)
     set_devices_ahead(1)
@@ -237,7 +222,7 @@ test "a weak signal that brings the date, but not all of a screen's news, leaves
     (tab, (address, lost)) = (looking_ahead(northbound), each(visits))
     tab.visit(address)
     tab.set_network(:offline)
-    restart_server(days_behind: 0)
+    set_server_behind(days: 0)
     wait(20s)
     aged = contents(tab)
     tab.set_network(:lost_request(test_server.every_time), only: lost)
@@ -253,7 +238,7 @@ test "a weak signal that brings the date, but not all of a screen's news, leaves
 test "the notice of no signal is clear of the tabs, and a distance keeps its unit" with test_tabs {
   set_time_limit(3m)
   play_with_two_clocks(() => {
-    _ = set_up_board()
+    _ = set_up_busy_trail()
     set_devices_ahead(10)
     tab = looking_ahead(northbound)
     tab.resize(each(390, 760), 800)

@@ -4,46 +4,17 @@ import server/scenarios { TestClient, anonymous, wait }
 import ../share/miles { Mile, Span }
 import ../share/walks { Walk }
 import ./account { joined }
+import ./boards { Board, set_up_board }
+import ./clocks { put_away }
 import ./main { play }
-import ./people { id_of, invited }
+import ./people { id_of }
 import ./positions { northbound, set_walk }
-import ./reports { day_before_scene, logged, post_report, put_away }
-import ./springs { add_spring }
+import ./reports { day_before_scene, logged, post_report }
+import ./springs
 import ./trail { change_trail, juniper_crest, set_up_trail }
 import ./outlook
 
 with scenarios
-
-// Rae is a ranger. `tree` and `closure` are ids.
-pub data Board {
-  rae: TestClient,
-  ann: TestClient,
-  bo: TestClient,
-  cy: TestClient,
-  tree: Text,
-  closure: Text,
-}
-
-// Three springs are flowing today, and Ann is going north from mile 20. Bo saw a tree on
-// January 30, and Rae or Bo saw that miles 36 to 40.5 were closed on February 20.
-pub fn set_up_obstacles(is_bos_closure: Bool = false, tree_mile: Mile = 27) -> Board {
-  _ = set_up_trail()
-  (rae, ann, bo, cy) = (invited("rae", :ranger).0, joined("ann"), joined("bo"), joined("cy"))
-  springs: [(Text, Mile)] = [("Willow Seep", 24.2), ("Cold Creek", 38), ("Pipe Spring", 71.3)]
-  for (name, mile) in springs {
-    _ = post_report(rae, :water(add_spring(rae, name, mile), :flowing))
-  }
-
-  set_walk(ann, northbound)
-  tree = post_report(bo, :fallen_tree(tree_mile), days_ago: 30, remark: "Big pine")
-  closure = if is_bos_closure {
-    post_report(bo, :closure(Span.between(36, 40.5)), days_ago: 9, remark: "Bridge out")
-  } else {
-    post_report(rae, :closure(Span.between(36, 40.5)), days_ago: 9)
-  }
-
-  Board { rae, ann, bo, cy, tree, closure }
-}
 
 // Posts a follow-up that was seen this many days before March 1.
 pub fn say(writer: TestClient, id: Str, verdict: Verdict, days_ago: Int, remark: Str = "") -> Text {
@@ -65,7 +36,7 @@ pub fn standing_of(reader: TestClient, id: Str) -> Text {
 
 test "on one day a ranger's report decides, then a Still there, and then the last to be posted" {
   play(() => {
-    Board { rae, ann, bo, cy, tree, .. } = set_up_obstacles()
+    Board { rae, ann, bo, cy, tree, .. } = set_up_board()
     steps: [(TestClient, Verdict, Int, Str)] = [
       (cy, :cleared, 31, "there, by bo"),
       (cy, :cleared, 2, "cleared, by cy"),
@@ -87,7 +58,7 @@ test "on one day a ranger's report decides, then a Still there, and then the las
 
 test "no hiker's Cleared decides a ranger's closure, even after a ranger's has" {
   play(() => {
-    Board { rae, ann, bo, cy, closure, .. } = set_up_obstacles()
+    Board { rae, ann, bo, cy, closure, .. } = set_up_board()
     steps: [(TestClient, Verdict, Int, Str)] = [
       (cy, :cleared, 9, "there, by rae"),
       (cy, :cleared, 8, "open?, by rae"),
@@ -111,7 +82,7 @@ test "no hiker's Cleared decides a ranger's closure, even after a ranger's has" 
 test "a follow-up that breaks a rule for reports is refused, and changes nothing" {
   set_time_limit(2m)
   play(() => {
-    Board { rae, ann, bo, cy, tree, .. } = set_up_obstacles()
+    Board { rae, ann, bo, cy, tree, .. } = set_up_board()
     for _ in 0..199 { _ = say(bo, tree, :still_there, 20) }
     water = post_report(cy, :water(rae.send(Server.springs.list())[0].id, :dry))
     (tip, cys) = (post_report(cy, :tip(3), remark: "Camp"), say(cy, tree, :cleared, 1))
@@ -137,7 +108,7 @@ test "a follow-up that breaks a rule for reports is refused, and changes nothing
 
 test "a follow-up keeps the trail from being shortened past it, even once its tree is gone" {
   play(() => {
-    Board { rae, bo, cy, .. } = set_up_obstacles()
+    Board { rae, bo, cy, .. } = set_up_board()
     (far, shorter) =
       (post_report(bo, :fallen_tree(100), 5), trail.Details { ..juniper_crest, length: 90 })
     for id in [far, say(cy, far, :cleared, 1)] {
@@ -152,7 +123,7 @@ test "a follow-up keeps the trail from being shortened past it, even once its tr
 
 test "a follow-up that races the withdrawal of its tree either keeps the tree or is refused" {
   play(() => {
-    Board { rae, ann, bo, cy, tree, .. } = set_up_obstacles()
+    Board { rae, ann, bo, cy, tree, .. } = set_up_board()
     confirming = Server.obstacles.follow_up(tree, :still_there, day_before_scene(0), "")
     simulate(only: [], () => {
       statuses = tasks.map_index(3, i => match i {
@@ -170,7 +141,7 @@ test "a follow-up that races the withdrawal of its tree either keeps the tree or
 
 test "Reports lists each follow-up, and a ranger can find its writer" with test_tabs {
   play(() => {
-    Board { rae, bo, cy, tree, closure, .. } = set_up_obstacles()
+    Board { rae, bo, cy, tree, closure, .. } = set_up_board()
     _ = (say(bo, tree, :still_there, 8), say(cy, closure, :cleared, 1, "Walked through"))
     tab = rae.open_tab("/reports")
     expect tab.texts(css(".headline"))[..2]
@@ -188,7 +159,7 @@ pub fn stretches(hiker: TestClient) -> List<Mile> {
 
 test "a closure's springs count again once a ranger clears it, on every screen" with test_tabs {
   play(() => {
-    Board { rae, ann, bo, cy, closure, .. } = set_up_obstacles()
+    Board { rae, ann, bo, cy, closure, .. } = set_up_board()
     _ = say(cy, closure, :cleared, 1)
     expect stretches(ann) == [4.2, 47.1]
 
@@ -212,7 +183,7 @@ test "a closure's springs count again once a ranger clears it, on every screen" 
 
 test "a spring stays closed until each closure over it is cleared" {
   play(() => {
-    Board { rae, ann, bo, cy, closure, .. } = set_up_obstacles()
+    Board { rae, ann, bo, cy, closure, .. } = set_up_board()
     bos = post_report(bo, :closure(Span.between(38, 39)), days_ago: 9)
     _ = say(rae, closure, :cleared, 1)
     expect stretches(ann) == [4.2, 47.1]
@@ -237,7 +208,7 @@ pub fn folded_lines(tab: BrowserTab) -> List<Text> { tab.texts(css(".day summary
 
 test "a tree is one note, with its deciding report, until it's cleared" with test_tabs {
   play(() => {
-    Board { rae, ann, cy, tree, .. } = set_up_obstacles()
+    Board { rae, ann, cy, tree, .. } = set_up_board()
     _ = say(cy, tree, :still_there, 1, "Easy to step over")
     _ = say(joined("di"), tree, :cleared, 1)
     tab = ann.open_tab("/")
@@ -255,7 +226,7 @@ test "a tree is one note, with its deciding report, until it's cleared" with tes
 
 test "the folded line opens to show what's cleared, in walking order" with test_tabs {
   play(() => {
-    Board { rae, ann, cy, tree, closure, .. } = set_up_obstacles()
+    Board { rae, ann, cy, tree, closure, .. } = set_up_board()
     for id in [closure, tree, post_report(cy, :fallen_tree(37), 3)] {
       _ = say(rae, id, :cleared, 1)
     }
@@ -273,7 +244,7 @@ test "a cleared tree leaves the folded line when that report is stale, with a si
     with test_tabs {
   set_time_limit(3m)
   play(() => {
-    Board { ann, bo, cy, tree, .. } = set_up_obstacles()
+    Board { ann, bo, cy, tree, .. } = set_up_board()
     _ = (say(cy, tree, :cleared, 7), say(bo, tree, :still_there, 8))
     tab = ann.open_tab("/")
     expect obstacle_notes(tab, 1) == [] and folded_lines(tab) == ["1 cleared"]
@@ -287,7 +258,7 @@ test "a cleared tree leaves the folded line when that report is stale, with a si
 
 test "a ranger's closure that a hiker found open is still hers, and says so" with test_tabs {
   play(() => {
-    Board { ann, cy, closure, .. } = set_up_obstacles()
+    Board { ann, cy, closure, .. } = set_up_board()
     _ = say(cy, closure, :cleared, 1)
     tab = ann.open_tab("/")
     expect obstacle_notes(tab, 2) == ["Trail closed miles 36.0 to 40.5 Stale"]
@@ -299,7 +270,7 @@ test "a ranger's closure that a hiker found open is still hers, and says so" wit
 test "a closure outlasts its first report, without its words, while a Still there stands"
     with test_tabs {
   play(() => {
-    Board { rae, ann, bo, cy, closure, .. } = set_up_obstacles(is_bos_closure: true)
+    Board { rae, ann, bo, cy, closure, .. } = set_up_board(is_bos_closure: true)
     cys = say(cy, closure, :cleared, 1)
     expect stretches(ann) == [4.2, 13.8, 33.3]
     raes = say(rae, closure, :still_there, 4)
@@ -326,7 +297,7 @@ test "a closure outlasts its first report, without its words, while a Still ther
 
 test "a note and each entry in Reports lead to the history, last seen first" with test_tabs {
   play(() => {
-    Board { rae, ann, cy, tree, .. } = set_up_obstacles()
+    Board { rae, ann, cy, tree, .. } = set_up_board()
     _ = say(cy, tree, :still_there, 1)
     _ = (say(joined("di"), tree, :cleared, 1), say(rae, tree, :cleared, 1))
     _ = ann.send(Server.reports.withdraw(say(ann, tree, :still_there, 0)))
@@ -351,7 +322,7 @@ test "a note and each entry in Reports lead to the history, last seen first" wit
 
 test "a history's pages have all of its reports, and no others" {
   play(() => {
-    Board { ann, cy, tree, .. } = set_up_obstacles()
+    Board { ann, cy, tree, .. } = set_up_board()
     posted = List.filled_by(27, days_ago => say(cy, tree, :cleared, days_ago))
     _ = post_report(cy, :fallen_tree(27))
     first = ann.send(Server.reports.about_obstacle(tree, ""))
@@ -362,7 +333,7 @@ test "a history's pages have all of its reports, and no others" {
 
 test "a tree that was cleared long ago is brought back from its history" with test_tabs {
   play(() => {
-    Board { ann, cy, tree, .. } = set_up_obstacles()
+    Board { ann, cy, tree, .. } = set_up_board()
     _ = say(cy, tree, :cleared, 8)
     tab = joined("di").open_tab("/obstacles/{tree}")
     expect tab.texts(css(".standing .headline")) == ["Fallen tree: cleared mile 27.0 Stale"]
@@ -374,7 +345,7 @@ test "a tree that was cleared long ago is brought back from its history" with te
 
 test "the history of one that's gone has what still stands, and takes no follow-up" with test_tabs {
   play(() => {
-    Board { ann, bo, cy, tree, .. } = set_up_obstacles()
+    Board { ann, bo, cy, tree, .. } = set_up_board()
     _ = say(cy, tree, :cleared, 1)
     _ = bo.send(Server.reports.withdraw(tree))
     tab = ann.open_tab("/reports")
@@ -392,7 +363,7 @@ fn listed_miles(tab: BrowserTab) -> List<Text> { tab.texts(css("tbody tr > :nth-
 test "the list has the uncleared ones by mile, and narrows to closures that are reported open"
     with test_tabs {
   play(() => {
-    Board { rae, ann, bo, cy, tree, closure } = set_up_obstacles()
+    Board { rae, ann, bo, cy, tree, closure } = set_up_board()
     _ = say(
       cy,
       post_report(bo, :fallen_tree(120), 20, remark: "Fir"),

@@ -1,69 +1,16 @@
 import tasks
 import test_tabs { BrowserTab, css }
 import time
-import server/scenarios { TestClient }
-import ../share/miles { Mile, Span }
-import ../share/water { Flow }
-import ./account { joined }
+import server/scenarios
+import ../share/miles { Span }
+import ./boards { looking_ahead, set_up_busy_trail, set_up_open_trail }
 import ./main { play }
 import ./positions { northbound, set_walk }
 import ./reports { post_report }
-import ./springs { add_spring, unlist }
 import ./state { Finding, Position, Report, sample_state }
-import ./trail { change_trail, juniper_crest, set_up_trail }
+import ./trail { change_trail, juniper_crest }
 
 with scenarios
-
-// Each has its name and mile, and its reports with how many days ago they were seen.
-const sample_springs: List<(Text, Mile, List<(Flow, Int)>)> = [
-  ("Pipe Spring", 71.3, [(:flowing, 0)]),
-  ("Bear Spring", 8.4, [(:flowing, 1)]),
-  ("Willow Seep", 24.2, [(:dry, 5), (:flowing, 2)]),
-  ("Coyote Tank", 32.5, [(:dry, 1), (:flowing, 4)]),
-  ("Cold Creek", 38, [(:flowing, 7)]),
-  ("Lost Spring", 51.7, [(:flowing, 8)]),
-  ("Miner's Well", 57.6, []),
-]
-
-// Sets up the trail with those springs and some other reports, and returns a ranger.
-pub fn set_up_board() -> TestClient {
-  (ranger, bo) = (set_up_trail(), joined("bo"))
-  for (name, mile, seen) in sample_springs {
-    id = add_spring(ranger, name, mile)
-    for (flow, days_ago) in seen { _ = post_report(bo, :water(id, flow), days_ago) }
-  }
-
-  _ = post_report(bo, :fallen_tree(27), days_ago: 30)
-  _ = post_report(ranger, :closure(Span.between(36, 40.5)))
-  _ = post_report(bo, :tip(39), remark: "Good camp")
-  _ = post_report(bo, :tip(22), days_ago: 8, remark: "Old news")
-  _ = bo.send(Server.reports.withdraw(post_report(bo, :fallen_tree(23))))
-
-  capped = add_spring(ranger, "Capped Well", 55)
-  _ = post_report(bo, :water(capped, :flowing))
-  unlist(ranger, capped)
-  ranger
-}
-
-// The same board with its closure withdrawn, so that Cold Creek is dependable.
-pub fn set_up_open_board() -> TestClient {
-  ranger = set_up_board()
-  reopen_trail(ranger)
-  ranger
-}
-
-pub fn reopen_trail(ranger: TestClient) {
-  for report in ranger.send(Server.reports.log(:everyone, "")).reports {
-    if report.finding is :closure(_) { _ = ranger.send(Server.reports.withdraw(report.id)) }
-  }
-}
-
-// Opens the first screen for Ann, who is on this walk.
-pub fn looking_ahead(walk: Walk) -> BrowserTab {
-  ann = joined("ann")
-  set_walk(ann, walk)
-  ann.open_tab("/")
-}
 
 fn notes_of_day(tab: BrowserTab, day: Int) -> List<Text> {
   (names, distances) =
@@ -73,7 +20,7 @@ fn notes_of_day(tab: BrowserTab, day: Int) -> List<Text> {
 
 test "going north, the notes come day by day in walking order" with test_tabs {
   play(() => {
-    _ = set_up_board()
+    _ = set_up_busy_trail()
     tab = looking_ahead(northbound)
     expect tab.texts(css(".day h3"))
       == ["Day 1 mile 20.0 to 32.5", "Day 2 mile 32.5 to 45.0", "Day 3 mile 45.0 to 57.5"]
@@ -91,7 +38,7 @@ test "going north, the notes come day by day in walking order" with test_tabs {
 test "going south, they're the other way round, and the days stop at the trail's end"
     with test_tabs {
   play(() => {
-    _ = set_up_board()
+    _ = set_up_busy_trail()
     tab = looking_ahead(Walk { mile: 45, direction: :southbound, pace: 30, days: 5 })
     expect tab.texts(css(".day h3")) == ["Day 1 mile 45.0 to 15.0", "Day 2 mile 15.0 to 0.0"]
     expect notes_of_day(tab, 1) == [
@@ -108,7 +55,7 @@ test "going south, they're the other way round, and the days stop at the trail's
 
 test "a hiker moves up to a day's end, and still sees the closure that they're in" with test_tabs {
   play(() => {
-    _ = set_up_board()
+    _ = set_up_busy_trail()
     tab = looking_ahead(Walk { ..northbound, pace: 10 })
     tab.click("I'm here, at mile 40.0")
     expect tab.is_visible("North from mile 40.0")
@@ -119,7 +66,7 @@ test "a hiker moves up to a day's end, and still sees the closure that they're i
 
 test "a hiker who is past the end of a shortened trail starts from that end" with test_tabs {
   play(() => {
-    ranger = set_up_board()
+    ranger = set_up_busy_trail()
     tab = looking_ahead(Walk { mile: 110, direction: :southbound, pace: 10, days: 1 })
     change_trail(ranger, trail.Details { ..juniper_crest, length: 80 })
     tab.reload()
@@ -131,7 +78,7 @@ test "a hiker who is past the end of a shortened trail starts from that end" wit
 test "a hiker is told if a spring's report will be stale by the day that they reach it"
     with test_tabs {
   play(() => {
-    _ = set_up_board()
+    _ = set_up_busy_trail()
 
     // Cold Creek is 18 miles away, and this is its report's last fresh day.
     pace: walks.Pace = each(17.9, 18)
@@ -143,7 +90,7 @@ test "a hiker is told if a spring's report will be stale by the day that they re
 test "no screen breaks under random clicks and typing" with test_tabs {
   set_time_limit(2m)
   play(() => {
-    ranger = set_up_board()
+    ranger = set_up_busy_trail()
     set_walk(ranger, northbound)
     ranger.open_tab(each("/", "/springs", "/obstacles", "/reports", "/reports/new"))
       .run_random_steps(40)
@@ -153,7 +100,7 @@ test "no screen breaks under random clicks and typing" with test_tabs {
 test "the water that ends the last stretch has its warnings, even if it's past the coming days"
     with test_tabs {
   play(() => {
-    _ = set_up_open_board()
+    _ = set_up_open_trail()
 
     // Cold Creek is 13 miles from each, and this is its report's last fresh day.
     tab = looking_ahead(
@@ -170,7 +117,11 @@ test "the water that ends the last stretch has its warnings, even if it's past t
 test "a change of time zone doesn't make this morning's reports stale" with test_tabs {
   play(() => {
     // It's 23:00 on the day before there.
-    change_trail(set_up_board(), trail.Details { ..juniper_crest, time_zone: "Pacific/Honolulu" })
+    change_trail(set_up_busy_trail(), trail.Details {
+      ..juniper_crest,
+      time_zone: "Pacific/Honolulu",
+    })
+
     tab = looking_ahead(northbound)
     expect notes_of_day(tab, 2)
       == ["Trail closed in 16.0 mi", "Cold Creek in 18.0 mi", "Tip in 19.0 mi"]
@@ -180,7 +131,7 @@ test "a change of time zone doesn't make this morning's reports stale" with test
 
 test "a tip follows a closure that begins at its mile" with test_tabs {
   play(() => {
-    _ = post_report(set_up_board(), :tip(36), remark: "The road has shade")
+    _ = post_report(set_up_busy_trail(), :tip(36), remark: "The road has shade")
     expect notes_of_day(looking_ahead(northbound), 2)[..2]
       == ["Trail closed in 16.0 mi", "Tip in 16.0 mi"]
   })

@@ -1,9 +1,9 @@
 import tasks
-import test_tabs { css, open_tab }
+import test_tabs { css }
 import server/scenarios { TestClient, anonymous, becomes_true, checkpoint }
 import ./account { joined, mailed_code, signed_in }
+import ./boards { looking_ahead, set_up_busy_trail }
 import ./main { play }
-import ./outlook { looking_ahead, set_up_board }
 import ./people
 import ./positions { northbound }
 import ./reports { post_report }
@@ -86,7 +86,7 @@ fn set_up_namesakes(ranger: TestClient) -> (TestClient, Text) {
 
 test "a ranger can tell namesakes' reports apart by their addresses" with scenarios, test_tabs {
   play(() => {
-    _ = set_up_namesakes(set_up_board())
+    _ = set_up_namesakes(set_up_busy_trail())
     office = invited("rae", :ranger).0.open_tab("/reports")
     office.click(css(".reports > li:nth-child(3) button", text: "Show email"))  // Lost Spring
     expect office.texts(css(".email")) == ["sam1@example.com"]
@@ -97,7 +97,7 @@ test "a ranger can tell namesakes' reports apart by their addresses" with scenar
 
 test "a hiker isn't offered or sent a writer's address" with scenarios, test_tabs {
   play(() => {
-    _ = set_up_namesakes(set_up_board())
+    _ = set_up_namesakes(set_up_busy_trail())
     (tab, ann) = (looking_ahead(northbound), signed_in("ann"))
     for link in ["Lost Spring", "Springs", "Reports"] { tab.click(link) }
     expect not tab.is_visible("Show email")
@@ -110,7 +110,7 @@ test "a hiker isn't offered or sent a writer's address" with scenarios, test_tab
 
 test "a withdrawn report doesn't lead to its writer" with scenarios {
   play(() => {
-    ranger = set_up_board()
+    ranger = set_up_busy_trail()
     id = post_report(signed_in("bo"), :fallen_tree(3))
     _ = ranger.send(Server.reports.withdraw(id))
     expect ranger.send(Server.people.writers_email(id)) fails e and e.kind is :not_found
@@ -120,7 +120,7 @@ test "a withdrawn report doesn't lead to its writer" with scenarios {
 test "a vandal's water counts until a ranger withdraws it all, which leaves his namesake's report"
     with scenarios, test_tabs {
   play(() => {
-    _ = set_up_namesakes(set_up_board())
+    _ = set_up_namesakes(set_up_busy_trail())
     (ann, office) = (looking_ahead(northbound), invited("rae", :ranger).0.open_tab("/people"))
     office.click("Change sam1@example.com")
     office.click("Disable")
@@ -151,7 +151,7 @@ test "a vandal's water counts until a ranger withdraws it all, which leaves his 
 
 test "a hiker can't withdraw all of anyone's reports" with scenarios {
   play(() => {
-    ((vandal, id), ann) = (set_up_namesakes(set_up_board()), joined("ann"))
+    ((vandal, id), ann) = (set_up_namesakes(set_up_busy_trail()), joined("ann"))
     before = ann.send(Server.reports.log(:everyone, ""))
     for hiker in [ann, vandal] {
       expect hiker.send(Server.reports.withdraw_all(id)) fails e and e.kind is :forbidden
@@ -165,7 +165,7 @@ test "a hiker can't withdraw all of anyone's reports" with scenarios {
 test "two rangers who act at once withdraw each report once, and leave what its writer withdrew"
     with scenarios {
   play(() => {
-    rangers = [set_up_board(), invited("rae", :ranger).0]
+    rangers = [set_up_busy_trail(), invited("rae", :ranger).0]
     (vandal, id) = set_up_namesakes(rangers[0])
     _ = vandal.send(Server.reports.withdraw(post_report(vandal, :fallen_tree(3))))
     simulate(only: [], () => {

@@ -2,8 +2,8 @@ import tasks
 import test_tabs { BrowserTab, css }
 import server/scenarios { TestClient, anonymous, becomes_true, kill, start, wait }
 import ./account { joined }
+import ./clocks { put_away, set_devices_ahead }
 import ./main { play, play_with_two_clocks }
-import ./no_signal { set_devices_ahead }
 import ./springs { add_spring, unlist }
 import ./trail { change_trail, juniper_crest, set_up_trail }
 
@@ -393,13 +393,4 @@ test "a day that the hiker has typed is kept, even if it's the first thing that 
     tab.click("Post the report")
     expect logged(ranger).map(it => it.seen_on) == [day]
   })
-}
-
-// The server is stopped meanwhile, since days of its timers are slow to simulate.
-pub fn put_away(tab: BrowserTab, duration: Duration) {
-  tab.hide()
-  kill()
-  wait(duration)
-  start([])
-  tab.show()
 }

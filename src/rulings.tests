@@ -1,7 +1,6 @@
 // Compares a hiker's outlook with a plain reading of the rules, on generated histories.
 import time
 import server/backend
-import ../share/miles { Mile }
 import ./outlook { Outlook }
 import ./positions { northbound }
 import ./state { FollowUp, Position, Spring, Verdict, sample_state }

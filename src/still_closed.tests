@@ -2,11 +2,12 @@
 import test_tabs { BrowserTab, css }
 import server/scenarios { becomes_true, wait }
 import ../share/walks { Walk }
+import ./boards { Board, set_up_board }
+import ./clocks { put_away }
 import ./corrections { correct }
 import ./main { play }
-import ./obstacles { Board, say, set_up_obstacles }
+import ./obstacles { say }
 import ./positions { set_walk }
-import ./reports { put_away }
 
 with scenarios
 
@@ -22,7 +23,7 @@ fn days_of(tab: BrowserTab) -> List<List<Text>> {
 
 test "a closure has one note, and a line on each later day, until it's cleared" with test_tabs {
   play(() => {
-    Board { rae, ann, cy, closure, .. } = set_up_obstacles()
+    Board { rae, ann, cy, closure, .. } = set_up_board()
     moved = correct(rae, closure, 41, to: 60)
     set_walk(cy, Walk { mile: 62, direction: :southbound, pace: 10, days: 3 })
     (anns, cys, line) = (ann.open_tab("/"), cy.open_tab("/"), "Still closed: miles 41.0 to 60.0")
@@ -41,7 +42,7 @@ test "a day has the line just if it walks some of the closure, with a signal or 
     with test_tabs {
   set_time_limit(2m)
   play(() => {
-    Board { rae, ann, closure, .. } = set_up_obstacles()
+    Board { rae, ann, closure, .. } = set_up_board()
     goes_on = each(false, true)
     _ = correct(rae, closure, 41, to: if goes_on { 45.1 } else { 45 })
     (tab, line) =

@@ -3,8 +3,8 @@ import test_tabs { BrowserTab, css }
 import server/scenarios
 import ../share/miles { Miles }
 import ../share/walks { Walk }
+import ./boards { looking_ahead, set_up_busy_trail, set_up_open_trail }
 import ./main { play }
-import ./outlook { looking_ahead, set_up_board, set_up_open_board }
 import ./positions { northbound }
 import ./reports { post_report }
 import ./springs { add_spring }
@@ -29,7 +29,7 @@ fn percent(tab: BrowserTab, x: F64) -> Int {
 
 test "going north, everything is drawn to scale between miles 20 and 71.3" with test_tabs {
   play(() => {
-    _ = post_report(set_up_open_board(), :closure(Span.between(38.1, 40.5)))
+    _ = post_report(set_up_open_trail(), :closure(Span.between(38.1, 40.5)))
     tab = looking_ahead(northbound)
     expect tab.texts(css(".arches b")) == ["4.2 mi", "13.8 mi", "33.3 mi"]
     expect edges(tab, ".arches .arch") == [(0, 8), (8, 35), (35, 100)]
@@ -44,7 +44,7 @@ test "going north, everything is drawn to scale between miles 20 and 71.3" with 
 
 test "going south from mile 44, a long stretch runs off the edge at mile 28" with test_tabs {
   play(() => {
-    _ = post_report(set_up_open_board(), :closure(Span.between(38.1, 40.5)))
+    _ = post_report(set_up_open_trail(), :closure(Span.between(38.1, 40.5)))
     tab = looking_ahead(Walk { mile: 44, direction: :southbound, pace: 8, days: 1 })
     expect tab.texts(css(".arches b")) == ["6.0 mi", "13.8 mi →"]
     expect middles(tab, ".arches .arch") == [19, 69]
@@ -57,7 +57,7 @@ test "going south from mile 44, a long stretch runs off the edge at mile 28" wit
 
 test "the springs screen draws the whole trail" with test_tabs {
   play(() => {
-    tab = set_up_open_board().open_tab("/springs")
+    tab = set_up_open_trail().open_tab("/springs")
     expect tab.texts(css(".arches b")) == ["8.4 mi", "15.8 mi", "13.8 mi", "33.3 mi", "48.7 mi"]
     expect edges(tab, ".arches .longest") == [(59, 100)]
     expect tab.texts(css(".mileposts span")) == ["25", "50", "75", "100"]
@@ -69,7 +69,7 @@ test "the springs screen draws the whole trail" with test_tabs {
 test "a drawing that's too wide for the screen can be scrolled to its longest stretch"
     with test_tabs {
   play(() => {
-    ranger = set_up_open_board()
+    ranger = set_up_open_trail()
     ranger.send(Server.springs.add_many(List.filled_by(60, mile => "{mile},Seep").join("\n")))
     tab = ranger.open_tab("/springs")
     tab.resize(390, 800)
@@ -91,7 +91,7 @@ test "no mile's label covers another, on a short trail or a long one" with test_
 
 test "a closed spring's marker looks like its pin, and not like dependable water" with test_tabs {
   play(() => {
-    _ = set_up_board()
+    _ = set_up_busy_trail()
     tab = looking_ahead(northbound)
     expect tab.count(css("#day-1 .marker.is-flowing")) == 1
     expect tab.count(css("#day-2 .marker.is-flowing")) == 0
@@ -102,7 +102,7 @@ test "a closed spring's marker looks like its pin, and not like dependable water
 test "the drawing names the springs at the ends of the longest stretch, each under its pin"
     with test_tabs {
   play(() => {
-    _ = set_up_board()
+    _ = set_up_busy_trail()
     tab = looking_ahead(northbound)
     tab.resize(390, 800)
     expect tab.texts(css(".names span")) == ["Willow Seep", "Pipe Spring"]
@@ -115,7 +115,7 @@ test "the drawing names the springs at the ends of the longest stretch, each und
 
 test "it names them going south, and points to one that's past its edge" with test_tabs {
   play(() => {
-    _ = set_up_board()
+    _ = set_up_busy_trail()
     tab = looking_ahead(Walk { mile: 75, direction: :southbound, pace: 10, days: 1 })
     expect tab.texts(css(".names span")) == ["Pipe Spring", "Willow Seep →"]
   })

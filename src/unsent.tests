@@ -1,10 +1,12 @@
 // Reports that have been begun, and not posted yet.
 import test_tabs { BrowserTab, css }
-import server/scenarios { TestClient, becomes_true, wait }
+import server/scenarios { TestClient, wait }
 import ./account { sign_in_by_form, signed_in }
+import ./boards { set_up_board }
+import ./clocks { put_away }
 import ./main { play }
-import ./obstacles { Board, set_up_obstacles, stretches }
-import ./reports { logged, put_away }
+import ./obstacles { stretches }
+import ./reports { logged }
 
 with scenarios
 
@@ -33,7 +35,7 @@ test "a report that couldn't be posted waits on Ahead, and opens days later with
     with test_tabs {
   set_time_limit(3m)
   play(() => {
-    ann = set_up_obstacles().ann
+    ann = set_up_board().ann
     (tab, has_picker) = (ann.open_tab("/"), each(true, false))
     tab.resize(390, 800)
     tab.click(if has_picker { "Post a report" } else { css(".day a", text: "Willow Seep") })
@@ -62,7 +64,7 @@ test "a report that couldn't be posted waits on Ahead, and opens days later with
 test "a report waits through another, and only canceling or signing out discards one"
     with test_tabs {
   play(() => {
-    tab = set_up_obstacles().ann.open_tab("/reports/new")
+    tab = set_up_board().ann.open_tab("/reports/new")
     pick_seep(tab)
     tab.click("Dry")
     tab.type(note, "Just mud")
@@ -94,7 +96,7 @@ test "a report waits through another, and only canceling or signing out discards
 
 test "a form that's only looked at leaves nothing waiting" with test_tabs {
   play(() => {
-    tab = set_up_obstacles().ann.open_tab("/reports/new")
+    tab = set_up_board().ann.open_tab("/reports/new")
     for target in ["Which spring?", note, "Fallen tree", "At mile", "Closure", "Tip", "Ahead"] {
       tab.click(target)
       tab.press("escape")
@@ -108,7 +110,7 @@ test "a form that's only looked at leaves nothing waiting" with test_tabs {
 
 test "what's half typed is kept too, and a spring that's picked from the list" with test_tabs {
   play(() => {
-    ann = set_up_obstacles().ann
+    ann = set_up_board().ann
     tab = ann.open_tab("/reports/new")
     tab.type("Which spring?", "Will")
     tab.click("Dry")
@@ -139,7 +141,7 @@ test "what's half typed is kept too, and a spring that's picked from the list" w
 test "a reload puts back what's on the screen, which is then kept, and nothing that was waiting"
     with test_tabs {
   play(() => {
-    tab = set_up_obstacles().ann.open_tab("/")
+    tab = set_up_board().ann.open_tab("/")
     tab.click("Cleared: Fallen tree, mile 27.0")
     tab.click("Keep for later")
     tab.click(css(".day a", text: "Willow Seep"))
@@ -156,7 +158,7 @@ test "nor does a reload or a new tab bring back a report that was posted or canc
     with test_tabs {
   set_time_limit(2m)
   play(() => {
-    ann = set_up_obstacles().ann
+    ann = set_up_board().ann
     (tab, form) = (ann.open_tab("/"), each(Form.spring, Form.tip))
     go_to(tab, form)
     address = tab.address()
@@ -231,7 +233,7 @@ fn fill_in(tab: BrowserTab, form: Form) {
 }
 
 fn check_steps(steps: Steps) {
-  ann = set_up_obstacles().ann
+  ann = set_up_board().ann
   tab = ann.open_tab("/")
   var notes = Map<Form, Text>(), posted = List<Text>()
 
