@@ -6,15 +6,14 @@ import ./corrections { correct, tree_miles }
 import ./main { play }
 import ./obstacles { obstacle_notes, say, stretches }
 import ./reports { logged, post_report }
+import ./screens { correct_tree_at, loose_ends }
 import ./springs
 
 with scenarios
 
-const correct_tree = "Correct the mile of Fallen tree, mile 72.0"
-
 fn open_form(writer: TestClient) -> BrowserTab {
   tab = writer.open_tab("/reports")
-  tab.click(correct_tree)
+  tab.click(correct_tree_at("72.0"))
   tab
 }
 
@@ -24,7 +23,7 @@ test "on a phone, a writer corrects a tree's mile, and every screen has it at th
     Board { ann, bo, .. } = set_up_mistake()
     (tab, anns) = (bo.open_tab(each("/reports", "/reports?writers=mine")), ann.open_tab("/"))
     tab.resize(390, 800)
-    tab.click(correct_tree)
+    tab.click(correct_tree_at("72.0"))
     expect tab.value("At mile") == "72.0"
     expect not tab.overflows_horizontally(css("html, dialog, .byline"))
     tab.type("At mile", "27.0")
@@ -123,7 +122,7 @@ test "canceling, or saving the same mile, changes nothing" with test_tabs {
     tab.click("Correct the mile of Tip, mile 5.0")
     expect tab.value("At mile") == "5.0"
     tab.press("escape")
-    tab.click(correct_tree)
+    tab.click(correct_tree_at("72.0"))
     expect tab.value("At mile") == "72.0"
     tab.click("Save")
     expect tab.count(css("dialog")) == 0 and logged(bo, :mine) == before
@@ -172,8 +171,6 @@ test "someone who withdraws a report that has since been corrected is told so" w
   })
 }
 
-const messages = "dialog, #notices > *, [role=alert]"
-
 test "a correction is saved once and shows no error, whatever the network does" with test_tabs {
   set_time_limit(2m)
   play(() => {
@@ -183,7 +180,7 @@ test "a correction is saved once and shows no error, whatever the network does" 
     tab.set_network(each(:lost_request(1), :lost_reply(1), :repeat(5s)))
     tab.click("Save")
     wait(45s)
-    expect tree_miles(ann) == [27] and tab.texts(css(messages)) == []
+    expect tree_miles(ann) == [27] and loose_ends(tab) == []
   })
 }
 
@@ -205,7 +202,7 @@ test "nor does it if the signal goes along with the reply, and returns later" wi
     tab.set_network(:ok)
     wait(45s)
     expect tree_entries(tab) == ["Fallen tree mile 27.0 Stale"]
-    expect tab.texts(css(messages)) == notices
+    expect loose_ends(tab) == notices
   })
 }
 
@@ -221,7 +218,7 @@ test "with no signal nothing is corrected, and the form keeps what was typed" wi
     wait(1m)
     expect tree_miles(ann) == [72] and tab.value("At mile") == "27.0"
     tab.click("Save")
-    expect tree_miles(ann) == [27] and tab.texts(css(messages)) == []
+    expect tree_miles(ann) == [27] and loose_ends(tab) == []
   })
 }
 

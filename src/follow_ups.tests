@@ -1,23 +1,18 @@
 // Posting a follow-up from its note, or in place of a new tree.
 import test_server
-import test_tabs { BrowserTab, css }
-import server/scenarios { TestClient, becomes_true, wait }
+import test_tabs { css }
+import server/scenarios { becomes_true, wait }
 import ../share/miles { Mile }
 import ./boards { Board, set_up_board }
 import ./clocks { put_away }
 import ./main { play }
 import ./obstacles { folded_lines, obstacle_notes, say }
-import ./reports { logged, post_report }
+import ./reports { post_report, posts_of }
+import ./screens {
+  accept_offer, begin_report, cleared_tree, day_field, note_field, open_cleared_tree,
+}
 
 with scenarios
-
-const cleared_tree = "Cleared: Fallen tree, mile 27.0"
-const unsent_tree = "Open Fallen tree: cleared, mile 27.0"
-
-fn posts_of(writer: TestClient) -> List<Text> {
-  logged(writer, :mine)
-    .map(it => "{it.follow_up?.verdict.name else "first"} {it.seen_on} {it.remark}")
-}
 
 test "a hiker follows up from a note, and a mistake is explained" with test_tabs {
   play(() => {
@@ -26,15 +21,15 @@ test "a hiker follows up from a note, and a mistake is explained" with test_tabs
     tab.click("Still there: Trail closed, miles 36.0 to 40.5")
     tab.click("Cancel")
     tab.click(cleared_tree)
-    expect tab.value("Day that you saw it") == "2027-03-01"
-    tab.type("Day that you saw it", "2027-03-02")
-    tab.type("Note for the next hiker", "x".repeat(501))
+    expect tab.value(day_field) == "2027-03-01"
+    tab.type(day_field, "2027-03-02")
+    tab.type(note_field, "x".repeat(501))
     tab.click("Post the report")
     expect tab.is_visible("Keep this to 500 characters.")
-    tab.type("Note for the next hiker", "Sawn through")
+    tab.type(note_field, "Sawn through")
     tab.click("Post the report")
     expect tab.is_visible("That day hasn't come yet on the trail.")
-    tab.type("Day that you saw it", "2027-02-27")
+    tab.type(day_field, "2027-02-27")
     tab.click("Post the report")
     expect folded_lines(tab) == ["1 cleared"] and tab.count(css("dialog, .unsent")) == 0
 
@@ -42,7 +37,7 @@ test "a hiker follows up from a note, and a mistake is explained" with test_tabs
     tab.click("Still there: Fallen tree, mile 27.0")
     tab.click("Post the report")
     expect obstacle_notes(tab, 1) == ["Fallen tree mile 27.0"]
-    expect posts_of(ann) == ["still_there 2027-03-01 ", "cleared 2027-02-27 Sawn through"]
+    expect posts_of(ann) == ["still_there 27.0 2027-03-01", "cleared 27.0 2027-02-27: Sawn through"]
   })
 }
 
@@ -62,7 +57,7 @@ test "a follow-up that waits for a signal is saved once, for the day on which it
     tab.set_network(:ok)
     wait(1m)
     tab.click("Post the report")
-    expect posts_of(ann) == ["cleared 2027-03-0{day} "] and folded_lines(tab) == ["1 cleared"]
+    expect posts_of(ann) == ["cleared 27.0 2027-03-0{day}"] and folded_lines(tab) == ["1 cleared"]
   })
 }
 
@@ -90,7 +85,7 @@ test "with no signal, a hiker on a phone taps each tab, and still has her notes 
     tab.set_network(:ok)
     wait(1m)
     tab.click("Post the report")
-    expect posts_of(ann) == ["cleared 2027-03-01 "] and folded_lines(tab) == ["1 cleared"]
+    expect posts_of(ann) == ["cleared 27.0 2027-03-01"] and folded_lines(tab) == ["1 cleared"]
     expect tab.count(css("#kept, #last-news")) == 0
   })
 }
@@ -102,7 +97,7 @@ test "unsent follow-ups leave the notes in reach, and outlast their own" with te
     tab = ann.open_tab("/")
     tab.set_network(:offline)
     tab.click(cleared_tree)
-    tab.type("Note for the next hiker", "Sawn through")
+    tab.type(note_field, "Sawn through")
     tab.click("Keep for later")
     put_away(tab, 24h)
     tab.click("Still there: Trail closed, miles 36.0 to 40.5")
@@ -112,12 +107,13 @@ test "unsent follow-ups leave the notes in reach, and outlast their own" with te
     wait(1m)
     tab.click("I'm here, at mile 45.0")
     tab.click("Reports")
-    for unsent in [unsent_tree, "Open Closure: still there, miles 36.0 to 40.5"] {
+    for unsent in [open_cleared_tree, "Open Closure: still there, miles 36.0 to 40.5"] {
       tab.click(unsent)
       tab.click("Post the report")
     }
 
-    expect posts_of(ann) == ["still_there 2027-03-02 ", "cleared 2027-03-01 Sawn through"]
+    expect posts_of(ann)
+      == ["still_there 36.0-40.5 2027-03-02", "cleared 27.0 2027-03-01: Sawn through"]
     expect tab.count(css("dialog, .unsent")) == 0
   })
 }
@@ -144,7 +140,7 @@ test "one that's put off while its reply is lost doesn't stay unsent" with test_
     tab.set_network(:offline)
     wait(1m)
     tab.click("Keep for later")
-    expect tab.is_visible(unsent_tree)
+    expect tab.is_visible(open_cleared_tree)
     tab.set_network(:ok)
     wait(1m)
     expect posts_of(ann).size == 1 and tab.count(css("dialog, .unsent")) == 0
@@ -153,34 +149,27 @@ test "one that's put off while its reply is lost doesn't stay unsent" with test_
 
 // ## The offer
 
-const accept = "Yes, post “Still there”"
-
-fn begin_tree(writer: TestClient, mile: Str) -> BrowserTab {
-  tab = writer.open_tab("/reports/new")
-  tab.click("Fallen tree")
-  tab.type("At mile", mile)
-  tab
-}
-
 test "a hiker who accepts the offer confirms the tree, and one who declines adds another"
     with test_tabs {
   play(() => {
     Board { ann, cy, .. } = set_up_board()
-    tab = begin_tree(cy, "27.2")
-    tab.type("Note for the next hiker", "Waist high")
+    tab = cy.open_tab("/reports/new")
+    begin_report(tab, :tree, tree_mile: "27.2")
+    tab.type(note_field, "Waist high")
     expect tab.has_text(css("#same-tree"), "mile 27.0") and tab.is_visible("“Big pine”")
     how = each("accepts", "declines", "ignores")
     if how == "declines" { tab.click("No, it's another") }
-    expect tab.is_visible(accept) == (how != "declines")
+    expect tab.is_visible(accept_offer) == (how != "declines")
     match how {
-      "accepts" => tab.click(accept)
+      "accepts" => tab.click(accept_offer)
       "declines" => tab.click("Post the report")
       else => tab.press_in("At mile", "enter")
     }
 
     expect tab.address() == "/reports" and tab.count(css("#notices > *")) == 0
-    expect posts_of(cy)
-      == ["{if how == "accepts" { "still_there" } else { "first" }} 2027-03-01 Waist high"]
+    expect posts_of(cy) == [
+      "{if how == "accepts" { "still_there 27.0" } else { "tree 27.2" }} 2027-03-01: Waist high",
+    ]
     expect obstacle_notes(ann.open_tab("/"), 1)
       == if how == "accepts" {
         ["Fallen tree mile 27.0"]
@@ -193,34 +182,36 @@ test "a hiker who accepts the offer confirms the tree, and one who declines adds
 test "the offer follows the mile, and an accepted one keeps the form's rules" with test_tabs {
   play(() => {
     cy = set_up_board().cy
-    tab = begin_tree(cy, "27.3")
+    tab = cy.open_tab("/reports/new")
+    begin_report(tab, :tree, tree_mile: "27.3")
     for (mile, is_offered) in [("27.3", false), ("27.1", true), ("27x", false), ("27", true)] {
       tab.type("At mile", mile)
-      expect tab.is_visible(accept) == is_offered
+      expect tab.is_visible(accept_offer) == is_offered
     }
 
-    tab.type("Day that you saw it", "2027-03-02")
-    tab.click(accept)
+    tab.type(day_field, "2027-03-02")
+    tab.click(accept_offer)
     expect tab.is_visible("That day hasn't come yet on the trail.")
-    tab.type("Day that you saw it", "2027-02-27")
+    tab.type(day_field, "2027-02-27")
     tab.set_network(each(:ok, :lost_reply(1)))
-    tab.click(accept)
+    tab.click(accept_offer)
     wait(45s)
-    expect posts_of(cy) == ["still_there 2027-02-27 "]
+    expect posts_of(cy) == ["still_there 27.0 2027-02-27"]
   })
 }
 
 test "while an accepted offer is on its way, the tree can't be posted as well" with test_tabs {
   play(() => {
     cy = set_up_board().cy
-    tab = begin_tree(cy, "27.2")
+    tab = cy.open_tab("/reports/new")
+    begin_report(tab, :tree, tree_mile: "27.2")
     tab.set_network(:offline)
-    tab.click(accept)
+    tab.click(accept_offer)
     wait(3s)
     tab.click("Post the report")
     tab.set_network(:ok)
     wait(45s)
-    expect posts_of(cy) == ["still_there 2027-03-01 "]
+    expect posts_of(cy) == ["still_there 27.0 2027-03-01"]
   })
 }
 
@@ -247,7 +238,8 @@ test "the nearest uncleared tree within 0.2 miles is offered, or the southern of
 test "posting doesn't wait for an offer that never comes" with test_tabs {
   play(() => {
     cy = set_up_board().cy
-    tab = begin_tree(cy, "5")
+    tab = cy.open_tab("/reports/new")
+    begin_report(tab, :tree, tree_mile: "5")
     tab.set_network(
       each(:lost_request(test_server.every_time), :late_reply(1m)),
       only: "obstacles/tree_near",
@@ -255,7 +247,7 @@ test "posting doesn't wait for an offer that never comes" with test_tabs {
     tab.type("At mile", "27.2")
     began = Clock.now()
     tab.click("Post the report")
-    expect posts_of(cy) == ["first 2027-03-01 "]
+    expect posts_of(cy) == ["tree 27.2 2027-03-01"]
     expect tab.address() == "/reports" and Clock.now() - began < 2s
   })
 }

@@ -10,20 +10,13 @@ import ./corrections { correct, tree_miles }
 import ./main { play }
 import ./obstacles
 import ./positions { northbound, set_walk }
-import ./reports { day_before_scene, logged }
-
-with scenarios
-
-const cleared_tree = "Cleared: Fallen tree, mile 27.0"
-const correct_tree = "Correct the mile of Fallen tree, mile 27.0"
-const note = "Note for the next hiker"
-
-// All that's open or waiting, and each error or notice.
-fn loose_ends(tab: BrowserTab) -> List<Text> {
-  tab.texts(css("dialog, .unsent, #notices > *, [role=alert], .form-error"))
+import ./reports { day_before_scene, logged, posts_of }
+import ./screens {
+  Form, accept_offer, begin_report, cleared_tree, correct_tree_at, loose_ends, note_field,
+  open_cleared_tree,
 }
 
-fn days_seen(writer: TestClient) -> List<Text> { logged(writer, :mine).map(it => "{it.seen_on}") }
+with scenarios
 
 fn lose_signal_at(tab: BrowserTab, button: Str, does_arrive: Bool) {
   tab.set_network(if does_arrive { :lost_reply(1) } else { :lost_request(1) })
@@ -47,7 +40,7 @@ test "a follow-up that was saved stops waiting, after two days or ten" with test
     lose_signal_at(tab, "Post the report", does_arrive: true)
     tab.click("Keep for later")
     regain_signal(tab, each(48h, 240h))
-    expect loose_ends(tab) == [] and days_seen(ann) == ["2027-03-01"]
+    expect loose_ends(tab) == [] and posts_of(ann) == ["cleared 27.0 2027-03-01"]
   })
 }
 
@@ -56,15 +49,15 @@ test "so does a new tree, and its writer can read her notes meanwhile" with test
   play(() => {
     ann = set_up_board().ann
     tab = ann.open_tab("/")
-    tab.click("Post a report")
-    tab.click("Fallen tree")
-    tab.type("At mile", "30.0")
+    begin_report(tab, :tree)
     lose_signal_at(tab, "Post the report", does_arrive: true)
     tab.click("Ahead")
     wait(10s)
     expect tab.texts(css("dd.longest")) == ["47.1 mi"] and tab.count(css(".unsent")) == 1
     regain_signal(tab, 48h)
-    expect loose_ends(tab) == [] and days_seen(ann) == ["2027-03-01"] and tab.address() == "/"
+    expect loose_ends(tab) == []
+      and posts_of(ann) == ["tree 30.0 2027-03-01"]
+      and tab.address() == "/"
   })
 }
 
@@ -73,7 +66,7 @@ test "a correction that was saved closes its form, after 26 hours" with test_tab
   play(() => {
     bo = set_up_board().bo
     tab = bo.open_tab("/reports")
-    tab.click(correct_tree)
+    tab.click(correct_tree_at("27.0"))
     tab.type("At mile", "28.0")
     lose_signal_at(tab, "Save", does_arrive: true)
     put_away(tab, 26h)
@@ -92,20 +85,18 @@ test "one that never arrived is still there to send, and two that are alike are 
     lose_signal_at(tab, "Post the report", does_arrive: false)
     tab.click("Keep for later")
     regain_signal(tab, 48h)
-    expect days_seen(ann) == [] and not tab.screen().contains("may or may not")
-    tab.click("Open Fallen tree: cleared, mile 27.0")
+    expect posts_of(ann) == [] and not tab.screen().contains("may or may not")
+    tab.click(open_cleared_tree)
     tab.click("Post the report")
-    expect loose_ends(tab) == [] and days_seen(ann) == ["2027-03-01"]
+    expect loose_ends(tab) == [] and posts_of(ann) == ["cleared 27.0 2027-03-01"]
 
     for _ in 0..2 {
-      tab.click("Post a report")
-      tab.click("Tip")
-      tab.type("At mile", "25")
-      tab.type(note, "Good camp")
+      begin_report(tab, :tip)
       tab.click("Post the report")
     }
 
-    expect days_seen(ann) == ["2027-03-03", "2027-03-03", "2027-03-01"]
+    tip = "tip 9.0 2027-03-03: Good camp"
+    expect posts_of(ann) == [tip, tip, "cleared 27.0 2027-03-01"]
   })
 }
 
@@ -119,10 +110,10 @@ test "a report that may have been saved can't be changed or sent again until tha
     lose_signal_at(tab, "Post the report", does_arrive)
     tab.click("Keep for later")
     tab.click(cleared_tree)
-    expect tab.is_disabled(note) and tab.is_disabled("Post the report")
+    expect tab.is_disabled(note_field) and tab.is_disabled("Post the report")
     regain_signal(tab, 48h)
     if not does_arrive {
-      tab.type(note, "Sawn through")
+      tab.type(note_field, "Sawn through")
       tab.click("Post the report")
     }
 
@@ -142,7 +133,7 @@ test "a saved report stops waiting even if the session has ended by then" with t
     regain_signal(tab, 24h * 400)
     sign_in_by_form(tab, "ann", "a-password")
     wait(10s)
-    expect loose_ends(tab) == [] and days_seen(signed_in("ann")) == ["2027-03-01"]
+    expect loose_ends(tab) == [] and posts_of(signed_in("ann")) == ["cleared 27.0 2027-03-01"]
   })
 }
 
@@ -151,17 +142,17 @@ test "a second report that's tried meanwhile still waits once the first is found
   play(() => {
     ann = set_up_board().ann
     tab = ann.open_tab("/")
-    lose_signal_at(tab, write(tab, :tree), does_arrive: true)
-    tab.click("Tip")
-    tab.type("At mile", "9")
-    tab.type(note, "Good camp")
+    begin_report(tab, :tree)
+    lose_signal_at(tab, "Post the report", does_arrive: true)
+    begin_report(tab, :tip)
     tab.click("Post the report")
     wait(1m)
     regain_signal(tab, 48h)
-    expect tree_miles(ann) == [30, 27] and days_seen(ann) == ["2027-03-01"]
-    expect tab.address() == "/reports/new" and tab.value(note) == "Good camp"
+    expect tree_miles(ann) == [30, 27] and posts_of(ann) == ["tree 30.0 2027-03-01"]
+    expect tab.address() == "/reports/new" and tab.value(note_field) == "Good camp"
     tab.click("Post the report")
-    expect loose_ends(tab) == [] and days_seen(ann) == ["2027-03-01", "2027-03-01"]
+    expect loose_ends(tab) == []
+    expect posts_of(ann) == ["tip 9.0 2027-03-01: Good camp", "tree 30.0 2027-03-01"]
   })
 }
 
@@ -169,62 +160,69 @@ test "a refusal is shown at its field, and is gone once the report is mended or 
     with test_tabs {
   play(() => {
     tab = set_up_board().ann.open_tab("/")
-    button = write(tab, :closure)
+    begin_report(tab, :closure)
     tab.type("To mile", "500")
-    tab.click(button)
+    tab.click("Post the report")
     expect tab.texts(css(".field-error")) == ["The trail ends at mile 120.0."]
     tab.type("To mile", "55")
-    tab.click(each(button, "Cancel", "Ahead"))
+    tab.click(each("Post the report", "Cancel", "Ahead"))
     expect not tab.screen().contains("The trail ends at")
   })
 }
 
 // ## Every way of sending
 
-type Change = water | tree | closure | tip | offer | follow_up | correction
+type Change = report(Form) | offer | follow_up | correction
 
-// Opens Bo's form for it, fills that in, and returns the button that sends it.
-fn write(tab: BrowserTab, change: Change) -> Text {
-  steps: List<(Text, Text)> = match change {
-    :water => [(css(".day a", text: "Willow Seep"), ""), ("Dry", "")]
-    :tree => [("Post a report", ""), ("Fallen tree", ""), ("At mile", "30")]
-    :closure => [("Post a report", ""), ("Closure", ""), ("From mile", "50"), ("To mile", "55")]
-    :tip => [("Post a report", ""), ("Tip", ""), ("At mile", "9"), (note, "Good camp")]
-    :offer => [("Post a report", ""), ("Fallen tree", ""), ("At mile", "27.1")]
-    :follow_up => [(cleared_tree, "")]
-    :correction => [("Reports", ""), (correct_tree, ""), ("At mile", "28")]
-  }
+const changes: List<Change> =
+  Form.all.map(form => Change.report(form)) + [Change.offer, :follow_up, :correction]
 
-  for (target, text) in steps {
-    if text.is_empty() { tab.click(target) } else { tab.type(target, text) }
-  }
-
+// Gets it ready on Bo's tab, and returns the button that sends it and how `posts_of` then gives it.
+fn begin_change(tab: BrowserTab, change: Change) -> (Text, Text) {
   match change {
-    :offer => "Yes, post “Still there”"
-    :correction => "Save"
-    else => "Post the report"
+    :report(form) => {
+      begin_report(tab, form)
+      ("Post the report", "{form.saved} 2027-03-01{if form is :tip { ": Good camp" } else { "" }}")
+    }
+    :offer => {
+      begin_report(tab, :tree, tree_mile: "27.1")
+      (accept_offer, "still_there 27.0 2027-03-01")
+    }
+    :follow_up => {
+      tab.click(cleared_tree)
+      ("Post the report", "cleared 27.0 2027-03-01")
+    }
+    :correction => {
+      tab.click("Reports")
+      tab.click(correct_tree_at("27.0"))
+      tab.type("At mile", "28")
+      ("Save", "tree 28.0 2027-01-30: Big pine")
+    }
   }
+}
+
+fn new_posts_of(bo: TestClient) -> List<Text> {
+  posts_of(bo).filter(it => it != "tree 27.0 2027-01-30: Big pine")
 }
 
 test "any change is saved once, with nothing left over, whatever was lost and however long ago"
     with test_tabs {
   set_time_limit(5m)
   play(() => {
-    Board { bo, tree, .. } = set_up_board()
+    bo = set_up_board().bo
     set_walk(bo, northbound)
     tab = bo.open_tab("/")
-    (change, does_arrive) = (each(Change.all), each(true, false))
-    button = write(tab, change)
+    (change, does_arrive) = (each(changes), each(true, false))
+    (button, saved) = begin_change(tab, change)
     lose_signal_at(tab, button, does_arrive)
     regain_signal(tab, each(1h, 120h))
-    added = logged(bo, :mine).count(it => it.id != tree)
-    expect added == (if does_arrive { 1 } else { 0 })
+    expect new_posts_of(bo) == (if does_arrive { [saved] } else { [] })
     if not does_arrive {
       expect tab.is_visible("That didn't get through, and wasn't saved. Please try again.")
       tab.click(button)
     }
 
-    expect logged(bo, :mine).count(it => it.id != tree) == 1
+    expect new_posts_of(bo) == [saved]
     expect loose_ends(tab).filter(it => not it.contains("was saved after all")) == []
     tab.click("Ahead")
     expect not tab.is_visible(css(".unsent"))

@@ -1,9 +1,10 @@
 import tasks
-import test_tabs { BrowserTab, css }
+import test_tabs { css }
 import server/scenarios { TestClient, anonymous, becomes_true, kill, start, wait }
 import ./account { joined }
 import ./clocks { put_away, set_devices_ahead }
 import ./main { play, play_with_two_clocks }
+import ./screens { Form, begin_report, day_field, go_to, note_field }
 import ./springs { add_spring, unlist }
 import ./trail { change_trail, juniper_crest, set_up_trail }
 
@@ -25,6 +26,22 @@ pub fn day_before_scene(days: Int) -> Date {
 
 pub fn logged(reader: TestClient, writers: Writers = :everyone) -> List<Posted> {
   reader.send(Server.reports.log(writers, "")).reports
+}
+
+// Each of a writer's reports, last first, as in "closure 50.0-55.0 2027-03-01: Bridge out".
+pub fn posts_of(writer: TestClient) -> List<Text> {
+  logged(writer, :mine).map(it => {
+    kind = it.follow_up?.verdict.name else match it.finding {
+      :water(_, flow) => flow.name
+      :fallen_tree(_) => "tree"
+      :closure(_) => "closure"
+      :tip(_) => "tip"
+    }
+
+    north = if it.span.north == it.span.south { "" } else { "-{it.span.north}" }
+    remark = if it.remark.is_empty() { "" } else { ": {it.remark}" }
+    "{kind} {it.span.south}{north} {it.seen_on}{remark}"
+  })
 }
 
 test "a report that can't be true is refused, with the reason" {
@@ -148,14 +165,14 @@ test "a hiker posts each kind of report" with test_tabs {
     tab.type("Which spring?", "Willow Seep, mile 20.0")
     tab.press("tab")
     tab.click("Dry")
-    tab.type("Day that you saw it", "2027-02-21")
+    tab.type(day_field, "2027-02-21")
     tab.click("Post the report")
 
     for (subject, mile) in [("Fallen tree", "7.5"), ("Tip", "9")] {
       tab.click("Post a report")
       tab.click(subject)
       tab.type("At mile", mile)
-      tab.type("Note for the next hiker", "Look out at {mile}")
+      tab.type(note_field, "Look out at {mile}")
       tab.click("Post the report")
     }
 
@@ -163,7 +180,7 @@ test "a hiker posts each kind of report" with test_tabs {
     tab.click("Closure")
     tab.type("From mile", "44")
     tab.type("To mile", "41.5")
-    tab.type("Day that you saw it", "2027-02-28")
+    tab.type(day_field, "2027-02-28")
     tab.click("Post the report")
 
     expect tab.texts(css(".headline strong"))
@@ -187,12 +204,12 @@ test "a mistake is explained, and a report is posted once whatever the network d
     tab = ranger.open_tab("/reports/new")
     tab.click("Fallen tree")
     tab.type("At mile", "7.5")
-    tab.type("Day that you saw it", "2027-03-02")
+    tab.type(day_field, "2027-03-02")
     tab.click("Post the report")
     expect tab.is_visible("That day hasn't come yet on the trail.")
       and tab.value("At mile") == "7.5"
 
-    tab.type("Day that you saw it", "2027-03-01")
+    tab.type(day_field, "2027-03-01")
     tab.set_network(each(:lost_request(1), :lost_reply(1), :repeat(5s)))
     tab.click("Post the report")
     wait(45s)
@@ -250,45 +267,31 @@ test "a half-written report is still there after a look at another kind" with te
     tab = set_up_trail().open_tab("/reports/new")
     tab.click("Fallen tree")
     tab.type("At mile", "7.5")
-    tab.type("Note for the next hiker", "Chest high")
+    tab.type(note_field, "Chest high")
     tab.click("Tip")
     tab.click("Fallen tree")
-    expect (tab.value("At mile"), tab.value("Note for the next hiker")) == ("7.5", "Chest high")
+    expect (tab.value("At mile"), tab.value(note_field)) == ("7.5", "Chest high")
   })
 }
 
-const kinds: List<Text> = ["Water", "Fallen tree", "Closure", "Tip"]
-
-// Fills in all of a kind's form but its day.
-fn write_report(tab: BrowserTab, kind: Str) {
-  tab.click(kind)
-  match kind {
-    "Water" => {
-      tab.type("Which spring?", "Willow Seep, mile 20.0")
-      tab.press("tab")
-      tab.click("Flowing")
-    }
-    "Closure" => {
-      tab.type("From mile", "41.5")
-      tab.type("To mile", "44")
-    }
-    else => tab.type("At mile", "7.5")
-  }
-
-  tab.type("Note for the next hiker", "About the {kind}")
-}
+const kinds = [Form.water, Form.tree, Form.closure, Form.tip]
 
 test "no kind of report loses anything while another is being written" with test_tabs {
   set_time_limit(2m)
   play(() => {
     ranger = set_up_trail()
-    _ = add_spring(ranger, "Willow Seep", 20)
+    _ = add_spring(ranger, "Willow Seep", 24.2)
     (tab, kind) = (ranger.open_tab("/reports/new"), each(kinds))
-    write_report(tab, kind)
-    tab.type("Day that you saw it", "2027-02-21")
+    begin_report(tab, kind)
+    tab.type(note_field, "About the {kind.name}")
+    tab.type(day_field, "2027-02-21")
     written = tab.screen()
-    for other in kinds.filter(it => it != kind) { write_report(tab, other) }
-    tab.click(kind)
+    for other in kinds.filter(it => it != kind) {
+      begin_report(tab, other)
+      tab.type(note_field, "About the {other.name}")
+    }
+
+    go_to(tab, kind)
     expect tab.screen() == written
   })
 }
@@ -298,7 +301,7 @@ test "a report that waits days for a signal doesn't outrank one that was seen si
   set_time_limit(3m)
   play(() => {
     ranger = set_up_trail()
-    seep = add_spring(ranger, "Willow Seep", 20)
+    seep = add_spring(ranger, "Willow Seep", 24.2)
     tab = joined("ann").open_tab("/springs/{seep}")
     tab.set_network(:offline)
     tab.click("Flowing")
@@ -313,7 +316,7 @@ test "a report that waits days for a signal doesn't outrank one that was seen si
     expect tab.texts(css(".byline span"))
       == ["Admin, yesterday (Mar 3)", "Ranger", "ann, 3 days ago (Mar 1)"]
     expect tab.texts(css(".judgment")) == ["Dry Last seen dry yesterday."]
-    expect tab.value("Day that you saw it") == "2027-03-04"
+    expect tab.value(day_field) == "2027-03-04"
   })
 }
 
@@ -321,18 +324,18 @@ test "each kind of report is for the trail's day on which it was begun" with tes
   set_time_limit(3m)
   play(() => {
     ranger = set_up_trail()
-    _ = add_spring(ranger, "Willow Seep", 20)
+    _ = add_spring(ranger, "Willow Seep", 24.2)
     tab = ranger.open_tab("/reports/new")
     tab.set_network(:offline)
 
     // After 46 hours, the page hasn't heard that it's March 2, and in UTC it's March 3.
     (unused_for, day) = each((0h, 1), (46h, 2))
     put_away(tab, unused_for)
-    write_report(tab, each(kinds))
+    begin_report(tab, each(kinds))
     put_away(tab, 48h)
     tab.set_network(:ok)
     wait(1m)
-    tab.type("Note for the next hiker", "On second thoughts")
+    tab.type(note_field, "On second thoughts")
     tab.click("Post the report")
     expect logged(ranger).map(it => it.seen_on) == [Date { year: 2027, month: 3, day }]
   })
@@ -342,13 +345,14 @@ test "with a signal, a fast clock doesn't change the day on any report's form" w
   set_time_limit(2m)
   play_with_two_clocks(() => {
     ranger = set_up_trail()
-    seep = add_spring(ranger, "Willow Seep", 20)
+    seep = add_spring(ranger, "Willow Seep", 24.2)
     set_devices_ahead(1)
-    kind = each(kinds + ["On its page"])
-    tab = ranger.open_tab(if kinds.has(kind) { "/reports/new" } else { "/springs/{seep}" })
-    if kinds.has(kind) { write_report(tab, kind) } else { tab.click("Dry") }
+    form = each(Form.all)
+    tab = ranger.open_tab(if form is :spring { "/springs/{seep}" } else { "/reports/new" })
+    begin_report(tab, form)
+    tab.type(note_field, "Look out")
     wait(15s)
-    expect tab.value("Day that you saw it") == "2027-03-01"
+    expect tab.value(day_field) == "2027-03-01"
     tab.click("Post the report")
     expect logged(ranger).map(it => it.seen_on) == [day_before_scene(0)]
   })
@@ -358,9 +362,9 @@ test "typing that the page brings back isn't given a later day" with test_tabs {
   set_time_limit(2m)
   play(() => {
     ranger = set_up_trail()
-    seep = add_spring(ranger, "Willow Seep", 20)
+    seep = add_spring(ranger, "Willow Seep", 24.2)
     tab = ranger.open_tab(if each(true, false) { "/springs/{seep}" } else { "/reports/new" })
-    tab.type("Note for the next hiker", "A trickle")
+    tab.type(note_field, "A trickle")
     (by_link, away_for) = (each(true, false), each(1h, 1_410m))
     if by_link { tab.click("Ahead") }
     put_away(tab, away_for)
@@ -368,8 +372,8 @@ test "typing that the page brings back isn't given a later day" with test_tabs {
 
     // After midnight, the page may quote it instead.
     if away_for == 1h or not tab.screen().contains("You had typed: “A trickle”") {
-      expect tab.value("Note for the next hiker") == "A trickle"
-      expect tab.value("Day that you saw it") == "2027-03-01"
+      expect tab.value(note_field) == "A trickle"
+      expect tab.value(day_field) == "2027-03-01"
     }
   })
 }
@@ -384,9 +388,9 @@ test "a day that the hiker has typed is kept, even if it's the first thing that 
     put_away(tab, 48h)
     day = Date { year: 2027, month: 3, day: each(2, 3) }
     tab.click("Tip")
-    tab.type("Day that you saw it", "{day}")
+    tab.type(day_field, "{day}")
     wait(1s)
-    write_report(tab, "Tip")
+    begin_report(tab, :tip)
     put_away(tab, 48h)
     tab.set_network(:ok)
     wait(1m)

@@ -1,34 +1,20 @@
 // Reports that have been begun, and not posted yet.
 import test_tabs { BrowserTab, css }
-import server/scenarios { TestClient, wait }
+import server/scenarios { wait }
 import ./account { sign_in_by_form, signed_in }
 import ./boards { set_up_board }
 import ./clocks { put_away }
 import ./main { play }
 import ./obstacles { stretches }
-import ./reports { logged }
+import ./reports { posts_of }
+import ./screens { Form, begin_report, day_field, go_to, note_field, waiting, willow_seep }
 
 with scenarios
-
-const note = "Note for the next hiker"
-const day = "Day that you saw it"
-const seep = "Willow Seep, mile 24.2"
-
-fn waiting(tab: BrowserTab) -> List<Text> { tab.texts(css(".unsent span")) }
-
-fn posts_of(writer: TestClient) -> List<Text> {
-  logged(writer, :mine).map(it => "{it.span.south} {it.span.north} {it.seen_on} {it.remark}")
-}
 
 // With no signal, a link takes a while to give up on its screen.
 fn tap(tab: BrowserTab, link: Str) {
   tab.click(link)
   wait(10s)
-}
-
-fn pick_seep(tab: BrowserTab) {
-  tab.type("Which spring?", seep)
-  tab.press("tab")
 }
 
 test "a report that couldn't be posted waits on Ahead, and opens days later with no signal"
@@ -40,23 +26,22 @@ test "a report that couldn't be posted waits on Ahead, and opens days later with
     tab.resize(390, 800)
     tab.click(if has_picker { "Post a report" } else { css(".day a", text: "Willow Seep") })
     tab.set_network(:offline)
-    if has_picker { pick_seep(tab) }
-    tab.click("Dry")
-    tab.type(note, "Just mud")
+    begin_report(tab, if has_picker { :water } else { :spring })
+    tab.type(note_field, "Just mud")
     tab.click("Post the report")
     wait(40s)
     tap(tab, "Ahead")
-    expect waiting(tab) == ["Not sent yet. {seep}: dry"] and tab.is_visible(css("#kept"))
+    expect waiting(tab) == ["Not sent yet. {willow_seep}: dry"] and tab.is_visible(css("#kept"))
 
     put_away(tab, 48h)
-    tab.click("Open {seep}: dry")
+    tab.click("Open {willow_seep}: dry")
     expect tab.has_text(css("dialog"), "Willow Seep") and tab.is_checked("Dry")
-    if has_picker { expect tab.value("Which spring?") == seep }
-    expect (tab.value(note), tab.value(day)) == ("Just mud", "2027-03-01")
+    if has_picker { expect tab.value("Which spring?") == willow_seep }
+    expect (tab.value(note_field), tab.value(day_field)) == ("Just mud", "2027-03-01")
     tab.set_network(:ok)
     wait(15s)
     tab.click("Post the report")
-    expect posts_of(ann) == ["24.2 24.2 2027-03-01 Just mud"] and stretches(ann) == [51.3]
+    expect posts_of(ann) == ["dry 24.2 2027-03-01: Just mud"] and stretches(ann) == [51.3]
     expect tab.count(css("dialog, .unsent, #notices > *")) == 0
   })
 }
@@ -65,13 +50,11 @@ test "a report waits through another, and only canceling or signing out discards
     with test_tabs {
   play(() => {
     tab = set_up_board().ann.open_tab("/reports/new")
-    pick_seep(tab)
-    tab.click("Dry")
-    tab.type(note, "Just mud")
-    tab.click("Fallen tree")
-    tab.type("At mile", "30.0")
+    begin_report(tab, :water)
+    tab.type(note_field, "Just mud")
+    begin_report(tab, :tree)
     tab.click("Post the report")
-    expect tab.address() == "/reports" and waiting(tab) == ["Not sent yet. {seep}: dry"]
+    expect tab.address() == "/reports" and waiting(tab) == ["Not sent yet. {willow_seep}: dry"]
     expect tab.count(css("#notices > *")) == 0
 
     tab.click("Post a report")
@@ -82,7 +65,7 @@ test "a report waits through another, and only canceling or signing out discards
     tab.click("Open Closure, miles 50.0 to 55.0")
     expect (tab.value("From mile"), tab.value("To mile")) == ("50.0", "55.0")
     tab.click("Cancel")
-    expect waiting(tab) == ["Not sent yet. {seep}: dry"]
+    expect waiting(tab) == ["Not sent yet. {willow_seep}: dry"]
 
     tab.click("Sign out")
     sign_in_by_form(tab, "cy", "a-password")
@@ -90,14 +73,22 @@ test "a report waits through another, and only canceling or signing out discards
     tab.visit("/reports/new")
     expect tab.value("Which spring?") == "" and not tab.is_checked("Dry")
     expect not tab.screen().contains("Just mud")
-    expect posts_of(signed_in("ann")) == ["30.0 30.0 2027-03-01 "]
+    expect posts_of(signed_in("ann")) == ["tree 30.0 2027-03-01"]
   })
 }
 
 test "a form that's only looked at leaves nothing waiting" with test_tabs {
   play(() => {
     tab = set_up_board().ann.open_tab("/reports/new")
-    for target in ["Which spring?", note, "Fallen tree", "At mile", "Closure", "Tip", "Ahead"] {
+    for target in [
+      "Which spring?",
+      note_field,
+      "Fallen tree",
+      "At mile",
+      "Closure",
+      "Tip",
+      "Ahead",
+    ] {
       tab.click(target)
       tab.press("escape")
     }
@@ -116,7 +107,7 @@ test "what's half typed is kept too, and a spring that's picked from the list" w
     tab.click("Dry")
     tab.click("Tip")
     tab.type("At mile", "9..")
-    tab.type(day, "")
+    tab.type(day_field, "")
     tab.click("Ahead")
 
     // A report that's under another kind's tab still has its line.
@@ -125,16 +116,16 @@ test "what's half typed is kept too, and a spring that's picked from the list" w
     tab.click("Post the report")
     expect tab.is_visible("Choose one of the options.")
     tab.type("Which spring?", "Willow")
-    tab.click(css("[role=option]", text: seep))
+    tab.click(css("[role=option]", text: willow_seep))
     tab.click("Tip")
-    expect (tab.value("At mile"), tab.value(day)) == ("9..", "") and waiting(tab) == []
+    expect (tab.value("At mile"), tab.value(day_field)) == ("9..", "") and waiting(tab) == []
     tab.click("Cancel")
-    expect (tab.value("At mile"), tab.value(day)) == ("", "2027-03-01")
+    expect (tab.value("At mile"), tab.value(day_field)) == ("", "2027-03-01")
 
     tab.click("Ahead")
-    tab.click("Open {seep}: dry")
+    tab.click("Open {willow_seep}: dry")
     tab.click("Post the report")
-    expect posts_of(ann) == ["24.2 24.2 2027-03-01 "] and waiting(tab) == []
+    expect posts_of(ann) == ["dry 24.2 2027-03-01"] and waiting(tab) == []
   })
 }
 
@@ -146,11 +137,11 @@ test "a reload puts back what's on the screen, which is then kept, and nothing t
     tab.click("Keep for later")
     tab.click(css(".day a", text: "Willow Seep"))
     tab.click("Dry")
-    tab.type(note, "Just mud")
+    tab.type(note_field, "Just mud")
     tab.reload()
-    expect tab.is_checked("Dry") and tab.value(note) == "Just mud"
+    expect tab.is_checked("Dry") and tab.value(note_field) == "Just mud"
     tab.click("Ahead")
-    expect waiting(tab) == ["Not sent yet. {seep}: dry"]
+    expect waiting(tab) == ["Not sent yet. {willow_seep}: dry"]
   })
 }
 
@@ -160,14 +151,14 @@ test "nor does a reload or a new tab bring back a report that was posted or canc
   play(() => {
     ann = set_up_board().ann
     (tab, form) = (ann.open_tab("/"), each(Form.spring, Form.tip))
-    go_to(tab, form)
+    begin_report(tab, form)
     address = tab.address()
-    fill_in(tab, form)
-    tab.type(note, "Just mud")
+    tab.type(day_field, "2027-02-27")
+    tab.type(note_field, "Just mud")
     if each(false, true) {
       tab.click("Ahead")
       tab.click(line_of(form))
-      tab.type(note, "Only mud")
+      tab.type(note_field, "Only mud")
     }
 
     tab.click(each("Post the report", "Cancel"))
@@ -181,15 +172,6 @@ test "nor does a reload or a new tab bring back a report that was posted or canc
 
 // ## Any steps, in any order
 
-// `line` is how its line at the top begins.
-table Form | kind: Str     | line: Str     | miles: Str {
-  water    | "Water"       | "Willow Seep" | "24.2 24.2"
-  spring   | ""            | "Cold Creek"  | "38.0 38.0"
-  tree     | "Fallen tree" | "Fallen tree" | "30.0 30.0"
-  closure  | "Closure"     | "Closure"     | "50.0 55.0"
-  tip      | "Tip"         | "Tip"         | "9.0 9.0"
-}
-
 type Deed = write | post | cancel
 type Link = ahead | reports | account | back
 
@@ -198,39 +180,6 @@ type Step = act(form: Form, deed: Deed, by_line: Bool) | leave(Link)
 type Steps = List<Step> where it.size <= 10
 
 fn line_of(form: Form) -> Text { css(".unsent button[aria-label^='Open {form.line}']") }
-
-fn go_to(tab: BrowserTab, form: Form) {
-  if form is :spring {
-    if tab.address().starts_with("/springs/") { return }
-    tab.click("Ahead")
-    return tab.click(css(".day a", text: "Cold Creek"))
-  }
-
-  if tab.address() != "/reports/new" {
-    tab.click("Ahead")
-    tab.click("Post a report")
-  }
-
-  tab.click(css("[role=tab]", text: form.kind))
-}
-
-fn fill_in(tab: BrowserTab, form: Form) {
-  match form {
-    :water => {
-      pick_seep(tab)
-      tab.click("Dry")
-    }
-    :spring => tab.click("Dry")
-    :tree => tab.type("At mile", "30")
-    :closure => {
-      tab.type("From mile", "55")
-      tab.type("To mile", "50")
-    }
-    :tip => tab.type("At mile", "9")
-  }
-
-  tab.type(day, "2027-02-27")
-}
 
 fn check_steps(steps: Steps) {
   ann = set_up_board().ann
@@ -250,16 +199,20 @@ fn check_steps(steps: Steps) {
         if deed != :write and not notes.has(form) { continue }
         is_opened = by_line and tab.is_visible(line_of(form))
         if is_opened { tab.click(line_of(form)) } else { go_to(tab, form) }
-        expect tab.value(note) == (notes.get(form) else "")
-        if not notes.has(form) { fill_in(tab, form) }
+        expect tab.value(note_field) == (notes.get(form) else "")
+        if not notes.has(form) {
+          begin_report(tab, form)
+          tab.type(day_field, "2027-02-27")
+        }
+
         match deed {
           :write => {
             notes[form] = "Step {i}"
-            tab.type(note, "Step {i}")
+            tab.type(note_field, "Step {i}")
             if is_opened { tab.click("Keep for later") }
           }
           :post => {
-            posted.push("{form.miles} 2027-02-27 {notes.swap_remove(form) else ""}")
+            posted.push("{form.saved} 2027-02-27: {notes.swap_remove(form) else ""}")
             tab.click("Post the report")
           }
           :cancel => {
