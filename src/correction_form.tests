@@ -6,7 +6,7 @@ import ./corrections { correct, tree_miles }
 import ./main { play }
 import ./obstacles { obstacle_notes, say, stretches }
 import ./reports { logged, post_report }
-import ./screens { correct_tree_at, loose_ends }
+import ./screens { correct_tree_at, loose_ends, tree_entries }
 import ./springs
 
 with scenarios
@@ -39,10 +39,6 @@ test "on a phone, a writer corrects a tree's mile, and every screen has it at th
     anns.click("Trees and closures")
     expect anns.texts(css("tbody tr > :nth-child(2)")) == ["27.0", "36.0 to 40.5"]
   })
-}
-
-fn tree_entries(tab: BrowserTab) -> List<Text> {
-  tab.texts(css(".headline")).filter(it => it.starts_with("Fallen tree"))
 }
 
 test "a closure's form has both ends, which can be given in either order" with test_tabs {
@@ -129,7 +125,7 @@ test "canceling, or saving the same mile, changes nothing" with test_tabs {
   })
 }
 
-// ## Screens that are out of date, and lost signals
+// ## Screens that are out of date, or have no signal
 
 test "a form is refused once its report has been corrected or withdrawn, and keeps what was typed"
     with test_tabs {
@@ -171,41 +167,6 @@ test "someone who withdraws a report that has since been corrected is told so" w
   })
 }
 
-test "a correction is saved once and shows no error, whatever the network does" with test_tabs {
-  set_time_limit(2m)
-  play(() => {
-    Board { ann, bo, .. } = set_up_mistake()
-    tab = open_form(bo)
-    tab.type("At mile", "27.0")
-    tab.set_network(each(:lost_request(1), :lost_reply(1), :repeat(5s)))
-    tab.click("Save")
-    wait(45s)
-    expect tree_miles(ann) == [27] and loose_ends(tab) == []
-  })
-}
-
-test "nor does it if the signal goes along with the reply, and returns later" with test_tabs {
-  set_time_limit(2m)
-  play(() => {
-    Board { ann, bo, .. } = set_up_mistake()
-    tab = open_form(bo)
-    tab.type("At mile", "27.0")
-    tab.set_network(:lost_reply(1))
-    tab.click("Save")
-    tab.set_network(:offline)
-    expect tree_miles(ann) == [27]
-
-    // After a long outage, the page says how the save that it was waiting for ended.
-    saved_after_all = "The change that this page was checking on was saved after all. Dismiss"
-    (outage, notices): (Duration, List<Text>) = each((10s, []), (5m, [saved_after_all]))
-    wait(outage)
-    tab.set_network(:ok)
-    wait(45s)
-    expect tree_entries(tab) == ["Fallen tree mile 27.0 Stale"]
-    expect loose_ends(tab) == notices
-  })
-}
-
 test "with no signal nothing is corrected, and the form keeps what was typed" with test_tabs {
   play(() => {
     Board { ann, bo, .. } = set_up_mistake()
@@ -219,24 +180,5 @@ test "with no signal nothing is corrected, and the form keeps what was typed" wi
     expect tree_miles(ann) == [72] and tab.value("At mile") == "27.0"
     tab.click("Save")
     expect tree_miles(ann) == [27] and loose_ends(tab) == []
-  })
-}
-
-test "a late reply doesn't close another report's form" with test_tabs {
-  play(() => {
-    Board { ann, bo, .. } = set_up_mistake()
-    _ = post_report(bo, :tip(5), remark: "Camp")
-    tab = open_form(bo)
-    tab.type("At mile", "27.0")
-    tab.set_network(:lost_reply(1))
-    tab.click("Save")
-    tab.set_network(:offline)
-    wait(1m)  // The form can't be closed until the page has stopped trying.
-    tab.click("Cancel")
-    tab.click("Correct the mile of Tip, mile 5.0")
-    tab.type("At mile", "50")
-    tab.set_network(:ok)
-    wait(45s)
-    expect tree_miles(ann) == [27] and tab.value("At mile") == "50"
   })
 }

@@ -118,35 +118,6 @@ test "unsent follow-ups leave the notes in reach, and outlast their own" with te
   })
 }
 
-test "a follow-up is posted once, whatever the network does" with test_tabs {
-  play(() => {
-    ann = set_up_board().ann
-    tab = ann.open_tab("/")
-    tab.click(cleared_tree)
-    tab.set_network(each(:lost_request(1), :lost_reply(1), :repeat(5s)))
-    tab.click("Post the report")
-    wait(45s)
-    expect posts_of(ann).size == 1 and tab.count(css("dialog, .unsent")) == 0
-  })
-}
-
-test "one that's put off while its reply is lost doesn't stay unsent" with test_tabs {
-  play(() => {
-    ann = set_up_board().ann
-    tab = ann.open_tab("/")
-    tab.click(cleared_tree)
-    tab.set_network(:lost_reply(1))
-    tab.click("Post the report")
-    tab.set_network(:offline)
-    wait(1m)
-    tab.click("Keep for later")
-    expect tab.is_visible(open_cleared_tree)
-    tab.set_network(:ok)
-    wait(1m)
-    expect posts_of(ann).size == 1 and tab.count(css("dialog, .unsent")) == 0
-  })
-}
-
 // ## The offer
 
 test "a hiker who accepts the offer confirms the tree, and one who declines adds another"
@@ -193,9 +164,7 @@ test "the offer follows the mile, and an accepted one keeps the form's rules" wi
     tab.click(accept_offer)
     expect tab.is_visible("That day hasn't come yet on the trail.")
     tab.type(day_field, "2027-02-27")
-    tab.set_network(each(:ok, :lost_reply(1)))
     tab.click(accept_offer)
-    wait(45s)
     expect posts_of(cy) == ["still_there 27.0 2027-02-27"]
   })
 }

@@ -1,4 +1,4 @@
-// A reply is lost, the signal goes with it, and it's days until that's back.
+// A report, a follow-up or a correction is sent, and its request or its reply is lost.
 import tasks
 import test_tabs { BrowserTab, css }
 import server/scenarios { TestClient, wait }
@@ -10,13 +10,46 @@ import ./corrections { correct, tree_miles }
 import ./main { play }
 import ./obstacles
 import ./positions { northbound, set_walk }
-import ./reports { day_before_scene, logged, posts_of }
+import ./reports { day_before_scene, logged, post_report, posts_of }
 import ./screens {
-  Form, accept_offer, begin_report, cleared_tree, correct_tree_at, loose_ends, note_field,
-  open_cleared_tree,
+  Form, accept_offer, begin_report, cleared_tree, correct_tree_at, day_field, loose_ends,
+  note_field, open_cleared_tree, tree_entries,
 }
 
 with scenarios
+
+type Change = report(Form) | offer | follow_up | correction
+
+const changes: List<Change> =
+  Form.all.map(form => Change.report(form)) + [Change.offer, :follow_up, :correction]
+
+// Gets it ready on Bo's tab, and returns the button that sends it and how `posts_of` then gives it.
+fn begin_change(tab: BrowserTab, change: Change) -> (Text, Text) {
+  match change {
+    :report(form) => {
+      begin_report(tab, form)
+      ("Post the report", "{form.saved} 2027-03-01{if form is :tip { ": Good camp" } else { "" }}")
+    }
+    :offer => {
+      begin_report(tab, :tree, tree_mile: "27.1")
+      (accept_offer, "still_there 27.0 2027-03-01")
+    }
+    :follow_up => {
+      tab.click(cleared_tree)
+      ("Post the report", "cleared 27.0 2027-03-01")
+    }
+    :correction => {
+      tab.click("Reports")
+      tab.click(correct_tree_at("27.0"))
+      tab.type("At mile", "28")
+      ("Save", "tree 28.0 2027-01-30: Big pine")
+    }
+  }
+}
+
+fn new_posts_of(bo: TestClient) -> List<Text> {
+  posts_of(bo).filter(it => it != "tree 27.0 2027-01-30: Big pine")
+}
 
 fn lose_signal_at(tab: BrowserTab, button: Str, does_arrive: Bool) {
   tab.set_network(if does_arrive { :lost_reply(1) } else { :lost_request(1) })
@@ -31,6 +64,100 @@ fn regain_signal(tab: BrowserTab, outage: Duration) {
   wait(20s)
 }
 
+// ## While the signal lasts
+
+test "any change is saved once, with no error, if one message is lost or repeated" with test_tabs {
+  set_time_limit(3m)
+  play(() => {
+    bo = set_up_board().bo
+    set_walk(bo, northbound)
+    (tab, change) = (bo.open_tab("/"), each(changes))
+    (button, saved) = begin_change(tab, change)
+    tab.set_network(each(:lost_request(1), :lost_reply(1), :repeat(5s)))
+    tab.click(button)
+    wait(45s)
+    expect new_posts_of(bo) == [saved] and loose_ends(tab) == []
+    if change is :correction { expect tree_miles(bo) == [28] }
+  })
+}
+
+test "a tree or an offer that was refused and then mended is saved once, whatever is then lost"
+    with test_tabs {
+  set_time_limit(2m)
+  play(() => {
+    bo = set_up_board().bo
+    tab = bo.open_tab("/reports/new")
+    (button, saved) = begin_change(tab, each(Change.report(:tree), Change.offer))
+    tab.type(day_field, "2027-03-02")
+    tab.click(button)
+    expect tab.is_visible("That day hasn't come yet on the trail.")
+    tab.type(day_field, "2027-03-01")
+    tab.set_network(each(:lost_request(1), :lost_reply(1), :repeat(5s)))
+    tab.click(button)
+    wait(45s)
+    expect new_posts_of(bo) == [saved] and tab.address() == "/reports"
+  })
+}
+
+// ## When the signal goes too, for minutes
+
+test "a follow-up that's put off while its reply is lost doesn't stay unsent" with test_tabs {
+  play(() => {
+    ann = set_up_board().ann
+    tab = ann.open_tab("/")
+    tab.click(cleared_tree)
+    lose_signal_at(tab, "Post the report", does_arrive: true)
+    tab.click("Keep for later")
+    expect tab.is_visible(open_cleared_tree)
+    tab.set_network(:ok)
+    wait(1m)
+    expect posts_of(ann) == ["cleared 27.0 2027-03-01"] and tab.count(css("dialog, .unsent")) == 0
+  })
+}
+
+test "a correction shows no error if the signal goes along with its reply, and soon returns"
+    with test_tabs {
+  set_time_limit(2m)
+  play(() => {
+    Board { ann, bo, .. } = set_up_board()
+    tab = bo.open_tab("/")
+    _ = begin_change(tab, :correction)
+    tab.set_network(:lost_reply(1))
+    tab.click("Save")
+    tab.set_network(:offline)
+    expect tree_miles(ann) == [28]
+
+    // After a long outage, the page says how the save that it was waiting for ended.
+    saved_after_all = "The change that this page was checking on was saved after all. Dismiss"
+    (outage, notices): (Duration, List<Text>) = each((10s, []), (5m, [saved_after_all]))
+    wait(outage)
+    tab.set_network(:ok)
+    wait(45s)
+    expect tree_entries(tab) == ["Fallen tree mile 28.0 Stale"]
+    expect loose_ends(tab) == notices
+  })
+}
+
+test "a correction's late reply doesn't close another report's form" with test_tabs {
+  play(() => {
+    Board { ann, bo, .. } = set_up_board()
+    _ = post_report(bo, :tip(5), remark: "Camp")
+    tab = bo.open_tab("/")
+    _ = begin_change(tab, :correction)
+
+    // The form can't be closed until the page has stopped trying.
+    lose_signal_at(tab, "Save", does_arrive: true)
+    tab.click("Cancel")
+    tab.click("Correct the mile of Tip, mile 5.0")
+    tab.type("At mile", "50")
+    tab.set_network(:ok)
+    wait(45s)
+    expect tree_miles(ann) == [28] and tab.value("At mile") == "50"
+  })
+}
+
+// ## When it's days until the signal is back
+
 test "a follow-up that was saved stops waiting, after two days or ten" with test_tabs {
   set_time_limit(5m)
   play(() => {
@@ -44,7 +171,8 @@ test "a follow-up that was saved stops waiting, after two days or ten" with test
   })
 }
 
-test "so does a new tree, and its writer can read her notes meanwhile" with test_tabs {
+test "a new tree that was saved stops waiting, and its writer can read her notes meanwhile"
+    with test_tabs {
   set_time_limit(3m)
   play(() => {
     ann = set_up_board().ann
@@ -65,9 +193,8 @@ test "a correction that was saved closes its form, after 26 hours" with test_tab
   set_time_limit(3m)
   play(() => {
     bo = set_up_board().bo
-    tab = bo.open_tab("/reports")
-    tab.click(correct_tree_at("27.0"))
-    tab.type("At mile", "28.0")
+    tab = bo.open_tab("/")
+    _ = begin_change(tab, :correction)
     lose_signal_at(tab, "Save", does_arrive: true)
     put_away(tab, 26h)
     regain_signal(tab, 0s)
@@ -75,7 +202,7 @@ test "a correction that was saved closes its form, after 26 hours" with test_tab
   })
 }
 
-test "one that never arrived is still there to send, and two that are alike are still two"
+test "a report that never arrived is still there to send, and two that are alike are still two"
     with test_tabs {
   set_time_limit(3m)
   play(() => {
@@ -168,41 +295,6 @@ test "a refusal is shown at its field, and is gone once the report is mended or 
     tab.click(each("Post the report", "Cancel", "Ahead"))
     expect not tab.screen().contains("The trail ends at")
   })
-}
-
-// ## Every way of sending
-
-type Change = report(Form) | offer | follow_up | correction
-
-const changes: List<Change> =
-  Form.all.map(form => Change.report(form)) + [Change.offer, :follow_up, :correction]
-
-// Gets it ready on Bo's tab, and returns the button that sends it and how `posts_of` then gives it.
-fn begin_change(tab: BrowserTab, change: Change) -> (Text, Text) {
-  match change {
-    :report(form) => {
-      begin_report(tab, form)
-      ("Post the report", "{form.saved} 2027-03-01{if form is :tip { ": Good camp" } else { "" }}")
-    }
-    :offer => {
-      begin_report(tab, :tree, tree_mile: "27.1")
-      (accept_offer, "still_there 27.0 2027-03-01")
-    }
-    :follow_up => {
-      tab.click(cleared_tree)
-      ("Post the report", "cleared 27.0 2027-03-01")
-    }
-    :correction => {
-      tab.click("Reports")
-      tab.click(correct_tree_at("27.0"))
-      tab.type("At mile", "28")
-      ("Save", "tree 28.0 2027-01-30: Big pine")
-    }
-  }
-}
-
-fn new_posts_of(bo: TestClient) -> List<Text> {
-  posts_of(bo).filter(it => it != "tree 27.0 2027-01-30: Big pine")
 }
 
 test "any change is saved once, with nothing left over, whatever was lost and however long ago"

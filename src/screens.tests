@@ -20,17 +20,22 @@ pub fn loose_ends(tab: BrowserTab) -> List<Text> {
   tab.texts(css("dialog, .unsent, #notices > *, [role=alert], .form-error"))
 }
 
+// The headlines of the trees in Reports.
+pub fn tree_entries(tab: BrowserTab) -> List<Text> {
+  tab.texts(css(".headline")).filter(it => it.starts_with("Fallen tree"))
+}
+
 // ## Writing a report
 
 // `spring` is the form on a spring's page, and the rest are each a `kind` on "Post a report". The
 // other columns are for what `begin_report` enters: how its line at the top begins, and how
 // `posts_of` gives it.
-pub table Form | kind: Str | line: Str | saved: Str {
-  water    | "Water"       | "Willow Seep" | "dry 24.2"
-  spring   | ""            | "Cold Creek"  | "dry 38.0"
-  tree     | "Fallen tree" | "Fallen tree" | "tree 30.0"
-  closure  | "Closure"     | "Closure"     | "closure 50.0-55.0"
-  tip      | "Tip"         | "Tip"         | "tip 9.0"
+pub table Form | kind: Str     | line: Str     | saved: Str {
+  water        | "Water"       | "Willow Seep" | "dry 24.2"
+  spring       | ""            | "Cold Creek"  | "dry 38.0"
+  tree         | "Fallen tree" | "Fallen tree" | "tree 30.0"
+  closure      | "Closure"     | "Closure"     | "closure 50.0-55.0"
+  tip          | "Tip"         | "Tip"         | "tip 9.0"
 }
 
 pub fn go_to(tab: BrowserTab, form: Form) {
