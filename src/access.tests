@@ -140,7 +140,7 @@ test "once a report is withdrawn, only its writer can tell what it said" with sc
   })
 }
 
-test "nor can anyone tell what a closure's first report said, once only a follow-up is left"
+test "nobody can tell what a closure's withdrawn first report said, once only a follow-up is left"
     with scenarios {
   set_time_limit(10m)
   two_worlds.run(play, worlds => {

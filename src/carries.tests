@@ -29,7 +29,7 @@ test "dry, unknown and unlisted springs don't shorten a stretch, and nor does th
   })
 }
 
-test "the same stretch is just as long going south" with test_tabs {
+test "a stretch is just as long going south as going north" with test_tabs {
   play(() => {
     _ = set_up_open_trail()
     tab = looking_ahead(Walk { mile: 80, direction: :southbound, pace: 10, days: 5 })
@@ -106,7 +106,8 @@ test "a spring in a closure ends no stretch, until the closure is withdrawn" wit
   })
 }
 
-test "nor does it going south, or for a hiker who is standing at it" with test_tabs {
+test "a spring in a closure ends no stretch going south, or for a hiker who is at it"
+    with test_tabs {
   play(() => {
     _ = set_up_busy_trail()
     (mile, distance): (Mile, Str) = each((71.3, "47.1 mi"), (38, "13.8 mi"))
@@ -117,7 +118,8 @@ test "nor does it going south, or for a hiker who is standing at it" with test_t
   })
 }
 
-test "nor does it on the whole trail, and its row and its page say why" with test_tabs {
+test "a spring in a closure ends no stretch of the whole trail, and its row and its page say why"
+    with test_tabs {
   play(() => {
     tab = set_up_busy_trail().open_tab("/springs")
     expect tab.texts(css(".arches b")) == ["8.4 mi", "15.8 mi", "47.1 mi", "48.7 mi"]
@@ -128,7 +130,7 @@ test "nor does it on the whole trail, and its row and its page say why" with tes
   })
 }
 
-test "a hiker's stale closure counts too, as far as its very ends" with test_tabs {
+test "a hiker's stale closure closes the springs in it, as far as its very ends" with test_tabs {
   play(() => {
     _ = set_up_open_trail()
     (closed, longest) = each(

@@ -61,7 +61,7 @@ test "a closure's form has both ends, which can be given in either order" with t
   })
 }
 
-test "it's only offered in Reports, on a writer's own standing tree, closure or tip"
+test "a correction is only offered in Reports, on a writer's own standing tree, closure or tip"
     with test_tabs {
   play(() => {
     Board { rae, ann, bo, tree, closure, .. } = set_up_mistake()

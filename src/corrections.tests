@@ -176,7 +176,7 @@ test "a corrected report has the badge just if its writer is a ranger now" {
   })
 }
 
-test "its writer's own list has one entry for a corrected report, even once it's withdrawn" {
+test "a writer's own list has one entry for a corrected report, even once it's withdrawn" {
   play(() => {
     Board { rae, bo, tree, .. } = set_up_mistake()
     tip = post_report(bo, :tip(3), remark: "Camp")

@@ -71,7 +71,7 @@ test "no name runs off any screen, or is cut off" with test_tabs {
   })
 }
 
-test "nor does one in anything that opens over a screen" with test_tabs {
+test "no name runs off anything that opens over a screen" with test_tabs {
   set_time_limit(2m)
   play(() => {
     (admin, spring) = set_up_long_names()

@@ -343,7 +343,8 @@ test "a tree that was cleared long ago is brought back from its history" with te
   })
 }
 
-test "the history of one that's gone has what still stands, and takes no follow-up" with test_tabs {
+test "the history of a tree that's gone has what still stands, and takes no follow-up"
+    with test_tabs {
   play(() => {
     Board { ann, bo, cy, tree, .. } = set_up_board()
     _ = say(cy, tree, :cleared, 1)
@@ -360,7 +361,7 @@ test "the history of one that's gone has what still stands, and takes no follow-
 
 fn listed_miles(tab: BrowserTab) -> List<Text> { tab.texts(css("tbody tr > :nth-child(2)")) }
 
-test "the list has the uncleared ones by mile, and narrows to closures that are reported open"
+test "the uncleared trees and closures are listed by mile, and can be narrowed to those reported open"
     with test_tabs {
   play(() => {
     Board { rae, ann, bo, cy, tree, closure } = set_up_board()
@@ -394,7 +395,7 @@ test "the list has the uncleared ones by mile, and narrows to closures that are 
   })
 }
 
-test "the list says so when there's nothing to clear" with test_tabs {
+test "the list of trees and closures says so when there's nothing to clear" with test_tabs {
   play(() => {
     tab = set_up_trail().open_tab("/obstacles")
     expect tab.is_visible("There are no fallen trees or closures to clear.")

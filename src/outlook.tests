@@ -35,7 +35,7 @@ test "going north, the notes come day by day in walking order" with test_tabs {
   })
 }
 
-test "going south, they're the other way round, and the days stop at the trail's end"
+test "going south, the notes come in walking order, and the days stop at the trail's end"
     with test_tabs {
   play(() => {
     _ = set_up_busy_trail()
@@ -164,7 +164,7 @@ fn look_past_old_reports(finding: Finding, withdrawn_by: Text?) {
 
 test "stale tips don't use up an outlook's memory" { look_past_old_reports(:tip(21), none) }
 
-test "nor does any other report that has been overtaken or withdrawn" {
+test "reports that have been overtaken or withdrawn don't use up an outlook's memory" {
   finding: Finding =
     each(:water("seep", :flowing), :fallen_tree(21), :closure(Span.at(21)), :tip(21))
   look_past_old_reports(finding, withdrawn_by: "bo")

@@ -113,7 +113,8 @@ test "the drawing names the springs at the ends of the longest stretch, each und
   })
 }
 
-test "it names them going south, and points to one that's past its edge" with test_tabs {
+test "going south, the drawing names the longest stretch's springs, and points to one that's past its edge"
+    with test_tabs {
   play(() => {
     _ = set_up_busy_trail()
     tab = looking_ahead(Walk { mile: 75, direction: :southbound, pace: 10, days: 1 })
@@ -121,7 +122,7 @@ test "it names them going south, and points to one that's past its edge" with te
   })
 }
 
-test "the names keep apart and in the drawing, however long they are and wherever their springs"
+test "springs' names keep apart and in the drawing, however long they are and wherever they fall"
     with test_tabs {
   set_time_limit(2m)
   play(() => {

@@ -99,7 +99,7 @@ test "a form that's only looked at leaves nothing waiting" with test_tabs {
   })
 }
 
-test "what's half typed is kept too, and a spring that's picked from the list" with test_tabs {
+test "a report keeps what's half typed, and a spring that's picked from the list" with test_tabs {
   play(() => {
     ann = set_up_board().ann
     tab = ann.open_tab("/reports/new")
@@ -145,7 +145,7 @@ test "a reload puts back what's on the screen, which is then kept, and nothing t
   })
 }
 
-test "nor does a reload or a new tab bring back a report that was posted or canceled"
+test "neither a reload nor a new tab brings back a report that was posted or canceled"
     with test_tabs {
   set_time_limit(2m)
   play(() => {
@@ -230,14 +230,14 @@ fn check_steps(steps: Steps) {
   expect posts_of(ann) == posted.reversed()
 }
 
-test "whatever she does, each report that she begins is saved once as written, or canceled" (
+test "whatever a hiker does, each report that she begins is saved once as written, or canceled" (
   steps: Steps,
 ) with test_tabs {
   set_time_limit(3m)
   play(() => check_steps(steps))
 }
 
-test "however she leaves a form, Back brings its report just as it now is" with test_tabs {
+test "however a hiker leaves a form, Back brings its report just as it now is" with test_tabs {
   set_time_limit(3m)
   (form, link, deed) = (each(Form.water, Form.spring), each(Link.all), each(Deed.all))
   steps = Steps.of([
