@@ -9,7 +9,7 @@ import ./main { play }
 import ./obstacles { folded_lines, obstacle_notes, say }
 import ./reports { post_report, posts_of }
 import ./screens {
-  accept_offer, begin_report, cleared_tree, day_field, note_field, open_cleared_tree,
+  accept_offer, begin_report, cleared_tree, day_field, loose_ends, note_field, open_cleared_tree,
 }
 
 with scenarios
@@ -118,6 +118,22 @@ test "unsent follow-ups leave the notes in reach, and outlast their own" with te
   })
 }
 
+test "a waiting follow-up is refused once its tree is gone, and keeps its words" with test_tabs {
+  play(() => {
+    Board { ann, bo, tree, .. } = set_up_board()
+    tab = ann.open_tab("/")
+    tab.click(cleared_tree)
+    tab.type(note_field, "Sawn through")
+    tab.click("Keep for later")
+    _ = bo.send(Server.reports.withdraw(tree))
+    wait(10s)
+    tab.click(open_cleared_tree)
+    tab.click("Post the report")
+    expect tab.is_visible("That tree or closure isn't on the board.")
+    expect tab.value(note_field) == "Sawn through" and posts_of(ann) == []
+  })
+}
+
 // ## The offer
 
 test "a hiker who accepts the offer confirms the tree, and one who declines adds another"
@@ -147,6 +163,21 @@ test "a hiker who accepts the offer confirms the tree, and one who declines adds
       } else {
         ["Fallen tree mile 27.0 Stale", "Fallen tree mile 27.2"]
       }
+  })
+}
+
+test "a waiting tree that's opened from the top of the screen gets the offer" with test_tabs {
+  play(() => {
+    ann = set_up_board().ann
+    tab = ann.open_tab("/")
+    begin_report(tab, :tree, tree_mile: "27.1")
+    tab.type(note_field, "Chest high")
+    tab.click("Ahead")
+    tab.click("Open Fallen tree, mile 27.1")
+    expect tab.has_text(css("#same-tree"), "mile 27.0")
+    tab.click(accept_offer)
+    expect posts_of(ann) == ["still_there 27.0 2027-03-01: Chest high"] and loose_ends(tab) == []
+    expect obstacle_notes(tab, 1) == ["Fallen tree mile 27.0"]
   })
 }
 

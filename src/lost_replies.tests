@@ -13,7 +13,7 @@ import ./positions { northbound, set_walk }
 import ./reports { day_before_scene, logged, post_report, posts_of }
 import ./screens {
   Form, accept_offer, begin_report, cleared_tree, correct_tree_at, day_field, loose_ends,
-  note_field, open_cleared_tree, tree_entries,
+  note_field, open_cleared_tree, tree_entries, waiting,
 }
 
 with scenarios
@@ -112,6 +112,20 @@ test "a follow-up that's put off while its reply is lost doesn't stay unsent" wi
     tab.set_network(:ok)
     wait(1m)
     expect posts_of(ann) == ["cleared 27.0 2027-03-01"] and tab.count(css("dialog, .unsent")) == 0
+  })
+}
+
+test "canceling a follow-up whose reply was lost doesn't withdraw it" with test_tabs {
+  play(() => {
+    ann = set_up_board().ann
+    tab = ann.open_tab("/")
+    tab.click(cleared_tree)
+    lose_signal_at(tab, "Post the report", does_arrive: true)
+    tab.click("Cancel")
+    tab.set_network(:ok)
+    wait(1m)
+    expect waiting(tab) == [] and posts_of(ann) == ["cleared 27.0 2027-03-01"]
+    expect tab.texts(css("#day-1 summary")) == ["1 cleared"]
   })
 }
 

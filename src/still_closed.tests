@@ -1,13 +1,15 @@
 // The later days of a long closure.
 import test_tabs { BrowserTab, css }
 import server/scenarios { becomes_true, wait }
+import ../share/miles { Span }
 import ../share/walks { Walk }
 import ./boards { Board, set_up_board }
 import ./clocks { put_away }
 import ./corrections { correct }
 import ./main { play }
-import ./obstacles { say }
+import ./obstacles { say, stretches }
 import ./positions { set_walk }
+import ./reports { post_report }
 
 with scenarios
 
@@ -52,5 +54,30 @@ test "a day has the line just if it walks some of the closure, with a signal or 
     put_away(tab, 48h)
     wait(15s)
     expect days_of(tab)[2] == [line] and tab.is_visible(css("#last-news"))
+  })
+}
+
+test "closures that overlap each have a line on the later days, from south to north"
+    with test_tabs {
+  play(() => {
+    Board { ann, bo, cy, .. } = set_up_board()
+    _ = post_report(bo, :closure(Span.between(38, 50)))
+    _ = post_report(cy, :closure(Span.between(30, 46)))
+    (tab, cys, bos) =
+      (ann.open_tab("/"), "Still closed: miles 30.0 to 46.0", "Still closed: miles 38.0 to 50.0")
+    expect [1, 2, 3].map(day => tab.texts(css("#day-{day} .still-closed")))
+      == [[], [cys], [cys, bos]]
+    expect stretches(ann) == [4.2, 47.1]
+  })
+}
+
+test "a ranger's closure that a hiker found open still has its line on a later day" with test_tabs {
+  play(() => {
+    Board { rae, ann, bo, closure, .. } = set_up_board()
+    _ = say(bo, correct(rae, closure, 41, to: 60), :cleared, 0)
+    tab = ann.open_tab("/")
+    expect tab.has_text(css("#day-2"), "Reported open, not confirmed by a ranger")
+    expect days_of(tab)[2] == ["Still closed: miles 41.0 to 60.0"]
+    expect stretches(ann) == [4.2, 13.8, 33.3]
   })
 }

@@ -1,13 +1,15 @@
 // Reports that have been begun, and not posted yet.
+import calls { Edit }
 import test_tabs { BrowserTab, css }
-import server/scenarios { wait }
+import server/scenarios { becomes_true, wait }
 import ./account { sign_in_by_form, signed_in }
-import ./boards { set_up_board }
-import ./clocks { put_away }
+import ./boards { Board, set_up_board }
+import ./clocks { put_away, skip_ahead }
 import ./main { play }
 import ./obstacles { stretches }
-import ./reports { posts_of }
+import ./reports { logged, posts_of }
 import ./screens { Form, begin_report, day_field, go_to, note_field, waiting, willow_seep }
+import ./springs { unlist }
 
 with scenarios
 
@@ -167,6 +169,61 @@ test "neither a reload nor a new tab brings back a report that was posted or can
     later = if is_closed { ann.open_tab(address) } else { tab }
     wait(5s)
     expect not later.screen().contains("Cancel") and later.count(css("#notices > *")) == 0
+  })
+}
+
+test "a report outlasts its writer's session, and isn't shown to anyone else who signs in"
+    with test_tabs {
+  set_time_limit(2m)
+  play(() => {
+    tab = set_up_board().ann.open_tab("/")
+    begin_report(tab, :tip)
+    tab.click("Ahead")
+    skip_ahead(24h * 40)
+    expect becomes_true(1m, () => tab.is_visible("Your session has ended."))
+    name = each("ann", "cy")
+    sign_in_by_form(tab, name, "a-password")
+    wait(10s)
+    if name == "ann" {
+      tab.click("Open Tip, mile 9")
+      tab.click("Post the report")
+      expect posts_of(signed_in("ann")) == ["tip 9.0 2027-03-01: Good camp"]
+    } else {
+      expect tab.is_visible("Where are you?") and waiting(tab) == []
+      on_ahead = tab.screen()
+      tab.visit("/reports/new")
+      go_to(tab, :tip)
+      expect tab.value(note_field) == "" and not (on_ahead + tab.screen()).contains("Good camp")
+    }
+  })
+}
+
+test "a waiting report follows its spring when that's changed, and is refused if it's unlisted"
+    with test_tabs {
+  play(() => {
+    Board { rae, ann, .. } = set_up_board()
+    (tab, seep, is_unlisted) =
+      (ann.open_tab("/"), rae.send(Server.springs.list())[0], each(false, true))
+    begin_report(tab, :water)
+    tab.type(note_field, "Just mud")
+    tab.click("Ahead")
+    if is_unlisted {
+      unlist(rae, seep.id)
+    } else {
+      changed = springs.Details { name: "Willow Spring", mile: 24.3 }
+      _ = rae.send(Server.springs.change(seep.id, Edit.of(seep.details, changed)))
+    }
+
+    wait(10s)
+    tab.click(line_of(:water))
+    tab.click("Post the report")
+    if is_unlisted {
+      expect tab.is_visible("The rangers no longer list that spring.")
+      expect tab.value(note_field) == "Just mud" and posts_of(ann) == []
+    } else {
+      expect posts_of(ann) == ["dry 24.3 2027-03-01: Just mud"]
+      expect logged(ann)[0].spring_name == "Willow Spring" and stretches(ann) == [51.3]
+    }
   })
 }
 
