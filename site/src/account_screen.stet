@@ -1,6 +1,7 @@
 // A user's own account.
 import ../../src/account
-import ./layout { Field, Shell }
+import ./form_fields { Field }
+import ./layout { Shell }
 
 view AccountScreen() at "/account" in Shell {
   // Every screen awaits a query, which gives `FormOnScreen` time to leave the one before it.

@@ -3,11 +3,13 @@ import widgets/dialog
 import widgets/toasts
 import ../../share/miles { Mile, Span }
 import ../../src/reports { Posted }
-import ./layout { MilesField }
+import ./form_fields { ClosureFields, MilesField }
 import ./report_views { headline, place }
 import ./sending
 
 pub view CorrectMile(report: Posted, on.close) {
+  var from_mile = "{report.span.south}", to_mile = "{report.span.north}"
+
   fn save_mile(mile: Mile) { await save_ends(mile, mile) }
 
   // Someone who is walking south gives the higher mile first.
@@ -27,13 +29,8 @@ pub view CorrectMile(report: Posted, on.close) {
       }
     >
       <hgroup><h2>"Correct the mile"</h2><p>"{headline(report)}, {place(report.span)}"</p></hgroup>
-      if report.finding is :closure(span) {
-        <fieldset name="mile">
-          <div class="fields">
-            <MilesField label="From mile" name="first" value={span.south} required/>
-            <MilesField label="To mile" name="last" value={span.north} required/>
-          </div>
-        </fieldset>
+      if report.finding is :closure(_) {
+        <ClosureFields first={edit @from_mile} last={edit @to_mile}/>
       } else {
         <MilesField label="At mile" name="mile" value={report.span.south} required/>
       }

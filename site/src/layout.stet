@@ -94,17 +94,3 @@ pub view NoTrailYet() {
     }
   </div>
 }
-
-// An input and its label. If what's typed is refused, Stet puts the reason after the label, inside
-// the div.
-pub view Field(label: Str, hint: Str = "", ...input) {
-  <div>
-    <label>{label} <input .../></label>
-    if not hint.is_empty() { <small class="hint">{hint}</small> }
-  </div>
-}
-
-// For a mile or a distance. Without the pattern, a slip such as 1e2 would be read as 100.
-pub view MilesField(label: Str, ...Field) {
-  <Field label={label} inputmode="decimal" pattern="[^eE]*" title="Use digits, as in 42.5." .../>
-}

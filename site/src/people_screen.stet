@@ -8,7 +8,8 @@ import ../../src/account
 import ../../src/people { Person }
 import ../../src/reports
 import ../../src/roles { Role }
-import ./layout { Field, Shell }
+import ./form_fields { Field }
+import ./layout { Shell }
 
 view PeopleScreen() at "/people" in Shell {
   live everyone = await Server.people.list()

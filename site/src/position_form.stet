@@ -5,7 +5,7 @@ import icons { Icon }
 import ../../share/walks { Walk }
 import ../../src/positions
 import ../../src/trail { Details }
-import ./layout { Field, MilesField }
+import ./form_fields { Field, MilesField }
 
 pub view PositionForm(saved: Walk?, trail: Details, on.close) {
   var draft = Draft.of(saved)

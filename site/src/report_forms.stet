@@ -9,7 +9,7 @@ import ../../share/water { Flow }
 import ../../src/obstacles
 import ../../src/reports { DraftId, Finding, Remark, Verdict }
 import ../../src/springs { Listing }
-import ./layout { Field, MilesField }
+import ./form_fields { ClosureFields, Field, MilesField }
 import ./sending { Sighting }
 import ./unsent { Entries, Subject }
 
@@ -92,12 +92,7 @@ pub view ReportForm(
         :water => <SpringPicker words={edit @spring}/>
         :water_at(option) => <input type="hidden" name="spring_id" value={option.value}/>
         :fallen_tree | :tip => <MilesField label="At mile" name="mile" value={edit @mile} required/>
-        :closure => <fieldset name="mile">
-          <div class="fields">
-            <MilesField label="From mile" name="first" value={edit @mile} required/>
-            <MilesField label="To mile" name="last" value={edit @last_mile} required/>
-          </div>
-        </fieldset>
+        :closure => <ClosureFields first={edit @mile} last={edit @last_mile}/>
         :follow_up(_, _, _) => {}
       }
       if subject is :water | :water_at(_) { <FlowChoice flow={edit @flow}/> }

@@ -2,7 +2,7 @@
 import editing { Draft }
 import widgets/dialog
 import ../../src/springs { Details, Listing }
-import ./layout { Field, MilesField }
+import ./form_fields { Field, MilesField }
 
 pub view AddSpring(on.close) {
   var draft = Draft<Details>.blank()

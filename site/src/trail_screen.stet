@@ -5,7 +5,8 @@ import text_search
 import widgets/combobox { Option }
 import widgets/toasts
 import ../../src/trail
-import ./layout { Field, MilesField, Shell }
+import ./form_fields { Field, MilesField }
+import ./layout { Shell }
 
 view TrailScreen() at "/trail" in Shell {
   live details = await Server.trail.details()
