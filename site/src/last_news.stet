@@ -3,6 +3,7 @@ import locale
 import tab
 import time { Date }
 import ../../src/trail
+import ./stopping { until_stopped }
 
 // Screens age what they've heard to this day. That changes nothing on one that's up to date.
 pub var today = time.date(Moment.epoch())
@@ -56,7 +57,7 @@ pub view NewsFrom(day: Date?) {
       if @news_days.find(noted) is some(at) { _ = @news_days.remove(at) }
     })
 
-    await until false
+    await until_stopped()
   }
 }
 

@@ -7,7 +7,7 @@ import ../../src/springs
 import ../../src/trail
 import ./correction_form { CorrectMile }
 import ./layout { Shell }
-import ./report_forms
+import ./report_fields
 import ./report_views { ReportList, headline, place }
 import ./unsent { Subject }
 import ./unsent_views { FormOnScreen }
@@ -80,7 +80,7 @@ view NewReportScreen() at "/reports/new" in Shell {
   task offer_the_springs {
     restart on @listed
 
-    report_forms.offer_springs(@listed)
+    report_fields.offer_springs(@listed)
   }
 
   // If it left as part of the post, the page would warn that the other forms' typing is lost.

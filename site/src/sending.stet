@@ -8,11 +8,12 @@ import ../../src/corrections
 import ../../src/obstacles
 import ../../src/reports { DraftId, Finding, Remark, Verdict }
 
-pub data Sighting { draft_id: DraftId, seen_on: Date, remark: Remark }
+// What every report and follow-up is sent with.
+pub data Particulars { draft_id: DraftId, seen_on: Date, remark: Remark }
 
 pub type Change =
-  | report(Finding, Sighting)
-  | follow_up(obstacle_id: Text, verdict: Verdict, sighting: Sighting)
+  | report(Finding, Particulars)
+  | follow_up(obstacle_id: Text, verdict: Verdict, particulars: Particulars)
   | correction(id: Text, span: Span)
 
 data Delivery { number: Int, change: Change }
@@ -30,10 +31,10 @@ pub fn send(change: Change) {
   if @refusals.swap_remove(number) is some(refusal) { fail refusal }
 }
 
-pub fn is_on_its_way(draft_id: Str) -> Bool {
+pub fn is_unanswered(draft_id: Str) -> Bool {
   @deliveries.any(
-    it => it.change is :report(_, sighting) | :follow_up(_, _, sighting)
-      and sighting.draft_id == draft_id
+    it => it.change is :report(_, particulars) | :follow_up(_, _, particulars)
+      and particulars.draft_id == draft_id
   )
 }
 

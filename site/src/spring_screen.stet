@@ -9,7 +9,7 @@ import ../../src/trail
 import ./aging
 import ./last_news { NewsFrom }
 import ./layout { Shell }
-import ./report_forms { option_for }
+import ./report_fields { option_for }
 import ./report_views { ReportList }
 import ./spring_forms { EditSpring }
 import ./spring_views { StatusBadges, reason }

@@ -4,6 +4,7 @@ import time { Date }
 import widgets/dialog
 import ./last_news
 import ./report_forms { ReportForm }
+import ./stopping { until_stopped }
 import ./unsent { Subject }
 
 var in_dialog: Subject? = none
@@ -32,7 +33,7 @@ view OpenReport(report: unsent.Unsent) {
   task close_when_gone {
     subject = report.subject
     on_exit(() => if @in_dialog == subject { @in_dialog = none })
-    await until false
+    await until_stopped()
   }
 
   <dialog.Dialog aria-label="Unsent report" on.close={@in_dialog = none}>
@@ -62,14 +63,14 @@ pub view FormOnScreen(subject: Subject, today: Date, is_shown: Bool = true, on.p
     held = copy subject
     @on_screen.push(held)
     on_exit(() => @on_screen.retain(it => it != held))
-    await until false
+    await until_stopped()
   }
 
   task start_afresh {
     run while @report is not none
 
     on_exit(() => @finished += 1)
-    await until false
+    await until_stopped()
   }
 
   // With the day in its key, a reload on a later day quotes what was typed, and doesn't put it
