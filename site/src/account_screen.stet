@@ -4,7 +4,7 @@ import ./form_fields { Field }
 import ./layout { Shell }
 
 view AccountScreen() at "/account" in Shell {
-  // Every screen awaits a query, which gives `FormOnScreen` time to leave the one before it.
+  // Every screen has to await a query, for the reason in kept_typing.stet.
   live name = await Server.account.my_name()
   var is_changed = false
 

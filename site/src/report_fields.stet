@@ -20,7 +20,7 @@ pub fn option_for(spring: Listing) -> Option {
 pub view ReportFields(subject: Subject, day: Date, ...fieldset) {
   live kept = unsent.about(subject)?.entries else Entries { seen_on: day }
 
-  // If a field changed a record or `unsent` itself, a reload wouldn't put its typing back.
+  // Each field needs a var of its own, for the reason in kept_typing.stet.
   var spring = @kept.spring, flow = @kept.flow, mile = @kept.mile, last_mile = @kept.last_mile
   var seen_on = @kept.seen_on, remark = @kept.remark
   live entries = Entries {

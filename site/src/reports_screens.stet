@@ -6,6 +6,7 @@ import ../../src/reports { Posted, Writers }
 import ../../src/springs
 import ../../src/trail
 import ./correction_form { CorrectMile }
+import ./kept_typing
 import ./layout { Shell }
 import ./report_fields
 import ./report_views { ReportList, headline, place }
@@ -83,14 +84,6 @@ view NewReportScreen() at "/reports/new" in Shell {
     report_fields.offer_springs(@listed)
   }
 
-  // If it left as part of the post, the page would warn that the other forms' typing is lost.
-  action finish() {
-    skip if running
-
-    await sleep(0s)
-    router.push("/reports")
-  }
-
   <title>"Post a report"</title>
   <h1>"What did you see?"</h1>
   <div class="card stack short-form">
@@ -111,7 +104,7 @@ view NewReportScreen() at "/reports/new" in Shell {
             subject={kind.subject}
             today={@today}
             is_shown={kind == @chosen}
-            on.post={if kind == @chosen { finish() }}
+            on.post={if kind == @chosen { kept_typing.leave_after_post() }}
           />
         </div>
       }

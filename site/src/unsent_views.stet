@@ -1,7 +1,7 @@
 // An unsent report is in its form on the screen, in a dialog, or else in a line at the top.
-import router
 import time { Date }
 import widgets/dialog
+import ./kept_typing
 import ./last_news
 import ./report_forms { ReportForm }
 import ./stopping { until_stopped }
@@ -48,14 +48,11 @@ view OpenReport(report: unsent.Unsent) {
 
 // `today` is the last date that the server gave. `is_shown` is false under another kind's tab.
 pub view FormOnScreen(subject: Subject, today: Date, is_shown: Bool = true, on.post) {
-  live report = unsent.about(subject)
-  live day = @report?.begun_on else max(today, last_news.today)
-  var finished = 0
+  live day = unsent.about(subject)?.begun_on else max(today, last_news.today)
+  live form_key = kept_typing.form_key(subject, @day)
+  live is_drawn = not kept_typing.is_following_link and @in_dialog != subject
 
-  // The form goes as soon as a link is followed. Otherwise the page would put its typing back after
-  // Back, though the report may have been changed, posted or canceled by then.
-  live is_drawn = router.url == router.shown_url() and @in_dialog != subject
-
+  // The report has no line from when this form is first shown until it goes.
   task hold_the_report {
     run while @is_drawn
 
@@ -66,16 +63,7 @@ pub view FormOnScreen(subject: Subject, today: Date, is_shown: Bool = true, on.p
     await until_stopped()
   }
 
-  task start_afresh {
-    run while @report is not none
-
-    on_exit(() => @finished += 1)
-    await until_stopped()
-  }
-
-  // With the day in its key, a reload on a later day quotes what was typed, and doesn't put it
-  // back.
   if @is_drawn {
-    <ReportForm key={"{@day} {@finished}"} subject={subject} day={@day} on.post={on.post()}/>
+    <ReportForm key={@form_key.text} subject={subject} day={@day} on.post={on.post()}/>
   }
 }
