@@ -97,7 +97,7 @@ test "the table shows each spring's status, which a hiker's report changes" with
     _ = post_report(ann, :water(add_spring(ranger, "Bear Spring", 4.5), :dry), 2, remark: "Dust")
     _ = add_spring(ranger, "Old Well", 100)
     (tab, office) = (ann.open_tab("/springs"), ranger.open_tab("/springs"))
-    expect tab.texts(css("tbody .verdict")) == ["Dry", "Unknown", "Unknown"]
+    expect tab.texts(css("tbody .spring-status")) == ["Dry", "Unknown", "Unknown"]
     expect tab.texts(css("tbody tr > :nth-child(2)")) == ["4.5", "20.0", "100.0"]
     expect tab.texts(css("tbody tr > :nth-child(5)")) == ["2 days ago", "8 days ago", "never"]
     expect tab.is_visible("Dust")
@@ -111,7 +111,7 @@ test "the table shows each spring's status, which a hiker's report changes" with
     expect tab.texts(css(".byline span")) == ["ann, today (Mar 1)", "ann, 8 days ago (Feb 21)"]
     expect becomes_true(
       5s,
-      () => office.texts(css("tbody .verdict")) == ["Dry", "Flowing", "Unknown"],
+      () => office.texts(css("tbody .spring-status")) == ["Dry", "Flowing", "Unknown"],
     )
   })
 }

@@ -50,7 +50,7 @@ test "stretches go by a closure's new miles, until it's corrected again or withd
     expect not tab.is_visible("In a closure") and tab.count(css(".ground .closed")) == 1
     expect obstacle_notes(tab, 2) == ["Trail closed miles 41.0 to 45.5 Stale"]
     expect tab.texts(css("#day-2 .distance")) == ["in 18.0 mi", "in 21.0 mi"]
-    expect tab.texts(css("#day-2 .note:not(:has(.verdict)) .byline > *"))
+    expect tab.texts(css("#day-2 .note:not(:has(.spring-status)) .byline > *"))
       == ["rae, 9 days ago (Feb 20)", "Ranger"]
 
     third = correct(rae, second, 24.2, to: 30)

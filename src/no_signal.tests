@@ -22,14 +22,14 @@ test "with no signal, a spring counts until its report is stale" with test_tabs 
     tab.set_network(:offline)
     put_away(tab, 24h * 5)
     wait(15s)
-    expect tab.texts(css("#day-1 .verdict")) == ["Flowing", "Dry"]
+    expect tab.texts(css("#day-1 .spring-status")) == ["Flowing", "Dry"]
     expect tab.texts(css("#day-1 .byline span"))[0] == "bo, 7 days ago (Feb 27)"
     expect tab.texts(css("#next-water dd")) == ["4.2 mi", "Willow Seep, at mile 24.2"]
     expect tab.has_text(css("#last-news"), "March 1")
 
     put_away(tab, 24h)
     wait(15s)
-    expect tab.texts(css("#day-1 .verdict")) == ["Unknown", "Dry"]
+    expect tab.texts(css("#day-1 .spring-status")) == ["Unknown", "Dry"]
     expect tab.texts(css(".arches b")) == ["51.3 mi"]
     expect tab.texts(css("#next-water dd")) == ["51.3 mi", "Pipe Spring, at mile 71.3"]
   })
@@ -86,7 +86,7 @@ test "after ten days nothing is dependable, and a line says why until the signal
     wait(20s)
     tab.click("Dismiss")
     wait(20s)
-    expect tab.texts(css(".verdict")) == List.filled(4, Text("Unknown"))
+    expect tab.texts(css(".spring-status")) == List.filled(4, Text("Unknown"))
     expect tab.texts(css("#day-2 .headline"))
       == ["Trail closed miles 36.0 to 40.5 Stale", "Cold Creek mile 38.0 Unknown In a closure"]
     expect tab.is_visible("Admin, 10 days ago (Mar 1)")
@@ -97,7 +97,7 @@ test "after ten days nothing is dependable, and a line says why until the signal
       "at least 6.0 days at your pace",
     ]
     expect tab.texts(css("#next-water dd")) == ["None known", "Your news ends at mile 95.0"]
-    expect table.texts(css("tbody .verdict")) == List.filled(7, Text("Unknown"))
+    expect table.texts(css("tbody .spring-status")) == List.filled(7, Text("Unknown"))
     expect page.texts(css(".judgment"))
       == ["Unknown Last seen flowing 10 days ago, which is too long ago to count on."]
     for open in [tab, table, page] {

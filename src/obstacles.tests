@@ -201,7 +201,7 @@ test "a spring stays closed until each closure over it is cleared" {
 
 // The headlines of a day's trees and closures, apart from any that are folded away.
 pub fn obstacle_notes(tab: BrowserTab, day: Int) -> List<Text> {
-  tab.texts(css("#day-{day} > ol > li > .note:not(:has(.verdict)) .headline"))
+  tab.texts(css("#day-{day} > ol > li > .note:not(:has(.spring-status)) .headline"))
 }
 
 pub fn folded_lines(tab: BrowserTab) -> List<Text> { tab.texts(css(".day summary")) }

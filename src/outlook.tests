@@ -30,7 +30,7 @@ test "going north, the notes come day by day in walking order" with test_tabs {
       == ["Trail closed in 16.0 mi", "Cold Creek in 18.0 mi", "Tip in 19.0 mi"]
     expect notes_of_day(tab, 3) == ["Lost Spring in 31.7 mi"]
     expect tab.texts(css("#day-1 .headline .muted")) == ["mile 24.2", "mile 27.0", "mile 32.5"]
-    expect tab.texts(css(".day .verdict")) == ["Flowing", "Dry", "Flowing", "Unknown"]
+    expect tab.texts(css(".day .spring-status")) == ["Flowing", "Dry", "Flowing", "Unknown"]
     expect tab.count(css(".day .danger")) == 1 and tab.has_text(css("#day-2"), "In a closure")
   })
 }

@@ -13,7 +13,7 @@
 import router
 import time { Date }
 import ./stopping { until_stopped }
-import ./unsent { Subject }
+import ./unsent { Purpose }
 
 // This is only true while the next screen waits for its data. So every screen has to await a query,
 // even one that could do without.
@@ -21,14 +21,14 @@ pub live is_following_link = router.url != router.shown_url()
 
 // A form starts over when its key changes, and Stet only puts typing back under the same key. With
 // the day in it, a reload on a later day quotes what was typed, and doesn't redate it.
-pub helper form_key(subject: Subject, day: Date) {
+pub helper form_key(purpose: Purpose, day: Date) {
   // Counting these empties the form after each. The report's id wouldn't do, since that comes with
   // the first entry, and the form would start over under the writer's hands.
   var posted_or_canceled = 0
   pub live text = "{day} {@posted_or_canceled}"
 
   task count_reports {
-    run while unsent.about(subject) is not none
+    run while unsent.find(purpose) is not none
 
     on_exit(() => @posted_or_canceled += 1)
     await until_stopped()

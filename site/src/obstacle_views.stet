@@ -1,6 +1,6 @@
 // How a fallen tree or a closure is shown, wherever it appears.
 import ../../src/obstacles { Obstacle }
-import ./follow_up_forms { FollowUpButtons }
+import ./follow_up_buttons { FollowUpButtons }
 import ./report_views { Testimony, headline, place, subject_of }
 
 pub view ObstacleBody(obstacle: Obstacle) {

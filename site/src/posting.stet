@@ -7,15 +7,15 @@ import ../../share/water { Flow }
 import ../../src/reports { DraftId, Finding, Remark, Verdict }
 import ./sending { Particulars }
 import ./stopping { until_stopped }
-import ./unsent { Subject }
+import ./unsent { Purpose }
 
-// Whether the subject's report has been sent, and the server hasn't yet said what became of it.
-pub fn may_be_saved(subject: Subject) -> Bool {
-  unsent.about(subject) is some(report) and sending.is_unanswered(report.id)
+// Whether the report has been sent, and the server hasn't yet said what became of it.
+pub fn may_be_saved(purpose: Purpose) -> Bool {
+  unsent.find(purpose) is some(report) and sending.is_unanswered(report.id)
 }
 
 // The `<form>` around a report's fields.
-pub view PostingForm(subject: Subject, children: view(), on.post) {
+pub view PostingForm(purpose: Purpose, children: view(), on.post) {
   // A post can outlast its form, if the writer moves on while there's no signal.
   var is_form_closed = false
 
@@ -27,12 +27,12 @@ pub view PostingForm(subject: Subject, children: view(), on.post) {
   // allow(unchecked-edit): It adds a report, and only suggests the day.
   <form
     on.submit={
-      match subject {
-        :water | :water_at(_) => await water(subject, form)
-        :fallen_tree => await fallen_tree(subject, form)
-        :closure => await closure(subject, form)
-        :tip => await tip(subject, form)
-        :follow_up(obstacle_id, verdict, _) => await follow_up(subject, obstacle_id, verdict, form)
+      match purpose {
+        :water | :water_at(_) => await water(purpose, form)
+        :fallen_tree => await fallen_tree(purpose, form)
+        :closure => await closure(purpose, form)
+        :tip => await tip(purpose, form)
+        :follow_up(obstacle_id, verdict, _) => await follow_up(purpose, obstacle_id, verdict, form)
       } catch refusal {
         // Its line says that it isn't sent, where a notice would stay even once it had been.
         if @is_form_closed and refusal.kind is :unreachable { return }
@@ -48,47 +48,47 @@ pub view PostingForm(subject: Subject, children: view(), on.post) {
 
 // Stet checks and reads the fields that a function's parameters name, so each kind has its own.
 
-fn water(subject: Subject, spring_id: Text, flow: Flow, seen_on: Date, remark: Remark) {
+fn water(purpose: Purpose, spring_id: Text, flow: Flow, seen_on: Date, remark: Remark) {
   if spring_id.is_empty() {
     fail calls.invalid("Choose one of the options.", field: "spring_id")
   }
 
-  await post(subject, :water(spring_id, flow), seen_on, remark)
+  await post(purpose, :water(spring_id, flow), seen_on, remark)
 }
 
-fn fallen_tree(subject: Subject, mile: Mile, seen_on: Date, remark: Remark) {
-  await post(subject, :fallen_tree(mile), seen_on, remark)
+fn fallen_tree(purpose: Purpose, mile: Mile, seen_on: Date, remark: Remark) {
+  await post(purpose, :fallen_tree(mile), seen_on, remark)
 }
 
 // Someone who is walking south gives the higher mile first.
-fn closure(subject: Subject, first: Mile, last: Mile, seen_on: Date, remark: Remark) {
-  await post(subject, :closure(Span.between(first, last)), seen_on, remark)
+fn closure(purpose: Purpose, first: Mile, last: Mile, seen_on: Date, remark: Remark) {
+  await post(purpose, :closure(Span.between(first, last)), seen_on, remark)
 }
 
-fn tip(subject: Subject, mile: Mile, seen_on: Date, remark: Remark) {
-  await post(subject, :tip(mile), seen_on, remark)
+fn tip(purpose: Purpose, mile: Mile, seen_on: Date, remark: Remark) {
+  await post(purpose, :tip(mile), seen_on, remark)
 }
 
 pub fn follow_up(
-  subject: Subject,
+  purpose: Purpose,
   obstacle_id: Text,
   verdict: Verdict,
   seen_on: Date,
   remark: Remark,
 ) {
-  draft_id = id_of(subject)
+  draft_id = id_of(purpose)
   await sending.send(:follow_up(obstacle_id, verdict, Particulars { draft_id, seen_on, remark }))
   finish(draft_id)
 }
 
-fn post(subject: Subject, finding: Finding, seen_on: Date, remark: Remark) {
-  draft_id = id_of(subject)
+fn post(purpose: Purpose, finding: Finding, seen_on: Date, remark: Remark) {
+  draft_id = id_of(purpose)
   await sending.send(:report(finding, Particulars { draft_id, seen_on, remark }))
   finish(draft_id)
 }
 
-fn id_of(subject: Subject) -> DraftId {
-  unsent.about(subject)?.id else panic("a form that's filled in has been begun")
+fn id_of(purpose: Purpose) -> DraftId {
+  unsent.find(purpose)?.id else panic("a form that's filled in has been begun")
 }
 
 fn finish(id: Str) {

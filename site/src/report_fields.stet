@@ -5,7 +5,7 @@ import widgets/combobox { Option }
 import ../../share/water { Flow }
 import ../../src/springs { Listing }
 import ./form_fields { ClosureFields, Field, MilesField }
-import ./unsent { Entries, Subject }
+import ./unsent { Entries, Purpose }
 
 // The springs that were last heard of, so that a report can be opened with no signal.
 var springs: List<Option> = []
@@ -17,8 +17,8 @@ pub fn option_for(spring: Listing) -> Option {
 }
 
 // Any entry begins a report, for `day`.
-pub view ReportFields(subject: Subject, day: Date, ...fieldset) {
-  live kept = unsent.about(subject)?.entries else Entries { seen_on: day }
+pub view ReportFields(purpose: Purpose, day: Date, ...fieldset) {
+  live kept = unsent.find(purpose)?.entries else Entries { seen_on: day }
 
   // Each field needs a var of its own, for the reason in kept_typing.stet.
   var spring = @kept.spring, flow = @kept.flow, mile = @kept.mile, last_mile = @kept.last_mile
@@ -35,23 +35,23 @@ pub view ReportFields(subject: Subject, day: Date, ...fieldset) {
   task keep_the_entries {
     restart on @entries
 
-    if @entries != @kept { unsent.keep(subject, day, @entries) }
+    if @entries != @kept { unsent.keep(purpose, day, @entries) }
   }
 
   <fieldset class="stack" ...>
-    match subject {
+    match purpose {
       :water => <SpringPicker words={edit @spring}/>
       :water_at(option) => <input type="hidden" name="spring_id" value={option.value}/>
       :fallen_tree | :tip => <MilesField label="At mile" name="mile" value={edit @mile} required/>
       :closure => <ClosureFields first={edit @mile} last={edit @last_mile}/>
       :follow_up(_, _, _) => {}
     }
-    if subject is :water | :water_at(_) { <FlowChoice flow={edit @flow}/> }
+    if purpose is :water | :water_at(_) { <FlowChoice flow={edit @flow}/> }
     <Field label="Day that you saw it" name="seen_on" type="date" value={edit @seen_on} required/>
     <div>
       <label>
         "Note for the next hiker"
-        <textarea name="remark" placeholder={example(subject)} value={edit @remark}></textarea>
+        <textarea name="remark" placeholder={example(purpose)} value={edit @remark}></textarea>
       </label>
       <small class="hint">
         "Everyone on the board will see your name with this place and day."
@@ -60,7 +60,7 @@ pub view ReportFields(subject: Subject, day: Date, ...fieldset) {
   </fieldset>
 }
 
-table example(subject: Subject) -> Str {
+table example(purpose: Purpose) -> Str {
   :water or :water_at(_) => "About a liter a minute, cold and clear."
   :fallen_tree           => "Chest high. Go round on the uphill side."
   :closure               => "The bridge is out. Follow the road east."

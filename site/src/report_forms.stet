@@ -4,35 +4,35 @@ import ../../share/miles { Mile }
 import ../../src/obstacles
 import ./posting { PostingForm }
 import ./report_fields { ReportFields }
-import ./unsent { Subject }
+import ./unsent { Purpose }
 
-// It starts from the subject's unsent report, or else suggests `day`.
+// It starts from the unsent report for this purpose, or else suggests `day`.
 pub view ReportForm(
-  subject: Subject,
+  purpose: Purpose,
   day: Date,
   heading: view() = view() {},
   buttons: view() = view() {},
   on.post,
 ) {
-  live report = unsent.about(subject)
+  live report = unsent.find(purpose)
 
   // A form that's opened on a report that may have been saved is locked, since a change would be
   // lost if it was. The form that sent the report needs no lock, as Stet holds that one.
-  var is_locked = posting.may_be_saved(subject)
+  var is_locked = posting.may_be_saved(purpose)
 
   task unlock {
-    await until not posting.may_be_saved(subject)
+    await until not posting.may_be_saved(purpose)
     @is_locked = false
   }
 
-  <PostingForm subject={subject} on.post={on.post()}>
+  <PostingForm purpose={purpose} on.post={on.post()}>
     heading()
-    <ReportFields subject={subject} day={day} disabled={@is_locked}/>
+    <ReportFields purpose={purpose} day={day} disabled={@is_locked}/>
     if @is_locked {
       <p class="alert" role="status">
         "This may already be on the board. You can change it or post it once the server has said."
       </p>
-    } else if subject is :fallen_tree and miles.parse(@report?.entries.mile else "") is some(mile) {
+    } else if purpose is :fallen_tree and miles.parse(@report?.entries.mile else "") is some(mile) {
       <SameTree mile={mile} on.post={on.post()}/>
     }
     <footer>

@@ -10,7 +10,7 @@ import ./kept_typing
 import ./layout { Shell }
 import ./report_fields
 import ./report_views { ReportList, headline, place }
-import ./unsent { Subject }
+import ./unsent { Purpose }
 import ./unsent_views { FormOnScreen }
 
 view ReportsScreen(writers: Writers = :everyone, cursor: Text = "") at "/reports" in Shell {
@@ -66,7 +66,7 @@ view ReportsScreen(writers: Writers = :everyone, cursor: Text = "") at "/reports
   }
 }
 
-table Kind    | label: Str    | subject: Subject {
+table Kind    | label: Str    | purpose: Purpose {
   water       | "Water"       | :water
   fallen_tree | "Fallen tree" | :fallen_tree
   closure     | "Closure"     | :closure
@@ -101,7 +101,7 @@ view NewReportScreen() at "/reports/new" in Shell {
       for kind in Kind.all {
         <div hidden={kind != @chosen}>
           <FormOnScreen
-            subject={kind.subject}
+            purpose={kind.purpose}
             today={@today}
             is_shown={kind == @chosen}
             on.post={if kind == @chosen { kept_typing.leave_after_post() }}

@@ -47,7 +47,7 @@ view SpringScreen(id: Text, cursor: Text = "") at "/springs/{id}" in Shell {
         <h2>"Have you been here?"</h2>
         <FormOnScreen
           key={option_for(@spring).label}
-          subject={:water_at(option_for(@spring))}
+          purpose={:water_at(option_for(@spring))}
           today={@today}
           on.post={}
         />

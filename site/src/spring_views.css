@@ -1,1 +1,1 @@
-.verdict { background: color-mix(in srgb, var(--tone) 12%, var(--card)); color: var(--tone) }
+.spring-status { background: color-mix(in srgb, var(--tone) 12%, var(--card)); color: var(--tone) }

@@ -21,7 +21,7 @@ pub view SpringMarker(status: Status, is_in_closure: Bool) {
 }
 
 pub view StatusBadges(status: Status, is_in_closure: Bool) {
-  <span class="badge verdict is-{status.name}">{status_label(status)}</span>
+  <span class="badge spring-status is-{status.name}">{status_label(status)}</span>
   if is_in_closure { " " <span class="badge danger">"In a closure"</span> }
 }
 

@@ -7,7 +7,7 @@ import ../../share/water { Flow }
 import ../../src/reports { DraftId, Verdict }
 
 // What a form is for. Each has at most one unsent report.
-pub type Subject =
+pub type Purpose =
   | water
   | water_at(spring: Option)
   | fallen_tree
@@ -25,19 +25,19 @@ pub data Entries {
   remark: Text = "",
 }
 
-pub data Unsent { key id: DraftId, subject: Subject, begun_on: Date, entries: Entries }
+pub data Unsent { key id: DraftId, purpose: Purpose, begun_on: Date, entries: Entries }
 
 pub var all: List<Unsent> = []
 
-pub fn about(subject: Subject) -> Unsent? { @all.first_where(it => it.subject == subject) }
+pub fn find(purpose: Purpose) -> Unsent? { @all.first_where(it => it.purpose == purpose) }
 
-// Begins the subject's report, or changes the one that it has.
-pub fn keep(subject: Subject, today: Date, entries: Entries) {
-  if @all.find_where(it => it.subject == subject) is some(at) {
+// Begins the report for this purpose, or changes the one that's begun.
+pub fn keep(purpose: Purpose, today: Date, entries: Entries) {
+  if @all.find_where(it => it.purpose == purpose) is some(at) {
     @all[at].entries = entries
   } else {
     id = DraftId.of(page.uuid()) else panic("a UUID has 36 characters")
-    @all.push(Unsent { id, subject, begun_on: today, entries })
+    @all.push(Unsent { id, purpose, begun_on: today, entries })
   }
 }
 
@@ -53,7 +53,7 @@ pub fn Unsent.title(self) -> Text {
     else => ""
   }
 
-  match @subject {
+  match @purpose {
     :water => "{if spring.is_blank() { "Water" } else { spring }}{how}"
     :water_at(option) => "{option.label}{how}"
     :fallen_tree => "Fallen tree{place}"

@@ -5,18 +5,18 @@ import ./kept_typing
 import ./last_news
 import ./report_forms { ReportForm }
 import ./stopping { until_stopped }
-import ./unsent { Subject }
+import ./unsent { Purpose }
 
-var in_dialog: Subject? = none
-var on_screen: List<Subject> = []
+var in_dialog: Purpose? = none
+var on_screen: List<Purpose> = []
 
-pub fn open(subject: Subject) { @in_dialog = subject }
+pub fn open(purpose: Purpose) { @in_dialog = purpose }
 
 pub view UnsentLines() {
-  for report in unsent.all if @in_dialog != report.subject and not @on_screen.has(report.subject) {
+  for report in unsent.all if @in_dialog != report.purpose and not @on_screen.has(report.purpose) {
     <p class="alert row unsent">
       <span>"Not sent yet. {report.title()}"</span>
-      <button class="small" aria-label="Open {report.title()}" on.click={open(report.subject)}>
+      <button class="small" aria-label="Open {report.title()}" on.click={open(report.purpose)}>
         "Open"
       </button>
     </p>
@@ -24,20 +24,20 @@ pub view UnsentLines() {
 }
 
 pub view UnsentDialog() {
-  for report in unsent.all if @in_dialog == report.subject {
+  for report in unsent.all if @in_dialog == report.purpose {
     <OpenReport report={report}/>
   }
 }
 
 view OpenReport(report: unsent.Unsent) {
   task close_when_gone {
-    subject = report.subject
-    on_exit(() => if @in_dialog == subject { @in_dialog = none })
+    purpose = report.purpose
+    on_exit(() => if @in_dialog == purpose { @in_dialog = none })
     await until_stopped()
   }
 
   <dialog.Dialog aria-label="Unsent report" on.close={@in_dialog = none}>
-    <ReportForm subject={report.subject} day={report.begun_on} on.post={}>
+    <ReportForm purpose={report.purpose} day={report.begun_on} on.post={}>
       view heading() { <h2>{report.title()}</h2> }
       view buttons() {
         <button type="button" on.click={@in_dialog = none}>"Keep for later"</button>
@@ -47,23 +47,23 @@ view OpenReport(report: unsent.Unsent) {
 }
 
 // `today` is the last date that the server gave. `is_shown` is false under another kind's tab.
-pub view FormOnScreen(subject: Subject, today: Date, is_shown: Bool = true, on.post) {
-  live day = unsent.about(subject)?.begun_on else max(today, last_news.today)
-  live form_key = kept_typing.form_key(subject, @day)
-  live is_drawn = not kept_typing.is_following_link and @in_dialog != subject
+pub view FormOnScreen(purpose: Purpose, today: Date, is_shown: Bool = true, on.post) {
+  live day = unsent.find(purpose)?.begun_on else max(today, last_news.today)
+  live form_key = kept_typing.form_key(purpose, @day)
+  live is_drawn = not kept_typing.is_following_link and @in_dialog != purpose
 
   // The report has no line from when this form is first shown until it goes.
   task hold_the_report {
     run while @is_drawn
 
     await until is_shown
-    held = copy subject
+    held = copy purpose
     @on_screen.push(held)
     on_exit(() => @on_screen.retain(it => it != held))
     await until_stopped()
   }
 
   if @is_drawn {
-    <ReportForm key={@form_key.text} subject={subject} day={@day} on.post={on.post()}/>
+    <ReportForm key={@form_key.text} purpose={purpose} day={@day} on.post={on.post()}/>
   }
 }

@@ -3,7 +3,7 @@ import ../../src/obstacles { Obstacle }
 import ../../src/reports { Verdict }
 import ./aging
 import ./report_views { follow_up_headline, place, subject_of }
-import ./unsent { Entries, Subject }
+import ./unsent { Entries, Purpose }
 import ./unsent_views
 
 // `obstacle` has been aged to the screen's day, which is the one that a follow-up suggests.
@@ -23,11 +23,11 @@ pub view FollowUpButtons(obstacle: Obstacle) {
 fn begin(obstacle: Obstacle, verdict: Verdict) {
   report = obstacle.deciding
   title = "{follow_up_headline(report.finding, verdict)}, {place(report.span)}"
-  subject = Subject.follow_up(obstacle.id, verdict, title)
-  if unsent.about(subject) is none {
+  purpose = Purpose.follow_up(obstacle.id, verdict, title)
+  if unsent.find(purpose) is none {
     today = aging.heard_on(report) else panic("the server sent it on some day")
-    unsent.keep(subject, today, Entries { seen_on: today })
+    unsent.keep(purpose, today, Entries { seen_on: today })
   }
 
-  unsent_views.open(subject)
+  unsent_views.open(purpose)
 }
