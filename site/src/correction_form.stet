@@ -4,7 +4,7 @@ import widgets/toasts
 import ../../share/miles { Mile, Span }
 import ../../src/reports { Posted }
 import ./form_fields { ClosureFields, MilesField }
-import ./report_views { headline, place }
+import ./headings { place }
 import ./sending
 
 pub view CorrectMile(report: Posted, on.close) {
@@ -28,7 +28,9 @@ pub view CorrectMile(report: Posted, on.close) {
         if report.finding is :closure(_) { await save_ends(form) } else { await save_mile(form) }
       }
     >
-      <hgroup><h2>"Correct the mile"</h2><p>"{headline(report)}, {place(report.span)}"</p></hgroup>
+      <hgroup>
+        <h2>"Correct the mile"</h2><p>"{headings.of_report(report)}, {place(report.span)}"</p>
+      </hgroup>
       if report.finding is :closure(_) {
         <ClosureFields first={edit @from_mile} last={edit @to_mile}/>
       } else {

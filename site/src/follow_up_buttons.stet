@@ -2,7 +2,7 @@
 import ../../src/obstacles { Obstacle }
 import ../../src/reports { Verdict }
 import ./aging
-import ./report_views { follow_up_headline, place, subject_of }
+import ./headings { place }
 import ./unsent { Entries, Purpose }
 import ./unsent_views
 
@@ -12,7 +12,7 @@ pub view FollowUpButtons(obstacle: Obstacle) {
     label = if verdict is :cleared { "Cleared" } else { "Still there" }
     <button
       class="small verdict-button"
-      aria-label="{label}: {subject_of(obstacle.deciding)}, {place(obstacle.deciding.span)}"
+      aria-label="{label}: {headings.of_finding(obstacle.deciding)}, {place(obstacle.deciding.span)}"
       on.click={begin(obstacle, verdict)}
     >
       {label}
@@ -22,8 +22,7 @@ pub view FollowUpButtons(obstacle: Obstacle) {
 
 fn begin(obstacle: Obstacle, verdict: Verdict) {
   report = obstacle.deciding
-  title = "{follow_up_headline(report.finding, verdict)}, {place(report.span)}"
-  purpose = Purpose.follow_up(obstacle.id, verdict, title)
+  purpose = Purpose.follow_up(obstacle.id, verdict, report.finding, report.span)
   if unsent.find(purpose) is none {
     today = aging.heard_on(report) else panic("the server sent it on some day")
     unsent.keep(purpose, today, Entries { seen_on: today })

@@ -6,8 +6,9 @@ import ../../share/walks { Walk }
 import ../../src/conditions { Condition }
 import ../../src/itinerary { Day, Note }
 import ./carry_views { FillUp }
+import ./headings { place }
 import ./obstacle_views { ObstacleBody }
-import ./report_views { ReportBody, ReportMarker, Testimony, place }
+import ./report_views { ReportBody, ReportMarker, Testimony }
 import ./spring_views { SpringMarker, StatusBadges, reason }
 
 // `on.arrive` has the mile that the hiker says they've reached.

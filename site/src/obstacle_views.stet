@@ -1,12 +1,13 @@
 // How a fallen tree or a closure is shown, wherever it appears.
 import ../../src/obstacles { Obstacle }
 import ./follow_up_buttons { FollowUpButtons }
-import ./report_views { Testimony, headline, place, subject_of }
+import ./headings { place }
+import ./report_views { Testimony }
 
 pub view ObstacleBody(obstacle: Obstacle) {
   <div class="note">
     <p class="headline">
-      <a href="/obstacles/{obstacle.id}"><strong>{title(obstacle)}</strong></a>
+      <a href="/obstacles/{obstacle.id}"><strong>{headings.of_obstacle(obstacle)}</strong></a>
       <span class="muted">{place(obstacle.deciding.span)}</span>
       if obstacle.deciding.fresh_days_left < 0 { <span class="badge">"Stale"</span> }
     </p>
@@ -23,8 +24,4 @@ pub view ObstacleBody(obstacle: Obstacle) {
 
 pub view ReportedOpen() {
   <small class="warning">"Reported open, not confirmed by a ranger"</small>
-}
-
-pub fn title(obstacle: Obstacle) -> Text {
-  if obstacle.is_cleared { headline(obstacle.deciding) } else { subject_of(obstacle.deciding) }
 }

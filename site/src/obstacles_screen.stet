@@ -4,9 +4,10 @@ import extra/data_table { DataTable }
 import ../../share/miles { Miles }
 import ../../src/obstacles { Obstacle }
 import ./aging
+import ./headings
 import ./last_news { NewsFrom }
 import ./layout { Shell }
-import ./obstacle_views { ReportedOpen, title }
+import ./obstacle_views { ReportedOpen }
 import ./report_views { age }
 
 view ObstaclesScreen(edit only_open: Bool = false) at "/obstacles" in Shell {
@@ -49,7 +50,7 @@ fn ObstacleRow.new(obstacle: Obstacle) -> ObstacleRow {
   Obstacle { id, deciding, first_remark, is_reported_open, .. } = obstacle
   ObstacleRow {
     id,
-    title: title(obstacle),
+    title: headings.of_obstacle(obstacle),
     mile: deciding.span.south,
     north: deciding.span.north,
     remarks: [first_remark, deciding.remark].filter(it => not it.is_blank()).join(" · "),

@@ -32,7 +32,8 @@ pub view PostingForm(purpose: Purpose, children: view(), on.post) {
         :fallen_tree => await fallen_tree(purpose, form)
         :closure => await closure(purpose, form)
         :tip => await tip(purpose, form)
-        :follow_up(obstacle_id, verdict, _) => await follow_up(purpose, obstacle_id, verdict, form)
+        :follow_up(obstacle_id, verdict, _, _) =>
+          await follow_up(purpose, obstacle_id, verdict, form)
       } catch refusal {
         // Its line says that it isn't sent, where a notice would stay even once it had been.
         if @is_form_closed and refusal.kind is :unreachable { return }

@@ -44,7 +44,7 @@ pub view ReportFields(purpose: Purpose, day: Date, ...fieldset) {
       :water_at(option) => <input type="hidden" name="spring_id" value={option.value}/>
       :fallen_tree | :tip => <MilesField label="At mile" name="mile" value={edit @mile} required/>
       :closure => <ClosureFields first={edit @mile} last={edit @last_mile}/>
-      :follow_up(_, _, _) => {}
+      :follow_up(_, _, _, _) => {}
     }
     if purpose is :water | :water_at(_) { <FlowChoice flow={edit @flow}/> }
     <Field label="Day that you saw it" name="seen_on" type="date" value={edit @seen_on} required/>
@@ -65,7 +65,7 @@ table example(purpose: Purpose) -> Str {
   :fallen_tree           => "Chest high. Go round on the uphill side."
   :closure               => "The bridge is out. Follow the road east."
   :tip                   => "There's a sheltered camp behind the boulders."
-  :follow_up(_, _, _)    => ""
+  :follow_up(_, _, _, _) => ""
 }
 
 view SpringPicker(edit words: Text) {

@@ -3,10 +3,10 @@ import icons { Icon }
 import locale
 import widgets/dialog
 import widgets/toasts
-import ../../share/miles { Span }
 import ../../src/people
-import ../../src/reports { Finding, Posted, Verdict }
+import ../../src/reports { Posted, Verdict }
 import ./aging
+import ./headings { place }
 import ./last_news { NewsFrom }
 
 // `actions` adds buttons to each report's last line.
@@ -45,13 +45,13 @@ pub view ReportBody(report: Posted, children: view() = view() {}) {
     <p class="headline">
       match report.finding {
         :water(spring_id, _) => <a href="/springs/{spring_id}">
-          <strong>{headline(report)}</strong>
+          <strong>{headings.of_report(report)}</strong>
         </a>
         :fallen_tree(_)
           | :closure(_) => <a href="/obstacles/{report.follow_up?.obstacle_id else report.id}">
-            <strong>{headline(report)}</strong>
+            <strong>{headings.of_report(report)}</strong>
           </a>
-        :tip(_) => <strong>{headline(report)}</strong>
+        :tip(_) => <strong>{headings.of_report(report)}</strong>
       }
       <span class="muted">{place(report.span)}</span>
       match report.withdrawal {
@@ -77,7 +77,7 @@ pub view Testimony(report: Posted, children: view() = view() {}) {
     if report.may_withdraw {
       <button
         class="link"
-        aria-label="Withdraw {headline(report)}, {place(report.span)}"
+        aria-label="Withdraw {headings.of_report(report)}, {place(report.span)}"
         on.click={await withdraw(report)}
       >
         "Withdraw"
@@ -94,7 +94,7 @@ view WritersEmail(report: Posted) {
   } else {
     <button
       class="link"
-      aria-label="Show email for {headline(report)}, {place(report.span)}"
+      aria-label="Show email for {headings.of_report(report)}, {place(report.span)}"
       on.click={@email = await Server.people.writers_email(report.id)}
     >
       "Show email"
@@ -103,7 +103,7 @@ view WritersEmail(report: Posted) {
 }
 
 fn withdraw(report: Posted) {
-  detail = "“{headline(report)}”, by {report.writer}, will come off the board for good."
+  detail = "“{headings.of_report(report)}”, by {report.writer}, will come off the board for good."
   if await dialog.confirm(
     "Withdraw this report?",
     detail,
@@ -116,29 +116,6 @@ fn withdraw(report: Posted) {
       toasts.show("The report is withdrawn.")
     }
   }
-}
-
-pub fn headline(report: Posted) -> Text {
-  if report.follow_up is some(it) { return follow_up_headline(report.finding, it.verdict) }
-  subject_of(report)
-}
-
-pub fn subject_of(report: Posted) -> Text {
-  match report.finding {
-    :water(_, flow) => "{report.spring_name} was {flow.name}"
-    :fallen_tree(_) => "Fallen tree"
-    :closure(_) => "Trail closed"
-    :tip(_) => "Tip"
-  }
-}
-
-pub fn follow_up_headline(finding: Finding, verdict: Verdict) -> Text {
-  subject = if finding is :closure(_) { "Closure" } else { "Fallen tree" }
-  if verdict is :cleared { "{subject}: cleared" } else { "{subject}: still there" }
-}
-
-pub fn place(span: Span) -> Text {
-  if span.south == span.north { "mile {span.south}" } else { "miles {span.south} to {span.north}" }
 }
 
 pub fn age(days: Int) -> Text {

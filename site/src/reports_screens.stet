@@ -6,10 +6,11 @@ import ../../src/reports { Posted, Writers }
 import ../../src/springs
 import ../../src/trail
 import ./correction_form { CorrectMile }
+import ./headings { place }
 import ./kept_typing
 import ./layout { Shell }
 import ./report_fields
-import ./report_views { ReportList, headline, place }
+import ./report_views { ReportList }
 import ./unsent { Purpose }
 import ./unsent_views { FormOnScreen }
 
@@ -43,7 +44,7 @@ view ReportsScreen(writers: Writers = :everyone, cursor: Text = "") at "/reports
           if report.may_correct {
             <button
               class="link"
-              aria-label="Correct the mile of {headline(report)}, {place(report.span)}"
+              aria-label="Correct the mile of {headings.of_report(report)}, {place(report.span)}"
               on.click={@correcting = report}
             >
               "Correct the mile"

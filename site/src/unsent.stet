@@ -3,8 +3,9 @@
 import page
 import time { Date }
 import widgets/combobox { Option }
+import ../../share/miles { Span }
 import ../../share/water { Flow }
-import ../../src/reports { DraftId, Verdict }
+import ../../src/reports { DraftId, Finding, Verdict }
 
 // What a form is for. Each has at most one unsent report.
 pub type Purpose =
@@ -13,7 +14,7 @@ pub type Purpose =
   | fallen_tree
   | closure
   | tip
-  | follow_up(obstacle_id: Text, verdict: Verdict, title: Text)
+  | follow_up(obstacle_id: Text, verdict: Verdict, finding: Finding, span: Span)
 
 // What's in the fields, which may not be valid yet.
 pub data Entries {
@@ -42,23 +43,3 @@ pub fn keep(purpose: Purpose, today: Date, entries: Entries) {
 }
 
 pub fn forget(id: Str) { @all.retain(it => it.id != id) }
-
-pub fn Unsent.title(self) -> Text {
-  Entries { spring, flow, mile, last_mile, .. } = @entries
-  how = if flow is some(seen) { ": {seen.name}" } else { "" }
-  ends = [mile.trim(), last_mile.trim()].filter(it => not it.is_empty())
-  place = match ends {
-    [from, to] => ", miles {from} to {to}"
-    [at] => ", mile {at}"
-    else => ""
-  }
-
-  match @purpose {
-    :water => "{if spring.is_blank() { "Water" } else { spring }}{how}"
-    :water_at(option) => "{option.label}{how}"
-    :fallen_tree => "Fallen tree{place}"
-    :closure => "Closure{place}"
-    :tip => "Tip{place}"
-    :follow_up(_, _, title) => title
-  }
-}

@@ -1,6 +1,7 @@
 // An unsent report is in its form on the screen, in a dialog, or else in a line at the top.
 import time { Date }
 import widgets/dialog
+import ./headings
 import ./kept_typing
 import ./last_news
 import ./report_forms { ReportForm }
@@ -15,8 +16,12 @@ pub fn open(purpose: Purpose) { @in_dialog = purpose }
 pub view UnsentLines() {
   for report in unsent.all if @in_dialog != report.purpose and not @on_screen.has(report.purpose) {
     <p class="alert row unsent">
-      <span>"Not sent yet. {report.title()}"</span>
-      <button class="small" aria-label="Open {report.title()}" on.click={open(report.purpose)}>
+      <span>"Not sent yet. {headings.of_unsent(report)}"</span>
+      <button
+        class="small"
+        aria-label="Open {headings.of_unsent(report)}"
+        on.click={open(report.purpose)}
+      >
         "Open"
       </button>
     </p>
@@ -38,7 +43,7 @@ view OpenReport(report: unsent.Unsent) {
 
   <dialog.Dialog aria-label="Unsent report" on.close={@in_dialog = none}>
     <ReportForm purpose={report.purpose} day={report.begun_on} on.post={}>
-      view heading() { <h2>{report.title()}</h2> }
+      view heading() { <h2>{headings.of_unsent(report)}</h2> }
       view buttons() {
         <button type="button" on.click={@in_dialog = none}>"Keep for later"</button>
       }
