@@ -2,7 +2,7 @@
 // unless that's later than the day on which it was said.
 import time { Date }
 import ../../share/surveys { Strip }
-import ../../share/water { Status }
+import ../../share/water { Calendar, Flow, FreshDays, Sighting }
 import ../../src/conditions { Condition }
 import ../../src/itinerary { Day, Note }
 import ../../src/obstacles { Obstacle }
@@ -15,6 +15,11 @@ pub fn heard_on(report: Posted?) -> Date? {
   sent = try report
   sent.seen_on.plus_days(sent.days_old)
 }
+
+// This isn't the opposite of `is_fresh`. A change of time zone can leave a report dated after
+// today, and that one is neither: no spring is judged by it yet, but it isn't marked stale or
+// dropped.
+pub fn is_stale(report: Posted) -> Bool { report.fresh_days_left < 0 }
 
 pub fn report_on(report: Posted, day: Date) -> Posted {
   spec limit = report.days_old + report.fresh_days_left
@@ -35,17 +40,24 @@ pub fn condition_on(condition: Condition, day: Date) -> Condition {
     result.status is :unknown
   }
 
-  latest = condition.latest.map(report => report_on(report, day))
-  status: Status = match latest {
-    some(report) if report.is_fresh => if report.finding is :water(_, :flowing) {
-      :flowing
-    } else {
-      :dry
-    }
-    else => :unknown
-  }
+  latest = condition.latest else return Condition { ..condition, status: :unknown }
+  aged = report_on(latest, day)
+  status = water.judge_by_latest(sighting_in(aged), calendar_of(aged))
+  Condition { ..condition, status, latest: aged }
+}
 
-  Condition { ..condition, status, latest }
+fn sighting_in(report: Posted) -> Sighting {
+  flow: Flow = if report.finding is :water(_, :flowing) { :flowing } else { :dry }
+  Sighting { day: report.seen_on, flow }
+}
+
+// The calendar by which the report's age was counted.
+fn calendar_of(report: Posted) -> Calendar {
+  limit = report.days_old + report.fresh_days_left
+  Calendar {
+    today: heard_on(report) else panic("the server sent it on some day"),
+    fresh_days: FreshDays.of(limit) else panic("the server counted by the trail's limit"),
+  }
 }
 
 pub fn obstacle_on(obstacle: Obstacle, day: Date) -> Obstacle {
@@ -100,7 +112,7 @@ fn note_on(note: Note, day: Date) -> Note {
 fn has_lapsed(note: Note) -> Bool {
   match note.subject {
     :spring(_) => false
-    :obstacle(it) => it.is_cleared and it.deciding.fresh_days_left < 0
-    :tip(report) => report.fresh_days_left < 0
+    :obstacle(it) => it.is_cleared and is_stale(it.deciding)
+    :tip(report) => is_stale(report)
   }
 }

@@ -1,5 +1,6 @@
 // How a fallen tree or a closure is shown, wherever it appears.
 import ../../src/obstacles { Obstacle }
+import ./aging
 import ./follow_up_buttons { FollowUpButtons }
 import ./headings { place }
 import ./report_views { Testimony }
@@ -9,7 +10,7 @@ pub view ObstacleBody(obstacle: Obstacle) {
     <p class="headline">
       <a href="/obstacles/{obstacle.id}"><strong>{headings.of_obstacle(obstacle)}</strong></a>
       <span class="muted">{place(obstacle.deciding.span)}</span>
-      if obstacle.deciding.fresh_days_left < 0 { <span class="badge">"Stale"</span> }
+      if aging.is_stale(obstacle.deciding) { <span class="badge">"Stale"</span> }
     </p>
     if obstacle.is_reported_open { <ReportedOpen/> }
     if not obstacle.first_remark.is_blank() {

@@ -55,7 +55,7 @@ fn ObstacleRow.new(obstacle: Obstacle) -> ObstacleRow {
     north: deciding.span.north,
     remarks: [first_remark, deciding.remark].filter(it => not it.is_blank()).join(" · "),
     days_old: deciding.days_old,
-    is_stale: deciding.fresh_days_left < 0,
+    is_stale: aging.is_stale(deciding),
     is_reported_open,
   }
 }

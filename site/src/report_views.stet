@@ -57,7 +57,7 @@ pub view ReportBody(report: Posted, children: view() = view() {}) {
       match report.withdrawal {
         some(:by_writer) => <span class="badge">"You withdrew this"</span>
         some(:by_ranger) => <span class="badge warning">"A ranger withdrew this"</span>
-        none => if report.fresh_days_left < 0 { <span class="badge">"Stale"</span> }
+        none => if aging.is_stale(report) { <span class="badge">"Stale"</span> }
       }
     </p>
     <Testimony report={report}>children()</Testimony>
