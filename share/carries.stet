@@ -1,7 +1,7 @@
 // A carry is a dry stretch as a hiker meets it, with a name for each end.
 import ./miles { Mile, Span }
 import ./pins { Pin }
-import ./stretches { Source }
+import ./stretches
 import ./walks { Direction, Walk }
 
 // The names of the trail's ends, and how far apart they are.
@@ -87,7 +87,7 @@ spec fn is_longest_marked(carried: [Carry]) -> Bool {
 pub fn ahead(walk: Walk, trail: Ends, springs: [Pin]) -> List<Carry> {
   claim if walk.mile <= trail.length { are_ahead(result, walk, trail, springs) }
 
-  spans = stretches.ahead(walk, trail.length, springs.map(source))
+  spans = stretches.ahead(walk, trail.length, springs)
   prove every j in 0..spans.size {
     every i in 0..j {
       if walk.direction is :northbound {
@@ -119,16 +119,7 @@ pub fn ahead(walk: Walk, trail: Ends, springs: [Pin]) -> List<Carry> {
 pub fn end_to_end(trail: Ends, springs: [Pin]) -> List<Carry> {
   claim are_end_to_end(result, trail, springs)
 
-  describe(
-    stretches.within(Span.between(0, trail.length), springs.map(source)),
-    :northbound,
-    trail,
-    springs,
-  )
-}
-
-fn source(pin: Pin) -> Source {
-  Source { mile: pin.mile, status: pin.status, is_in_closure: pin.is_in_closure }
+  describe(stretches.within(Span.between(0, trail.length), springs), :northbound, trail, springs)
 }
 
 fn describe(spans: [Span], direction: Direction, trail: Ends, springs: [Pin]) -> List<Carry> {
@@ -142,7 +133,7 @@ fn describe(spans: [Span], direction: Direction, trail: Ends, springs: [Pin]) ->
   claim if spans.all_distinct(span => span.south) { is_longest_marked(result) }
 
   longest = stretches.longest(spans)
-  unknown = springs.map(source).filter(it => it.status is :unknown)
+  unknown = unknown_miles(springs)
   spans.map(span => {
     (from, to) = if direction is :northbound {
       (span.south, span.north)
@@ -155,9 +146,21 @@ fn describe(spans: [Span], direction: Direction, trail: Ends, springs: [Pin]) ->
       to: stop_at(to, trail, springs),
       length: span.length(),
       is_longest: longest == span,
-      unknown_springs: unknown.count(it => span.south < it.mile < span.north),
+      unknown_springs: unknown.count(mile => span.south < mile < span.north),
     }
   })
+}
+
+// A loop spares the copy of each pin that `filter` would make.
+fn unknown_miles(springs: [Pin]) -> List<Mile> {
+  claim result == springs.filter(it => it.status is :unknown).map(it => it.mile)
+
+  var found = List<Mile>()
+  for it in springs {
+    if it.status is :unknown { found.push(it.mile) }
+  }
+
+  found
 }
 
 fn stop_at(mile: Mile, trail: Ends, springs: [Pin]) -> Stop {

@@ -1,29 +1,25 @@
 // The dry stretches between dependable springs. A stretch is a Span, which has no direction, so
 // it's as long one way as the other.
 import ./miles { Mile, Span }
+import ./pins { Pin }
 import ./walks { Direction, Walk }
-import ./water { Status }
 
-pub data Source { mile: Mile, status: Status, is_in_closure: Bool }
-
-fn Source.is_dependable(self) -> Bool { water.is_dependable(@status, @is_in_closure) }
-
-spec fn has_water_at(mile: Mile, sources: [Source]) -> Bool {
-  any source in sources { source.mile == mile and source.is_dependable() }
+spec fn has_water_at(mile: Mile, springs: [Pin]) -> Bool {
+  any spring in springs { spring.mile == mile and spring.is_dependable() }
 }
 
 // A dry stretch has no dependable water inside it, and only ends at such water or an end of
 // `whole`.
-spec fn is_dry_stretch(stretch: Span, whole: Span, sources: [Source]) -> Bool {
+spec fn is_dry_stretch(stretch: Span, whole: Span, springs: [Pin]) -> Bool {
   whole.south <= stretch.south < stretch.north <= whole.north
-    and (stretch.south == whole.south or has_water_at(stretch.south, sources))
-    and (stretch.north == whole.north or has_water_at(stretch.north, sources))
-    and is_waterless(stretch, sources)
+    and (stretch.south == whole.south or has_water_at(stretch.south, springs))
+    and (stretch.north == whole.north or has_water_at(stretch.north, springs))
+    and is_waterless(stretch, springs)
 }
 
-spec fn is_waterless(span: Span, sources: [Source]) -> Bool {
-  every source in sources {
-    if span.south < source.mile < span.north { not source.is_dependable() }
+spec fn is_waterless(span: Span, springs: [Pin]) -> Bool {
+  every spring in springs {
+    if span.south < spring.mile < span.north { not spring.is_dependable() }
   }
 }
 
@@ -36,8 +32,8 @@ spec fn divide(stretches: [Span], whole: Span) -> Bool {
 }
 
 // Cuts `whole` at each dependable spring, from south to north.
-pub fn within(whole: Span, sources: [Source]) -> List<Span> {
-  claim every stretch in result { is_dry_stretch(stretch, whole, sources) }
+pub fn within(whole: Span, springs: [Pin]) -> List<Span> {
+  claim every stretch in result { is_dry_stretch(stretch, whole, springs) }
   claim divide(result, whole)
   claim every mile: Mile {
     if whole.south <= mile < whole.north {
@@ -46,23 +42,21 @@ pub fn within(whole: Span, sources: [Source]) -> List<Span> {
   }
 
   var found = List<Span>(), start = whole.south
-  sorted = sources.sorted_by(it => it.mile)
-  for at, source in sorted {
+  watered = water_miles(springs)
+  for at, mile in watered {
     invariant start == (found.last()?.north else whole.south)
       and whole.south <= start <= whole.north
 
     // The next stretch begins at water, unless it's the first.
-    invariant start == whole.south or has_water_at(start, sources)
+    invariant start == whole.south or has_water_at(start, springs)
 
     // The proof only just passes without this.
-    invariant every stretch in found { is_dry_stretch(stretch, whole, sources) }
-    invariant every i in 0..at {
-      if start < sorted[i].mile < whole.north { not sorted[i].is_dependable() }
-    }
+    invariant every stretch in found { is_dry_stretch(stretch, whole, springs) }
+    invariant every i in 0..at { not (start < watered[i] < whole.north) }
 
-    if source.is_dependable() and start < source.mile < whole.north {
-      found.push(Span { south: start, north: source.mile })
-      start = source.mile
+    if start < mile < whole.north {
+      found.push(Span { south: start, north: mile })
+      start = mile
     }
   }
 
@@ -70,22 +64,36 @@ pub fn within(whole: Span, sources: [Source]) -> List<Span> {
   found
 }
 
+// The miles of the dependable springs, from south to north.
+fn water_miles(springs: [Pin]) -> List<Mile> {
+  claim every mile in result { has_water_at(mile, springs) }
+  claim every spring in springs {
+    if spring.is_dependable() { result.has(spring.mile) }
+  }
+
+  claim every j in 0..result.size {
+    every i in 0..j { result[i] <= result[j] }
+  }
+
+  springs.filter_map(it => if it.is_dependable() { some(it.mile) } else { none }).sorted()
+}
+
 // The stretches that the hiker sets foot on in the coming days, in order. The first begins where
 // they stand, and the last may go on long after those days.
-pub fn ahead(walk: Walk, length: Mile, sources: [Source]) -> List<Span> {
-  claim every stretch in result { is_dry_stretch(stretch, walk.remaining(length), sources) }
+pub fn ahead(walk: Walk, length: Mile, springs: [Pin]) -> List<Span> {
+  claim every stretch in result { is_dry_stretch(stretch, walk.remaining(length), springs) }
   claim if walk.mile <= length { fill_the_days(result, walk, length) }
 
   // No waterless ground that the hiker will start across is left out, or shown in pieces.
   claim every ground: Span {
-    if will_cross(walk, length, ground) and is_waterless(ground, sources) {
+    if will_cross(walk, length, ground) and is_waterless(ground, springs) {
       any stretch in result {
         stretch.south <= ground.south and ground.north <= stretch.north
       }
     }
   }
 
-  begun_in_order(walk, length, within(walk.remaining(length), sources))
+  begun_in_order(walk, length, within(walk.remaining(length), springs))
 }
 
 // The hiker starts each stretch in the coming days. The first begins where they stand, and each of
@@ -183,9 +191,9 @@ pub fn longest(stretches: [Span]) -> Span? {
 }
 
 // The harm: a hiker who carries enough for the longest stretch never meets a longer one.
-pub proof fn longest_is_never_too_short(walk: Walk, length: Mile, sources: [Source], ground: Span) {
-  claim if will_cross(walk, length, ground) and is_waterless(ground, sources) {
-    longest(ahead(walk, length, sources)) is some(told)
+pub proof fn longest_is_never_too_short(walk: Walk, length: Mile, springs: [Pin], ground: Span) {
+  claim if will_cross(walk, length, ground) and is_waterless(ground, springs) {
+    longest(ahead(walk, length, springs)) is some(told)
       and told.length() >= ground.north - ground.south
   }
 }
@@ -196,12 +204,12 @@ pub proof fn stretches_match_in_either_direction(
   one: Walk,
   other: Walk,
   length: Mile,
-  sources: [Source],
+  springs: [Pin],
 ) {
   require one.mile <= length and other.mile <= length
 
-  claim every ours in ahead(one, length, sources) {
-    every theirs in ahead(other, length, sources) {
+  claim every ours in ahead(one, length, springs) {
+    every theirs in ahead(other, length, springs) {
       if ours.south < theirs.north and theirs.south < ours.north {
         ours.overlap(other.remaining(length)) == theirs.overlap(one.remaining(length))
       }
@@ -210,12 +218,12 @@ pub proof fn stretches_match_in_either_direction(
 }
 
 // A hiker who crosses a stretch and turns round is told that the same stretch is ahead of them.
-pub proof fn the_way_back_is_as_long(there: Walk, back: Walk, length: Mile, sources: [Source]) {
+pub proof fn the_way_back_is_as_long(there: Walk, back: Walk, length: Mile, springs: [Pin]) {
   require there.mile <= length and there.direction != back.direction
 
-  claim every i, stretch in ahead(there, length, sources) {
+  claim every i, stretch in ahead(there, length, springs) {
     if i > 0 and back.mile == end_of(stretch, there.direction) {
-      ahead(back, length, sources).first() == stretch
+      ahead(back, length, springs).first() == stretch
     }
   }
 }

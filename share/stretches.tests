@@ -1,21 +1,28 @@
-const sources = [
-  Source { mile: 70, status: :flowing, is_in_closure: false },
-  Source { mile: 10, status: :flowing, is_in_closure: false },
-  Source { mile: 45, status: :unknown, is_in_closure: false },
-  Source { mile: 25.5, status: :flowing, is_in_closure: false },
-  Source { mile: 25.5, status: :flowing, is_in_closure: false },
-  Source { mile: 50, status: :flowing, is_in_closure: true },
-  Source { mile: 60, status: :dry, is_in_closure: false },
+import ./water { Status }
+
+fn pin(mile: Mile, status: Status, is_in_closure: Bool) -> Pin {
+  Pin { id: "{mile}", name: "Spring {mile}", mile, status, is_in_closure, latest: none }
+}
+
+const sample_springs = [
+  pin(70, :flowing, is_in_closure: false),
+  pin(10, :flowing, is_in_closure: false),
+  pin(45, :unknown, is_in_closure: false),
+  pin(25.5, :flowing, is_in_closure: false),
+  pin(25.5, :flowing, is_in_closure: false),
+  pin(50, :flowing, is_in_closure: true),
+  pin(60, :dry, is_in_closure: false),
 ]
 
 fn ends(stretches: [Span]) -> Text { stretches.map(it => "{it.south}-{it.north}").join(" ") }
 
 fn walked(mile: Mile, direction: walks.Direction, pace: walks.Pace) -> Text {
-  ends(ahead(Walk { mile, direction, pace, days: 2 }, 100, sources))
+  ends(ahead(Walk { mile, direction, pace, days: 2 }, 100, sample_springs))
 }
 
 test "only flowing springs outside closures cut the trail" {
-  expect ends(within(Span.between(0, 100), sources)) == "0.0-10.0 10.0-25.5 25.5-70.0 70.0-100.0"
+  expect ends(within(Span.between(0, 100), sample_springs))
+    == "0.0-10.0 10.0-25.5 25.5-70.0 70.0-100.0"
   expect ends(within(Span.between(0, 100), [])) == "0.0-100.0"
 }
 
@@ -42,7 +49,7 @@ type NearMile = Mile where it <= 9
 test "two hikers who walk the trail from opposite ends get the same stretches" (
   found: List<(NearMile, Status, Bool)>,
 ) {
-  springs = found.map(((mile, status, is_in_closure)) => Source { mile, status, is_in_closure })
+  springs = found.map(((mile, status, is_in_closure)) => pin(mile, status, is_in_closure))
   north = ahead(Walk { mile: 0, direction: :northbound, pace: 3, days: 3 }, 9, springs)
   south = ahead(Walk { mile: 9, direction: :southbound, pace: 3, days: 3 }, 9, springs)
   expect north == south.reversed()
@@ -58,7 +65,7 @@ test "the stretches between any two springs are the same from either one" (
   there = Walk { mile: start, direction: :northbound, pace, days }
   back = Walk { ..there, mile: there.mile_after(days, 9_999.9), direction: :southbound }
   springs = (found + [(there.mile, :flowing, false), (back.mile, :flowing, false)]).map(
-    ((mile, status, is_in_closure)) => Source { mile, status, is_in_closure }
+    ((mile, status, is_in_closure)) => pin(mile, status, is_in_closure)
   )
   north = ahead(there, 9_999.9, springs)
 
