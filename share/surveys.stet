@@ -1,4 +1,5 @@
 // What's known of a piece of the trail, and the strips that are drawn from that.
+import format { Flat }
 import time { Date }
 import ./carries { Carry, Ends, Stop }
 import ./miles { Mile, Span }
@@ -15,20 +16,14 @@ pub data Survey {
   closures: List<Span>,
 }
 
-// A piece of the trail with all that's drawn on it. The last carry may run on past `span`.
-pub data Strip {
-  calendar: Calendar,
-  trail: Ends,
-  span: Span,
-  direction: Direction,
-  carries: List<Carry>,
-  pins: List<Pin>,
-  closures: List<Span>,
-}
+// A survey with the carries that are drawn over it. The last may run on past its span.
+//
+// `Flat` sends the survey's fields as the strip's own, which is how a tab that has been open since
+// an earlier release reads them.
+pub data Strip { flat_survey: Flat<Survey>, direction: Direction, carries: List<Carry> }
 
-pub fn Strip.survey(self) -> Survey {
-  Survey { calendar: @calendar, trail: @trail, span: @span, pins: @pins, closures: @closures }
-}
+pub fn Strip.survey(self) -> read Survey { @flat_survey.value }
+pub fn Strip.span(self) -> Span { @survey().span }
 
 // Whether this has just what `whole` does in its span.
 pub spec fn Survey.is_part_of(self, whole: Survey) -> Bool {
@@ -59,7 +54,8 @@ fn Survey.within(self, span: Span) -> Survey {
 }
 
 pub fn Survey.end_to_end(self) -> Strip {
-  claim result.survey().is_part_of(self) and result.span == Span { south: 0, north: @trail.length }
+  claim result.survey().is_part_of(self)
+    and result.span() == Span { south: 0, north: @trail.length }
   claim carries.are_end_to_end(result.carries, @trail, @pins)
 
   @within(Span.between(0, @trail.length)).draw(:northbound, carries.end_to_end(@trail, @pins))
@@ -77,7 +73,7 @@ pub fn Survey.ahead(self, walk: Walk) -> Strip {
   claim result.survey().is_part_of(self) and result.direction == walk.direction
   claim if walk.mile <= @trail.length {
     carries.are_ahead(result.carries, walk, @trail, @pins)
-      and covers_the_days(result.span, walk, @trail.length)
+      and covers_the_days(result.span(), walk, @trail.length)
   }
 
   carried = carries.ahead(walk, @trail, @pins)
@@ -85,16 +81,8 @@ pub fn Survey.ahead(self, walk: Walk) -> Strip {
   @within(span_to_draw(walk, @trail.length, last_stop)).draw(walk.direction, carried)
 }
 
-fn Survey.draw(self, direction: Direction, take carried: List<Carry>) -> Strip {
-  Strip {
-    calendar: @calendar,
-    trail: @trail,
-    span: @span,
-    direction,
-    carries: carried,
-    pins: @pins,
-    closures: @closures,
-  }
+fn Survey.draw(take self, direction: Direction, take carried: List<Carry>) -> Strip {
+  Strip { flat_survey: Flat(self), direction, carries: carried }
 }
 
 // The drawing goes on to the end of the last carry, unless that would squeeze the coming days into

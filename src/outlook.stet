@@ -36,7 +36,7 @@ spec fn is_right(outlook: Outlook, walk: Walk, db: State, calendar: Calendar) ->
         springs.map(strips.pin_for),
       )
       and outlook.strip.direction == walk.direction
-      and surveys.covers_the_days(outlook.strip.span, walk, described.length)
+      and surveys.covers_the_days(outlook.strip.span(), walk, described.length)
       and strips.has_pins_for(outlook.strip, springs)
       and strips.has_the_closures(outlook.strip, db)
       and any posted: Notices {
@@ -78,7 +78,7 @@ export query mine(user: User, db: State, now: Now) -> Outlook? {
   claim if succeeds and result is some(outlook) {
     db.trail?.length == outlook.kept.trail.length
       and outlook.walk.mile <= outlook.kept.trail.length
-      and outlook.strip.calendar == trail.calendar(db, now)
+      and outlook.strip.survey().calendar == trail.calendar(db, now)
       and strips.stays_true(outlook.kept, db, trail.calendar(db, now))
   }
 

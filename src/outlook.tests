@@ -158,7 +158,7 @@ fn look_past_old_reports(finding: Finding, withdrawn_by: Text?) {
 
   tasks.isolated(limits: tasks.Limits { memory: 500_000 }, () => {
     expect mine(ann, db, Moment.epoch())?.days.sum(day => day.notes.size) == 1
-    expect strips.whole_trail(ann, db, Moment.epoch()).pins.size == 1
+    expect strips.whole_trail(ann, db, Moment.epoch()).survey().pins.size == 1
   })
 }
 

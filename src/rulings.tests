@@ -111,7 +111,7 @@ test "the notes and the stretches are what a plain reading of the rules gives" (
   }
 
   expect ahead.strip.carries[0].to.mile == (if is_creek_closed { 120 } else { 38 })
-  expect ahead.strip.closures.is_empty() != is_creek_closed
+  expect ahead.strip.survey().closures.is_empty() != is_creek_closed
 }
 
 test "an outlook is just as if no withdrawn follow-up had been posted" (history: List<Said>) {

@@ -15,12 +15,12 @@ import ./trail
 pub spec fn has_pins_for(strip: Strip, springs: [Condition]) -> Bool {
   opaque
 
-  (every pin in strip.pins {
-    strip.span.south <= pin.mile <= strip.span.north and any it in springs { marks(pin, it) }
+  (every pin in strip.survey().pins {
+    strip.span().south <= pin.mile <= strip.span().north and any it in springs { marks(pin, it) }
   })
     and every it in springs {
-      if strip.span.south <= it.spring.details.mile <= strip.span.north {
-        any pin in strip.pins { marks(pin, it) }
+      if strip.span().south <= it.spring.details.mile <= strip.span().north {
+        any pin in strip.survey().pins { marks(pin, it) }
       }
     }
 }
@@ -29,16 +29,16 @@ pub spec fn has_pins_for(strip: Strip, springs: [Condition]) -> Bool {
 pub spec fn has_the_closures(strip: Strip, db: State) -> Bool {
   opaque
 
-  (every part in strip.closures {
+  (every part in strip.survey().closures {
     any closed: Span {
-      rulings.is_closed(closed, db) and is_part_of(part, closed, strip.span)
+      rulings.is_closed(closed, db) and is_part_of(part, closed, strip.span())
     }
   })
     and every closed: Span {
       if rulings.is_closed(closed, db)
-          and closed.south <= strip.span.north
-          and strip.span.south <= closed.north {
-        any part in strip.closures { is_part_of(part, closed, strip.span) }
+          and closed.south <= strip.span().north
+          and strip.span().south <= closed.north {
+        any part in strip.survey().closures { is_part_of(part, closed, strip.span()) }
       }
     }
 }
@@ -164,18 +164,20 @@ pub proof fn a_part_stays_true(part: Survey, whole: Survey, db: State) {
 export query whole_trail(user: User, db: State, now: Now) -> Strip {
   claim succeeds == (db.trail is not none)
   claim if succeeds and db.trail is some(whole) {
-    result.span.south == 0 and result.span.north == whole.length and any judged: List<Condition> {
-      conditions.are_all_judged(judged, db, trail.calendar(db, now))
-        and carries.are_end_to_end(result.carries, ends_of(whole), judged.map(pin_for))
-        and has_pins_for(result, judged)
-    }
+    result.span().south == 0
+      and result.span().north == whole.length
+      and any judged: List<Condition> {
+        conditions.are_all_judged(judged, db, trail.calendar(db, now))
+          and carries.are_end_to_end(result.carries, ends_of(whole), judged.map(pin_for))
+          and has_pins_for(result, judged)
+      }
   }
 
   claim if succeeds { has_the_closures(result, db) }
   claim if succeeds {
-    result.calendar == trail.calendar(db, now)
-      and counts_on_sure_water(result, db, result.calendar)
-      and stays_true(result.survey(), db, result.calendar)
+    result.survey().calendar == trail.calendar(db, now)
+      and counts_on_sure_water(result, db, result.survey().calendar)
+      and stays_true(result.survey(), db, result.survey().calendar)
   }
 
   (described, calendar) = (trail.saved(db), trail.calendar(db, now))

@@ -64,6 +64,9 @@ def check_board():
         longest = [carry for carry in strip["carries"] if carry["is_longest"]]
         assert [(carry["from"]["mile"], carry["to"]["mile"]) for carry in longest] == [ends]
 
+        # Tabs that were opened before a deploy read these names.
+        assert set(strip) == {"calendar", "trail", "span", "pins", "closures", "direction", "carries"}
+
 
 def follow_up_trees():
     """Clears every other tree, and confirms the rest."""

@@ -69,24 +69,25 @@ pub fn position_on(saved: Saved, day: Date) -> Saved {
 }
 
 pub fn whole_trail_on(strip: Strip, day: Date) -> Strip {
-  claim if day > strip.calendar.today {
+  claim if day > strip.survey().calendar.today {
     every carry in result.carries {
       if carry.to.landmark is :spring(_) { strip.survey().has_water_on(day, carry.to.mile) }
     }
   }
 
-  if day <= strip.calendar.today { return strip }
+  if day <= strip.survey().calendar.today { return strip }
   strip.survey().end_to_end_on(day)
 }
 
 pub fn outlook_on(heard: Outlook, day: Date) -> Outlook {
-  claim if day > heard.strip.calendar.today and heard.walk.mile <= heard.kept.trail.length {
+  claim if day > heard.strip.survey().calendar.today
+      and heard.walk.mile <= heard.kept.trail.length {
     every carry in result.strip.carries {
       if carry.to.landmark is :spring(_) { heard.kept.has_water_on(day, carry.to.mile) }
     }
   }
 
-  if day <= heard.strip.calendar.today { return heard }
+  if day <= heard.strip.survey().calendar.today { return heard }
   strip = heard.kept.ahead_on(heard.walk, day)
   later = notes_on(heard.farther, day).filter(
     note => note.subject is :spring(it)

@@ -54,7 +54,7 @@ view Ahead(heard: News) {
   live ahead = heard.ahead.map(it => aging.outlook_on(it, last_news.today))
 
   <title>"The trail ahead"</title>
-  <NewsFrom day={heard.ahead?.strip.calendar.today}/>
+  <NewsFrom day={heard.ahead?.strip.survey().calendar.today}/>
   match (heard.details, @position) {
     (none, _) => <NoTrailYet/>
     (some(described), none) => <FirstVisit trail={described}/>
@@ -78,8 +78,8 @@ view FirstVisit(trail: Details) {
     </hgroup>
   </header>
   <div class="card short-form"><PositionForm saved={none} trail={trail} on.close={}/></div>
-  <NewsFrom day={@heard?.calendar.today}/>
-  if @whole_trail is some(strip) and not strip.pins.is_empty() {
+  <NewsFrom day={@heard?.survey().calendar.today}/>
+  if @whole_trail is some(strip) and not strip.survey().pins.is_empty() {
     <section>
       <h2>"Water today, from {trail.south_end} to {trail.north_end}"</h2>
       <StripChart strip={strip}/>

@@ -31,7 +31,7 @@ view SpringsScreen() at "/springs" in Shell {
   known = @details else return
 
   <title>"Springs"</title>
-  <NewsFrom day={@heard_strip.calendar.today}/>
+  <NewsFrom day={@heard_strip.survey().calendar.today}/>
   <NewsFrom day={@heard_listed.filter_map(it => aging.heard_on(it.latest)).first()}/>
   <header>
     <hgroup>

@@ -13,7 +13,7 @@ const miles_between_posts = 25
 
 pub view StripChart(strip: Strip, days: List<Day> = []) {
   room_for_posts = if days.is_empty() {
-    strip.span.length().to_int(:half_up) * pixels_per_mile
+    strip.span().length().to_int(:half_up) * pixels_per_mile
   } else {
     0
   }
@@ -22,7 +22,7 @@ pub view StripChart(strip: Strip, days: List<Day> = []) {
     <div class="scroller">
       <div
         class="chart"
-        style.min-width="{max(strip.pins.size * pixels_per_spring, room_for_posts)}px"
+        style.min-width="{max(strip.survey().pins.size * pixels_per_spring, room_for_posts)}px"
       >
         <div class="arches">
           for carry in strip.carries key carry.from.mile.units {
@@ -42,13 +42,13 @@ pub view StripChart(strip: Strip, days: List<Day> = []) {
           <DayBars strip={strip} days={days}/>
         }
         <div class="ends" class.southbound={strip.direction is :southbound}>
-          <span>"mile {strip.span.south}"</span><span>"mile {strip.span.north}"</span>
+          <span>"mile {strip.span().south}"</span><span>"mile {strip.span().north}"</span>
         </div>
       </div>
     </div>
     <figcaption>
       <span><i class="pin is-flowing"></i>"Flowing"</span>
-      if strip.pins.any(pin => look(pin.status, pin.is_in_closure) == "shut") {
+      if strip.survey().pins.any(pin => look(pin.status, pin.is_in_closure) == "shut") {
         <span><i class="pin is-shut"></i>"Flowing, but closed"</span>
       }
       <span><i class="pin is-dry"></i>"Dry"</span>
@@ -61,7 +61,7 @@ pub view StripChart(strip: Strip, days: List<Day> = []) {
 
 view Arch(strip: Strip, carry: Carry) {
   left = position(strip, carry.from.mile)
-  runs_on = not strip.span.has(carry.to.mile) or carry.to.landmark is :end_of_news
+  runs_on = not strip.span().has(carry.to.mile) or carry.to.landmark is :end_of_news
   longest = strip.carries.first_where(it => it.is_longest)?.length else carry.length
   words = "{at_least(carry)}{carry.length} mi from {stop_name(carry.from)} to {stop_name(carry.to)}"
 
@@ -86,7 +86,7 @@ view Arch(strip: Strip, carry: Carry) {
 // The keyboard skips the springs here, since there may be hundreds and the lists link to them too.
 view Ground(strip: Strip) {
   <div class="ground">
-    for i, closure in strip.closures key i {
+    for i, closure in strip.survey().closures key i {
       left = min(position(strip, closure.south), position(strip, closure.north))
       <span
         class="closed"
@@ -94,7 +94,7 @@ view Ground(strip: Strip) {
         style.width="{percent(strip, closure.length())}%"
       ></span>
     }
-    for pin in strip.pins {
+    for pin in strip.survey().pins {
       warning = if pin.is_in_closure { ", in a closure" } else { "" }
       words = "{pin.name}, mile {pin.mile}: {pin.status.name}{warning}"
       <a
@@ -114,7 +114,7 @@ view SpringName(strip: Strip, stop: Stop) {
   :spring(name) = stop.landmark else return
   left = position(strip, stop.mile)
 
-  if not strip.span.has(stop.mile) {
+  if not strip.span().has(stop.mile) {
     <span class="leftward beyond">"{name} →"</span>
   } else if left < 50.0 {
     <span class="rightward" style.margin-left="{left}%">{name}</span>
@@ -138,7 +138,7 @@ view DayBars(strip: Strip, days: List<Day>) {
 
 view Mileposts(strip: Strip) {
   <div class="mileposts">
-    for number in 1..=strip.span.north.to_int(:down) / miles_between_posts key number {
+    for number in 1..=strip.span().north.to_int(:down) / miles_between_posts key number {
       mile = Mile.of(Miles(number * miles_between_posts)) else continue
       <span style.left="{position(strip, mile)}%">"{number * miles_between_posts}"</span>
     }
@@ -147,12 +147,10 @@ view Mileposts(strip: Strip) {
 
 // How far a place is from the left edge, in percent.
 fn position(strip: Strip, mile: Mile) -> F64 {
-  percent(
-    strip,
-    if strip.direction is :northbound { mile - strip.span.south } else { strip.span.north - mile },
-  )
+  span = strip.span()
+  percent(strip, if strip.direction is :northbound { mile - span.south } else { span.north - mile })
 }
 
 fn percent(strip: Strip, distance: Miles) -> F64 {
-  F64(100 * distance.units) / F64(strip.span.length().units)
+  F64(100 * distance.units) / F64(strip.span().length().units)
 }
