@@ -2,14 +2,32 @@
 // test the user themselves.
 import calls
 import time { Date }
-import server/backend { User }
+import server/backend { Staff, User }
 import server/private_rows
 import server/store
-import ./roles
+import ./roles { Role }
 import ./state { Position, Report, Spring, State, max_daily_reports }
 
+pub fn is_ranger(user: User) -> Bool { roles.is_ranger(user.role) }
+pub fn is_admin(user: User) -> Bool { roles.is_admin(user.role) }
+
 pub fn check_ranger(user: User) {
-  if not roles.is_ranger(user.role) { fail calls.forbidden("Only a ranger can do that.") }
+  if not is_ranger(user) { fail calls.forbidden("Only a ranger can do that.") }
+}
+
+// ## Accounts
+
+// Stet's `members` refuses any other change, so this only says whether to offer one.
+pub fn may_change_account(staff: Staff, id: Str, rank: Int) -> Bool {
+  rank < staff.role or (rank == staff.role and roles.is_admin(staff.role) and id != staff.id)
+}
+
+pub fn check_may_give_roles(staff: Staff) {
+  if not roles.is_admin(staff.role) { fail calls.forbidden("You aren't allowed to do that.") }
+}
+
+pub fn check_may_invite(staff: Staff, role: Role) {
+  if role is not :hiker { check_may_give_roles(staff) }
 }
 
 // ## Springs
@@ -56,13 +74,13 @@ pub fn has_posted(db: State, user: User, draft_id: Str) -> Bool {
 }
 
 pub fn has_posts_left(db: State, user: User, today: Date) -> Bool {
-  roles.is_ranger(user.role) or db.count_posts(user.id, today) < max_daily_reports
+  is_ranger(user) or db.count_posts(user.id, today) < max_daily_reports
 }
 
 pub fn may_withdraw(user: User, report: Report) -> Bool {
   claim result == (report.writer_id == user.id or user.role >= roles.Role.ranger.rank())
 
-  report.writer_id == user.id or roles.is_ranger(user.role)
+  report.writer_id == user.id or is_ranger(user)
 }
 
 pub fn report_to_withdraw(db: State, user: User, id: Str) -> Report {
@@ -102,7 +120,7 @@ pub fn writers_reports(
 }
 
 // The queries that give addresses take `Staff`, so this only says whether to offer one.
-pub fn may_see_addresses(user: User) -> Bool { roles.is_ranger(user.role) }
+pub fn may_see_addresses(user: User) -> Bool { is_ranger(user) }
 
 // ## Positions
 

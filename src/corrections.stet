@@ -88,7 +88,7 @@ export mutation correct_mile(
   db.reports.put(id, Report { ..report, withdrawn_by: user.id, replaced_by: new_id })
   db.reports.insert(new_id, Report {
     ..report,
-    is_from_ranger: roles.is_ranger(user.role),
+    is_from_ranger: access.is_ranger(user),
     finding,
     posted_on: today,
     replaced_by: none,

@@ -68,6 +68,19 @@ test "an admin can disable another, even the first, but not themselves" with sce
   })
 }
 
+test "a ranger is offered changes only to hikers, and an admin to anyone else" with scenarios {
+  play(() => {
+    ((rae, _), _, _) = (invited("rae", :ranger), invited("al", :admin), joined("bo"))
+    offered = [rae, signed_in("admin")].map(
+      staff => staff.send(Server.people.list())
+        .filter(it => it.may_change)
+        .map(it => it.name)
+        .sorted()
+    )
+    expect offered == [["bo"], ["al", "bo", "rae"]]
+  })
+}
+
 // ## A vandal
 
 // Two hikers are both named Sam. The first, who is returned, makes up water at two springs, and the

@@ -2,6 +2,7 @@
 import calls
 import time { Date }
 import server/backend { Now, Tx, User }
+import server/store
 import ../share/miles { Span }
 import ../share/water { Calendar }
 import ./access
@@ -148,15 +149,7 @@ export query about_spring(user: User, db: State, now: Now, id: Text, cursor: Tex
     every shown in result.reports { is_standing(shown, db, trail.calendar(db, now)) }
   }
 
-  calendar = trail.calendar(db, now)
-  newest_first = db.reports.all_by(it => it.spring_and_day).under(id).reversed()
-
-  // The index has no withdrawn reports, but a proof can't tell which rows are on a page of it.
-  page = newest_first.page(cursor, page_size, (key, report) => {
-    if access.is_public(report) { some(show(db, user, calendar, key, report)) } else { none }
-  })
-
-  ReportPage { reports: page.items, next: page.next }
+  history(db, user, now, db.reports.all_by(it => it.spring_and_day).under(id), cursor)
 }
 
 // The history of the tree or the closure with this id. The last to be seen comes first.
@@ -165,10 +158,21 @@ export query about_obstacle(user: User, db: State, now: Now, id: Text, cursor: T
     every shown in result.reports { is_standing(shown, db, trail.calendar(db, now)) }
   }
 
+  history(db, user, now, db.reports.all_by(it => it.obstacle_and_day).under(id), cursor)
+}
+
+fn history(
+  db: State,
+  user: User,
+  now: Moment,
+  take by_day: store.Iter<Text, Report, store.InMemory, store.ByIndex<(Text, Date)>>,
+  cursor: Str,
+) -> ReportPage {
   calendar = trail.calendar(db, now)
-  newest_first = db.reports.all_by(it => it.obstacle_and_day).under(id).reversed()
-  page = newest_first.page(cursor, page_size, (key, report) => {
-    if access.is_public(report) { some(show(db, user, calendar, key, report)) } else { none }
+
+  // The index has no withdrawn reports, but a proof can't tell which rows are on a page of it.
+  page = by_day.reversed().page(cursor, page_size, (id, report) => {
+    if access.is_public(report) { some(show(db, user, calendar, id, report)) } else { none }
   })
 
   ReportPage { reports: page.items, next: page.next }
@@ -244,7 +248,7 @@ pub fn save(
 
   check_posts_left(db, user, today)
   id = tx.new_id()
-  is_from_ranger = roles.is_ranger(user.role)
+  is_from_ranger = access.is_ranger(user)
   db.reports.insert(id, Report {
     writer_id: user.id,
     is_from_ranger,

@@ -1,6 +1,5 @@
 // Each account has one role, which is saved as its rank (`user.role`). An export that takes `Staff`
 // in place of `User` refuses anyone whose rank is below a ranger's.
-import calls
 
 pub type Role = hiker | ranger | admin
 
@@ -15,10 +14,6 @@ pub fn with_rank(rank: Int) -> Role {
   Role.all.filter(role => role.rank() <= rank).max_by(role => role.rank()) else :hiker
 }
 
-pub fn check_at_least(rank: Int, least: Role) {
-  if rank < least.rank() { fail calls.forbidden("You aren't allowed to do that.") }
-}
-
 // An admin is a ranger too.
 pub fn is_ranger(rank: Int) -> Bool {
   // The rules and the mutations both call this, so only this claim would notice a mistake in it.
@@ -28,3 +23,5 @@ pub fn is_ranger(rank: Int) -> Bool {
 
   rank >= Role.ranger.rank()
 }
+
+pub fn is_admin(rank: Int) -> Bool { rank >= Role.admin.rank() }
