@@ -39,9 +39,9 @@ spec fn is_right(outlook: Outlook, walk: Walk, db: State, calendar: Calendar) ->
       and surveys.covers_the_days(outlook.strip.span(), walk, described.length)
       and strips.has_pins_for(outlook.strip, springs)
       and strips.has_the_closures(outlook.strip, db)
-      and any posted: Notices {
-        itinerary.are_the_notices(posted, walk.coming(described.length), db, calendar)
-          and itinerary.is_itinerary(outlook.days, walk, described.length, springs, posted)
+      and any notices: Notices {
+        itinerary.are_the_notices(notices, walk.coming(described.length), db, calendar)
+          and itinerary.is_itinerary(outlook.days, walk, described.length, springs, notices)
           and every note in outlook.later {
             note.is_about_one_of(springs) and itinerary.is_right(note, walk)
           }
@@ -110,7 +110,7 @@ export query mine(user: User, db: State, now: Now) -> Outlook? {
   walk = Walk { ..saved, mile: min(saved.mile, described.length) }
   closed = rulings.closures(db)
   springs = conditions.of_listed(db, user, calendar, closed)
-  posted = itinerary.notices(db, user, calendar, walk.coming(described.length))
+  notices = itinerary.notices_in(db, user, calendar, walk.coming(described.length))
   survey = strips.survey(described, calendar, springs, closed)
   strip = survey.ahead(walk)
   proof strips.strip_is_drawn_rightly(strip, survey, springs, db)
@@ -130,7 +130,7 @@ export query mine(user: User, db: State, now: Now) -> Outlook? {
       and (i == strip.carries.size - 1 or walk.distance_to(carry.to.mile) < walk.pace * walk.days)
   }
 
-  days = itinerary.days(walk, described.length, springs, posted)
+  days = itinerary.days(walk, described.length, springs, notices)
   prove every it in springs {
     mile = it.spring.details.mile
     if it.is_dependable()
@@ -141,13 +141,13 @@ export query mine(user: User, db: State, now: Now) -> Outlook? {
       }
     }
   } by {
-    itinerary.water_in_reach_has_a_note(days, walk, described.length, springs, posted, it)
+    itinerary.water_in_reach_has_a_note(days, walk, described.length, springs, notices, it)
   }
 
   proof itinerary.the_uncleared_have_notes(
-    days, walk, described.length, springs, posted, db, calendar,
+    days, walk, described.length, springs, notices, db, calendar,
   )
-  proof itinerary.closed_days_say_so(days, walk, described.length, springs, posted, db, calendar)
+  proof itinerary.closed_days_say_so(days, walk, described.length, springs, notices, db, calendar)
   kept = survey.to_keep(walk, last_stop)
   proof strips.a_part_stays_true(kept, survey, db)
   Outlook {
