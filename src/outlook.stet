@@ -13,6 +13,8 @@ import ./state { State }
 import ./strips
 import ./trail
 
+part proofs/outlook
+
 // `later` has the water that ends the last carry, if that's past the coming days. The rest is for
 // a screen that loses its signal: `farther` has the notes of `kept`'s springs past those days.
 pub data Outlook {
@@ -22,37 +24,6 @@ pub data Outlook {
   walk: Walk,
   kept: Survey,
   farther: List<Note>,
-}
-
-// Whether `outlook` is what the saved springs and reports call for, on this walk.
-spec fn is_right(outlook: Outlook, walk: Walk, db: State, calendar: Calendar) -> Bool {
-  described = db.trail else return false
-  any springs: List<Condition> {
-    conditions.are_all_judged(springs, db, calendar)
-      and carries.are_ahead(
-        outlook.strip.carries,
-        walk,
-        strips.ends_of(described),
-        springs.map(strips.pin_for),
-      )
-      and outlook.strip.direction == walk.direction
-      and surveys.covers_the_days(outlook.strip.span(), walk, described.length)
-      and strips.has_pins_for(outlook.strip, springs)
-      and strips.has_the_closures(outlook.strip, db)
-      and any notices: Notices {
-        itinerary.are_the_notices(notices, walk.coming(described.length), db, calendar)
-          and itinerary.is_itinerary(outlook.days, walk, described.length, springs, notices)
-          and every note in outlook.later {
-            note.is_about_one_of(springs) and itinerary.is_right(note, walk)
-          }
-      }
-  }
-}
-
-spec fn Outlook.notes_water_at(self, mile: Mile) -> Bool {
-  (any note in @later { note.is_water_at(mile) }) or any day in @days {
-    any note in day.notes { note.is_water_at(mile) }
-  }
 }
 
 // This is none until the hiker has saved a position.
@@ -113,49 +84,44 @@ export query mine(user: User, db: State, now: Now) -> Outlook? {
   notices = itinerary.notices_in(db, user, calendar, walk.coming(described.length))
   survey = strips.survey(described, calendar, springs, closed)
   strip = survey.ahead(walk)
-  proof strips.strip_is_drawn_rightly(strip, survey, springs, db)
-  proof strips.pins_are_true(survey, springs, db)
-  prove every carry in strip.carries {
-    if carry.to.landmark is :spring(_) {
-      any it in springs {
-        it.is_dependable() and it.spring.details.mile == carry.to.mile
-      }
-    }
-  }
-
   last_stop = strip.carries.last()?.to.mile else walk.mile
-  prove every i, carry in strip.carries {
-    carry.to.mile <= described.length
-      and walk.distance_to(carry.to.mile) >= 0
-      and (i == strip.carries.size - 1 or walk.distance_to(carry.to.mile) < walk.pace * walk.days)
-  }
-
-  days = itinerary.days(walk, described.length, springs, notices)
-  prove every it in springs {
-    mile = it.spring.details.mile
-    if it.is_dependable()
-        and mile <= described.length
-        and 0 <= walk.distance_to(mile) <= walk.pace * walk.days {
-      any day in days {
-        any note in day.notes { note.is_water_at(mile) }
-      }
-    }
-  } by {
-    itinerary.water_in_reach_has_a_note(days, walk, described.length, springs, notices, it)
-  }
-
-  proof itinerary.the_uncleared_have_notes(
-    days, walk, described.length, springs, notices, db, calendar,
-  )
-  proof itinerary.closed_days_say_so(days, walk, described.length, springs, notices, db, calendar)
   kept = survey.to_keep(walk, last_stop)
-  proof strips.a_part_stays_true(kept, survey, db)
-  Outlook {
-    days,
-    later: itinerary.later_water(walk, last_stop, springs),
-    strip,
-    walk,
-    farther: itinerary.farther_springs(walk, kept.span, springs),
-    kept,
+  days = itinerary.days(walk, described.length, springs, notices)
+  later = itinerary.later_water(walk, last_stop, springs)
+  farther = itinerary.farther_springs(walk, kept.span, springs)
+
+  proof the_drawing_is_true(strip, kept, survey, springs, db)
+  proof the_days_have_every_warning(days, strip, walk, survey, springs, notices, db)
+  Outlook { days, later, strip, walk, kept, farther }
+}
+
+// Whether `outlook` is what the saved springs and reports call for, on this walk.
+spec fn is_right(outlook: Outlook, walk: Walk, db: State, calendar: Calendar) -> Bool {
+  described = db.trail else return false
+  any springs: List<Condition> {
+    conditions.are_all_judged(springs, db, calendar)
+      and carries.are_ahead(
+        outlook.strip.carries,
+        walk,
+        strips.ends_of(described),
+        springs.map(strips.pin_for),
+      )
+      and outlook.strip.direction == walk.direction
+      and surveys.covers_the_days(outlook.strip.span(), walk, described.length)
+      and strips.has_pins_for(outlook.strip, springs)
+      and strips.has_the_closures(outlook.strip, db)
+      and any notices: Notices {
+        itinerary.are_the_notices(notices, walk.coming(described.length), db, calendar)
+          and itinerary.is_itinerary(outlook.days, walk, described.length, springs, notices)
+          and every note in outlook.later {
+            note.is_about_one_of(springs) and itinerary.is_right(note, walk)
+          }
+      }
+  }
+}
+
+spec fn Outlook.notes_water_at(self, mile: Mile) -> Bool {
+  (any note in @later { note.is_water_at(mile) }) or any day in @days {
+    any note in day.notes { note.is_water_at(mile) }
   }
 }
