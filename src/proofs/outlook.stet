@@ -21,6 +21,7 @@ proof fn the_drawing_is_true(
     }
   }
 
+  // The prover can do without these, but they show where each claim comes from.
   strips.strip_is_drawn_rightly(strip, whole, springs, db)
   strips.pins_are_true(whole, springs, db)
   strips.a_part_stays_true(kept, whole, db)
