@@ -3,13 +3,11 @@ import widgets/dialog
 import widgets/toasts
 import ../../share/miles { Mile, Span }
 import ../../src/reports { Posted }
-import ./form_fields { ClosureFields, MilesField }
+import ./form_fields { ClosureEnds, FromMile, MilesField, ToMile }
 import ./headings { place }
 import ./sending
 
 pub view CorrectMile(report: Posted, on.close) {
-  var from_mile = "{report.span.south}", to_mile = "{report.span.north}"
-
   fn save_mile(mile: Mile) { await save_ends(mile, mile) }
 
   // Someone who is walking south gives the higher mile first.
@@ -31,8 +29,8 @@ pub view CorrectMile(report: Posted, on.close) {
       <hgroup>
         <h2>"Correct the mile"</h2><p>"{headings.of_report(report)}, {place(report.span)}"</p>
       </hgroup>
-      if report.finding is :closure(_) {
-        <ClosureFields first={edit @from_mile} last={edit @to_mile}/>
+      if report.finding is :closure(span) {
+        <ClosureEnds><FromMile value={span.south}/><ToMile value={span.north}/></ClosureEnds>
       } else {
         <MilesField label="At mile" name="mile" value={report.span.south} required/>
       }

@@ -14,13 +14,11 @@ pub view MilesField(label: Str, ...Field) {
   <Field label={label} inputmode="decimal" pattern="[^eE]*" title="Use digits, as in 42.5." .../>
 }
 
-// Its form gets `first` and `last`. The server refuses a closure's place as "mile", so the pair has
-// that name.
-pub view ClosureFields(edit first: Text, edit last: Text) {
-  <fieldset name="mile">
-    <div class="fields">
-      <MilesField label="From mile" name="first" value={edit @first} required/>
-      <MilesField label="To mile" name="last" value={edit @last} required/>
-    </div>
-  </fieldset>
+// Goes around `FromMile` and `ToMile`. The server refuses a closure's place as "mile", so the pair
+// has that name.
+pub view ClosureEnds(children: view()) {
+  <fieldset name="mile"><div class="fields">children()</div></fieldset>
 }
+
+pub view FromMile(...MilesField) {<MilesField label="From mile" name="first" required .../>}
+pub view ToMile(...MilesField) {<MilesField label="To mile" name="last" required .../>}

@@ -4,7 +4,7 @@ import time { Date }
 import widgets/combobox { Option }
 import ../../share/water { Flow }
 import ../../src/springs { Listing }
-import ./form_fields { ClosureFields, Field, MilesField }
+import ./form_fields { ClosureEnds, Field, FromMile, MilesField, ToMile }
 import ./unsent { Entries, Purpose }
 
 // The springs that were last heard of, so that a report can be opened with no signal.
@@ -43,7 +43,9 @@ pub view ReportFields(purpose: Purpose, day: Date, ...fieldset) {
       :water => <SpringPicker words={edit @spring}/>
       :water_at(option) => <input type="hidden" name="spring_id" value={option.value}/>
       :fallen_tree | :tip => <MilesField label="At mile" name="mile" value={edit @mile} required/>
-      :closure => <ClosureFields first={edit @mile} last={edit @last_mile}/>
+      :closure => <ClosureEnds>
+        <FromMile value={edit @mile}/><ToMile value={edit @last_mile}/>
+      </ClosureEnds>
       :follow_up(_, _, _, _) => {}
     }
     if purpose is :water | :water_at(_) { <FlowChoice flow={edit @flow}/> }
